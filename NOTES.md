@@ -1,0 +1,18 @@
+# Notes
+
+## Open questions
+SPEC.md leaves these open. Each is followed by what the program does today.
+
+- **Which positions are allowed for a break?** Those between two cells that leave the page before the break no larger than the paper, and at least `--min-fill` percent of it. A break runs straight across the whole drawing, so that the sheets can be laid side by side. Breaks are chosen one at a time, from the left and from the top, so a better break can cost another sheet.
+- **What is one line, in a drawing that has only dots?** Each place where a run of dots on one side of a break touches a run on the other. A contact longer than `--line-width` counts as one line for each such width or part of one. Otherwise splitting a thick axis down its length, with all that crosses it, would count as a single cut.
+- **When are two lines separate, and too close?** When fewer than `--gap` blank dots lie between them, and they don't join nearby. Two bars that stand on the same axis are still separate further up.
+- **How is a label tied to the drawing?** It names a point, and goes near that point on the same sheet, or else isn't placed.
+
+## Rules that must always hold
+1. Every dot of my drawing is in its proper position on exactly one page, and no page is larger than my paper.
+2. A label never overwrites or touches the drawing or another label.
+3. A label is never split: all of it is on the page that has its point.
+4. No label goes missing unnoticed: it's on a page, or it's listed as unplaced.
+5. Each break cuts the fewest lines among the positions allowed for it.
+6. I'm warned wherever separate lines lie too close together to feel apart.
+7. A damaged file is refused, and never embossed as some other chart.
