@@ -23,9 +23,15 @@ pub fn Drawing.from_bits(width: Size, height: Size, take bits: List<u8>) -> Draw
   Drawing { width, height, bits }
 }
 
+pub fn Drawing.row(self, y: Size) -> [u8] {
+  require y < @height
+
+  @bits[y * row_bytes(@width)..(y + 1) * row_bytes(@width)]
+}
+
 // Everything outside the drawing is blank.
 pub fn Drawing.has_dot(self, x: Int, y: Int) -> Bool {
-  @contains(x, y) and @bits[y * row_bytes(@width) + x / 8] & dot_bit(x) != 0
+  @contains(x, y) and @row(y)[x / 8] & dot_bit(x) != 0
 }
 
 pub fn Drawing.contains(self, x: Int, y: Int) -> Bool { 0 <= x < @width and 0 <= y < @height }
