@@ -1,7 +1,12 @@
 // The ways to write a cell in a file.
 
 // Unicode's braille patterns can hold eight dots. A BRF file is in Braille ASCII, which has six.
-pub type Encoding = unicode | brf
+pub table Encoding | line_end: Str {
+  unicode          | "\n"
+  brf              | "\r\n"
+}
+
+pub const form_feed: u8 = 0x0c
 
 // The character for each six-dot cell.
 const braille_ascii = " A1B'K2L@CIF/MSP\"E3H9O6R^DJG>NTQ,*5<-U8V.%[$+X!&;:4\\0Z7(_?W]#Y)="

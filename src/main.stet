@@ -3,17 +3,25 @@ import cli
 import io
 import system
 import ./braille { Encoding }
-import ./cells
+import ./breaks { PageLength, Percent }
+import ./chart
+import ./cuts { LineWidth }
 import ./drawing { Drawing }
+import ./page { Page }
 import ./pbm
+import ./report
 
 type CellDots = Int where it == 6 or it == 8, "has to be 6 or 8"
 
-// Repacks a PBM drawing, or - for standard input, into braille cells for an embosser.
+// Repacks a PBM drawing, or - for standard input, into pages of braille cells for an embosser.
 data Options {
   drawing: cli.FileOrDash,
+  width: PageLength,            // cells on each line of a page
+  height: PageLength,           // lines on a page
   dots: CellDots = 6,           // dots in a cell, 6 or 8
   format: Encoding = :unicode,  // how to write the cells
+  min_fill: Percent = 75,       // the percent of a page that has to come before a break
+  line_width: LineWidth = 4,    // the most dots across that count as one line
 } where format is :unicode or dots == 6, "BRF can't hold eight-dot cells"
 
 Options is cli.Cli { drawing as "DRAWING", format as "--format" }
@@ -21,37 +29,54 @@ Options is cli.Cli { drawing as "DRAWING", format as "--format" }
 const exit_bad_input: u8 = 2
 const exit_lost_output: u8 = 3
 
-type BadInput { message: Text }
+type Failure = bad_input(Text) | lost_output(Text)
 
 fn main() -> u8 {
   options = cli.read<Options>("tactile") catch e { return cli.report(e) }
-  picture = read_drawing(options.drawing) catch e { return report_error(exit_bad_input, e.message) }
-  print_lines(cells.pack(picture, options.dots / 2), options.format) catch e {
-    return report_error(exit_lost_output, "the output is incomplete: {e}")
+  run(options) catch failure {
+    match failure {
+      :bad_input(message) => report_error(exit_bad_input, message)
+      :lost_output(message) => report_error(exit_lost_output, message)
+    }
+  }
+}
+
+fn run(options: Options) -> u8 {
+  picture = read_drawing(options.drawing)
+  settings = chart.Settings {
+    page_width: options.width,
+    page_height: options.height,
+    cell_height: options.dots / 2,
+    min_fill: options.min_fill,
+    line_width: options.line_width,
   }
 
+  laid_out = chart.lay_out(picture, settings)
+  for line in report.layout(picture, settings, laid_out) { io.print_error(line) }
+  print_pages(laid_out.pages, options.format)
   0
 }
 
 fn read_drawing(file: cli.FileOrDash) -> Drawing {
-  bytes = io.reader_or_stdin(file.path()).read_all() catch e {
-    fail BadInput { message: e.unquoted() }
-  }
-
-  pbm.decode(bytes) catch problem {
-    fail BadInput { message: "{file.text()}: {problem.message}" }
-  }
+  bytes = read_bytes(file.path())
+  pbm.decode(bytes) catch problem { fail Failure.bad_input("{file.text()}: {problem.message}") }
 }
 
-fn print_lines(lines: [List<u8>], encoding: Encoding) {
+fn read_bytes(path: Path?) -> List<u8> {
+  io.reader_or_stdin(path).read_all() catch e { fail Failure.bad_input(e.unquoted()) }
+}
+
+fn print_pages(pages: [Page], encoding: Encoding) {
   io.with_stdout(add => {
-    for line in lines {
-      var output = List<u8>()
-      for dots in line { encoding.write(dots, edit output) }
-      output.push('\n')
+    var output = List<u8>()
+    for sheet in pages {
+      output.clear()
+      sheet.write(encoding, edit output)
       add(output)
     }
-  })
+  }) catch e {
+    fail Failure.lost_output("the output is incomplete: {e.unquoted()}")
+  }
 }
 
 fn report_error(exit_code: u8, message: Str) -> u8 {

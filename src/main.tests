@@ -1,8 +1,18 @@
 // These tests run the real main on a simulated machine.
 import server/scenarios { CommandResult, run_command }
 
+const one_page = "1 page, 1 across and 1 down\n"
+
 fn with_tool(scene: fn()) {
   scenarios.run(main, autostart: false, files: [("box.pbm", "P1 4 4 1111 1001 1001 1111")], scene)
+}
+
+fn on_large_paper(arguments: Str, input: Str = "") -> CommandResult {
+  run_command("--width 40 --height 25 {arguments}", input: input)
+}
+
+fn printed(cells: Str) -> CommandResult {
+  CommandResult { stdout: "{cells}\u{c}", stderr: one_page }
 }
 
 fn refusal(message: Str) -> CommandResult {
@@ -11,17 +21,47 @@ fn refusal(message: Str) -> CommandResult {
 
 test "each size of cell, and each format" with scenarios {
   with_tool(() => {
-    expect run_command("box.pbm") == CommandResult { stdout: "⠏⠹\n⠉⠉\n" }
-    expect run_command("box.pbm --dots 8") == CommandResult { stdout: "⣏⣹\n" }
-    expect run_command("box.pbm --format brf") == CommandResult { stdout: "P?\nCC\n" }
-    expect run_command("-", input: "P1 1 1 1") == CommandResult { stdout: "⠁\n" }
+    expect on_large_paper("box.pbm") == printed("⠏⠹\n⠉⠉\n")
+    expect on_large_paper("box.pbm --dots 8") == printed("⣏⣹\n")
+    expect on_large_paper("box.pbm --format brf") == printed("P?\r\nCC\r\n")
+    expect on_large_paper("-", "P1 1 1 1") == printed("⠁\n")
+  })
+}
+
+test "pages come in reading order, and each break is reported" with scenarios {
+  with_tool(() => {
+    expect run_command("box.pbm --width 1 --height 1") == CommandResult {
+      stdout: "⠏\n\u{c}⠹\n\u{c}⠉\n\u{c}⠉\n\u{c}",
+      stderr: """
+        4 pages, 2 across and 2 down
+        the break before x=2 cuts 2 lines
+        the break before y=3 cuts 2 lines
+
+        """,
+    }
+  })
+}
+
+test "a blank page keeps its place" with scenarios {
+  with_tool(() => {
+    result = run_command("- --width 1 --height 1", input: "P1 5 1 10001")
+    expect result.stdout == "⠁\n\u{c}\n\u{c}⠁\n\u{c}"
   })
 }
 
 test "bad input is refused before anything is written" with scenarios {
   with_tool(() => {
-    expect run_command("x") == refusal("x: no such file or folder")
-    expect run_command("-", input: "P1 2 2 1")
+    expect on_large_paper("x") == refusal("x: no such file or folder")
+    expect on_large_paper("-", "P1 2 2 1")
       == refusal("-: there are fewer pixels than the header says")
+  })
+}
+
+test "an option that's out of range is refused" with scenarios {
+  with_tool(() => {
+    for options in ["--dots 7", "--dots 8 --format brf", "--width 0", "--min-fill 101"] {
+      result = on_large_paper("box.pbm {options}")
+      expect result.exit_code == 2 and result.stdout == ""
+    }
   })
 }

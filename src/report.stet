@@ -1,0 +1,20 @@
+// Words what the operator should know about a chart. Positions are in the drawing's dots.
+import ./chart { Chart, Settings }
+import ./cuts { Axis }
+import ./drawing { Drawing }
+
+// Says how to lay the sheets side by side, and what each break cuts.
+pub fn layout(picture: Drawing, settings: Settings, laid_out: Chart) -> List<Text> {
+  pages = laid_out.pages.size.with_noun("page", "pages")
+  var lines: List<Text> = ["{pages}, {laid_out.columns.size} across and {laid_out.rows.size} down"]
+  for axis in Axis.all {
+    rules = settings.break_rules(axis)
+    spans = if axis is :x { laid_out.columns } else { laid_out.rows }
+    for span in spans[1..] {
+      cut = rules.lines_cut(picture, span.start).with_noun("line", "lines")
+      lines.push("the break before {axis.name}={span.start * rules.cell_length} cuts {cut}")
+    }
+  }
+
+  lines
+}
