@@ -19,3 +19,5 @@ pub fn Encoding.write(self, dots: u8, edit output: List<u8>) {
     :brf => output.push(braille_ascii[dots])
   }
 }
+
+pub fn from_unicode(char: Char) -> u8? { u8.of(Int(char) - 0x2800) }
