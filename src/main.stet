@@ -7,8 +7,10 @@ import ./breaks { PageLength, Percent }
 import ./chart
 import ./cuts { LineWidth }
 import ./drawing { Drawing }
+import ./labels { Label }
 import ./page { Page }
 import ./pbm
+import ./placement { Reach }
 import ./report
 
 type CellDots = Int where it == 6 or it == 8, "has to be 6 or 8"
@@ -18,14 +20,17 @@ data Options {
   drawing: cli.FileOrDash,
   width: PageLength,            // cells on each line of a page
   height: PageLength,           // lines on a page
+  labels: cli.File?,            // a line for each label: x, y and Unicode braille
   dots: CellDots = 6,           // dots in a cell, 6 or 8
   format: Encoding = :unicode,  // how to write the cells
   min_fill: Percent = 75,       // the percent of a page that has to come before a break
   line_width: LineWidth = 4,    // the most dots across that count as one line
+  reach: Reach = 4,             // the most cells from a label to its point
 } where format is :unicode or dots == 6, "BRF can't hold eight-dot cells"
 
 Options is cli.Cli { drawing as "DRAWING", format as "--format" }
 
+const exit_unplaced_labels: u8 = 1
 const exit_bad_input: u8 = 2
 const exit_lost_output: u8 = 3
 
@@ -43,23 +48,33 @@ fn main() -> u8 {
 
 fn run(options: Options) -> u8 {
   picture = read_drawing(options.drawing)
+  wanted = if options.labels is some(file) { read_labels(file, options.dots) } else { [] }
   settings = chart.Settings {
     page_width: options.width,
     page_height: options.height,
     cell_height: options.dots / 2,
     min_fill: options.min_fill,
     line_width: options.line_width,
+    reach: options.reach,
   }
 
-  laid_out = chart.lay_out(picture, settings)
-  for line in report.layout(picture, settings, laid_out) { io.print_error(line) }
+  (laid_out, outcomes) = chart.lay_out(picture, wanted, settings)
+  unplaced = report.unplaced_labels(wanted, outcomes)
+  for line in report.layout(picture, settings, laid_out) + unplaced { io.print_error(line) }
   print_pages(laid_out.pages, options.format)
-  0
+  if unplaced.is_empty() { 0 } else { exit_unplaced_labels }
 }
 
 fn read_drawing(file: cli.FileOrDash) -> Drawing {
   bytes = read_bytes(file.path())
   pbm.decode(bytes) catch problem { fail Failure.bad_input("{file.text()}: {problem.message}") }
+}
+
+fn read_labels(file: cli.File, dots: CellDots) -> List<Label> {
+  bytes = read_bytes(file.path())
+  labels.parse(bytes, has_eight_dots: dots == 8) catch e {
+    fail Failure.bad_input("{file.text()}:{e.line_number}: {e.problem.message}")
+  }
 }
 
 fn read_bytes(path: Path?) -> List<u8> {

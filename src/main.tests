@@ -1,5 +1,5 @@
 // These tests run the real main on a simulated machine.
-import server/scenarios { CommandResult, run_command }
+import server/scenarios { CommandResult, run_command, write_file }
 
 const one_page = "1 page, 1 across and 1 down\n"
 
@@ -63,5 +63,36 @@ test "an option that's out of range is refused" with scenarios {
       result = on_large_paper("box.pbm {options}")
       expect result.exit_code == 2 and result.stdout == ""
     }
+  })
+}
+
+test "a label may use the paper beyond the drawing" with scenarios {
+  with_tool(() => {
+    write_file("labels", "3 0 ⠃⠕⠭\n0 3 ⠁\n")
+    expect on_large_paper("box.pbm --labels labels") == printed("⠏⠹\u{2800}⠃⠕⠭\n⠉⠉\n\n⠁\n")
+  })
+}
+
+test "unplaced labels are listed, and the pages are still written" with scenarios {
+  with_tool(() => {
+    write_file("labels", "4 0 ⠁\n0 0 ⠃⠃⠃⠃⠃\n0 0 ⠉\n0 0 ⠙\n")
+    expect run_command("box.pbm --labels labels --width 4 --height 2") == CommandResult {
+      exit_code: 1,
+      stdout: "⠏⠹\u{2800}⠉\n⠉⠉\n\u{c}",
+      stderr: one_page + """
+        unplaced label ⠁ (line 1, at 4,0): its point is outside the drawing
+        unplaced label ⠃⠃⠃⠃⠃ (line 2, at 0,0): it's wider than the page that has its point
+        unplaced label ⠙ (line 4, at 0,0): there's no clear space within reach of its point
+
+        """,
+    }
+  })
+}
+
+test "a bad file of labels is refused" with scenarios {
+  with_tool(() => {
+    write_file("labels", "0 0 ⠁\n0 0 ⣿\n")
+    expect on_large_paper("box.pbm --labels labels")
+      == refusal("labels:2: the label uses dot 7 or 8, which needs --dots 8")
   })
 }

@@ -1,7 +1,8 @@
 // Words what the operator should know about a chart. Positions are in the drawing's dots.
-import ./chart { Chart, Settings }
+import ./chart { Chart, Outcome, Settings }
 import ./cuts { Axis }
 import ./drawing { Drawing }
+import ./labels { Label }
 
 // Says how to lay the sheets side by side, and what each break cuts.
 pub fn layout(picture: Drawing, settings: Settings, laid_out: Chart) -> List<Text> {
@@ -17,4 +18,20 @@ pub fn layout(picture: Drawing, settings: Settings, laid_out: Chart) -> List<Tex
   }
 
   lines
+}
+
+pub fn unplaced_labels(wanted: [Label], outcomes: [Outcome]) -> List<Text> {
+  require outcomes.size == wanted.size
+
+  var lines = List<Text>()
+  for index, outcome in outcomes {
+    if outcome is :unplaced(reason) { lines.push(unplaced_label(wanted[index], reason)) }
+  }
+
+  lines
+}
+
+fn unplaced_label(label: Label, reason: chart.Reason) -> Text {
+  place = "line {label.line_number}, at {label.x},{label.y}"
+  "unplaced label {label.text()} ({place}): {reason.message}"
 }
