@@ -5,6 +5,10 @@
 pub type Drawing { pub readonly width: Size, pub readonly height: Size, bits: List<u8> }
   claim @bits.size == row_bytes(@width) * @height
 
+// This many dots lie within eight bytes, wherever they start.
+pub const max_strip = 57
+pub type StripLength = Int where 1 <= it <= max_strip
+
 pub fn row_bytes(width: Size) -> Size { (width + 7) / 8 }
 
 pub fn Drawing.blank(width: Size, height: Size) -> Drawing {
@@ -40,6 +44,27 @@ pub fn Drawing.raise(edit self, x: Int, y: Int) {
   require @contains(x, y)
 
   @bits[y * row_bytes(@width) + x / 8] |= dot_bit(x)
+}
+
+pub fn Drawing.erase(edit self, x: Int, y: Int) {
+  require @contains(x, y)
+
+  @bits[y * row_bytes(@width) + x / 8] &= ~dot_bit(x)
+}
+
+// Returns `count` dots of a row from x on, with the rightmost in the lowest bit.
+pub inline fn Drawing.strip(self, x: Int, y: Int, count: StripLength) -> u64 {
+  if not 0 <= y < @height { return 0 }
+  bytes = @row(y)
+  first = x.floor_div(8)
+  var word = u64(0)
+  if 0 <= first <= bytes.size - 8 {
+    word = bytes.load_be64(first)
+  } else {
+    for at in first..first + 8 { word = (word <<% 8) | u64(bytes.get(at) else 0) }
+  }
+
+  (word <<% x.floor_mod(8)) >> (64 - count)
 }
 
 fn dot_bit(x: Size) -> u8 { u8(0x80) >> (x % 8) }
