@@ -5,6 +5,7 @@ import system
 import ./braille { Encoding }
 import ./breaks { PageLength, Percent }
 import ./chart
+import ./crowding { Gap }
 import ./cuts { LineWidth }
 import ./drawing { Drawing }
 import ./labels { Label }
@@ -26,6 +27,7 @@ data Options {
   min_fill: Percent = 75,       // the percent of a page that has to come before a break
   line_width: LineWidth = 4,    // the most dots across that count as one line
   reach: Reach = 4,             // the most cells from a label to its point
+  gap: Gap = 2,                 // warn of lines with fewer blank dots between them
 } where format is :unicode or dots == 6, "BRF can't hold eight-dot cells"
 
 Options is cli.Cli { drawing as "DRAWING", format as "--format" }
@@ -60,7 +62,14 @@ fn run(options: Options) -> u8 {
 
   (laid_out, outcomes) = chart.lay_out(picture, wanted, settings)
   unplaced = report.unplaced_labels(wanted, outcomes)
-  for line in report.layout(picture, settings, laid_out) + unplaced { io.print_error(line) }
+
+  // The report comes first, so that it's complete even if the pages' reader goes away.
+  for line in report.layout(picture, settings, laid_out) { io.print_error(line) }
+  for region in crowding.find(picture, options.gap) {
+    io.print_error(report.warning(region, settings, laid_out))
+  }
+
+  for line in unplaced { io.print_error(line) }
   print_pages(laid_out.pages, options.format)
   if unplaced.is_empty() { 0 } else { exit_unplaced_labels }
 }

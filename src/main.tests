@@ -96,3 +96,16 @@ test "a bad file of labels is refused" with scenarios {
       == refusal("labels:2: the label uses dot 7 or 8, which needs --dots 8")
   })
 }
+
+test "close lines get a warning, and are embossed as drawn" with scenarios {
+  with_tool(() => {
+    close = "P1 7 2 0000101 0000101"
+    layout = "2 pages, 2 across and 1 down\nthe break before x=4 cuts 0 lines\n"
+    expect run_command("- --width 2 --height 1", input: close) == CommandResult {
+      stdout: "\n\u{c}⠃⠃\n\u{c}",
+      stderr: "{layout}warning: lines too close to feel apart from 4,0 to 6,1, starting on page 2\n",
+    }
+
+    expect run_command("- --width 2 --height 1 --gap 1", input: close).stderr == layout
+  })
+}

@@ -1,5 +1,7 @@
 // Words what the operator should know about a chart. Positions are in the drawing's dots.
+import ./cells { cell_width }
 import ./chart { Chart, Outcome, Settings }
+import ./crowding { Region }
 import ./cuts { Axis }
 import ./drawing { Drawing }
 import ./labels { Label }
@@ -34,4 +36,10 @@ pub fn unplaced_labels(wanted: [Label], outcomes: [Outcome]) -> List<Text> {
 fn unplaced_label(label: Label, reason: chart.Reason) -> Text {
   place = "line {label.line_number}, at {label.x},{label.y}"
   "unplaced label {label.text()} ({place}): {reason.message}"
+}
+
+pub fn warning(region: Region, settings: Settings, laid_out: Chart) -> Text {
+  (index, _) = laid_out.locate(region.first_x / cell_width, region.top / settings.cell_height)
+  corners = "{region.left},{region.top} to {region.right},{region.bottom}"
+  "warning: lines too close to feel apart from {corners}, starting on page {index + 1}"
 }
