@@ -3,7 +3,7 @@ import ./cuts { Axis, LineWidth }
 import ./drawing { Drawing }
 
 // How many cells a page has across, or how many lines it has down.
-pub type PageLength = Size where it >= 1
+pub type PageLength = Int where it >= 1
 pub type Percent = Int where 1 <= it <= 100
 pub type CellLength = Int where 2 <= it <= 4
 

@@ -81,6 +81,6 @@ pub fn Settings.break_rules(self, axis: Axis) -> breaks.Rules {
 }
 
 // A page ends at its break. The last one has none, so it has the whole sheet.
-fn room(spans: [Span], index: Size, page_length: PageLength) -> Size {
+fn room(spans: [Span], index: Size, page_length: PageLength) -> Int {
   if index == spans.size - 1 { page_length } else { spans[index].end - spans[index].start }
 }

@@ -109,3 +109,11 @@ test "close lines get a warning, and are embossed as drawn" with scenarios {
     expect run_command("- --width 2 --height 1 --gap 1", input: close).stderr == layout
   })
 }
+
+test "paper may be of any size" with scenarios {
+  with_tool(() => {
+    write_file("labels", "3 0 ⠁\n")
+    paper = "--width {Int.max_value()} --height {Int.max_value()}"
+    expect run_command("box.pbm --labels labels {paper}") == printed("⠏⠹\u{2800}⠁\n⠉⠉\n")
+  })
+}

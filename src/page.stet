@@ -11,10 +11,10 @@ pub data Spot { column: Size, line: Size }
 
 // The size is that of the part of the sheet that may be used, which ends at a page break. Anything
 // past the end of a line, or below the last one, is free, so large paper takes no memory.
-pub type Page { pub readonly width: Size, pub readonly height: Size, lines: List<List<Cell>> }
+pub type Page { pub readonly width: Int, pub readonly height: Int, lines: List<List<Cell>> }
 
 // Copies a rectangle from the lines of a whole drawing. It may reach past their ends.
-pub fn Page.crop(grid: [List<u8>], left: Size, top: Size, width: Size, height: Size) -> Page {
+pub fn Page.crop(grid: [List<u8>], left: Size, top: Size, width: Int, height: Int) -> Page {
   lines = grid[top..].first_items(height)
     .map(line => line[left..].first_items(width).map(dots => Cell { dots }))
   Page { width, height, lines }
