@@ -18,11 +18,41 @@ pub data Rules {
 // The cells from `start` up to `end` go on one column or row of pages.
 pub data Span { start: Size, end: Size }
 
+// Whether the spans run from 0 to `length`, with no gap and no overlap.
+pub spec fn covers(spans: [Span], length: Int) -> Bool {
+  spans.size > 0
+    and spans[0].start == 0
+    and spans[spans.size - 1].end == length
+    and every span in spans { span.start <= span.end <= length }
+    and every i in 1..spans.size { spans[i].start == spans[i - 1].end }
+}
+
+// Whether a break may come after this many cells of a page.
+spec fn is_allowed(rules: Rules, length: Int) -> Bool {
+  length <= rules.page_length and 100 * length >= rules.min_fill * rules.page_length
+}
+
+pub spec fn ends_at_best_break(picture: Drawing, rules: Rules, span: Span) -> Bool {
+  is_allowed(rules, span.end - span.start) and every other: Size {
+    if is_allowed(rules, other - span.start) {
+      rules.lines_cut(picture, span.end) <= rules.lines_cut(picture, other)
+    }
+  }
+}
+
 // Returns the spans in order. There's a break between each and the next.
 pub fn split(picture: Drawing, rules: Rules) -> List<Span> {
+  claim covers(result, rules.cell_count(picture))
+  claim every span in result { span.end - span.start <= rules.page_length }
+  claim every i in 0..result.size - 1 { ends_at_best_break(picture, rules, result[i]) }
+
   length = rules.cell_count(picture)
   var spans = List<Span>(), start: Size = 0
   while length - start > rules.page_length {
+    invariant if spans.is_empty() { start == 0 } else { covers(spans, start) }
+    invariant start <= length
+    invariant every span in spans { ends_at_best_break(picture, rules, span) }
+
     end = best_break(picture, rules, start + rules.shortest_span(), start + rules.page_length)
     spans.push(Span { start, end })
     start = end
@@ -34,8 +64,17 @@ pub fn split(picture: Drawing, rules: Rules) -> List<Span> {
 
 // Of equally good positions this takes the last, which makes the fullest page.
 fn best_break(picture: Drawing, rules: Rules, first: Size, last: Size) -> Size {
+  require first <= last
+  claim first <= result <= last
+  claim every other in first..last + 1 {
+    rules.lines_cut(picture, result) <= rules.lines_cut(picture, other)
+  }
+
   var best = last, fewest = rules.lines_cut(picture, last)
   for position in reverse first..last {
+    invariant first <= best <= last and fewest == rules.lines_cut(picture, best)
+    invariant every other in position..last + 1 { fewest <= rules.lines_cut(picture, other) }
+
     lines = rules.lines_cut(picture, position)
     if lines < fewest { (best, fewest) = (position, lines) }
   }
