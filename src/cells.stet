@@ -21,6 +21,10 @@ const pair_bits: [[u8; 4]; 4] = [
   [0, 0x80, 0x40, 0xc0],
 ]
 
+pub spec fn cell_at(lines: [List<u8>], column: Int, line: Int) -> u8 {
+  if 0 <= line < lines.size and 0 <= column < lines[line].size { lines[line][column] } else { 0 }
+}
+
 // Returns the lines of cells, from the top. Dots beyond the drawing's edges are blank.
 pub fn pack(picture: Drawing, cell_height: CellHeight) -> List<List<u8>> {
   blank = List.filled(row_bytes(picture.width), u8(0))

@@ -1,5 +1,6 @@
 // The cells on one sheet.
 import ./braille { Encoding }
+import ./cells
 
 // A space inside a label has no dots, but it isn't free for another label to use.
 pub data Cell { dots: u8, is_label: Bool = false }
@@ -15,6 +16,17 @@ pub type Page { pub readonly width: Int, pub readonly height: Int, lines: List<L
 
 // Copies a rectangle from the lines of a whole drawing. It may reach past their ends.
 pub fn Page.crop(grid: [List<u8>], left: Size, top: Size, width: Int, height: Int) -> Page {
+  require width >= 0, height >= 0
+  claim result.width == width and result.height == height
+  claim every column: Size, line: Size {
+    result.cell(column, line)
+      == if column < width and line < height {
+        Cell { dots: cells.cell_at(grid, left + column, top + line) }
+      } else {
+        free
+      }
+  }
+
   lines = grid[top..].first_items(height)
     .map(line => line[left..].first_items(width).map(dots => Cell { dots }))
   Page { width, height, lines }
@@ -38,8 +50,29 @@ pub fn Page.has_room(self, start: Spot, size: Size) -> Bool {
     }
 }
 
+// Whether the whole of a label is on this page, at `start`.
+pub spec fn Page.shows(self, start: Spot, label: [u8]) -> Bool {
+  start.column + label.size <= @width and start.line < @height and every offset, dots in label {
+    @cell(start.column + offset, start.line) == Cell { dots, is_label: true }
+  }
+}
+
+// Whether each cell that differs from the earlier page's was free, and now belongs to a label.
+pub spec fn Page.only_adds_labels_to(self, earlier: Page) -> Bool {
+  @width == earlier.width and @height == earlier.height and every column: Int, line: Int {
+    @cell(column, line) == earlier.cell(column, line)
+      or (earlier.cell(column, line) == free and @cell(column, line).is_label)
+  }
+}
+
 pub fn Page.add_label(edit self, start: Spot, label: [u8]) {
-  require @has_room(start, label.size)
+  proved require @has_room(start, label.size)
+  claim @shows(start, label)
+  claim @only_adds_labels_to(old self)
+  claim every column: Int, line: Int {
+    (line == start.line and start.column <= column < start.column + label.size)
+      or @cell(column, line) == (old self).cell(column, line)
+  }
 
   @lines.grow_to(start.line + 1, [])
   edit line = @lines[start.line]

@@ -5,12 +5,42 @@ import ./page { Page, Spot }
 // point.
 pub type Reach = Int where 0 <= it <= 100
 
+spec fn suits(sheet: Page, start: Spot, size: Size, point: Spot, reach: Reach) -> Bool {
+  sheet.has_room(start, size)
+    and start.line - reach <= point.line <= start.line + reach
+    and start.column - reach <= point.column < start.column + size + reach
+}
+
 // Returns where a label of `size` cells should start, to be as near as it can to `point`.
 pub fn find_spot(sheet: Page, size: Size, point: Spot, reach: Reach) -> Spot? {
+  claim if result is some(start) {
+    suits(sheet, start, size, point, reach)
+  } else {
+    every start: Spot { not suits(sheet, start, size, point, reach) }
+  }
+
   var best: Spot? = none
   for line in max(point.line - reach, 0)..min(point.line + reach + 1, sheet.height) {
+    invariant if best is some(held) {
+      suits(sheet, held, size, point, reach)
+    } else {
+      every other: Spot {
+        if other.line < line { not suits(sheet, other, size, point, reach) }
+      }
+    }
+
     first_column = max(point.column - reach - size + 1, 0)
     for column in first_column..min(point.column + reach, sheet.width - size) + 1 {
+      invariant if best is some(held) {
+        suits(sheet, held, size, point, reach)
+      } else {
+        every other: Spot {
+          if other.line < line or (other.line == line and other.column < column) {
+            not suits(sheet, other, size, point, reach)
+          }
+        }
+      }
+
       start = Spot { column, line }
       if best is some(held) and rank(held, size, point) <= rank(start, size, point) { continue }
       if sheet.has_room(start, size) { best = start }
