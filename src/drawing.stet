@@ -1,9 +1,11 @@
 // A black-and-white drawing, in which each black pixel is one raised dot.
+part proofs/drawing
 
 // The rows run from the top. Each byte holds eight dots, the leftmost in its highest bit, and the
 // spare bits at the end of a row are zero.
 pub type Drawing { pub readonly width: Size, pub readonly height: Size, bits: List<u8> }
   claim @bits.size == row_bytes(@width) * @height
+  claim every y in 0..@height { ends_blank(@bits, @width, y) }
 
 // This many dots lie within eight bytes, wherever they start.
 pub const max_strip = 57
@@ -20,22 +22,27 @@ pub fn Drawing.from_bits(width: Size, height: Size, take bits: List<u8>) -> Draw
   require bits.size == row_bytes(width) * height
 
   if width % 8 != 0 {
-    used = ~(u8(0xff) >> (width % 8))
-    for y in 0..height { bits[(y + 1) * row_bytes(width) - 1] &= used }
+    for y in 0..height { bits[y * row_bytes(width) + width / 8] &= ~spare_bits(width) }
   }
 
   Drawing { width, height, bits }
 }
 
+pub spec fn row_has_dot(row: [u8], x: Int) -> Bool {
+  0 <= x < 8 * row.size and row[x / 8] & dot_bit(x) != 0
+}
+
 pub fn Drawing.row(self, y: Size) -> [u8] {
   require y < @height
+  claim result.size == row_bytes(@width)
+  claim every x: Int { row_has_dot(result, x) == @has_dot(x, y) }
 
   @bits[y * row_bytes(@width)..(y + 1) * row_bytes(@width)]
 }
 
 // Everything outside the drawing is blank.
 pub fn Drawing.has_dot(self, x: Int, y: Int) -> Bool {
-  @contains(x, y) and @row(y)[x / 8] & dot_bit(x) != 0
+  @contains(x, y) and @bits[y * row_bytes(@width) + x / 8] & dot_bit(x) != 0
 }
 
 pub fn Drawing.contains(self, x: Int, y: Int) -> Bool { 0 <= x < @width and 0 <= y < @height }
@@ -43,13 +50,18 @@ pub fn Drawing.contains(self, x: Int, y: Int) -> Bool { 0 <= x < @width and 0 <=
 pub fn Drawing.raise(edit self, x: Int, y: Int) {
   require @contains(x, y)
 
-  @bits[y * row_bytes(@width) + x / 8] |= dot_bit(x)
+  proof apart_from_spare_bits(@width, x, y)
+  at = y * row_bytes(@width) + x / 8
+  proof stays_blank(@bits[at], dot_bit(x), spare_bits(@width))
+  @bits[at] |= dot_bit(x)
 }
 
 pub fn Drawing.erase(edit self, x: Int, y: Int) {
   require @contains(x, y)
 
-  @bits[y * row_bytes(@width) + x / 8] &= ~dot_bit(x)
+  at = y * row_bytes(@width) + x / 8
+  proof stays_blank(@bits[at], dot_bit(x), spare_bits(@width))
+  @bits[at] &= ~dot_bit(x)
 }
 
 // Returns `count` dots of a row from x on, with the rightmost in the lowest bit.
@@ -67,4 +79,7 @@ pub inline fn Drawing.strip(self, x: Int, y: Int, count: StripLength) -> u64 {
   (word <<% x.floor_mod(8)) >> (64 - count)
 }
 
-fn dot_bit(x: Size) -> u8 { u8(0x80) >> (x % 8) }
+pub fn dot_bit(x: Int) -> u8 { u8(0x80) >> x.floor_mod(8) }
+
+// For a row whose last byte isn't full.
+fn spare_bits(width: Size) -> u8 { u8(0xff) >> (width % 8) }
