@@ -18,8 +18,17 @@ pub data Rules {
 // The cells from `start` up to `end` go on one column or row of pages.
 pub data Span { start: Size, end: Size }
 
+pub spec fn Span.has(self, cell: Int) -> Bool { @start <= cell < @end }
+
+// Whether the spans cover the drawing, each fits a page, and no break could be better placed.
+pub spec fn is_best_split(spans: [Span], picture: Drawing, rules: Rules) -> Bool {
+  covers(spans, rules.cell_count(picture))
+    and every span in spans { span.end - span.start <= rules.page_length }
+    and every i in 0..spans.size - 1 { ends_at_best_break(picture, rules, spans[i]) }
+}
+
 // Whether the spans run from 0 to `length`, with no gap and no overlap.
-pub spec fn covers(spans: [Span], length: Int) -> Bool {
+spec fn covers(spans: [Span], length: Int) -> Bool {
   spans.size > 0
     and spans[0].start == 0
     and spans[spans.size - 1].end == length
@@ -32,7 +41,7 @@ spec fn is_allowed(rules: Rules, length: Int) -> Bool {
   length <= rules.page_length and 100 * length >= rules.min_fill * rules.page_length
 }
 
-pub spec fn ends_at_best_break(picture: Drawing, rules: Rules, span: Span) -> Bool {
+spec fn ends_at_best_break(picture: Drawing, rules: Rules, span: Span) -> Bool {
   is_allowed(rules, span.end - span.start) and every other: Size {
     if is_allowed(rules, other - span.start) {
       rules.lines_cut(picture, span.end) <= rules.lines_cut(picture, other)
@@ -42,9 +51,7 @@ pub spec fn ends_at_best_break(picture: Drawing, rules: Rules, span: Span) -> Bo
 
 // Returns the spans in order. There's a break between each and the next.
 pub fn split(picture: Drawing, rules: Rules) -> List<Span> {
-  claim covers(result, rules.cell_count(picture))
-  claim every span in result { span.end - span.start <= rules.page_length }
-  claim every i in 0..result.size - 1 { ends_at_best_break(picture, rules, result[i]) }
+  claim is_best_split(result, picture, rules)
 
   length = rules.cell_count(picture)
   var spans = List<Span>(), start: Size = 0
@@ -80,6 +87,15 @@ fn best_break(picture: Drawing, rules: Rules, first: Size, last: Size) -> Size {
   }
 
   best
+}
+
+// Returns the index of the span that has this cell.
+pub fn find_span(spans: [Span], cell: Size) -> Size {
+  claim if spans.last() is some(last) and covers(spans, last.end) and cell < last.end {
+    result < spans.size and spans[result].has(cell)
+  }
+
+  spans.partition_point(span => span.end <= cell)
 }
 
 // Counts for a break just before the cell at `position`.

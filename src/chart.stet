@@ -1,4 +1,6 @@
 // Lays a drawing and its labels out on pages.
+part chart_rules
+
 import ./breaks { PageLength, Percent, Span }
 import ./cells { CellHeight, cell_width }
 import ./cuts { Axis, LineWidth }
@@ -29,16 +31,37 @@ pub data Chart { columns: List<Span>, rows: List<Span>, pages: List<Page> }
 
 // Also returns what became of each label. An earlier label has the first choice of a spot.
 pub fn lay_out(picture: Drawing, wanted: [Label], settings: Settings) -> (Chart, List<Outcome>) {
+  claim result.0.is_split_well(picture, settings)
+  claim result.0.holds_drawing(picture, settings)
+  claim result.1.size == wanted.size
+  claim every i, label in wanted { result.0.bears_out(result.1[i], label, settings) }
+
+  // No dot falls off the last page, or off the paper.
+  claim picture.width <= 2 * result.0.columns[result.0.columns.size - 1].end
+  claim picture.height <= settings.cell_height * result.0.rows[result.0.rows.size - 1].end
+  claim every span in result.0.columns { span.end - span.start <= settings.page_width }
+  claim every span in result.0.rows { span.end - span.start <= settings.page_height }
+  claim every sheet in result.0.pages {
+    sheet.width <= settings.page_width and sheet.height <= settings.page_height
+  }
+
   var laid_out = paginate(picture, settings), outcomes = List<Outcome>()
-  for label in wanted {
-    is_inside = picture.contains(label.x, label.y)
-    outcomes.push(if is_inside { laid_out.place(label, settings) } else { :unplaced(:outside) })
+  for done, label in wanted {
+    invariant laid_out.is_split_well(picture, settings)
+    invariant laid_out.holds_drawing(picture, settings)
+    invariant outcomes.size == done
+    invariant every i in 0..done { laid_out.bears_out(outcomes[i], wanted[i], settings) }
+
+    outcomes.push(laid_out.place(label, picture, settings))
   }
 
   (laid_out, outcomes)
 }
 
 fn paginate(picture: Drawing, settings: Settings) -> Chart {
+  claim result.is_split_well(picture, settings)
+  claim result.holds_drawing(picture, settings)
+
   columns = breaks.split(picture, settings.break_rules(:x))
   rows = breaks.split(picture, settings.break_rules(:y))
   grid = cells.pack(picture, settings.cell_height)
@@ -52,7 +75,13 @@ fn paginate(picture: Drawing, settings: Settings) -> Chart {
   Chart { columns, rows, pages }
 }
 
-fn Chart.place(edit self, label: Label, settings: Settings) -> Outcome {
+fn Chart.place(edit self, label: Label, picture: Drawing, settings: Settings) -> Outcome {
+  proved require @is_split_well(picture, settings), @holds_drawing(picture, settings)
+  claim @columns == old @columns and @rows == old @rows and @pages.size == old @pages.size
+  claim every i, sheet in @pages { sheet.only_adds_labels_to((old @pages)[i]) }
+  claim @bears_out(result, label, settings)
+
+  if not picture.contains(label.x, label.y) { return :unplaced(:outside) }
   (index, point) = @locate(label.x / cell_width, label.y / settings.cell_height)
   edit sheet = @pages[index]
   size = label.cells.size
@@ -64,8 +93,8 @@ fn Chart.place(edit self, label: Label, settings: Settings) -> Outcome {
 
 // For one of the whole drawing's cells, returns the index of its page and its spot there.
 pub fn Chart.locate(self, column: Size, line: Size) -> (Size, Spot) {
-  across = @columns.partition_point(span => span.end <= column)
-  down = @rows.partition_point(span => span.end <= line)
+  across = breaks.find_span(@columns, column)
+  down = breaks.find_span(@rows, line)
   spot = Spot { column: column - @columns[across].start, line: line - @rows[down].start }
   (down * @columns.size + across, spot)
 }
