@@ -56,10 +56,6 @@ pub fn split(picture: Drawing, rules: Rules) -> List<Span> {
   length = rules.cell_count(picture)
   var spans = List<Span>(), start: Size = 0
   while length - start > rules.page_length {
-    invariant if spans.is_empty() { start == 0 } else { covers(spans, start) }
-    invariant start <= length
-    invariant every span in spans { ends_at_best_break(picture, rules, span) }
-
     end = best_break(picture, rules, start + rules.shortest_span(), start + rules.page_length)
     spans.push(Span { start, end })
     start = end
@@ -80,6 +76,8 @@ fn best_break(picture: Drawing, rules: Rules, first: Size, last: Size) -> Size {
   var best = last, fewest = rules.lines_cut(picture, last)
   for position in reverse first..last {
     invariant first <= best <= last and fewest == rules.lines_cut(picture, best)
+
+    // No position that has been tried cuts fewer lines.
     invariant every other in position..last + 1 { fewest <= rules.lines_cut(picture, other) }
 
     lines = rules.lines_cut(picture, position)

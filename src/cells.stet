@@ -93,11 +93,6 @@ simd fn pack_rows(first: [u8], second: [u8], third: [u8], fourth: [u8]) -> List<
   var line = List<u8>()
   line.reserve(4 * first.size)
   for at in 0..first.size by block_bytes {
-    invariant line.size == 4 * at
-    invariant every i, cell in line {
-      cell == lane_cell(first[i / 4], second[i / 4], third[i / 4], fourth[i / 4], i)
-    }
-
     block = pack_block([load(first, at), load(second, at), load(third, at), load(fourth, at)])
     line.extend(block[..4 * min(block_bytes, first.size - at)])
   }

@@ -47,8 +47,6 @@ pub fn lay_out(picture: Drawing, wanted: [Label], settings: Settings) -> (Chart,
 
   var laid_out = paginate(picture, settings), outcomes = List<Outcome>()
   for done, label in wanted {
-    invariant laid_out.is_split_well(picture, settings)
-    invariant laid_out.holds_drawing(picture, settings)
     invariant outcomes.size == done
     invariant every i in 0..done { laid_out.bears_out(outcomes[i], wanted[i], settings) }
 

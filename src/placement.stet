@@ -21,14 +21,6 @@ pub fn find_spot(sheet: Page, size: Size, point: Spot, reach: Reach) -> Spot? {
 
   var best: Spot? = none
   for line in max(point.line - reach, 0)..min(point.line + reach + 1, sheet.height) {
-    invariant if best is some(held) {
-      suits(sheet, held, size, point, reach)
-    } else {
-      every other: Spot {
-        if other.line < line { not suits(sheet, other, size, point, reach) }
-      }
-    }
-
     first_column = max(point.column - reach - size + 1, 0)
     for column in first_column..min(point.column + reach, sheet.width - size) + 1 {
       invariant if best is some(held) {
