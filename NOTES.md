@@ -10,9 +10,22 @@ SPEC.md leaves these open. Each is followed by what the program does today.
 
 ## Rules that must always hold
 1. Every dot of my drawing is in its proper position on exactly one page, and no page is larger than my paper.
-2. A label never overwrites or touches the drawing or another label.
+2. A label never overwrites or touches the drawing or another label on its page.
 3. A label is never split: all of it is on the page that has its point.
 4. No label goes missing unnoticed: it's on a page, or it's listed as unplaced.
 5. Each break cuts the fewest lines among the positions allowed for it.
 6. I'm warned wherever separate lines lie too close together to feel apart.
 7. A damaged file is refused, and never embossed as some other chart.
+
+## Other rules
+- Of two breaks that cut equally few lines, the later one is chosen.
+- Labels are placed after the breaks are chosen, in the file's order, and each on one line.
+- A label's distance is counted in cells. Of equally near spots it takes the one most centered on its point, then the highest, and then the leftmost. That spot may be across a line from the point.
+- On the last column and row of pages, a label may use the paper beyond the drawing. The paper beyond a break stays blank.
+- A label needs no margin at the edge of its page.
+- A label whose point is outside the drawing is listed as unplaced. One that has no dots, has anything but braille and spaces, or uses dot 7 or 8 in six-dot cells makes the file bad.
+- Lines join "nearby" if a path of dots links them within twice `--gap` of the dot in question. So a narrow fork gets a warning, and so does a dashed line with gaps that are too small. Lines that touch are one line.
+- Crowded dots within `--gap` of each other share one warning, even across a page break.
+- A blank page is still written, as one empty line, so that the sheets form a full grid. Blank cells at the end of a line, and blank lines at the end of a page, are left out.
+- Lines end in LF in Unicode, and in CR LF in BRF.
+- A PBM file has just one picture, of at least 1 by 1. A raw one is refused if any byte follows its pixels.

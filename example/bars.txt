@@ -1,0 +1,29 @@
+⠠⠑⠗⠗⠕⠗⠎
+
+⠇
+⠇
+⠇
+⠇⠀⠀⠀⠀⠀⠀⠀⠀⠀⠀⠀⠀⠀⠏⠉⠉⠉⠉⠉⠹
+⠇⠀⠀⠀⠀⠀⠀⠀⠀⠀⠀⠀⠀⠀⠇⠀⠀⠀⠀⠀⠸
+⠇⠀⠀⠀⠀⠀⠀⠀⠀⠀⠀⠀⠀⠀⠇⠀⠀⠀⠀⠀⠸
+⠇⠀⠀⠏⠉⠉⠉⠉⠉⠹⠀⠀⠀⠀⠇⠀⠀⠀⠀⠀⠸
+⠇⠀⠀⠇⠀⠀⠀⠀⠀⠸⠀⠀⠀⠀⠇⠀⠀⠀⠀⠀⠸
+⠇⠀⠀⠇⠀⠀⠀⠀⠀⠸⠀⠀⠀⠀⠇⠀⠀⠀⠀⠀⠸
+⠧⠤⠤⠧⠤⠤⠤⠤⠤⠼⠤⠤⠤⠤⠧⠤⠤⠤⠤⠤⠼⠤⠤⠤⠤
+
+⠀⠀⠀⠀⠠⠚⠁⠝⠀⠀⠀⠀⠀⠀⠀⠠⠋⠑⠃
+
+
+
+⠏⠉⠉⠉⠉⠉⠹
+⠇⠀⠀⠀⠀⠀⠸
+⠇⠀⠀⠀⠀⠀⠸
+⠇⠀⠀⠀⠀⠀⠸⠀⠀⠀⠀⠏⠉⠉⠉⠇
+⠇⠀⠀⠀⠀⠀⠸⠀⠀⠀⠀⠇⠀⠀⠀⠇⠏⠉⠉⠉⠇
+⠇⠀⠀⠀⠀⠀⠸⠀⠀⠀⠀⠇⠀⠀⠀⠇⠇⠀⠀⠀⠇
+⠇⠀⠀⠀⠀⠀⠸⠀⠀⠀⠀⠇⠀⠀⠀⠇⠇⠀⠀⠀⠇
+⠇⠀⠀⠀⠀⠀⠸⠀⠀⠀⠀⠇⠀⠀⠀⠇⠇⠀⠀⠀⠇
+⠧⠤⠤⠤⠤⠤⠼⠤⠤⠤⠤⠧⠤⠤⠤⠧⠧⠤⠤⠤⠧
+
+⠀⠠⠍⠁⠗⠀⠀⠀⠀⠀⠀⠀⠀⠠⠁⠏⠗
+

@@ -1,0 +1,12 @@
+#!/bin/sh
+# Runs README.md's example, and compares all that it writes.
+set -e
+example="$(dirname "$0")/../example"
+
+"$PROGRAM" "$example/bars.pbm" --labels "$example/bars.labels" --width 28 --height 15 >pages 2>report
+cmp pages "$example/bars.txt"
+diff - report <<'END'
+2 pages, 2 across and 1 down
+the break before x=50 cuts 1 line
+warning: lines too close to feel apart from 80,19 to 82,30, starting on page 2
+END
