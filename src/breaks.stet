@@ -1,19 +1,11 @@
-// Chooses the page breaks along one axis of a drawing.
-import ./cuts { Axis, LineWidth }
-import ./drawing { Drawing }
+// Chooses the page breaks along one axis of a drawing. `lines_cut` has an item for each cell along
+// it, which is the count for a break just before that cell.
 
 // How many cells a page has across, or how many lines it has down.
 pub type PageLength = Int where it >= 1
 pub type Percent = Int where 1 <= it <= 100
-pub type CellLength = Int where 2 <= it <= 4
 
-pub data Rules {
-  axis: Axis,
-  cell_length: CellLength,  // in dots
-  page_length: PageLength,
-  min_fill: Percent,
-  line_width: LineWidth,
-}
+pub data Rules { page_length: PageLength, min_fill: Percent }
 
 // The cells from `start` up to `end` go on one column or row of pages.
 pub data Span { start: Size, end: Size }
@@ -21,10 +13,10 @@ pub data Span { start: Size, end: Size }
 pub spec fn Span.has(self, cell: Int) -> Bool { @start <= cell < @end }
 
 // Whether the spans cover the drawing, each fits a page, and no break could be better placed.
-pub spec fn is_best_split(spans: [Span], picture: Drawing, rules: Rules) -> Bool {
-  covers(spans, rules.cell_count(picture))
+pub spec fn is_best_split(spans: [Span], lines_cut: [Int], rules: Rules) -> Bool {
+  covers(spans, lines_cut.size)
     and every span in spans { span.end - span.start <= rules.page_length }
-    and every i in 0..spans.size - 1 { ends_at_best_break(picture, rules, spans[i]) }
+    and every i in 0..spans.size - 1 { ends_at_best_break(lines_cut, rules, spans[i]) }
 }
 
 // Whether the spans run from 0 to `length`, with no gap and no overlap.
@@ -41,22 +33,22 @@ spec fn is_allowed(rules: Rules, length: Int) -> Bool {
   length <= rules.page_length and 100 * length >= rules.min_fill * rules.page_length
 }
 
-spec fn ends_at_best_break(picture: Drawing, rules: Rules, span: Span) -> Bool {
-  is_allowed(rules, span.end - span.start) and every other: Size {
-    if is_allowed(rules, other - span.start) {
-      rules.lines_cut(picture, span.end) <= rules.lines_cut(picture, other)
+spec fn ends_at_best_break(lines_cut: [Int], rules: Rules, span: Span) -> Bool {
+  span.start + rules.page_length < lines_cut.size
+    and is_allowed(rules, span.end - span.start)
+    and every other: Size {
+      if is_allowed(rules, other - span.start) { lines_cut[span.end] <= lines_cut[other] }
     }
-  }
 }
 
 // Returns the spans in order. There's a break between each and the next.
-pub fn split(picture: Drawing, rules: Rules) -> List<Span> {
-  claim is_best_split(result, picture, rules)
+pub fn split(lines_cut: [Int], rules: Rules) -> List<Span> {
+  claim is_best_split(result, lines_cut, rules)
 
-  length = rules.cell_count(picture)
+  length = lines_cut.size
   var spans = List<Span>(), start: Size = 0
   while length - start > rules.page_length {
-    end = best_break(picture, rules, start + rules.shortest_span(), start + rules.page_length)
+    end = best_break(lines_cut, start + rules.shortest_span(), start + rules.page_length)
     spans.push(Span { start, end })
     start = end
   }
@@ -66,21 +58,19 @@ pub fn split(picture: Drawing, rules: Rules) -> List<Span> {
 }
 
 // Of equally good positions this takes the last, which makes the fullest page.
-fn best_break(picture: Drawing, rules: Rules, first: Size, last: Size) -> Size {
-  require first <= last
+fn best_break(lines_cut: [Int], first: Size, last: Size) -> Size {
+  require first <= last < lines_cut.size
   claim first <= result <= last
-  claim every other in first..last + 1 {
-    rules.lines_cut(picture, result) <= rules.lines_cut(picture, other)
-  }
+  claim every other in first..last + 1 { lines_cut[result] <= lines_cut[other] }
 
-  var best = last, fewest = rules.lines_cut(picture, last)
+  var best = last, fewest = lines_cut[last]
   for position in reverse first..last {
-    invariant first <= best <= last and fewest == rules.lines_cut(picture, best)
+    invariant first <= best <= last and fewest == lines_cut[best]
 
     // No position that has been tried cuts fewer lines.
-    invariant every other in position..last + 1 { fewest <= rules.lines_cut(picture, other) }
+    invariant every other in position..last + 1 { fewest <= lines_cut[other] }
 
-    lines = rules.lines_cut(picture, position)
+    lines = lines_cut[position]
     if lines < fewest { (best, fewest) = (position, lines) }
   }
 
@@ -94,15 +84,6 @@ pub fn find_span(spans: [Span], cell: Size) -> Size {
   }
 
   spans.partition_point(span => span.end <= cell)
-}
-
-// Counts for a break just before the cell at `position`.
-pub fn Rules.lines_cut(self, picture: Drawing, position: Size) -> Int {
-  cuts.lines_cut(picture, @axis, position * @cell_length, @line_width)
-}
-
-fn Rules.cell_count(self, picture: Drawing) -> Size {
-  (if @axis is :x { picture.width } else { picture.height }).ceil_div(@cell_length)
 }
 
 fn Rules.shortest_span(self) -> Size { (@page_length * @min_fill).ceil_div(100) }

@@ -1,8 +1,12 @@
+import ./cells { CellHeight }
+import ./cuts { Axis }
+import ./plain
 import ./sketches { scatter, sketch }
+import ./survey
 
 fn ends(rows: Str, page_length: PageLength, min_fill: Percent) -> List<Int> {
-  rules = Rules { axis: :x, cell_length: 2, page_length, min_fill, line_width: 4 }
-  split(sketch(rows), rules).map(span => Int(span.end))
+  counts = survey.count_cuts(sketch(rows), 3, 4)
+  split(counts.columns, Rules { page_length, min_fill }).map(span => Int(span.end))
 }
 
 test "a drawing that fits has no break" { expect ends("####.###", 4, 1) == [4] }
@@ -18,14 +22,16 @@ type ShortPage = Int where 1 <= it <= 12
 
 test "the spans cover the drawing, and no allowed break would cut fewer lines" (
   axis: Axis,
-  cell_length: CellLength,
+  cell_height: CellHeight,
   page_length: ShortPage,
   min_fill: Percent,
   seed: u32,
 ) {
   picture = scatter(41, 29, seed)
   dots = if axis is :x { 41 } else { 29 }
-  spans = split(picture, Rules { axis, cell_length, page_length, min_fill, line_width: 2 })
+  cell_length = if axis is :x { 2 } else { cell_height }
+  counts = survey.count_cuts(picture, cell_height, 2)
+  spans = split(counts.along(axis), Rules { page_length, min_fill })
   var next = 0
   for index, span in spans {
     expect span.start == next and 1 <= span.end - span.start <= page_length
@@ -33,10 +39,10 @@ test "the spans cover the drawing, and no allowed break would cut fewer lines" (
     if index == spans.size - 1 { break }
 
     expect 100 * (span.end - span.start) >= min_fill * page_length
-    chosen = cuts.lines_cut(picture, axis, span.end * cell_length, 2)
+    chosen = plain.lines_cut(picture, axis, span.end * cell_length, 2)
     for length in 1..=page_length {
       if 100 * length < min_fill * page_length { continue }
-      expect chosen <= cuts.lines_cut(picture, axis, (span.start + length) * cell_length, 2)
+      expect chosen <= plain.lines_cut(picture, axis, (span.start + length) * cell_length, 2)
     }
   }
 

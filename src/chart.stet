@@ -3,7 +3,7 @@ part chart_rules
 
 import ./breaks { PageLength, Percent, Span }
 import ./cells { CellHeight, cell_width }
-import ./cuts { Axis, LineWidth }
+import ./cuts { Axis, Counts }
 import ./drawing { Drawing }
 import ./labels { Label }
 import ./page { Page, Spot }
@@ -14,7 +14,6 @@ pub data Settings {
   page_height: PageLength,
   cell_height: CellHeight,
   min_fill: Percent,
-  line_width: LineWidth,
   reach: Reach,
 }
 
@@ -30,8 +29,15 @@ pub table Reason | message: Str {
 pub data Chart { columns: List<Span>, rows: List<Span>, pages: List<Page> }
 
 // Also returns what became of each label. An earlier label has the first choice of a spot.
-pub fn lay_out(picture: Drawing, wanted: [Label], settings: Settings) -> (Chart, List<Outcome>) {
-  claim result.0.is_split_well(picture, settings)
+pub fn lay_out(
+  picture: Drawing,
+  counts: Counts,
+  wanted: [Label],
+  settings: Settings,
+) -> (Chart, List<Outcome>) {
+  require counts.columns.size == picture.width.ceil_div(cell_width)
+  require counts.lines.size == picture.height.ceil_div(settings.cell_height)
+  claim result.0.is_split_well(counts, settings)
   claim result.0.holds_drawing(picture, settings)
   claim result.1.size == wanted.size
   claim every i, label in wanted { result.0.bears_out(result.1[i], label, settings) }
@@ -45,23 +51,23 @@ pub fn lay_out(picture: Drawing, wanted: [Label], settings: Settings) -> (Chart,
     sheet.width <= settings.page_width and sheet.height <= settings.page_height
   }
 
-  var laid_out = paginate(picture, settings), outcomes = List<Outcome>()
+  var laid_out = paginate(picture, counts, settings), outcomes = List<Outcome>()
   for done, label in wanted {
     invariant outcomes.size == done
     invariant every i in 0..done { laid_out.bears_out(outcomes[i], wanted[i], settings) }
 
-    outcomes.push(laid_out.place(label, picture, settings))
+    outcomes.push(laid_out.place(label, picture, counts, settings))
   }
 
   (laid_out, outcomes)
 }
 
-fn paginate(picture: Drawing, settings: Settings) -> Chart {
-  claim result.is_split_well(picture, settings)
+fn paginate(picture: Drawing, counts: Counts, settings: Settings) -> Chart {
+  claim result.is_split_well(counts, settings)
   claim result.holds_drawing(picture, settings)
 
-  columns = breaks.split(picture, settings.break_rules(:x))
-  rows = breaks.split(picture, settings.break_rules(:y))
+  columns = breaks.split(counts.columns, settings.break_rules(:x))
+  rows = breaks.split(counts.lines, settings.break_rules(:y))
   grid = cells.pack(picture, settings.cell_height)
   pages = List.filled_by(rows.size * columns.size, index => {
     (row, column) = (index / columns.size, index % columns.size)
@@ -73,8 +79,14 @@ fn paginate(picture: Drawing, settings: Settings) -> Chart {
   Chart { columns, rows, pages }
 }
 
-fn Chart.place(edit self, label: Label, picture: Drawing, settings: Settings) -> Outcome {
-  proved require @is_split_well(picture, settings), @holds_drawing(picture, settings)
+fn Chart.place(
+  edit self,
+  label: Label,
+  picture: Drawing,
+  counts: Counts,
+  settings: Settings,
+) -> Outcome {
+  proved require @is_split_well(counts, settings), @holds_drawing(picture, settings)
   claim @columns == old @columns and @rows == old @rows and @pages.size == old @pages.size
   claim every i, sheet in @pages { sheet.only_adds_labels_to((old @pages)[i]) }
   claim @bears_out(result, label, settings)
@@ -99,11 +111,8 @@ pub fn Chart.locate(self, column: Size, line: Size) -> (Size, Spot) {
 
 pub fn Settings.break_rules(self, axis: Axis) -> breaks.Rules {
   breaks.Rules {
-    axis,
-    cell_length: if axis is :x { cell_width } else { @cell_height },
     page_length: if axis is :x { @page_width } else { @page_height },
     min_fill: @min_fill,
-    line_width: @line_width,
   }
 }
 

@@ -1,5 +1,6 @@
 import random
 import ./sketches { scatter }
+import ./survey
 
 type Side = Int where 1 <= it <= 60
 type ShortPage = Int where 1 <= it <= 16
@@ -12,7 +13,6 @@ fn Paper.settings(self) -> Settings {
     page_height: @height,
     cell_height: @cell_height,
     min_fill: @min_fill,
-    line_width: 4,
     reach: 3,
   }
 }
@@ -63,7 +63,10 @@ test "every dot is embossed once, in its place" (
   seed: u32,
 ) {
   picture = scatter(width, height, seed)
-  expect embossed_dots(lay_out(picture, [], paper.settings()).0, paper) == drawn_dots(picture)
+  expect embossed_dots(
+    lay_out(picture, survey.count_cuts(picture, paper.cell_height, 4), [], paper.settings()).0,
+    paper,
+  ) == drawn_dots(picture)
 }
 
 fn random_labels(width: Side, height: Side, seed: u32) -> List<Label> {
@@ -90,7 +93,8 @@ test "a placed label is whole, on its point's page, and clear of all else there"
 ) {
   picture = scatter(width, height, seed)
   wanted = random_labels(width, height, seed)
-  (laid_out, outcomes) = lay_out(picture, wanted, paper.settings())
+  (laid_out, outcomes) =
+    lay_out(picture, survey.count_cuts(picture, paper.cell_height, 4), wanted, paper.settings())
   expect outcomes.size == wanted.size
 
   var expected = drawn_dots(picture)

@@ -1,9 +1,9 @@
 // What it means for a chart to be laid out correctly. `lay_out` claims all of it.
 part of chart
 
-spec fn Chart.is_split_well(self, picture: Drawing, settings: Settings) -> Bool {
-  breaks.is_best_split(@columns, picture, settings.break_rules(:x))
-    and breaks.is_best_split(@rows, picture, settings.break_rules(:y))
+spec fn Chart.is_split_well(self, counts: Counts, settings: Settings) -> Bool {
+  breaks.is_best_split(@columns, counts.columns, settings.break_rules(:x))
+    and breaks.is_best_split(@rows, counts.lines, settings.break_rules(:y))
 }
 
 // Whether there's one page for each column and row, with just the drawing's cells that fall there.

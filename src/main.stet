@@ -13,6 +13,7 @@ import ./page { Page }
 import ./pbm
 import ./placement { Reach }
 import ./report
+import ./survey
 
 type CellDots = Int where it == 6 or it == 8, "has to be 6 or 8"
 
@@ -56,15 +57,15 @@ fn run(options: Options) -> u8 {
     page_height: options.height,
     cell_height: options.dots / 2,
     min_fill: options.min_fill,
-    line_width: options.line_width,
     reach: options.reach,
   }
 
-  (laid_out, outcomes) = chart.lay_out(picture, wanted, settings)
+  counts = survey.count_cuts(picture, settings.cell_height, options.line_width)
+  (laid_out, outcomes) = chart.lay_out(picture, counts, wanted, settings)
   unplaced = report.unplaced_labels(wanted, outcomes)
 
   // The report comes first, so that it's complete even if the pages' reader goes away.
-  for line in report.layout(picture, settings, laid_out) { io.print_error(line) }
+  for line in report.layout(counts, settings, laid_out) { io.print_error(line) }
   for region in crowding.find(picture, options.gap) {
     io.print_error(report.warning(region, settings, laid_out))
   }

@@ -2,20 +2,19 @@
 import ./cells { cell_width }
 import ./chart { Chart, Outcome, Settings }
 import ./crowding { Region }
-import ./cuts { Axis }
-import ./drawing { Drawing }
+import ./cuts { Axis, Counts }
 import ./labels { Label }
 
 // Says how to lay the sheets side by side, and what each break cuts.
-pub fn layout(picture: Drawing, settings: Settings, laid_out: Chart) -> List<Text> {
+pub fn layout(counts: Counts, settings: Settings, laid_out: Chart) -> List<Text> {
   pages = laid_out.pages.size.with_noun("page", "pages")
   var lines: List<Text> = ["{pages}, {laid_out.columns.size} across and {laid_out.rows.size} down"]
   for axis in Axis.all {
-    rules = settings.break_rules(axis)
+    cell_length = if axis is :x { cell_width } else { settings.cell_height }
     spans = if axis is :x { laid_out.columns } else { laid_out.rows }
     for span in spans[1..] {
-      cut = rules.lines_cut(picture, span.start).with_noun("line", "lines")
-      lines.push("the break before {axis.name}={span.start * rules.cell_length} cuts {cut}")
+      cut = counts.along(axis)[span.start].with_noun("line", "lines")
+      lines.push("the break before {axis.name}={span.start * cell_length} cuts {cut}")
     }
   }
 

@@ -27,3 +27,23 @@ pub fn scatter(width: Size, height: Size, seed: u32) -> Drawing {
 
   picture
 }
+
+// Draws a few lines as a chart has them: level, upright or slanted, and one to three dots thick.
+pub fn strokes(width: Size, height: Size, seed: u32) -> Drawing {
+  var rng = random.new(seed), picture = Drawing.blank(width, height)
+  for _ in 0..2 + rng.below(6) {
+    (left, top, thickness) = (rng.below(width), rng.below(height), 1 + rng.below(3))
+    across = if rng.below(4) == 0 { 0 } else { rng.below(width) - left }
+    down = if rng.below(4) == 0 { 0 } else { rng.below(height) - top }
+    steps = max(max(across.abs(), down.abs()), 1)
+    for step in 0..=steps {
+      for nib in 0..thickness * thickness {
+        x = left + across * step / steps + nib % thickness
+        y = top + down * step / steps + nib / thickness
+        if picture.contains(x, y) { picture.raise(x, y) }
+      }
+    }
+  }
+
+  picture
+}

@@ -1,0 +1,59 @@
+// A few of a drawing's rows, laid out so that vector code needn't test for the drawing's edges.
+import ./drawing { Drawing, dot_bit, row_bytes }
+
+// The bytes before the first row and after the last, into which a load may stray.
+pub const padding = 128
+
+// The rows from `top` up to `bottom`, and `margin` more on each side, which are blank if they're
+// outside the drawing. They're packed as in a raw PBM file, so a reader has to mask off any bits
+// that it loads from beyond either end of a row, including the spare ones in its last byte.
+pub type Band {
+  pub readonly width: Size,
+  pub readonly top: Size,
+  pub readonly bottom: Size,
+  pub readonly margin: Size,
+  pub readonly bytes: List<u8>,
+}
+
+// A count for each row of such a band fits in a byte.
+pub const max_rows = 255
+
+pub fn Band.blank(width: Size, top: Size, bottom: Size, margin: Size) -> Band {
+  size = row_bytes(width) * (bottom - top + 2 * margin) + 2 * padding
+  Band { width, top, bottom, margin, bytes: List.filled(size, u8(0)) }
+}
+
+pub fn Band.copy_of(picture: Drawing, top: Size, bottom: Size, margin: Size) -> Band {
+  var rows = Band.blank(picture.width, top, bottom, margin)
+  for y in max(top - margin, 0)..min(bottom + margin, picture.height) {
+    rows.bytes[rows.start(y)..rows.start(y + 1)].copy_from(picture.row(y))
+  }
+
+  rows
+}
+
+pub inline fn Band.stride(self) -> Size { row_bytes(@width) }
+
+// Returns where a row starts in `bytes`.
+pub inline fn Band.start(self, y: Int) -> Size { padding + (y - @top + @margin) * @stride() }
+
+pub inline fn Band.has_dot(self, x: Int, y: Int) -> Bool {
+  0 <= x < @width and @bytes[@start(y) + x / 8] & dot_bit(x) != 0
+}
+
+pub inline fn load<n>(bytes: [u8], at: Int) -> [u8; n] {
+  require 0 <= at <= bytes.size - n
+
+  var vector = [u8(0); n]
+  for k in 0..n { vector[k] = bytes[at + k] }
+  vector
+}
+
+// For a word whose highest bit is the dot at `left`, returns the bits that are inside the drawing.
+pub inline fn inside_bits(left: Int, width: Size) -> u64 {
+  first_bits(width - left) & ~first_bits(-left)
+}
+
+inline fn first_bits(count: Int) -> u64 {
+  if count >= 64 { ~u64(0) } else if count <= 0 { 0 } else { ~(~u64(0) >> count) }
+}
