@@ -1,11 +1,10 @@
 import ./cells { CellHeight }
 import ./cuts { Axis }
 import ./plain
-import ./sketches { scatter, sketch }
-import ./survey
+import ./sketches { count_cuts, scatter, sketch }
 
 fn ends(rows: Str, page_length: PageLength, min_fill: Percent) -> List<Int> {
-  counts = survey.count_cuts(sketch(rows), 3, 4)
+  counts = count_cuts(sketch(rows), 3, 4)
   split(counts.columns, Rules { page_length, min_fill }).map(span => Int(span.end))
 }
 
@@ -30,7 +29,7 @@ test "the spans cover the drawing, and no allowed break would cut fewer lines" (
   picture = scatter(41, 29, seed)
   dots = if axis is :x { 41 } else { 29 }
   cell_length = if axis is :x { 2 } else { cell_height }
-  counts = survey.count_cuts(picture, cell_height, 2)
+  counts = count_cuts(picture, cell_height, 2)
   spans = split(counts.along(axis), Rules { page_length, min_fill })
   var next = 0
   for index, span in spans {

@@ -1,6 +1,5 @@
 import random
-import ./sketches { scatter }
-import ./survey
+import ./sketches { count_cuts, scatter }
 
 type Side = Int where 1 <= it <= 60
 type ShortPage = Int where 1 <= it <= 16
@@ -64,7 +63,7 @@ test "every dot is embossed once, in its place" (
 ) {
   picture = scatter(width, height, seed)
   expect embossed_dots(
-    lay_out(picture, survey.count_cuts(picture, paper.cell_height, 4), [], paper.settings()).0,
+    lay_out(picture, count_cuts(picture, paper.cell_height, 4), [], paper.settings()).0,
     paper,
   ) == drawn_dots(picture)
 }
@@ -94,7 +93,7 @@ test "a placed label is whole, on its point's page, and clear of all else there"
   picture = scatter(width, height, seed)
   wanted = random_labels(width, height, seed)
   (laid_out, outcomes) =
-    lay_out(picture, survey.count_cuts(picture, paper.cell_height, 4), wanted, paper.settings())
+    lay_out(picture, count_cuts(picture, paper.cell_height, 4), wanted, paper.settings())
   expect outcomes.size == wanted.size
 
   var expected = drawn_dots(picture)

@@ -1,10 +1,17 @@
-import ./sketches { scatter, sketch }
+import ./drawing { Drawing }
+import ./regions { Region }
+import ./sketches { scatter, sketch, strokes }
+import ./survey { BandHeight }
+
+fn search(picture: Drawing, gap: Gap, band_height: BandHeight = 16) -> List<Region> {
+  survey.run(picture, survey.Rules { cell_height: 3, line_width: 4, gap }, band_height).crowded
+}
 
 test "two lines with one blank between them are too close, and with two they aren't" {
-  expect find(sketch("#### .... ####"), 2)
+  expect search(sketch("#### .... ####"), 2)
     == [Region { left: 0, top: 0, right: 3, bottom: 2, first_x: 0 }]
-  expect find(sketch("#### .... .... ####"), 2).is_empty()
-  expect find(sketch("#### .... .... ####"), 3).size == 1
+  expect search(sketch("#### .... .... ####"), 2).is_empty()
+  expect search(sketch("#### .... .... ####"), 3).size == 1
 }
 
 test "corners, crossings and filled areas aren't crowded" {
@@ -14,17 +21,17 @@ test "corners, crossings and filled areas aren't crowded" {
     "#...# .#.#. ..#.. .#.#. #...#",
     "#### #### ####",
   )
-  expect find(sketch(shape), each(1, 2, 3, max_gap)).is_empty()
+  expect search(sketch(shape), each(1, 2, 3, max_gap)).is_empty()
 }
 
 test "bars on one axis are still separate further up" {
   bars = sketch("#.# #.# #.# #.# #.# #.# #.# ###")
-  expect find(bars, 2) == [Region { left: 0, top: 0, right: 2, bottom: 2, first_x: 0 }]
+  expect search(bars, 2) == [Region { left: 0, top: 0, right: 2, bottom: 2, first_x: 0 }]
 }
 
 test "the largest gap is measured exactly" {
-  expect find(sketch("#.........#"), max_gap).size == 1
-  expect find(sketch("#..........#"), max_gap).is_empty()
+  expect search(sketch("#.........#"), max_gap).size == 1
+  expect search(sketch("#..........#"), max_gap).is_empty()
 }
 
 type Dot = (Int, Int)
@@ -43,7 +50,13 @@ fn dots_near(picture: Drawing, center: Dot, radius: Int) -> List<Dot> {
   dots
 }
 
-const anywhere = 80
+fn all_dots(picture: Drawing) -> List<Dot> {
+  List
+    .filled_by(picture.width * picture.height, at => (at % picture.width, at / picture.width))
+    .filter(((x, y)) => picture.has_dot(x, y))
+}
+
+const anywhere = Int.max_value()
 
 // Returns the dots that `start` leads to, without going further from it than `radius`.
 fn reachable(picture: Drawing, start: Dot, hop: Int, radius: Int) -> Set<Dot> {
@@ -61,7 +74,7 @@ fn reachable(picture: Drawing, start: Dot, hop: Int, radius: Int) -> Set<Dot> {
 
 fn plain_find(picture: Drawing, gap: Gap) -> List<Region> {
   var crowded = Drawing.blank(picture.width, picture.height)
-  for (x, y) in dots_near(picture, (0, 0), anywhere) {
+  for (x, y) in all_dots(picture) {
     if [(x - 1, y), (x + 1, y), (x, y - 1), (x, y + 1)].all(dot => picture.has_dot(dot.0, dot.1)) {
       continue
     }
@@ -71,7 +84,7 @@ fn plain_find(picture: Drawing, gap: Gap) -> List<Region> {
   }
 
   var regions = List<Region>(), seen = Set<Dot>()
-  for first in dots_near(crowded, (0, 0), anywhere) {
+  for first in all_dots(crowded) {
     if seen.has(first) { continue }
     group = reachable(crowded, first, gap, anywhere)
     seen.add_all(group)
@@ -93,13 +106,29 @@ type SmallGap = Int where 1 <= it <= 4
 
 test "the search matches a plain version" (gap: SmallGap, is_wide: Bool, seed: u32) {
   picture = if is_wide { scatter(75, 4, seed) } else { scatter(13, 18, seed) }
-  expect find(picture, gap) == plain_find(picture, gap)
+  expect search(picture, gap) == plain_find(picture, gap)
+}
+
+type ShortBand = Int where 1 <= it <= 30
+
+test "it matches on crossing lines, at any gap and in bands of any height" (
+  gap: Gap,
+  band_height: ShortBand,
+  seed: u32,
+) {
+  picture = strokes(30, 26, seed)
+  expect search(picture, gap, band_height) == plain_find(picture, gap)
+}
+
+test "it matches across the edges of words and vectors" {
+  (picture, gap) = (scatter(each(440, 501), 3, u32(each(0..4))), each(2, 4, 5, 8))
+  expect search(picture, gap) == plain_find(picture, gap)
 }
 
 test "close dots that are joined nowhere always get a warning between them" (gap: Gap, seed: u32) {
   picture = scatter(12, 12, seed)
-  regions = find(picture, gap)
-  for (x, y) in dots_near(picture, (0, 0), anywhere) {
+  regions = search(picture, gap)
+  for (x, y) in all_dots(picture) {
     line = reachable(picture, (x, y), 1, anywhere)
     for (other_x, other_y) in dots_near(picture, (x, y), gap).filter(dot => not line.has(dot)) {
       expect regions.any(

@@ -1,12 +1,12 @@
 import ./drawing { Drawing }
 import ./plain { lines_cut }
-import ./sketches { scatter, sketch, strokes }
+import ./sketches { count_cuts, scatter, sketch, strokes }
 import ./survey { BandHeight }
 
 // Two blank rows on top bring the cut to the end of the first line of cells.
 fn between_rows(rows: Str) -> Int {
   blank = ".".repeat(rows.size / 2)
-  survey.count_cuts(sketch("{blank} {blank} {rows}"), 3, 4).lines[1]
+  count_cuts(sketch("{blank} {blank} {rows}"), 3, 4).lines[1]
 }
 
 test "thin, thick and slanted lines each count once" {
@@ -70,7 +70,7 @@ fn expect_plain_counts(
   band_height: BandHeight,
 ) {
   (across, down) = (picture.width.ceil_div(2), picture.height.ceil_div(cell_height))
-  expect survey.count_cuts(picture, cell_height, line_width, band_height) == Counts {
+  expect count_cuts(picture, cell_height, line_width, band_height) == Counts {
     columns: List.filled_by(across, column => lines_cut(picture, :x, 2 * column, line_width)),
     lines: List.filled_by(down, line => lines_cut(picture, :y, cell_height * line, line_width)),
   }

@@ -7,10 +7,6 @@ pub type Drawing { pub readonly width: Size, pub readonly height: Size, bits: Li
   claim @bits.size == row_bytes(@width) * @height
   claim every y in 0..@height { ends_blank(@bits, @width, y) }
 
-// This many dots lie within eight bytes, wherever they start.
-pub const max_strip = 57
-pub type StripLength = Int where 1 <= it <= max_strip
-
 pub fn row_bytes(width: Size) -> Size { (width + 7) / 8 }
 
 pub fn Drawing.blank(width: Size, height: Size) -> Drawing {
@@ -54,29 +50,6 @@ pub fn Drawing.raise(edit self, x: Int, y: Int) {
   at = y * row_bytes(@width) + x / 8
   proof stays_blank(@bits[at], dot_bit(x), spare_bits(@width))
   @bits[at] |= dot_bit(x)
-}
-
-pub fn Drawing.erase(edit self, x: Int, y: Int) {
-  require @contains(x, y)
-
-  at = y * row_bytes(@width) + x / 8
-  proof stays_blank(@bits[at], dot_bit(x), spare_bits(@width))
-  @bits[at] &= ~dot_bit(x)
-}
-
-// Returns `count` dots of a row from x on, with the rightmost in the lowest bit.
-pub inline fn Drawing.strip(self, x: Int, y: Int, count: StripLength) -> u64 {
-  if not 0 <= y < @height { return 0 }
-  bytes = @row(y)
-  first = x.floor_div(8)
-  var word = u64(0)
-  if 0 <= first <= bytes.size - 8 {
-    word = bytes.load_be64(first)
-  } else {
-    for at in first..first + 8 { word = (word <<% 8) | u64(bytes.get(at) else 0) }
-  }
-
-  (word <<% x.floor_mod(8)) >> (64 - count)
 }
 
 pub fn dot_bit(x: Int) -> u8 { u8(0x80) >> x.floor_mod(8) }

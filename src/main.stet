@@ -60,15 +60,20 @@ fn run(options: Options) -> u8 {
     reach: options.reach,
   }
 
-  counts = survey.count_cuts(picture, settings.cell_height, options.line_width)
+  rules = survey.Rules {
+    cell_height: settings.cell_height,
+    line_width: options.line_width,
+    gap: options.gap,
+  }
+
+  survey.Survey { counts, crowded } =
+    survey.run(picture, rules, survey.best_band_height(picture.width))
   (laid_out, outcomes) = chart.lay_out(picture, counts, wanted, settings)
   unplaced = report.unplaced_labels(wanted, outcomes)
 
   // The report comes first, so that it's complete even if the pages' reader goes away.
   for line in report.layout(counts, settings, laid_out) { io.print_error(line) }
-  for region in crowding.find(picture, options.gap) {
-    io.print_error(report.warning(region, settings, laid_out))
-  }
+  for region in crowded { io.print_error(report.warning(region, settings, laid_out)) }
 
   for line in unplaced { io.print_error(line) }
   print_pages(laid_out.pages, options.format)

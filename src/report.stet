@@ -1,9 +1,9 @@
 // Words what the operator should know about a chart. Positions are in the drawing's dots.
 import ./cells { cell_width }
 import ./chart { Chart, Outcome, Settings }
-import ./crowding { Region }
 import ./cuts { Axis, Counts }
 import ./labels { Label }
+import ./regions { Region }
 
 // Says how to lay the sheets side by side, and what each break cuts.
 pub fn layout(counts: Counts, settings: Settings, laid_out: Chart) -> List<Text> {

@@ -1,6 +1,9 @@
-// Drawings for the other tests to use.
+// Drawings for the other tests to use, and their counts.
 import random
+import ./cells { CellHeight }
+import ./cuts { Counts, LineWidth }
 import ./drawing { Drawing }
+import ./survey { BandHeight }
 
 // Each word is a row, in which # is a dot.
 pub fn sketch(text: Str) -> Drawing {
@@ -46,4 +49,13 @@ pub fn strokes(width: Size, height: Size, seed: u32) -> Drawing {
   }
 
   picture
+}
+
+pub fn count_cuts(
+  picture: Drawing,
+  cell_height: CellHeight,
+  line_width: LineWidth,
+  band_height: BandHeight = 16,
+) -> Counts {
+  survey.run(picture, survey.Rules { cell_height, line_width, gap: 1 }, band_height).counts
 }

@@ -2,28 +2,42 @@
 import cores
 import ./band { Band }
 import ./cells { CellHeight }
+import ./crowding { Gap }
 import ./cuts { LineWidth }
-import ./drawing { Drawing }
+import ./drawing { Drawing, row_bytes }
+import ./regions { Merger, Region }
 
 pub type BandHeight = Int where 1 <= it <= band.max_rows
 
-pub fn count_cuts(
-  picture: Drawing,
-  cell_height: CellHeight,
-  line_width: LineWidth,
-  band_height: BandHeight = 128,
-) -> cuts.Counts {
+pub data Rules { cell_height: CellHeight, line_width: LineWidth, gap: Gap }
+
+// The regions are in the reading order of their first dots.
+pub data Survey { counts: cuts.Counts, crowded: List<Region> }
+
+// A band of about this size stays in a core's own cache.
+const band_bytes = 512 * 1024
+const min_band_height = 32
+
+pub fn best_band_height(width: Size) -> BandHeight {
+  (band_bytes / row_bytes(width)).clamp(min_band_height, band.max_rows)
+}
+
+pub fn run(picture: Drawing, rules: Rules, band_height: BandHeight) -> Survey {
   tops = List.filled_by(picture.height.ceil_div(band_height), index => index * band_height)
-  cores
-    .fold(
-      tops,
-      :in_order,
-      cuts.Tally.new(picture.width, line_width),
-      top => {
-        rows = Band.copy_of(picture, top, min(top + band_height, picture.height), 1)
-        cuts.count(rows, cell_height, line_width)
-      },
-      (edit tally, take counts) => tally.add(counts),
-    )
-    .finish()
+  (tally, merger) = cores.fold(
+    tops,
+    :in_order,
+    (cuts.Tally.new(picture.width, rules.line_width), Merger.new(rules.gap)),
+    top => {
+      bottom = min(top + band_height, picture.height)
+      rows = Band.copy_of(picture, top, bottom, crowding.margin(rules.gap))
+      (cuts.count(rows, rules.cell_height, rules.line_width), crowding.find(rows, rules.gap))
+    },
+    (edit totals, take found) => {
+      totals.0.add(found.0)
+      totals.1.add(found.1)
+    },
+  )
+
+  Survey { counts: tally.finish(), crowded: merger.finish() }
 }

@@ -16,5 +16,4 @@ proof fn apart_from_spare_bits(width: Size, x: Size, y: Size) {
 
 proof fn stays_blank(byte: u8, dot: u8, spare: u8) {
   claim if byte & spare == 0 and dot & spare == 0 { (byte | dot) & spare == 0 }
-  claim if byte & spare == 0 { (byte & ~dot) & spare == 0 }
 }
