@@ -3,73 +3,64 @@
 // A dot on the edge of a line is crowded if another dot is at most `gap` steps from it, straight or
 // diagonal, and no path of dots joins the two within twice that distance. A join that's further off
 // doesn't count, since nearly all the lines of a chart meet somewhere, such as at an axis.
-import ./band { Band, inside_bits }
+import ./band { Band }
+import ./flood { beside_unjoined }
 import ./regions { Run }
 import ./suspects
 
 // The fewest blank dots that keep two lines apart. The largest is about an inch.
 pub type Gap = Int where 1 <= it <= max_gap
-const max_gap = 10
-const max_side = 4 * max_gap + 1
-
-// The square around one dot, a word for each row, and the part of it that's joined to that dot.
-type Window { dots: [u64; max_side] = [0; max_side], joined: [u64; max_side] = [0; max_side] }
+pub const max_gap = 10
 
 // How many rows above and below a band the search looks at.
 pub fn margin(gap: Gap) -> Size { 2 * gap }
 
+// Each step decides most of what the last one left in doubt. The final one takes single dots, for
+// which the two areas are the same, so it's exact.
 pub fn find(rows: Band, gap: Gap) -> regions.BandRegions {
   require rows.margin >= margin(gap)
 
-  var crowded = List<Run>(), window = Window {}
-  for run in suspects.find(rows, gap, 8) {
-    for x in run.left..=run.right {
-      if window.is_crowded(rows, x, run.y, gap) {
-        crowded.push(Run { y: run.y, left: x, right: x })
-      }
-    }
-  }
-
+  possible = suspects.find(rows, gap, flood.max_run_length(gap))
+  likely = trim(possible, beside_unjoined(rows, possible, gap, :common))
+  certain = beside_unjoined(rows, likely, gap, :combined)
+  doubtful = unmarked_dots(likely, certain)
+  var crowded = trim(likely, certain)
+  crowded.append(trim(doubtful, beside_unjoined(rows, doubtful, gap, :combined)))
   regions.group(crowded, rows.top, rows.bottom, gap)
 }
 
-fn Window.is_crowded(edit self, rows: Band, x: Int, y: Int, gap: Gap) -> Bool {
-  radius = 2 * gap
-  side = 2 * radius + 1
-  for row in 0..side {
-    word = rows.bytes.load_be64(rows.start(y - radius + row) + ((x - radius) >> 3))
-    @dots[row] =
-      ((word <<% ((x - radius) & 7)) & inside_bits(x - radius, rows.width)) >> (64 - side)
-    @joined[row] = 0
+// Cuts each run down to its first and last marked dots, and drops those that have none.
+fn trim(take runs: List<Run>, marks: [u8]) -> List<Run> {
+  require marks.size == runs.size
+
+  var kept = 0
+  for index, marked in marks {
+    Run { y, left, .. } = runs[index]
+    runs[kept] = Run {
+      y,
+      left: left + marked.leading_zeros(),
+      right: left + 7 - marked.trailing_zeros(),
+    }
+
+    kept += Int(marked != 0)
   }
 
-  @joined[radius] = u64(1) << radius
-  while @has_separate_neighbor(gap) {
-    if not @spread(side) { return true }
+  runs.truncate(kept)
+  runs
+}
+
+fn unmarked_dots(runs: [Run], marks: [u8]) -> List<Run> {
+  require marks.size == runs.size
+
+  var dots = List<Run>()
+  for index, run in runs {
+    var rest = ~marks[index] & (u8(0xff) <<% (7 - (run.right - run.left)))
+    while rest != 0 {
+      x = run.left + 7 - rest.trailing_zeros()
+      dots.push(Run { y: run.y, left: x, right: x })
+      rest &= rest - 1
+    }
   }
 
-  false
-}
-
-fn Window.has_separate_neighbor(self, gap: Gap) -> Bool {
-  near_columns = ((u64(1) << (2 * gap + 1)) - 1) << gap
-  var separate = u64(0)
-  for row in gap..=3 * gap { separate |= @dots[row] & ~@joined[row] }
-  separate & near_columns != 0
-}
-
-// Joins dots that touch a joined one, in a sweep down and a sweep up. Returns false if none did.
-fn Window.spread(edit self, side: Int) -> Bool {
-  var added = u64(0)
-  for row in 1..side { added |= @join_row(row, row - 1) }
-  for row in reverse 0..side - 1 { added |= @join_row(row, row + 1) }
-  added != 0
-}
-
-// Returns the dots that it added.
-inline fn Window.join_row(edit self, row: Int, neighbor: Int) -> u64 {
-  seeds = @joined[row] | @joined[neighbor]
-  added = (seeds | (seeds << 1) | (seeds >> 1)) & @dots[row] & ~@joined[row]
-  @joined[row] |= added
-  added
+  dots
 }
