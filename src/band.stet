@@ -49,6 +49,12 @@ pub inline fn load<n>(bytes: [u8], at: Int) -> [u8; n] {
   vector
 }
 
+pub inline fn store<n>(edit bytes: [u8], at: Int, vector: [u8; n]) {
+  require 0 <= at <= bytes.size - n
+
+  for k in 0..n { bytes[at + k] = vector[k] }
+}
+
 // For a word whose highest bit is the dot at `left`, returns the bits that are inside the drawing.
 pub inline fn inside_bits(left: Int, width: Size) -> u64 {
   first_bits(width - left) & ~first_bits(-left)

@@ -1,19 +1,12 @@
-import ./sketches { scatter, sketch }
+import ./drawing { Drawing }
+import ./plain
+import ./sketches { grid_of, scatter, sketch }
 
-// Sets one dot at a time, by its number in braille. Dot n is bit n - 1.
-fn plain_pack(picture: Drawing, cell_height: Int) -> List<List<u8>> {
-  dot_numbers = [[1, 2, 3, 7], [4, 5, 6, 8]]
-  blank_line = List.filled((picture.width + 1) / 2, u8(0))
-  var lines = List.filled((picture.height + cell_height - 1) / cell_height, blank_line)
-  for y in 0..picture.height {
-    for x in 0..picture.width {
-      if picture.has_dot(x, y) {
-        lines[y / cell_height][x / 2] += u8(1 << (dot_numbers[x % 2][y % cell_height] - 1))
-      }
-    }
-  }
-
-  lines
+fn pack(picture: Drawing, cell_height: CellHeight) -> List<List<u8>> {
+  (width, height) = (picture.width.ceil_div(2), picture.height.ceil_div(cell_height))
+  grid = grid_of(picture, cell_height)
+  sheet = grid.page(0, width, height)
+  List.filled_by(height, line => List.filled_by(width, column => sheet.cell(column, line)))
 }
 
 test "a small drawing, worked by hand" {
@@ -31,11 +24,11 @@ test "the vector code matches the plain version" (
   seed: u32,
 ) {
   picture = scatter(width, height, seed)
-  expect pack(picture, cell_height) == plain_pack(picture, cell_height)
+  expect pack(picture, cell_height) == plain.pack(picture, cell_height)
 }
 
 test "it also matches at the edges of a vector" {
-  picture = scatter(each(248, 255, 256, 257, 512, 777), 7, each(1, 2, 3, 4))
+  picture = scatter(each(248, 255, 256, 257, 511, 512, 513, 777), 7, each(1, 2, 3, 4))
   cell_height = each(3, 4)
-  expect pack(picture, cell_height) == plain_pack(picture, cell_height)
+  expect pack(picture, cell_height) == plain.pack(picture, cell_height)
 }

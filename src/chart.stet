@@ -1,12 +1,11 @@
-// Lays a drawing and its labels out on pages.
-part chart_rules
-
+// Lays a drawing and its labels out on pages, a few rows of pages at a time.
+import ./band { Band }
+import ./braille { Encoding }
 import ./breaks { PageLength, Percent, Span }
 import ./cells { CellHeight, cell_width }
 import ./cuts { Axis, Counts }
-import ./drawing { Drawing }
 import ./labels { Label }
-import ./page { Page, Spot }
+import ./page { Grid, Output, Page, Spot }
 import ./placement { Reach }
 
 pub data Settings {
@@ -17,92 +16,113 @@ pub data Settings {
   reach: Reach,
 }
 
-pub type Outcome = placed(page: Size, start: Spot) | unplaced(Reason)
-
 pub table Reason | message: Str {
   outside        | "its point is outside the drawing"
   too_wide       | "it's wider than the page that has its point"
   no_room        | "there's no clear space within reach of its point"
 }
 
-// The pages are in reading order: left to right, and then top to bottom.
-pub data Chart { columns: List<Span>, rows: List<Span>, pages: List<Page> }
+// A label goes by its index among those that are wanted.
+pub data Placed { label: Size, page: Size, start: Spot }
+pub data Unplaced { label: Size, reason: Reason }
 
-// Also returns what became of each label. An earlier label has the first choice of a spot.
-pub fn lay_out(
-  picture: Drawing,
-  counts: Counts,
+// The pages are numbered in reading order: left to right, and then top to bottom.
+pub data Chart { settings: Settings, columns: List<Span>, rows: List<Span> }
+
+// How many cells of each line are packed at once for writing.
+const packed_columns = 1020
+
+pub fn Chart.new(counts: Counts, settings: Settings) -> Chart {
+  claim breaks.is_best_split(result.columns, counts.columns, settings.break_rules(:x))
+  claim breaks.is_best_split(result.rows, counts.lines, settings.break_rules(:y))
+
+  // No cell falls off the last page, or off the paper.
+  claim result.columns[result.columns.size - 1].end == counts.columns.size
+  claim result.rows[result.rows.size - 1].end == counts.lines.size
+  claim every span in result.columns { span.end - span.start <= settings.page_width }
+  claim every span in result.rows { span.end - span.start <= settings.page_height }
+
+  Chart {
+    settings,
+    columns: breaks.split(counts.columns, settings.break_rules(:x)),
+    rows: breaks.split(counts.lines, settings.break_rules(:y)),
+  }
+}
+
+// Places the chosen labels, whose pages have to be inside the band. An earlier one has the first
+// choice of a spot. Those that are placed come back in the order of their pages.
+pub fn Chart.place(
+  self,
+  rows: Band,
   wanted: [Label],
-  settings: Settings,
-) -> (Chart, List<Outcome>) {
-  require counts.columns.size == picture.width.ceil_div(cell_width)
-  require counts.lines.size == picture.height.ceil_div(settings.cell_height)
-  claim result.0.is_split_well(counts, settings)
-  claim result.0.holds_drawing(picture, settings)
-  claim result.1.size == wanted.size
-  claim every i, label in wanted { result.0.bears_out(result.1[i], label, settings) }
+  chosen: [Size],
+) -> (List<Placed>, List<Unplaced>) {
+  var points = chosen.map(label => (label, @locate(wanted[label].x, wanted[label].y)))
+  points.sort_by_int(((_, (index, _))) => index)
 
-  // No dot falls off the last page, or off the paper.
-  claim picture.width <= 2 * result.0.columns[result.0.columns.size - 1].end
-  claim picture.height <= settings.cell_height * result.0.rows[result.0.rows.size - 1].end
-  claim every span in result.0.columns { span.end - span.start <= settings.page_width }
-  claim every span in result.0.rows { span.end - span.start <= settings.page_height }
-  claim every sheet in result.0.pages {
-    sheet.width <= settings.page_width and sheet.height <= settings.page_height
+  var placed = List<Placed>(), unplaced = List<Unplaced>(), grid = Grid.new(), grid_row = -1
+  for (label, (index, point)) in points {
+    (across, row) = (@columns[index % @columns.size], index / @columns.size)
+    if row != grid_row or across.end > grid.columns.end {
+      grid.fill(rows, @settings.cell_height, across, @rows[row])
+      grid_row = row
+    }
+
+    size = wanted[label].cells.size
+    sheet = @page(grid, index % @columns.size, row)
+    if size > sheet.width {
+      unplaced.push(Unplaced { label, reason: :too_wide })
+    } else if placement.find_spot(sheet, size, point, @settings.reach) is some(start) {
+      // A space inside a label has no dots, but it isn't free for another label to use.
+      grid.put(across.start, start, size, (edit taken) => taken.fill(0xff))
+      placed.push(Placed { label, page: index, start })
+    } else {
+      unplaced.push(Unplaced { label, reason: :no_room })
+    }
   }
 
-  var laid_out = paginate(picture, counts, settings), outcomes = List<Outcome>()
-  for done, label in wanted {
-    invariant outcomes.size == done
-    invariant every i in 0..done { laid_out.bears_out(outcomes[i], wanted[i], settings) }
+  (placed, unplaced)
+}
 
-    outcomes.push(laid_out.place(label, picture, counts, settings))
+// Returns the text of some rows of pages, which have to be inside the band.
+pub fn Chart.write(
+  self,
+  rows: Band,
+  page_rows: Span,
+  wanted: [Label],
+  placed: [Placed],
+  encoding: Encoding,
+) -> List<u8> {
+  var output = Output.new(rows.bytes.size), grid = Grid.new(), waiting = placed
+  column_count = @columns[@columns.size - 1].end
+  for row in page_rows.start..page_rows.end {
+    for column, across in @columns {
+      if column == 0 or across.end > grid.columns.end {
+        end = min(max(across.end, across.start + packed_columns), column_count)
+        grid.fill(rows, @settings.cell_height, Span { start: across.start, end }, @rows[row])
+      }
+
+      while waiting is [next, ..] and next.page == row * @columns.size + column {
+        text = wanted[next.label].cells
+        grid.put(across.start, next.start, text.size, (edit taken) => taken.copy_from(text))
+        waiting = waiting[1..]
+      }
+
+      @page(grid, column, row).write(encoding, edit output)
+    }
   }
 
-  (laid_out, outcomes)
+  output.finish()
 }
 
-fn paginate(picture: Drawing, counts: Counts, settings: Settings) -> Chart {
-  claim result.is_split_well(counts, settings)
-  claim result.holds_drawing(picture, settings)
-
-  columns = breaks.split(counts.columns, settings.break_rules(:x))
-  rows = breaks.split(counts.lines, settings.break_rules(:y))
-  grid = cells.pack(picture, settings.cell_height)
-  pages = List.filled_by(rows.size * columns.size, index => {
-    (row, column) = (index / columns.size, index % columns.size)
-    width = room(columns, column, settings.page_width)
-    height = room(rows, row, settings.page_height)
-    Page.crop(grid, columns[column].start, rows[row].start, width, height)
-  })
-
-  Chart { columns, rows, pages }
+fn Chart.page(self, grid: Grid, column: Size, row: Size) -> Page {
+  width = room(@columns, column, @settings.page_width)
+  grid.page(@columns[column].start, width, room(@rows, row, @settings.page_height))
 }
 
-fn Chart.place(
-  edit self,
-  label: Label,
-  picture: Drawing,
-  counts: Counts,
-  settings: Settings,
-) -> Outcome {
-  proved require @is_split_well(counts, settings), @holds_drawing(picture, settings)
-  claim @columns == old @columns and @rows == old @rows and @pages.size == old @pages.size
-  claim every i, sheet in @pages { sheet.only_adds_labels_to((old @pages)[i]) }
-  claim @bears_out(result, label, settings)
-
-  if not picture.contains(label.x, label.y) { return :unplaced(:outside) }
-  (index, point) = @locate(label.x / cell_width, label.y / settings.cell_height)
-  edit sheet = @pages[index]
-  size = label.cells.size
-  if size > sheet.width { return :unplaced(:too_wide) }
-  start = placement.find_spot(sheet, size, point, settings.reach) else return :unplaced(:no_room)
-  sheet.add_label(start, label.cells)
-  :placed(index, start)
-}
-
-// For one of the whole drawing's cells, returns the index of its page and its spot there.
-pub fn Chart.locate(self, column: Size, line: Size) -> (Size, Spot) {
+// For one of the drawing's dots, returns the index of its page and the spot of its cell there.
+pub fn Chart.locate(self, x: Size, y: Size) -> (Size, Spot) {
+  (column, line) = (x / cell_width, y / @settings.cell_height)
   across = breaks.find_span(@columns, column)
   down = breaks.find_span(@rows, line)
   spot = Spot { column: column - @columns[across].start, line: line - @rows[down].start }

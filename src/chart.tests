@@ -1,5 +1,8 @@
 import random
-import ./sketches { count_cuts, scatter }
+import ./batches
+import ./drawing { Drawing }
+import ./plain
+import ./sketches { count_cuts, scatter, strokes }
 
 type Side = Int where 1 <= it <= 60
 type ShortPage = Int where 1 <= it <= 16
@@ -16,18 +19,32 @@ fn Paper.settings(self) -> Settings {
   }
 }
 
+data Embossed { laid_out: Chart, placed: List<Placed>, unplaced: List<Unplaced>, text: List<u8> }
+
+fn emboss(
+  picture: Drawing,
+  wanted: [Label],
+  settings: Settings,
+  encoding: Encoding = :unicode,
+) -> Embossed {
+  laid_out = Chart.new(count_cuts(picture, settings.cell_height, 4), settings)
+  (planned, unplaced) = batches.place_labels(picture, laid_out, wanted, 2)
+  text = planned.flat_map(batch => batch.text(picture, laid_out, wanted, encoding))
+  Embossed { laid_out, placed: planned.flat_map(batch => batch.placed), unplaced, text }
+}
+
 // The x and y within a cell of each of its bits.
 const offsets = [(0, 0), (0, 1), (0, 2), (1, 0), (1, 1), (1, 2), (0, 3), (1, 3)]
 
 // Reads the written pages as if they lay side by side, and returns each raised dot as (y, x).
-fn embossed_dots(laid_out: Chart, paper: Paper) -> List<(Int, Int)> {
+fn embossed_dots(embossed: Embossed, paper: Paper) -> List<(Int, Int)> {
+  laid_out = embossed.laid_out
+  pages = embossed.text.split(0x0c).list()
   var dots = List<(Int, Int)>(), index = 0
   for row in laid_out.rows {
     for column in laid_out.columns {
-      var output = List<u8>()
-      laid_out.pages[index].write(:unicode, edit output)
+      output = pages[index]
       index += 1
-      expect output.pop() == 0x0c
       for down, line in output.utf8_lossy().lines() {
         for across, cell in line.char_list() {
           expect across < paper.width and down < paper.height
@@ -40,7 +57,7 @@ fn embossed_dots(laid_out: Chart, paper: Paper) -> List<(Int, Int)> {
     }
   }
 
-  expect index == laid_out.pages.size
+  expect index == pages.size - 1 and pages[index].is_empty()
   dots.sorted()
 }
 
@@ -62,13 +79,10 @@ test "every dot is embossed once, in its place" (
   seed: u32,
 ) {
   picture = scatter(width, height, seed)
-  expect embossed_dots(
-    lay_out(picture, count_cuts(picture, paper.cell_height, 4), [], paper.settings()).0,
-    paper,
-  ) == drawn_dots(picture)
+  expect embossed_dots(emboss(picture, [], paper.settings()), paper) == drawn_dots(picture)
 }
 
-fn random_labels(width: Side, height: Side, seed: u32) -> List<Label> {
+fn random_labels(width: Size, height: Size, seed: u32) -> List<Label> {
   var rng = random.new(seed), wanted = List<Label>()
   for line_number in 1..=8 {
     var text: List<u8> = [63]
@@ -92,13 +106,15 @@ test "a placed label is whole, on its point's page, and clear of all else there"
 ) {
   picture = scatter(width, height, seed)
   wanted = random_labels(width, height, seed)
-  (laid_out, outcomes) =
-    lay_out(picture, count_cuts(picture, paper.cell_height, 4), wanted, paper.settings())
-  expect outcomes.size == wanted.size
+  embossed = emboss(picture, wanted, paper.settings())
+  laid_out = embossed.laid_out
+  accounted =
+    embossed.placed.map(entry => entry.label) + embossed.unplaced.map(entry => entry.label)
+  expect accounted.sorted() == List.filled_by(wanted.size, number => Size(number))
 
   var expected = drawn_dots(picture)
-  for number, label in wanted {
-    :placed(index, start) = outcomes[number] else continue
+  for Placed { label: number, page: index, start } in embossed.placed {
+    label = wanted[number]
     left = laid_out.columns[index % laid_out.columns.size].start + start.column
     line = laid_out.rows[index / laid_out.columns.size].start + start.line
     (right, top) = (left + label.cells.size - 1, line * paper.cell_height)
@@ -118,7 +134,7 @@ test "a placed label is whole, on its point's page, and clear of all else there"
     }
   }
 
-  expect embossed_dots(laid_out, paper) == expected.sorted()
+  expect embossed_dots(embossed, paper) == expected.sorted()
 }
 
 // Finds a dot's page by counting the breaks before it.
@@ -126,4 +142,30 @@ fn page_at(laid_out: Chart, paper: Paper, x: Int, y: Int) -> Int {
   across = laid_out.columns[1..].count(span => span.start * 2 <= x)
   down = laid_out.rows[1..].count(span => span.start * paper.cell_height <= y)
   down * laid_out.columns.size + across
+}
+
+test "the spaces inside a label aren't clear space" {
+  settings = Settings { page_width: 5, page_height: 1, cell_height: 3, min_fill: 1, reach: 5 }
+  spaced = Label { line_number: 1, x: 4, y: 0, cells: [1, 0, 0, 0, 1] }
+  embossed = emboss(Drawing.blank(10, 3), [spaced, Label { ..spaced, cells: [1] }], settings)
+  expect embossed.unplaced == [Unplaced { label: 1, reason: :no_room }]
+}
+
+fn expect_plain_pages(picture: Drawing, settings: Settings, seed: u32) {
+  wanted = random_labels(picture.width, picture.height, seed)
+  for encoding in Encoding.all {
+    if encoding is :brf and settings.cell_height == 4 { continue }
+    Embossed { laid_out, text, unplaced, .. } = emboss(picture, wanted, settings, encoding)
+    expect (text, unplaced) == plain.emboss(picture, laid_out, wanted, encoding)
+  }
+}
+
+test "the pages match the plain version's" (width: Side, height: Side, paper: Paper, seed: u32) {
+  expect_plain_pages(strokes(width, height, seed), paper.settings(), seed)
+}
+
+test "they match on wide paper, and where a row of pages is packed in several parts" {
+  (page_width, cell_height) = (each(40, 42, 43, 65, 300, Int.max_value()), each(3, 4))
+  settings = Settings { page_width, page_height: 3, cell_height, min_fill: 90, reach: 9 }
+  expect_plain_pages(strokes(each(2047, 2301), 14, 1), settings, 1)
 }

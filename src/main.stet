@@ -2,14 +2,14 @@
 import cli
 import io
 import system
+import ./batches
 import ./braille { Encoding }
 import ./breaks { PageLength, Percent }
-import ./chart
+import ./chart { Chart }
 import ./crowding { Gap }
 import ./cuts { LineWidth }
 import ./drawing { Drawing }
 import ./labels { Label }
-import ./page { Page }
 import ./pbm
 import ./placement { Reach }
 import ./report
@@ -68,15 +68,18 @@ fn run(options: Options) -> u8 {
 
   survey.Survey { counts, crowded } =
     survey.run(picture, rules, survey.best_band_height(picture.width))
-  (laid_out, outcomes) = chart.lay_out(picture, counts, wanted, settings)
-  unplaced = report.unplaced_labels(wanted, outcomes)
+  laid_out = Chart.new(counts, settings)
+  (placed, unplaced) =
+    batches.place_labels(picture, laid_out, wanted, batches.best_size(picture, settings))
 
   // The report comes first, so that it's complete even if the pages' reader goes away.
-  for line in report.layout(counts, settings, laid_out) { io.print_error(line) }
-  for region in crowded { io.print_error(report.warning(region, settings, laid_out)) }
+  for line in report.layout(counts, laid_out) { io.print_error(line) }
+  for region in crowded { io.print_error(report.warning(region, laid_out)) }
+  for chart.Unplaced { label, reason } in unplaced {
+    io.print_error(report.unplaced_label(wanted[label], reason))
+  }
 
-  for line in unplaced { io.print_error(line) }
-  print_pages(laid_out.pages, options.format)
+  batches.write_pages(picture, laid_out, wanted, placed, options.format, text => print(text))
   if unplaced.is_empty() { 0 } else { exit_unplaced_labels }
 }
 
@@ -96,15 +99,8 @@ fn read_bytes(path: Path?) -> List<u8> {
   io.reader_or_stdin(path).read_all() catch e { fail Failure.bad_input(e.unquoted()) }
 }
 
-fn print_pages(pages: [Page], encoding: Encoding) {
-  io.with_stdout(add => {
-    var output = List<u8>()
-    for sheet in pages {
-      output.clear()
-      sheet.write(encoding, edit output)
-      add(output)
-    }
-  }) catch e {
+fn print(text: [u8]) {
+  io.with_stdout(add => add(text)) catch e {
     fail Failure.lost_output("the output is incomplete: {e.unquoted()}")
   }
 }

@@ -1,97 +1,203 @@
-// The cells on one sheet.
-import ./braille { Encoding }
-import ./cells
-
-// A space inside a label has no dots, but it isn't free for another label to use.
-pub data Cell { dots: u8, is_label: Bool = false }
-
-pub const free = Cell { dots: 0 }
+// The cells on one sheet, which are a view of those of several sheets side by side.
+import masks
+import cpu/simd512
+import ./band { Band, load }
+import ./braille { Encoding, vector_cells }
+import ./breaks { Span }
+import ./cells { CellHeight, block_cells, cell_width }
 
 // A cell's position on its page.
 pub data Spot { column: Size, line: Size }
 
+// Each line ends with this many bytes that aren't cells, so that a vector can start at any cell.
+const slack = 64
+
+// The dots in the left half of a cell.
+const left_dots: u8 = 0x47
+
+// Some columns of one row of pages. It's reused for the next ones, so that it stays in the cache.
+pub type Grid { pub readonly columns: Span = Span { start: 0, end: 0 }, lines: List<List<u8>> = [] }
+
 // The size is that of the part of the sheet that may be used, which ends at a page break. Anything
 // past the end of a line, or below the last one, is free, so large paper takes no memory.
-pub type Page { pub readonly width: Int, pub readonly height: Int, lines: List<List<Cell>> }
+pub type Page { pub readonly width: Int, pub readonly height: Int, left: Size, lines: [List<u8>] }
 
-// Copies a rectangle from the lines of a whole drawing. It may reach past their ends.
-pub fn Page.crop(grid: [List<u8>], left: Size, top: Size, width: Int, height: Int) -> Page {
-  require width >= 0, height >= 0
-  claim result.width == width and result.height == height
-  claim every column: Size, line: Size {
-    result.cell(column, line)
-      == if column < width and line < height {
-        Cell { dots: cells.cell_at(grid, left + column, top + line) }
-      } else {
-        free
-      }
+pub fn Grid.new() -> Grid { Grid {} }
+
+// Replaces all that it holds with these lines of the drawing, and at least these columns.
+pub simd fn Grid.fill(edit self, rows: Band, cell_height: CellHeight, across: Span, down: Span) {
+  simd512.enable()
+  start = across.start / 4 * 4
+  size = (across.end - start).round_up(block_cells)
+  drawn = rows.width.ceil_div(cell_width) - start
+  @columns = Span { start, end: start + size }
+  @lines.truncate(down.end - down.start)
+  @lines.grow_to(down.end - down.start, [])
+  for index, edit line in @lines {
+    line.truncate(size + slack)
+    line.grow_to(size + slack, 0)
+    top = (down.start + index) * cell_height
+    if cell_height == 3 {
+      cells.pack_line<3>(rows, top, start / 4, edit line[..size])
+    } else {
+      cells.pack_line<4>(rows, top, start / 4, edit line[..size])
+    }
+
+    if drawn <= size {
+      line[drawn..].fill(0)
+      if rows.width % cell_width == 1 { line[drawn - 1] &= left_dots }
+    }
   }
-
-  lines = grid[top..].first_items(height)
-    .map(line => line[left..].first_items(width).map(dots => Cell { dots }))
-  Page { width, height, lines }
 }
 
-pub fn Page.cell(self, column: Int, line: Int) -> Cell {
-  if 0 <= line < @lines.size and 0 <= column < @lines[line].size {
-    @lines[line][column]
+// `left` is a column of the whole drawing, here and in `put`.
+pub fn Grid.page(self, left: Size, width: Int, height: Int) -> Page {
+  Page { width, height, left: left - @columns.start, lines: @lines }
+}
+
+// Makes room for `size` cells of the page that starts at `left`, and has `change` set them.
+pub fn Grid.put(edit self, left: Size, start: Spot, size: Size, change: fn(edit [u8])) {
+  at = left - @columns.start + start.column
+  @lines.grow_to(start.line + 1, [])
+  edit line = @lines[start.line]
+  line.grow_to(at + size + slack, 0)
+  change(edit line[at..at + size])
+}
+
+pub fn Page.cell(self, column: Int, line: Int) -> u8 {
+  if 0 <= line < @lines.size and 0 <= column < @stored_width(@lines[line]) {
+    @lines[line][@left + column]
   } else {
-    free
+    0
   }
+}
+
+inline fn Page.stored_width(self, line: [u8]) -> Int {
+  min(@width, max(line.size - slack - @left, 0))
 }
 
 // Whether a label of `size` cells fits at `start`, with a free cell all around it. Without that
 // margin, a finger would read the drawing's dots as part of the label.
-pub fn Page.has_room(self, start: Spot, size: Size) -> Bool {
+pub spec fn Page.has_room(self, start: Spot, size: Size) -> Bool {
   start.column + size <= @width
     and start.line < @height
-    and every line in start.line - 1..start.line + 2 {
-      every column in start.column - 1..start.column + size + 1 { @cell(column, line) == free }
+    and every column in start.column - 1..start.column + size + 1 {
+      not @is_taken(column, start.line)
     }
 }
 
-// Whether the whole of a label is on this page, at `start`.
-pub spec fn Page.shows(self, start: Spot, label: [u8]) -> Bool {
-  start.column + label.size <= @width and start.line < @height and every offset, dots in label {
-    @cell(start.column + offset, start.line) == Cell { dots, is_label: true }
-  }
+// Whether there are dots in this cell, or in the one above or below it.
+pub spec fn Page.is_taken(self, column: Int, line: Int) -> Bool {
+  @cell(column, line - 1) != 0 or @cell(column, line) != 0 or @cell(column, line + 1) != 0
 }
 
-// Whether each cell that differs from the earlier page's was free, and now belongs to a label.
-pub spec fn Page.only_adds_labels_to(self, earlier: Page) -> Bool {
-  @width == earlier.width and @height == earlier.height and every column: Int, line: Int {
-    @cell(column, line) == earlier.cell(column, line)
-      or (earlier.cell(column, line) == free and @cell(column, line).is_label)
+// Returns the first column from `start` up to `end` that `is_taken`.
+pub inline fn Page.first_taken(self, line: Size, start: Int, end: Int) -> Int? {
+  var from = max(start, 0)
+  stop = min(end, @width)
+  while from < stop {
+    taken = @taken_bits(line, from, stop)
+    if taken != 0 { return from + taken.trailing_zeros() }
+    from += 64
   }
+
+  none
 }
 
-pub fn Page.add_label(edit self, start: Spot, label: [u8]) {
-  proved require @has_room(start, label.size)
-  claim @shows(start, label)
-  claim @only_adds_labels_to(old self)
-  claim every column: Int, line: Int {
-    (line == start.line and start.column <= column < start.column + label.size)
-      or @cell(column, line) == (old self).cell(column, line)
+pub inline fn Page.last_taken(self, line: Size, start: Int, end: Int) -> Int? {
+  first = max(start, 0)
+  var stop = min(end, @width)
+  while first < stop {
+    from = max(stop - 64, first)
+    taken = @taken_bits(line, from, stop)
+    if taken != 0 { return from + taken.bit_width() - 1 }
+    stop = from
   }
 
-  @lines.grow_to(start.line + 1, [])
-  edit line = @lines[start.line]
-  line.grow_to(start.column + label.size, free)
-  for offset, dots in label { line[start.column + offset] = Cell { dots, is_label: true } }
+  none
+}
+
+// Has a bit for each of the first 64 columns from `start` up to `end`.
+inline fn Page.taken_bits(self, line: Size, start: Size, end: Int) -> u64 {
+  var taken = u64(0)
+  for near in max(line - 1, 0)..min(line + 2, @lines.size) {
+    count = min(end, @stored_width(@lines[near])) - start
+    if count > 0 {
+      taken |= used_bits(load<64>(@lines[near], @left + start), count)
+    }
+  }
+
+  taken
+}
+
+// Has a bit for each of the first `count` cells, which is set if it has dots.
+inline fn used_bits(block: [u8; 64], count: Int) -> u64 {
+  used = masks.bitmask_x64(k => block[k] != 0)
+  if count >= 64 { used } else { used & ((u64(1) << count) - 1) }
+}
+
+// Text that's written a vector at a time, and so needs spare bytes after its end.
+pub type Output { bytes: List<u8> = [], size: Size = 0 }
+
+pub fn Output.new(expected_size: Size) -> Output {
+  var output = Output {}
+  output.bytes.reserve(expected_size)
+  output
+}
+
+pub fn Output.finish(take self) -> List<u8> {
+  @bytes.truncate(@size)
+  @bytes
 }
 
 // Leaves out the blanks at the end of each line and of the page, and ends with a form feed. A blank
 // page keeps one empty line, since some embossers ignore a form feed at the top of a sheet.
-pub fn Page.write(self, encoding: Encoding, edit output: List<u8>) {
-  line_count = (@lines.find_last_where(line => used_width(line) > 0) else 0) + 1
-  for line in @lines.first_items(line_count) {
-    for cell in line[..used_width(line)] { encoding.write(cell.dots, edit output) }
-    output.extend(encoding.line_end)
-  }
+pub simd fn Page.write(self, encoding: Encoding, edit output: Output) {
+  simd512.enable()
 
-  output.push(braille.form_feed)
+  // Each encoding gets its own copy of the loop.
+  match encoding {
+    :unicode => @write_as(:unicode, edit output)
+    :brf => @write_as(:brf, edit output)
+  }
 }
 
-fn used_width(line: [Cell]) -> Size {
-  if line.find_last_where(cell => cell.dots != 0) is some(last) { last + 1 } else { 0 }
+inline fn Page.write_as(self, encoding: Encoding, edit output: Output) {
+  line_end = encoding.line_end
+  var at: Int = output.size, end = at + line_end.size
+  for line in @lines {
+    width = @stored_width(line)
+    needed = at + encoding.cell_bytes * width + 2 * slack
+    if output.bytes.size < needed { output.bytes.grow_to(needed + 4096, 0) }
+
+    var used = 0
+    if width > vector_cells {
+      used = store_wide_line(line[@left..], width, encoding, edit output.bytes[at..])
+    } else if width > 0 {
+      block = load<64>(line, @left)
+      encoding.store_cells(block, edit output.bytes, at)
+      used = used_bits(block, width).bit_width()
+    }
+
+    at += encoding.cell_bytes * used
+    for index, byte in line_end.bytes { output.bytes[at + index] = byte }
+    at += line_end.size
+    end = max(end, at * Int(used > 0))  // A branch here would be hard to predict.
+  }
+
+  output.bytes[end] = braille.form_feed
+  output.size = end + 1
+}
+
+// Returns how many of the cells come before the blanks at the end.
+inline fn store_wide_line(line: [u8], width: Size, encoding: Encoding, edit text: [u8]) -> Int {
+  var used = 0
+  for column in 0..width by vector_cells {
+    block = load<64>(line, column)
+    encoding.store_cells(block, edit text, encoding.cell_bytes * column)
+    bits = used_bits(block, width - column)
+    if bits != 0 { used = column + bits.bit_width() }
+  }
+
+  used
 }

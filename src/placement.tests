@@ -1,35 +1,56 @@
-// Each word is a line, in which # is a cell with dots.
-fn page_of(text: Str) -> Page {
-  grid = text.words().map(word => word.bytes.map(mark => u8(mark == '#')))
-  Page.crop(grid, 0, 0, grid[0].size, grid.size)
+import random
+import ./drawing { Drawing }
+import ./plain
+import ./sketches { grid_of, sketch }
+
+// The drawing has a dot for each cell of the page that isn't free.
+fn spot_among(taken: Drawing, size: Size, point: Spot, reach: Reach) -> Spot? {
+  var picture = Drawing.blank(2 * taken.width, 3 * taken.height)
+  for y in 0..taken.height {
+    for x in 0..taken.width {
+      if taken.has_dot(x, y) { picture.raise(2 * x, 3 * y) }
+    }
+  }
+
+  grid = grid_of(picture, 3)
+  find_spot(grid.page(0, taken.width, taken.height), size, point, reach)
 }
 
 fn at(column: Size, line: Size) -> Spot { Spot { column, line } }
 
 test "in clear space a label is centered on its point, as far as the page allows" {
-  expect find_spot(page_of("......."), 3, at(3, 0), 2) == at(2, 0)
-  expect find_spot(page_of("......."), 3, at(0, 0), 0) == at(0, 0)
-  expect find_spot(page_of("......."), 3, at(6, 0), 0) == at(4, 0)
-  expect find_spot(page_of("......."), 8, at(3, 0), 9) is none
+  expect spot_among(sketch("......."), 3, at(3, 0), 2) == at(2, 0)
+  expect spot_among(sketch("......."), 3, at(0, 0), 0) == at(0, 0)
+  expect spot_among(sketch("......."), 3, at(6, 0), 0) == at(4, 0)
+  expect spot_among(sketch("......."), 8, at(3, 0), 9) is none
 }
 
 test "a label keeps a cell away from the drawing, and within reach of its point" {
-  expect find_spot(page_of("...#...."), 3, at(3, 0), 2) == at(5, 0)
-  expect find_spot(page_of("....#..."), 3, at(4, 0), 2) == at(0, 0)
-  expect find_spot(page_of("....#...."), 3, at(4, 0), 1) is none
-  expect find_spot(page_of("... .#. ... ..."), 3, at(1, 1), 2) == at(0, 3)
-  expect find_spot(page_of("... ... .#. ..."), 3, at(1, 2), 2) == at(0, 0)
-  expect find_spot(page_of("... ... .#. ... ..."), 3, at(1, 2), 1) is none
-  expect find_spot(page_of("#. .."), 1, at(1, 1), 5) is none
+  expect spot_among(sketch("...#...."), 3, at(3, 0), 2) == at(5, 0)
+  expect spot_among(sketch("....#..."), 3, at(4, 0), 2) == at(0, 0)
+  expect spot_among(sketch("....#...."), 3, at(4, 0), 1) is none
+  expect spot_among(sketch("... .#. ... ..."), 3, at(1, 1), 2) == at(0, 3)
+  expect spot_among(sketch("... ... .#. ..."), 3, at(1, 2), 2) == at(0, 0)
+  expect spot_among(sketch("... ... .#. ... ..."), 3, at(1, 2), 1) is none
+  expect spot_among(sketch("#. .."), 1, at(1, 1), 5) is none
 }
 
 test "a tie goes to the higher spot, and then to the one on the left" {
-  expect find_spot(page_of("..... ..... ..#.. ..... ....."), 1, at(2, 2), 2) == at(2, 0)
-  expect find_spot(page_of("..#.."), 1, at(2, 0), 2) == at(0, 0)
+  expect spot_among(sketch("..... ..... ..#.. ..... ....."), 1, at(2, 2), 2) == at(2, 0)
+  expect spot_among(sketch("..#.."), 1, at(2, 0), 2) == at(0, 0)
 }
 
-test "the spaces inside a label aren't clear space" {
-  var sheet = page_of(".....")
-  sheet.add_label(at(0, 0), [1, 0, 0, 0, 1])
-  expect find_spot(sheet, 1, at(2, 0), 5) is none
+test "the search matches trying every spot" (seed: u32) {
+  var rng = random.new(seed)
+  (width, height) = (1 + rng.below([12, 40, 200][rng.below(3)]), 1 + rng.below(9))
+  var taken = Drawing.blank(width, height), sheet = plain.Sheet { width, height }
+  for _ in 0..rng.below(12) {
+    (x, y) = (rng.below(width), rng.below(height))
+    taken.raise(x, y)
+    sheet.cells[(y, x)] = 1
+  }
+
+  (size, reach) = (1 + rng.below(1 + width / 2), rng.below(9))
+  point = at(rng.below(width), rng.below(height))
+  expect spot_among(taken, size, point, reach) == sheet.find_spot(size, point, reach)
 }

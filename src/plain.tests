@@ -1,6 +1,10 @@
 // The plain versions of the tuned code, a dot or a cell at a time, for the tests to compare with.
+import ./braille { Encoding }
+import ./chart { Chart, Unplaced }
 import ./cuts { Axis, LineWidth }
 import ./drawing { Drawing }
+import ./labels { Label }
+import ./page { Spot }
 
 // Counts for a cut just before the column or row of dots at `position`.
 pub fn lines_cut(picture: Drawing, axis: Axis, position: Int, line_width: LineWidth) -> Int {
@@ -25,4 +29,123 @@ pub fn lines_cut(picture: Drawing, axis: Axis, position: Int, line_width: LineWi
   }
 
   lines
+}
+
+// Sets one dot at a time, by its number in braille. Dot n is bit n - 1.
+pub fn pack(picture: Drawing, cell_height: Int) -> List<List<u8>> {
+  dot_numbers = [[1, 2, 3, 7], [4, 5, 6, 8]]
+  blank_line = List.filled((picture.width + 1) / 2, u8(0))
+  var lines = List.filled((picture.height + cell_height - 1) / cell_height, blank_line)
+  for y in 0..picture.height {
+    for x in 0..picture.width {
+      if picture.has_dot(x, y) {
+        lines[y / cell_height][x / 2] += u8(1 << (dot_numbers[x % 2][y % cell_height] - 1))
+      }
+    }
+  }
+
+  lines
+}
+
+// The cells of one sheet that aren't free, by their line and column.
+pub data Sheet { width: Int, height: Int, cells: Map<(Int, Int), u8> = Map() }
+
+// Tries every spot within reach, in reading order.
+pub fn Sheet.find_spot(self, size: Size, point: Spot, reach: Int) -> Spot? {
+  var clear = List<Spot>()
+  for line in max(point.line - reach, 0)..min(point.line + reach + 1, @height) {
+    for column in max(point.column - reach - size + 1, 0)..=min(
+      point.column + reach,
+      @width - size,
+    ) {
+      is_clear = every y in line - 1..line + 2 {
+        every x in column - 1..column + size + 1 { not @cells.has((y, x)) }
+      }
+
+      if is_clear { clear.push(Spot { column, line }) }
+    }
+  }
+
+  clear.min_by(start => {
+    last_column = start.column + size - 1
+    across = max(max(start.column - point.column, point.column - last_column), 0)
+    down = start.line - point.line
+    (across * across + down * down, (start.column + last_column - 2 * point.column).abs())
+  })
+}
+
+fn Sheet.write(self, encoding: Encoding, edit output: List<u8>) {
+  var lines: List<List<u8>> = [[]]
+  for (line, column), dots in @cells {
+    if dots == 0 { continue }
+    lines.grow_to(line + 1, [])
+    lines[line].grow_to(column + 1, 0)
+    lines[line][column] = dots
+  }
+
+  for line in lines {
+    for dots in line { encoding.write(dots, edit output) }
+    output.extend(encoding.line_end)
+  }
+
+  output.push(0x0c)
+}
+
+// Returns a sheet for each page of the chart, with the drawing's cells.
+fn sheets_of(picture: Drawing, laid_out: Chart) -> List<Sheet> {
+  Chart { settings, columns, rows } = laid_out
+  lines = pack(picture, settings.cell_height)
+  var sheets = List<Sheet>()
+  for down in rows {
+    for across in columns {
+      var sheet = Sheet {
+        width: if across == columns.last() {
+          settings.page_width
+        } else {
+          across.end - across.start
+        },
+        height: if down == rows.last() { settings.page_height } else { down.end - down.start },
+      }
+
+      for line, cells in lines[down.start..down.end] {
+        for column, dots in cells[across.start..across.end] {
+          if dots != 0 { sheet.cells[(line, column)] = dots }
+        }
+      }
+
+      sheets.push(sheet)
+    }
+  }
+
+  sheets
+}
+
+// Returns the text of all the pages, and the labels that aren't on them.
+pub fn emboss(
+  picture: Drawing,
+  laid_out: Chart,
+  wanted: [Label],
+  encoding: Encoding,
+) -> (List<u8>, List<Unplaced>) {
+  var sheets = sheets_of(picture, laid_out), unplaced = List<Unplaced>(), output = List<u8>()
+  for label, Label { x, y, cells, .. } in wanted {
+    if not picture.contains(x, y) {
+      unplaced.push(Unplaced { label, reason: :outside })
+      continue
+    }
+
+    (index, point) = laid_out.locate(x, y)
+    edit sheet = sheets[index]
+    if sheet.find_spot(cells.size, point, laid_out.settings.reach) is some(start) {
+      for offset, dots in cells { sheet.cells[(start.line, start.column + offset)] = dots }
+    } else {
+      unplaced.push(Unplaced {
+        label,
+        reason: if cells.size > sheet.width { :too_wide } else { :no_room },
+      })
+    }
+  }
+
+  for sheet in sheets { sheet.write(encoding, edit output) }
+  (output, unplaced)
 }

@@ -12,13 +12,7 @@ spec fn lane_cell(first: u8, second: u8, third: u8, fourth: u8, column: Int) -> 
 
 spec fn is_set(byte: u8, x: Int) -> Bool { byte & dot_bit(x) != 0 }
 
-proof fn pair_in_row(row: [u8], column: Size) {
-  require column < 4 * row.size
-  claim row_has_dot(row, 2 * column) == is_set(row[column / 4], 2 * column)
-  claim row_has_dot(row, 2 * column + 1) == is_set(row[column / 4], 2 * column + 1)
-}
-
-proof fn lane_has_dots(first: u8, second: u8, third: u8, fourth: u8, column: Size) {
+pub proof fn lane_has_dots(first: u8, second: u8, third: u8, fourth: u8, column: Size) {
   claim lane_cell(first, second, third, fourth, column)
     == 0x01 * Int(is_set(first, 2 * column))
       + 0x08 * Int(is_set(first, 2 * column + 1))

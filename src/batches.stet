@@ -1,0 +1,89 @@
+// Deals the rows of pages out to the cores, first to place their labels and then to write them.
+import cores
+import ./band { Band }
+import ./braille { Encoding }
+import ./breaks { Span }
+import ./chart { Chart, Placed, Settings, Unplaced }
+import ./drawing { Drawing, row_bytes }
+import ./labels { Label }
+
+// How many rows of pages are in a batch.
+pub type BatchSize = Int where it >= 1
+
+pub data Batch { page_rows: Span, placed: List<Placed> }
+
+const batch_bytes = 256 * 1024
+
+pub fn best_size(picture: Drawing, settings: Settings) -> BatchSize {
+  max(batch_bytes / row_bytes(picture.width) / settings.cell_height / settings.page_height, 1)
+}
+
+// Returns all the batches in order, and the unplaced labels in the order that they're wanted.
+pub fn place_labels(
+  picture: Drawing,
+  laid_out: Chart,
+  wanted: [Label],
+  size: BatchSize,
+) -> (List<Batch>, List<Unplaced>) {
+  var jobs = List.filled_by(laid_out.rows.size.ceil_div(size), index => {
+    start = index * size
+    (Span { start, end: start + min(size, laid_out.rows.size - start) }, List<Size>())
+  })
+
+  var unplaced = List<Unplaced>()
+  for label, Label { x, y, .. } in wanted {
+    if picture.contains(x, y) {
+      jobs[breaks.find_span(laid_out.rows, y / laid_out.settings.cell_height) / size].1.push(label)
+    } else {
+      unplaced.push(Unplaced { label, reason: :outside })
+    }
+  }
+
+  results = cores.map(jobs, ((page_rows, chosen)) => {
+    if chosen.is_empty() { return (List<Placed>(), List<Unplaced>()) }
+    laid_out.place(band_of(picture, laid_out, page_rows), wanted, chosen)
+  })
+
+  var batches = List<Batch>()
+  for (placed, left_over) in take results {
+    batches.push(Batch { page_rows: jobs[batches.size].0, placed })
+    unplaced.append(left_over)
+  }
+
+  unplaced.sort_by_int(entry => entry.label)
+  (batches, unplaced)
+}
+
+// Passes the text of each batch to `print`, in order.
+pub fn write_pages<E: Copy>(
+  picture: Drawing,
+  laid_out: Chart,
+  wanted: [Label],
+  batches: [Batch],
+  encoding: Encoding,
+  print: concurrent fn([u8]) fails E,
+) {
+  cores.fold(
+    batches,
+    :in_order,
+    (),
+    batch => batch.text(picture, laid_out, wanted, encoding),
+    (edit _, take text) => print(text),
+  )
+}
+
+pub fn Batch.text(
+  self,
+  picture: Drawing,
+  laid_out: Chart,
+  wanted: [Label],
+  encoding: Encoding,
+) -> List<u8> {
+  laid_out.write(band_of(picture, laid_out, @page_rows), @page_rows, wanted, @placed, encoding)
+}
+
+fn band_of(picture: Drawing, laid_out: Chart, page_rows: Span) -> Band {
+  (first, last) = (laid_out.rows[page_rows.start], laid_out.rows[page_rows.end - 1])
+  cell_height = laid_out.settings.cell_height
+  Band.copy_of(picture, first.start * cell_height, last.end * cell_height, 0)
+}
