@@ -1,5 +1,5 @@
 // A few of a drawing's rows, laid out so that vector code needn't test for the drawing's edges.
-import ./drawing { Drawing, dot_bit, row_bytes }
+import ./drawing { dot_bit, row_bytes }
 
 // The bytes before the first row and after the last, into which a load may stray.
 pub const padding = 128
@@ -18,17 +18,20 @@ pub type Band {
 // A count for each row of such a band fits in a byte.
 pub const max_rows = 255
 
-pub fn Band.blank(width: Size, top: Size, bottom: Size, margin: Size) -> Band {
+// `read` gets the y of the first row that's in the drawing, and the place for all such rows.
+pub fn Band.new<E>(
+  width: Size,
+  height: Size,
+  top: Size,
+  bottom: Size,
+  margin: Size,
+  read: fn(Size, edit [u8]) fails E,
+) -> Band {
   size = row_bytes(width) * (bottom - top + 2 * margin) + 2 * padding
-  Band { width, top, bottom, margin, bytes: List.filled(size, u8(0)) }
-}
-
-pub fn Band.copy_of(picture: Drawing, top: Size, bottom: Size, margin: Size) -> Band {
-  var rows = Band.blank(picture.width, top, bottom, margin)
-  for y in max(top - margin, 0)..min(bottom + margin, picture.height) {
-    rows.bytes[rows.start(y)..rows.start(y + 1)].copy_from(picture.row(y))
-  }
-
+  var rows = Band { width, top, bottom, margin, bytes: List.filled(size, u8(0)) }
+  (first, end) = (max(top - margin, 0), min(bottom + margin, height))
+  (from, to) = (rows.start(first), rows.start(end))
+  read(first, edit rows.bytes[from..to])
   rows
 }
 

@@ -1,11 +1,13 @@
 // Deals the rows of pages out to the cores, first to place their labels and then to write them.
 import cores
+import io
 import ./band { Band }
 import ./braille { Encoding }
 import ./breaks { Span }
 import ./chart { Chart, Placed, Settings, Unplaced }
-import ./drawing { Drawing, row_bytes }
+import ./drawing { row_bytes }
 import ./labels { Label }
+import ./source { Source }
 
 // How many rows of pages are in a batch.
 pub type BatchSize = Int where it >= 1
@@ -14,13 +16,13 @@ pub data Batch { page_rows: Span, placed: List<Placed> }
 
 const batch_bytes = 256 * 1024
 
-pub fn best_size(picture: Drawing, settings: Settings) -> BatchSize {
+pub fn best_size(picture: Source, settings: Settings) -> BatchSize {
   max(batch_bytes / row_bytes(picture.width) / settings.cell_height / settings.page_height, 1)
 }
 
 // Returns all the batches in order, and the unplaced labels in the order that they're wanted.
 pub fn place_labels(
-  picture: Drawing,
+  picture: Source,
   laid_out: Chart,
   wanted: [Label],
   size: BatchSize,
@@ -54,27 +56,25 @@ pub fn place_labels(
   (batches, unplaced)
 }
 
-// Passes the text of each batch to `print`, in order.
-pub fn write_pages<E: Copy>(
-  picture: Drawing,
+pub fn write_pages(
+  picture: Source,
   laid_out: Chart,
   wanted: [Label],
   batches: [Batch],
   encoding: Encoding,
-  print: concurrent fn([u8]) fails E,
 ) {
   cores.fold(
     batches,
     :in_order,
     (),
     batch => batch.text(picture, laid_out, wanted, encoding),
-    (edit _, take text) => print(text),
+    (edit _, take text) => io.with_stdout(add => add(text)),
   )
 }
 
 pub fn Batch.text(
   self,
-  picture: Drawing,
+  picture: Source,
   laid_out: Chart,
   wanted: [Label],
   encoding: Encoding,
@@ -82,8 +82,8 @@ pub fn Batch.text(
   laid_out.write(band_of(picture, laid_out, @page_rows), @page_rows, wanted, @placed, encoding)
 }
 
-fn band_of(picture: Drawing, laid_out: Chart, page_rows: Span) -> Band {
+fn band_of(picture: Source, laid_out: Chart, page_rows: Span) -> Band {
   (first, last) = (laid_out.rows[page_rows.start], laid_out.rows[page_rows.end - 1])
   cell_height = laid_out.settings.cell_height
-  Band.copy_of(picture, first.start * cell_height, last.end * cell_height, 0)
+  picture.band(first.start * cell_height, last.end * cell_height, 0)
 }

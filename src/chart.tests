@@ -3,6 +3,7 @@ import ./batches
 import ./drawing { Drawing }
 import ./plain
 import ./sketches { count_cuts, scatter, strokes }
+import ./source { Source }
 
 type Side = Int where 1 <= it <= 60
 type ShortPage = Int where 1 <= it <= 16
@@ -28,8 +29,9 @@ fn emboss(
   encoding: Encoding = :unicode,
 ) -> Embossed {
   laid_out = Chart.new(count_cuts(picture, settings.cell_height, 4), settings)
-  (planned, unplaced) = batches.place_labels(picture, laid_out, wanted, 2)
-  text = planned.flat_map(batch => batch.text(picture, laid_out, wanted, encoding))
+  held = Source.of(picture)
+  (planned, unplaced) = batches.place_labels(held, laid_out, wanted, 2)
+  text = planned.flat_map(batch => batch.text(held, laid_out, wanted, encoding))
   Embossed { laid_out, placed: planned.flat_map(batch => batch.placed), unplaced, text }
 }
 

@@ -1,10 +1,15 @@
 import ./drawing { Drawing }
 import ./regions { Region }
 import ./sketches { scatter, sketch, strokes }
+import ./source { Source }
 import ./survey { BandHeight }
 
 fn search(picture: Drawing, gap: Gap, band_height: BandHeight = 16) -> List<Region> {
-  survey.run(picture, survey.Rules { cell_height: 3, line_width: 4, gap }, band_height).crowded
+  survey.run(
+    Source.of(picture),
+    survey.Rules { cell_height: 3, line_width: 4, gap },
+    band_height,
+  ).crowded
 }
 
 test "two lines with one blank between them are too close, and with two they aren't" {

@@ -3,7 +3,11 @@ part proofs/drawing
 
 // The rows run from the top. Each byte holds eight dots, the leftmost in its highest bit, and the
 // spare bits at the end of a row are zero.
-pub type Drawing { pub readonly width: Size, pub readonly height: Size, bits: List<u8> }
+pub type Drawing {
+  pub readonly width: Size,
+  pub readonly height: Size,
+  pub readonly bits: List<u8>,
+}
   claim @bits.size == row_bytes(@width) * @height
   claim every y in 0..@height { ends_blank(@bits, @width, y) }
 
@@ -22,18 +26,6 @@ pub fn Drawing.from_bits(width: Size, height: Size, take bits: List<u8>) -> Draw
   }
 
   Drawing { width, height, bits }
-}
-
-pub spec fn row_has_dot(row: [u8], x: Int) -> Bool {
-  0 <= x < 8 * row.size and row[x / 8] & dot_bit(x) != 0
-}
-
-pub fn Drawing.row(self, y: Size) -> [u8] {
-  require y < @height
-  claim result.size == row_bytes(@width)
-  claim every x: Int { row_has_dot(result, x) == @has_dot(x, y) }
-
-  @bits[y * row_bytes(@width)..(y + 1) * row_bytes(@width)]
 }
 
 // Everything outside the drawing is blank.

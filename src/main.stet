@@ -8,11 +8,11 @@ import ./breaks { PageLength, Percent }
 import ./chart { Chart }
 import ./crowding { Gap }
 import ./cuts { LineWidth }
-import ./drawing { Drawing }
 import ./labels { Label }
 import ./pbm
 import ./placement { Reach }
 import ./report
+import ./source { Source }
 import ./survey
 
 type CellDots = Int where it == 6 or it == 8, "has to be 6 or 8"
@@ -43,14 +43,15 @@ fn main() -> u8 {
   options = cli.read<Options>("tactile") catch e { return cli.report(e) }
   run(options) catch failure {
     match failure {
-      :bad_input(message) => report_error(exit_bad_input, message)
-      :lost_output(message) => report_error(exit_lost_output, message)
+      io.Error(e) => report_error(exit_bad_input, e.unquoted())
+      Failure.bad_input(message) => report_error(exit_bad_input, message)
+      Failure.lost_output(message) => report_error(exit_lost_output, message)
     }
   }
 }
 
 fn run(options: Options) -> u8 {
-  picture = read_drawing(options.drawing)
+  picture = open_drawing(options.drawing)
   wanted = if options.labels is some(file) { read_labels(file, options.dots) } else { [] }
   settings = chart.Settings {
     page_width: options.width,
@@ -79,29 +80,23 @@ fn run(options: Options) -> u8 {
     io.print_error(report.unplaced_label(wanted[label], reason))
   }
 
-  batches.write_pages(picture, laid_out, wanted, placed, options.format, text => print(text))
+  batches.write_pages(picture, laid_out, wanted, placed, options.format) catch e {
+    fail Failure.lost_output("the output is incomplete: {e.unquoted()}")
+  }
+
   if unplaced.is_empty() { 0 } else { exit_unplaced_labels }
 }
 
-fn read_drawing(file: cli.FileOrDash) -> Drawing {
-  bytes = read_bytes(file.path())
-  pbm.decode(bytes) catch problem { fail Failure.bad_input("{file.text()}: {problem.message}") }
-}
-
-fn read_labels(file: cli.File, dots: CellDots) -> List<Label> {
-  bytes = read_bytes(file.path())
-  labels.parse(bytes, has_eight_dots: dots == 8) catch e {
-    fail Failure.bad_input("{file.text()}:{e.line_number}: {e.problem.message}")
+fn open_drawing(file: cli.FileOrDash) -> Source {
+  Source.open(file.path()) catch pbm.Problem(problem) {
+    fail Failure.bad_input("{file.text()}: {problem.message}")
   }
 }
 
-fn read_bytes(path: Path?) -> List<u8> {
-  io.reader_or_stdin(path).read_all() catch e { fail Failure.bad_input(e.unquoted()) }
-}
-
-fn print(text: [u8]) {
-  io.with_stdout(add => add(text)) catch e {
-    fail Failure.lost_output("the output is incomplete: {e.unquoted()}")
+fn read_labels(file: cli.File, dots: CellDots) -> List<Label> {
+  bytes = io.reader(file.path()).read_all()
+  labels.parse(bytes, has_eight_dots: dots == 8) catch e {
+    fail Failure.bad_input("{file.text()}:{e.line_number}: {e.problem.message}")
   }
 }
 

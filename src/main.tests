@@ -117,3 +117,26 @@ test "paper may be of any size" with scenarios {
     expect run_command("box.pbm --labels labels {paper}") == printed("⠏⠹\u{2800}⠁\n⠉⠉\n")
   })
 }
+
+test "a raw file gives the same pages by name and on standard input" with scenarios {
+  with_tool(() => {
+    for comment in ["", "#{"x".repeat(4087)}\n", "#{"x".repeat(5000)}\n"] {
+      raw = "P4 {comment}4 2\nao"
+      write_file("raw.pbm", raw)
+      expect on_large_paper("raw.pbm") == printed("⠘⠃\n")
+      expect on_large_paper("-", raw) == printed("⠘⠃\n")
+    }
+  })
+}
+
+test "a damaged raw file is refused before anything is written" with scenarios {
+  with_tool(() => {
+    write_file("short", "P4 4 2\na")
+    write_file("long", "P4 4 2\naaa")
+    write_file("comment", "P4 8 1#{"x".repeat(4090)}")
+    expect on_large_paper("short") == refusal("short: there are fewer pixels than the header says")
+    expect on_large_paper("long") == refusal("long: there's more data after the last pixel")
+    expect on_large_paper("comment")
+      == refusal("comment: there are fewer pixels than the header says")
+  })
+}

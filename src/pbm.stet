@@ -13,7 +13,25 @@ const spaces = ascii_set_where(c => c is ' ' | '\t'..='\r')
 const digits = ascii_set("0123456789")
 const line_ends = ascii_set("\r\n")
 
-pub fn decode(file: [u8]) -> Drawing fails Problem {
+// `size` is the number of bytes before the pixels.
+pub data Header { is_raw: Bool, width: Size, height: Size, size: Size }
+
+pub fn Header.raw_bytes(self) -> i128 { i128(row_bytes(@width)) * @height }
+
+// A raw file's bytes become the drawing's, with no copy.
+pub fn decode(take file: List<u8>) -> Drawing fails Problem {
+  header = read_header(file)
+  if not header.is_raw {
+    return decode_plain(header.width, header.height, file[header.size..])
+  }
+
+  if file.size - header.size < header.raw_bytes() { fail :truncated }
+  if file.size - header.size > header.raw_bytes() { fail :trailing_data }
+  file.remove_range(0, header.size)
+  Drawing.from_bits(header.width, header.height, file)
+}
+
+pub fn read_header(file: [u8]) -> Header fails Problem {
   is_raw = file.starts_with("P4")
   if not is_raw and not file.starts_with("P1") { fail :not_pbm }
 
@@ -23,14 +41,7 @@ pub fn decode(file: [u8]) -> Drawing fails Problem {
 
   // Just one separator ends the header, since a raw pixel byte can look like another.
   pixels = strip_separator(after_height) else fail :bad_size
-  if is_raw { decode_raw(width, height, pixels) } else { decode_plain(width, height, pixels) }
-}
-
-fn decode_raw(width: Size, height: Size, pixels: [u8]) -> Drawing fails Problem {
-  needed = i128(row_bytes(width)) * height
-  if pixels.size < needed { fail :truncated }
-  if pixels.size > needed { fail :trailing_data }
-  Drawing.from_bits(width, height, pixels)
+  Header { is_raw, width, height, size: file.size - pixels.size }
 }
 
 fn decode_plain(width: Size, height: Size, pixels: [u8]) -> Drawing fails Problem {

@@ -1,11 +1,11 @@
 // Drawings for the other tests to use, and their counts and cells.
 import random
-import ./band { Band }
 import ./breaks { Span }
 import ./cells { CellHeight }
 import ./cuts { Counts, LineWidth }
 import ./drawing { Drawing }
 import ./page { Grid }
+import ./source { Source }
 import ./survey { BandHeight }
 
 // Each word is a row, in which # is a dot.
@@ -60,7 +60,11 @@ pub fn count_cuts(
   line_width: LineWidth,
   band_height: BandHeight = 16,
 ) -> Counts {
-  survey.run(picture, survey.Rules { cell_height, line_width, gap: 1 }, band_height).counts
+  survey.run(
+    Source.of(picture),
+    survey.Rules { cell_height, line_width, gap: 1 },
+    band_height,
+  ).counts
 }
 
 // Packs the whole drawing.
@@ -68,6 +72,6 @@ pub fn grid_of(picture: Drawing, cell_height: CellHeight) -> Grid {
   across = Span { start: 0, end: picture.width.ceil_div(2) }
   down = Span { start: 0, end: picture.height.ceil_div(cell_height) }
   var grid = Grid.new()
-  grid.fill(Band.copy_of(picture, 0, down.end * cell_height, 0), cell_height, across, down)
+  grid.fill(Source.of(picture).band(0, down.end * cell_height, 0), cell_height, across, down)
   grid
 }

@@ -4,8 +4,9 @@ import ./band { Band }
 import ./cells { CellHeight }
 import ./crowding { Gap }
 import ./cuts { LineWidth }
-import ./drawing { Drawing, row_bytes }
+import ./drawing { row_bytes }
 import ./regions { Merger, Region }
+import ./source { Source }
 
 pub type BandHeight = Int where 1 <= it <= band.max_rows
 
@@ -22,7 +23,7 @@ pub fn best_band_height(width: Size) -> BandHeight {
   (band_bytes / row_bytes(width)).clamp(min_band_height, band.max_rows)
 }
 
-pub fn run(picture: Drawing, rules: Rules, band_height: BandHeight) -> Survey {
+pub fn run(picture: Source, rules: Rules, band_height: BandHeight) -> Survey {
   tops = List.filled_by(picture.height.ceil_div(band_height), index => index * band_height)
   (tally, merger) = cores.fold(
     tops,
@@ -30,7 +31,7 @@ pub fn run(picture: Drawing, rules: Rules, band_height: BandHeight) -> Survey {
     (cuts.Tally.new(picture.width, rules.line_width), Merger.new(rules.gap)),
     top => {
       bottom = min(top + band_height, picture.height)
-      rows = Band.copy_of(picture, top, bottom, crowding.margin(rules.gap))
+      rows = picture.band(top, bottom, crowding.margin(rules.gap))
       (cuts.count(rows, rules.cell_height, rules.line_width), crowding.find(rows, rules.gap))
     },
     (edit totals, take found) => {
