@@ -6,7 +6,7 @@ import ./braille { Encoding }
 import ./breaks { Span }
 import ./chart { Chart, Placed, Settings, Unplaced }
 import ./drawing { row_bytes }
-import ./labels { Label }
+import ./labels { Labels, Point }
 import ./source { Source }
 
 // How many rows of pages are in a batch.
@@ -24,7 +24,7 @@ pub fn best_size(picture: Source, settings: Settings) -> BatchSize {
 pub fn place_labels(
   picture: Source,
   laid_out: Chart,
-  wanted: [Label],
+  wanted: Labels,
   size: BatchSize,
 ) -> (List<Batch>, List<Unplaced>) {
   var jobs = List.filled_by(laid_out.rows.size.ceil_div(size), index => {
@@ -33,7 +33,7 @@ pub fn place_labels(
   })
 
   var unplaced = List<Unplaced>()
-  for label, Label { x, y, .. } in wanted {
+  for label, Point { x, y, .. } in wanted.points {
     if picture.contains(x, y) {
       jobs[breaks.find_span(laid_out.rows, y / laid_out.settings.cell_height) / size].1.push(label)
     } else {
@@ -59,7 +59,7 @@ pub fn place_labels(
 pub fn write_pages(
   picture: Source,
   laid_out: Chart,
-  wanted: [Label],
+  wanted: Labels,
   batches: [Batch],
   encoding: Encoding,
 ) {
@@ -76,7 +76,7 @@ pub fn Batch.text(
   self,
   picture: Source,
   laid_out: Chart,
-  wanted: [Label],
+  wanted: Labels,
   encoding: Encoding,
 ) -> List<u8> {
   laid_out.write(band_of(picture, laid_out, @page_rows), @page_rows, wanted, @placed, encoding)

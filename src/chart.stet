@@ -4,7 +4,7 @@ import ./braille { Encoding }
 import ./breaks { PageLength, Percent, Span }
 import ./cells { CellHeight, cell_width }
 import ./cuts { Axis, Counts }
-import ./labels { Label }
+import ./labels { Labels }
 import ./page { Grid, Output, Page, Spot }
 import ./placement { Reach }
 
@@ -54,10 +54,10 @@ pub fn Chart.new(counts: Counts, settings: Settings) -> Chart {
 pub fn Chart.place(
   self,
   rows: Band,
-  wanted: [Label],
+  wanted: Labels,
   chosen: [Size],
 ) -> (List<Placed>, List<Unplaced>) {
-  var points = chosen.map(label => (label, @locate(wanted[label].x, wanted[label].y)))
+  var points = chosen.map(label => (label, @locate(wanted.points[label].x, wanted.points[label].y)))
   points.sort_by_int(((_, (index, _))) => index)
 
   var placed = List<Placed>(), unplaced = List<Unplaced>(), grid = Grid.new(), grid_row = -1
@@ -68,7 +68,7 @@ pub fn Chart.place(
       grid_row = row
     }
 
-    size = wanted[label].cells.size
+    size = wanted.cells(label).size
     sheet = @page(grid, index % @columns.size, row)
     if size > sheet.width {
       unplaced.push(Unplaced { label, reason: :too_wide })
@@ -89,7 +89,7 @@ pub fn Chart.write(
   self,
   rows: Band,
   page_rows: Span,
-  wanted: [Label],
+  wanted: Labels,
   placed: [Placed],
   encoding: Encoding,
 ) -> List<u8> {
@@ -103,7 +103,7 @@ pub fn Chart.write(
       }
 
       while waiting is [next, ..] and next.page == row * @columns.size + column {
-        text = wanted[next.label].cells
+        text = wanted.cells(next.label)
         grid.put(across.start, next.start, text.size, (edit taken) => taken.copy_from(text))
         waiting = waiting[1..]
       }

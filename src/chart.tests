@@ -2,7 +2,7 @@ import random
 import ./batches
 import ./drawing { Drawing }
 import ./plain
-import ./sketches { count_cuts, scatter, strokes }
+import ./sketches { Label, count_cuts, scatter, strokes }
 import ./source { Source }
 
 type Side = Int where 1 <= it <= 60
@@ -30,8 +30,10 @@ fn emboss(
 ) -> Embossed {
   laid_out = Chart.new(count_cuts(picture, settings.cell_height, 4), settings)
   held = Source.of(picture)
-  (planned, unplaced) = batches.place_labels(held, laid_out, wanted, 2)
-  text = planned.flat_map(batch => batch.text(held, laid_out, wanted, encoding))
+  var parsed = Labels.new()
+  _ = parsed.add_lines(wanted.map(label => label.line()).join(""), 0, true)
+  (planned, unplaced) = batches.place_labels(held, laid_out, parsed, 2)
+  text = planned.flat_map(batch => batch.text(held, laid_out, parsed, encoding))
   Embossed { laid_out, placed: planned.flat_map(batch => batch.placed), unplaced, text }
 }
 

@@ -1,10 +1,16 @@
 // Reads a file of labels, which has a line such as "12 30 ⠍⠁⠽" for each.
+import io
 import ./braille
 
-pub type LabelCells = List<u8> where it.size >= 1
+// `x` and `y` are the dot of the drawing that a label names.
+pub data Point { line_number: Int, x: Int, y: Int }
 
-// `x` and `y` are the dot of the drawing that the label names.
-pub data Label { line_number: Int, x: Int, y: Int, cells: LabelCells }
+// A label goes by its index. The cells of all of them are in one list, and `ends` divides it.
+pub type Labels {
+  pub readonly points: List<Point> = [],
+  ends: List<Size> = [],
+  all_cells: List<u8> = [],
+}
 
 pub table Problem | message: Str {
   not_utf8        | "the line isn't UTF-8"
@@ -19,45 +25,133 @@ pub data BadLine { line_number: Int, problem: Problem }
 const byte_order_mark = "\u{feff}"
 const separators = ascii_set(" \t")
 
-// Blank lines, and those that start with #, are skipped.
-pub fn parse(file: [u8], has_eight_dots: Bool) -> List<Label> fails BadLine {
-  var found = List<Label>(), line_number = 0
-  for untrimmed in (file.strip_prefix(byte_order_mark) else file).split('\n') {
-    line_number += 1
-    line = untrimmed.trim()
-    if line.is_empty() or line.starts_with("#") { continue }
-    label = parse_line(line, line_number, has_eight_dots) catch problem {
-      fail BadLine { line_number, problem }
-    }
+const piece_bytes = 32 * 1024
 
-    found.push(label)
+pub fn Labels.new() -> Labels { Labels {} }
+
+pub fn Labels.cells(self, index: Size) -> [u8] {
+  @all_cells[(if index == 0 { 0 } else { @ends[index - 1] })..@ends[index]]
+}
+
+pub fn Labels.text(self, index: Size) -> Text {
+  var output = List<u8>()
+  for dots in @cells(index) { braille.Encoding.unicode.write(dots, edit output) }
+  output.into_text_lossy()
+}
+
+// Holds only a piece of the file at a time.
+pub fn read(path: Path, has_eight_dots: Bool) -> Labels {
+  var file = io.reader(path), found = Labels.new(), line_count = 0, size: Int = piece_bytes
+  while file.fill(size) >= size {
+    if file.buffered().find_last('\n') is some(end) {
+      line_count = found.add_lines(file.buffered()[..end], line_count, has_eight_dots)
+      file.skip(end + 1)
+    } else {
+      size *= 2
+    }
   }
 
+  _ = found.add_lines(file.buffered(), line_count, has_eight_dots)
   found
 }
 
-fn parse_line(line: [u8], line_number: Int, has_eight_dots: Bool) -> Label fails Problem {
+// Reads the lines that follow the first `earlier` of a file, and returns the number of the last.
+// Blank lines, and those that start with #, are skipped.
+pub fn Labels.add_lines(edit self, bytes: [u8], earlier: Int, has_eight_dots: Bool) -> Int
+    fails BadLine {
+  lines = if earlier == 0 { bytes.strip_prefix(byte_order_mark) else bytes } else { bytes }
+  var line_number = earlier, at = 0
+  while at <= lines.size {
+    line_number += 1
+    if @add_usual_line(lines[at..], line_number, has_eight_dots) is some(size) {
+      at += size
+      continue
+    }
+
+    end = at + lines[at..].find_or_end('\n')
+    line = lines[at..end].trim()
+    at = end + 1
+    if line.is_empty() or line.starts_with("#") { continue }
+    @add_line(line, line_number, has_eight_dots) catch problem {
+      fail BadLine { line_number, problem }
+    }
+  }
+
+  line_number
+}
+
+// A shortcut for a good line with two short numbers, a single space after each, and braille at both
+// ends of its label. Returns its size with its ending, or adds nothing and returns none.
+inline fn Labels.add_usual_line(
+  edit self,
+  bytes: [u8],
+  line_number: Int,
+  has_eight_dots: Bool,
+) -> Int? {
+  (x, after_x) = try short_number(bytes, 0)
+  (y, start) = try short_number(bytes, after_x)
+  first_cell = @all_cells.size
+  var at = start, all_dots = u8(0)
+  while bytes.le32(at) is some(word) {
+    if word & 0xc0fcff == 0x80a0e2 {  // U+2800 to U+28FF
+      dots = u8(((word >> 2) & 0xc0) | ((word >> 16) & 0x3f))
+      @all_cells.push(dots)
+      all_dots |= dots
+      at += 3
+    } else if word & 0xffff == 0xe220 and at > start {  // a space, before what may be a cell
+      @all_cells.push(0)
+      at += 1
+    } else {
+      break
+    }
+  }
+
+  at += Int(bytes.get(at) == '\r')
+  if bytes.get(at) != '\n' or all_dots == 0 or (all_dots >= 64 and not has_eight_dots) {
+    @all_cells.truncate(first_cell)
+    return none
+  }
+
+  @finish_label(Point { line_number, x, y })
+  at + 1
+}
+
+// Reads one to seven digits and a space, and returns the number and where the space ends.
+inline fn short_number(bytes: [u8], start: Int) -> (Int, Int)? {
+  word = try bytes.slice(start, start + 8)
+  var number = 0
+  for k in 0..8 {
+    if not word[k].is_digit() {
+      return if k > 0 and word[k] == ' ' { (number, start + k + 1) } else { none }
+    }
+
+    number = 10 * number + Int(word[k] - '0')
+  }
+
+  none
+}
+
+fn Labels.add_line(edit self, line: [u8], line_number: Int, has_eight_dots: Bool) fails Problem {
   (x, after_x) = read_number(line.utf8() else fail :not_utf8)
   (y, text) = read_number(after_x)
-  var cells = List<u8>()
+  first_cell = @all_cells.size
   for char in text.chars {
     dots = if char == ' ' { 0 } else { braille.from_unicode(char) else fail :not_braille }
     if dots >= 64 and not has_eight_dots { fail :too_many_dots }
-    cells.push(dots)
+    @all_cells.push(dots)
   }
 
-  if cells.all(dots => dots == 0) { fail :blank }
-  Label { line_number, x, y, cells }
+  if @all_cells[first_cell..].all(dots => dots == 0) { fail :blank }
+  @finish_label(Point { line_number, x, y })
+}
+
+inline fn Labels.finish_label(edit self, point: Point) {
+  @points.push(point)
+  @ends.push(@all_cells.size)
 }
 
 // Returns the first word as a number, and the words that follow it.
 fn read_number(text: Str) -> (Int, Str) fails Problem {
   end = text.find_in(separators) else text.size
   (text[..end].to_int() else fail :bad_point, text[end..].trim_start())
-}
-
-pub fn Label.text(self) -> Text {
-  var output = List<u8>()
-  for dots in @cells { braille.Encoding.unicode.write(dots, edit output) }
-  output.utf8_lossy()
 }

@@ -1,3 +1,20 @@
+import random
+import system { FakeDisk }
+import ./sketches { Label }
+
+fn listed(found: Labels) -> List<Label> {
+  List.filled_by(found.points.size, index => {
+    Point { line_number, x, y } = found.points[index]
+    Label { line_number, x, y, cells: found.cells(index) }
+  })
+}
+
+fn parse(file: [u8], has_eight_dots: Bool) -> List<Label> {
+  var found = Labels.new()
+  _ = found.add_lines(file, 0, has_eight_dots)
+  listed(found)
+}
+
 test "labels are read with their points and line numbers" {
   expect parse("\u{feff}# months\r\n12 30 ⠍⠁⠽\r\n\n -1\t0   ⠁ ⠃\u{2800}⣿ ", true) == [
     Label { line_number: 2, x: 12, y: 30, cells: [0x0d, 0x01, 0x3d] },
@@ -8,7 +25,7 @@ test "labels are read with their points and line numbers" {
 expect parse("", false).is_empty()
 
 test "a label reads back from its text" (label: Label) {
-  line = "{label.x} {label.y} {label.text()}"
+  line = label.line()
   if label.cells.any(dots => dots != 0) {
     expect parse(line, true) == [Label { ..label, line_number: 1 }]
   } else {
@@ -31,4 +48,39 @@ test "a bad line is refused, with its number" {
   expect parse("1 2 ⡀", false) fails BadLine { problem: :too_many_dots, .. }
   expect parse("1 2", false) fails BadLine { problem: :blank, .. }
   expect parse([0xff], false) fails BadLine { problem: :not_utf8, .. }
+}
+
+fn outcome(file: [u8], has_eight_dots: Bool) -> (List<Label>, BadLine?) {
+  (parse(file, has_eight_dots), none) catch bad { ([], bad) }
+}
+
+test "the shortcut reads a line as the long way does" (has_eight_dots: Bool, seed: u32) {
+  odd: List<Text> = [
+    "",
+    " ",
+    "\t",
+    "\r",
+    "\n",
+    "-",
+    "#",
+    "007",
+    "1234567",
+    "\u{2800}",
+    "⡀",
+    "\u{2900}",
+  ]
+  var rng = random.new(seed)
+  var parts: List<Text> = ["12", " ", "345", " ", "⠁", " ", "⠿", "⠃", "\n", "# the end"]
+  for _ in 0..rng.below(4) { parts[rng.below(parts.size)] = odd[rng.below(odd.size)] }
+
+  // A space in front sends a line the long way.
+  line = parts.join("")
+  expect outcome(line, has_eight_dots) == outcome(" {line}", has_eight_dots)
+}
+
+test "a file is read the same in pieces" with Fs, Disk, FileInfo, FileControl = FakeDisk.new() {
+  lines = List.filled_by(6000, number => "{number} 7 ⠁⠃\n\n").join("")
+  file = "\u{feff}{lines}1 2 {"⠉".repeat(50_000)}\n{lines}3 4 ⠙"
+  io.save("labels", file)
+  expect listed(read("labels", false)) == parse(file, false)
 }

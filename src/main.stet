@@ -8,7 +8,7 @@ import ./breaks { PageLength, Percent }
 import ./chart { Chart }
 import ./crowding { Gap }
 import ./cuts { LineWidth }
-import ./labels { Label }
+import ./labels { Labels }
 import ./pbm
 import ./placement { Reach }
 import ./report
@@ -52,7 +52,7 @@ fn main() -> u8 {
 
 fn run(options: Options) -> u8 {
   picture = open_drawing(options.drawing)
-  wanted = if options.labels is some(file) { read_labels(file, options.dots) } else { [] }
+  wanted = if options.labels is some(file) { read_labels(file, options.dots) } else { Labels.new() }
   settings = chart.Settings {
     page_width: options.width,
     page_height: options.height,
@@ -67,20 +67,14 @@ fn run(options: Options) -> u8 {
     gap: options.gap,
   }
 
-  survey.Survey { counts, crowded } =
-    survey.run(picture, rules, survey.best_band_height(picture.width))
-  laid_out = Chart.new(counts, settings)
-  (placed, unplaced) =
+  found = survey.run(picture, rules, survey.best_band_height(picture.width))
+  laid_out = Chart.new(found.counts, settings)
+  (planned, unplaced) =
     batches.place_labels(picture, laid_out, wanted, batches.best_size(picture, settings))
 
   // The report comes first, so that it's complete even if the pages' reader goes away.
-  for line in report.layout(counts, laid_out) { io.print_error(line) }
-  for region in crowded { io.print_error(report.warning(region, laid_out)) }
-  for chart.Unplaced { label, reason } in unplaced {
-    io.print_error(report.unplaced_label(wanted[label], reason))
-  }
-
-  batches.write_pages(picture, laid_out, wanted, placed, options.format) catch e {
+  report.print(found, laid_out, wanted, unplaced)
+  batches.write_pages(picture, laid_out, wanted, planned, options.format) catch e {
     fail Failure.lost_output("the output is incomplete: {e.unquoted()}")
   }
 
@@ -93,9 +87,8 @@ fn open_drawing(file: cli.FileOrDash) -> Source {
   }
 }
 
-fn read_labels(file: cli.File, dots: CellDots) -> List<Label> {
-  bytes = io.reader(file.path()).read_all()
-  labels.parse(bytes, has_eight_dots: dots == 8) catch e {
+fn read_labels(file: cli.File, dots: CellDots) -> Labels {
+  labels.read(file.path(), has_eight_dots: dots == 8) catch labels.BadLine(e) {
     fail Failure.bad_input("{file.text()}:{e.line_number}: {e.problem.message}")
   }
 }

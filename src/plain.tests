@@ -3,8 +3,8 @@ import ./braille { Encoding }
 import ./chart { Chart, Unplaced }
 import ./cuts { Axis, LineWidth }
 import ./drawing { Drawing }
-import ./labels { Label }
 import ./page { Spot }
+import ./sketches { Label }
 
 // Counts for a cut just before the column or row of dots at `position`.
 pub fn lines_cut(picture: Drawing, axis: Axis, position: Int, line_width: LineWidth) -> Int {

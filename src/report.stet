@@ -1,33 +1,62 @@
 // Words what the operator should know about a chart. Positions are in the drawing's dots.
+import cores
+import unix { Stderr }
 import ./cells { cell_width }
-import ./chart { Chart }
+import ./chart { Chart, Unplaced }
 import ./cuts { Axis, Counts }
-import ./labels { Label }
+import ./labels { Labels }
 import ./regions { Region }
+import ./survey { Survey }
+
+const lines_per_write = 512
+
+pub fn print(found: Survey, laid_out: Chart, wanted: Labels, unplaced: [Unplaced]) {
+  print_layout(found.counts, laid_out)
+  print_each(found.crowded, (region, edit text) => add_warning(region, laid_out, edit text))
+  print_each(unplaced, (entry, edit text) => add_unplaced(entry, wanted, edit text))
+}
 
 // Says how to lay the sheets side by side, and what each break cuts.
-pub fn layout(counts: Counts, laid_out: Chart) -> List<Text> {
-  pages = (laid_out.columns.size * laid_out.rows.size).with_noun("page", "pages")
-  var lines: List<Text> = ["{pages}, {laid_out.columns.size} across and {laid_out.rows.size} down"]
+fn print_layout(counts: Counts, laid_out: Chart) {
+  (across, down) = (laid_out.columns.size, laid_out.rows.size)
+  write("{(across * down).with_noun("page", "pages")}, {across} across and {down} down\n")
   for axis in Axis.all {
     cell_length = if axis is :x { cell_width } else { laid_out.settings.cell_height }
     spans = if axis is :x { laid_out.columns } else { laid_out.rows }
-    for span in spans[1..] {
+    print_each(spans[1..], (span, edit text) => {
       cut = counts.along(axis)[span.start].with_noun("line", "lines")
-      lines.push("the break before {axis.name}={span.start * cell_length} cuts {cut}")
-    }
+      text.add("the break before {axis.name}={span.start * cell_length} cuts {cut}\n")
+    })
   }
-
-  lines
 }
 
-pub fn unplaced_label(label: Label, reason: chart.Reason) -> Text {
-  place = "line {label.line_number}, at {label.x},{label.y}"
-  "unplaced label {label.text()} ({place}): {reason.message}"
+fn add_warning(region: Region, laid_out: Chart, edit text: Text) {
+  Region { left, top, right, bottom, first_x } = region
+  (index, _) = laid_out.locate(first_x, top)
+  text.add("warning: lines too close to feel apart from {left},{top} to {right},{bottom}")
+  text.add(", starting on page {index + 1}\n")
 }
 
-pub fn warning(region: Region, laid_out: Chart) -> Text {
-  (index, _) = laid_out.locate(region.first_x, region.top)
-  corners = "{region.left},{region.top} to {region.right},{region.bottom}"
-  "warning: lines too close to feel apart from {corners}, starting on page {index + 1}"
+fn add_unplaced(entry: Unplaced, wanted: Labels, edit text: Text) {
+  point = wanted.points[entry.label]
+  text.add("unplaced label {wanted.text(entry.label)} (line {point.line_number}")
+  text.add(", at {point.x},{point.y}): {entry.reason.message}\n")
 }
+
+// Words the items on all cores, and prints them in order.
+fn print_each<T>(items: [T], add_line: concurrent fn(T, edit Text)) {
+  cores.fold(
+    items.chunks(lines_per_write).list(),
+    :in_order,
+    (),
+    chunk => {
+      var text = ""
+      for item in chunk { add_line(item, edit text) }
+      text
+    },
+    (edit _, take text) => write(text),
+  )
+}
+
+// A failure is ignored, since there's nowhere left to report it.
+fn write(text: Str) { _ = Stderr.write(text) }

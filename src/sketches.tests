@@ -1,4 +1,4 @@
-// Drawings for the other tests to use, and their counts and cells.
+// Drawings and labels for the other tests to use.
 import random
 import ./breaks { Span }
 import ./cells { CellHeight }
@@ -74,4 +74,16 @@ pub fn grid_of(picture: Drawing, cell_height: CellHeight) -> Grid {
   var grid = Grid.new()
   grid.fill(Source.of(picture).band(0, down.end * cell_height, 0), cell_height, across, down)
   grid
+}
+
+pub type LabelCells = List<u8> where it.size >= 1
+pub data Label { line_number: Int, x: Int, y: Int, cells: LabelCells }
+
+pub fn Label.line(self) -> Text {
+  var text = "{@x} {@y} "
+  for dots in @cells {
+    text.push_char(Char.of(0x2800 + u32(dots)) else panic("not a character"))
+  }
+
+  text + "\n"
 }
