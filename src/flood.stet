@@ -5,7 +5,7 @@
 import cpu/simd512
 import ./band { Band, inside_bits }
 import ./crowding { Gap, max_gap }
-import ./regions { Run }
+import ./regions { Run, RunLength }
 
 // Each dot of a run has a square of its own, inside which a path counts as joining it.
 pub type Area =
@@ -22,7 +22,7 @@ type RawRow = [u8; 8 * words]
 
 type Windows {
   copied: [RawRow; max_side] = [[0; 8 * words]; max_side],
-  areas: RawRow = [0; 8 * words],
+  inside: RawRow = [0; 8 * words],
   runs: RawRow = [0; 8 * words],
   dots: [Words; max_side] = [[0; words]; max_side],
   joined: [Words; max_side] = [[0; words]; max_side],
@@ -30,88 +30,139 @@ type Windows {
 
 // All that's within the gap of so short a run is in its common area, and its combined area fits in
 // a window wherever in a byte it starts.
-pub fn max_run_length(gap: Gap) -> Int { min(gap + 1, 8) }
+pub fn max_run_length(gap: Gap) -> RunLength { min(gap + 1, regions.max_run_length) }
 
 // Returns a byte for each run, with its first dot in the highest bit. A bit is set if that dot is
 // within the gap of one that no path in the area joins to the run.
 pub fn beside_unjoined(rows: Band, runs: [Run], gap: Gap, area: Area) -> List<u8> {
   if runs.is_empty() { return [] }
-  if gap <= 4 { flood<4>(rows, runs, gap, area) } else { flood<8>(rows, runs, gap, area) }
+  match (gap, area) {
+    (2, _) => flood<4, 4>(rows, runs, gap, area)
+    (3, _) | (4, :common) => flood<4, 6>(rows, runs, gap, area)
+    (4, _) => flood<4, 8>(rows, runs, gap, area)
+    else => flood<8, 0>(rows, runs, gap, area)
+  }
 }
 
-// A window is `size` bytes wide.
-simd fn flood<size>(rows: Band, runs: [Run], gap: Gap, area: Area) -> List<u8> {
+// A window is `size` bytes wide, and has `fixed_radius` rows on each side of its run. If that's 0,
+// it has all those of the run's squares.
+simd fn flood<size, fixed_radius>(rows: Band, runs: [Run], gap: Gap, area: Area) -> List<u8> {
   simd512.enable()
-  var found = List<u8>(), windows = Windows {}
-  for batch in runs.chunks(8 * words / size) {
-    for slot, run in batch { windows.open<size>(slot * size, rows, run, gap, area) }
-    windows.spread(2 * gap)
-    marks = windows.marks(gap)
-    for slot, run in batch {
-      word = if size == 4 {
-        u64(marks.load_be32(4 * slot)) << 32
-      } else {
-        marks.load_be64(8 * slot)
-      }
-
-      found.push(u8((word <<% (run.left - window_left(run, gap))) >> 56))
+  radius = if fixed_radius > 0 { fixed_radius } else { 2 * gap }
+  var found = List<u8>(), windows = Windows {}, skipped = [u8(0); 8 * words / size]
+  for first in 0..runs.size by 8 * words / size {
+    windows.inside = [0xff; 8 * words]
+    var slot: Size = 0
+    while slot < min(runs.size - first, skipped.size) {
+      skipped[slot] = windows.open<size>(slot * size, rows, runs[first + slot], gap, radius)
+      slot += 1
     }
+
+    windows.spread(gap, radius, area)
+    found.extend(first_bytes<size>(windows.marks(gap, radius), skipped))
   }
 
+  found.truncate(runs.size)
   found
 }
 
-inline fn window_left(run: Run, gap: Gap) -> Int { (run.left - 2 * gap) & ~7 }
-
-inline fn Windows.open<size>(edit self, at: Size, rows: Band, run: Run, gap: Gap, area: Area) {
+// Copies the dots around a run to the window at byte `at`. Returns the run's column there.
+inline fn Windows.open<size>(
+  edit self,
+  at: Size,
+  rows: Band,
+  run: Run,
+  gap: Gap,
+  radius: Int,
+) -> u8 {
   require at + size <= 8 * words
 
-  left = window_left(run, gap)
-  (first, last) = (run.left - left, run.right - left)
-  var columns = match area {
-    :common => bits_between(last - 2 * gap, first + 2 * gap)
-    :combined => bits_between(first - 2 * gap, last + 2 * gap)
+  left = (run.left - 2 * gap) & ~7
+  column = 2 * gap + ((run.left - 2 * gap) & 7)
+  store_first<size>(edit @runs, at, ~(~u64(0) >> (run.right - run.left + 1)) >> column)
+  if left < 0 or left > rows.width - 8 * size {
+    store_first<size>(edit @inside, at, inside_bits(left, rows.width))
   }
 
-  if left < 0 or left + 8 * size > rows.width { columns &= inside_bits(left, rows.width) }
-  store_first<size>(edit @areas, at, columns)
-  store_first<size>(edit @runs, at, bits_between(first, last))
-
-  (bytes, stride) = (rows.bytes[..], rows.stride())
-  var from: Int = rows.start(run.y - 2 * gap) + (left >> 3)
-  for row in 0..4 * gap + 1 {
+  stride = rows.stride()
+  bytes = rows.bytes[rows.start(run.y - radius) + (left >> 3)..][..2 * radius * stride + size]
+  for row in 0..2 * radius + 1 {
     if size == 4 {
-      @copied[row].store_le32(at, bytes.load_le32(from))
+      @copied[row].store_le32(at, bytes.load_le32(row * stride))
     } else {
-      @copied[row].store_le64(at, bytes.load_le64(from))
+      @copied[row].store_le64(at, bytes.load_le64(row * stride))
     }
-
-    from += stride
   }
-}
 
-// Counts from the highest bit, and includes both ends.
-inline fn bits_between(first: Int, last: Int) -> u64 {
-  (~u64(0) >> first) & (~u64(0) <<% (63 - last))
+  u8(column)
 }
 
 inline fn store_first<size>(edit bytes: RawRow, at: Size, word: u64) {
   if size == 4 { bytes.store_be32(at, u32(word >> 32)) } else { bytes.store_be64(at, word) }
 }
 
-// Joins all that the runs lead to, in sweeps up and down. The runs are in the row `middle`.
-inline fn Windows.spread(edit self, middle: Int) {
-  areas = to_words(@areas)
-  for row in 0..2 * middle + 1 {
+// Returns eight dots from each window, after skipping some of its columns.
+inline fn first_bytes<size>(
+  row: RawRow,
+  skipped: [u8; 8 * words / size],
+) -> [u8; 8 * words / size] {
+  var bytes = [u8(0); 8 * words / size]
+  for k in 0..bytes.size {
+    count = Int(skipped[k] & 31)
+    bytes[k] = if size == 4 {
+      u8((row.load_be32(4 * k) <<% count) >> 24)
+    } else {
+      u8((row.load_be64(8 * k) <<% count) >> 56)
+    }
+  }
+
+  bytes
+}
+
+// Joins what the runs lead to, in sweeps up and down. In the common area it may stop short, since
+// that can only leave more dots in doubt.
+inline fn Windows.spread(edit self, gap: Gap, radius: Int, area: Area) {
+  runs = to_words(@runs)
+  columns = area_columns(runs, to_words(@inside), gap, area)
+  side = 2 * radius + 1
+  for row in 0..side {
     copied = to_words(@copied[row])
-    for k in 0..words { @dots[row][k] = copied[k] & areas[k] }
+    for k in 0..words { @dots[row][k] = copied[k] & columns[k] }
     @joined[row] = [0; words]
   }
 
-  @joined[middle] = to_words(@runs)
-  _ = @sweep(middle, 1, middle + 1)
-  _ = @sweep(2 * middle, -1, 2 * middle + 1)
-  while @sweep(0, 1, 2 * middle + 1) and @sweep(2 * middle, -1, 2 * middle + 1) {}
+  @joined[radius] = runs
+  _ = @sweep(radius, 1, radius + 1)
+  _ = @sweep(side - 1, -1, side)
+  if area is :common {
+    _ = @sweep(0, 1, radius + gap + 1)
+  } else {
+    while @sweep(0, 1, side) and @sweep(side - 1, -1, side) {}
+  }
+}
+
+inline fn area_columns(runs: Words, inside: Words, gap: Gap, area: Area) -> Words {
+  var firsts = runs, lasts = runs, columns = inside
+  for k in 0..words {
+    (firsts[k], lasts[k]) = (runs[k] & ~(runs[k] >> 1), runs[k] & ~(runs[k] <<% 1))
+  }
+
+  (leftmost, rightmost) = (widen(firsts, 2 * gap), widen(lasts, 2 * gap))
+  match area {
+    :common => for k in 0..words { columns[k] &= leftmost[k] & rightmost[k] }
+    :combined => for k in 0..words { columns[k] &= leftmost[k] | rightmost[k] }
+  }
+
+  columns
+}
+
+inline fn widen(row: Words, distance: Int) -> Words {
+  var wide = row
+  for _ in 0..distance {
+    for k in 0..words { wide[k] |= (wide[k] <<% 1) | (wide[k] >> 1) }
+  }
+
+  wide
 }
 
 // Joins what touches the joined dots of each row and of the one before. Returns false if none did.
@@ -141,19 +192,15 @@ inline fn touching(dots: u64, seeds: u64) -> u64 {
 }
 
 // Returns the dots of the runs that are within the gap of one that isn't joined.
-inline fn Windows.marks(self, gap: Gap) -> RawRow {
+inline fn Windows.marks(self, gap: Gap, radius: Int) -> RawRow {
   var unjoined = [u64(0); words], marks = [u8(0); 8 * words]
-  for row in gap..3 * gap + 1 {
+  for row in radius - gap..radius + gap + 1 {
     for k in 0..words { unjoined[k] |= @dots[row][k] & ~@joined[row][k] }
   }
 
   // A run is at least twice the gap from its window's sides, so this can't reach another's.
-  for _ in 0..gap {
-    for k in 0..words { unjoined[k] |= (unjoined[k] <<% 1) | (unjoined[k] >> 1) }
-  }
-
-  runs = to_words(@runs)
-  for k in 0..words { marks.store_be64(8 * k, unjoined[k] & runs[k]) }
+  (near, runs) = (widen(unjoined, gap), to_words(@runs))
+  for k in 0..words { marks.store_be64(8 * k, near[k] & runs[k]) }
   marks
 }
 

@@ -9,7 +9,8 @@ import ./cells { CellHeight, block_cells, cell_width }
 // A cell's position on its page.
 pub data Spot { column: Size, line: Size }
 
-// Each line ends with this many bytes that aren't cells, so that a vector can start at any cell.
+// Each line ends with this many spare bytes, so that a vector can start at any cell. They're zero
+// if the line reaches the drawing's right edge, which is the only place where a page can overhang.
 const slack = 64
 
 // The dots in the left half of a cell.
@@ -123,17 +124,18 @@ inline fn Page.taken_bits(self, line: Size, start: Size, end: Int) -> u64 {
   for near in max(line - 1, 0)..min(line + 2, @lines.size) {
     count = min(end, @stored_width(@lines[near])) - start
     if count > 0 {
-      taken |= used_bits(load<64>(@lines[near], @left + start), count)
+      taken |= used_bits(load<64>(@lines[near], @left + start)) & first_bits(count)
     }
   }
 
   taken
 }
 
-// Has a bit for each of the first `count` cells, which is set if it has dots.
-inline fn used_bits(block: [u8; 64], count: Int) -> u64 {
-  used = masks.bitmask_x64(k => block[k] != 0)
-  if count >= 64 { used } else { used & ((u64(1) << count) - 1) }
+// Has a bit for each cell, from the lowest, which is set if it has dots.
+inline fn used_bits(block: [u8; 64]) -> u64 { masks.bitmask_x64(k => block[k] != 0) }
+
+inline fn first_bits(count: Int) -> u64 {
+  if count >= 64 { ~u64(0) } else { (u64(1) << count) - 1 }
 }
 
 // Text that's written a vector at a time, and so needs spare bytes after its end.
@@ -152,41 +154,52 @@ pub fn Output.finish(take self) -> List<u8> {
 
 // Leaves out the blanks at the end of each line and of the page, and ends with a form feed. A blank
 // page keeps one empty line, since some embossers ignore a form feed at the top of a sheet.
-pub simd fn Page.write(self, encoding: Encoding, edit output: Output) {
-  simd512.enable()
+pub fn Page.write(self, encoding: Encoding, edit output: Output) {
+  cell_count = if @width <= vector_cells {
+    @width * @lines.size
+  } else {
+    @lines.sum(line => @stored_width(line))
+  }
 
-  // Each encoding gets its own copy of the loop.
-  match encoding {
-    :unicode => @write_as(:unicode, edit output)
-    :brf => @write_as(:brf, edit output)
+  needed = output.size + encoding.cell_bytes * cell_count + 2 * @lines.size + 2 * slack
+  if output.bytes.size < needed { output.bytes.grow_to(needed + 4096, 0) }
+  output.size += @store_text(encoding, edit output.bytes[output.size..])
+}
+
+// Returns the text's size. Each encoding gets its own copies of the loop.
+simd fn Page.store_text(self, encoding: Encoding, edit text: [u8]) -> Size {
+  simd512.enable()
+  match (encoding, @width > vector_cells) {
+    (:unicode, false) => @store_lines(:unicode, is_wide: false, edit text)
+    (:unicode, true) => @store_lines(:unicode, is_wide: true, edit text)
+    (:brf, false) => @store_lines(:brf, is_wide: false, edit text)
+    (:brf, true) => @store_lines(:brf, is_wide: true, edit text)
   }
 }
 
-inline fn Page.write_as(self, encoding: Encoding, edit output: Output) {
-  line_end = encoding.line_end
-  var at: Int = output.size, end = at + line_end.size
+inline fn Page.store_lines(self, encoding: Encoding, is_wide: Bool, edit text: [u8]) -> Size {
+  (line_end, left, on_page) = (encoding.line_end, @left, first_bits(@width))
+  var at = 0, end: Int = line_end.size
   for line in @lines {
-    width = @stored_width(line)
-    needed = at + encoding.cell_bytes * width + 2 * slack
-    if output.bytes.size < needed { output.bytes.grow_to(needed + 4096, 0) }
-
     var used = 0
-    if width > vector_cells {
-      used = store_wide_line(line[@left..], width, encoding, edit output.bytes[at..])
-    } else if width > 0 {
-      block = load<64>(line, @left)
-      encoding.store_cells(block, edit output.bytes, at)
-      used = used_bits(block, width).bit_width()
+    if line.size >= left + slack {
+      if is_wide {
+        used = store_wide_line(line[left..], @stored_width(line), encoding, edit text[at..])
+      } else {
+        block = load<64>(line, left)
+        encoding.store_cells(block, edit text, at)
+        used = (used_bits(block) & on_page).bit_width()
+      }
     }
 
     at += encoding.cell_bytes * used
-    for index, byte in line_end.bytes { output.bytes[at + index] = byte }
+    for index, byte in line_end.bytes { text[at + index] = byte }
     at += line_end.size
-    end = max(end, at * Int(used > 0))  // A branch here would be hard to predict.
+    end = max(end, at & -Int(used > 0))  // A branch here would be hard to predict.
   }
 
-  output.bytes[end] = braille.form_feed
-  output.size = end + 1
+  text[end] = braille.form_feed
+  end + 1
 }
 
 // Returns how many of the cells come before the blanks at the end.
@@ -195,7 +208,7 @@ inline fn store_wide_line(line: [u8], width: Size, encoding: Encoding, edit text
   for column in 0..width by vector_cells {
     block = load<64>(line, column)
     encoding.store_cells(block, edit text, encoding.cell_bytes * column)
-    bits = used_bits(block, width - column)
+    bits = used_bits(block) & first_bits(width - column)
     if bits != 0 { used = column + bits.bit_width() }
   }
 

@@ -1,5 +1,10 @@
 // Groups crowded dots that are within the gap of each other, in each band and then across them.
+import masks
+import ./band { load }
 import ./crowding { Gap }
+
+pub const max_run_length = 8
+pub type RunLength = Int where 1 <= it <= max_run_length
 
 // Dots in one row, from `left` to `right`, of which each is within the gap of the next.
 pub data Run { y: Int, left: Int, right: Int }
@@ -7,24 +12,24 @@ pub data Run { y: Int, left: Int, right: Int }
 // The rectangle around a group of crowded dots, with its edges. `first_x` is a dot in its top row.
 pub data Region { left: Int, top: Int, right: Int, bottom: Int, first_x: Int }
 
-// Runs in reading order, each with the number of its region.
+// Runs in the order of their rows, each with the number of its region.
 type Rim { runs: List<Run> = [], owners: List<Int> = [] }
 
 // The regions of one band, and its runs that are within the gap of another band.
-pub type BandRegions { bottom: Int, regions: List<Region> = [], rim: Rim = Rim {} }
+pub type BandRegions { top: Int, bottom: Int, regions: List<Region> = [], rim: Rim = Rim {} }
 
 // Joins up the bands' regions, from the top. A region's parent is itself, or else an earlier one
 // that it's part of.
 pub type Merger { gap: Gap, regions: List<Region> = [], parents: List<Int> = [], rim: Rim = Rim {} }
 
 // The runs, which may overlap and be in any order, are those of the rows from `top` up to `bottom`.
-pub fn group(take runs: List<Run>, top: Int, bottom: Int, gap: Gap) -> BandRegions {
-  tidy(edit runs, top, gap)
+pub simd fn group(unsorted: [Run], top: Int, bottom: Int, gap: Gap) -> BandRegions {
+  runs = sort_by_row(unsorted, top, bottom)
   var parents = List.filled_by(runs.size, index => index)
-  each_near_pair(runs, gap, (earlier, later) => unite(edit parents, earlier, later))
+  link(runs, gap, (earlier, later) => unite(edit parents, earlier, later))
 
   // A parent comes before its children, so its entry has become a region's number by their turn.
-  var found = BandRegions { bottom }
+  var found = BandRegions { top, bottom }
   for index, run in runs {
     region = Region {
       left: run.left,
@@ -48,51 +53,64 @@ pub fn group(take runs: List<Run>, top: Int, bottom: Int, gap: Gap) -> BandRegio
   found
 }
 
-// Sorts the runs into reading order, and joins those of a row that are within the gap.
-fn tidy(edit runs: List<Run>, top: Int, gap: Gap) {
+// A counting sort, which leaves the runs of a row in any order.
+fn sort_by_row(runs: [Run], top: Int, bottom: Int) -> List<Run> {
+  var starts = List.filled(bottom - top + 1, 0)
+  for run in runs { starts[run.y - top + 1] += 1 }
+  for row in 1..starts.size { starts[row] += starts[row - 1] }
+
+  var sorted = List.filled(runs.size, Run { y: 0, left: 0, right: 0 })
+  for run in runs {
+    sorted[starts[run.y - top]] = run
+    starts[run.y - top] += 1
+  }
+
+  sorted
+}
+
+// Passes enough pairs of indexes to link all the runs that are within the gap of each other. The
+// runs are sorted by their rows, and are no further apart than a band's.
+inline fn link(runs: [Run], gap: Gap, visit: fn(Int, Int)) {
+  first = runs.first() else return
   var width = 0
-  for run in runs { width = max(width, run.left + 1) }
-  runs.sort_by_int(run => (run.y - top) * width + run.left)
-  var kept = 0
-  for index in 0..runs.size {
-    run = runs[index]
-    if kept > 0 and runs[kept - 1].y == run.y and run.left - runs[kept - 1].right <= gap {
-      runs[kept - 1].right = max(runs[kept - 1].right, run.right)
-    } else {
-      runs[kept] = run
-      kept += 1
+  for run in runs { width = max(width, run.left) }
+
+  // For each column from -gap on, its latest dot's row, counting from 1, and that dot's run.
+  var rows = List.filled(width + 32, u8(0)), owners = List.filled(width + 32, u32(0))
+  for index, run in runs {
+    (row, length) = (u8(run.y - first.y + 1), RunLength(run.right - run.left + 1))
+    (latest, oldest) = (load<32>(rows, run.left), u8(max(Int(row) - gap, 1)))
+    var near =
+      u64(masks.bitmask_x32(k => latest[k] >= oldest)) & ((u64(1) << (length + 2 * gap)) - 1)
+    while near != 0 {
+      column = near.trailing_zeros()
+      visit(owners[run.left + column], index)
+
+      // The dots in between are linked to that one already.
+      near &= (~u64(0) <<% column) <<% (gap + 1)
     }
-  }
 
-  runs.truncate(kept)
-}
-
-// Passes the indexes of each two tidy runs that are within the gap.
-fn each_near_pair(runs: [Run], gap: Gap, visit: fn(Int, Int)) {
-  for rise in 1..=gap {
-    var first = 0
-    for later, run in runs {
-      y = run.y - rise
-      while (runs[first].y < y) | ((runs[first].y == y) & (runs[first].right + gap < run.left)) {
-        first += 1
-      }
-
-      var earlier = first
-      while (runs[earlier].y == y) & (runs[earlier].left - gap <= run.right) {
-        visit(earlier, later)
-        earlier += 1
-      }
-    }
+    fill_run(edit rows[run.left + gap..][..max_run_length], length, row)
+    fill_run(edit owners[run.left + gap..][..max_run_length], length, u32(index))
   }
 }
 
-fn unite(edit parents: [Int], one: Int, other: Int) {
+// Has no branch on the length.
+inline fn fill_run<T: Plain>(edit columns: [T], length: RunLength, value: T) {
+  require columns.size == max_run_length
+
+  for k in 0..max_run_length {
+    columns[k] = if k < length { value } else { columns[k] }
+  }
+}
+
+inline fn unite(edit parents: [Int], one: Int, other: Int) {
   (one_root, other_root) = (find_root(edit parents, one), find_root(edit parents, other))
   parents[max(one_root, other_root)] = min(one_root, other_root)
 }
 
 // Also shortens the path, for the next search.
-fn find_root(edit parents: [Int], start: Int) -> Int {
+inline fn find_root(edit parents: [Int], start: Int) -> Int {
   var at = start
   while parents[at] != at {
     parents[at] = parents[parents[at]]
@@ -104,20 +122,25 @@ fn find_root(edit parents: [Int], start: Int) -> Int {
 
 pub fn Merger.new(gap: Gap) -> Merger { Merger { gap } }
 
-pub fn Merger.add(edit self, next: BandRegions) {
+pub simd fn Merger.add(edit self, next: BandRegions) {
   first_number = @regions.size
   @regions.extend(next.regions)
   for number in first_number..@regions.size { @parents.push(number) }
 
   var seam = replace(edit @rim, Rim {})
-  for index, run in next.rim.runs { seam.push(run, first_number + next.rim.owners[index]) }
-  each_near_pair(seam.runs, @gap, (earlier, later) => {
-    unite(edit @parents, seam.owners[earlier], seam.owners[later])
-  })
-
   for index, run in seam.runs {
     if run.y >= next.bottom - @gap { @rim.push(run, seam.owners[index]) }
   }
+
+  for index, run in next.rim.runs {
+    owner = first_number + next.rim.owners[index]
+    if run.y < next.top + @gap { seam.push(run, owner) }
+    if run.y >= next.bottom - @gap { @rim.push(run, owner) }
+  }
+
+  link(seam.runs, @gap, (earlier, later) => {
+    unite(edit @parents, seam.owners[earlier], seam.owners[later])
+  })
 }
 
 // Returns the regions in the reading order of their first dots.
@@ -130,6 +153,18 @@ pub fn Merger.finish(take self) -> List<Region> {
   }
 
   regions.truncate(kept)
+
+  // They're in the order of their top rows already.
+  var start = 0
+  for end in 1..=kept {
+    if end < kept and regions[end].top == regions[start].top { continue }
+    if end - start > 1 {
+      regions[start..end].sort_with((one, other) => one.first_x < other.first_x)
+    }
+
+    start = end
+  }
+
   regions
 }
 
@@ -142,4 +177,5 @@ fn Region.take_in(edit self, later: Region) {
   @left = min(@left, later.left)
   @right = max(@right, later.right)
   @bottom = max(@bottom, later.bottom)
+  if later.top == @top { @first_x = min(@first_x, later.first_x) }
 }

@@ -3,24 +3,25 @@
 // Take a crowded dot, and the nearest one that isn't joined to it. That one has no neighbor on the
 // side that faces the crowded dot, since the neighbor would be nearer still. So a dot is a suspect
 // only if such a bare side or corner faces it from within the gap. No straight line has a suspect.
+import cpu/filters
 import cpu/simd512
 import ./band { Band, inside_bits, load, max_rows }
 import ./crowding { Gap }
-import ./regions { Run }
+import ./regions { Run, RunLength }
 
 type Words = [u64; 8]
 
 // A row of a strip, with the dot to the left and the dot to the right of each position.
 data Row { dots: Words, left: Words, right: Words }
 
-// The suspects in each row of one strip, and a bit for each of those words that has any.
+// The suspects in each word of one strip, by rows, and the indexes of the words that have any.
 type Marks {
-  words: [u64; 8 * (max_rows + 1)] = [0; 8 * (max_rows + 1)],
-  used: [u8; max_rows + 1] = [0; max_rows + 1],
+  words: [u64; 8 * max_rows] = [0; 8 * max_rows],
+  used: [u32; 8 * max_rows + 8] = [0; 8 * max_rows + 8],
 }
 
 // Returns unbroken runs of edge dots, of at most `max_length`, that include all the crowded ones.
-pub fn find(rows: Band, gap: Gap, max_length: Int) -> List<Run> {
+pub fn find(rows: Band, gap: Gap, max_length: RunLength) -> List<Run> {
   var found = List<Run>()
   match gap {
     1 => {}
@@ -36,26 +37,47 @@ pub fn find(rows: Band, gap: Gap, max_length: Int) -> List<Run> {
 
 // Goes down one strip of the band after another. A strip's words start `step` bytes apart, so that
 // they overlap enough for each to hold all that's within `radius` of its own dots.
-simd fn find_within<radius, step>(rows: Band, max_length: Int, edit found: List<Run>) {
-  require rows.margin > radius, 0 <= rows.bottom - rows.top <= max_rows, 1 <= max_length <= 8
+simd fn find_within<radius, step>(rows: Band, max_length: RunLength, edit found: List<Run>) {
+  require rows.margin > radius, 0 <= rows.bottom - rows.top <= max_rows
 
   simd512.enable()
   var marks = Marks {}
   for offset in -2..rows.stride() by 8 * step {
-    marks.mark_strip<radius, step>(rows, offset)
-    for group in 0..(rows.bottom - rows.top + 7) / 8 {
-      var used = marks.used.load_le64(8 * group)
-      while used != 0 {
-        index = 64 * group + used.trailing_zeros()
-        last_x = 8 * (offset + step * (index % 8)) + 63
-        add_runs(marks.words[index], last_x, rows.top + index / 8, max_length, edit found)
-        used &= used - 1
-      }
+    var count = marks.mark_strip<radius, step>(rows, offset)
+    while count > 0 {
+      count = marks.take_runs<step>(count, offset, rows.top, max_length, edit found)
     }
   }
 }
 
-inline fn Marks.mark_strip<radius, step>(edit self, rows: Band, offset: Int) {
+// Takes one run from each used word, with no branch on the dots. Returns how many words have more.
+inline fn Marks.take_runs<step>(
+  edit self,
+  count: Int,
+  offset: Int,
+  top: Size,
+  max_length: RunLength,
+  edit found: List<Run>,
+) -> Int {
+  var kept = 0
+  for position in 0..count {
+    index = @used[position]
+    word = @words[index]
+    skipped = word.trailing_zeros()
+    length = min((~(word >> skipped)).trailing_zeros(), max_length)
+    right = 8 * (offset + step * Int(index % 8)) + 63 - skipped
+    found.push(Run { y: top + index / 8, left: right - length + 1, right })
+
+    rest = word & ((~u64(0) <<% skipped) <<% length)
+    (@words[index], @used[kept]) = (rest, index)
+    kept += Int(rest != 0)
+  }
+
+  kept
+}
+
+// Returns how many words are used.
+inline fn Marks.mark_strip<radius, step>(edit self, rows: Band, offset: Int) -> Int {
   (bytes, stride) = (rows.bytes[..], rows.stride())
   own_bits = ((u64(1) << (8 * step)) - 1) << (32 - 4 * step)
   var inside = [u64(0); 8]
@@ -66,6 +88,7 @@ inline fn Marks.mark_strip<radius, step>(edit self, rows: Band, offset: Int) {
 
   // These start `radius` rows above the current one. `faced` goes on as far below it.
   var faced = [[u64(0); 8]; 2 * radius + 1], edges = [[u64(0); 8]; radius + 1]
+  var count = 0
   for finished in -2 * radius..rows.bottom - rows.top {
     at += stride
     below = load_row<step>(bytes, at, inside)
@@ -95,11 +118,15 @@ inline fn Marks.mark_strip<radius, step>(edit self, rows: Band, offset: Int) {
       }
 
       for k in 0..8 { @words[8 * finished + k] = marked[k] }
-      @used[finished] = used
+      var indexes = [u32(8 * finished); 8]
+      for k in 0..8 { indexes[k] |= u32(k) }
+      count = filters.append_selected_u32(indexes, used, edit @used, count)
     }
 
     (above, row) = (row, below)
   }
+
+  count
 }
 
 inline fn load_row<step>(bytes: [u8], at: Int, inside: Words) -> Row {
@@ -154,15 +181,4 @@ inline fn smear<length>(bits: u64, shift: fn(u64, Int) -> u64) -> u64 {
   if length > 4 { wide |= shift(wide, (length - 4).clamp(0, 4)) }
   if length > 8 { wide |= shift(wide, (length - 8).clamp(0, 8)) }
   wide
-}
-
-// The word's lowest bit is the dot at `last_x`.
-inline fn add_runs(word: u64, last_x: Int, y: Int, max_length: Int, edit found: List<Run>) {
-  var rest = word
-  while rest != 0 {
-    skipped = rest.trailing_zeros()
-    length = min((~(rest >> skipped)).trailing_zeros(), max_length)
-    found.push(Run { y, left: last_x - skipped - length + 1, right: last_x - skipped })
-    rest &= (~u64(0) <<% skipped) <<% length
-  }
 }
