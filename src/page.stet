@@ -1,7 +1,7 @@
 // The cells on one sheet, which are a view of those of several sheets side by side.
 import masks
 import cpu/simd512
-import ./band { Band, load }
+import ./band { Band, load, store }
 import ./braille { Encoding, vector_cells }
 import ./breaks { Span }
 import ./cells { CellHeight, block_cells, cell_width }
@@ -12,6 +12,9 @@ pub data Spot { column: Size, line: Size }
 // Each line ends with this many spare bytes, so that a vector can start at any cell. They're zero
 // if the line reaches the drawing's right edge, which is the only place where a page can overhang.
 const slack = 64
+
+// The most line ends that fit in a vector.
+const vector_lines = 32
 
 // The dots in the left half of a cell.
 const left_dots: u8 = 0x47
@@ -164,53 +167,67 @@ pub fn Page.write(self, encoding: Encoding, edit output: Output) {
   needed = output.size + encoding.cell_bytes * cell_count + 2 * @lines.size + 2 * slack
   if output.bytes.size < needed { output.bytes.grow_to(needed + 4096, 0) }
   output.size += @store_text(encoding, edit output.bytes[output.size..])
+  output.bytes[output.size] = braille.form_feed
+  output.size += 1
 }
 
 // Returns the text's size. Each encoding gets its own copies of the loop.
 simd fn Page.store_text(self, encoding: Encoding, edit text: [u8]) -> Size {
   simd512.enable()
-  match (encoding, @width > vector_cells) {
-    (:unicode, false) => @store_lines(:unicode, is_wide: false, edit text)
-    (:unicode, true) => @store_lines(:unicode, is_wide: true, edit text)
-    (:brf, false) => @store_lines(:brf, is_wide: false, edit text)
-    (:brf, true) => @store_lines(:brf, is_wide: true, edit text)
+  match (encoding, @width > vector_cells or @lines.size > vector_lines) {
+    (:unicode, false) => @store_narrow(:unicode, edit text)
+    (:brf, false) => @store_narrow(:brf, edit text)
+    (:unicode, true) => @store_any(:unicode, edit text)
+    (:brf, true) => @store_any(:brf, edit text)
   }
 }
 
-inline fn Page.store_lines(self, encoding: Encoding, is_wide: Bool, edit text: [u8]) -> Size {
-  (line_end, left, on_page) = (encoding.line_end, @left, first_bits(@width))
-  var at = 0, end: Int = line_end.size
+// Visits only the lines that have dots, and follows each with enough line ends for all the rest.
+inline fn Page.store_narrow(self, encoding: Encoding, edit text: [u8]) -> Size {
+  require @lines.size <= vector_lines
+
+  (left, on_page) = (@left, first_bits(@width))
+  var used = [u64(0); vector_lines], waiting = u64(0)
+  for index, line in @lines {
+    if line.size >= left + slack { used[index] = used_bits(load<64>(line, left)) & on_page }
+  }
+
+  waiting = masks.bitmask_x32(k => used[k] != 0)
+  var line_ends = [u8(0); 64], cell_count = 0, index = 0
+  for k in 0..64 { line_ends[k] = encoding.line_end[k % encoding.line_end.size] }
+  store(edit text, 0, line_ends)
+  while waiting != 0 {
+    index = waiting.trailing_zeros()
+    earlier_ends = index * encoding.line_end.size
+    encoding.store_cells(
+      load<64>(@lines[index], left),
+      edit text,
+      earlier_ends + encoding.cell_bytes * cell_count,
+    )
+    cell_count += used[index].bit_width()
+    store(edit text, earlier_ends + encoding.cell_bytes * cell_count, line_ends)
+    waiting &= waiting - 1
+  }
+
+  (index + 1) * encoding.line_end.size + encoding.cell_bytes * cell_count
+}
+
+inline fn Page.store_any(self, encoding: Encoding, edit text: [u8]) -> Size {
+  var at = 0, end: Int = encoding.line_end.size
   for line in @lines {
     var used = 0
-    if line.size >= left + slack {
-      if is_wide {
-        used = store_wide_line(line[left..], @stored_width(line), encoding, edit text[at..])
-      } else {
-        block = load<64>(line, left)
-        encoding.store_cells(block, edit text, at)
-        used = (used_bits(block) & on_page).bit_width()
-      }
+    for column in 0..@stored_width(line) by vector_cells {
+      block = load<64>(line, @left + column)
+      encoding.store_cells(block, edit text, at + encoding.cell_bytes * column)
+      bits = used_bits(block) & first_bits(@width - column)
+      if bits != 0 { used = column + bits.bit_width() }
     }
 
     at += encoding.cell_bytes * used
-    for index, byte in line_end.bytes { text[at + index] = byte }
-    at += line_end.size
-    end = max(end, at & -Int(used > 0))  // A branch here would be hard to predict.
+    for index, byte in encoding.line_end.bytes { text[at + index] = byte }
+    at += encoding.line_end.size
+    if used > 0 { end = at }
   }
 
-  text[end] = braille.form_feed
-  end + 1
-}
-
-// Returns how many of the cells come before the blanks at the end.
-inline fn store_wide_line(line: [u8], width: Size, encoding: Encoding, edit text: [u8]) -> Int {
-  var used = 0
-  for column in 0..width by vector_cells {
-    block = load<64>(line, column)
-    encoding.store_cells(block, edit text, encoding.cell_bytes * column)
-    bits = used_bits(block) & first_bits(width - column)
-    if bits != 0 { used = column + bits.bit_width() }
-  }
-
-  used
+  end
 }
