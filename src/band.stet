@@ -18,22 +18,24 @@ pub type Band {
 // A count for each row of such a band fits in a byte.
 pub const max_rows = 255
 
-// `read` gets the y of the first row that's in the drawing, and the place for all such rows.
-pub fn Band.new<E>(
-  width: Size,
-  height: Size,
-  top: Size,
-  bottom: Size,
-  margin: Size,
-  read: fn(Size, edit [u8]) fails E,
-) -> Band {
+// The band's bytes are whatever the buffer held, until `fill` is called.
+pub fn Band.new(width: Size, top: Size, bottom: Size, margin: Size, take buffer: List<u8>) -> Band {
   size = row_bytes(width) * (bottom - top + 2 * margin) + 2 * padding
-  var rows = Band { width, top, bottom, margin, bytes: List.filled(size, u8(0)) }
-  (first, end) = (max(top - margin, 0), min(bottom + margin, height))
-  (from, to) = (rows.start(first), rows.start(end))
-  read(first, edit rows.bytes[from..to])
-  rows
+  buffer.reserve_exact(max(size - buffer.size, 0))
+  buffer.grow_to(size, 0)
+  Band { width, top, bottom, margin, bytes: buffer }
 }
+
+// `read` gets the y of the first row that's in the drawing, and the place for all such rows.
+pub fn Band.fill<E>(edit self, height: Size, read: fn(Size, edit [u8]) fails E) {
+  (first, end) = (max(@top - @margin, 0), min(@bottom + @margin, height))
+  (from, to, limit) = (@start(first), @start(end), @start(@bottom + @margin))
+  @bytes[padding..from].fill(0)
+  read(first, edit @bytes[from..to])
+  @bytes[to..limit].fill(0)
+}
+
+pub fn Band.into_buffer(take self) -> List<u8> { @bytes }
 
 pub inline fn Band.stride(self) -> Size { row_bytes(@width) }
 

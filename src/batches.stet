@@ -4,9 +4,11 @@ import io
 import ./band { Band }
 import ./braille { Encoding }
 import ./breaks { Span }
+import ./buffers { Buffers }
 import ./chart { Chart, Placed, Settings, Unplaced }
 import ./drawing { row_bytes }
 import ./labels { Labels, Point }
+import ./page { Output }
 import ./source { Source }
 
 // How many rows of pages are in a batch.
@@ -43,7 +45,7 @@ pub fn place_labels(
 
   results = cores.map(jobs, ((page_rows, chosen)) => {
     if chosen.is_empty() { return (List<Placed>(), List<Unplaced>()) }
-    laid_out.place(band_of(picture, laid_out, page_rows), wanted, chosen)
+    with_band(picture, laid_out, page_rows, rows => laid_out.place(rows, wanted, chosen))
   })
 
   var batches = List<Batch>()
@@ -68,7 +70,10 @@ pub fn write_pages(
     :in_order,
     (),
     batch => batch.text(picture, laid_out, wanted, encoding),
-    (edit _, take text) => io.with_stdout(add => add(text)),
+    (edit _, take output) => {
+      io.with_stdout(add => add(output.text()))
+      Buffers.put_back(:text, output.bytes)
+    },
   )
 }
 
@@ -78,12 +83,25 @@ pub fn Batch.text(
   laid_out: Chart,
   wanted: Labels,
   encoding: Encoding,
-) -> List<u8> {
-  laid_out.write(band_of(picture, laid_out, @page_rows), @page_rows, wanted, @placed, encoding)
+) -> Output {
+  with_band(picture, laid_out, @page_rows, rows => {
+    var output = Output { bytes: Buffers.fetch(:text) }
+    if output.bytes.is_empty() {
+      output.bytes.reserve(min(4 * rows.bytes.size, 4 * batch_bytes))
+    }
+
+    laid_out.write(rows, @page_rows, wanted, @placed, encoding, edit output)
+    output
+  })
 }
 
-fn band_of(picture: Source, laid_out: Chart, page_rows: Span) -> Band {
+fn with_band<R: Owned>(
+  picture: Source,
+  laid_out: Chart,
+  page_rows: Span,
+  visit: fn(Band) -> R,
+) -> R {
   (first, last) = (laid_out.rows[page_rows.start], laid_out.rows[page_rows.end - 1])
   cell_height = laid_out.settings.cell_height
-  picture.band(first.start * cell_height, last.end * cell_height, 0)
+  picture.with_band(first.start * cell_height, last.end * cell_height, 0, visit)
 }

@@ -61,6 +61,7 @@ pub fn Chart.place(
   points.sort_by_int(((_, (index, _))) => index)
 
   var placed = List<Placed>(), unplaced = List<Unplaced>(), grid = Grid.new(), grid_row = -1
+  placed.reserve_exact(chosen.size)
   for (label, (index, point)) in points {
     (across, row) = (@columns[index % @columns.size], index / @columns.size)
     if row != grid_row or across.end > grid.columns.end {
@@ -84,7 +85,7 @@ pub fn Chart.place(
   (placed, unplaced)
 }
 
-// Returns the text of some rows of pages, which have to be inside the band.
+// Adds the text of some rows of pages, which have to be inside the band.
 pub fn Chart.write(
   self,
   rows: Band,
@@ -92,8 +93,9 @@ pub fn Chart.write(
   wanted: Labels,
   placed: [Placed],
   encoding: Encoding,
-) -> List<u8> {
-  var output = Output.new(rows.bytes.size), grid = Grid.new(), waiting = placed
+  edit output: Output,
+) {
+  var grid = Grid.new(), waiting = placed
   column_count = @columns[@columns.size - 1].end
   for row in page_rows.start..page_rows.end {
     for column, across in @columns {
@@ -111,8 +113,6 @@ pub fn Chart.write(
       @page(grid, column, row).write(encoding, edit output)
     }
   }
-
-  output.finish()
 }
 
 fn Chart.page(self, grid: Grid, column: Size, row: Size) -> Page {

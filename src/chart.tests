@@ -33,7 +33,7 @@ fn emboss(
   var parsed = Labels.new()
   _ = parsed.add_lines(wanted.map(label => label.line()).join(""), 0, true)
   (planned, unplaced) = batches.place_labels(held, laid_out, parsed, 2)
-  text = planned.flat_map(batch => batch.text(held, laid_out, parsed, encoding))
+  text = planned.flat_map(batch => batch.text(held, laid_out, parsed, encoding).text().list())
   Embossed { laid_out, placed: planned.flat_map(batch => batch.placed), unplaced, text }
 }
 

@@ -142,18 +142,9 @@ inline fn first_bits(count: Int) -> u64 {
 }
 
 // Text that's written a vector at a time, and so needs spare bytes after its end.
-pub type Output { bytes: List<u8> = [], size: Size = 0 }
+pub data Output { bytes: List<u8>, size: Size = 0 }
 
-pub fn Output.new(expected_size: Size) -> Output {
-  var output = Output {}
-  output.bytes.reserve(expected_size)
-  output
-}
-
-pub fn Output.finish(take self) -> List<u8> {
-  @bytes.truncate(@size)
-  @bytes
-}
+pub fn Output.text(self) -> [u8] { @bytes[..@size] }
 
 // Leaves out the blanks at the end of each line and of the page, and ends with a form feed. A blank
 // page keeps one empty line, since some embossers ignore a form feed at the top of a sheet.

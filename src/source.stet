@@ -2,6 +2,7 @@
 // which is faster than holding it. Anything else is read whole.
 import io
 import ./band { Band }
+import ./buffers { Buffers }
 import ./drawing { Drawing, row_bytes }
 import ./pbm
 
@@ -40,14 +41,25 @@ fn raw_header(file: io.File, stat: io.Stat) -> pbm.Header? {
 
 pub fn Source.contains(self, x: Int, y: Int) -> Bool { 0 <= x < @width and 0 <= y < @height }
 
-pub fn Source.band(self, top: Size, bottom: Size, margin: Size) -> Band {
-  Band.new(@width, @height, top, bottom, margin, (first, edit bytes) => {
+pub fn Source.with_band<R: Owned>(
+  self,
+  top: Size,
+  bottom: Size,
+  margin: Size,
+  visit: fn(Band) -> R,
+) -> R {
+  var rows = Band.new(@width, top, bottom, margin, Buffers.fetch(:rows))
+  rows.fill(@height, (first, edit bytes) => {
     offset = first * row_bytes(@width)
     match @rows {
       :in_memory(picture) => bytes.copy_from(picture.bits[offset..offset + bytes.size])
       :in_file(raw) => raw.read(offset, edit bytes)
     }
   })
+
+  answer = visit(rows)
+  Buffers.put_back(:rows, rows.into_buffer())
+  answer
 }
 
 // Fails if the file has changed, since its bands would then be from different drawings.

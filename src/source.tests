@@ -5,9 +5,12 @@ with Fs, Disk, FileInfo, FileControl = FakeDisk.new()
 test "a file that changes between two bands is refused" {
   io.save("raw.pbm", "P4 8 2\n@ ")
   picture = Source.open("raw.pbm")
-  expect picture.band(0, 1, 0).has_dot(1, 0)
+  expect picture.with_band(0, 1, 0, rows => rows.has_dot(1, 0))
 
   file = io.open_to_write("raw.pbm")
   file.resize(each(8, 10))
-  expect picture.band(1, 2, 0) fails io.Error { reason: :changed, .. }
+  expect picture.with_band(1, 2, 0, rows => rows.has_dot(2, 1)) fails io.Error {
+    reason: :changed,
+    ..,
+  }
 }

@@ -16,7 +16,7 @@ pub data Rules { cell_height: CellHeight, line_width: LineWidth, gap: Gap }
 pub data Survey { counts: cuts.Counts, crowded: List<Region> }
 
 // A band of about this size stays in a core's own cache.
-const band_bytes = 512 * 1024
+const band_bytes = 384 * 1024
 const min_band_height = 32
 
 pub fn best_band_height(width: Size) -> BandHeight {
@@ -31,8 +31,9 @@ pub fn run(picture: Source, rules: Rules, band_height: BandHeight) -> Survey {
     (cuts.Tally.new(picture.width, rules.line_width), Merger.new(rules.gap)),
     top => {
       bottom = min(top + band_height, picture.height)
-      rows = picture.band(top, bottom, crowding.margin(rules.gap))
-      (cuts.count(rows, rules.cell_height, rules.line_width), crowding.find(rows, rules.gap))
+      picture.with_band(top, bottom, crowding.margin(rules.gap), rows => {
+        (cuts.count(rows, rules.cell_height, rules.line_width), crowding.find(rows, rules.gap))
+      })
     },
     (edit totals, take found) => {
       totals.0.add(found.0)
