@@ -3,7 +3,8 @@
 // A dot on the edge of a line is crowded if another dot is at most `gap` steps from it, straight or
 // diagonal, and no path of dots joins the two within twice that distance. A join that's further off
 // doesn't count, since nearly all the lines of a chart meet somewhere, such as at an axis.
-import ./band { Band }
+import masks
+import ./band { Band, load }
 import ./flood { beside_unjoined }
 import ./regions { Run }
 import ./suspects
@@ -15,42 +16,51 @@ pub const max_gap = 10
 // How many rows above and below a band the search looks at.
 pub fn margin(gap: Gap) -> Size { 2 * gap }
 
-// Each step decides most of what the last one left in doubt. The final one takes single dots, for
-// which the two areas are the same, so it's exact.
 pub fn find(rows: Band, gap: Gap) -> regions.BandRegions {
   require rows.margin >= margin(gap)
 
-  possible = suspects.find(rows, gap, flood.max_run_length(gap))
-  likely = trim(possible, beside_unjoined(rows, possible, gap, :common))
-  certain = beside_unjoined(rows, likely, gap, :combined)
-  doubtful = unmarked_dots(likely, certain)
-  var crowded = trim(likely, certain)
-  crowded.append(trim(doubtful, beside_unjoined(rows, doubtful, gap, :combined)))
+  var crowded = List<Run>()
+  suspects.find(
+    rows,
+    gap,
+    flood.max_run_length(gap),
+    runs => add_crowded(rows, runs, gap, edit crowded),
+  )
   regions.group(crowded, rows.top, rows.bottom, gap)
 }
 
-// Cuts each run down to its first and last marked dots, and drops those that have none.
-fn trim(take runs: List<Run>, marks: [u8]) -> List<Run> {
-  require marks.size == runs.size
+// Each step decides most of what the last one left in doubt. The final one takes single dots, for
+// which the two areas are the same, so it's exact.
+fn add_crowded(rows: Band, possible: [Run], gap: Gap, edit crowded: List<Run>) {
+  var likely = List<Run>()
+  add_marked(possible, beside_unjoined(rows, possible, gap, :common), edit likely)
+  certain = beside_unjoined(rows, likely, gap, :combined)
+  add_marked(likely, certain, edit crowded)
+  doubtful = unmarked_dots(likely, certain)
+  add_marked(doubtful, beside_unjoined(rows, doubtful, gap, :combined), edit crowded)
+}
 
-  var kept = 0
-  for index, marked in marks {
-    Run { y, left, .. } = runs[index]
-    runs[kept] = Run {
-      y,
-      left: left + marked.leading_zeros(),
-      right: left + 7 - marked.trailing_zeros(),
+// Adds the part of each run from its first marked dot to its last, if it has any.
+simd fn add_marked(runs: [Run], marks: [u8], edit found: List<Run>) {
+  for first in 0..runs.size by 64 {
+    block = load<64>(marks, first)
+    var waiting = masks.bitmask_x64(k => block[k] != 0)
+    while waiting != 0 {
+      index = first + waiting.trailing_zeros()
+      (Run { y, left, .. }, marked) = (runs[index], marks[index])
+      found.push(Run {
+        y,
+        left: left + marked.leading_zeros(),
+        right: left + 7 - marked.trailing_zeros(),
+      })
+
+      waiting &= waiting - 1
     }
-
-    kept += Int(marked != 0)
   }
-
-  runs.truncate(kept)
-  runs
 }
 
 fn unmarked_dots(runs: [Run], marks: [u8]) -> List<Run> {
-  require marks.size == runs.size
+  require marks.size >= runs.size
 
   var dots = List<Run>()
   for index, run in runs {

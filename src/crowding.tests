@@ -9,7 +9,7 @@ fn search(picture: Drawing, gap: Gap, band_height: BandHeight = 16) -> List<Regi
     Source.of(picture),
     survey.Rules { cell_height: 3, line_width: 4, gap },
     band_height,
-  ).crowded
+  ).crowded.flat_map(part => part.regions())
 }
 
 test "two lines with one blank between them are too close, and with two they aren't" {

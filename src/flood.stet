@@ -33,7 +33,7 @@ type Windows {
 pub fn max_run_length(gap: Gap) -> RunLength { min(gap + 1, regions.max_run_length) }
 
 // Returns a byte for each run, with its first dot in the highest bit. A bit is set if that dot is
-// within the gap of one that no path in the area joins to the run.
+// within the gap of one that no path in the area joins to the run. Zeros pad it to whole vectors.
 pub fn beside_unjoined(rows: Band, runs: [Run], gap: Gap, area: Area) -> List<u8> {
   if runs.is_empty() { return [] }
   match (gap, area) {
@@ -63,6 +63,7 @@ simd fn flood<size, fixed_radius>(rows: Band, runs: [Run], gap: Gap, area: Area)
   }
 
   found.truncate(runs.size)
+  found.grow_to(runs.size.round_up(64), 0)
   found
 }
 

@@ -1,4 +1,5 @@
 // Groups crowded dots that are within the gap of each other, in each band and then across them.
+import leb128
 import masks
 import ./band { load }
 import ./crowding { Gap }
@@ -18,9 +19,20 @@ type Rim { runs: List<Run> = [], owners: List<Int> = [] }
 // The regions of one band, and its runs that are within the gap of another band.
 pub type BandRegions { top: Int, bottom: Int, regions: List<Region> = [], rim: Rim = Rim {} }
 
-// Joins up the bands' regions, from the top. A region's parent is itself, or else an earlier one
-// that it's part of.
-pub type Merger { gap: Gap, regions: List<Region> = [], parents: List<Int> = [], rim: Rim = Rim {} }
+// Joins up the bands' regions, from the top. `open` starts at the first one that may still grow. A
+// region's parent is its own index there, or else that of an earlier one that it's part of.
+pub type Merger {
+  gap: Gap,
+  finished: List<Packed> = [],
+  open: List<Region> = [],
+  parents: List<Int> = [],
+  rim: Rim = Rim {},
+}
+
+// Some regions in a quarter of the memory, as numbers in LEB128.
+pub type Packed { bytes: List<u8> }
+
+const packed_regions = 512
 
 // The runs, which may overlap and be in any order, are those of the rows from `top` up to `bottom`.
 pub simd fn group(unsorted: [Run], top: Int, bottom: Int, gap: Gap) -> BandRegions {
@@ -123,9 +135,9 @@ inline fn find_root(edit parents: [Int], start: Int) -> Int {
 pub fn Merger.new(gap: Gap) -> Merger { Merger { gap } }
 
 pub simd fn Merger.add(edit self, next: BandRegions) {
-  first_number = @regions.size
-  @regions.extend(next.regions)
-  for number in first_number..@regions.size { @parents.push(number) }
+  first_number = @open.size
+  @open.extend(next.regions)
+  for number in first_number..@open.size { @parents.push(number) }
 
   var seam = replace(edit @rim, Rim {})
   for index, run in seam.runs {
@@ -141,31 +153,76 @@ pub simd fn Merger.add(edit self, next: BandRegions) {
   link(seam.runs, @gap, (earlier, later) => {
     unite(edit @parents, seam.owners[earlier], seam.owners[later])
   })
+
+  var first_open = @open.size
+  for edit owner in @rim.owners {
+    owner = find_root(edit @parents, owner)
+    first_open = min(first_open, owner)
+  }
+
+  // Those that start in one row have to be sorted together.
+  count = if @open.get(first_open) is some(growing) {
+    @open.partition_point(region => region.top < growing.top)
+  } else {
+    first_open
+  }
+
+  // The rest are moved, so this waits until they're no more than half.
+  if 2 * count >= @open.size { @close(count) }
 }
 
 // Returns the regions in the reading order of their first dots.
-pub fn Merger.finish(take self) -> List<Region> {
-  var regions = take @regions, kept = 0
-  for number, parent in reverse @parents { regions[parent].take_in(regions[number]) }
-  for number, parent in @parents {
-    regions[kept] = regions[number]
-    kept += Int(parent == number)
+pub fn Merger.finish(take self) -> List<Packed> {
+  @close(@open.size)
+  @finished
+}
+
+// Packs the first `count` of the open regions, with any later parts that they have.
+fn Merger.close(edit self, count: Size) {
+  for index, parent in reverse @parents {
+    if parent >= 0 { @open[parent].take_in(@open[index]) }
   }
 
-  regions.truncate(kept)
+  var whole = List<Region>()
+  for index in 0..count {
+    if @parents[index] == index { whole.push(@open[index]) }
+  }
 
-  // They're in the order of their top rows already.
-  var start = 0
-  for end in 1..=kept {
-    if end < kept and regions[end].top == regions[start].top { continue }
-    if end - start > 1 {
-      regions[start..end].sort_with((one, other) => one.first_x < other.first_x)
+  whole.sort_with((one, other) => (one.top, one.first_x) < (other.top, other.first_x))
+  for part in whole.chunks(packed_regions) { @finished.push(Packed.of(part)) }
+
+  // A part of a finished region is left with a negative parent.
+  @open.remove_range(0, count)
+  @parents.remove_range(0, count)
+  for edit parent in @parents { parent -= count }
+  for edit owner in @rim.owners { owner -= count }
+}
+
+fn Packed.of(regions: [Region]) -> Packed {
+  var bytes = List<u8>()
+  for Region { left, top, right, bottom, first_x } in regions {
+    for number in [left, top, right - left, bottom - top, first_x - left] {
+      leb128.put(edit bytes, u64(number))
     }
+  }
 
-    start = end
+  bytes.shrink_to_fit()
+  Packed { bytes }
+}
+
+pub fn Packed.regions(self) -> List<Region> {
+  var regions = List<Region>(), at = 0
+  while at < @bytes.size {
+    (left, top) = (@next_number(edit at), @next_number(edit at))
+    (right, bottom) = (left + @next_number(edit at), top + @next_number(edit at))
+    regions.push(Region { left, top, right, bottom, first_x: left + @next_number(edit at) })
   }
 
   regions
+}
+
+inline fn Packed.next_number(self, edit at: Int) -> Int {
+  Int(leb128.read(@bytes, edit at) else panic("Packed.of wrote five numbers for each region"))
 }
 
 fn Rim.push(edit self, run: Run, owner: Int) {

@@ -12,7 +12,10 @@ const lines_per_write = 512
 
 pub fn print(found: Survey, laid_out: Chart, wanted: Labels, unplaced: [Unplaced]) {
   print_layout(found.counts, laid_out)
-  print_each(found.crowded, (region, edit text) => add_warning(region, laid_out, edit text))
+  print_parts(found.crowded, (part, edit text) => {
+    for region in part.regions() { add_warning(region, laid_out, edit text) }
+  })
+
   print_each(unplaced, (entry, edit text) => add_unplaced(entry, wanted, edit text))
 }
 
@@ -43,15 +46,21 @@ fn add_unplaced(entry: Unplaced, wanted: Labels, edit text: Text) {
   text.add(", at {point.x},{point.y}): {entry.reason.message}\n")
 }
 
-// Words the items on all cores, and prints them in order.
 fn print_each<T>(items: [T], add_line: concurrent fn(T, edit Text)) {
+  print_parts(items.chunks(lines_per_write).list(), (chunk, edit text) => {
+    for item in chunk { add_line(item, edit text) }
+  })
+}
+
+// Words the parts on all cores, and prints them in order.
+fn print_parts<T>(parts: [T], add_lines: concurrent fn(T, edit Text)) {
   cores.fold(
-    items.chunks(lines_per_write).list(),
+    parts,
     :in_order,
     (),
-    chunk => {
+    part => {
       var text = ""
-      for item in chunk { add_line(item, edit text) }
+      add_lines(part, edit text)
       text
     },
     (edit _, take text) => write(text),

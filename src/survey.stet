@@ -5,7 +5,7 @@ import ./cells { CellHeight }
 import ./crowding { Gap }
 import ./cuts { LineWidth }
 import ./drawing { row_bytes }
-import ./regions { Merger, Region }
+import ./regions { Merger, Packed }
 import ./source { Source }
 
 pub type BandHeight = Int where 1 <= it <= band.max_rows
@@ -13,7 +13,7 @@ pub type BandHeight = Int where 1 <= it <= band.max_rows
 pub data Rules { cell_height: CellHeight, line_width: LineWidth, gap: Gap }
 
 // The regions are in the reading order of their first dots.
-pub data Survey { counts: cuts.Counts, crowded: List<Region> }
+pub data Survey { counts: cuts.Counts, crowded: List<Packed> }
 
 // A band of about this size stays in a core's own cache.
 const band_bytes = 384 * 1024

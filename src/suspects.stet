@@ -20,34 +20,53 @@ type Marks {
   used: [u32; 8 * max_rows + 8] = [0; 8 * max_rows + 8],
 }
 
-// Returns unbroken runs of edge dots, of at most `max_length`, that include all the crowded ones.
-pub fn find(rows: Band, gap: Gap, max_length: RunLength) -> List<Run> {
-  var found = List<Run>()
-  match gap {
-    1 => {}
-    2 => find_within<2, 7>(rows, max_length, edit found)
-    3 => find_within<3, 7>(rows, max_length, edit found)
-    4 => find_within<4, 7>(rows, max_length, edit found)
-    5..=7 => find_within<7, 6>(rows, max_length, edit found)
-    else => find_within<10, 5>(rows, max_length, edit found)
-  }
+// The byte at which the first strip starts, which is far enough left for any overlap.
+const first_offset = -2
 
-  found
+// So few runs stay in the cache while they're tested.
+const batch_runs = 1500
+
+// Passes on batches of unbroken runs of edge dots, which include all the crowded ones.
+pub fn find(rows: Band, gap: Gap, max_length: RunLength, visit: fn([Run])) {
+  var found = List<Run>(), offset = first_offset
+  while offset < rows.stride() {
+    offset = match gap {
+      1 => return
+      2 => find_within<2, 7>(rows, offset, max_length, edit found)
+      3 => find_within<3, 7>(rows, offset, max_length, edit found)
+      4 => find_within<4, 7>(rows, offset, max_length, edit found)
+      5..=7 => find_within<7, 6>(rows, offset, max_length, edit found)
+      else => find_within<10, 5>(rows, offset, max_length, edit found)
+    }
+
+    visit(found)
+    found.clear()
+  }
 }
 
 // Goes down one strip of the band after another. A strip's words start `step` bytes apart, so that
-// they overlap enough for each to hold all that's within `radius` of its own dots.
-simd fn find_within<radius, step>(rows: Band, max_length: RunLength, edit found: List<Run>) {
+// they overlap enough for each to hold all that's within `radius` of its own dots. Stops once it
+// has a batch, and returns where the next strip starts.
+simd fn find_within<radius, step>(
+  rows: Band,
+  start: Int,
+  max_length: RunLength,
+  edit found: List<Run>,
+) -> Int {
   require rows.margin > radius, 0 <= rows.bottom - rows.top <= max_rows
 
   simd512.enable()
-  var marks = Marks {}
-  for offset in -2..rows.stride() by 8 * step {
+  var marks = Marks {}, offset = start
+  while offset < rows.stride() and found.size < batch_runs {
     var count = marks.mark_strip<radius, step>(rows, offset)
     while count > 0 {
       count = marks.take_runs<step>(count, offset, rows.top, max_length, edit found)
     }
+
+    offset += 8 * step
   }
+
+  offset
 }
 
 // Takes one run from each used word, with no branch on the dots. Returns how many words have more.
