@@ -1,6 +1,7 @@
 // Deals the rows of pages out to the cores, first to place their labels and then to write them.
 import cores
 import io
+import tasks
 import ./band { Band }
 import ./braille { Encoding }
 import ./breaks { Span }
@@ -15,6 +16,18 @@ import ./source { Source }
 pub type BatchSize = Int where it >= 1
 
 pub data Batch { page_rows: Span, placed: List<Placed> }
+
+type Progress { done: Size = 0 }
+
+fn Progress.count(self) -> Size { @done }
+
+fn Progress.add_one(edit self, advanced: tasks.Notify) {
+  @done += 1
+  advanced.wake_all()
+}
+
+// How many batches have been written.
+locked port Written = Progress { count, add_one }
 
 const batch_bytes = 256 * 1024
 
@@ -45,7 +58,8 @@ pub fn place_labels(
 
   results = cores.map(jobs, ((page_rows, chosen)) => {
     if chosen.is_empty() { return (List<Placed>(), List<Unplaced>()) }
-    with_band(picture, laid_out, page_rows, rows => laid_out.place(rows, wanted, chosen))
+    lines = lines_for_labels(laid_out, page_rows, wanted, chosen)
+    with_band(picture, laid_out, lines, rows => laid_out.place(rows, wanted, chosen))
   })
 
   var batches = List<Batch>()
@@ -58,6 +72,7 @@ pub fn place_labels(
   (batches, unplaced)
 }
 
+// The cores stay only a little ahead of a slow reader, since each batch that waits takes memory.
 pub fn write_pages(
   picture: Source,
   laid_out: Chart,
@@ -65,16 +80,29 @@ pub fn write_pages(
   batches: [Batch],
   encoding: Encoding,
 ) {
-  cores.fold(
-    batches,
-    :in_order,
-    (),
-    batch => batch.text(picture, laid_out, wanted, encoding),
-    (edit _, take output) => {
-      io.with_stdout(add => add(output.text()))
-      Buffers.put_back(:text, output.bytes)
-    },
-  )
+  (advanced, lead) = (tasks.Notify.new(), cores.count() + 2)
+  with Written = Progress {} {
+    _ = cores.fold_stream(
+      0,
+      (edit next) => {
+        // The wait is only cut short once the fold has failed.
+        if next == batches.size or not advanced.wait_until(() => next < Written.count() + lead) {
+          return none
+        }
+
+        next += 1
+        some(next - 1)
+      },
+      :in_order,
+      (),
+      index => batches[index].text(picture, laid_out, wanted, encoding),
+      (edit _, take output) => {
+        io.with_stdout(add => add(output.text()))
+        Buffers.put_back(:text, output.bytes)
+        Written.add_one(advanced)
+      },
+    )
+  }
 }
 
 pub fn Batch.text(
@@ -84,7 +112,7 @@ pub fn Batch.text(
   wanted: Labels,
   encoding: Encoding,
 ) -> Output {
-  with_band(picture, laid_out, @page_rows, rows => {
+  with_band(picture, laid_out, lines_of(laid_out, @page_rows), rows => {
     var output = Output { bytes: Buffers.fetch(:text) }
     if output.bytes.is_empty() {
       output.bytes.reserve(min(4 * rows.bytes.size, 4 * batch_bytes))
@@ -95,13 +123,24 @@ pub fn Batch.text(
   })
 }
 
-fn with_band<R: Owned>(
-  picture: Source,
-  laid_out: Chart,
-  page_rows: Span,
-  visit: fn(Band) -> R,
-) -> R {
-  (first, last) = (laid_out.rows[page_rows.start], laid_out.rows[page_rows.end - 1])
+fn lines_of(laid_out: Chart, page_rows: Span) -> Span {
+  Span { start: laid_out.rows[page_rows.start].start, end: laid_out.rows[page_rows.end - 1].end }
+}
+
+fn lines_for_labels(laid_out: Chart, page_rows: Span, wanted: Labels, chosen: [Size]) -> Span {
+  var top = Int.max_value(), bottom = 0
+  for label in chosen {
+    y = wanted.points[label].y
+    (top, bottom) = (min(top, y), max(bottom, y))
+  }
+
   cell_height = laid_out.settings.cell_height
-  picture.with_band(first.start * cell_height, last.end * cell_height, 0, visit)
+  near = laid_out.lines_near(top / cell_height, bottom / cell_height)
+  all = lines_of(laid_out, page_rows)
+  Span { start: max(near.start, all.start), end: min(near.end, all.end) }
+}
+
+fn with_band<R: Owned>(picture: Source, laid_out: Chart, lines: Span, visit: fn(Band) -> R) -> R {
+  cell_height = laid_out.settings.cell_height
+  picture.with_band(lines.start * cell_height, lines.end * cell_height, 0, visit)
 }

@@ -26,6 +26,8 @@ pub table Reason | message: Str {
 pub data Placed { label: Size, page: Size, start: Spot }
 pub data Unplaced { label: Size, reason: Reason }
 
+data Located { label: Size, page: Size, point: Spot }
+
 // The pages are numbered in reading order: left to right, and then top to bottom.
 pub data Chart { settings: Settings, columns: List<Span>, rows: List<Span> }
 
@@ -49,40 +51,57 @@ pub fn Chart.new(counts: Counts, settings: Settings) -> Chart {
   }
 }
 
-// Places the chosen labels, whose pages have to be inside the band. An earlier one has the first
-// choice of a spot. Those that are placed come back in the order of their pages.
+// Places the chosen labels, for which the band has to have the `lines_near`. An earlier one has the
+// first choice of a spot. Those that are placed come back in the order of their pages.
 pub fn Chart.place(
   self,
   rows: Band,
   wanted: Labels,
   chosen: [Size],
 ) -> (List<Placed>, List<Unplaced>) {
-  var points = chosen.map(label => (label, @locate(wanted.points[label].x, wanted.points[label].y)))
-  points.sort_by_int(((_, (index, _))) => index)
+  var points = chosen.map(label => {
+    (index, point) = @locate(wanted.points[label].x, wanted.points[label].y)
+    Located { label, page: index, point }
+  })
 
-  var placed = List<Placed>(), unplaced = List<Unplaced>(), grid = Grid.new(), grid_row = -1
+  points.sort_by_int(entry => entry.page)
+
+  var placed = List<Placed>(), unplaced = List<Unplaced>(), grid = Grid.new()
   placed.reserve_exact(chosen.size)
-  for (label, (index, point)) in points {
-    (across, row) = (@columns[index % @columns.size], index / @columns.size)
-    if row != grid_row or across.end > grid.columns.end {
-      grid.fill(rows, @settings.cell_height, across, @rows[row])
-      grid_row = row
+  for on_page in points.chunks_by(entry => entry.page) {
+    index = on_page[0].page
+    (column, row) = (index % @columns.size, index / @columns.size)
+    (across, down) = (@columns[column], @rows[row])
+
+    // Only the lines that a search can look at are packed.
+    var first: Int = down.end, last = 0
+    for entry in on_page {
+      line = down.start + entry.point.line
+      (first, last) = (min(first, line), max(last, line))
     }
 
-    size = wanted.cells(label).size
-    sheet = @page(grid, index % @columns.size, row)
-    if size > sheet.width {
-      unplaced.push(Unplaced { label, reason: :too_wide })
-    } else if placement.find_spot(sheet, size, point, @settings.reach) is some(start) {
-      // A space inside a label has no dots, but it isn't free for another label to use.
-      grid.put(across.start, start, size, (edit taken) => taken.fill(0xff))
-      placed.push(Placed { label, page: index, start })
-    } else {
-      unplaced.push(Unplaced { label, reason: :no_room })
+    grid.fill(rows, @settings.cell_height, across, down, @lines_near(first, last))
+    for Located { label, point, .. } in on_page {
+      size = wanted.cells(label).size
+      sheet = @page(grid, column, row)
+      if size > sheet.width {
+        unplaced.push(Unplaced { label, reason: :too_wide })
+      } else if placement.find_spot(sheet, size, point, @settings.reach) is some(start) {
+        // A space inside a label has no dots, but it isn't free for another label to use.
+        grid.put(across.start, start, size, (edit taken) => taken.fill(0xff))
+        placed.push(Placed { label, page: index, start })
+      } else {
+        unplaced.push(Unplaced { label, reason: :no_room })
+      }
     }
   }
 
   (placed, unplaced)
+}
+
+// Returns the lines that matter to labels whose points are on those from `first` to `last`.
+pub fn Chart.lines_near(self, first: Size, last: Size) -> Span {
+  Span { start: max(first - @settings.reach - 1, 0), end: last + @settings.reach + 2 }
 }
 
 // Adds the text of some rows of pages, which have to be inside the band.
@@ -101,7 +120,13 @@ pub fn Chart.write(
     for column, across in @columns {
       if column == 0 or across.end > grid.columns.end {
         end = min(max(across.end, across.start + packed_columns), column_count)
-        grid.fill(rows, @settings.cell_height, Span { start: across.start, end }, @rows[row])
+        grid.fill(
+          rows,
+          @settings.cell_height,
+          Span { start: across.start, end },
+          @rows[row],
+          @rows[row],
+        )
       }
 
       while waiting is [next, ..] and next.page == row * @columns.size + column {

@@ -2,6 +2,7 @@
 import cli
 import io
 import system
+import tasks
 import ./batches
 import ./braille { Encoding }
 import ./breaks { PageLength, Percent }
@@ -52,7 +53,6 @@ fn main() -> u8 {
 
 fn run(options: Options) -> u8 {
   picture = open_drawing(options.drawing)
-  wanted = if options.labels is some(file) { read_labels(file, options.dots) } else { Labels.new() }
   settings = chart.Settings {
     page_width: options.width,
     page_height: options.height,
@@ -67,7 +67,11 @@ fn run(options: Options) -> u8 {
     gap: options.gap,
   }
 
-  found = survey.run(picture, rules, survey.best_band_height(picture.width))
+  // The labels are read while the other cores get on with the drawing.
+  (found, wanted) = tasks.all(
+    () => survey.run(picture, rules, survey.best_band_height(picture.width)),
+    () => read_labels(options.labels, options.dots),
+  )
   laid_out = Chart.new(found.counts, settings)
   (planned, unplaced) =
     batches.place_labels(picture, laid_out, wanted, batches.best_size(picture, settings))
@@ -87,7 +91,8 @@ fn open_drawing(file: cli.FileOrDash) -> Source {
   }
 }
 
-fn read_labels(file: cli.File, dots: CellDots) -> Labels {
+fn read_labels(given: cli.File?, dots: CellDots) -> Labels {
+  file = given else return Labels.new()
   labels.read(file.path(), has_eight_dots: dots == 8) catch labels.BadLine(e) {
     fail Failure.bad_input("{file.text()}:{e.line_number}: {e.problem.message}")
   }

@@ -28,8 +28,16 @@ pub type Page { pub readonly width: Int, pub readonly height: Int, left: Size, l
 
 pub fn Grid.new() -> Grid { Grid {} }
 
-// Replaces all that it holds with these lines of the drawing, and at least these columns.
-pub simd fn Grid.fill(edit self, rows: Band, cell_height: CellHeight, across: Span, down: Span) {
+// Replaces all that it holds with the lines `down` of the drawing, and at least the columns
+// `across`. Those that aren't among the `needed` lines are left with any contents.
+pub simd fn Grid.fill(
+  edit self,
+  rows: Band,
+  cell_height: CellHeight,
+  across: Span,
+  down: Span,
+  needed: Span,
+) {
   simd512.enable()
   start = across.start / 4 * 4
   size = (across.end - start).round_up(block_cells)
@@ -40,6 +48,7 @@ pub simd fn Grid.fill(edit self, rows: Band, cell_height: CellHeight, across: Sp
   for index, edit line in @lines {
     line.truncate(size + slack)
     line.grow_to(size + slack, 0)
+    if not needed.start <= down.start + index < needed.end { continue }
     top = (down.start + index) * cell_height
     if cell_height == 3 {
       cells.pack_line<3>(rows, top, start / 4, edit line[..size])

@@ -72,8 +72,12 @@ pub fn grid_of(picture: Drawing, cell_height: CellHeight) -> Grid {
   across = Span { start: 0, end: picture.width.ceil_div(2) }
   down = Span { start: 0, end: picture.height.ceil_div(cell_height) }
   var grid = Grid.new()
-  Source.of(picture)
-    .with_band(0, down.end * cell_height, 0, rows => grid.fill(rows, cell_height, across, down))
+  Source.of(picture).with_band(
+    0,
+    down.end * cell_height,
+    0,
+    rows => grid.fill(rows, cell_height, across, down, down),
+  )
   grid
 }
 
