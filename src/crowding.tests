@@ -145,3 +145,14 @@ test "close dots that are joined nowhere always get a warning between them" (gap
     }
   }
 }
+
+test "a region may run through many of the tallest bands, while later ones are finished" {
+  var picture = Drawing.blank(20, 700)
+  for y in 0..700 {
+    for x in [3, 5, 14, 16] {
+      if x < 10 or y % 9 == 1 { picture.raise(x, y) }
+    }
+  }
+
+  expect search(picture, 2, band.max_rows) == plain_find(picture, 2)
+}

@@ -1,5 +1,6 @@
 // The command line, and all of the program's input and output.
 import cli
+import cores
 import io
 import system
 import tasks
@@ -38,6 +39,9 @@ const exit_unplaced_labels: u8 = 1
 const exit_bad_input: u8 = 2
 const exit_lost_output: u8 = 3
 
+// A smaller drawing takes less time than starting the threads would.
+const min_dots_for_threads = 2_000_000
+
 type Failure = bad_input(Text) | lost_output(Text)
 
 fn main() -> u8 {
@@ -53,6 +57,7 @@ fn main() -> u8 {
 
 fn run(options: Options) -> u8 {
   picture = open_drawing(options.drawing)
+  if picture.width * picture.height < min_dots_for_threads { cores.at_most(1) }
   settings = chart.Settings {
     page_width: options.width,
     page_height: options.height,
