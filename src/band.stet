@@ -48,6 +48,7 @@ pub inline fn Band.has_dot(self, x: Int, y: Int) -> Bool {
 
 pub inline fn load<n>(bytes: [u8], at: Int) -> [u8; n] {
   require 0 <= at <= bytes.size - n
+  claim every k in 0..n { result[k] == bytes[at + k] }
 
   var vector = [u8(0); n]
   for k in 0..n { vector[k] = bytes[at + k] }
@@ -56,6 +57,9 @@ pub inline fn load<n>(bytes: [u8], at: Int) -> [u8; n] {
 
 pub inline fn store<n>(edit bytes: [u8], at: Int, vector: [u8; n]) {
   require 0 <= at <= bytes.size - n
+  claim every i, byte in bytes {
+    byte == if at <= i < at + n { vector[i - at] } else { (old bytes)[i] }
+  }
 
   for k in 0..n { bytes[at + k] = vector[k] }
 }

@@ -24,39 +24,54 @@ const pair_bits: [[u8; 4]; 4] = [
   [0, 0x80, 0x40, 0xc0],
 ]
 
-// The cell that a drawing should have at this position.
-pub spec fn drawn_cell(rows: Band, cell_height: CellHeight, column: Size, line: Size) -> Int {
-  (x, y) = (2 * column, cell_height * line)
-  0x01 * Int(rows.has_dot(x, y))
-    + 0x08 * Int(rows.has_dot(x + 1, y))
-    + 0x02 * Int(rows.has_dot(x, y + 1))
-    + 0x10 * Int(rows.has_dot(x + 1, y + 1))
-    + 0x04 * Int(rows.has_dot(x, y + 2))
-    + 0x20 * Int(rows.has_dot(x + 1, y + 2))
+spec fn is_dot(rows: Band, x: Int, y: Int) -> Bool {
+  0 <= x < rows.width and is_set(byte_at(rows.bytes, row_start(rows, y) + x / 8), x)
+}
+
+// The cell that a drawing should have in this column, with its top in row y.
+pub spec fn drawn_cell(rows: Band, cell_height: CellHeight, column: Size, y: Size) -> Int {
+  x = 2 * column
+  0x01 * Int(is_dot(rows, x, y))
+    + 0x08 * Int(is_dot(rows, x + 1, y))
+    + 0x02 * Int(is_dot(rows, x, y + 1))
+    + 0x10 * Int(is_dot(rows, x + 1, y + 1))
+    + 0x04 * Int(is_dot(rows, x, y + 2))
+    + 0x20 * Int(is_dot(rows, x + 1, y + 2))
     + if cell_height == 3 {
       0
     } else {
-      0x40 * Int(rows.has_dot(x, y + 3)) + 0x80 * Int(rows.has_dot(x + 1, y + 3))
+      0x40 * Int(is_dot(rows, x, y + 3)) + 0x80 * Int(is_dot(rows, x + 1, y + 3))
     }
 }
 
 // Fills `line` with the cells whose dots start at the byte `offset` of the rows from `top`. Cells
 // beyond the drawing's right edge may come out as anything.
 pub inline fn pack_line<cell_height>(rows: Band, top: Size, offset: Size, edit line: [u8]) {
-  require line.size % block_cells == 0, top % cell_height == 0
-  tested claim every i, cell in line {
+  require line.size % block_cells == 0
+  claim every i, cell in line {
     column = 4 * offset + i
-    2 * column + 1 >= rows.width or cell == drawn_cell(rows, cell_height, column, top / cell_height)
+    2 * column + 1 >= rows.width or cell == drawn_cell(rows, cell_height, column, top)
   }
 
   (bytes, stride, start) = (rows.bytes[..], rows.stride(), rows.start(top) + offset)
   for index in 0..line.size / block_cells {
+    invariant every i in 0..index * block_cells {
+      line[i] == packed_cell(bytes, start + i / 4, stride, cell_height, i)
+    }
+
     var dots = [[u8(0); block_bytes]; cell_height]
     for row in 0..cell_height {
       dots[row] = load<block_bytes>(bytes, start + row * stride + index * block_bytes)
     }
 
     store(edit line, index * block_cells, pack_block(dots))
+  }
+
+  prove every i, cell in line {
+    column = 4 * offset + i
+    2 * column + 1 >= rows.width or cell == drawn_cell(rows, cell_height, column, top)
+  } by {
+    packed_is_drawn(rows, cell_height, top, offset, i)
   }
 }
 

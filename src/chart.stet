@@ -59,6 +59,9 @@ pub fn Chart.place(
   wanted: Labels,
   chosen: [Size],
 ) -> (List<Placed>, List<Unplaced>) {
+  tested claim result.0.size + result.1.size == chosen.size
+  tested claim every entry in result.0 { @is_on_its_page(entry, wanted) }
+
   var points = chosen.map(label => {
     (index, point) = @locate(wanted.points[label].x, wanted.points[label].y)
     Located { label, page: index, point }
@@ -97,6 +100,17 @@ pub fn Chart.place(
   }
 
   (placed, unplaced)
+}
+
+// Whether the whole of a label is on the page that has its point.
+spec fn Chart.is_on_its_page(self, entry: Placed, wanted: Labels) -> Bool {
+  (column, row) = (entry.page % @columns.size, entry.page / @columns.size)
+  point = wanted.points[entry.label]
+  @columns[column].has(point.x / cell_width)
+    and @rows[row].has(point.y / @settings.cell_height)
+    and entry.start.column + wanted.cells(entry.label).size
+      <= room(@columns, column, @settings.page_width)
+    and entry.start.line < room(@rows, row, @settings.page_height)
 }
 
 // Returns the lines that matter to labels whose points are on those from `first` to `last`.

@@ -106,6 +106,12 @@ pub spec fn Page.is_taken(self, column: Int, line: Int) -> Bool {
 
 // Returns the first column from `start` up to `end` that `is_taken`.
 pub inline fn Page.first_taken(self, line: Size, start: Int, end: Int) -> Int? {
+  claim if result is some(column) {
+    start <= column < end and @is_taken(column, line)
+  } else {
+    every column in start..end { not @is_taken(column, line) }
+  }
+
   var from = max(start, 0)
   stop = min(end, @width)
   while from < stop {
@@ -118,11 +124,20 @@ pub inline fn Page.first_taken(self, line: Size, start: Int, end: Int) -> Int? {
 }
 
 pub inline fn Page.last_taken(self, line: Size, start: Int, end: Int) -> Int? {
+  claim if result is some(column) {
+    start <= column < end and @is_taken(column, line)
+  } else {
+    every column in start..end { not @is_taken(column, line) }
+  }
+
   first = max(start, 0)
   var stop = min(end, @width)
   while first < stop {
+    invariant stop <= end and every column in stop..end { not @is_taken(column, line) }
+
     from = max(stop - 64, first)
     taken = @taken_bits(line, from, stop)
+    proof highest_bit_is_set(taken)
     if taken != 0 { return from + taken.bit_width() - 1 }
     stop = from
   }
@@ -132,6 +147,10 @@ pub inline fn Page.last_taken(self, line: Size, start: Int, end: Int) -> Int? {
 
 // Has a bit for each of the first 64 columns from `start` up to `end`.
 inline fn Page.taken_bits(self, line: Size, start: Size, end: Int) -> u64 {
+  claim every k in 0..64 {
+    has_bit(result, k) == (start + k < end and @is_taken(start + k, line))
+  }
+
   var taken = u64(0)
   for near in max(line - 1, 0)..min(line + 2, @lines.size) {
     count = min(end, @stored_width(@lines[near])) - start
@@ -144,7 +163,17 @@ inline fn Page.taken_bits(self, line: Size, start: Size, end: Int) -> u64 {
 }
 
 // Has a bit for each cell, from the lowest, which is set if it has dots.
-inline fn used_bits(block: [u8; 64]) -> u64 { masks.bitmask_x64(k => block[k] != 0) }
+inline fn used_bits(block: [u8; 64]) -> u64 {
+  claim every k in 0..64 { has_bit(result, k) == (block[k] != 0) }
+
+  masks.bitmask_x64(k => block[k] != 0)
+}
+
+proof fn highest_bit_is_set(mask: u64) {
+  claim if mask != 0 { has_bit(mask, mask.bit_width() - 1) }
+}
+
+spec fn has_bit(mask: u64, k: Int) -> Bool { (mask >> k) & 1 == 1 }
 
 inline fn first_bits(count: Int) -> u64 {
   if count >= 64 { ~u64(0) } else { (u64(1) << count) - 1 }

@@ -14,7 +14,7 @@ spec fn suits(sheet: Page, start: Spot, size: Size, point: Spot, reach: Reach) -
 
 // Returns where a label of `size` cells should start, to be as near as it can to `point`.
 pub simd fn find_spot(sheet: Page, size: Size, point: Spot, reach: Reach) -> Spot? {
-  tested claim if result is some(start) {
+  claim if result is some(start) {
     suits(sheet, start, size, point, reach)
   } else {
     every start: Spot { not suits(sheet, start, size, point, reach) }
@@ -28,28 +28,53 @@ pub simd fn find_spot(sheet: Page, size: Size, point: Spot, reach: Reach) -> Spo
   // The rank only grows on either side of the centered start, and with the distance up or down.
   centered = (point.column - size / 2).clamp(first, last)
   var best: Spot? = none
-  for step in 0..=2 * reach {
+  for step in 0..2 * reach + 1 {
+    // The lines are tried in turn above and below the point, going outward.
+    invariant if best is some(held) {
+      suits(sheet, held, size, point, reach)
+    } else {
+      every other: Spot {
+        if -step <= 2 * (other.line - point.line) < step {
+          not suits(sheet, other, size, point, reach)
+        }
+      }
+    }
+
     down = if step % 2 == 0 { step / 2 } else { -(step + 1) / 2 }
     if best is some(held) and rank(held, size, point).0 < down * down { break }
     line = point.line + down
     if not 0 <= line < sheet.height { continue }
-    for found in [
-      search_left(sheet, size, line, first, centered),
-      search_right(sheet, size, line, centered + 1, last),
-    ] {
-      start = found else continue
-      if best is some(held) and rank(held, size, point) < rank(start, size, point) { continue }
-      best = start
-    }
+    best = better(best, search_left(sheet, size, line, first, centered), size, point)
+    best = better(best, search_right(sheet, size, line, centered + 1, last), size, point)
   }
 
   best
 }
 
+inline fn better(one: Spot?, other: Spot?, size: Size, point: Spot) -> Spot? {
+  held = one else return other
+  rival = other else return one
+  if rank(held, size, point) < rank(rival, size, point) { held } else { rival }
+}
+
 // Returns the last start from `first` to `last` that has room.
 inline fn search_left(sheet: Page, size: Size, line: Size, first: Size, last: Int) -> Spot? {
+  proved require last + size <= sheet.width, line < sheet.height
+  claim if result is some(start) {
+    start.line == line and first <= start.column <= last and sheet.has_room(start, size)
+  } else {
+    every start: Spot {
+      if start.line == line and first <= start.column <= last { not sheet.has_room(start, size) }
+    }
+  }
+
   var column = last
   while column >= first {
+    invariant column <= last
+    invariant every start: Spot {
+      if start.line == line and column < start.column <= last { not sheet.has_room(start, size) }
+    }
+
     taken = sheet.first_taken(line, column - 1, column + size + 1) else return Spot { column, line }
     column = taken - size - 1
   }
@@ -59,8 +84,22 @@ inline fn search_left(sheet: Page, size: Size, line: Size, first: Size, last: In
 
 // Returns the first start from `first` to `last` that has room.
 inline fn search_right(sheet: Page, size: Size, line: Size, first: Int, last: Int) -> Spot? {
+  proved require last + size <= sheet.width, line < sheet.height
+  claim if result is some(start) {
+    start.line == line and first <= start.column <= last and sheet.has_room(start, size)
+  } else {
+    every start: Spot {
+      if start.line == line and first <= start.column <= last { not sheet.has_room(start, size) }
+    }
+  }
+
   var column = first
   while column <= last {
+    invariant column >= first
+    invariant every start: Spot {
+      if start.line == line and first <= start.column < column { not sheet.has_room(start, size) }
+    }
+
     taken = sheet.last_taken(line, column - 1, column + size + 1) else return Spot { column, line }
     column = taken + 2
   }
