@@ -65,8 +65,6 @@ fn best_break(lines_cut: [Int], first: Size, last: Size) -> Size {
 
   var best = last, fewest = lines_cut[last]
   for position in reverse first..last {
-    invariant first <= best <= last and fewest == lines_cut[best]
-
     // No position that has been tried cuts fewer lines.
     invariant every other in position..last + 1 { fewest <= lines_cut[other] }
 

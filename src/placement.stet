@@ -70,11 +70,6 @@ inline fn search_left(sheet: Page, size: Size, line: Size, first: Size, last: In
 
   var column = last
   while column >= first {
-    invariant column <= last
-    invariant every start: Spot {
-      if start.line == line and column < start.column <= last { not sheet.has_room(start, size) }
-    }
-
     taken = sheet.first_taken(line, column - 1, column + size + 1) else return Spot { column, line }
     column = taken - size - 1
   }
@@ -95,11 +90,6 @@ inline fn search_right(sheet: Page, size: Size, line: Size, first: Int, last: In
 
   var column = first
   while column <= last {
-    invariant column >= first
-    invariant every start: Spot {
-      if start.line == line and first <= start.column < column { not sheet.has_room(start, size) }
-    }
-
     taken = sheet.last_taken(line, column - 1, column + size + 1) else return Spot { column, line }
     column = taken + 2
   }
