@@ -80,7 +80,7 @@ pub fn write_pages(
   batches: [Batch],
   encoding: Encoding,
 ) {
-  (advanced, lead) = (tasks.Notify.new(), cores.count() + 2)
+  (advanced, lead) = (tasks.Notify.new(), 2 * cores.count())
   with Written = Progress {} {
     _ = cores.fold_stream(
       0,

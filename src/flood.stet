@@ -36,6 +36,8 @@ pub fn max_run_length(gap: Gap) -> RunLength { min(gap + 1, regions.max_run_leng
 // within the gap of one that no path in the area joins to the run. Zeros pad it to whole vectors.
 pub fn beside_unjoined(rows: Band, runs: [Run], gap: Gap, area: Area) -> List<u8> {
   if runs.is_empty() { return [] }
+
+  // Fewer rows will do for the common area, since that can only leave more dots in doubt.
   match (gap, area) {
     (2, _) => flood<4, 4>(rows, runs, gap, area)
     (3, _) | (4, :common) => flood<4, 6>(rows, runs, gap, area)
@@ -53,7 +55,7 @@ simd fn flood<size, fixed_radius>(rows: Band, runs: [Run], gap: Gap, area: Area)
   for first in 0..runs.size by 8 * words / size {
     windows.inside = [0xff; 8 * words]
     var slot: Size = 0
-    while slot < min(runs.size - first, skipped.size) {
+    while slot < min(runs.size - first, skipped.size) {  // A `for` would be unrolled 64 times.
       skipped[slot] = windows.open<size>(slot * size, rows, runs[first + slot], gap, radius)
       slot += 1
     }
@@ -109,7 +111,7 @@ inline fn first_bytes<size>(
 ) -> [u8; 8 * words / size] {
   var bytes = [u8(0); 8 * words / size]
   for k in 0..bytes.size {
-    count = Int(skipped[k] & 31)
+    count = Int(skipped[k] & 31)  // A run starts within 2 * max_gap + 7 columns.
     bytes[k] = if size == 4 {
       u8((row.load_be32(4 * k) <<% count) >> 24)
     } else {
@@ -120,8 +122,7 @@ inline fn first_bytes<size>(
   bytes
 }
 
-// Joins what the runs lead to, in sweeps up and down. In the common area it may stop short, since
-// that can only leave more dots in doubt.
+// Joins what the runs lead to, in sweeps up and down. In the common area it may stop short.
 inline fn Windows.spread(edit self, gap: Gap, radius: Int, area: Area) {
   runs = to_words(@runs)
   columns = area_columns(runs, to_words(@inside), gap, area)

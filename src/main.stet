@@ -1,4 +1,5 @@
-// The command line, and all of the program's input and output.
+// The command line, and the three passes over a drawing: to survey it, to place its labels and to
+// write its pages.
 import cli
 import cores
 import io
@@ -77,6 +78,7 @@ fn run(options: Options) -> u8 {
     () => survey.run(picture, rules, survey.best_band_height(picture.width)),
     () => read_labels(options.labels, options.dots),
   )
+
   laid_out = Chart.new(found.counts, settings)
   (planned, unplaced) =
     batches.place_labels(picture, laid_out, wanted, batches.best_size(picture, settings))

@@ -216,23 +216,20 @@ inline fn Page.store_narrow(self, encoding: Encoding, edit text: [u8]) -> Size {
   require @lines.size <= vector_lines
 
   (left, on_page) = (@left, first_bits(@width))
-  var used = [u64(0); vector_lines], waiting = u64(0)
+  var used = [u64(0); vector_lines]
   for index, line in @lines {
     if line.size >= left + slack { used[index] = used_bits(load<64>(line, left)) & on_page }
   }
 
-  waiting = masks.bitmask_x32(k => used[k] != 0)
+  var waiting = masks.bitmask_x32(k => used[k] != 0)
   var line_ends = [u8(0); 64], cell_count = 0, index = 0
   for k in 0..64 { line_ends[k] = encoding.line_end[k % encoding.line_end.size] }
   store(edit text, 0, line_ends)
   while waiting != 0 {
     index = waiting.trailing_zeros()
     earlier_ends = index * encoding.line_end.size
-    encoding.store_cells(
-      load<64>(@lines[index], left),
-      edit text,
-      earlier_ends + encoding.cell_bytes * cell_count,
-    )
+    block = load<64>(@lines[index], left)
+    encoding.store_cells(block, edit text, earlier_ends + encoding.cell_bytes * cell_count)
     cell_count += used[index].bit_width()
     store(edit text, earlier_ends + encoding.cell_bytes * cell_count, line_ends)
     waiting &= waiting - 1
