@@ -29,3 +29,5 @@ SPEC.md leaves these open. Each is followed by what the program does today.
 - A blank page is still written, as one empty line, so that the sheets form a full grid. Blank cells at the end of a line, and blank lines at the end of a page, are left out.
 - Lines end in LF in Unicode, and in CR LF in BRF.
 - A PBM file has just one picture, of at least 1 by 1. A raw one is refused if any byte follows its pixels.
+- A raw file whose size or modification time changes during a run is refused. If the report has been printed by then, the pages stop short and the exit code is 3.
+- The whole report is printed before the first page.

@@ -29,18 +29,35 @@ The **labels** are a UTF-8 file with a line for each: the point that it names, a
 
 It exits with 0 if all was written, even with warnings; 1 if the pages were written but some labels weren't placed; 2 for a bad option or file, with no pages written; and 3 if output was lost.
 
+## Speed
+It uses all cores, or as many as `STET_CORES` says. A raw PBM file isn't held in memory. It's read a band at a time, up to three times: to count the cuts and find crowded lines, to place the labels, and to write the pages. A plain file or a pipe is read whole.
+
+These times are for an audit of 1,600 line charts in 32,000 by 24,000 dots, with 33,000 labels and about 50,000 warnings, on pages of 40 by 25. They were taken on four cores with AVX-512, with the input cached and the output discarded. Writing it to a file adds up to 10 ms, and with only AVX2 it takes about a third longer.
+
+| Cells | Default gap | `--gap 4` |
+|-|-|-|
+| Six-dot Unicode | 31 ms, 18 MB | 44 ms, 20 MB |
+| Eight-dot Unicode | 30 ms, 17 MB | 44 ms, 20 MB |
+| BRF | 30 ms, 14 MB | 42 ms, 16 MB |
+
+    python3 bench/audit.py tmp/audit
+    python3 bench/measure.py tmp/tactile tmp/audit
+
+Memory grows with the size of one row of pages, so very large paper or a very wide drawing takes more.
+
 ## What's proved
-These hold for every drawing, page size and set of labels, of the pages as they're laid out in memory:
-- Every dot of the drawing is in its proper cell and position on exactly one page, and the pages have no other dots but the labels'. That covers the vector code that packs the cells.
-- No page is larger than the paper.
-- A label takes only cells that have no part of the drawing or of another label.
-- Each label is either marked as unplaced, or is whole on the page that has its point, and crosses no break.
-- The search for a label's spot gives up only if no spot within reach passes the test for clear space.
+These hold for all input:
+- The breaks divide the columns and lines of cells among the pages, with none left out and none on two pages. No page gets more of them than fit on the paper.
 - No allowed position for a break has a lower count of cut lines than the chosen one.
+- The vector code that packs a line of cells gives each cell just the dots that belong in it, each in its proper position. That leaves out the half cell at the right edge of a drawing with an odd width.
+- The spot that's found for a label is within reach and wholly on the page that was searched. The cells there, and all around them, are free on that page. The search gives up only if there's no such spot.
 
 ## What's only tested
-- Counting the cut lines, and finding crowded ones. Both are compared with plain versions on generated drawings.
-- The test for clear space, with its blank margin, and that the nearest spot is chosen.
-- Reading the two files, writing the pages and wording the report. The tests put the written pages back together and compare them with the drawing, at up to 10,000 by 10,000 dots.
+- That those parts add up: the written pages have every dot of the drawing in its place exactly once, and no others but the labels'. The tests put the pages back together and compare them with the drawing, at up to 10,000 by 10,000 dots.
+- That each label is either listed as unplaced, or is whole on the page that has its point, clear of the drawing and of other labels, at the nearest spot.
+- Counting the cut lines, and finding crowded ones.
+- Reading the two files, and wording the report.
+
+The counts, the warnings, the labels' spots and the pages are each compared with a plain version on generated drawings. All that's written for a whole audit is compared with checksums from the program as it was before it was tuned.
 
 Indexes and arithmetic that aren't proved safe are checked at run time. Nothing has been tried on a real embosser.
