@@ -11,6 +11,10 @@ pub type Labels {
   ends: List<Size> = [],
   all_cells: List<u8> = [],
 }
+  claim @ends.size == @points.size
+  claim every index, end in @ends {
+    (if index == 0 { 0 } else { @ends[index - 1] }) < end <= @all_cells.size
+  }
 
 pub table Problem | message: Str {
   not_utf8        | "the line isn't UTF-8"
@@ -30,6 +34,20 @@ const piece_bytes = 32 * 1024
 pub fn Labels.new() -> Labels { Labels {} }
 
 pub fn Labels.cells(self, index: Size) -> [u8] {
+  // A label has at least one cell.
+  claim result.size >= 1
+  claim result == @cells_of(index)
+
+  @all_cells[(if index == 0 { 0 } else { @ends[index - 1] })..@ends[index]]
+}
+
+// The same for claims, in which a label that doesn't exist has no cells.
+pub spec fn Labels.cells_of(self, index: Int) -> [u8] {
+  opaque
+
+  claim if 0 <= index < @points.size { result.size >= 1 }
+
+  if not 0 <= index < @ends.size { return [] }
   @all_cells[(if index == 0 { 0 } else { @ends[index - 1] })..@ends[index]]
 }
 
@@ -93,6 +111,8 @@ inline fn Labels.add_usual_line(
   first_cell = @all_cells.size
   var at = start, all_dots = u8(0)
   while bytes.le32(at) is some(word) {
+    invariant @all_cells.size >= first_cell + Int(all_dots != 0)
+
     if word & 0xc0fcff == 0x80a0e2 {  // U+2800 to U+28FF
       dots = u8(((word >> 2) & 0xc0) | ((word >> 16) & 0x3f))
       @all_cells.push(dots)
@@ -146,6 +166,8 @@ fn Labels.add_line(edit self, line: [u8], line_number: Int, has_eight_dots: Bool
 }
 
 inline fn Labels.finish_label(edit self, point: Point) {
+  proved require (@ends.last() else 0) < @all_cells.size
+
   @points.push(point)
   @ends.push(@all_cells.size)
 }
