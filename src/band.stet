@@ -1,4 +1,5 @@
 // A few of a drawing's rows, laid out so that vector code needn't test for the drawing's edges.
+import ./bitmap { Bitmap }
 import ./drawing { dot_bit, row_bytes }
 
 // The bytes before the first row and after the last, into which a load may stray.
@@ -20,6 +21,8 @@ pub const max_rows = 255
 
 // The band's bytes are whatever the buffer held, until `fill` is called.
 pub fn Band.new(width: Size, top: Size, bottom: Size, margin: Size, take buffer: List<u8>) -> Band {
+  claim result.width == width, result.top == top, result.bottom == bottom, result.margin == margin
+
   size = row_bytes(width) * (bottom - top + 2 * margin) + 2 * padding
   buffer.reserve_exact(max(size - buffer.size, 0))
   buffer.grow_to(size, 0)
@@ -27,12 +30,17 @@ pub fn Band.new(width: Size, top: Size, bottom: Size, margin: Size, take buffer:
 }
 
 // `read` gets the y of the first row that's in the drawing, and the place for all such rows.
-pub fn Band.fill<E>(edit self, height: Size, read: fn(Size, edit [u8]) fails E) {
+pub inline fn Band.fill<E>(edit self, height: Size, read: fn(Size, edit [u8]) fails E) {
   (first, end) = (max(@top - @margin, 0), min(@bottom + @margin, height))
   (from, to, limit) = (@start(first), @start(end), @start(@bottom + @margin))
   @bytes[padding..from].fill(0)
   read(first, edit @bytes[from..to])
   @bytes[to..limit].fill(0)
+}
+
+// Its rows have their numbers in the drawing. Those outside the band may hold anything.
+pub spec fn Band.dots(self) -> Bitmap {
+  Bitmap { width: @width, start: padding - (@top - @margin) * ((@width + 7) / 8), bytes: @bytes }
 }
 
 pub fn Band.into_buffer(take self) -> List<u8> { @bytes }
@@ -43,6 +51,8 @@ pub inline fn Band.stride(self) -> Size { row_bytes(@width) }
 pub inline fn Band.start(self, y: Int) -> Size { padding + (y - @top + @margin) * @stride() }
 
 pub inline fn Band.has_dot(self, x: Int, y: Int) -> Bool {
+  claim result == @dots().has_dot(x, y)
+
   0 <= x < @width and @bytes[@start(y) + x / 8] & dot_bit(x) != 0
 }
 

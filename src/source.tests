@@ -14,3 +14,17 @@ test "a file that changes between two bands is refused" {
     ..,
   }
 }
+
+test "a band has nothing left from the one before it, even above or below the drawing" {
+  io.save("raw.pbm", concat(["P4 8 3\n", [0xff, 0xff, 0xff]]))
+  picture = Source.open("raw.pbm")
+  for top in [1, 0, 1, 2] {
+    dots = picture.with_band(
+      top,
+      top + 1,
+      1,
+      rows => [-1, 0, 1].map(down => rows.has_dot(0, top + down)),
+    )
+    expect dots == [top > 0, true, top < 2]
+  }
+}
