@@ -7,7 +7,7 @@
 part proofs/cells
 
 import ./band { Band, load, store }
-import ./drawing { dot_bit }
+import ./bitmap { Bitmap, byte_at, is_set }
 
 pub const cell_width = 2
 pub type CellHeight = Int where 3 <= it <= 4
@@ -24,55 +24,78 @@ const pair_bits: [[u8; 4]; 4] = [
   [0, 0x80, 0x40, 0xc0],
 ]
 
-spec fn is_dot(rows: Band, x: Int, y: Int) -> Bool {
-  0 <= x < rows.width and is_set(byte_at(rows.bytes, row_start(rows, y) + x / 8), x)
+// The dots in the left half of a cell.
+const left_dots: u8 = 0x47
+
+// The cell that a drawing has in this column and line.
+pub spec fn drawn_cell(picture: Bitmap, cell_height: Int, column: Int, line: Int) -> u8 {
+  opaque
+
+  claim if 2 * column >= picture.width { result == 0 }
+  claim if cell_height == 3 { result < 64 }
+
+  (x, y) = (2 * column, cell_height * line)
+  u8(
+    0x01 * Int(picture.has_dot(x, y))
+      + 0x08 * Int(picture.has_dot(x + 1, y))
+      + 0x02 * Int(picture.has_dot(x, y + 1))
+      + 0x10 * Int(picture.has_dot(x + 1, y + 1))
+      + 0x04 * Int(picture.has_dot(x, y + 2))
+      + 0x20 * Int(picture.has_dot(x + 1, y + 2))
+      + if cell_height == 3 {
+        0
+      } else {
+        0x40 * Int(picture.has_dot(x, y + 3)) + 0x80 * Int(picture.has_dot(x + 1, y + 3))
+      }
+  )
 }
 
-// The cell that a drawing should have in this column, with its top in row y.
-pub spec fn drawn_cell(rows: Band, cell_height: CellHeight, column: Size, y: Size) -> Int {
-  x = 2 * column
-  0x01 * Int(is_dot(rows, x, y))
-    + 0x08 * Int(is_dot(rows, x + 1, y))
-    + 0x02 * Int(is_dot(rows, x, y + 1))
-    + 0x10 * Int(is_dot(rows, x + 1, y + 1))
-    + 0x04 * Int(is_dot(rows, x, y + 2))
-    + 0x20 * Int(is_dot(rows, x + 1, y + 2))
-    + if cell_height == 3 {
-      0
-    } else {
-      0x40 * Int(is_dot(rows, x, y + 3)) + 0x80 * Int(is_dot(rows, x + 1, y + 3))
-    }
-}
-
-// Fills `line` with the cells whose dots start at the byte `offset` of the rows from `top`. Cells
-// beyond the drawing's right edge may come out as anything.
-pub inline fn pack_line<cell_height>(rows: Band, top: Size, offset: Size, edit line: [u8]) {
-  require line.size % block_cells == 0
-  claim every i, cell in line {
-    column = 4 * offset + i
-    2 * column + 1 >= rows.width or cell == drawn_cell(rows, cell_height, column, top)
+// Fills `cells` with those of a line, whose dots start at the byte `offset` of its rows.
+pub inline fn pack_line<cell_height>(rows: Band, line: Size, offset: Size, edit cells: [u8]) {
+  require cells.size % block_cells == 0
+  claim every i, cell in cells {
+    cell == drawn_cell(rows.dots(), cell_height, 4 * offset + i, line)
   }
 
-  (bytes, stride, start) = (rows.bytes[..], rows.stride(), rows.start(top) + offset)
-  for index in 0..line.size / block_cells {
+  (bytes, stride, start) = (rows.bytes[..], rows.stride(), rows.start(cell_height * line) + offset)
+  for index in 0..cells.size / block_cells {
     invariant every i in 0..index * block_cells {
-      line[i] == packed_cell(bytes, start + i / 4, stride, cell_height, i)
+      cells[i] == packed_cell(bytes, start, stride, cell_height, i)
     }
 
-    var dots = [[u8(0); block_bytes]; cell_height]
-    for row in 0..cell_height {
-      dots[row] = load<block_bytes>(bytes, start + row * stride + index * block_bytes)
-    }
-
-    store(edit line, index * block_cells, pack_block(dots))
+    store(edit cells, index * block_cells, load_block<cell_height>(bytes, start, stride, index))
   }
 
-  prove every i, cell in line {
-    column = 4 * offset + i
-    2 * column + 1 >= rows.width or cell == drawn_cell(rows, cell_height, column, top)
+  // What was loaded from beyond the right edge is a row's spare bits, or the start of the next.
+  drawn = rows.width.ceil_div(cell_width) - 4 * offset
+  if drawn <= cells.size {
+    cells[drawn..].fill(0)
+    if rows.width % cell_width == 1 { cells[drawn - 1] &= left_dots }
+  }
+
+  prove every i, cell in cells {
+    cell == drawn_cell(rows.dots(), cell_height, 4 * offset + i, line)
   } by {
-    packed_is_drawn(rows, cell_height, top, offset, i)
+    packed_is_drawn(rows.dots(), start, stride, cell_height, line, offset, i)
   }
+}
+
+inline fn load_block<cell_height>(
+  bytes: [u8],
+  start: Int,
+  stride: Size,
+  index: Size,
+) -> [u8; block_cells] {
+  claim every i, cell in result {
+    cell == packed_cell(bytes, start, stride, cell_height, index * block_cells + i)
+  }
+
+  var dots = [[u8(0); block_bytes]; cell_height]
+  for row in 0..cell_height {
+    dots[row] = load<block_bytes>(bytes, start + row * stride + index * block_bytes)
+  }
+
+  pack_block(dots)
 }
 
 inline fn pack_block<cell_height>(rows: [[u8; block_bytes]; cell_height]) -> [u8; block_cells] {

@@ -4,29 +4,42 @@ import cpu/simd512
 import ./band { Band, load, store }
 import ./braille { Encoding, vector_cells }
 import ./breaks { Span }
-import ./cells { CellHeight, block_cells, cell_width }
+import ./cells { CellHeight, block_cells, drawn_cell }
 
 // A cell's position on its page.
 pub data Spot { column: Size, line: Size }
 
-// Each line ends with this many spare bytes, so that a vector can start at any cell. They're zero
-// if the line reaches the drawing's right edge, which is the only place where a page can overhang.
+// Each line ends with this many zeros, so that a vector can start at any cell.
 const slack = 64
 
 // The most line ends that fit in a vector.
 const vector_lines = 32
 
-// The dots in the left half of a cell.
-const left_dots: u8 = 0x47
-
 // Some columns of one row of pages. It's reused for the next ones, so that it stays in the cache.
 pub type Grid { pub readonly columns: Span = Span { start: 0, end: 0 }, lines: List<List<u8>> = [] }
+  claim every line in @lines { has_blank_slack(line) }
+
+spec fn has_blank_slack(line: [u8]) -> Bool {
+  every i, byte in line { i < line.size - slack or byte == 0 }
+}
 
 // The size is that of the part of the sheet that may be used, which ends at a page break. Anything
 // past the end of a line, or below the last one, is free, so large paper takes no memory.
 pub type Page { pub readonly width: Int, pub readonly height: Int, left: Size, lines: [List<u8>] }
 
 pub fn Grid.new() -> Grid { Grid {} }
+
+pub spec fn Grid.line_count(self) -> Int { @lines.size }
+
+// The column is one of the whole drawing, and the line counts from the top of the page.
+pub spec fn Grid.cell(self, column: Int, line: Int) -> u8 {
+  opaque
+
+  claim if not 0 <= line < @line_count() { result == 0 }
+
+  at = column - @columns.start
+  if 0 <= line < @lines.size and 0 <= at < @lines[line].size - slack { @lines[line][at] } else { 0 }
+}
 
 // Replaces all that it holds with the lines `down` of the drawing, and at least the columns
 // `across`. Those that aren't among the `needed` lines are left with any contents.
@@ -38,27 +51,46 @@ pub simd fn Grid.fill(
   down: Span,
   needed: Span,
 ) {
+  claim @columns.start <= across.start, across.end <= @columns.end
+  claim @line_count() == down.end - down.start
+  claim every line in max(down.start, needed.start) - down.start
+      ..min(down.end, needed.end) - down.start {
+    every column: i128 {
+      @cell(column, line)
+        == if @columns.has(column) {
+          drawn_cell(rows.dots(), cell_height, column, down.start + line)
+        } else {
+          0
+        }
+    }
+  }
+
   simd512.enable()
   start = across.start / 4 * 4
   size = (across.end - start).round_up(block_cells)
-  drawn = rows.width.ceil_div(cell_width) - start
   @columns = Span { start, end: start + size }
   @lines.truncate(down.end - down.start)
   @lines.grow_to(down.end - down.start, [])
   for index, edit line in @lines {
-    line.truncate(size + slack)
-    line.grow_to(size + slack, 0)
-    if not needed.start <= down.start + index < needed.end { continue }
-    top = (down.start + index) * cell_height
-    if cell_height == 3 {
-      cells.pack_line<3>(rows, top, start / 4, edit line[..size])
-    } else {
-      cells.pack_line<4>(rows, top, start / 4, edit line[..size])
+    invariant every other in @lines { has_blank_slack(other) }
+    invariant every done in 0..index {
+      if needed.has(down.start + done) {
+        @lines[done].size == size + slack and every i in 0..size {
+          @lines[done][i] == drawn_cell(rows.dots(), cell_height, start + i, down.start + done)
+        }
+      }
     }
 
-    if drawn <= size {
-      line[drawn..].fill(0)
-      if rows.width % cell_width == 1 { line[drawn - 1] &= left_dots }
+    if line.size != size + slack {
+      line.truncate(size)
+      line.grow_to(size + slack, 0)
+    }
+
+    if not needed.start <= down.start + index < needed.end { continue }
+    if cell_height == 3 {
+      cells.pack_line<3>(rows, down.start + index, start / 4, edit line[..size])
+    } else {
+      cells.pack_line<4>(rows, down.start + index, start / 4, edit line[..size])
     }
   }
 }

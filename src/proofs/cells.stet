@@ -10,8 +10,6 @@ spec fn lane_cell(first: u8, second: u8, third: u8, fourth: u8, column: Int) -> 
     | pair_bits[3][(fourth >> shift) & 3]
 }
 
-spec fn is_set(byte: u8, x: Int) -> Bool { byte & dot_bit(x) != 0 }
-
 proof fn lane_has_dots(first: u8, second: u8, third: u8, fourth: u8, column: Size) {
   claim lane_cell(first, second, third, fourth, column)
     == 0x01 * Int(is_set(first, 2 * column))
@@ -22,32 +20,47 @@ proof fn lane_has_dots(first: u8, second: u8, third: u8, fourth: u8, column: Siz
       + 0x20 * Int(is_set(third, 2 * column + 1))
       + 0x40 * Int(is_set(fourth, 2 * column))
       + 0x80 * Int(is_set(fourth, 2 * column + 1))
+
+  claim lane_cell(first, second, third, fourth, column) & left_dots
+    == 0x01 * Int(is_set(first, 2 * column))
+      + 0x02 * Int(is_set(second, 2 * column))
+      + 0x04 * Int(is_set(third, 2 * column))
+      + 0x40 * Int(is_set(fourth, 2 * column))
 }
 
-spec fn byte_at(bytes: [u8], at: Int) -> u8 { bytes.get(at) else 0 }
-
-spec fn row_start(rows: Band, y: Int) -> Int {
-  band.padding + (y - rows.top + rows.margin) * rows.stride()
-}
-
-// One of the four cells that the byte at `at` makes, with those below it.
-spec fn packed_cell(bytes: [u8], at: Int, stride: Size, cell_height: Int, column: Int) -> u8 {
+// Cell i of those that the bytes from `start` on make, with the ones below them.
+spec fn packed_cell(bytes: [u8], start: Int, stride: Int, cell_height: Int, i: Int) -> u8 {
+  opaque
+  at = start + i / 4
   fourth = if cell_height == 4 { byte_at(bytes, at + 3 * stride) } else { 0 }
   lane_cell(
     byte_at(bytes, at),
     byte_at(bytes, at + stride),
     byte_at(bytes, at + 2 * stride),
     fourth,
-    column,
+    i,
   )
 }
 
-proof fn packed_is_drawn(rows: Band, cell_height: CellHeight, top: Size, offset: Size, i: Size) {
-  claim 2 * (4 * offset + i) + 1 >= rows.width
-    or packed_cell(rows.bytes, row_start(rows, top) + offset + i / 4, rows.stride(), cell_height, i)
-      == drawn_cell(rows, cell_height, 4 * offset + i, top)
+proof fn packed_is_drawn(
+  picture: Bitmap,
+  start: Int,
+  stride: Int,
+  cell_height: CellHeight,
+  line: Size,
+  offset: Size,
+  i: Size,
+) {
+  spec column = 4 * offset + i
+  spec packed = packed_cell(picture.bytes, start, stride, cell_height, i)
+  spec drawn = drawn_cell(picture, cell_height, column, line)
 
-  (bytes, stride, at) = (rows.bytes, rows.stride(), row_start(rows, top) + offset + i / 4)
+  require stride == picture.stride(), start == picture.start + cell_height * line * stride + offset
+
+  claim if 2 * column + 1 < picture.width { packed == drawn }
+  claim if 2 * column + 1 == picture.width { packed & left_dots == drawn }
+
+  (bytes, at, y) = (picture.bytes, start + i / 4, cell_height * line)
   fourth = if cell_height == 4 { byte_at(bytes, at + 3 * stride) } else { 0 }
   lane_has_dots(
     byte_at(bytes, at),
@@ -56,4 +69,20 @@ proof fn packed_is_drawn(rows: Band, cell_height: CellHeight, top: Size, offset:
     fourth,
     i,
   )
+  pair_is_in_byte(picture, at, y, offset, i)
+  pair_is_in_byte(picture, at + stride, y + 1, offset, i)
+  pair_is_in_byte(picture, at + 2 * stride, y + 2, offset, i)
+  pair_is_in_byte(picture, at + 3 * stride, y + 3, offset, i)
+  unfold packed_cell(picture.bytes, start, stride, cell_height, i)
+  unfold drawn_cell(picture, cell_height, 4 * offset + i, line)
+}
+
+proof fn pair_is_in_byte(picture: Bitmap, at: Int, y: Int, offset: Size, i: Size) {
+  spec x = 2 * (4 * offset + i)
+
+  require at == picture.start + y * picture.stride() + offset + i / 4
+
+  claim picture.has_dot(x, y) == (x < picture.width and is_set(byte_at(picture.bytes, at), 2 * i))
+  claim picture.has_dot(x + 1, y)
+    == (x + 1 < picture.width and is_set(byte_at(picture.bytes, at), 2 * i + 1))
 }
