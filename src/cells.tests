@@ -5,8 +5,7 @@ import ./sketches { grid_of, scatter, sketch }
 fn pack(picture: Drawing, cell_height: CellHeight) -> List<List<u8>> {
   (width, height) = (picture.width.ceil_div(2), picture.height.ceil_div(cell_height))
   grid = grid_of(picture, cell_height)
-  sheet = grid.page(0, width, height)
-  List.filled_by(height, line => List.filled_by(width, column => sheet.cell(column, line)))
+  List.filled_by(height, line => List.filled_by(width, column => grid.lines[line][column]))
 }
 
 test "a small drawing, worked by hand" {

@@ -173,3 +173,11 @@ test "they match on wide paper, and where a row of pages is packed in several pa
   settings = Settings { page_width, page_height: 3, cell_height, min_fill: 90, reach: 9 }
   expect_plain_pages(strokes(each(2047, 2301), 14, 1), settings, 1)
 }
+
+test "they match on tall paper, and after as many blank lines as fit in a vector" {
+  page_height = each(31, 32, 33, 70)
+  settings = Settings { page_width: 4, page_height, cell_height: 3, min_fill: 100, reach: 0 }
+  var picture = Drawing.blank(17, 3 * page_height)
+  picture.raise(16, 3 * page_height - 1)
+  expect_plain_pages(picture, settings, u32(each(0..3)))
+}

@@ -1,8 +1,10 @@
 // The cells on one sheet, which are a view of those of several sheets side by side.
+part proofs/page
+
 import masks
 import cpu/simd512
 import ./band { Band, load, store }
-import ./braille { Encoding, vector_cells }
+import ./braille { Encoding, used_height, used_width, vector_cells }
 import ./breaks { Span }
 import ./cells { CellHeight, block_cells, drawn_cell }
 
@@ -26,6 +28,7 @@ spec fn has_blank_slack(line: [u8]) -> Bool {
 // The size is that of the part of the sheet that may be used, which ends at a page break. Anything
 // past the end of a line, or below the last one, is free, so large paper takes no memory.
 pub type Page { pub readonly width: Int, pub readonly height: Int, left: Size, lines: [List<u8>] }
+  claim every line in @lines { has_blank_slack(line) }
 
 pub fn Grid.new() -> Grid { Grid {} }
 
@@ -97,6 +100,13 @@ pub simd fn Grid.fill(
 
 // `left` is a column of the whole drawing, here and in `put`.
 pub fn Grid.page(self, left: Size, width: Int, height: Int) -> Page {
+  claim result.width == width, result.height == height, result.line_count() == @line_count()
+  claim every line: Int {
+    every column: Int {
+      result.cell(column, line) == if 0 <= column < width { @cell(left + column, line) } else { 0 }
+    }
+  }
+
   Page { width, height, left: left - @columns.start, lines: @lines }
 }
 
@@ -109,8 +119,22 @@ pub fn Grid.put(edit self, left: Size, start: Spot, size: Size, change: fn(edit 
   change(edit line[at..at + size])
 }
 
-pub fn Page.cell(self, column: Int, line: Int) -> u8 {
-  if 0 <= line < @lines.size and 0 <= column < @stored_width(@lines[line]) {
+pub spec fn Page.line_count(self) -> Int { @lines.size }
+
+pub spec fn Page.cells(self) -> List<List<u8>> {
+  opaque
+
+  claim result.size == max(@height, 0)
+  claim every line in result { line.size == max(@width, 0) }
+  claim every line in 0..@height {
+    every column in 0..@width { result[line][column] == @cell(column, line) }
+  }
+
+  range_list(0, @height).map(line => range_list(0, @width).map(column => @cell(column, line)))
+}
+
+pub spec fn Page.cell(self, column: Int, line: Int) -> u8 {
+  if 0 <= line < @lines.size and 0 <= column < min(@width, @lines[line].size - slack - @left) {
     @lines[line][@left + column]
   } else {
     0
@@ -185,13 +209,25 @@ inline fn Page.taken_bits(self, line: Size, start: Size, end: Int) -> u64 {
 
   var taken = u64(0)
   for near in max(line - 1, 0)..min(line + 2, @lines.size) {
-    count = min(end, @stored_width(@lines[near])) - start
-    if count > 0 {
-      taken |= used_bits(load<64>(@lines[near], @left + start)) & first_bits(count)
+    invariant every k in 0..64 {
+      has_bit(taken, k)
+        == (start + k < end and any other in line - 1..near { @cell(start + k, other) != 0 })
     }
+
+    taken |= @line_bits(near, start, end)
   }
 
   taken
+}
+
+inline fn Page.line_bits(self, line: Size, start: Size, end: Int) -> u64 {
+  claim every k in 0..64 {
+    has_bit(result, k) == (start + k < end and @cell(start + k, line) != 0)
+  }
+
+  count = min(end, @stored_width(@lines[line])) - start
+  if count <= 0 { return 0 }
+  used_bits(load<64>(@lines[line], @left + start)) & first_bits(count)
 }
 
 // Has a bit for each cell, from the lowest, which is set if it has dots.
@@ -214,11 +250,19 @@ inline fn first_bits(count: Int) -> u64 {
 // Text that's written a vector at a time, and so needs spare bytes after its end.
 pub data Output { bytes: List<u8>, size: Size = 0 }
 
-pub fn Output.text(self) -> [u8] { @bytes[..@size] }
+pub fn Output.text(self) -> [u8] {
+  claim result == @written()
 
-// Leaves out the blanks at the end of each line and of the page, and ends with a form feed. A blank
-// page keeps one empty line, since some embossers ignore a form feed at the top of a sheet.
+  @bytes[..@size]
+}
+
+pub spec fn Output.written(self) -> [u8] { @bytes[..min(@size, @bytes.size)] }
+
 pub fn Page.write(self, encoding: Encoding, edit output: Output) {
+  require @width >= 1, 1 <= @lines.size <= @height, output.size <= output.bytes.size
+  claim output.size <= output.bytes.size
+  claim output.written() == (old output).written() + encoding.page_text(@cells())
+
   cell_count = if @width <= vector_cells {
     @width * @lines.size
   } else {
@@ -232,8 +276,13 @@ pub fn Page.write(self, encoding: Encoding, edit output: Output) {
   output.size += 1
 }
 
+pub spec fn Page.is_writable(self) -> Bool { @width >= 1 and 1 <= @line_count() <= @height }
+
 // Returns the text's size. Each encoding gets its own copies of the loop.
 simd fn Page.store_text(self, encoding: Encoding, edit text: [u8]) -> Size {
+  proved require @is_writable()
+  claim encoding.has_lines(text, result, @cells(), max(used_height(@cells()), 1))
+
   simd512.enable()
   match (encoding, @width > vector_cells or @lines.size > vector_lines) {
     (:unicode, false) => @store_narrow(:unicode, edit text)
@@ -246,46 +295,185 @@ simd fn Page.store_text(self, encoding: Encoding, edit text: [u8]) -> Size {
 // Visits only the lines that have dots, and follows each with enough line ends for all the rest.
 inline fn Page.store_narrow(self, encoding: Encoding, edit text: [u8]) -> Size {
   require @lines.size <= vector_lines
+  proved require @is_writable(), @width <= vector_cells
+  claim encoding.has_lines(text, result, @cells(), max(used_height(@cells()), 1))
+
+  used = @used_in_lines()
+  var waiting = masks.bitmask_x32(k => used[k] != 0)
+  var line_ends = [u8(0); 64], cell_count = 0, index = 0
+  for k in 0..64 { line_ends[k] = encoding.line_end[k % encoding.line_end.size] }
+  prove encoding.has_line_ends(line_ends, 0, vector_lines)
+  store(edit text, 0, line_ends)
+  proof encoding.has_no_lines(text, @cells())
+  spec var done = 0
+  while waiting != 0 {
+    invariant 0 <= done <= @lines.size, index == max(done - 1, 0), cell_count >= 0
+    invariant done == 0 or used_width(@cells()[done - 1]) > 0
+    invariant every k in 0..vector_lines {
+      ((waiting >> k) & 1 == 1) == (k >= done and used[k] != 0)
+    }
+
+    invariant is_padded(encoding, text, @cells(), done, cell_count)
+
+    index = waiting.trailing_zeros()
+    proof takes_lowest_bit(waiting)
+    prove done <= index < @lines.size, used[index] != 0, every k in done..index { used[k] == 0 }
+    proof skips_blank_lines(encoding, text, @cells(), done, index, cell_count)
+    @store_line(encoding, index, used[index].bit_width(), line_ends, edit cell_count, edit text)
+    waiting &= waiting - 1
+    spec done = index + 1
+  }
+
+  prove every k in done..vector_lines { used[k] == 0 }
+  proof @ends_at(done)
+  proof skips_blank_lines(encoding, text, @cells(), done, index + 1, cell_count)
+  (index + 1) * encoding.line_end.size + encoding.cell_bytes * cell_count
+}
+
+// Returns the `used_bits` of each line of a narrow page.
+inline fn Page.used_in_lines(self) -> [u64; vector_lines] {
+  require @lines.size <= vector_lines
+  proved require @is_writable(), @width <= vector_cells
+  claim every k in 0..@lines.size { result[k].bit_width() == used_width(@cells()[k]) }
+  claim every k in @lines.size..vector_lines { result[k] == 0 }
 
   (left, on_page) = (@left, first_bits(@width))
   var used = [u64(0); vector_lines]
   for index, line in @lines {
+    invariant every k in 0..index { used[k].bit_width() == used_width(@cells()[k]) }
+    invariant every k in index..vector_lines { used[k] == 0 }
+
     if line.size >= left + slack { used[index] = used_bits(load<64>(line, left)) & on_page }
+    prove every k in 0..64 { has_bit(used[index], k) == (@cell(k, index) != 0) }
+    proof @last_used(index, 0, used[index])
   }
 
-  var waiting = masks.bitmask_x32(k => used[k] != 0)
-  var line_ends = [u8(0); 64], cell_count = 0, index = 0
-  for k in 0..64 { line_ends[k] = encoding.line_end[k % encoding.line_end.size] }
-  store(edit text, 0, line_ends)
-  while waiting != 0 {
-    index = waiting.trailing_zeros()
-    earlier_ends = index * encoding.line_end.size
-    block = load<64>(@lines[index], left)
-    encoding.store_cells(block, edit text, earlier_ends + encoding.cell_bytes * cell_count)
-    cell_count += used[index].bit_width()
-    store(edit text, earlier_ends + encoding.cell_bytes * cell_count, line_ends)
-    waiting &= waiting - 1
-  }
+  used
+}
 
-  (index + 1) * encoding.line_end.size + encoding.cell_bytes * cell_count
+// `cell_count` is how many cells have been stored, and `size` is how many this line adds.
+inline fn Page.store_line(
+  self,
+  encoding: Encoding,
+  index: Size,
+  size: Size,
+  line_ends: [u8; 64],
+  edit cell_count: Int,
+  edit text: [u8],
+) {
+  proved require @is_writable(), @width <= vector_cells, index < min(@lines.size, vector_lines)
+  proved require size == used_width(@cells()[index]),
+    encoding.has_line_ends(line_ends, 0, vector_lines)
+  proved require is_padded(encoding, text, @cells(), index, cell_count)
+  claim is_padded(encoding, text, @cells(), index + 1, cell_count), cell_count >= old cell_count
+
+  earlier_ends = index * encoding.line_end.size
+  at = earlier_ends + encoding.cell_bytes * cell_count
+  @store_block(encoding, index, 0, load<64>(@lines[index], @left), at, edit text)
+  cell_count += size
+  spec stored = text
+  store(edit text, earlier_ends + encoding.cell_bytes * cell_count, line_ends)
+  proof encoding.keeps_cells(stored, text, at, @cells()[index], size)
+  prove encoding.has_line_ends(text, at + encoding.cell_bytes * size, vector_lines)
+  proof encoding.adds_line(old text, text, at, @cells(), index)
+  proof encoding.has_other_line_ends(
+    text,
+    at + encoding.cell_bytes * size,
+    vector_lines,
+    vector_lines - index - 1,
+  )
+}
+
+// Stores the cells from `column` on, of a line whose text starts at `at`.
+inline fn Page.store_block(
+  self,
+  encoding: Encoding,
+  index: Size,
+  column: Size,
+  block: [u8; 64],
+  at: Size,
+  edit text: [u8],
+) {
+  proved require @is_writable(), index < @lines.size, column < @width
+  proved require @left + column + 64 <= @lines[index].size
+  proved require every k in 0..64 { block[k] == @lines[index][@left + column + k] }
+  proved require encoding.has_cells(text, at, @cells()[index], column)
+  claim encoding.has_cells(text, at, @cells()[index], min(column + vector_cells, @width))
+  claim at <= text.size, text[..at] == (old text)[..at]
+
+  encoding.store_cells(block, edit text, at + encoding.cell_bytes * column)
+  proof encoding.keeps_cells(old text, text, at, @cells()[index], column)
+  prove every k in column..min(column + vector_cells, @width) {
+    encoding.has_cell(text, at, k, @cells()[index][k])
+  } by {
+    prove block[k - column] == @cells()[index][k]
+    prove encoding.has_cell(text, at + encoding.cell_bytes * column, k - column, block[k - column])
+  }
 }
 
 inline fn Page.store_any(self, encoding: Encoding, edit text: [u8]) -> Size {
+  proved require @is_writable()
+  claim encoding.has_lines(text, result, @cells(), max(used_height(@cells()), 1))
+
   var at = 0, end: Int = encoding.line_end.size
-  for line in @lines {
-    var used = 0
-    for column in 0..@stored_width(line) by vector_cells {
-      block = load<64>(line, @left + column)
-      encoding.store_cells(block, edit text, at + encoding.cell_bytes * column)
-      bits = used_bits(block) & first_bits(@width - column)
-      if bits != 0 { used = column + bits.bit_width() }
+  spec var kept = 0
+  proof encoding.has_no_lines(text, @cells())
+  for index in 0..@lines.size {
+    invariant encoding.has_lines(text, at, @cells(), index)
+    invariant 0 <= kept <= index, kept == 0 or used_width(@cells()[kept - 1]) > 0
+    invariant every k in kept..index { used_width(@cells()[k]) == 0 }
+    invariant if index == 0 {
+      at == 0 and end == encoding.line_end.size
+    } else {
+      end <= at and encoding.has_lines(text, end, @cells(), max(kept, 1))
     }
 
+    spec (before, start) = (text, at)
+    used = @store_wide_line(encoding, index, at, edit text)
     at += encoding.cell_bytes * used
-    for index, byte in encoding.line_end.bytes { text[at + index] = byte }
+    spec stored = text
+    encoding.store_line_end(edit text, at)
+    proof encoding.keeps_cells(stored, text, start, @cells()[index], used)
+    proof encoding.adds_line(before, text, start, @cells(), index)
     at += encoding.line_end.size
-    if used > 0 { end = at }
+    if used > 0 {
+      end = at
+      spec kept = index + 1
+    }
   }
 
+  proof @ends_at(kept)
   end
+}
+
+// Returns how many of the line's cells count.
+inline fn Page.store_wide_line(
+  self,
+  encoding: Encoding,
+  index: Size,
+  at: Size,
+  edit text: [u8],
+) -> Int {
+  proved require @is_writable(), index < @lines.size, at <= text.size
+  claim result == used_width(@cells()[index]), encoding.has_cells(text, at, @cells()[index], result)
+  claim text[..at] == (old text)[..at]
+
+  line = @lines[index]
+  var used = 0, column = 0
+  while column < @stored_width(line) {
+    invariant text[..at] == (old text)[..at]
+    invariant encoding.has_cells(text, at, @cells()[index], min(column, @width))
+    invariant used >= 0, used == 0 or @cell(used - 1, index) != 0
+    invariant every k in used..column { @cell(k, index) == 0 }
+
+    block = load<64>(line, @left + column)
+    @store_block(encoding, index, column, block, at, edit text)
+    bits = used_bits(block) & first_bits(@width - column)
+    prove every k in 0..64 { has_bit(bits, k) == (@cell(column + k, index) != 0) }
+    proof @last_used(index, column, bits)
+    if bits != 0 { used = column + bits.bit_width() }
+    column += vector_cells
+  }
+
+  used
 }
