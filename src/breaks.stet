@@ -12,6 +12,8 @@ pub data Span { start: Size, end: Size }
 
 pub spec fn Span.has(self, cell: Int) -> Bool { @start <= cell < @end }
 
+pub spec fn Span.length(self) -> Int { @end - @start }
+
 // Whether the spans cover the drawing, each fits a page, and no break could be better placed.
 pub spec fn is_best_split(spans: [Span], lines_cut: [Int], rules: Rules) -> Bool {
   covers(spans, lines_cut.size)
@@ -19,12 +21,12 @@ pub spec fn is_best_split(spans: [Span], lines_cut: [Int], rules: Rules) -> Bool
     and every i in 0..spans.size - 1 { ends_at_best_break(lines_cut, rules, spans[i]) }
 }
 
-// Whether the spans run from 0 to `length`, with no gap and no overlap.
-spec fn covers(spans: [Span], length: Int) -> Bool {
+// Whether the spans run from 0 to `length`, with no gap and no overlap, and none is empty.
+pub spec fn covers(spans: [Span], length: Int) -> Bool {
   spans.size > 0
     and spans[0].start == 0
     and spans[spans.size - 1].end == length
-    and every span in spans { span.start <= span.end <= length }
+    and every span in spans { span.start < span.end <= length }
     and every i in 1..spans.size { spans[i].start == spans[i - 1].end }
 }
 
@@ -43,6 +45,7 @@ spec fn ends_at_best_break(lines_cut: [Int], rules: Rules, span: Span) -> Bool {
 
 // Returns the spans in order. There's a break between each and the next.
 pub fn split(lines_cut: [Int], rules: Rules) -> List<Span> {
+  require lines_cut.size >= 1
   claim is_best_split(result, lines_cut, rules)
 
   length = lines_cut.size

@@ -1,11 +1,14 @@
 // Lays a drawing and its labels out on pages, a few rows of pages at a time.
+part sheets, proofs/chart
+
 import ./band { Band }
+import ./bitmap { Bitmap }
 import ./braille { Encoding }
 import ./breaks { PageLength, Percent, Span }
-import ./cells { CellHeight, cell_width }
+import ./cells { CellHeight, cell_width, drawn_cell }
 import ./cuts { Axis, Counts }
 import ./labels { Labels }
-import ./page { Grid, Output, Page, Spot }
+import ./page { Column, Grid, Output, Page, Spot }
 import ./placement { Reach }
 
 pub data Settings {
@@ -29,12 +32,22 @@ pub data Unplaced { label: Size, reason: Reason }
 data Located { label: Size, page: Size, point: Spot }
 
 // The pages are numbered in reading order: left to right, and then top to bottom.
-pub data Chart { settings: Settings, columns: List<Span>, rows: List<Span> }
+pub type Chart {
+  pub readonly settings: Settings,
+  pub readonly columns: List<Span>,
+  pub readonly rows: List<Span>,
+}
+  // Each cell is on just one page, and no page has more of them than fit on the paper.
+  claim @columns.size > 0, breaks.covers(@columns, @columns[@columns.size - 1].end)
+  claim @rows.size > 0, breaks.covers(@rows, @rows[@rows.size - 1].end)
+  claim every span in @columns { span.length() <= @settings.page_width }
+  claim every span in @rows { span.length() <= @settings.page_height }
 
 // How many cells of each line are packed at once for writing.
 const packed_columns = 1020
 
 pub fn Chart.new(counts: Counts, settings: Settings) -> Chart {
+  claim result.settings == settings
   claim breaks.is_best_split(result.columns, counts.columns, settings.break_rules(:x))
   claim breaks.is_best_split(result.rows, counts.lines, settings.break_rules(:y))
 
@@ -90,8 +103,7 @@ pub fn Chart.place(
       if size > sheet.width {
         unplaced.push(Unplaced { label, reason: :too_wide })
       } else if placement.find_spot(sheet, size, point, @settings.reach) is some(start) {
-        // A space inside a label has no dots, but it isn't free for another label to use.
-        grid.put(across.start, start, size, (edit taken) => taken.fill(0xff))
+        grid.reserve(across.start, start, size)
         placed.push(Placed { label, page: index, start })
       } else {
         unplaced.push(Unplaced { label, reason: :no_room })
@@ -118,7 +130,7 @@ pub fn Chart.lines_near(self, first: Size, last: Size) -> Span {
   Span { start: max(first - @settings.reach - 1, 0), end: last + @settings.reach + 2 }
 }
 
-// Adds the text of some rows of pages, which have to be inside the band.
+// Writes the text of some rows of pages, which have to be inside the band.
 pub fn Chart.write(
   self,
   rows: Band,
@@ -128,29 +140,91 @@ pub fn Chart.write(
   encoding: Encoding,
   edit output: Output,
 ) {
-  var grid = Grid.new(), waiting = placed
-  column_count = @columns[@columns.size - 1].end
+  spec first = @first_page(page_rows.start)
+  proved require @can_write(page_rows, wanted, placed), cell_width * @column_count() >= rows.width
+  proved require output.size == 0
+  claim output.written()
+    == @pages_text(rows.dots(), wanted, placed, encoding, first, @first_page(page_rows.end))
+
+  var grid = Grid.new(), next: Size = 0
   for row in page_rows.start..page_rows.end {
-    for column, across in @columns {
-      if column == 0 or across.end > grid.columns.end {
-        end = min(max(across.end, across.start + packed_columns), column_count)
-        grid.fill(
-          rows,
-          @settings.cell_height,
-          Span { start: across.start, end },
-          @rows[row],
-          @rows[row],
-        )
+    invariant output.size <= output.bytes.size, comes_next(placed, next, @first_page(row))
+    invariant output.written()
+      == @pages_text(rows.dots(), wanted, placed, encoding, first, @first_page(row))
+
+    for column in 0..@columns.size {
+      spec number = @first_page(row) + column
+
+      invariant output.size <= output.bytes.size, comes_next(placed, next, number)
+      invariant output.written()
+        == @pages_text(rows.dots(), wanted, placed, encoding, first, number)
+      invariant if 0 < column < @columns.size {
+        @is_ready(grid, rows.dots(), @area_at(column, row))
       }
 
-      while waiting is [next, ..] and next.page == row * @columns.size + column {
-        text = wanted.cells(next.label)
-        grid.put(across.start, next.start, text.size, (edit taken) => taken.copy_from(text))
-        waiting = waiting[1..]
+      proof @numbers_pages(column, row)
+      if column == 0 or @columns[column].end > grid.columns.end {
+        @pack(rows, column, row, edit grid)
       }
 
-      @page(grid, column, row).write(encoding, edit output)
+      @add_labels(rows, column, row, wanted, placed, edit next, edit grid)
+      sheet = @page(grid, column, row)
+      proof @ends_sheet(grid, rows.dots(), wanted, placed, next, number, sheet.cells())
+      sheet.write(encoding, edit output)
+      prove number >= first
+      proof unfold @pages_text(rows.dots(), wanted, placed, encoding, first, number + 1)
     }
+  }
+}
+
+// Packs a page, and some of those to its right.
+inline fn Chart.pack(self, rows: Band, column: Size, row: Size, edit grid: Grid) {
+  require column < @columns.size, row < @rows.size
+  claim @is_ready(grid, rows.dots(), @area_at(column, row)),
+    @columns[column].end <= grid.columns.end
+
+  (across, down) = (@columns[column], @rows[row])
+  end = min(max(across.end, across.start + packed_columns), @columns[@columns.size - 1].end)
+  grid.fill(rows, @settings.cell_height, Span { start: across.start, end }, down, down)
+}
+
+// Writes a page's labels in the grid. They start at `next`, which is moved past them.
+inline fn Chart.add_labels(
+  self,
+  rows: Band,
+  column: Size,
+  row: Size,
+  wanted: Labels,
+  placed: [Placed],
+  edit next: Size,
+  edit grid: Grid,
+) {
+  spec number = @first_page(row) + column
+  spec area = @area(number)
+  require column < @columns.size, row < @rows.size
+  proved require area == @area_at(column, row), cell_width * @column_count() >= rows.width
+  proved require is_in_page_order(placed), every entry in placed { @is_whole(wanted, entry) }
+  proved require comes_next(placed, next, number)
+  proved require holds_area(grid, area),
+    @is_untouched(grid, rows.dots(), area.down, area.across.start)
+  claim comes_next(placed, next, number + 1), holds_area(grid, area)
+  claim @has_sheet(grid, rows.dots(), wanted, placed[..next], number)
+
+  // The pages to its right share the grid, and are left alone.
+  claim if column + 1 < @columns.size {
+    @is_untouched(grid, rows.dots(), area.down, area.across.end)
+  }
+
+  proof @starts_sheet(grid, rows.dots(), wanted, placed[..next], number)
+  while placed.get(next) is some(entry) and entry.page == row * @columns.size + column {
+    invariant old next <= next <= placed.size, every i in 0..next { placed[i].page <= number }
+    invariant holds_area(grid, area), @has_sheet(grid, rows.dots(), wanted, placed[..next], number)
+    invariant if column + 1 < @columns.size {
+      @is_untouched(grid, rows.dots(), area.down, area.across.end)
+    }
+
+    grid.put(@columns[column].start, entry.start, wanted.cells(entry.label))
+    next += 1
   }
 }
 

@@ -11,6 +11,9 @@ import ./cells { CellHeight, block_cells, drawn_cell }
 // A cell's position on its page.
 pub data Spot { column: Size, line: Size }
 
+// A column of the drawing, or of the paper beyond it, which may be further out than an Int can say.
+pub type Column = i128
+
 // Each line ends with this many zeros, so that a vector can start at any cell.
 const slack = 64
 
@@ -58,7 +61,7 @@ pub simd fn Grid.fill(
   claim @line_count() == down.end - down.start
   claim every line in max(down.start, needed.start) - down.start
       ..min(down.end, needed.end) - down.start {
-    every column: i128 {
+    every column: Column {
       @cell(column, line)
         == if @columns.has(column) {
           drawn_cell(rows.dots(), cell_height, column, down.start + line)
@@ -98,7 +101,7 @@ pub simd fn Grid.fill(
   }
 }
 
-// `left` is a column of the whole drawing, here and in `put`.
+// `left` is a column of the whole drawing, here and below.
 pub fn Grid.page(self, left: Size, width: Int, height: Int) -> Page {
   claim result.width == width, result.height == height, result.line_count() == @line_count()
   claim every line: Int {
@@ -110,13 +113,59 @@ pub fn Grid.page(self, left: Size, width: Int, height: Int) -> Page {
   Page { width, height, left: left - @columns.start, lines: @lines }
 }
 
-// Makes room for `size` cells of the page that starts at `left`, and has `change` set them.
-pub fn Grid.put(edit self, left: Size, start: Spot, size: Size, change: fn(edit [u8])) {
+// Writes a label on the page that starts at `left`.
+pub fn Grid.put(edit self, left: Size, start: Spot, text: [u8]) {
+  claim @columns == old @columns, @line_count() == max((old self).line_count(), start.line + 1)
+
+  // It changes no other cell.
+  claim every line: Int {
+    every column: Column {
+      offset = column - left - start.column
+      @cell(column, line)
+        == if line == start.line and 0 <= offset < text.size {
+          text[offset]
+        } else {
+          (old self).cell(column, line)
+        }
+    }
+  }
+
+  at = @make_room(left, start, text.size)
+  @lines[start.line][at..at + text.size].copy_from(text)
+}
+
+// Marks a label's cells as taken. A space inside it has no dots, but isn't free for another to use.
+pub fn Grid.reserve(edit self, left: Size, start: Spot, size: Size) {
+  claim @columns == old @columns
+  claim every line: Int {
+    every column: Column {
+      offset = column - left - start.column
+      @cell(column, line)
+        == if line == start.line and 0 <= offset < size {
+          0xff
+        } else {
+          (old self).cell(column, line)
+        }
+    }
+  }
+
+  at = @make_room(left, start, size)
+  @lines[start.line][at..at + size].fill(0xff)
+}
+
+// Returns where the cells start in their line.
+inline fn Grid.make_room(edit self, left: Size, start: Spot, size: Size) -> Int {
+  claim @columns == old @columns, @lines.size == max(old @lines.size, start.line + 1)
+  claim result == left - @columns.start + start.column,
+    result + size + slack <= @lines[start.line].size
+  claim every line: Int {
+    every column: Column { @cell(column, line) == (old self).cell(column, line) }
+  }
+
   at = left - @columns.start + start.column
   @lines.grow_to(start.line + 1, [])
-  edit line = @lines[start.line]
-  line.grow_to(at + size + slack, 0)
-  change(edit line[at..at + size])
+  @lines[start.line].grow_to(at + size + slack, 0)
+  at
 }
 
 pub spec fn Page.line_count(self) -> Int { @lines.size }
@@ -259,7 +308,7 @@ pub fn Output.text(self) -> [u8] {
 pub spec fn Output.written(self) -> [u8] { @bytes[..min(@size, @bytes.size)] }
 
 pub fn Page.write(self, encoding: Encoding, edit output: Output) {
-  require @width >= 1, 1 <= @lines.size <= @height, output.size <= output.bytes.size
+  proved require @is_writable(), output.size <= output.bytes.size
   claim output.size <= output.bytes.size
   claim output.written() == (old output).written() + encoding.page_text(@cells())
 

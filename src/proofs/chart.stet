@@ -1,0 +1,153 @@
+// What a grid holds while its pages are written.
+part of chart
+
+proof fn Chart.numbers_pages(self, column: Int, row: Int) {
+  spec page = @first_page(row) + column
+
+  require 0 <= column < @columns.size, 0 <= row < @rows.size
+
+  claim @area(page) == @area_at(column, row), 0 <= page < @page_count()
+
+  prove page / @columns.size == row, page.floor_mod(@columns.size) == column
+}
+
+// Whether the grid has just the drawing's cells, from the column `left` on.
+spec fn Chart.is_untouched(self, grid: Grid, picture: Bitmap, down: Span, left: Int) -> Bool {
+  opaque
+  every line: Int {
+    every column: Column {
+      if column >= left {
+        grid.cell(column, line)
+          == if column < grid.columns.end and 0 <= line < down.length() {
+            drawn_cell(picture, @settings.cell_height, column, down.start + line)
+          } else {
+            0
+          }
+      }
+    }
+  }
+}
+
+// Whether the grid has all of a page's columns, and no more lines than fit on it.
+spec fn holds_area(grid: Grid, area: Area) -> Bool {
+  grid.columns.start <= area.across.start
+    and area.across.end <= grid.columns.end
+    and area.down.length() <= grid.line_count() <= area.height
+}
+
+// Whether the grid will do for a page, if it goes far enough to the right.
+spec fn Chart.is_ready(self, grid: Grid, picture: Bitmap, area: Area) -> Bool {
+  grid.columns.start <= area.across.start
+    and area.down.length() <= grid.line_count() <= area.height
+    and @is_untouched(grid, picture, area.down, area.across.start)
+}
+
+// Whether the labels before `next` are just those of the earlier pages.
+spec fn comes_next(placed: [Placed], next: Int, page: Int) -> Bool {
+  0 <= next <= placed.size and every i, entry in placed { (entry.page < page) == (i < next) }
+}
+
+spec fn Chart.has_sheet(
+  self,
+  grid: Grid,
+  picture: Bitmap,
+  wanted: Labels,
+  placed: [Placed],
+  page: Int,
+) -> Bool {
+  opaque
+  every line in 0..@area(page).height {
+    every column in 0..@area(page).width {
+      grid.cell(@area(page).across.start + column, line)
+        == @finished(picture, wanted, placed, page, column, line)
+    }
+  }
+}
+
+// The labels after the first `count` don't matter to a cell that none of them covers.
+proof fn Chart.ignores_others(
+  self,
+  picture: Bitmap,
+  wanted: Labels,
+  placed: [Placed],
+  count: Int,
+  page: Int,
+  column: Int,
+  line: Int,
+) {
+  require 0 <= count <= placed.size
+  require every i in count..placed.size { not placed[i].covers(wanted, page, column, line) }
+  decreases placed.size
+  claim @finished(picture, wanted, placed, page, column, line)
+    == @finished(picture, wanted, placed[..count], page, column, line)
+  claim if count == 0 {
+    @finished(picture, wanted, placed, page, column, line) == @drawn(picture, page, column, line)
+  }
+
+  unfold @finished(picture, wanted, placed, page, column, line)
+  if count < placed.size {
+    @ignores_others(picture, wanted, placed[..placed.size - 1], count, page, column, line)
+  }
+}
+
+proof fn Chart.starts_sheet(
+  self,
+  grid: Grid,
+  picture: Bitmap,
+  wanted: Labels,
+  placed: [Placed],
+  page: Int,
+) {
+  spec area = @area(page)
+
+  require cell_width * @column_count() >= picture.width, holds_area(grid, area)
+  require @is_untouched(grid, picture, area.down, area.across.start)
+  require every entry in placed { entry.page != page }
+
+  claim @has_sheet(grid, picture, wanted, placed, page)
+
+  prove every line in 0..area.height {
+    every column in 0..area.width {
+      grid.cell(area.across.start + column, line)
+        == @finished(picture, wanted, placed, page, column, line)
+    }
+  } by {
+    @ignores_others(picture, wanted, placed, 0, page, column, line)
+    unfold @drawn(picture, page, column, line)
+    unfold @is_untouched(grid, picture, area.down, area.across.start)
+  }
+}
+
+proof fn Chart.ends_sheet(
+  self,
+  grid: Grid,
+  picture: Bitmap,
+  wanted: Labels,
+  placed: [Placed],
+  count: Int,
+  page: Int,
+  lines: [List<u8>],
+) {
+  spec area = @area(page)
+  spec expected = @sheet(picture, wanted, placed, page)
+
+  require 0 <= count <= placed.size, @has_sheet(grid, picture, wanted, placed[..count], page)
+  require every i in count..placed.size { placed[i].page != page }
+  require lines.size == area.height, every line in lines { line.size == area.width }
+  require every line in 0..area.height {
+    every column in 0..area.width {
+      lines[line][column] == grid.cell(area.across.start + column, line)
+    }
+  }
+
+  claim lines == expected
+
+  prove every line in 0..area.height {
+    every column in 0..area.width { lines[line][column] == expected[line][column] }
+  } by {
+    @ignores_others(picture, wanted, placed, count, page, column, line)
+    unfold @has_sheet(grid, picture, wanted, placed[..count], page)
+  }
+
+  prove every line in 0..area.height { lines[line] == expected[line] }
+}

@@ -1,0 +1,140 @@
+// What a chart's pages should hold, a cell at a time. The claims use it, and it isn't built.
+part of chart
+
+// The columns and lines of the drawing that a page has, and the room that it has for labels.
+pub spec data Area { across: Span, down: Span, width: Int, height: Int }
+
+pub spec fn Chart.page_count(self) -> Int { @rows.size * @columns.size }
+
+pub spec fn Chart.area(self, page: Int) -> Area {
+  opaque
+
+  // No page is larger than the paper, and it has room for its part of the drawing.
+  claim 1 <= result.across.length() <= result.width <= @settings.page_width
+  claim 1 <= result.down.length() <= result.height <= @settings.page_height
+
+  // Only the last pages have more room than that.
+  claim result.width == result.across.length() or result.across.end == @column_count()
+  claim result.across.end <= @column_count()
+
+  @area_at(page.floor_mod(@columns.size), (page / @columns.size).clamp(0, @rows.size - 1))
+}
+
+spec fn Chart.area_at(self, column: Int, row: Int) -> Area {
+  require 0 <= column < @columns.size, 0 <= row < @rows.size
+
+  (across, down) = (@columns[column], @rows[row])
+  Area {
+    across,
+    down,
+    width: if column == @columns.size - 1 { @settings.page_width } else { across.length() },
+    height: if row == @rows.size - 1 { @settings.page_height } else { down.length() },
+  }
+}
+
+pub spec fn Chart.column_count(self) -> Int { @columns[@columns.size - 1].end }
+
+pub spec fn Chart.line_count(self) -> Int { @rows[@rows.size - 1].end }
+
+// Whether the pages end with the cells that have the last column and row of a drawing of this size.
+pub spec fn Chart.reaches(self, width: Int, height: Int) -> Bool {
+  @column_count() == width.ceil_div(cell_width)
+    and @line_count() == height.ceil_div(@settings.cell_height)
+}
+
+// A page's cell without its labels.
+pub spec fn Chart.drawn(self, picture: Bitmap, page: Int, column: Int, line: Int) -> u8 {
+  opaque
+  Area { across, down, .. } = @area(page)
+  if not 0 <= column < across.length() or not 0 <= line < down.length() { return 0 }
+  drawn_cell(picture, @settings.cell_height, across.start + column, down.start + line)
+}
+
+pub spec fn Placed.end(self, wanted: Labels) -> Int { @start.column + wanted.cells_of(@label).size }
+
+pub spec fn Placed.covers(self, wanted: Labels, page: Int, column: Int, line: Int) -> Bool {
+  page == @page and line == @start.line and @start.column <= column < @end(wanted)
+}
+
+// A page's cell once the labels have been written, each over whatever was there.
+pub spec fn Chart.finished(
+  self,
+  picture: Bitmap,
+  wanted: Labels,
+  placed: [Placed],
+  page: Int,
+  column: Int,
+  line: Int,
+) -> u8 {
+  opaque
+  last = placed.last() else return @drawn(picture, page, column, line)
+  if last.covers(wanted, page, column, line) {
+    return wanted.cells_of(last.label)[column - last.start.column]
+  }
+
+  @finished(picture, wanted, placed[..placed.size - 1], page, column, line)
+}
+
+pub spec fn Chart.sheet(
+  self,
+  picture: Bitmap,
+  wanted: Labels,
+  placed: [Placed],
+  page: Int,
+) -> List<List<u8>> {
+  opaque
+
+  claim result.size == @area(page).height, every line in result { line.size == @area(page).width }
+  claim every line in 0..@area(page).height {
+    every column in 0..@area(page).width {
+      result[line][column] == @finished(picture, wanted, placed, page, column, line)
+    }
+  }
+
+  range_list(0, @area(page).height).map(line => {
+    range_list(0, @area(page).width)
+      .map(column => @finished(picture, wanted, placed, page, column, line))
+  })
+}
+
+// The text of the pages from `first` up to `end`.
+pub spec fn Chart.pages_text(
+  self,
+  picture: Bitmap,
+  wanted: Labels,
+  placed: [Placed],
+  encoding: Encoding,
+  first: Int,
+  end: Int,
+) -> [u8] {
+  opaque
+
+  decreases end - first
+
+  if end <= first { return [] }
+  @pages_text(picture, wanted, placed, encoding, first, end - 1)
+    + encoding.page_text(@sheet(picture, wanted, placed, end - 1))
+}
+
+// The number of the first page in a row of them.
+pub spec fn Chart.first_page(self, row: Int) -> Int { row * @columns.size }
+
+pub spec fn Chart.is_whole(self, wanted: Labels, entry: Placed) -> Bool {
+  entry.end(wanted) <= @area(entry.page).width and entry.start.line < @area(entry.page).height
+}
+
+pub spec fn is_in_page_order(placed: [Placed]) -> Bool {
+  every later in 0..placed.size {
+    every earlier in 0..later { placed[earlier].page <= placed[later].page }
+  }
+}
+
+// Whether the labels are ready to be written on these rows of pages.
+pub spec fn Chart.can_write(self, page_rows: Span, wanted: Labels, placed: [Placed]) -> Bool {
+  page_rows.start < page_rows.end <= @rows.size
+    and is_in_page_order(placed)
+    and every entry in placed {
+      @first_page(page_rows.start) <= entry.page < @first_page(page_rows.end)
+        and @is_whole(wanted, entry)
+    }
+}
