@@ -30,6 +30,11 @@ pub spec fn covers(spans: [Span], length: Int) -> Bool {
     and every i in 1..spans.size { spans[i].start == spans[i - 1].end }
 }
 
+pub proof fn are_in_order(spans: [Span], length: Int, earlier: Int, later: Int) {
+  require covers(spans, length)
+  claim if 0 <= earlier < later < spans.size { spans[earlier].end <= spans[later].start }
+}
+
 // Whether a break may come after this many cells of a page.
 spec fn is_allowed(rules: Rules, length: Int) -> Bool {
   length <= rules.page_length and 100 * length >= rules.min_fill * rules.page_length
@@ -80,8 +85,12 @@ fn best_break(lines_cut: [Int], first: Size, last: Size) -> Size {
 
 // Returns the index of the span that has this cell.
 pub fn find_span(spans: [Span], cell: Size) -> Size {
-  claim if spans.last() is some(last) and covers(spans, last.end) and cell < last.end {
-    result < spans.size and spans[result].has(cell)
+  claim if spans.last() is some(last) and covers(spans, last.end) {
+    if cell < last.end {
+      result < spans.size and spans[result].has(cell)
+    } else {
+      result == spans.size
+    }
   }
 
   spans.partition_point(span => span.end <= cell)

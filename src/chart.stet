@@ -1,5 +1,5 @@
 // Lays a drawing and its labels out on pages, a few rows of pages at a time.
-part sheets, proofs/chart
+part sheets, proofs/chart, proofs/placing
 
 import ./band { Band }
 import ./bitmap { Bitmap }
@@ -7,7 +7,7 @@ import ./braille { Encoding }
 import ./breaks { PageLength, Percent, Span }
 import ./cells { CellHeight, cell_width, drawn_cell }
 import ./cuts { Axis, Counts }
-import ./labels { Labels }
+import ./labels { Labels, Point }
 import ./page { Column, Grid, Output, Page, Spot }
 import ./placement { Reach }
 
@@ -72,57 +72,157 @@ pub fn Chart.place(
   wanted: Labels,
   chosen: [Size],
 ) -> (List<Placed>, List<Unplaced>) {
-  tested claim result.0.size + result.1.size == chosen.size
-  tested claim every entry in result.0 { @is_on_its_page(entry, wanted) }
+  proved require cell_width * @column_count() >= rows.width
+  claim every label: Size {
+    mentions(result.0, result.1, label) == chosen.count_of(label)
+  }
 
-  var points = chosen.map(label => {
-    (index, point) = @locate(wanted.points[label].x, wanted.points[label].y)
-    Located { label, page: index, point }
-  })
+  claim @is_well_placed(rows.dots(), wanted, result.0), is_in_page_order(result.0)
+  claim every entry in result.1 { @has_no_spot(rows.dots(), wanted, result.0, entry.label) }
 
-  points.sort_by_int(entry => entry.page)
-
-  var placed = List<Placed>(), unplaced = List<Unplaced>(), grid = Grid.new()
+  points = @sort_by_page(wanted, chosen)
+  var placed = List<Placed>(), unplaced = List<Unplaced>(), grid = Grid.new(), start: Size = 0
   placed.reserve_exact(chosen.size)
-  for on_page in points.chunks_by(entry => entry.page) {
-    index = on_page[0].page
-    (column, row) = (index % @columns.size, index / @columns.size)
+  while start < points.size {
+    invariant start <= points.size,
+      @has_handled(rows.dots(), wanted, points[..start], placed, unplaced)
+    invariant if start < points.size {
+      every entry in placed { entry.page < points[start].page }
+    }
+
+    (column, row) = @split_page(points[start].page)
     (across, down) = (@columns[column], @rows[row])
 
     // Only the lines that a search can look at are packed.
-    var first: Int = down.end, last = 0
-    for entry in on_page {
-      line = down.start + entry.point.line
-      (first, last) = (min(first, line), max(last, line))
+    (end, first, last) = same_page(points, start)
+    needed = @lines_near(down.start + first, down.start + last)
+    grid.fill(rows, @settings.cell_height, across, down, needed)
+    spec number = points[start].page
+    proof @starts_free(grid, rows.dots(), wanted, placed, number, needed)
+    for index in start..end {
+      invariant @has_handled(rows.dots(), wanted, points[..index], placed, unplaced)
+      invariant every entry in placed { entry.page <= number }
+      invariant @shows_taken(grid, rows.dots(), wanted, placed, number, needed)
+
+      @place_one(
+        proof_only(rows.dots()),
+        proof_only(needed),
+        wanted,
+        points[index],
+        column,
+        row,
+        edit grid,
+        edit placed,
+        edit unplaced,
+      )
     }
 
-    grid.fill(rows, @settings.cell_height, across, down, @lines_near(first, last))
-    for Located { label, point, .. } in on_page {
-      size = wanted.cells(label).size
-      sheet = @page(grid, column, row)
-      if size > sheet.width {
-        unplaced.push(Unplaced { label, reason: :too_wide })
-      } else if placement.find_spot(sheet, size, point, @settings.reach) is some(start) {
-        grid.reserve(across.start, start, size)
-        placed.push(Placed { label, page: index, start })
-      } else {
-        unplaced.push(Unplaced { label, reason: :no_room })
-      }
-    }
+    start = end
   }
 
   (placed, unplaced)
 }
 
-// Whether the whole of a label is on the page that has its point.
-spec fn Chart.is_on_its_page(self, entry: Placed, wanted: Labels) -> Bool {
-  (column, row) = (entry.page % @columns.size, entry.page / @columns.size)
-  point = wanted.points[entry.label]
-  @columns[column].has(point.x / cell_width)
-    and @rows[row].has(point.y / @settings.cell_height)
-    and entry.start.column + wanted.cells(entry.label).size
-      <= room(@columns, column, @settings.page_width)
-    and entry.start.line < room(@rows, row, @settings.page_height)
+inline fn Chart.sort_by_page(self, wanted: Labels, chosen: [Size]) -> List<Located> {
+  claim every label: Size {
+    result.count(entry => entry.label == label) == chosen.count_of(label)
+  }
+
+  claim every entry in result { @is_located(wanted, entry) }
+  claim every i in 1..result.size { result[i - 1].page <= result[i].page }
+
+  var points = List<Located>()
+  points.reserve_exact(chosen.size)
+  for done, label in chosen {
+    invariant every other: Size {
+      points.count(entry => entry.label == other) == chosen[..done].count_of(other)
+    }
+
+    invariant every entry in points { @is_located(wanted, entry) }
+
+    (index, point) = @locate(wanted.points[label].x, wanted.points[label].y)
+    points.push(Located { label, page: index, point })
+  }
+
+  points.sort_by_int(entry => entry.page)
+  points
+}
+
+// Returns a page's column and row.
+inline fn Chart.split_page(self, index: Size) -> (Size, Size) {
+  proved require index < @page_count()
+  claim result.0 < @columns.size,
+    result.1 < @rows.size,
+    @area(index) == @area_at(result.0, result.1)
+
+  proof @numbers_pages(index % @columns.size, index / @columns.size)
+  (index % @columns.size, index / @columns.size)
+}
+
+// Returns where the points of one page end, and the first and last line that has any of them.
+inline fn same_page(points: [Located], start: Size) -> (Size, Size, Size) {
+  claim start < result.0 <= points.size
+  claim result.0 == points.size or points[result.0].page != points[start].page
+  claim every i in start..result.0 {
+    points[i].page == points[start].page and result.1 <= points[i].point.line <= result.2
+  }
+
+  var end: Size = start + 1, first = points[start].point.line, last = first
+  while points.get(end) is some(next) and next.page == points[start].page {
+    (first, last) = (min(first, next.point.line), max(last, next.point.line))
+    end += 1
+  }
+
+  (end, first, last)
+}
+
+inline fn Chart.place_one(
+  self,
+  picture: ProofOnly<Bitmap>,
+  needed: ProofOnly<Span>,
+  wanted: Labels,
+  next: Located,
+  column: Size,
+  row: Size,
+  edit grid: Grid,
+  edit placed: List<Placed>,
+  edit unplaced: List<Unplaced>,
+) {
+  require column < @columns.size, row < @rows.size
+  proved require @area(next.page) == @area_at(column, row),
+    @is_located(wanted, next),
+    @has_lines_for(needed, next)
+  proved require @shows_taken(grid, picture, wanted, placed, next.page, needed)
+  proved require @is_fair(picture, wanted, placed, unplaced),
+    every entry in placed { entry.page <= next.page }
+  claim @shows_taken(grid, picture, wanted, placed, next.page, needed)
+  claim @is_fair(picture, wanted, placed, unplaced),
+    every entry in placed { entry.page <= next.page }
+  claim every other: Size {
+    mentions(placed, unplaced, other)
+      == mentions(old placed, old unplaced, other) + Int(other == next.label)
+  }
+
+  Located { label, page: index, point } = next
+  size = wanted.cells(label).size
+  sheet = @page(grid, column, row)
+  prove every start: Spot {
+    spec entry = Placed { label, page: index, start }
+    placement.suits(sheet, start, size, point, @settings.reach)
+      == @may_add(picture, wanted, placed, entry)
+  } by {
+    @search_sees_page(grid, sheet, picture, wanted, placed, needed, next, size, start)
+  }
+
+  if placement.find_spot(sheet, size, point, @settings.reach) is some(start) {
+    prove @may_add(picture, wanted, placed, Placed { label, page: index, start })
+    grid.reserve(@columns[column].start, start, size)
+    placed.push(Placed { label, page: index, start })
+    proof @stays_fair(picture, wanted, old placed, unplaced, Placed { label, page: index, start })
+  } else {
+    proof @gives_up_fairly(picture, wanted, placed, next)
+    unplaced.push(Unplaced { label, reason: if size > sheet.width { :too_wide } else { :no_room } })
+  }
 }
 
 // Returns the lines that matter to labels whose points are on those from `first` to `last`.
@@ -235,10 +335,21 @@ fn Chart.page(self, grid: Grid, column: Size, row: Size) -> Page {
 
 // For one of the drawing's dots, returns the index of its page and the spot of its cell there.
 pub fn Chart.locate(self, x: Size, y: Size) -> (Size, Spot) {
+  claim every page: Size { @has_point(page, x, y) == (page == result.0) }
+  claim result.1.column == x / cell_width - @area(result.0).across.start
+  claim result.1.line == y / @settings.cell_height - @area(result.0).down.start
+
   (column, line) = (x / cell_width, y / @settings.cell_height)
   across = breaks.find_span(@columns, column)
   down = breaks.find_span(@rows, line)
   spot = Spot { column: column - @columns[across].start, line: line - @rows[down].start }
+  proof @numbers_pages(across, down)
+  prove every page: Size {
+    if @has_point(page, x, y) { page == @first_page(down) + across }
+  } by {
+    @has_one_page(page, x, y, across, down)
+  }
+
   (down * @columns.size + across, spot)
 }
 

@@ -6,7 +6,7 @@ import ./page { Page, Spot }
 // point.
 pub type Reach = Int where 0 <= it <= 100
 
-spec fn suits(sheet: Page, start: Spot, size: Size, point: Spot, reach: Reach) -> Bool {
+pub spec fn suits(sheet: Page, start: Spot, size: Size, point: Spot, reach: Reach) -> Bool {
   sheet.has_room(start, size)
     and start.line - reach <= point.line <= start.line + reach
     and start.column - reach <= point.column < start.column + size + reach

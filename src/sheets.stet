@@ -123,6 +123,78 @@ pub spec fn Chart.is_whole(self, wanted: Labels, entry: Placed) -> Bool {
   entry.end(wanted) <= @area(entry.page).width and entry.start.line < @area(entry.page).height
 }
 
+pub spec fn Chart.has_point(self, page: Int, x: Int, y: Int) -> Bool {
+  0 <= page < @page_count()
+    and x >= 0
+    and y >= 0
+    and @area(page).across.has(x / cell_width)
+    and @area(page).down.has(y / @settings.cell_height)
+}
+
+// Whether all of a label is on the page that has its point, and is within reach of that.
+pub spec fn Chart.is_by_its_point(self, wanted: Labels, entry: Placed) -> Bool {
+  Point { x, y, .. } = wanted.points.get(entry.label) else return false
+  column = x / cell_width - @area(entry.page).across.start
+  line = y / @settings.cell_height - @area(entry.page).down.start
+  @has_point(entry.page, x, y)
+    and @is_whole(wanted, entry)
+    and entry.start.column - @settings.reach <= column < entry.end(wanted) + @settings.reach
+    and entry.start.line - @settings.reach <= line <= entry.start.line + @settings.reach
+}
+
+// Whether the page has none of the drawing's dots in a label's cells, or in those around them.
+pub spec fn Chart.is_clear(self, picture: Bitmap, wanted: Labels, entry: Placed) -> Bool {
+  every line in entry.start.line - 1..entry.start.line + 2 {
+    every column in entry.start.column - 1..entry.end(wanted) + 1 {
+      @drawn(picture, entry.page, column, line) == 0
+    }
+  }
+}
+
+pub spec fn Chart.fits(self, picture: Bitmap, wanted: Labels, entry: Placed) -> Bool {
+  opaque
+
+  claim if result { @is_by_its_point(wanted, entry) }
+
+  @is_by_its_point(wanted, entry) and @is_clear(picture, wanted, entry)
+}
+
+// Whether two labels have a cell between them, or are on different pages.
+pub spec fn are_apart(wanted: Labels, one: Placed, other: Placed) -> Bool {
+  one.page != other.page
+    or one.start.line + 1 < other.start.line
+    or other.start.line + 1 < one.start.line
+    or one.end(wanted) < other.start.column
+    or other.end(wanted) < one.start.column
+}
+
+pub spec fn Chart.is_well_placed(self, picture: Bitmap, wanted: Labels, placed: [Placed]) -> Bool {
+  (every entry in placed { @fits(picture, wanted, entry) }) and every later in 0..placed.size {
+    every earlier in 0..later { are_apart(wanted, placed[earlier], placed[later]) }
+  }
+}
+
+// Whether every spot that would do for a label is too near one that's placed.
+pub spec fn Chart.has_no_spot(
+  self,
+  picture: Bitmap,
+  wanted: Labels,
+  placed: [Placed],
+  label: Int,
+) -> Bool {
+  opaque
+  every other: Placed {
+    if other.label == label and @fits(picture, wanted, other) {
+      any entry in placed { not are_apart(wanted, entry, other) }
+    }
+  }
+}
+
+// How many times a label is placed, or is listed as unplaced.
+pub spec fn mentions(placed: [Placed], unplaced: [Unplaced], label: Int) -> Int {
+  placed.count(entry => entry.label == label) + unplaced.count(entry => entry.label == label)
+}
+
 pub spec fn is_in_page_order(placed: [Placed]) -> Bool {
   every later in 0..placed.size {
     every earlier in 0..later { placed[earlier].page <= placed[later].page }
