@@ -1,12 +1,16 @@
 // Deals the rows of pages out to the cores, first to place their labels and then to write them.
+part proofs/batches
+
 import cores
 import io
 import tasks
 import ./band { Band }
+import ./bitmap { Bitmap }
 import ./braille { Encoding }
 import ./breaks { Span }
 import ./buffers { Buffers }
-import ./chart { Chart, Placed, Settings, Unplaced }
+import ./cells
+import ./chart { Chart, Placed, Settings, Unplaced, mentions }
 import ./drawing { row_bytes }
 import ./labels { Labels, Point }
 import ./page { Output }
@@ -16,6 +20,14 @@ import ./source { Source }
 pub type BatchSize = Int where it >= 1
 
 pub data Batch { page_rows: Span, placed: List<Placed> }
+
+// The labels whose points are on some rows of pages.
+data Job { page_rows: Span, chosen: List<Size> }
+
+type Outcome = (List<Placed>, List<Unplaced>)
+
+// The texts that have been written to standard output, in order.
+pub type Printed = ProofOnly<List<List<u8>>>
 
 type Progress { done: Size = 0 }
 
@@ -35,6 +47,59 @@ pub fn best_size(picture: Source, settings: Settings) -> BatchSize {
   max(batch_bytes / row_bytes(picture.width) / settings.cell_height / settings.page_height, 1)
 }
 
+// Whether the batches have each row of pages once, in order, with labels that are whole on them.
+pub spec fn covers_chart(batches: [Batch], laid_out: Chart, wanted: Labels) -> Bool {
+  breaks.covers(batches.map(batch => batch.page_rows), laid_out.rows.size)
+    and every batch in batches { laid_out.can_write(batch.page_rows, wanted, batch.placed) }
+}
+
+// Whether each label is either placed once, or listed once as unplaced.
+pub spec fn accounts_for(wanted: Labels, batches: [Batch], unplaced: [Unplaced]) -> Bool {
+  every label: Size {
+    times_listed(batches, unplaced, label) == Int(label < wanted.points.size)
+  }
+}
+
+spec fn times_listed(batches: [Batch], unplaced: [Unplaced], label: Int) -> Int {
+  batches.sum(batch => batch.placed.count(entry => entry.label == label))
+    + unplaced.count(entry => entry.label == label)
+}
+
+// Whether the placed labels are by their points and clear of all else, and no other could be.
+pub spec fn is_fair_plan(
+  batches: [Batch],
+  unplaced: [Unplaced],
+  laid_out: Chart,
+  picture: Source,
+  contents: [u8],
+  wanted: Labels,
+) -> Bool {
+  dots = picture.dots(contents)
+  (every batch in batches { laid_out.is_well_placed(dots, wanted, batch.placed) })
+    and every entry in unplaced {
+      is_outside(picture, wanted, entry.label) or any batch in batches {
+        laid_out.has_no_spot(dots, wanted, batch.placed, entry.label)
+      }
+    }
+}
+
+spec fn is_outside(picture: Source, wanted: Labels, label: Int) -> Bool {
+  wanted.points.get(label) is some(point)
+    and not (0 <= point.x < picture.width and 0 <= point.y < picture.height)
+}
+
+pub spec fn Batch.pages_text(
+  self,
+  laid_out: Chart,
+  picture: Bitmap,
+  wanted: Labels,
+  encoding: Encoding,
+) -> [u8] {
+  opaque
+  (first, end) = (laid_out.first_page(@page_rows.start), laid_out.first_page(@page_rows.end))
+  laid_out.pages_text(picture, wanted, @placed, encoding, first, end)
+}
+
 // Returns all the batches in order, and the unplaced labels in the order that they're wanted.
 pub fn place_labels(
   picture: Source,
@@ -42,29 +107,160 @@ pub fn place_labels(
   wanted: Labels,
   size: BatchSize,
 ) -> (List<Batch>, List<Unplaced>) {
-  var jobs = List.filled_by(laid_out.rows.size.ceil_div(size), index => {
-    start = index * size
-    (Span { start, end: start + min(size, laid_out.rows.size - start) }, List<Size>())
-  })
+  proved require laid_out.reaches(picture.width, picture.height)
+  claim if succeeds {
+    covers_chart(result.0, laid_out, wanted) and accounts_for(wanted, result.0, result.1)
+  }
 
-  var unplaced = List<Unplaced>()
-  for label, Point { x, y, .. } in wanted.points {
-    if picture.contains(x, y) {
-      jobs[breaks.find_span(laid_out.rows, y / laid_out.settings.cell_height) / size].1.push(label)
-    } else {
-      unplaced.push(Unplaced { label, reason: :outside })
+  claim every contents: List<u8> {
+    if succeeds and picture.holds(contents) {
+      is_fair_plan(result.0, result.1, laid_out, picture, contents, wanted)
     }
   }
 
-  results = cores.map(jobs, ((page_rows, chosen)) => {
-    if chosen.is_empty() { return (List<Placed>(), List<Unplaced>()) }
-    lines = lines_for_labels(laid_out, page_rows, wanted, chosen)
-    with_band(picture, laid_out, lines, rows => laid_out.place(rows, wanted, chosen))
-  })
+  var jobs = empty_jobs(laid_out.rows.size, size)
+  outside = deal_labels(picture, laid_out, wanted, size, edit jobs)
+  results = run_jobs(jobs, picture, laid_out, wanted)
+  proof rows_are_covered(jobs, laid_out.rows.size, size)
+  gather(jobs, results, outside)
+}
 
-  var batches = List<Batch>()
-  for (placed, left_over) in take results {
-    batches.push(Batch { page_rows: jobs[batches.size].0, placed })
+fn empty_jobs(row_count: Size, size: BatchSize) -> List<Job> {
+  claim are_dealt(result, row_count, size), every job in result { job.chosen.is_empty() }
+
+  List.filled_by(row_count.ceil_div(size), index => {
+    start = index * size
+    Job { page_rows: Span { start, end: start + min(size, row_count - start) }, chosen: [] }
+  })
+}
+
+// Returns the labels whose points are outside the drawing.
+fn deal_labels(
+  picture: Source,
+  laid_out: Chart,
+  wanted: Labels,
+  size: BatchSize,
+  edit jobs: List<Job>,
+) -> List<Unplaced> {
+  proved require laid_out.reaches(picture.width, picture.height)
+  proved require are_dealt(jobs, laid_out.rows.size, size),
+    every job in jobs { job.chosen.is_empty() }
+  claim are_dealt(jobs, laid_out.rows.size, size),
+    every job in jobs { job.has_its_points(laid_out, wanted) }
+  claim every label: Size {
+    times_dealt(jobs, result, label) == Int(label < wanted.points.size)
+  }
+
+  claim every entry in result { is_outside(picture, wanted, entry.label) }
+
+  var outside = List<Unplaced>()
+  for label, Point { x, y, .. } in wanted.points {
+    invariant are_dealt(jobs, laid_out.rows.size, size),
+      every job in jobs { job.has_its_points(laid_out, wanted) }
+    invariant every other: Size { times_dealt(jobs, outside, other) == Int(other < label) }
+    invariant every entry in outside { is_outside(picture, wanted, entry.label) }
+
+    if picture.contains(x, y) {
+      row = breaks.find_span(laid_out.rows, y / laid_out.settings.cell_height)
+      prove row < laid_out.rows.size, row / size < jobs.size, jobs[row / size].page_rows.has(row)
+      prove is_in_rows(laid_out, wanted, jobs[row / size].page_rows, label)
+      jobs[row / size].chosen.push(label)
+    } else {
+      outside.push(Unplaced { label, reason: :outside })
+    }
+  }
+
+  outside
+}
+
+fn run_jobs(jobs: [Job], picture: Source, laid_out: Chart, wanted: Labels) -> List<Outcome> {
+  proved require laid_out.reaches(picture.width, picture.height)
+  proved require every job in jobs {
+    job.has_its_points(laid_out, wanted)
+      and job.page_rows.start < job.page_rows.end <= laid_out.rows.size
+  }
+
+  claim if succeeds {
+    result.size == jobs.size
+      and every i, job in jobs { job.is_answered_by(result[i], laid_out, wanted) }
+  }
+
+  claim every contents: List<u8> {
+    if succeeds and picture.holds(contents) {
+      every outcome in result {
+        laid_out.is_fair(picture.dots(contents), wanted, outcome.0, outcome.1)
+      }
+    }
+  }
+
+  cores.map(jobs, job => job.run(picture, laid_out, wanted))
+}
+
+fn Job.run(self, picture: Source, laid_out: Chart, wanted: Labels) -> Outcome {
+  proved require laid_out.reaches(picture.width, picture.height)
+  proved require @has_its_points(laid_out, wanted),
+    @page_rows.start < @page_rows.end <= laid_out.rows.size
+  claim if succeeds { @is_answered_by(result, laid_out, wanted) }
+  claim every contents: List<u8> {
+    if succeeds and picture.holds(contents) {
+      laid_out.is_fair(picture.dots(contents), wanted, result.0, result.1)
+    }
+  }
+
+  if @chosen.is_empty() { return ([], []) }
+  lines = lines_for_labels(laid_out, @page_rows, wanted, @chosen)
+  with_band(picture, laid_out, lines, rows => {
+    outcome = laid_out.place(rows, wanted, @chosen)
+    proof @stays_in_its_rows(outcome, laid_out, rows.dots(), wanted)
+    prove every contents: List<u8> {
+      if shows_lines(rows.dots(), picture.dots(contents), laid_out, lines) {
+        laid_out.is_fair(picture.dots(contents), wanted, outcome.0, outcome.1)
+      }
+    } by {
+      @needs_only_its_lines(outcome, laid_out, rows.dots(), picture.dots(contents), wanted, lines)
+    }
+
+    outcome
+  })
+}
+
+fn gather(
+  jobs: [Job],
+  take outcomes: List<Outcome>,
+  take outside: List<Unplaced>,
+) -> (List<Batch>, List<Unplaced>) {
+  proved require outcomes.size == jobs.size, every i, job in jobs { job.is_counted_in(outcomes[i]) }
+  claim result.0.size == jobs.size
+  claim every i, batch in result.0 {
+    batch.page_rows == jobs[i].page_rows and batch.placed == outcomes[i].0
+  }
+
+  claim every label: Size {
+    times_listed(result.0, result.1, label) == times_dealt(jobs, outside, label)
+  }
+
+  claim every entry in result.1 {
+    outside.has(entry) or any outcome in outcomes { outcome.1.has(entry) }
+  }
+
+  spec (all, first) = (outcomes, outside)
+  var batches = List<Batch>(), unplaced = outside
+  for index, (placed, left_over) in take outcomes {
+    invariant batches.size == index
+    invariant every i, batch in batches {
+      batch.page_rows == jobs[i].page_rows and batch.placed == all[i].0
+    }
+
+    invariant every label: Size {
+      times_listed(batches, unplaced, label) == times_dealt(jobs[..index], first, label)
+    }
+
+    invariant every entry in unplaced {
+      first.has(entry) or any outcome in all { outcome.1.has(entry) }
+    }
+
+    prove jobs[index].is_counted_in(all[index])
+    batches.push(Batch { page_rows: jobs[index].page_rows, placed })
     unplaced.append(left_over)
   }
 
@@ -79,30 +275,52 @@ pub fn write_pages(
   wanted: Labels,
   batches: [Batch],
   encoding: Encoding,
-) {
+) -> Printed {
+  proved require laid_out.reaches(picture.width, picture.height),
+    covers_chart(batches, laid_out, wanted)
+  claim if succeeds { result.size == batches.size }
+  claim every contents: List<u8> {
+    if succeeds and picture.holds(contents) {
+      every i in 0..result.size {
+        result[i] == batches[i].pages_text(laid_out, picture.dots(contents), wanted, encoding)
+      }
+    }
+  }
+
+  nothing: Printed = proof_only([])
   (advanced, lead) = (tasks.Notify.new(), 2 * cores.count())
   with Written = Progress {} {
-    _ = cores.fold_stream(
+    (all, _) = cores.fold_stream(
       0,
       (edit next) => {
-        // The wait is only cut short once the fold has failed.
-        if next == batches.size or not advanced.wait_until(() => next < Written.count() + lead) {
-          return none
+        if next == batches.size { return none }
+        if not advanced.wait_until(() => next < Written.count() + lead) {
+          fail io.Error { path: "standard output", reason: :canceled }
         }
 
         next += 1
         some(next - 1)
       },
       :in_order,
-      (),
+      nothing,
       index => batches[index].text(picture, laid_out, wanted, encoding),
-      (edit _, take output) => {
-        io.with_stdout(add => add(output.text()))
+      (edit printed, take output) => {
+        print(output.text(), edit printed)
         Buffers.put_back(:text, output.bytes)
         Written.add_one(advanced)
       },
     )
+
+    all
   }
+}
+
+// A claim can't put several tasks' writes in order, so this keeps a record of them.
+fn print(text: [u8], edit printed: Printed) {
+  claim if succeeds { io.printed() == text and printed == old printed + [text] }
+
+  io.with_stdout(add => add(text))
+  printed = proof_only(printed + [text])
 }
 
 pub fn Batch.text(
@@ -112,6 +330,14 @@ pub fn Batch.text(
   wanted: Labels,
   encoding: Encoding,
 ) -> Output {
+  proved require laid_out.reaches(picture.width, picture.height),
+    laid_out.can_write(@page_rows, wanted, @placed)
+  claim every contents: List<u8> {
+    if succeeds and picture.holds(contents) {
+      result.written() == @pages_text(laid_out, picture.dots(contents), wanted, encoding)
+    }
+  }
+
   with_band(picture, laid_out, lines_of(laid_out, @page_rows), rows => {
     var output = Output { bytes: Buffers.fetch(:text) }
     if output.bytes.is_empty() {
@@ -119,6 +345,26 @@ pub fn Batch.text(
     }
 
     laid_out.write(rows, @page_rows, wanted, @placed, encoding, edit output)
+    prove every contents: List<u8> {
+      if shows_lines(
+        rows.dots(),
+        picture.dots(contents),
+        laid_out,
+        lines_of(laid_out, @page_rows),
+      ) {
+        output.written() == @pages_text(laid_out, picture.dots(contents), wanted, encoding)
+      }
+    } by {
+      @has_same_text(
+        laid_out,
+        rows.dots(),
+        picture.dots(contents),
+        wanted,
+        encoding,
+        laid_out.first_page(@page_rows.end),
+      )
+    }
+
     output
   })
 }
@@ -128,8 +374,14 @@ fn lines_of(laid_out: Chart, page_rows: Span) -> Span {
 }
 
 fn lines_for_labels(laid_out: Chart, page_rows: Span, wanted: Labels, chosen: [Size]) -> Span {
+  claim every label in chosen { has_lines_for(result, laid_out, page_rows, wanted, label) }
+
   var top = Int.max_value(), bottom = 0
-  for label in chosen {
+  for done, label in chosen {
+    invariant every i in 0..done {
+      chosen[i] < wanted.points.size and top <= wanted.points[chosen[i]].y <= bottom
+    }
+
     y = wanted.points[label].y
     (top, bottom) = (min(top, y), max(bottom, y))
   }
@@ -140,7 +392,12 @@ fn lines_for_labels(laid_out: Chart, page_rows: Span, wanted: Labels, chosen: [S
   Span { start: max(near.start, all.start), end: min(near.end, all.end) }
 }
 
-fn with_band<R: Owned>(picture: Source, laid_out: Chart, lines: Span, visit: fn(Band) -> R) -> R {
+inline fn with_band<R: Owned>(
+  picture: Source,
+  laid_out: Chart,
+  lines: Span,
+  visit: fn(Band) -> R,
+) -> R {
   cell_height = laid_out.settings.cell_height
   picture.with_band(lines.start * cell_height, lines.end * cell_height, 0, visit)
 }

@@ -11,7 +11,7 @@ test "batches that share buffers are written whole and in order, however the cor
   expected = plain.emboss(picture, laid_out, [], :unicode).0
   simulate(() => {
     (planned, _) = place_labels(held, laid_out, wanted, 1)
-    write_pages(held, laid_out, wanted, planned, :unicode)
+    _ = write_pages(held, laid_out, wanted, planned, :unicode)
   }) catch e {
     expect e.path == "standard output" and expected.starts_with(Stdout.out)
     return

@@ -85,7 +85,7 @@ fn run(options: Options) -> u8 {
 
   // The report comes first, so that it's complete even if the pages' reader goes away.
   report.print(found, laid_out, wanted, unplaced)
-  batches.write_pages(picture, laid_out, wanted, planned, options.format) catch e {
+  _ = batches.write_pages(picture, laid_out, wanted, planned, options.format) catch e {
     fail Failure.lost_output("the output is incomplete: {e.unquoted()}")
   }
 

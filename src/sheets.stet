@@ -190,6 +190,19 @@ pub spec fn Chart.has_no_spot(
   }
 }
 
+pub spec fn Chart.is_fair(
+  self,
+  picture: Bitmap,
+  wanted: Labels,
+  placed: [Placed],
+  unplaced: [Unplaced],
+) -> Bool {
+  opaque
+  @is_well_placed(picture, wanted, placed)
+    and is_in_page_order(placed)
+    and every entry in unplaced { @has_no_spot(picture, wanted, placed, entry.label) }
+}
+
 // How many times a label is placed, or is listed as unplaced.
 pub spec fn mentions(placed: [Placed], unplaced: [Unplaced], label: Int) -> Int {
   placed.count(entry => entry.label == label) + unplaced.count(entry => entry.label == label)

@@ -86,3 +86,25 @@ proof fn pair_is_in_byte(picture: Bitmap, at: Int, y: Int, offset: Size, i: Size
   claim picture.has_dot(x + 1, y)
     == (x + 1 < picture.width and is_set(byte_at(picture.bytes, at), 2 * i + 1))
 }
+
+pub proof fn same_cell(
+  one: Bitmap,
+  other: Bitmap,
+  cell_height: CellHeight,
+  first: Int,
+  end: Int,
+  column: Int,
+  line: Int,
+) {
+  require one.matches(other, first * cell_height, end * cell_height), first <= line < end
+  claim drawn_cell(one, cell_height, column, line) == drawn_cell(other, cell_height, column, line)
+
+  prove every y in cell_height * line..cell_height * line + cell_height {
+    every x in 2 * column..2 * column + 2 { one.has_dot(x, y) == other.has_dot(x, y) }
+  } by {
+    bitmap.same_dot(one, other, first * cell_height, end * cell_height, x, y)
+  }
+
+  unfold drawn_cell(one, cell_height, column, line)
+  unfold drawn_cell(other, cell_height, column, line)
+}

@@ -11,6 +11,36 @@ proof fn Chart.numbers_pages(self, column: Int, row: Int) {
   prove page / @columns.size == row, page.floor_mod(@columns.size) == column
 }
 
+// A page has some of the lines of these rows of pages if it's one of them, and otherwise has none.
+pub proof fn Chart.is_in_rows(self, page_rows: Span, page: Int) {
+  spec down = @area(page).down
+
+  require page_rows.start < page_rows.end <= @rows.size
+
+  claim if @first_page(page_rows.start) <= page < @first_page(page_rows.end) {
+    @rows[page_rows.start].start <= down.start and down.end <= @rows[page_rows.end - 1].end
+  } else if 0 <= page < @page_count() {
+    every row in page_rows.start..page_rows.end {
+      down.end <= @rows[row].start or @rows[row].end <= down.start
+    }
+  } else {
+    true
+  }
+
+  if 0 <= page < @page_count() {
+    own = page / @columns.size
+    @numbers_pages(page % @columns.size, own)
+    prove (@first_page(page_rows.start) <= page < @first_page(page_rows.end)) == page_rows.has(own)
+    prove every row in 0..own { @rows[row].end <= down.start } by {
+      breaks.are_in_order(@rows, @line_count(), row, own)
+    }
+
+    prove every row in own + 1..@rows.size { down.end <= @rows[row].start } by {
+      breaks.are_in_order(@rows, @line_count(), own, row)
+    }
+  }
+}
+
 // Whether the grid has just the drawing's cells, from the column `left` on.
 spec fn Chart.is_untouched(self, grid: Grid, picture: Bitmap, down: Span, left: Int) -> Bool {
   opaque

@@ -27,19 +27,6 @@ proof fn Chart.has_one_page(self, page: Size, x: Size, y: Size, column: Size, ro
   breaks.are_in_order(@rows, @line_count(), page / @columns.size, row)
 }
 
-spec fn Chart.is_fair(
-  self,
-  picture: Bitmap,
-  wanted: Labels,
-  placed: [Placed],
-  unplaced: [Unplaced],
-) -> Bool {
-  opaque
-  @is_well_placed(picture, wanted, placed)
-    and is_in_page_order(placed)
-    and every entry in unplaced { @has_no_spot(picture, wanted, placed, entry.label) }
-}
-
 spec fn Chart.has_handled(
   self,
   picture: Bitmap,

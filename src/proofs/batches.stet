@@ -1,0 +1,248 @@
+// Why a batch only needs its own band of the drawing, and no label is lost between the batches.
+part of batches
+
+spec fn are_dealt(jobs: [Job], row_count: Int, size: BatchSize) -> Bool {
+  jobs.size == row_count.ceil_div(size) and every i, job in jobs {
+    job.page_rows.start == i * size and job.page_rows.end == min(i * size + size, row_count)
+  }
+}
+
+proof fn rows_are_covered(jobs: [Job], row_count: Int, size: BatchSize) {
+  require row_count >= 1, are_dealt(jobs, row_count, size)
+  claim every job in jobs { job.page_rows.start < job.page_rows.end <= row_count }
+  claim breaks.covers(jobs.map(job => job.page_rows), row_count)
+}
+
+spec fn times_dealt(jobs: [Job], outside: [Unplaced], label: Size) -> Int {
+  jobs.sum(job => job.chosen.count_of(label)) + outside.count(entry => entry.label == label)
+}
+
+spec fn line_of(laid_out: Chart, wanted: Labels, label: Int) -> Int {
+  if wanted.points.get(label) is some(point) { point.y / laid_out.settings.cell_height } else { -1 }
+}
+
+spec fn is_in_rows(laid_out: Chart, wanted: Labels, page_rows: Span, label: Int) -> Bool {
+  opaque
+  any row, down in laid_out.rows {
+    page_rows.has(row) and down.has(line_of(laid_out, wanted, label))
+  }
+}
+
+spec fn Job.has_its_points(self, laid_out: Chart, wanted: Labels) -> Bool {
+  every label in @chosen { is_in_rows(laid_out, wanted, @page_rows, label) }
+}
+
+spec fn Job.is_counted_in(self, outcome: Outcome) -> Bool {
+  every label: Size {
+    mentions(outcome.0, outcome.1, label) == @chosen.count_of(label)
+  }
+}
+
+spec fn Job.is_answered_by(self, outcome: Outcome, laid_out: Chart, wanted: Labels) -> Bool {
+  @is_counted_in(outcome) and laid_out.can_write(@page_rows, wanted, outcome.0)
+}
+
+spec fn has_lines_for(
+  lines: Span,
+  laid_out: Chart,
+  page_rows: Span,
+  wanted: Labels,
+  label: Int,
+) -> Bool {
+  (line, reach) = (line_of(laid_out, wanted, label), laid_out.settings.reach)
+  first = laid_out.rows.get(page_rows.start) else return false
+  last = laid_out.rows.get(page_rows.end - 1) else return false
+  lines.start <= max(line - reach - 1, first.start) and min(line + reach + 2, last.end) <= lines.end
+}
+
+spec fn shows_lines(one: Bitmap, other: Bitmap, laid_out: Chart, lines: Span) -> Bool {
+  one.matches(
+    other,
+    lines.start * laid_out.settings.cell_height,
+    lines.end * laid_out.settings.cell_height,
+  )
+}
+
+proof fn is_drawn_alike(
+  laid_out: Chart,
+  one: Bitmap,
+  other: Bitmap,
+  lines: Span,
+  page: Int,
+  column: Int,
+  line: Int,
+) {
+  spec area = laid_out.area(page)
+
+  require shows_lines(one, other, laid_out, lines)
+  require lines.has(area.down.start + line) or not area.down.has(area.down.start + line)
+
+  claim laid_out.drawn(one, page, column, line) == laid_out.drawn(other, page, column, line)
+
+  if lines.has(area.down.start + line) {
+    cells.same_cell(
+      one,
+      other,
+      laid_out.settings.cell_height,
+      lines.start,
+      lines.end,
+      area.across.start + column,
+      area.down.start + line,
+    )
+  }
+}
+
+proof fn Batch.has_same_text(
+  self,
+  laid_out: Chart,
+  one: Bitmap,
+  other: Bitmap,
+  wanted: Labels,
+  encoding: Encoding,
+  end: Int,
+) {
+  spec first = laid_out.first_page(@page_rows.start)
+
+  require @page_rows.start < @page_rows.end <= laid_out.rows.size,
+    end <= laid_out.first_page(@page_rows.end)
+  require shows_lines(one, other, laid_out, lines_of(laid_out, @page_rows))
+  decreases end - first
+
+  claim laid_out.pages_text(one, wanted, @placed, encoding, first, end)
+    == laid_out.pages_text(other, wanted, @placed, encoding, first, end)
+
+  unfold laid_out.pages_text(one, wanted, @placed, encoding, first, end)
+  unfold laid_out.pages_text(other, wanted, @placed, encoding, first, end)
+  if first < end {
+    @has_same_text(laid_out, one, other, wanted, encoding, end - 1)
+    laid_out.is_in_rows(@page_rows, end - 1)
+    area = laid_out.area(end - 1)
+    (sheet, other_sheet) = (
+      laid_out.sheet(one, wanted, @placed, end - 1),
+      laid_out.sheet(other, wanted, @placed, end - 1),
+    )
+    prove every line in 0..area.height {
+      every column in 0..area.width { sheet[line][column] == other_sheet[line][column] }
+    } by {
+      is_drawn_alike(laid_out, one, other, lines_of(laid_out, @page_rows), end - 1, column, line)
+      is_finished_alike(laid_out, one, other, wanted, @placed, end - 1, column, line)
+    }
+
+    prove every line in 0..area.height { sheet[line] == other_sheet[line] }
+    prove sheet == other_sheet
+  }
+}
+
+proof fn is_finished_alike(
+  laid_out: Chart,
+  one: Bitmap,
+  other: Bitmap,
+  wanted: Labels,
+  placed: [Placed],
+  page: Int,
+  column: Int,
+  line: Int,
+) {
+  require laid_out.drawn(one, page, column, line) == laid_out.drawn(other, page, column, line)
+  claim laid_out.finished(one, wanted, placed, page, column, line)
+    == laid_out.finished(other, wanted, placed, page, column, line)
+
+  if placed.size > 0 {
+    is_finished_alike(laid_out, one, other, wanted, placed[..placed.size - 1], page, column, line)
+  }
+}
+
+proof fn Job.has_chosen(self, outcome: Outcome) {
+  require @is_counted_in(outcome)
+  claim every entry in outcome.0 { @chosen.has(entry.label) } by {
+    prove mentions(outcome.0, outcome.1, entry.label) > 0
+  }
+
+  claim every entry in outcome.1 { @chosen.has(entry.label) } by {
+    prove mentions(outcome.0, outcome.1, entry.label) > 0
+  }
+}
+
+proof fn Job.stays_in_its_rows(
+  self,
+  outcome: Outcome,
+  laid_out: Chart,
+  picture: Bitmap,
+  wanted: Labels,
+) {
+  require @has_its_points(laid_out, wanted), @page_rows.start < @page_rows.end <= laid_out.rows.size
+  require @is_counted_in(outcome),
+    laid_out.is_well_placed(picture, wanted, outcome.0),
+    chart.is_in_page_order(outcome.0)
+  claim laid_out.can_write(@page_rows, wanted, outcome.0)
+
+  @has_chosen(outcome)
+  prove every entry in outcome.0 {
+    laid_out.first_page(@page_rows.start) <= entry.page < laid_out.first_page(@page_rows.end)
+  } by {
+    prove is_in_rows(laid_out, wanted, @page_rows, entry.label),
+      laid_out.is_by_its_point(wanted, entry)
+    laid_out.is_in_rows(@page_rows, entry.page)
+  }
+}
+
+proof fn fits_alike(
+  laid_out: Chart,
+  one: Bitmap,
+  other: Bitmap,
+  wanted: Labels,
+  page_rows: Span,
+  lines: Span,
+  entry: Placed,
+) {
+  require page_rows.start < page_rows.end <= laid_out.rows.size,
+    shows_lines(one, other, laid_out, lines)
+  require is_in_rows(laid_out, wanted, page_rows, entry.label),
+    has_lines_for(lines, laid_out, page_rows, wanted, entry.label)
+  claim laid_out.fits(one, wanted, entry) == laid_out.fits(other, wanted, entry)
+
+  if laid_out.is_by_its_point(wanted, entry) {
+    laid_out.is_in_rows(page_rows, entry.page)
+    prove laid_out.first_page(page_rows.start) <= entry.page < laid_out.first_page(page_rows.end)
+    prove every line in entry.start.line - 1..entry.start.line + 2 {
+      every column in entry.start.column - 1..entry.end(wanted) + 1 {
+        laid_out.drawn(one, entry.page, column, line)
+          == laid_out.drawn(other, entry.page, column, line)
+      }
+    } by {
+      is_drawn_alike(laid_out, one, other, lines, entry.page, column, line)
+    }
+  }
+}
+
+proof fn Job.needs_only_its_lines(
+  self,
+  outcome: Outcome,
+  laid_out: Chart,
+  one: Bitmap,
+  other: Bitmap,
+  wanted: Labels,
+  lines: Span,
+) {
+  require @has_its_points(laid_out, wanted), @page_rows.start < @page_rows.end <= laid_out.rows.size
+  require shows_lines(one, other, laid_out, lines),
+    every label in @chosen { has_lines_for(lines, laid_out, @page_rows, wanted, label) }
+  require @is_counted_in(outcome), laid_out.is_fair(one, wanted, outcome.0, outcome.1)
+  claim laid_out.is_fair(other, wanted, outcome.0, outcome.1)
+
+  @has_chosen(outcome)
+  unfold laid_out.is_fair(one, wanted, outcome.0, outcome.1)
+  prove every entry: Placed {
+    if @chosen.has(entry.label) {
+      laid_out.fits(one, wanted, entry) == laid_out.fits(other, wanted, entry)
+    }
+  } by {
+    fits_alike(laid_out, one, other, wanted, @page_rows, lines, entry)
+  }
+
+  prove every entry in outcome.1 {
+    laid_out.has_no_spot(other, wanted, outcome.0, entry.label)
+  } by {
+    prove laid_out.has_no_spot(one, wanted, outcome.0, entry.label), @chosen.has(entry.label)
+  }
+}
