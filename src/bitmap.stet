@@ -24,6 +24,11 @@ pub proof fn same_dot(one: Bitmap, other: Bitmap, top: Int, bottom: Int, x: Int,
   claim if top <= y < bottom { one.has_dot(x, y) == other.has_dot(x, y) }
 }
 
+pub proof fn finds_dot(picture: Bitmap, x: Int, y: Int, at: Int, i: Int) {
+  require x >= 0, at == picture.start + y * picture.stride() + x / 8, i.floor_mod(8) == x % 8
+  claim picture.has_dot(x, y) == (x < picture.width and is_set(byte_at(picture.bytes, at), i))
+}
+
 // A byte has its leftmost dot in its highest bit.
 pub spec fn is_set(byte: u8, x: Int) -> Bool { (byte >> (7 - x.floor_mod(8))) & 1 == 1 }
 

@@ -6,10 +6,14 @@
 //
 // The cuts are counted in pieces, a band or a word at a time. The few contacts that cross from one
 // piece to the next are put right afterward.
+part proofs/cuts_between_rows
+
 import masks
 import cpu/simd512
 import ./band { Band, inside_bits, load, max_rows }
+import ./bitmap { Bitmap, is_set }
 import ./cells { CellHeight, cell_width }
+import ./cutting { Cut, excess }
 import ./drawing { dot_bit }
 
 // Which coordinate gives a cut's position. A cut at some x runs from top to bottom.
@@ -24,6 +28,8 @@ pub data Counts { columns: List<Int>, lines: List<Int> }
 pub fn Counts.along(self, axis: Axis) -> [Int] {
   if axis is :x { @columns } else { @lines }
 }
+
+pub spec fn above_row(picture: Bitmap, y: Int) -> Cut { Cut { picture, axis: :y, position: y } }
 
 // The part of a contact that's inside one band.
 data Piece { column: Size, length: Size }
@@ -69,6 +75,8 @@ simd fn add_each(edit totals: [Int], counts: [u8]) {
 
 // Returns by how much the counts for two parts of a contact exceed the count for the whole.
 fn overcount(first: Size, second: Size, line_width: LineWidth) -> Int {
+  claim result == excess(first, second, line_width)
+
   (first_rest, second_rest) = (first % line_width, second % line_width)
   Int((first_rest > 0) & (second_rest > 0) & (first_rest + second_rest <= line_width))
 }
@@ -223,53 +231,141 @@ inline fn has_contact(rows: Band, x: Size, y: Int) -> Bool {
 
 // Returns the count for each line of cells that starts in the band.
 fn count_lines(rows: Band, cell_height: CellHeight, line_width: LineWidth) -> List<Int> {
+  spec first = rows.top.ceil_div(cell_height)
+  proved require rows.top <= rows.bottom
+  claim first + result.size == rows.bottom.ceil_div(cell_height)
+  claim every i, count in result {
+    count == above_row(rows.dots(), cell_height * (first + i)).lines_cut(0, rows.width, line_width)
+  }
+
   word_count = rows.width.ceil_div(64).round_up(8)
   inside = List.filled_by(word_count, word => inside_bits(64 * word, rows.width))
-  var combs = List.filled(min(line_width, 64), u64(0))
-  for bit in 0..64 { combs[bit % line_width] |= u64(1) << bit }
-
+  combs = make_combs(line_width)
   var lines = List<Int>(), contacts = List.filled(word_count.round_up(64) + 1, u64(0))
-  for y in rows.top.round_up(cell_height)..rows.bottom by cell_height {
-    in_words = count_in_words(rows, y, inside, combs, edit contacts)
-    lines.push(in_words - overcount_between_words(contacts, line_width))
+  for line in rows.top.ceil_div(cell_height)..rows.bottom.ceil_div(cell_height) {
+    invariant first + lines.size == line,
+      every word in word_count..contacts.size { contacts[word] == 0 }
+    invariant every i, count in lines {
+      count
+        == above_row(rows.dots(), cell_height * (first + i)).lines_cut(0, rows.width, line_width)
+    }
+
+    lines.push(count_above(rows, cell_height * line, line_width, inside, combs, edit contacts))
   }
 
   lines
 }
 
-// Counts for the cut above row y, as if each word stood alone, and stores the words' contacts. The
-// teeth of a comb are a line's width apart, and each bit is in one comb.
-simd fn count_in_words(
+// The teeth of a comb are a line's width apart, and each bit is in one comb.
+fn make_combs(line_width: LineWidth) -> List<u64> {
+  claim are_combs(result, line_width)
+
+  var combs = List.filled(min(line_width, 64), u64(0))
+  for bit in 0..64 {
+    invariant every index, comb in combs {
+      every other in 0..64 {
+        ((comb >> other) & 1 == 1) == (other < bit and other % line_width == index)
+      }
+    }
+
+    combs[bit % line_width] |= u64(1) << bit
+  }
+
+  combs
+}
+
+inline fn count_above(
   rows: Band,
   y: Size,
+  line_width: LineWidth,
   inside: [u64],
   combs: [u64],
   edit contacts: [u64],
 ) -> Int {
+  spec cut = above_row(rows.dots(), y)
+  proved require are_combs(combs, line_width), inside.size % 8 == 0, 64 * inside.size >= rows.width
+  proved require every word, mask in inside { is_inside_mask(mask, 64 * word, rows.width) }
+  proved require contacts.size % 64 == 1,
+    every word in inside.size..contacts.size { contacts[word] == 0 }
+  claim result == cut.lines_cut(0, rows.width, line_width)
+  claim every word in inside.size..contacts.size { contacts[word] == 0 }
+
+  in_words = count_in_words(rows, y, proof_only(line_width), inside, combs, edit contacts)
+  prove every word in inside.size..contacts.size {
+    shows_contacts(contacts[word], cut, 64 * word) and not crosses(cut, 64 * word)
+  } by {
+    is_blank_beyond(cut, 64 * word)
+  }
+
+  proof skips_words(cut, inside.size, contacts.size, line_width)
+  proof cut.ends_at_edge(64 * inside.size, line_width)
+  in_words - overcount_between_words(proof_only(cut), contacts, line_width)
+}
+
+// Counts for the cut above row y, as if each word stood alone, and stores the words' contacts.
+simd fn count_in_words(
+  rows: Band,
+  y: Size,
+  line_width: ProofOnly<LineWidth>,
+  inside: [u64],
+  combs: [u64],
+  edit contacts: [u64],
+) -> Int {
+  spec cut = above_row(rows.dots(), y)
   require contacts.size >= inside.size
+  proved require are_combs(combs, line_width), inside.size % 8 == 0
+  proved require every index, mask in inside { is_inside_mask(mask, 64 * index, rows.width) }
+  claim result == word_counts(cut, inside.size, line_width)
+  claim every index in 0..inside.size { shows_contacts(contacts[index], cut, 64 * index) }
+  claim every index in inside.size..contacts.size { contacts[index] == (old contacts)[index] }
 
   simd512.enable()
   (upper, lower) = (rows.bytes[rows.start(y - 1)..], rows.bytes[rows.start(y)..])
   var totals = [0; 8], last_above = [u64(0); 8], last_below = [u64(0); 8], word: Size = 0
   while word + 8 <= inside.size {
-    (above, below) = (load_words(upper, word, inside), load_words(lower, word, inside))
+    invariant word % 8 == 0, word <= inside.size, totals.sum() == word_counts(cut, word, line_width)
+    invariant shows_row(last_above[7], rows.dots(), 64 * word - 64, y - 1)
+    invariant shows_row(last_below[7], rows.dots(), 64 * word - 64, y)
+    invariant every index in 0..word { shows_contacts(contacts[index], cut, 64 * index) }
+    invariant every index in word..contacts.size { contacts[index] == (old contacts)[index] }
+
+    above = load_words(proof_only(rows.dots()), proof_only(y - 1), upper, word, inside)
+    below = load_words(proof_only(rows.dots()), proof_only(y), lower, word, inside)
     (left_above, left_below) =
       (left_neighbors(above, last_above), left_neighbors(below, last_below))
-    var contact = [u64(0); 8], ends = [u64(0); 8], cut = [u64(0); 8]
+    var contact = [u64(0); 8], changes = [u64(0); 8]
     for k in 0..8 {
       contact[k] = above[k] & below[k]
-      ends[k] = contact[k] & ~(contact[k] <<% 1)
-      cut[k] = (above[k] ^ below[k]) & (above[k] ^ left_above[k]) & (below[k] ^ left_below[k])
+      changes[k] = (above[k] ^ below[k]) & (above[k] ^ left_above[k]) & (below[k] ^ left_below[k])
     }
 
-    // The carry from a contact's end clears all of it, which shows the teeth that it covers.
-    for comb in combs {
-      for k in 0..8 {
-        cut[k] |= contact[k] & ~(contact[k] +% (ends[k] & comb)) & comb
-      }
+    marks = add_teeth(changes, contact, combs)
+    prove every k in 0..8 {
+      left = 64 * (word + k)
+      shows_contacts(contact[k], cut, left)
+        and marks[k].count_ones() == cut.lines_cut(left, left + 64, line_width)
+    } by {
+      shifts_row(
+        rows.dots(),
+        y - 1,
+        64 * (word + k),
+        if k == 0 { last_above[7] } else { above[k - 1] },
+        above[k],
+      )
+      shifts_row(
+        rows.dots(),
+        y,
+        64 * (word + k),
+        if k == 0 { last_below[7] } else { below[k - 1] },
+        below[k],
+      )
+      compares_rows(cut, 64 * (word + k), above[k], below[k], left_above[k], left_below[k])
+      counts_word(cut, 64 * (word + k), contact[k], changes[k], combs, line_width)
     }
 
-    for k in 0..8 { totals[k] += cut[k].count_ones() }
+    spec earlier = totals
+    for k in 0..8 { totals[k] += marks[k].count_ones() }
+    proof adds_eight_words(cut, word, earlier, totals, line_width)
     for k in 0..8 { contacts[word + k] = contact[k] }
     (last_above, last_below) = (above, below)
     word += 8
@@ -278,16 +374,60 @@ simd fn count_in_words(
   totals.sum()
 }
 
-inline fn load_words(row: [u8], first: Size, inside: [u64]) -> [u64; 8] {
+inline fn add_teeth(changes: [u64; 8], contact: [u64; 8], combs: [u64]) -> [u64; 8] {
+  claim every k in 0..8 {
+    result[k] == changes[k] | teeth(contact[k], combs, combs.size)
+  }
+
+  var marks = changes
+  for done, comb in combs {
+    invariant every k in 0..8 { marks[k] == changes[k] | teeth(contact[k], combs, done) }
+
+    prove every k in 0..8 {
+      teeth(contact[k], combs, done + 1)
+        == teeth(contact[k], combs, done) | covered_teeth(contact[k], comb)
+    }
+
+    for k in 0..8 { marks[k] |= covered_teeth(contact[k], comb) }
+  }
+
+  marks
+}
+
+// The carry from a contact's end clears all of it, which shows the teeth that it covers.
+inline fn covered_teeth(contact: u64, comb: u64) -> u64 {
+  ends = contact & ~(contact <<% 1)
+  contact & ~(contact +% (ends & comb)) & comb
+}
+
+inline fn load_words(
+  picture: ProofOnly<Bitmap>,
+  y: ProofOnly<Int>,
+  row: [u8],
+  first: Size,
+  inside: [u64],
+) -> [u64; 8] {
+  spec start = picture.start + y * picture.stride()
   require first + 8 <= inside.size
+  proved require 0 <= start <= picture.bytes.size, row == picture.bytes[start..]
+  proved require every index, mask in inside { is_inside_mask(mask, 64 * index, picture.width) }
+  claim every k in 0..8 { shows_row(result[k], picture, 64 * (first + k), y) }
 
   bytes = load<64>(row, 8 * first)
   var words = [u64(0); 8]
   for k in 0..8 { words[k] = bytes.load_be64(8 * k) & inside[first + k] }
+  prove every k in 0..8 { shows_row(words[k], picture, 64 * (first + k), y) } by {
+    loads_row(picture, y, first, bytes, k, inside[first + k])
+  }
+
   words
 }
 
 inline fn left_neighbors(words: [u64; 8], earlier: [u64; 8]) -> [u64; 8] {
+  claim every k in 0..8 {
+    result[k] == (words[k] >> 1) | ((if k == 0 { earlier[7] } else { words[k - 1] }) <<% 63)
+  }
+
   var moved = [u64(0); 8]
   for k in 0..8 {
     moved[k] = if k == 0 { earlier[7] } else { words[k - 1] }
@@ -297,23 +437,42 @@ inline fn left_neighbors(words: [u64; 8], earlier: [u64; 8]) -> [u64; 8] {
   moved
 }
 
-simd fn overcount_between_words(contacts: [u64], line_width: LineWidth) -> Int {
+simd fn overcount_between_words(
+  cut: ProofOnly<Cut>,
+  contacts: [u64],
+  line_width: LineWidth,
+) -> Int {
+  proved require contacts.size % 64 == 1,
+    every index, contact in contacts { shows_contacts(contact, cut, 64 * index) }
+  claim result == word_excess(cut, contacts.size, line_width)
+
   simd512.enable()
+  proof adds_word(cut, 0, line_width)
   var extra = 0, first: Size = 0, last_word = -1, length = 0
   while first + 65 <= contacts.size {
-    var crossings = u64(0)
-    for group in 0..8 {
-      var lanes = u8(0)
-      for k in 0..8 {
-        word = first + 8 * group + k
-        lanes |= if contacts[word] & (contacts[word + 1] >> 63) != 0 { u8(1) << k } else { 0 }
+    invariant first % 64 == 0, -1 <= last_word < first < contacts.size
+    invariant extra == word_excess(cut, last_word + 2, line_width),
+      length == cut.last_contact(0, 64 * last_word + 64)
+    invariant every index in last_word + 2..first + 1 { not crosses(cut, 64 * index) }
+
+    var crossings = crossings_after(proof_only(cut), contacts, first)
+    while crossings != 0 {
+      invariant -1 <= last_word < first + 64
+      invariant extra == word_excess(cut, last_word + 2, line_width),
+        length == cut.last_contact(0, 64 * last_word + 64)
+      invariant every index in last_word + 2..first + 1 { not crosses(cut, 64 * index) }
+      invariant every k in 0..64 {
+        has_bit(crossings, k) == (first + k > last_word and crosses(cut, 64 * (first + k + 1)))
       }
 
-      crossings |= u64(lanes) << (8 * group)
-    }
-
-    while crossings != 0 {
       word = first + crossings.trailing_zeros()
+      proof takes_lowest_bit(crossings)
+      prove last_word < word, crosses(cut, 64 * (word + 1))
+      prove every index in last_word + 2..word + 1 { not crosses(cut, 64 * index) } by {
+        if index > first { prove not has_bit(crossings, index - first - 1) }
+      }
+
+      proof reaches_crossing(cut, last_word, word, contacts[word], contacts[word + 1], line_width)
       tail = (~contacts[word]).trailing_zeros()
       length = if tail == 64 and last_word == word - 1 { length + tail } else { tail }
       extra += overcount(length, (~contacts[word + 1]).leading_zeros(), line_width)
@@ -321,8 +480,50 @@ simd fn overcount_between_words(contacts: [u64], line_width: LineWidth) -> Int {
       crossings &= crossings - 1
     }
 
+    prove every index in last_word + 2..first + 65 { not crosses(cut, 64 * index) } by {
+      if index > first { prove not has_bit(crossings, index - first - 1) }
+    }
+
     first += 64
   }
 
+  proof skips_words(cut, last_word + 2, contacts.size, line_width)
   extra
 }
+
+// Has a bit for each of 64 words, which is set if a contact goes on from it into the next.
+inline fn crossings_after(cut: ProofOnly<Cut>, contacts: [u64], first: Size) -> u64 {
+  require first + 65 <= contacts.size
+  proved require every index, contact in contacts { shows_contacts(contact, cut, 64 * index) }
+  claim every k in 0..64 { has_bit(result, k) == crosses(cut, 64 * (first + k + 1)) }
+
+  var crossings = u64(0)
+  for group in 0..8 {
+    invariant every k in 0..64 {
+      has_bit(crossings, k)
+        == (k < 8 * group and goes_on(contacts[first + k], contacts[first + k + 1]))
+    }
+
+    var lanes = u8(0)
+    for k in 0..8 {
+      word = first + 8 * group + k
+      lanes |= if goes_on(contacts[word], contacts[word + 1]) { u8(1) << k } else { 0 }
+    }
+
+    prove every k in 0..8 {
+      has_bit(u64(lanes), k)
+        == goes_on(contacts[first + 8 * group + k], contacts[first + 8 * group + k + 1])
+    }
+
+    proof adds_byte(crossings, lanes, group)
+    crossings |= u64(lanes) << (8 * group)
+  }
+
+  prove every k in 0..64 { has_bit(crossings, k) == crosses(cut, 64 * (first + k + 1)) } by {
+    sees_crossing(cut, 64 * (first + k + 1), contacts[first + k], contacts[first + k + 1])
+  }
+
+  crossings
+}
+
+inline fn goes_on(contact: u64, next: u64) -> Bool { contact & (next >> 63) != 0 }
