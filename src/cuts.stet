@@ -6,11 +6,11 @@
 //
 // The cuts are counted in pieces, a band or a word at a time. The few contacts that cross from one
 // piece to the next are put right afterward.
-part proofs/cuts_between_rows
+part proofs/cuts_between_columns, proofs/cuts_between_rows
 
 import masks
 import cpu/simd512
-import ./band { Band, inside_bits, load, max_rows }
+import ./band { Band, inside_bits, load, max_rows, store }
 import ./bitmap { Bitmap, is_set }
 import ./cells { CellHeight, cell_width }
 import ./cutting { Cut, excess }
@@ -27,6 +27,10 @@ pub data Counts { columns: List<Int>, lines: List<Int> }
 
 pub fn Counts.along(self, axis: Axis) -> [Int] {
   if axis is :x { @columns } else { @lines }
+}
+
+pub spec fn before_column(picture: Bitmap, column: Int) -> Cut {
+  Cut { picture, axis: :x, position: cell_width * column }
 }
 
 pub spec fn above_row(picture: Bitmap, y: Int) -> Cut { Cut { picture, axis: :y, position: y } }
@@ -91,12 +95,10 @@ pub fn count(rows: Band, cell_height: CellHeight, line_width: LineWidth) -> Band
     lines: count_lines(rows, cell_height, line_width),
   }
 
-  // No piece is longer than the band, so any wider line gives the same counts.
-  period = u8(min(line_width, max_rows))
-  if period <= 4 {
-    count_columns<2>(rows, period, edit found)
+  if line_width <= 4 {
+    count_columns<2>(rows, line_width, edit found)
   } else {
-    count_columns<8>(rows, period, edit found)
+    count_columns<8>(rows, line_width, edit found)
   }
 
   found.columns[0] = 0  // What was loaded to the left of this cut is the end of another row.
@@ -105,79 +107,234 @@ pub fn count(rows: Band, cell_height: CellHeight, line_width: LineWidth) -> Band
 
 // Follows 256 cuts at once down the band. Each has the bit of the dot on its right, and counts down
 // the rows to its next line in `digits` vectors, one for each binary digit.
-simd fn count_columns<digits>(rows: Band, period: u8, edit found: BandCounts) {
-  require period >= 1, rows.bottom - rows.top <= max_rows
+simd fn count_columns<digits>(rows: Band, line_width: LineWidth, edit found: BandCounts) {
+  require 1 <= rows.bottom - rows.top <= max_rows
+  proved require min(line_width, max_rows) <= 1 << digits,
+    found.arriving.is_empty(),
+    found.leaving.is_empty()
+  claim found.has_columns(rows.dots(), rows.top, rows.bottom, line_width, rows.width)
 
   simd512.enable()
-  (bytes, stride) = (rows.bytes[..], rows.stride())
-  var restart = [u8(0); digits]
-  for digit in 0..digits {
-    restart[digit] = if ((period - 1) >> digit) & 1 == 1 { 0xff } else { 0 }
-  }
+  for block in 0..rows.stride().ceil_div(64) {
+    invariant found.has_columns(rows.dots(), rows.top, rows.bottom, line_width, 256 * block)
 
-  for offset in 0..stride by 64 {
-    var at: Int = rows.start(rows.top - 1) + offset
-    var last = sides(bytes, at), countdown = [[u8(0); 64]; digits]
-    var totals = [[u8(0); 64]; 4], unbroken = [u8(0xff); 64]
-    for done in 0..rows.bottom - rows.top {
-      invariant every pair in 0..4 {
-        every k in 0..64 { totals[pair][k] <= done }
-      }
-
-      at += stride
-      now = sides(bytes, at)
-      var contact = [u8(0); 64], due = [u8(0xff); 64], cut = [u8(0); 64]
-      for k in 0..64 { contact[k] = now[0][k] & now[1][k] }
-      for digit in 0..digits {
-        for k in 0..64 {
-          (countdown[digit][k], due[k]) =
-            (countdown[digit][k] ^ due[k], due[k] & ~countdown[digit][k])
-        }
-      }
-
-      for digit in 0..digits {
-        for k in 0..64 {
-          countdown[digit][k] &= contact[k] & (restart[digit] | ~due[k])
-        }
-      }
-
-      for k in 0..64 {
-        changes_side = (now[0][k] ^ now[1][k]) & (now[0][k] ^ last[0][k]) & (now[1][k] ^ last[1][k])
-        cut[k] = (contact[k] & due[k]) | changes_side
-        unbroken[k] &= contact[k]
-      }
-
-      totals = [
-        plus_bit(totals[0], cut, 0x80),
-        plus_bit(totals[1], cut, 0x20),
-        plus_bit(totals[2], cut, 0x08),
-        plus_bit(totals[3], cut, 0x02),
-      ]
-
-      last = now
-    }
-
-    edit block = found.columns[4 * offset..4 * offset + 256]
-    for k in 0..64 {
-      for pair in 0..4 { block[4 * k + pair] = totals[pair][k] }
-    }
-
-    found.add_pieces(rows, offset, unbroken)
+    offset = 64 * block
+    (totals, unbroken) = follow_cuts<digits>(rows, offset, line_width)
+    store(edit found.columns, 4 * offset, interleave(totals))
+    add_arriving(rows, offset, unbroken, edit found.arriving)
+    add_leaving(rows, offset, unbroken, edit found.leaving)
   }
 }
 
+// Returns each cut's count, and the cuts whose contact lasts the whole height of the band.
+inline fn follow_cuts<digits>(
+  rows: Band,
+  offset: Size,
+  line_width: LineWidth,
+) -> ([[u8; 64]; 4], [u8; 64]) {
+  require 1 <= rows.bottom - rows.top <= max_rows
+  proved require min(line_width, max_rows) <= 1 << digits
+  claim shows_unbroken(result.1, rows, offset)
+  claim every i in 0..256 {
+    if is_inner(rows.dots(), 4 * offset + i) {
+      result.0[i % 4][i / 4]
+        == before_column(rows.dots(), 4 * offset + i).lines_cut(rows.top, rows.bottom, line_width)
+    }
+  }
+
+  // No piece is longer than the band, so any wider line gives the same counts.
+  period = u8(min(line_width, max_rows))
+  (bytes, stride) = (rows.bytes[..], rows.stride())
+  var at: Int = rows.start(rows.top - 1) + offset
+  var last = sides(bytes, at), countdown = [[u8(0); 64]; digits]
+  var totals = [[u8(0); 64]; 4], unbroken = [u8(0xff); 64]
+  proof loads_sides(last, rows.dots(), offset, rows.top - 1, at)
+  prove every i in 0..256 { rows_left(countdown, i) == 0 and lane(unbroken, i) }
+  for done in 0..rows.bottom - rows.top {
+    spec y = rows.top + done
+
+    // This takes the guards out of the sums.
+    invariant every pair in 0..4 {
+      every k in 0..64 { totals[pair][k] <= done }
+    }
+
+    invariant at == rows.dots().start + (y - 1) * stride + offset,
+      shows_sides(last, rows.dots(), offset, y - 1)
+    invariant follows_all(rows, offset, y, line_width, countdown, totals, unbroken)
+
+    spec (was_countdown, were_totals, was_unbroken) = (countdown, totals, unbroken)
+    at += stride
+    now = sides(bytes, at)
+    proof loads_sides(now, rows.dots(), offset, y, at)
+    contact = in_both(now[0], now[1])
+    due = count_down(edit countdown, contact, period)
+    cut = new_lines(now, last, due)
+    unbroken = in_both(unbroken, contact)
+    totals = plus_cuts(totals, cut)
+    prove every i in 0..256 {
+      followed = before_column(rows.dots(), 4 * offset + i)
+      if is_inner(rows.dots(), 4 * offset + i) {
+        follows(
+          followed,
+          rows.top,
+          y + 1,
+          line_width,
+          rows_left(countdown, i),
+          totals[i % 4][i / 4],
+          lane(unbroken, i),
+        )
+      }
+    } by {
+      own = before_column(rows.dots(), 4 * offset + i)
+      prove lane(now[0], i) == own.has_dot_before(y), lane(now[1], i) == own.has_dot_after(y)
+      prove lane(last[0], i) == own.has_dot_before(y - 1),
+        lane(last[1], i) == own.has_dot_after(y - 1)
+      prove lane(contact, i) == own.has_contact(y)
+      prove lane(cut, i) == ((own.has_contact(y) and lane(due, i)) or own.changes_side(y))
+      follows_row(
+        own,
+        rows.top,
+        y,
+        line_width,
+        rows_left(was_countdown, i),
+        were_totals[i % 4][i / 4],
+        lane(was_unbroken, i),
+      )
+    }
+
+    last = now
+  }
+
+  (totals, unbroken)
+}
+
+// Returns the cuts whose countdown had run out. It's cleared where there's no contact.
+inline fn count_down<digits>(
+  edit countdown: [[u8; 64]; digits],
+  contact: [u8; 64],
+  period: u8,
+) -> [u8; 64] {
+  require period >= 1
+  proved require period <= 1 << digits
+  claim has_counted_down(old countdown, countdown, contact, period, result)
+
+  var lowered = [[u8(0); 64]; digits], due = [u8(0xff); 64]
+  for digit in 0..digits {
+    invariant every k in 0..64 { due[k] == borrows(countdown, k, digit) }
+    invariant every other in 0..digit {
+      every k in 0..64 {
+        lowered[other][k] == countdown[other][k] ^ borrows(countdown, k, other)
+      }
+    }
+
+    for k in 0..64 {
+      (lowered[digit][k], due[k]) = (countdown[digit][k] ^ due[k], due[k] & ~countdown[digit][k])
+    }
+  }
+
+  for digit in 0..digits {
+    invariant every other in 0..digit {
+      is_next_digit(countdown[other], old countdown, contact, period, other)
+    }
+
+    next = restarted(lowered[digit], contact, ((period - 1) >> digit) & 1 == 1, due)
+    prove every k in 0..64 {
+      next[k] == next_digit(old countdown, contact, period, digit, k)
+    } by {
+      prove lowered[digit][k] == (old countdown)[digit][k] ^ borrows(old countdown, k, digit)
+      unfold next_digit(old countdown, contact, period, digit, k)
+    }
+
+    prove is_next_digit(next, old countdown, contact, period, digit)
+    countdown[digit] = next
+  }
+
+  proof counts_all_down(old countdown, countdown, contact, period, due)
+  due
+}
+
+// A countdown that has just run out is all ones, so a mask gives it its new digit.
+inline fn restarted(
+  digit: [u8; 64],
+  contact: [u8; 64],
+  starts_as_one: Bool,
+  due: [u8; 64],
+) -> [u8; 64] {
+  claim every k in 0..64 {
+    result[k] == digit[k] & contact[k] & ((if starts_as_one { u8(0xff) } else { 0 }) | ~due[k])
+  }
+
+  restart: u8 = if starts_as_one { 0xff } else { 0 }
+  var masked = digit
+  for k in 0..64 { masked[k] = digit[k] & contact[k] & (restart | ~due[k]) }
+  masked
+}
+
+inline fn in_both(one: [u8; 64], other: [u8; 64]) -> [u8; 64] {
+  claim every i in 0..256 { lane(result, i) == (lane(one, i) and lane(other, i)) }
+
+  var both = one
+  for k in 0..64 { both[k] &= other[k] }
+  both
+}
+
+// A line is cut where a contact is due to be counted, or where the dots change sides.
+inline fn new_lines(now: [[u8; 64]; 2], last: [[u8; 64]; 2], due: [u8; 64]) -> [u8; 64] {
+  claim every i in 0..256 {
+    (left, right) = (lane(now[0], i), lane(now[1], i))
+    lane(result, i)
+      == if left == right {
+        left and lane(due, i)
+      } else {
+        lane(last[0], i) == right and lane(last[1], i) == left
+      }
+  }
+
+  var cut = [u8(0); 64]
+  for k in 0..64 {
+    changes_side = (now[0][k] ^ now[1][k]) & (now[0][k] ^ last[0][k]) & (now[1][k] ^ last[1][k])
+    cut[k] = (now[0][k] & now[1][k] & due[k]) | changes_side
+  }
+
+  cut
+}
+
+inline fn plus_cuts(totals: [[u8; 64]; 4], cut: [u8; 64]) -> [[u8; 64]; 4] {
+  claim every i in 0..256 {
+    result[i % 4][i / 4] == totals[i % 4][i / 4] + Int(lane(cut, i))
+  }
+
+  [
+    plus_bit(totals[0], cut, 0x80),
+    plus_bit(totals[1], cut, 0x20),
+    plus_bit(totals[2], cut, 0x08),
+    plus_bit(totals[3], cut, 0x02),
+  ]
+}
+
 inline fn plus_bit(totals: [u8; 64], bytes: [u8; 64], bit: u8) -> [u8; 64] {
-  proved require every k in 0..64 { totals[k] < max_rows }
-  claim every k in 0..64 { result[k] <= totals[k] + 1 }
+  claim every k in 0..64 { result[k] == totals[k] + Int(bytes[k] & bit != 0) }
 
   var sums = [u8(0); 64]
   for k in 0..64 { sums[k] = totals[k] + u8(bytes[k] & bit != 0) }
   sums
 }
 
+inline fn interleave(totals: [[u8; 64]; 4]) -> [u8; 256] {
+  claim every i in 0..256 { result[i] == totals[i % 4][i / 4] }
+
+  var block = [u8(0); 256]
+  for k in 0..64 {
+    for pair in 0..4 { block[4 * k + pair] = totals[pair][k] }
+  }
+
+  block
+}
+
 // Returns the dots on the left of each dot in 64 bytes, and then those dots themselves.
 inline fn sides(bytes: [u8], at: Int) -> [[u8; 64]; 2] {
   require 1 <= at <= bytes.size - 64
+  claim are_sides(result, bytes, at)
 
   (earlier, after) = (load<64>(bytes, at - 1), load<64>(bytes, at))
   var before = [u8(0); 64]
@@ -185,48 +342,158 @@ inline fn sides(bytes: [u8], at: Int) -> [[u8; 64]; 2] {
   [before, after]
 }
 
-// `unbroken` has the cuts whose contact lasts the whole height of the band.
-inline fn BandCounts.add_pieces(edit self, rows: Band, offset: Size, unbroken: [u8; 64]) {
-  each_crossing(rows, offset, rows.top, x => {
-    var end: Int = if unbroken[x / 8 - offset] & dot_bit(x) != 0 { rows.bottom } else { rows.top }
-    while end < rows.bottom and has_contact(rows, x, end) { end += 1 }
-    @arriving.push(Piece { column: x / cell_width, length: end - rows.top })
-  })
+inline fn add_arriving(rows: Band, offset: Size, unbroken: [u8; 64], edit pieces: List<Piece>) {
+  proved require rows.top < rows.bottom, shows_unbroken(unbroken, rows, offset)
+  proved require has_arriving(pieces, rows.dots(), rows.top, rows.bottom, 4 * offset)
+  claim has_arriving(pieces, rows.dots(), rows.top, rows.bottom, 4 * offset + 256)
 
-  each_crossing(rows, offset, rows.bottom, x => {
-    var start: Int = if unbroken[x / 8 - offset] & dot_bit(x) != 0 { rows.top } else { rows.bottom }
-    while start >= rows.top and has_contact(rows, x, start - 1) { start -= 1 }
-    if start >= rows.top {
-      @leaving.push(Piece { column: x / cell_width, length: rows.bottom - start })
+  columns = crossed_columns(rows, offset, rows.top)
+  for done, column in columns {
+    invariant every piece in pieces {
+      piece.length == before_column(rows.dots(), piece.column).first_contact(rows.top, rows.bottom)
     }
-  })
+
+    invariant every other: Size {
+      pieces.count(piece => piece.column == other)
+        == (old pieces).count(piece => piece.column == other) + columns[..done].count_of(other)
+    }
+
+    spec cut = before_column(rows.dots(), column)
+    proof cut.finds_first_contact(rows.top, rows.bottom)
+    var end: Int = if is_unbroken(rows, offset, unbroken, column) { rows.bottom } else { rows.top }
+    while end < rows.bottom and has_contact(rows, column, end) {
+      invariant rows.top <= end <= rows.bottom, every y in rows.top..end { cut.has_contact(y) }
+
+      end += 1
+    }
+
+    pieces.push(Piece { column, length: end - rows.top })
+  }
 }
 
-// Passes the x of each cut in 64 bytes that has a contact both in row y and in the one above.
-inline fn each_crossing(rows: Band, offset: Size, y: Size, visit: fn(Size)) {
+inline fn add_leaving(rows: Band, offset: Size, unbroken: [u8; 64], edit pieces: List<Piece>) {
+  proved require rows.top < rows.bottom, shows_unbroken(unbroken, rows, offset)
+  proved require has_leaving(pieces, rows.dots(), rows.top, rows.bottom, 4 * offset)
+  claim has_leaving(pieces, rows.dots(), rows.top, rows.bottom, 4 * offset + 256)
+
+  columns = crossed_columns(rows, offset, rows.bottom)
+  for done, column in columns {
+    invariant are_leaving(pieces, rows.dots(), rows.top, rows.bottom)
+    invariant every other: Size {
+      if (other < 4 * offset or columns[..done].has(other))
+          and is_leaving(rows.dots(), other, rows.top, rows.bottom) {
+        any piece in pieces { piece.column == other }
+      }
+    }
+
+    spec cut = before_column(rows.dots(), column)
+    proof cut.finds_last_contact(rows.top, rows.bottom)
+    var start: Int = if is_unbroken(rows, offset, unbroken, column) {
+      rows.top
+    } else {
+      rows.bottom
+    }
+
+    while start >= rows.top and has_contact(rows, column, start - 1) {
+      invariant start <= rows.bottom, every y in start..rows.bottom { cut.has_contact(y) }
+
+      start -= 1
+    }
+
+    prove (start >= rows.top) == is_leaving(rows.dots(), column, rows.top, rows.bottom)
+    if start >= rows.top { pieces.push(Piece { column, length: rows.bottom - start }) }
+  }
+}
+
+inline fn is_unbroken(rows: Band, offset: Size, unbroken: [u8; 64], column: Size) -> Bool {
+  spec cut = before_column(rows.dots(), column)
+  proved require shows_unbroken(unbroken, rows, offset), is_inner(rows.dots(), column)
+  claim if result {
+    every y in rows.top..rows.bottom { cut.has_contact(y) }
+  }
+
+  is_marked = unbroken[column / 4 - offset] & dot_bit(cell_width * column) != 0
+  prove is_marked == lane(unbroken, column - 4 * offset)
+  proof cut.finds_last_contact(rows.top, rows.bottom)
+  is_marked
+}
+
+// Returns the column of each cut in 64 bytes that has a contact both in row y and in the one above.
+inline fn crossed_columns(rows: Band, offset: Size, y: Size) -> List<Size> {
+  claim every column in result { is_crossed(rows.dots(), column, y) }
+  claim every column: Size {
+    result.count_of(column)
+      == Int(4 * offset <= column < 4 * offset + 256 and is_crossed(rows.dots(), column, y))
+  }
+
   above = sides(rows.bytes, rows.start(y - 1) + offset)
   below = sides(rows.bytes, rows.start(y) + offset)
-  var crossing = [u8(0); 64]
-  for k in 0..64 {
-    crossing[k] = above[0][k] & above[1][k] & below[0][k] & below[1][k] & 0xaa
+  proof loads_sides(above, rows.dots(), offset, y - 1, rows.start(y - 1) + offset)
+  proof loads_sides(below, rows.dots(), offset, y, rows.start(y) + offset)
+  crossing = in_both(in_both(above[0], above[1]), in_both(below[0], below[1]))
+  prove every i in 0..256 {
+    if is_inner(rows.dots(), 4 * offset + i) {
+      lane(crossing, i) == is_crossed(rows.dots(), 4 * offset + i, y)
+    }
   }
 
-  var lanes = masks.bitmask_x64(k => crossing[k] != 0)
-  while lanes != 0 {
-    k = lanes.trailing_zeros()
-    var bits = crossing[k]
-    while bits != 0 {
-      x = 8 * (offset + k) + 7 - bits.trailing_zeros()
-      if 0 < x < rows.width { visit(x) }
-      bits &= bits - 1
+  marked_columns(crossing, offset, rows.width)
+}
+
+inline fn marked_columns(marks: [u8; 64], offset: Size, width: Size) -> List<Size> {
+  claim every column: Size {
+    result.count_of(column)
+      == Int(0 < cell_width * column < width and lane(marks, column - 4 * offset))
+  }
+
+  var columns = List<Size>(), waiting = masks.bitmask_x64(k => marks[k] & 0xaa != 0)
+  prove every i in 0..256 {
+    if lane(marks, i) { marks[i / 4] & 0xaa != 0 and has_bit(waiting, i / 4) }
+  }
+
+  while waiting != 0 {
+    invariant every column: Size {
+      i = column - 4 * offset
+      columns.count_of(column)
+        == Int(0 < cell_width * column < width and lane(marks, i) and not has_bit(waiting, i / 4))
     }
 
-    lanes &= lanes - 1
+    k = waiting.trailing_zeros()
+    proof takes_lowest_bit(waiting)
+    add_columns(marks[k], 4 * (offset + k), width, edit columns)
+    waiting &= waiting - 1
+  }
+
+  columns
+}
+
+// Adds those that are marked of the four columns from `first`.
+inline fn add_columns(marks: u8, first: Size, width: Size, edit columns: List<Size>) {
+  claim every column: Size {
+    columns.count_of(column)
+      == (old columns).count_of(column) + Int(is_marked_in(marks, first, width, column))
+  }
+
+  var bits = marks & 0xaa
+  prove every pair in 0..4 { is_set(bits, 2 * pair) == is_set(marks, 2 * pair) }
+  while bits != 0 {
+    invariant bits & 0x55 == 0
+    invariant every other: Size {
+      columns.count_of(other) + Int(is_marked_in(bits, first, width, other))
+        == (old columns).count_of(other) + Int(is_marked_in(marks, first, width, other))
+    }
+
+    proof takes_lowest_cut(bits)
+    column = first + (7 - bits.trailing_zeros()) / 2
+    if 0 < cell_width * column < width { columns.push(column) }
+    bits &= bits - 1
   }
 }
 
-inline fn has_contact(rows: Band, x: Size, y: Int) -> Bool {
-  rows.has_dot(x - 1, y) & rows.has_dot(x, y)
+inline fn has_contact(rows: Band, column: Size, y: Int) -> Bool {
+  claim result == before_column(rows.dots(), column).has_contact(y)
+
+  rows.has_dot(cell_width * column - 1, y) & rows.has_dot(cell_width * column, y)
 }
 
 // Returns the count for each line of cells that starts in the band.
