@@ -6,7 +6,7 @@
 //
 // The cuts are counted in pieces, a band or a word at a time. The few contacts that cross from one
 // piece to the next are put right afterward.
-part proofs/cuts_between_columns, proofs/cuts_between_rows
+part proofs/cuts_between_columns, proofs/cuts_between_rows, proofs/tally
 
 import masks
 import cpu/simd512
@@ -29,6 +29,24 @@ pub fn Counts.along(self, axis: Axis) -> [Int] {
   if axis is :x { @columns } else { @lines }
 }
 
+// Whether there's a count for each column and line of a drawing's cells, and each is right.
+pub spec fn Counts.are_of(
+  self,
+  picture: Bitmap,
+  height: Int,
+  cell_height: CellHeight,
+  line_width: LineWidth,
+) -> Bool {
+  @columns.size == picture.width.ceil_div(cell_width)
+    and @lines.size == height.ceil_div(cell_height)
+    and (every column, count in @columns {
+      count == before_column(picture, column).lines_cut(0, height, line_width)
+    })
+    and every line, count in @lines {
+      count == above_row(picture, cell_height * line).lines_cut(0, picture.width, line_width)
+    }
+}
+
 pub spec fn before_column(picture: Bitmap, column: Int) -> Cut {
   Cut { picture, axis: :x, position: cell_width * column }
 }
@@ -41,8 +59,8 @@ data Piece { column: Size, length: Size }
 // What one band adds. `arriving` has the contacts that come from the band above, and `leaving` has
 // those that start in this one and go on below.
 pub type BandCounts {
-  top: Size,
-  bottom: Size,
+  pub readonly top: Size,
+  pub readonly bottom: Size,
   columns: List<u8>,
   lines: List<Int>,
   arriving: List<Piece> = [],
@@ -50,31 +68,99 @@ pub type BandCounts {
 }
 
 // Adds up the bands, from the top. `contact_tops` has where each column's latest contact started.
-pub type Tally { line_width: LineWidth, counts: Counts, contact_tops: List<Int> }
+pub type Tally {
+  pub readonly line_width: LineWidth,
+  pub readonly counts: Counts,
+  contact_tops: List<Int>,
+  pub readonly width: ProofOnly<Size>,
+  pub readonly bands: ProofOnly<List<BandCounts>> = proof_only([]),
+}
+  claim @contact_tops.size == @counts.columns.size == @width.ceil_div(cell_width)
+  claim every cell_height: CellHeight {
+    if are_stacked(@bands, cell_height) {
+      @counts.lines.size == bottom_of(@bands).ceil_div(cell_height)
+    }
+  }
+  claim adds_up(@counts, @contact_tops, @bands, @width, @line_width)
 
 pub fn Tally.new(width: Size, line_width: LineWidth) -> Tally {
+  claim result.width == width, result.line_width == line_width, result.bands.is_empty()
+
   size = width.ceil_div(cell_width)
   counts = Counts { columns: List.filled(size, 0), lines: [] }
-  Tally { line_width, counts, contact_tops: List.filled(size, 0) }
+  Tally { line_width, counts, contact_tops: List.filled(size, 0), width: proof_only(width) }
 }
 
 pub fn Tally.add(edit self, next: BandCounts) {
+  claim @bands == old @bands + [next], @width == old @width, @line_width == old @line_width
+
   @counts.lines.extend(next.lines)
   add_each(edit @counts.columns, next.columns)
-  for piece in next.arriving {
-    above = next.top - @contact_tops[piece.column]
-    @counts.columns[piece.column] -= overcount(above, piece.length, @line_width)
-  }
-
-  for piece in next.leaving { @contact_tops[piece.column] = next.bottom - piece.length }
+  next.correct(@contact_tops, @line_width, edit @counts.columns)
+  next.move_tops(edit @contact_tops)
+  proof next.keeps_adding_up(
+    old @counts,
+    old @contact_tops,
+    @counts,
+    @contact_tops,
+    @bands,
+    @width,
+    @line_width,
+  )
+  @bands = proof_only(@bands + [next])
 }
 
-pub fn Tally.finish(take self) -> Counts { @counts }
+pub fn Tally.finish(take self) -> Counts {
+  claim result == @counts
+  claim every picture: Bitmap {
+    every cell_height: CellHeight {
+      if picture.width == @width and are_bands_of(@bands, picture, cell_height, @line_width) {
+        result.are_of(picture, bottom_of(@bands), cell_height, @line_width)
+      }
+    }
+  }
+
+  @counts
+}
 
 simd fn add_each(edit totals: [Int], counts: [u8]) {
   require totals.size <= counts.size
+  claim every i, total in totals { total == (old totals)[i] + counts[i] }
 
   for i in 0..totals.size { totals[i] += counts[i] }
+}
+
+fn BandCounts.correct(self, contact_tops: [Int], line_width: LineWidth, edit totals: [Int]) {
+  proved require totals.size == contact_tops.size
+  claim every column, total in totals {
+    total
+      == (old totals)[column]
+        - correction(@arriving, column, @top - contact_tops[column], line_width)
+  }
+
+  for done, piece in @arriving {
+    invariant every column, total in totals {
+      total
+        == (old totals)[column]
+          - correction(@arriving[..done], column, @top - contact_tops[column], line_width)
+    }
+
+    totals[piece.column] -= overcount(@top - contact_tops[piece.column], piece.length, line_width)
+  }
+}
+
+fn BandCounts.move_tops(self, edit contact_tops: [Int]) {
+  claim every column, top in contact_tops {
+    has_moved_top(@leaving, @bottom, column, (old contact_tops)[column], top)
+  }
+
+  for done, piece in @leaving {
+    invariant every column, top in contact_tops {
+      has_moved_top(@leaving[..done], @bottom, column, (old contact_tops)[column], top)
+    }
+
+    contact_tops[piece.column] = @bottom - piece.length
+  }
 }
 
 // Returns by how much the counts for two parts of a contact exceed the count for the whole.
@@ -87,6 +173,8 @@ fn overcount(first: Size, second: Size, line_width: LineWidth) -> Int {
 
 pub fn count(rows: Band, cell_height: CellHeight, line_width: LineWidth) -> BandCounts {
   require rows.margin >= 1, 1 <= rows.bottom - rows.top <= max_rows
+  claim result.top == rows.top, result.bottom == rows.bottom, result.has_each_line(cell_height)
+  claim result.describes(rows.dots(), cell_height, line_width)
 
   var found = BandCounts {
     top: rows.top,
