@@ -30,6 +30,16 @@ pub spec fn covers(spans: [Span], length: Int) -> Bool {
     and every i in 1..spans.size { spans[i].start == spans[i - 1].end }
 }
 
+pub spec fn span_with(spans: [Span], cell: Int) -> Int {
+  opaque
+
+  claim if spans.last() is some(last) and covers(spans, last.end) and 0 <= cell < last.end {
+    0 <= result < spans.size and spans[result].has(cell)
+  }
+
+  spans.find_where(span => cell < span.end) else 0
+}
+
 pub proof fn are_in_order(spans: [Span], length: Int, earlier: Int, later: Int) {
   require covers(spans, length)
   claim if 0 <= earlier < later < spans.size { spans[earlier].end <= spans[later].start }

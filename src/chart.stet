@@ -1,5 +1,5 @@
 // Lays a drawing and its labels out on pages, a few rows of pages at a time.
-part sheets, proofs/chart, proofs/placing
+part rules, sheets, proofs/chart, proofs/placing
 
 import ./band { Band }
 import ./bitmap { Bitmap }

@@ -46,9 +46,16 @@ pub spec fn Labels.cells_of(self, index: Int) -> [u8] {
   opaque
 
   claim if 0 <= index < @points.size { result.size >= 1 }
+  claim if @has_six_dots() {
+    every dots in result { dots < 64 }
+  }
 
   if not 0 <= index < @ends.size { return [] }
   @all_cells[(if index == 0 { 0 } else { @ends[index - 1] })..@ends[index]]
+}
+
+pub spec fn Labels.has_six_dots(self) -> Bool {
+  every dots in @all_cells { dots < 64 }
 }
 
 pub fn Labels.text(self, index: Size) -> Text {
@@ -59,6 +66,8 @@ pub fn Labels.text(self, index: Size) -> Text {
 
 // Holds only a piece of the file at a time.
 pub fn read(path: Path, has_eight_dots: Bool) -> Labels {
+  claim if succeeds and not has_eight_dots { result.has_six_dots() }
+
   var file = io.reader(path), found = Labels.new(), line_count = 0, size: Int = piece_bytes
   while file.fill(size) >= size {
     if file.buffered().find_last('\n') is some(end) {
@@ -77,6 +86,8 @@ pub fn read(path: Path, has_eight_dots: Bool) -> Labels {
 // Blank lines, and those that start with #, are skipped.
 pub fn Labels.add_lines(edit self, bytes: [u8], earlier: Int, has_eight_dots: Bool) -> Int
     fails BadLine {
+  claim if not has_eight_dots and (old self).has_six_dots() { @has_six_dots() }
+
   lines = if earlier == 0 { bytes.strip_prefix(byte_order_mark) else bytes } else { bytes }
   var line_number = earlier, at = 0
   while at <= lines.size {
@@ -106,12 +117,16 @@ inline fn Labels.add_usual_line(
   line_number: Int,
   has_eight_dots: Bool,
 ) -> Int? {
+  claim if not has_eight_dots and (old self).has_six_dots() { @has_six_dots() }
+
   (x, after_x) = try short_number(bytes, 0)
   (y, start) = try short_number(bytes, after_x)
   first_cell = @all_cells.size
   var at = start, all_dots = u8(0)
   while bytes.le32(at) is some(word) {
     invariant @all_cells.size >= first_cell + Int(all_dots != 0)
+    invariant @all_cells[..first_cell] == old @all_cells
+    invariant all_dots >= 64 or every i in first_cell..@all_cells.size { @all_cells[i] < 64 }
 
     if word & 0xc0fcff == 0x80a0e2 {  // U+2800 to U+28FF
       dots = u8(((word >> 2) & 0xc0) | ((word >> 16) & 0x3f))
@@ -152,6 +167,8 @@ inline fn short_number(bytes: [u8], start: Int) -> (Int, Int)? {
 }
 
 fn Labels.add_line(edit self, line: [u8], line_number: Int, has_eight_dots: Bool) fails Problem {
+  claim if not has_eight_dots and (old self).has_six_dots() { @has_six_dots() }
+
   (x, after_x) = read_number(line.utf8() else fail :not_utf8)
   (y, text) = read_number(after_x)
   first_cell = @all_cells.size

@@ -181,3 +181,19 @@ proof fn Chart.ends_sheet(
 
   prove every line in 0..area.height { lines[line] == expected[line] }
 }
+
+proof fn has_its_dot(
+  picture: Bitmap,
+  cell_height: CellHeight,
+  column: Int,
+  line: Int,
+  across: Int,
+  down: Int,
+) {
+  require 0 <= across < 2, 0 <= down < cell_height
+  claim has_braille_dot(drawn_cell(picture, cell_height, column, line), across, down)
+    == picture.has_dot(2 * column + across, cell_height * line + down)
+
+  unfold drawn_cell(picture, cell_height, column, line)
+  cases across, down
+}

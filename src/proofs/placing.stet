@@ -14,7 +14,7 @@ spec fn Chart.is_located(self, wanted: Labels, entry: Located) -> Bool {
     and entry.point.line == y / @settings.cell_height - @area(entry.page).down.start
 }
 
-proof fn Chart.has_one_page(self, page: Size, x: Size, y: Size, column: Size, row: Size) {
+proof fn Chart.has_one_page(self, page: Int, x: Size, y: Size, column: Size, row: Size) {
   require column < @columns.size, @columns[column].has(x / cell_width)
   require row < @rows.size, @rows[row].has(y / @settings.cell_height)
   require @has_point(page, x, y)

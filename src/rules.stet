@@ -1,0 +1,129 @@
+// What a reader finds on the finished pages. The claims in main.stet say that the text that's
+// written is that of `Chart.finished`, with labels that are well placed, so these hold of it.
+part of chart
+
+// Whether a cell has the dot that's this far across and down it. Braille's dot n is bit n - 1.
+spec fn has_braille_dot(cell: u8, across: Int, down: Int) -> Bool {
+  number = if down == 3 { 7 + across } else { 1 + 3 * across + down }
+  1 <= number <= 8 and (cell >> (number - 1)) & 1 == 1
+}
+
+// Each position in the drawing is on exactly one page.
+pub proof fn Chart.has_each_dot_once(self, width: Size, height: Size, x: Size, y: Size) {
+  require @reaches(width, height), x < width, y < height
+  claim any page in 0..@page_count() {
+    @has_point(page, x, y)
+      and every other in 0..@page_count() { other == page or not @has_point(other, x, y) }
+  }
+
+  column = breaks.span_with(@columns, x / cell_width)
+  row = breaks.span_with(@rows, y / @settings.cell_height)
+  @numbers_pages(column, row)
+  prove @has_point(@first_page(row) + column, x, y)
+  prove every other in 0..@page_count() {
+    if @has_point(other, x, y) { other == @first_page(row) + column }
+  } by {
+    @has_one_page(other, x, y, column, row)
+  }
+}
+
+// Outside the labels, a page has a dot just where its part of the drawing has one. Inside them, the
+// drawing has none. `x` and `y` count dots from the page's corner.
+pub proof fn Chart.shows_the_drawing(
+  self,
+  picture: Bitmap,
+  wanted: Labels,
+  placed: [Placed],
+  page: Int,
+  x: Int,
+  y: Int,
+) {
+  spec height = @settings.cell_height
+  spec area = @area(page)
+  spec is_raised =
+    has_braille_dot(@finished(picture, wanted, placed, page, x / 2, y / height), x % 2, y % height)
+  spec is_drawn = x / 2 < area.across.length()
+    and y / height < area.down.length()
+    and picture.has_dot(2 * area.across.start + x, height * area.down.start + y)
+
+  require @is_well_placed(picture, wanted, placed), x >= 0, y >= 0
+
+  claim if any entry in placed { entry.covers(wanted, page, x / 2, y / height) } {
+    not is_drawn
+  } else {
+    is_raised == is_drawn
+  }
+
+  has_its_dot(
+    picture,
+    height,
+    area.across.start + x / 2,
+    area.down.start + y / height,
+    x % 2,
+    y % height,
+  )
+  prove has_braille_dot(@drawn(picture, page, x / 2, y / height), x % 2, y % height)
+      == is_drawn by {
+    unfold @drawn(picture, page, x / 2, y / height)
+    cases height
+  }
+
+  if placed.first_where(entry => entry.covers(wanted, page, x / 2, y / height)) is some(entry) {
+    prove @fits(picture, wanted, entry), @drawn(picture, page, x / 2, y / height) == 0
+  } else {
+    @ignores_others(picture, wanted, placed, 0, page, x / 2, y / height)
+  }
+}
+
+// Once all the labels are written, each is whole, and has blank cells all around it.
+pub proof fn Chart.shows_each_label(
+  self,
+  picture: Bitmap,
+  wanted: Labels,
+  placed: [Placed],
+  index: Int,
+  column: Int,
+  line: Int,
+) {
+  spec entry = placed[index]
+  spec cell = @finished(picture, wanted, placed, entry.page, column, line)
+
+  require @is_well_placed(picture, wanted, placed), 0 <= index < placed.size
+  require entry.start.column - 1 <= column <= entry.end(wanted),
+    entry.start.line - 1 <= line <= entry.start.line + 1
+
+  claim if entry.covers(wanted, entry.page, column, line) {
+    cell == wanted.cells_of(entry.label)[column - entry.start.column]
+  } else {
+    cell == 0
+  }
+
+  prove every other, rival in placed {
+    other == index or not rival.covers(wanted, entry.page, column, line)
+  }
+
+  if entry.covers(wanted, entry.page, column, line) {
+    @ignores_others(picture, wanted, placed, index + 1, entry.page, column, line)
+  } else {
+    prove @fits(picture, wanted, entry)
+    @ignores_others(picture, wanted, placed, 0, entry.page, column, line)
+  }
+}
+
+// No six-dot page has a dot 7 or 8, which BRF would drop.
+pub proof fn Chart.keeps_to_six_dots(
+  self,
+  picture: Bitmap,
+  wanted: Labels,
+  placed: [Placed],
+  page: Int,
+  column: Int,
+  line: Int,
+) {
+  require @settings.cell_height == 3, wanted.has_six_dots()
+  claim @finished(picture, wanted, placed, page, column, line) < 64
+
+  if placed.size > 0 {
+    @keeps_to_six_dots(picture, wanted, placed[..placed.size - 1], page, column, line)
+  }
+}
