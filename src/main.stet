@@ -84,11 +84,14 @@ fn run(options: Options) -> u8 {
     batches.place_labels(picture, laid_out, wanted, batches.best_size(picture, settings))
 
   // The report comes first, so that it's complete even if the pages' reader goes away.
-  report.print(found, laid_out, wanted, unplaced)
+  var is_reported = true
+  report.print(found, laid_out, wanted, unplaced) catch _ { is_reported = false }
   _ = batches.write_pages(picture, laid_out, wanted, planned, options.format) catch e {
     fail Failure.lost_output("the output is incomplete: {e.unquoted()}")
   }
 
+  // Only the exit code is likely to get through, and without it a lost warning would go unnoticed.
+  if not is_reported { fail Failure.lost_output("the report is incomplete") }
   if unplaced.is_empty() { 0 } else { exit_unplaced_labels }
 }
 

@@ -10,6 +10,9 @@ import ./survey { Survey }
 
 const lines_per_write = 512
 
+// Some of the report couldn't be written.
+pub data Lost {}
+
 pub fn print(found: Survey, laid_out: Chart, wanted: Labels, unplaced: [Unplaced]) {
   print_layout(found.counts, laid_out)
   print_parts(found.crowded, (part, edit text) => {
@@ -67,5 +70,6 @@ fn print_parts<T>(parts: [T], add_lines: concurrent fn(T, edit Text)) {
   )
 }
 
-// A failure is ignored, since there's nowhere left to report it.
-fn write(text: Str) { _ = Stderr.write(text) }
+fn write(text: Str) {
+  if Stderr.write(text) is not :done { fail Lost {} }
+}

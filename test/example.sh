@@ -10,3 +10,9 @@ diff - report <<'END'
 the break before x=50 cuts 1 line
 warning: lines too close to feel apart from 80,19 to 82,30, starting on page 2
 END
+
+# If the warning can't be written, the pages still are, and the exit code says that output was lost.
+code=0
+"$PROGRAM" "$example/bars.pbm" --labels "$example/bars.labels" --width 28 --height 15 >pages 2>/dev/full || code=$?
+test "$code" = 3
+cmp pages "$example/bars.txt"
