@@ -26,7 +26,8 @@ data Job { page_rows: Span, chosen: List<Size> }
 
 type Outcome = (List<Placed>, List<Unplaced>)
 
-// The texts that have been written to standard output, in order.
+// The texts that have been written, in order. A claim can't put several tasks' writes in order
+// itself, so this record is kept as they're made.
 pub type Printed = ProofOnly<List<List<u8>>>
 
 type Progress { done: Size = 0 }
@@ -315,7 +316,6 @@ pub fn write_pages(
   }
 }
 
-// A claim can't put several tasks' writes in order, so this keeps a record of them.
 fn print(text: [u8], edit printed: Printed) {
   claim if succeeds { io.printed() == text and printed == old printed + [text] }
 

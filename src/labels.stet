@@ -59,8 +59,17 @@ pub spec fn Labels.has_six_dots(self) -> Bool {
 }
 
 pub fn Labels.text(self, index: Size) -> Text {
+  claim result == braille.Encoding.unicode.cells_text(@cells_of(index))
+
+  cells = @cells(index)
   var output = List<u8>()
-  for dots in @cells(index) { braille.Encoding.unicode.write(dots, edit output) }
+  for done, dots in cells {
+    invariant output == braille.Encoding.unicode.cells_text(cells[..done]), is_utf8(output)
+
+    prove is_utf8(braille.Encoding.unicode.cell_text(dots))
+    braille.Encoding.unicode.write(dots, edit output)
+  }
+
   output.into_text_lossy()
 }
 

@@ -45,6 +45,17 @@ const min_dots_for_threads = 2_000_000
 
 type Failure = bad_input(Text) | lost_output(Text)
 
+// What a run worked out, and a record of what it wrote.
+data Embossed {
+  counts: cuts.Counts,
+  laid_out: Chart,
+  wanted: Labels,
+  planned: List<batches.Batch>,
+  unplaced: List<chart.Unplaced>,
+  listing: ProofOnly<List<u8>>,
+  pages: batches.Printed,
+}
+
 fn main() -> u8 {
   options = cli.read<Options>("tactile") catch e { return cli.report(e) }
   run(options) catch failure {
@@ -57,16 +68,83 @@ fn main() -> u8 {
 }
 
 fn run(options: Options) -> u8 {
-  picture = open_drawing(options.drawing)
-  if picture.width * picture.height < min_dots_for_threads { cores.at_most(1) }
-  settings = chart.Settings {
-    page_width: options.width,
-    page_height: options.height,
-    cell_height: options.dots / 2,
-    min_fill: options.min_fill,
-    reach: options.reach,
+  // Nothing but the pages goes to standard output, and no file is changed.
+  claim never uses Stdout except [batches.print]
+  claim never uses batches.print except [batches.write_pages]
+  claim never uses files except [files.read]
+
+  // It exits with 0 only if every label was placed.
+  claim if succeeds {
+    any emboss(_, _) returned done { (result == 0) == done.unplaced.is_empty() }
   }
 
+  picture = open_drawing(options.drawing)
+  if picture.width * picture.height < min_dots_for_threads { cores.at_most(1) }
+  if emboss(picture, options).unplaced.is_empty() { 0 } else { exit_unplaced_labels }
+}
+
+// Writes the report and the pages. rules.stet says what a reader then finds on them.
+fn emboss(picture: Source, options: Options) -> Embossed {
+  // The pages reach the drawing's last column and row, and are for the paper that was asked for.
+  claim if succeeds {
+    result.laid_out.reaches(picture.width, picture.height)
+      and result.laid_out.settings == options.settings()
+  }
+
+  // Each label is whole on a page, or else the report lists it, and none is in two places.
+  claim if succeeds {
+    batches.covers_chart(result.planned, result.laid_out, result.wanted)
+      and batches.accounts_for(result.wanted, result.planned, result.unplaced)
+      and result.listing == report.listing(result.unplaced, result.wanted)
+  }
+
+  // No label on a six-dot page has dot 7 or 8.
+  claim if succeeds and options.dots == 6 { result.wanted.has_six_dots() }
+
+  // Each break cuts the fewest of the drawing's lines, among the positions that are allowed for it.
+  claim every contents: List<u8> {
+    if succeeds and picture.holds(contents) {
+      result.counts.are_of(
+        picture.dots(contents),
+        picture.height,
+        options.dots / 2,
+        options.line_width,
+      )
+        and breaks.is_best_split(result.laid_out.columns, result.counts.columns, breaks.Rules {
+          page_length: options.width,
+          min_fill: options.min_fill,
+        })
+        and breaks.is_best_split(result.laid_out.rows, result.counts.lines, breaks.Rules {
+          page_length: options.height,
+          min_fill: options.min_fill,
+        })
+    }
+  }
+
+  // A placed label is by its point and clear of all else. An unplaced one has no such spot.
+  claim every contents: List<u8> {
+    if succeeds and picture.holds(contents) {
+      batches.is_fair_plan(
+        result.planned, result.unplaced, result.laid_out, picture, contents, result.wanted,
+      )
+    }
+  }
+
+  // What's written is the text of every page, with the drawing's cells and the placed labels.
+  claim every contents: List<u8> {
+    if succeeds and picture.holds(contents) {
+      result.pages.size == result.planned.size and every i, batch in result.planned {
+        result.pages[i] == batch.pages_text(
+          result.laid_out,
+          picture.dots(contents),
+          result.wanted,
+          options.format,
+        )
+      }
+    }
+  }
+
+  settings = options.settings()
   rules = survey.Rules {
     cell_height: settings.cell_height,
     line_width: options.line_width,
@@ -84,15 +162,24 @@ fn run(options: Options) -> u8 {
     batches.place_labels(picture, laid_out, wanted, batches.best_size(picture, settings))
 
   // The report comes first, so that it's complete even if the pages' reader goes away.
-  var is_reported = true
-  report.print(found, laid_out, wanted, unplaced) catch _ { is_reported = false }
-  _ = batches.write_pages(picture, laid_out, wanted, planned, options.format) catch e {
+  reported = some(report.print(found, laid_out, wanted, unplaced)) catch _ { none }
+  pages = batches.write_pages(picture, laid_out, wanted, planned, options.format) catch e {
     fail Failure.lost_output("the output is incomplete: {e.unquoted()}")
   }
 
   // Only the exit code is likely to get through, and without it a lost warning would go unnoticed.
-  if not is_reported { fail Failure.lost_output("the report is incomplete") }
-  if unplaced.is_empty() { 0 } else { exit_unplaced_labels }
+  listing = reported else fail Failure.lost_output("the report is incomplete")
+  Embossed { counts: found.counts, laid_out, wanted, planned, unplaced, listing, pages }
+}
+
+fn Options.settings(self) -> chart.Settings {
+  chart.Settings {
+    page_width: @width,
+    page_height: @height,
+    cell_height: @dots / 2,
+    min_fill: @min_fill,
+    reach: @reach,
+  }
 }
 
 fn open_drawing(file: cli.FileOrDash) -> Source {
@@ -102,6 +189,8 @@ fn open_drawing(file: cli.FileOrDash) -> Source {
 }
 
 fn read_labels(given: cli.File?, dots: CellDots) -> Labels {
+  claim if succeeds and dots == 6 { result.has_six_dots() }
+
   file = given else return Labels.new()
   labels.read(file.path(), has_eight_dots: dots == 8) catch labels.BadLine(e) {
     fail Failure.bad_input("{file.text()}:{e.line_number}: {e.problem.message}")

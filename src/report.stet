@@ -1,10 +1,12 @@
 // Words what the operator should know about a chart. Positions are in the drawing's dots.
 import cores
 import unix { Stderr }
+import ./batches { Printed }
+import ./braille { Encoding }
 import ./cells { cell_width }
 import ./chart { Chart, Unplaced }
 import ./cuts { Axis, Counts }
-import ./labels { Labels }
+import ./labels { Labels, Point }
 import ./regions { Region }
 import ./survey { Survey }
 
@@ -13,13 +15,31 @@ const lines_per_write = 512
 // Some of the report couldn't be written.
 pub data Lost {}
 
-pub fn print(found: Survey, laid_out: Chart, wanted: Labels, unplaced: [Unplaced]) {
-  print_layout(found.counts, laid_out)
-  print_parts(found.crowded, (part, edit text) => {
-    for region in part.regions() { add_warning(region, laid_out, edit text) }
-  })
+// The lines that list these labels as unplaced.
+pub spec fn listing(unplaced: [Unplaced], wanted: Labels) -> [u8] {
+  unplaced.flat_map(entry => unplaced_line(entry, wanted))
+}
 
-  print_each(unplaced, (entry, edit text) => add_unplaced(entry, wanted, edit text))
+spec fn unplaced_line(entry: Unplaced, wanted: Labels) -> [u8] {
+  opaque
+  Point { line_number, x, y } = wanted.points.get(entry.label) else return []
+  "unplaced label ".bytes
+    + Encoding.unicode.cells_text(wanted.cells_of(entry.label))
+    + " (line {line_number}, at {x},{y}): {entry.reason.message}\n".bytes
+}
+
+// Returns a record of the part that lists the unplaced labels.
+pub fn print(
+  found: Survey,
+  laid_out: Chart,
+  wanted: Labels,
+  unplaced: [Unplaced],
+) -> ProofOnly<List<u8>> {
+  claim if succeeds { result == listing(unplaced, wanted) }
+
+  print_layout(found.counts, laid_out)
+  _ = print_parts(found.crowded, part => word_warnings(part.regions(), laid_out))
+  print_unplaced(unplaced, wanted)
 }
 
 // Says how to lay the sheets side by side, and what each break cuts.
@@ -29,45 +49,88 @@ fn print_layout(counts: Counts, laid_out: Chart) {
   for axis in Axis.all {
     cell_length = if axis is :x { cell_width } else { laid_out.settings.cell_height }
     spans = if axis is :x { laid_out.columns } else { laid_out.rows }
-    print_each(spans[1..], (span, edit text) => {
-      cut = counts.along(axis)[span.start].with_noun("line", "lines")
-      text.add("the break before {axis.name}={span.start * cell_length} cuts {cut}\n")
+    _ = print_parts(spans[1..].chunks(lines_per_write).list(), part => {
+      var text = ""
+      for span in part {
+        cut = counts.along(axis)[span.start].with_noun("line", "lines")
+        text.add("the break before {axis.name}={span.start * cell_length} cuts {cut}\n")
+      }
+
+      text
     })
   }
 }
 
-fn add_warning(region: Region, laid_out: Chart, edit text: Text) {
-  Region { left, top, right, bottom, first_x } = region
-  (index, _) = laid_out.locate(first_x, top)
-  text.add("warning: lines too close to feel apart from {left},{top} to {right},{bottom}")
-  text.add(", starting on page {index + 1}\n")
+fn word_warnings(crowded: [Region], laid_out: Chart) -> Text {
+  var text = ""
+  for Region { left, top, right, bottom, first_x } in crowded {
+    (index, _) = laid_out.locate(first_x, top)
+    text.add("warning: lines too close to feel apart from {left},{top} to {right},{bottom}")
+    text.add(", starting on page {index + 1}\n")
+  }
+
+  text
+}
+
+fn print_unplaced(unplaced: [Unplaced], wanted: Labels) -> ProofOnly<List<u8>> {
+  claim if succeeds { result == listing(unplaced, wanted) }
+
+  parts = unplaced.chunks(lines_per_write).list()
+  printed = print_parts(parts, part => word_unplaced(part, wanted))
+  proof joins_listings(parts, printed, wanted)
+  proof_only(printed.flat_map(text => text))
+}
+
+proof fn joins_listings(parts: [List<Unplaced>], texts: [List<u8>], wanted: Labels) {
+  require texts.size == parts.size,
+    every i in 0..texts.size { texts[i] == listing(parts[i], wanted) }
+  claim texts.flat_map(text => text) == listing(parts.flat_map(part => part), wanted)
+
+  if parts.size > 0 {
+    joins_listings(parts[..parts.size - 1], texts[..texts.size - 1], wanted)
+  }
+}
+
+fn word_unplaced(unplaced: [Unplaced], wanted: Labels) -> Text {
+  claim result == listing(unplaced, wanted)
+
+  var text = ""
+  for done, entry in unplaced {
+    invariant text == listing(unplaced[..done], wanted)
+
+    add_unplaced(entry, wanted, edit text)
+  }
+
+  text
 }
 
 fn add_unplaced(entry: Unplaced, wanted: Labels, edit text: Text) {
+  claim text.bytes == (old text).bytes + unplaced_line(entry, wanted)
+
   point = wanted.points[entry.label]
   text.add("unplaced label {wanted.text(entry.label)} (line {point.line_number}")
   text.add(", at {point.x},{point.y}): {entry.reason.message}\n")
 }
 
-fn print_each<T>(items: [T], add_line: concurrent fn(T, edit Text)) {
-  print_parts(items.chunks(lines_per_write).list(), (chunk, edit text) => {
-    for item in chunk { add_line(item, edit text) }
-  })
-}
-
 // Words the parts on all cores, and prints them in order.
-fn print_parts<T>(parts: [T], add_lines: concurrent fn(T, edit Text)) {
+inline fn print_parts<T>(parts: [T], word: concurrent fn(T) -> Text) -> Printed {
+  nothing: Printed = proof_only([])
   cores.fold(
     parts,
     :in_order,
-    (),
-    part => {
-      var text = ""
-      add_lines(part, edit text)
-      text
-    },
-    (edit _, take text) => write(text),
+    nothing,
+    word,
+    (edit printed, take text) => write_part(text, edit printed),
   )
+}
+
+fn write_part(text: Str, edit printed: Printed) {
+  claim if succeeds {
+    Stderr.write(text.bytes) returned :done and printed == old printed + [text.bytes]
+  }
+
+  write(text)
+  printed = proof_only(printed + [text.bytes])
 }
 
 fn write(text: Str) {
