@@ -76,6 +76,8 @@ pub inline fn store<n>(edit bytes: [u8], at: Int, vector: [u8; n]) {
 
 // For a word whose highest bit is the dot at `left`, returns the bits that are inside the drawing.
 pub inline fn inside_bits(left: Int, width: Size) -> u64 {
+  claim bitmap.is_inside_mask(result, left, width)
+
   first_bits(width - left) & ~first_bits(-left)
 }
 

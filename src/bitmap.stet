@@ -1,4 +1,5 @@
 // What claims mean by a drawing's dots. Nothing here is built into the program.
+part proofs/words
 
 // Rows of dots as a raw PBM file has them. Row 0 starts at the byte `start`.
 pub spec data Bitmap { width: Int, start: Int, bytes: List<u8> }

@@ -20,7 +20,7 @@ pub fn find(rows: Band, gap: Gap) -> regions.BandRegions {
   require rows.margin >= margin(gap)
 
   var crowded = List<Run>()
-  suspects.find(
+  _ = suspects.find(
     rows,
     gap,
     flood.max_run_length(gap),

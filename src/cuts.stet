@@ -11,7 +11,7 @@ part proofs/cuts_between_columns, proofs/cuts_between_rows, proofs/tally
 import masks
 import cpu/simd512
 import ./band { Band, inside_bits, load, max_rows, store }
-import ./bitmap { Bitmap, is_set }
+import ./bitmap { Bitmap, has_bit, is_inside_mask, is_on, is_set, shows_row, takes_lowest_bit }
 import ./cells { CellHeight, cell_width }
 import ./cutting { Cut, excess }
 import ./drawing { dot_bit }

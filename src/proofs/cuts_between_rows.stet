@@ -1,14 +1,6 @@
 // Why the carries and the combs count the lines that a cut between two rows severs.
 part of cuts
 
-// Whether a word has a dot this far from its left end, which is its highest bit.
-spec fn is_on(word: u64, i: Int) -> Bool { 0 <= i < 64 and (word >> (63 - i)) & 1 == 1 }
-
-spec fn shows_row(word: u64, picture: Bitmap, left: Int, y: Int) -> Bool {
-  opaque
-  every i in 0..64 { is_on(word, i) == picture.has_dot(left + i, y) }
-}
-
 spec fn shows_contacts(word: u64, cut: Cut, left: Int) -> Bool {
   opaque
   every i in 0..64 { is_on(word, i) == cut.has_contact(left + i) }
@@ -17,11 +9,6 @@ spec fn shows_contacts(word: u64, cut: Cut, left: Int) -> Bool {
 spec fn shows_changes(word: u64, cut: Cut, left: Int) -> Bool {
   opaque
   every i in 0..64 { is_on(word, i) == cut.changes_side(left + i) }
-}
-
-spec fn is_inside_mask(word: u64, left: Int, width: Int) -> Bool {
-  opaque
-  every i in 0..64 { is_on(word, i) == (0 <= left + i < width) }
 }
 
 spec fn are_combs(combs: [u64], line_width: LineWidth) -> Bool {
@@ -343,23 +330,10 @@ proof fn reaches_crossing(
   adds_word(cut, word + 1, line_width)
 }
 
-spec fn has_bit(mask: u64, k: Int) -> Bool { 0 <= k < 64 and (mask >> k) & 1 == 1 }
-
 proof fn adds_byte(mask: u64, byte: u8, group: Int) {
   require 0 <= group < 8
   claim every k in 0..64 {
     has_bit(mask | (u64(byte) << (8 * group)), k)
       == (has_bit(mask, k) or (k < 8 * group + 8 and has_bit(u64(byte), k - 8 * group)))
-  }
-}
-
-proof fn takes_lowest_bit(mask: u64) {
-  spec lowest = mask.trailing_zeros()
-
-  require mask != 0
-
-  claim lowest < 64, has_bit(mask, lowest), every k in 0..64 { k >= lowest or not has_bit(mask, k) }
-  claim every k in 0..64 {
-    has_bit(mask & (mask - 1), k) == (k > lowest and has_bit(mask, k))
   }
 }
