@@ -39,11 +39,43 @@ pub spec fn has_all_joined(
   }
 }
 
+pub proof fn joins(
+  joined: SpecSet<Dot>,
+  picture: Bitmap,
+  center: Dot,
+  radius: Int,
+  one: Dot,
+  next: Dot,
+) {
+  require has_all_joined(joined, picture, center, radius)
+  claim if joined.has(one)
+      and one.distance(next.x, next.y) <= 1
+      and center.distance(next.x, next.y) <= radius
+      and picture.has_dot(next.x, next.y) {
+    joined.has(next)
+  }
+}
+
+pub spec fn is_near_unjoined(
+  joined: SpecSet<Dot>,
+  other: Dot,
+  picture: Bitmap,
+  x: Int,
+  y: Int,
+  gap: Int,
+) -> Bool {
+  has_all_joined(joined, picture, Dot { x, y }, 2 * gap)
+    and picture.has_dot(other.x, other.y)
+    and other.distance(x, y) <= gap
+    and not joined.has(other)
+}
+
 pub spec fn is_crowded(picture: Bitmap, x: Int, y: Int, gap: Int) -> Bool {
   opaque
+
+  claim if result { picture.has_dot(x, y) and 0 <= x < picture.width }
+
   is_on_edge(picture, x, y) and any joined: SpecSet<Dot> {
-    has_all_joined(joined, picture, Dot { x, y }, 2 * gap) and any other: Dot {
-      picture.has_dot(other.x, other.y) and other.distance(x, y) <= gap and not joined.has(other)
-    }
+    any other: Dot { is_near_unjoined(joined, other, picture, x, y, gap) }
   }
 }

@@ -2,6 +2,7 @@
 import leb128
 import masks
 import ./band { load }
+import ./bitmap { Bitmap }
 import ./crowding { Gap }
 
 pub const max_run_length = 8
@@ -9,6 +10,10 @@ pub type RunLength = Int where 1 <= it <= max_run_length
 
 // Dots in one row, from `left` to `right`, of which each is within the gap of the next.
 pub data Run { y: Int, left: Int, right: Int }
+
+pub spec fn Run.is_unbroken(self, picture: Bitmap) -> Bool {
+  every x in @left..@right + 1 { picture.has_dot(x, @y) }
+}
 
 // The rectangle around a group of crowded dots, with its edges. `first_x` is a dot in its top row.
 pub data Region { left: Int, top: Int, right: Int, bottom: Int, first_x: Int }

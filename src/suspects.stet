@@ -9,7 +9,7 @@ import cpu/filters
 import cpu/simd512
 import ./band { Band, inside_bits, load, max_rows }
 import ./bitmap { Bitmap, byte_at, is_inside_mask, is_on, is_set, shows_row }
-import ./closeness { Dot, has_all_joined, is_crowded, is_on_edge }
+import ./closeness { Dot, has_all_joined, is_crowded, is_on_edge, joins }
 import ./crowding { Gap }
 import ./regions { Run, RunLength }
 

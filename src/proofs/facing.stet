@@ -27,23 +27,6 @@ spec fn is_suspect(picture: Bitmap, x: Int, y: Int, radius: Int) -> Bool {
   }
 }
 
-proof fn joins(
-  joined: SpecSet<Dot>,
-  picture: Bitmap,
-  center: Dot,
-  radius: Int,
-  one: Dot,
-  next: Dot,
-) {
-  require has_all_joined(joined, picture, center, radius)
-  claim if joined.has(one)
-      and one.distance(next.x, next.y) <= 1
-      and center.distance(next.x, next.y) <= radius
-      and picture.has_dot(next.x, next.y) {
-    joined.has(next)
-  }
-}
-
 // If an unjoined dot doesn't face the center, it has an unjoined neighbor that's nearer.
 proof fn approaches(
   joined: SpecSet<Dot>,
