@@ -3,11 +3,15 @@
 // A dot on the edge of a line is crowded if another dot is at most `gap` steps from it, straight or
 // diagonal, and no path of dots joins the two within twice that distance. A join that's further off
 // doesn't count, since nearly all the lines of a chart meet somewhere, such as at an axis.
+part proofs/crowding
+
 import masks
 import ./band { Band, load }
+import ./bitmap { Bitmap, has_bit, is_set, takes_lowest_bit }
+import ./closeness { is_crowded }
 import ./flood { beside_unjoined }
-import ./regions { Run }
-import ./suspects
+import ./regions { Run, is_in_runs }
+import ./suspects { has_all_crowded }
 
 // The fewest blank dots that keep two lines apart. The largest is about an inch.
 pub type Gap = Int where 1 <= it <= max_gap
@@ -19,54 +23,107 @@ pub fn margin(gap: Gap) -> Size { 2 * gap }
 pub fn find(rows: Band, gap: Gap) -> regions.BandRegions {
   require rows.margin >= margin(gap)
 
-  var crowded = List<Run>()
-  _ = suspects.find(
-    rows,
-    gap,
-    flood.max_run_length(gap),
-    runs => add_crowded(rows, runs, gap, edit crowded),
-  )
-  regions.group(crowded, rows.top, rows.bottom, gap)
+  regions.group(crowded_runs(rows, gap), rows.top, rows.bottom, gap)
+}
+
+fn crowded_runs(rows: Band, gap: Gap) -> List<Run> {
+  claim has_all_crowded(result, rows, 0, rows.width, gap)
+
+  var crowded = List<Run>(), possible = List<Run>(), offset = suspects.first_offset
+  while offset < rows.stride() {
+    invariant has_all_crowded(crowded, rows, 0, suspects.batch_left(offset, gap), gap)
+
+    offset = suspects.find(rows, gap, offset, flood.max_run_length(gap), edit possible)
+    add_crowded(rows, possible, gap, edit crowded)
+  }
+
+  crowded
 }
 
 // Each step decides most of what the last one left in doubt. The final one takes single dots, for
 // which the two areas are the same, so it's exact.
 fn add_crowded(rows: Band, possible: [Run], gap: Gap, edit crowded: List<Run>) {
+  proved require suspects.are_unbroken(possible, rows.dots(), flood.max_run_length(gap))
+  claim (old crowded).is_prefix_of(crowded), keeps_crowded(crowded, possible, rows.dots(), gap)
+
   var likely = List<Run>()
-  add_marked(possible, beside_unjoined(rows, possible, gap, :common), edit likely)
+  first_marks = beside_unjoined(rows, possible, gap, :common)
+  add_marked(possible, first_marks, edit likely)
+  proof marked_are_kept(likely, possible, first_marks, rows.dots(), gap)
+
   certain = beside_unjoined(rows, likely, gap, :combined)
   add_marked(likely, certain, edit crowded)
+
   doubtful = unmarked_dots(likely, certain)
-  add_marked(doubtful, beside_unjoined(rows, doubtful, gap, :combined), edit crowded)
+  proof are_marked_or_doubted(likely, certain, crowded, doubtful)
+  last_marks = beside_unjoined(rows, doubtful, gap, :combined)
+  add_marked(doubtful, last_marks, edit crowded)
+  proof marked_are_kept(crowded, doubtful, last_marks, rows.dots(), gap)
 }
 
 // Adds the part of each run from its first marked dot to its last, if it has any.
 simd fn add_marked(runs: [Run], marks: [u8], edit found: List<Run>) {
-  for first in 0..runs.size by 64 {
+  proved require marks.size >= runs.size
+  claim (old found).is_prefix_of(found), every i, run in runs { has_marked(found, run, marks[i]) }
+
+  var first = 0
+  while first < runs.size {
+    invariant (old found).is_prefix_of(found),
+      every i, run in runs { i >= first or has_marked(found, run, marks[i]) }
+
     block = load<64>(marks, first)
     var waiting = masks.bitmask_x64(k => block[k] != 0)
     while waiting != 0 {
-      index = first + waiting.trailing_zeros()
-      (Run { y, left, .. }, marked) = (runs[index], marks[index])
-      found.push(Run {
-        y,
-        left: left + marked.leading_zeros(),
-        right: left + 7 - marked.trailing_zeros(),
-      })
+      invariant (old found).is_prefix_of(found)
+      invariant every i, run in runs {
+        i >= first + 64 or has_bit(waiting, i - first) or has_marked(found, run, marks[i])
+      }
 
+      index = first + waiting.trailing_zeros()
+      proof takes_lowest_bit(waiting)
+      found.push(marked_part(runs[index], marks[index]))
       waiting &= waiting - 1
     }
+
+    first += 64
+  }
+}
+
+inline fn marked_part(run: Run, marked: u8) -> Run {
+  claim spans_marks(result, run, marked)
+
+  Run {
+    y: run.y,
+    left: run.left + marked.leading_zeros(),
+    right: run.left + 7 - marked.trailing_zeros(),
   }
 }
 
 fn unmarked_dots(runs: [Run], marks: [u8]) -> List<Run> {
   require marks.size >= runs.size
+  claim every dot in result { dot.left == dot.right },
+    every run in runs { run.right - run.left < 8 }
+  claim every i, run in runs { has_unmarked(result, run, marks[i], 0) }
 
   var dots = List<Run>()
   for index, run in runs {
+    invariant every dot in dots { dot.left == dot.right }
+    invariant every i in 0..index {
+      runs[i].right - runs[i].left < 8 and has_unmarked(dots, runs[i], marks[i], 0)
+    }
+
+    spec earlier = dots
     var rest = ~marks[index] & (u8(0xff) <<% (7 - (run.right - run.left)))
+    prove every i in 0..run.right - run.left + 1 { is_set(marks[index], i) or is_set(rest, i) }
     while rest != 0 {
+      invariant earlier.is_prefix_of(dots), every dot in dots { dot.left == dot.right }
+      invariant has_unmarked(dots, run, marks[index], rest)
+
       x = run.left + 7 - rest.trailing_zeros()
+      prove every i in 0..8 {
+        if is_set(rest, i) { i == x - run.left or is_set(rest & (rest - 1), i) }
+      }
+
       dots.push(Run { y: run.y, left: x, right: x })
       rest &= rest - 1
     }

@@ -15,6 +15,10 @@ pub spec fn Run.is_unbroken(self, picture: Bitmap) -> Bool {
   every x in @left..@right + 1 { picture.has_dot(x, @y) }
 }
 
+pub spec fn is_in_runs(runs: [Run], x: Int, y: Int) -> Bool {
+  any run in runs { run.y == y and run.left <= x <= run.right }
+}
+
 // The rectangle around a group of crowded dots, with its edges. `first_x` is a dot in its top row.
 pub data Region { left: Int, top: Int, right: Int, bottom: Int, first_x: Int }
 

@@ -11,7 +11,7 @@ import ./band { Band, inside_bits, load, max_rows }
 import ./bitmap { Bitmap, byte_at, is_inside_mask, is_on, is_set, shows_row }
 import ./closeness { Dot, has_all_joined, is_crowded, is_on_edge, joins }
 import ./crowding { Gap }
-import ./regions { Run, RunLength }
+import ./regions { Run, RunLength, is_in_runs }
 
 type Words = [u64; 8]
 
@@ -25,16 +25,12 @@ type Marks {
 }
 
 // The byte at which the first strip starts, which is far enough left for any overlap.
-const first_offset = -2
+pub const first_offset = -2
 
 // So few runs stay in the cache while they're tested.
 const batch_runs = 1500
 
-pub spec fn is_in_runs(runs: [Run], x: Int, y: Int) -> Bool {
-  any run in runs { run.y == y and run.left <= x <= run.right }
-}
-
-spec fn has_all_crowded(runs: [Run], rows: Band, left: Int, right: Int, gap: Gap) -> Bool {
+pub spec fn has_all_crowded(runs: [Run], rows: Band, left: Int, right: Int, gap: Gap) -> Bool {
   every y in rows.top..rows.bottom {
     every x in left..right {
       if is_crowded(rows.dots(), x, y, gap) { is_in_runs(runs, x, y) }
@@ -42,54 +38,45 @@ spec fn has_all_crowded(runs: [Run], rows: Band, left: Int, right: Int, gap: Gap
   }
 }
 
-// Passes on batches of unbroken runs of edge dots, and returns a record of them all.
-pub fn find(rows: Band, gap: Gap, max_length: RunLength, visit: fn([Run])) -> ProofOnly<List<Run>> {
-  // It misses no crowded dot.
-  claim has_all_crowded(result, rows, 0, rows.width, gap)
+// The first x that a batch which starts at this byte answers for.
+pub spec fn batch_left(offset: Int, gap: Gap) -> Int { strip_left(offset, step_for(gap)) }
 
-  var found = List<Run>(), offset = first_offset, passed: ProofOnly<List<Run>> = proof_only([])
-  while offset < rows.stride() and gap > 1 {
-    invariant has_all_suspects(passed, rows, 0, strip_left(offset, step_for(gap)), radius_for(gap))
-
-    offset = find_batch(rows, gap, offset, max_length, edit found)
-    visit(found)
-    passed = proof_only(passed + found)
-    found.clear()
-  }
-
-  prove every y in rows.top..rows.bottom {
-    every x in 0..rows.width {
-      if is_crowded(rows.dots(), x, y, gap) { is_in_runs(passed, x, y) }
-    }
-  } by {
-    crowded_is_suspect(rows.dots(), x, y, gap, radius_for(gap))
-  }
-
-  passed
-}
-
-inline fn find_batch(
+// Replaces `found` with a batch of runs of edge dots, and returns where the next batch starts.
+pub fn find(
   rows: Band,
   gap: Gap,
   offset: Int,
   max_length: RunLength,
   edit found: List<Run>,
 ) -> Int {
-  proved require gap > 1
-  claim has_all_suspects(
-    found,
-    rows,
-    strip_left(offset, step_for(gap)),
-    strip_left(result, step_for(gap)),
-    radius_for(gap),
-  )
+  // It misses no crowded dot.
+  claim has_all_crowded(found, rows, batch_left(offset, gap), batch_left(result, gap), gap)
+  claim are_unbroken(found, rows.dots(), max_length)
 
-  match gap {
+  found.clear()
+  next = match gap {
+    1 => rows.stride()
     2 => find_within<2, 7>(rows, offset, max_length, edit found)
     3 => find_within<3, 7>(rows, offset, max_length, edit found)
     4 => find_within<4, 7>(rows, offset, max_length, edit found)
     5..=7 => find_within<7, 6>(rows, offset, max_length, edit found)
     else => find_within<10, 5>(rows, offset, max_length, edit found)
+  }
+
+  prove every y in rows.top..rows.bottom {
+    every x in batch_left(offset, gap)..batch_left(next, gap) {
+      if is_crowded(rows.dots(), x, y, gap) { is_in_runs(found, x, y) }
+    }
+  } by {
+    crowded_is_suspect(rows.dots(), x, y, gap, radius_for(gap))
+  }
+
+  next
+}
+
+pub spec fn are_unbroken(runs: [Run], picture: Bitmap, max_length: Int) -> Bool {
+  every run in runs {
+    0 <= run.right - run.left < max_length and run.is_unbroken(picture)
   }
 }
 
@@ -103,6 +90,8 @@ simd fn find_within<radius, step>(
   edit found: List<Run>,
 ) -> Int {
   require rows.margin > radius, 0 <= rows.bottom - rows.top <= max_rows
+  proved require found.is_empty()
+  claim are_unbroken(found, rows.dots(), max_length)
   claim has_all_suspects(found, rows, strip_left(start, step), strip_left(result, step), radius)
 
   simd512.enable()
@@ -115,17 +104,28 @@ simd fn find_within<radius, step>(
       strip_left(offset, step),
       radius,
     )
+    invariant are_unbroken(found, rows.dots(), max_length)
+    invariant every index in 8 * (rows.bottom - rows.top)..8 * max_rows { marks.words[index] == 0 }
 
     var count = marks.mark_strip<radius, step>(rows, offset)
     spec (marked, earlier) = (marks.words[..8 * (rows.bottom - rows.top)], found)
     while count > 0 {
+      invariant are_unbroken(found, rows.dots(), max_length),
+        marks.has_only_dots(rows.dots(), marked.size, offset, step, rows.top)
       invariant marks.keeps(marked, found, offset, step, rows.top), earlier.is_prefix_of(found)
       invariant every index in 0..marked.size {
         marks.words[index] == 0 or is_listed(marks.used, 0, count, index)
       }
 
-      count =
-        marks.take_runs<step>(proof_only(marked), count, offset, rows.top, max_length, edit found)
+      count = marks.take_runs<step>(
+        proof_only(rows.dots()),
+        proof_only(marked),
+        count,
+        offset,
+        rows.top,
+        max_length,
+        edit found,
+      )
     }
 
     proof marks.finishes_strip(marked, found, rows, offset, step, radius)
@@ -138,6 +138,7 @@ simd fn find_within<radius, step>(
 // Takes one run from each used word, with no branch on the dots. Returns how many words have more.
 inline fn Marks.take_runs<step>(
   edit self,
+  picture: ProofOnly<Bitmap>,
   marked: ProofOnly<List<u64>>,
   count: Int,
   offset: Int,
@@ -145,16 +146,22 @@ inline fn Marks.take_runs<step>(
   max_length: RunLength,
   edit found: List<Run>,
 ) -> Int {
+  proved require are_unbroken(found, picture, max_length),
+    @has_only_dots(picture, marked.size, offset, step, top)
   proved require @keeps(marked, found, offset, step, top)
   proved require every other in 0..marked.size {
     @words[other] == 0 or is_listed(@used, 0, count, other)
   }
 
+  claim are_unbroken(found, picture, max_length),
+    @has_only_dots(picture, marked.size, offset, step, top)
   claim @keeps(marked, found, offset, step, top), (old found).is_prefix_of(found)
   claim every other in 0..marked.size { @words[other] == 0 or is_listed(@used, 0, result, other) }
 
   var kept = 0
   for position in 0..count {
+    invariant are_unbroken(found, picture, max_length),
+      @has_only_dots(picture, marked.size, offset, step, top)
     invariant 0 <= kept <= position,
       @keeps(marked, found, offset, step, top),
       (old found).is_prefix_of(found)
@@ -174,9 +181,9 @@ inline fn Marks.take_runs<step>(
       takes_run(word, marked[index], found, word_left(offset, step, index % 8), run, length)
     }
 
-    found.push(run)
-
     rest = word & ((~u64(0) <<% skipped) <<% length)
+    proof takes_only_dots(word, picture, word_left(offset, step, index % 8), run, length)
+    found.push(run)
     (@words[index], @used[kept]) = (rest, index)
     kept += Int(rest != 0)
   }
@@ -189,11 +196,12 @@ inline fn Marks.mark_strip<radius, step>(edit self, rows: Band, offset: Int) -> 
   spec height = rows.bottom - rows.top
   require 0 <= rows.bottom - rows.top <= max_rows
   claim marks_strip(@words, rows, offset, step, radius, height)
+  claim every index in 8 * height..8 * max_rows { @words[index] == (old @words)[index] }
   claim every index in 0..8 * height { @words[index] == 0 or is_listed(@used, 0, result, index) }
 
   (bytes, stride) = (rows.bytes[..], rows.stride())
   own_bits = ((u64(1) << (8 * step)) - 1) << (32 - 4 * step)
-  prove every i in 32 - 4 * step..32 + 4 * step { is_on(own_bits, i) }
+  prove every i in 0..64 { is_on(own_bits, i) == (32 - 4 * step <= i < 32 + 4 * step) }
   var inside = [u64(0); 8]
   for k in 0..8 { inside[k] = inside_bits(8 * (offset + step * k), rows.width) }
 
@@ -212,6 +220,7 @@ inline fn Marks.mark_strip<radius, step>(edit self, rows: Band, offset: Int) -> 
     invariant place.tracks_faced(faced, rows.top, radius),
       place.tracks_edges(edges, rows.top, radius)
     invariant marks_strip(@words, rows, offset, step, radius, finished)
+    invariant every index in 8 * height..8 * max_rows { @words[index] == (old @words)[index] }
     invariant every index in 0..8 * finished {
       @words[index] == 0 or is_listed(@used, 0, count, index)
     }
@@ -254,8 +263,8 @@ inline fn Marks.store_row(edit self, row: Int, marked: Words, count: Int) -> Int
     @words[index] == 0 or is_listed(@used, 0, count, index)
   }
 
-  claim every index in 0..8 * row + 8 {
-    @words[index] == if index < 8 * row { (old @words)[index] } else { marked[index % 8] }
+  claim every index in 0..8 * max_rows {
+    @words[index] == if index / 8 != row { (old @words)[index] } else { marked[index % 8] }
   }
 
   claim every index in 0..8 * row + 8 { @words[index] == 0 or is_listed(@used, 0, result, index) }

@@ -212,6 +212,13 @@ proof fn Place.adds_to_row(
   }
 }
 
+spec fn are_dots(word: u64, picture: Bitmap, left: Int, y: Int) -> Bool {
+  opaque
+  every i in 0..64 {
+    if is_on(word, i) { picture.has_dot(left + i, y) }
+  }
+}
+
 spec fn has_suspects(
   word: u64,
   picture: Bitmap,
@@ -221,7 +228,10 @@ spec fn has_suspects(
   radius: Int,
 ) -> Bool {
   opaque
-  every i in 32 - 4 * step..32 + 4 * step {
+
+  claim if result { are_dots(word, picture, left, y) }
+
+  are_dots(word, picture, left, y) and every i in 32 - 4 * step..32 + 4 * step {
     if is_suspect(picture, left + i, y, radius) { is_on(word, i) }
   }
 }
@@ -237,10 +247,16 @@ proof fn marks_suspects(
   radius: Int,
 ) {
   require 1 <= radius <= 32 - 4 * step,
-    every i in 32 - 4 * step..32 + 4 * step { is_on(own_bits, i) }
+    every i in 0..64 { is_on(own_bits, i) == (32 - 4 * step <= i < 32 + 4 * step) }
   require has_all_faced(faced, picture, left, y, y + radius + 1, radius),
     shows_edges(edges, picture, left, y)
   claim has_suspects(faced & edges & own_bits, picture, left, y, step, radius)
+
+  prove every i in 0..64 {
+    if is_on(faced & edges & own_bits, i) { picture.has_dot(left + i, y) }
+  } by {
+    prove is_on(edges, i), is_on(own_bits, i), is_on_edge(picture, left + i, y)
+  }
 
   prove every i in radius..64 - radius {
     every from_y in y - radius..y + radius + 1 {
@@ -292,6 +308,41 @@ proof fn takes_run(word: u64, marked: u64, runs: [Run], left: Int, run: Run, len
       is_on(word & ((~u64(0) <<% skipped) <<% length), i)
         or 63 - skipped - length < i <= 63 - skipped
     }
+  }
+}
+
+spec fn Marks.has_only_dots(
+  self,
+  picture: Bitmap,
+  size: Int,
+  offset: Int,
+  step: Int,
+  top: Int,
+) -> Bool {
+  every index in 0..8 * max_rows {
+    @words[index] == 0
+      or (index < size
+        and are_dots(@words[index], picture, word_left(offset, step, index % 8), top + index / 8))
+  }
+}
+
+proof fn takes_only_dots(word: u64, picture: Bitmap, left: Int, run: Run, length: Int) {
+  spec skipped = word.trailing_zeros()
+
+  require skipped < 64,
+    are_dots(word, picture, left, run.y),
+    0 <= length <= min((~(word >> skipped)).trailing_zeros(), 8)
+  require run.right == left + 63 - skipped, run.left == run.right - length + 1
+
+  claim (~(word >> skipped)).trailing_zeros() >= 1, run.is_unbroken(picture)
+  claim are_dots(word & ((~u64(0) <<% skipped) <<% length), picture, left, run.y)
+
+  prove every x in run.left..run.right + 1 { picture.has_dot(x, run.y) } by {
+    prove is_on(word, x - left)
+  }
+
+  prove every i in 0..64 {
+    if is_on(word & ((~u64(0) <<% skipped) <<% length), i) { is_on(word, i) }
   }
 }
 
