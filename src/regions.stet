@@ -1,4 +1,6 @@
 // Groups crowded dots that are within the gap of each other, in each band and then across them.
+part proofs/regions
+
 import leb128
 import masks
 import ./band { load }
@@ -22,11 +24,28 @@ pub spec fn is_in_runs(runs: [Run], x: Int, y: Int) -> Bool {
 // The rectangle around a group of crowded dots, with its edges. `first_x` is a dot in its top row.
 pub data Region { left: Int, top: Int, right: Int, bottom: Int, first_x: Int }
 
+pub spec fn Region.has(self, x: Int, y: Int) -> Bool {
+  @left <= x <= @right and @top <= y <= @bottom
+}
+
+pub spec fn is_in_regions(regions: [Region], x: Int, y: Int) -> Bool {
+  any region in regions { region.has(x, y) }
+}
+
+pub spec fn is_in_packed(parts: [Packed], x: Int, y: Int) -> Bool {
+  any part in parts { is_in_regions(part.held, x, y) }
+}
+
 // Runs in the order of their rows, each with the number of its region.
 type Rim { runs: List<Run> = [], owners: List<Int> = [] }
 
 // The regions of one band, and its runs that are within the gap of another band.
-pub type BandRegions { top: Int, bottom: Int, regions: List<Region> = [], rim: Rim = Rim {} }
+pub type BandRegions {
+  top: Int,
+  bottom: Int,
+  pub readonly regions: List<Region> = [],
+  rim: Rim = Rim {},
+}
 
 // Joins up the bands' regions, from the top. `open` starts at the first one that may still grow. A
 // region's parent is its own index there, or else that of an earlier one that it's part of.
@@ -36,15 +55,35 @@ pub type Merger {
   open: List<Region> = [],
   parents: List<Int> = [],
   rim: Rim = Rim {},
+  is_closed: ProofOnly<List<Bool>> = proof_only([]),
+  pub readonly bands: ProofOnly<List<BandRegions>> = proof_only([]),
 }
+  claim @open.size == @parents.size, is_forest(@parents, @is_closed)
+  // Whatever a band's regions had is in a finished region, or in one that's yet to be finished.
+  claim every added in @bands {
+    every x: Int {
+      every y: Int {
+        if is_in_regions(added.regions, x, y) {
+          is_in_packed(@finished, x, y) or is_in_open(@open, @is_closed, x, y)
+        }
+      }
+    }
+  }
 
 // Some regions in a quarter of the memory, as numbers in LEB128.
-pub type Packed { bytes: List<u8> }
+pub type Packed { bytes: List<u8>, pub readonly held: ProofOnly<List<Region>> }
+  claim @bytes == packed_bytes(@held), every region in @held { region.can_pack() }
 
 const packed_regions = 512
 
 // The runs, which may overlap and be in any order, are those of the rows from `top` up to `bottom`.
 pub simd fn group(unsorted: [Run], top: Int, bottom: Int, gap: Gap) -> BandRegions {
+  claim every x: Int {
+    every y: Int {
+      if is_in_runs(unsorted, x, y) { is_in_regions(result.regions, x, y) }
+    }
+  }
+
   runs = sort_by_row(unsorted, top, bottom)
   var parents = List.filled_by(runs.size, index => index)
   link(runs, gap, (earlier, later) => unite(edit parents, earlier, later))
@@ -52,6 +91,12 @@ pub simd fn group(unsorted: [Run], top: Int, bottom: Int, gap: Gap) -> BandRegio
   // A parent comes before its children, so its entry has become a region's number by their turn.
   var found = BandRegions { top, bottom }
   for index, run in runs {
+    invariant every done in runs[..index] {
+      any held in found.regions {
+        held.top <= done.y <= held.bottom and held.left <= done.left and done.right <= held.right
+      }
+    }
+
     region = Region {
       left: run.left,
       top: run.y,
@@ -76,17 +121,56 @@ pub simd fn group(unsorted: [Run], top: Int, bottom: Int, gap: Gap) -> BandRegio
 
 // A counting sort, which leaves the runs of a row in any order.
 fn sort_by_row(runs: [Run], top: Int, bottom: Int) -> List<Run> {
-  var starts = List.filled(bottom - top + 1, 0)
-  for run in runs { starts[run.y - top + 1] += 1 }
-  for row in 1..starts.size { starts[row] += starts[row - 1] }
+  claim every run in runs { result.has(run) }
 
+  var starts = row_starts(runs, top, bottom)
   var sorted = List.filled(runs.size, Run { y: 0, left: 0, right: 0 })
-  for run in runs {
+  for done, run in runs {
+    invariant every row, start in starts {
+      start == count_above(runs, top + row) + count_in_row(runs[..done], top + row)
+    }
+
+    invariant every i in 0..done { sorted.get(slot_of(runs, i)) == runs[i] }
+
+    prove every i in 0..done { slot_of(runs, i) != slot_of(runs, done) } by {
+      slots_differ(runs, i, done)
+    }
+
     sorted[starts[run.y - top]] = run
+    prove starts[run.y - top] == slot_of(runs, done)
     starts[run.y - top] += 1
   }
 
   sorted
+}
+
+inline fn row_starts(runs: [Run], top: Int, bottom: Int) -> List<Int> {
+  claim every row, start in result { start == count_above(runs, top + row) }
+
+  var starts = List.filled(bottom - top + 1, 0)
+  for done, run in runs {
+    invariant count_above(runs[..done], top - 1) == 0
+    invariant every row, count in starts { count == count_in_row(runs[..done], top + row - 1) }
+
+    starts[run.y - top + 1] += 1
+  }
+
+  proof counts_rows(runs, top - 1, top)
+  for row in 1..starts.size {
+    invariant every other, count in starts {
+      count
+        == if other < row {
+          count_above(runs, top + other)
+        } else {
+          count_in_row(runs, top + other - 1)
+        }
+    }
+
+    proof counts_rows(runs, top + row - 1, top)
+    starts[row] += starts[row - 1]
+  }
+
+  starts
 }
 
 // Passes enough pairs of indexes to link all the runs that are within the gap of each other. The
@@ -126,14 +210,27 @@ inline fn fill_run<T: Plain>(edit columns: [T], length: RunLength, value: T) {
 }
 
 inline fn unite(edit parents: [Int], one: Int, other: Int) {
+  claim every is_closed: List<Bool> {
+    if is_forest(old parents, is_closed) { is_forest(parents, is_closed) }
+  }
+
   (one_root, other_root) = (find_root(edit parents, one), find_root(edit parents, other))
   parents[max(one_root, other_root)] = min(one_root, other_root)
 }
 
 // Also shortens the path, for the next search.
 inline fn find_root(edit parents: [Int], start: Int) -> Int {
+  claim 0 <= result < parents.size, parents[result] == result
+  claim every is_closed: List<Bool> {
+    if is_forest(old parents, is_closed) { is_forest(parents, is_closed) }
+  }
+
   var at = start
   while parents[at] != at {
+    invariant every is_closed: List<Bool> {
+      if is_forest(old parents, is_closed) { is_forest(parents, is_closed) }
+    }
+
     parents[at] = parents[parents[at]]
     at = parents[at]
   }
@@ -144,9 +241,10 @@ inline fn find_root(edit parents: [Int], start: Int) -> Int {
 pub fn Merger.new(gap: Gap) -> Merger { Merger { gap } }
 
 pub simd fn Merger.add(edit self, next: BandRegions) {
+  claim @bands == old @bands + [next]
+
   first_number = @open.size
-  @open.extend(next.regions)
-  for number in first_number..@open.size { @parents.push(number) }
+  @open_regions(next)
 
   var seam = replace(edit @rim, Rim {})
   for index, run in seam.runs {
@@ -160,11 +258,15 @@ pub simd fn Merger.add(edit self, next: BandRegions) {
   }
 
   link(seam.runs, @gap, (earlier, later) => {
+    invariant is_forest(@parents, @is_closed)
+
     unite(edit @parents, seam.owners[earlier], seam.owners[later])
   })
 
   var first_open = @open.size
   for edit owner in @rim.owners {
+    invariant is_forest(@parents, @is_closed)
+
     owner = find_root(edit @parents, owner)
     first_open = min(first_open, owner)
   }
@@ -180,58 +282,184 @@ pub simd fn Merger.add(edit self, next: BandRegions) {
   if 2 * count >= @open.size { @close(count) }
 }
 
+inline fn Merger.open_regions(edit self, next: BandRegions) {
+  claim @bands == old @bands + [next]
+
+  first_number = @open.size
+  @open.extend(next.regions)
+  for number in first_number..@open.size { @parents.push(number) }
+  @is_closed = proof_only(@is_closed + next.regions.map(_ => false))
+  @bands = proof_only(@bands + [next])
+  prove every i, region in next.regions {
+    @open[first_number + i] == region and not @is_closed[first_number + i]
+  }
+}
+
 // Returns the regions in the reading order of their first dots.
 pub fn Merger.finish(take self) -> List<Packed> {
+  claim every added in @bands {
+    every x: Int {
+      every y: Int {
+        if is_in_regions(added.regions, x, y) { is_in_packed(result, x, y) }
+      }
+    }
+  }
+
   @close(@open.size)
   @finished
 }
 
 // Packs the first `count` of the open regions, with any later parts that they have.
 fn Merger.close(edit self, count: Size) {
-  for index, parent in reverse @parents {
-    if parent >= 0 { @open[parent].take_in(@open[index]) }
-  }
+  claim @bands == old @bands, @open.size == old @open.size - count
 
-  var whole = List<Region>()
-  for index in 0..count {
-    if @parents[index] == index { whole.push(@open[index]) }
-  }
-
-  whole.sort_with((one, other) => (one.top, one.first_x) < (other.top, other.first_x))
-  for part in whole.chunks(packed_regions) { @finished.push(Packed.of(part)) }
+  merge_into_roots(edit @open, @parents, @is_closed)
+  pack_roots(@open, @parents, count, edit @finished)
 
   // A part of a finished region is left with a negative parent.
+  spec merged = @open
   @open.remove_range(0, count)
   @parents.remove_range(0, count)
   for edit parent in @parents { parent -= count }
   for edit owner in @rim.owners { owner -= count }
+  proof stays_a_forest(old @parents, @is_closed, count, @parents)
+  @is_closed = proof_only(closed_after(old @parents, count))
+  prove every i in count..merged.size {
+    if (old @parents)[i] == i { @open[i - count] == merged[i] and not @is_closed[i - count] }
+  }
+
+  prove every x: Int {
+    every y: Int {
+      if is_in_roots(merged, old @parents, count, merged.size, x, y) {
+        is_in_open(@open, @is_closed, x, y)
+      }
+    }
+  }
 }
 
-fn Packed.of(regions: [Region]) -> Packed {
-  var bytes = List<u8>()
-  for Region { left, top, right, bottom, first_x } in regions {
-    for number in [left, top, right - left, bottom - top, first_x - left] {
-      leb128.put(edit bytes, u64(number))
+fn merge_into_roots(edit open: [Region], parents: [Int], is_closed: ProofOnly<List<Bool>>) {
+  proved require open.size == parents.size, is_forest(parents, is_closed)
+  claim every x: Int {
+    every y: Int {
+      if is_in_open(old open, is_closed, x, y) { is_in_roots(open, parents, 0, open.size, x, y) }
     }
   }
 
+  for index, parent in reverse parents {
+    invariant every x: Int {
+      every y: Int {
+        if is_in_open(old open, is_closed, x, y) {
+          any i, region in open {
+            not is_closed[i] and (i < index or parents[i] == i) and region.has(x, y)
+          }
+        }
+      }
+    }
+
+    if parent >= 0 { open[parent].take_in(open[index]) }
+  }
+}
+
+fn pack_roots(open: [Region], parents: [Int], count: Size, edit finished: List<Packed>) {
+  claim every x: Int {
+    every y: Int {
+      if is_in_packed(old finished, x, y) or is_in_roots(open, parents, 0, count, x, y) {
+        is_in_packed(finished, x, y)
+      }
+    }
+  }
+
+  var whole = List<Region>()
+  for index in 0..count {
+    invariant every i, region in open {
+      if i < index and parents.get(i) == i { whole.has(region) }
+    }
+
+    if parents[index] == index { whole.push(open[index]) }
+  }
+
+  whole.sort_with((one, other) => (one.top, one.first_x) < (other.top, other.first_x))
+  pack_all(whole, edit finished)
+}
+
+fn pack_all(regions: [Region], edit finished: List<Packed>) {
+  claim (old finished).is_prefix_of(finished),
+    every region in regions {
+      any part in finished { part.held.has(region) }
+    }
+
+  var start = 0
+  while start < regions.size {
+    invariant 0 <= start <= regions.size, (old finished).is_prefix_of(finished)
+    invariant every i in 0..start {
+      any part in finished { part.held.has(regions[i]) }
+    }
+
+    end = min(start + packed_regions, regions.size)
+    finished.push(Packed.of(regions[start..end]))
+    prove every i in start..end { finished[finished.size - 1].held[i - start] == regions[i] }
+    start = end
+  }
+}
+
+fn Packed.of(regions: [Region]) -> Packed {
+  claim result.held == regions
+
+  var bytes = List<u8>()
+  for done, region in regions {
+    invariant bytes == packed_bytes(regions[..done]), every i in 0..done { regions[i].can_pack() }
+
+    region.pack(edit bytes)
+  }
+
   bytes.shrink_to_fit()
-  Packed { bytes }
+  Packed { bytes, held: proof_only(regions) }
+}
+
+inline fn Region.pack(self, edit bytes: List<u8>) {
+  claim bytes == old bytes + @packed(), @can_pack()
+
+  for number in [@left, @top, @right - @left, @bottom - @top, @first_x - @left] {
+    leb128.put(edit bytes, u64(number))
+  }
 }
 
 pub fn Packed.regions(self) -> List<Region> {
+  claim result == @held
+
   var regions = List<Region>(), at = 0
   while at < @bytes.size {
-    (left, top) = (@next_number(edit at), @next_number(edit at))
-    (right, bottom) = (left + @next_number(edit at), top + @next_number(edit at))
-    regions.push(Region { left, top, right, bottom, first_x: left + @next_number(edit at) })
+    invariant regions.is_prefix_of(@held), at == packed_bytes(@held[..regions.size]).size
+
+    proof finds_region(@held, regions.size)
+    regions.push(read_region(@bytes, edit at, proof_only(@held[regions.size])))
   }
 
+  proof if regions.size < @held.size { finds_region(@held, regions.size) }
   regions
 }
 
-inline fn Packed.next_number(self, edit at: Int) -> Int {
-  Int(leb128.read(@bytes, edit at) else panic("Packed.of wrote five numbers for each region"))
+inline fn read_region(bytes: [u8], edit at: Int, expected: ProofOnly<Region>) -> Region {
+  spec size = expected.packed().size
+  proved require expected.can_pack(),
+    0 <= at <= bytes.size - size,
+    bytes[at..at + size] == expected.packed()
+  claim result == expected, at == old at + size
+
+  left = read_number(bytes, edit at, proof_only(expected.left))
+  top = read_number(bytes, edit at, proof_only(expected.top))
+  right = left + read_number(bytes, edit at, proof_only(expected.right - left))
+  bottom = top + read_number(bytes, edit at, proof_only(expected.bottom - top))
+  first_x = left + read_number(bytes, edit at, proof_only(expected.first_x - left))
+  Region { left, top, right, bottom, first_x }
+}
+
+inline fn read_number(bytes: [u8], edit at: Int, expected: ProofOnly<Int>) -> Int {
+  proved require starts_with_number(bytes, at, expected)
+  claim result == expected, at == old at + number_bytes(expected).size
+
+  proof leb128.reads_back(bytes[at..], u64(expected))
+  Int(leb128.read(bytes, edit at) else panic("Packed.of wrote five numbers for each region"))
 }
 
 fn Rim.push(edit self, run: Run, owner: Int) {
@@ -244,4 +472,5 @@ fn Region.take_in(edit self, later: Region) {
   @right = max(@right, later.right)
   @bottom = max(@bottom, later.bottom)
   if later.top == @top { @first_x = min(@first_x, later.first_x) }
+  @top = min(@top, later.top)
 }
