@@ -335,6 +335,7 @@ fn Chart.page(self, grid: Grid, column: Size, row: Size) -> Page {
 
 // For one of the drawing's dots, returns the index of its page and the spot of its cell there.
 pub fn Chart.locate(self, x: Size, y: Size) -> (Size, Spot) {
+  claim result.0 == @page_with(x, y)
   claim every page: Size { @has_point(page, x, y) == (page == result.0) }
   claim result.1.column == x / cell_width - @area(result.0).across.start
   claim result.1.line == y / @settings.cell_height - @area(result.0).down.start
@@ -350,6 +351,7 @@ pub fn Chart.locate(self, x: Size, y: Size) -> (Size, Spot) {
     @has_one_page(page, x, y, across, down)
   }
 
+  proof @finds_page(@first_page(down) + across, x, y)
   (down * @columns.size + across, spot)
 }
 

@@ -79,3 +79,80 @@ pub spec fn is_crowded(picture: Bitmap, x: Int, y: Int, gap: Int) -> Bool {
     any other: Dot { is_near_unjoined(joined, other, picture, x, y, gap) }
   }
 }
+
+// Whether no dot outside the set touches one that's in it.
+pub spec fn is_whole_line(line: SpecSet<Dot>, picture: Bitmap) -> Bool {
+  every one: Dot {
+    every next: Dot {
+      if line.has(one) and one.distance(next.x, next.y) <= 1 and picture.has_dot(next.x, next.y) {
+        line.has(next)
+      }
+    }
+  }
+}
+
+// Wherever two separate lines come within the gap, however thick they are, a dot there is crowded.
+pub proof fn close_lines_are_crowded(
+  line: SpecSet<Dot>,
+  picture: Bitmap,
+  one: Dot,
+  other: Dot,
+  gap: Int,
+) {
+  require is_whole_line(line, picture), line.has(one), not line.has(other)
+  require picture.has_dot(one.x, one.y),
+    picture.has_dot(other.x, other.y),
+    other.distance(one.x, one.y) <= gap
+  decreases (one.x - other.x).abs() + (one.y - other.y).abs()
+  claim any y in min(one.y, other.y)..max(one.y, other.y) + 1 {
+    any x in min(one.x, other.x)..max(one.x, other.x) + 1 { is_crowded(picture, x, y, gap) }
+  }
+
+  if is_on_edge(picture, one.x, one.y) {
+    prove is_near_unjoined(line, other, picture, one.x, one.y, gap)
+    prove is_crowded(picture, one.x, one.y, gap)
+  } else {
+    next = if one.x != other.x {
+      Dot { x: one.x + (other.x - one.x).sign(), y: one.y }
+    } else {
+      Dot { x: one.x, y: one.y + (other.y - one.y).sign() }
+    }
+
+    prove picture.has_dot(next.x, next.y), line.has(next)
+    close_lines_are_crowded(line, picture, next, other, gap)
+  }
+}
+
+// Only the rows within twice the gap matter.
+pub proof fn is_crowded_alike(
+  one: Bitmap,
+  other: Bitmap,
+  top: Int,
+  bottom: Int,
+  x: Int,
+  y: Int,
+  gap: Int,
+) {
+  require one.matches(other, top, bottom),
+    gap >= 1,
+    top + 2 * gap <= y < bottom - 2 * gap,
+    is_crowded(other, x, y, gap)
+  claim is_crowded(one, x, y, gap)
+
+  prove every near_y in y - 2 * gap..y + 2 * gap + 1 {
+    every near_x in x - 2 * gap..x + 2 * gap + 1 {
+      one.has_dot(near_x, near_y) == other.has_dot(near_x, near_y)
+    }
+  } by {
+    bitmap.same_dot(one, other, top, bottom, near_x, near_y)
+  }
+
+  prove is_on_edge(one, x, y)
+  prove every joined: SpecSet<Dot> {
+    every near: Dot {
+      if is_near_unjoined(joined, near, other, x, y, gap) {
+        is_near_unjoined(joined, near, one, x, y, gap)
+      }
+    }
+  }
+}

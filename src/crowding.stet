@@ -20,8 +20,25 @@ pub const max_gap = 10
 // How many rows above and below a band the search looks at.
 pub fn margin(gap: Gap) -> Size { 2 * gap }
 
+// Whether each crowded dot of the rows from `top` up to `bottom` is in one of the regions.
+pub spec fn misses_none(
+  found: regions.BandRegions,
+  picture: Bitmap,
+  top: Int,
+  bottom: Int,
+  gap: Gap,
+) -> Bool {
+  opaque
+  every y in top..bottom {
+    every x in 0..picture.width {
+      if is_crowded(picture, x, y, gap) { regions.is_in_regions(found.regions, x, y) }
+    }
+  }
+}
+
 pub fn find(rows: Band, gap: Gap) -> regions.BandRegions {
   require rows.margin >= margin(gap)
+  claim misses_none(result, rows.dots(), rows.top, rows.bottom, gap)
 
   regions.group(crowded_runs(rows, gap), rows.top, rows.bottom, gap)
 }

@@ -47,12 +47,12 @@ type Failure = bad_input(Text) | lost_output(Text)
 
 // What a run worked out, and a record of what it wrote.
 data Embossed {
-  counts: cuts.Counts,
+  found: survey.Survey,
   laid_out: Chart,
   wanted: Labels,
   planned: List<batches.Batch>,
   unplaced: List<chart.Unplaced>,
-  listing: ProofOnly<List<u8>>,
+  reported: report.Reported,
   pages: batches.Printed,
 }
 
@@ -95,7 +95,7 @@ fn emboss(picture: Source, options: Options) -> Embossed {
   claim if succeeds {
     batches.covers_chart(result.planned, result.laid_out, result.wanted)
       and batches.accounts_for(result.wanted, result.planned, result.unplaced)
-      and result.listing == report.listing(result.unplaced, result.wanted)
+      and result.reported.listing == report.listing(result.unplaced, result.wanted)
   }
 
   // No label on a six-dot page has dot 7 or 8.
@@ -104,17 +104,18 @@ fn emboss(picture: Source, options: Options) -> Embossed {
   // Each break cuts the fewest of the drawing's lines, among the positions that are allowed for it.
   claim every contents: List<u8> {
     if succeeds and picture.holds(contents) {
-      result.counts.are_of(
+      result.found.counts.are_of(
         picture.dots(contents),
         picture.height,
         options.dots / 2,
         options.line_width,
       )
-        and breaks.is_best_split(result.laid_out.columns, result.counts.columns, breaks.Rules {
-          page_length: options.width,
-          min_fill: options.min_fill,
-        })
-        and breaks.is_best_split(result.laid_out.rows, result.counts.lines, breaks.Rules {
+        and breaks.is_best_split(
+          result.laid_out.columns,
+          result.found.counts.columns,
+          breaks.Rules { page_length: options.width, min_fill: options.min_fill },
+        )
+        and breaks.is_best_split(result.laid_out.rows, result.found.counts.lines, breaks.Rules {
           page_length: options.height,
           min_fill: options.min_fill,
         })
@@ -144,6 +145,14 @@ fn emboss(picture: Source, options: Options) -> Embossed {
     }
   }
 
+  // Each crowded dot is inside a rectangle that the report warns of.
+  claim every contents: List<u8> {
+    if succeeds and picture.holds(contents) {
+      survey.warns_of_all(result.found.crowded, picture.dots(contents), picture.height, options.gap)
+        and result.reported.warnings == report.warnings(result.found.crowded, result.laid_out)
+    }
+  }
+
   settings = options.settings()
   rules = survey.Rules {
     cell_height: settings.cell_height,
@@ -162,14 +171,14 @@ fn emboss(picture: Source, options: Options) -> Embossed {
     batches.place_labels(picture, laid_out, wanted, batches.best_size(picture, settings))
 
   // The report comes first, so that it's complete even if the pages' reader goes away.
-  reported = some(report.print(found, laid_out, wanted, unplaced)) catch _ { none }
+  attempt = some(report.print(found, laid_out, wanted, unplaced)) catch _ { none }
   pages = batches.write_pages(picture, laid_out, wanted, planned, options.format) catch e {
     fail Failure.lost_output("the output is incomplete: {e.unquoted()}")
   }
 
   // Only the exit code is likely to get through, and without it a lost warning would go unnoticed.
-  listing = reported else fail Failure.lost_output("the report is incomplete")
-  Embossed { counts: found.counts, laid_out, wanted, planned, unplaced, listing, pages }
+  reported = attempt else fail Failure.lost_output("the report is incomplete")
+  Embossed { found, laid_out, wanted, planned, unplaced, reported, pages }
 }
 
 fn Options.settings(self) -> chart.Settings {

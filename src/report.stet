@@ -7,7 +7,7 @@ import ./cells { cell_width }
 import ./chart { Chart, Unplaced }
 import ./cuts { Axis, Counts }
 import ./labels { Labels, Point }
-import ./regions { Region }
+import ./regions { Packed, Region }
 import ./survey { Survey }
 
 const lines_per_write = 512
@@ -28,18 +28,34 @@ spec fn unplaced_line(entry: Unplaced, wanted: Labels) -> [u8] {
     + " (line {line_number}, at {x},{y}): {entry.reason.message}\n".bytes
 }
 
-// Returns a record of the part that lists the unplaced labels.
-pub fn print(
-  found: Survey,
-  laid_out: Chart,
-  wanted: Labels,
-  unplaced: [Unplaced],
-) -> ProofOnly<List<u8>> {
-  claim if succeeds { result == listing(unplaced, wanted) }
+// The lines that warn of these regions.
+pub spec fn warnings(crowded: [Packed], laid_out: Chart) -> [u8] {
+  crowded.flat_map(part => warning_lines(part.held, laid_out))
+}
+
+spec fn warning_lines(crowded: [Region], laid_out: Chart) -> [u8] {
+  crowded.flat_map(region => warning_line(region, laid_out))
+}
+
+spec fn warning_line(region: Region, laid_out: Chart) -> [u8] {
+  opaque
+  Region { left, top, right, bottom, first_x } = region
+  "warning: lines too close to feel apart from {left},{top} to {right},{bottom}".bytes
+    + ", starting on page {laid_out.page_with(first_x, top) + 1}\n".bytes
+}
+
+// A record of what was written after the layout.
+pub data Reported { warnings: ProofOnly<List<u8>>, listing: ProofOnly<List<u8>> }
+
+pub fn print(found: Survey, laid_out: Chart, wanted: Labels, unplaced: [Unplaced]) -> Reported {
+  claim if succeeds {
+    result.warnings == warnings(found.crowded, laid_out)
+      and result.listing == listing(unplaced, wanted)
+  }
 
   print_layout(found.counts, laid_out)
-  _ = print_parts(found.crowded, part => word_warnings(part.regions(), laid_out))
-  print_unplaced(unplaced, wanted)
+  warned = print_warnings(found.crowded, laid_out)
+  Reported { warnings: warned, listing: print_unplaced(unplaced, wanted) }
 }
 
 // Says how to lay the sheets side by side, and what each break cuts.
@@ -61,15 +77,44 @@ fn print_layout(counts: Counts, laid_out: Chart) {
   }
 }
 
+fn print_warnings(crowded: [Packed], laid_out: Chart) -> ProofOnly<List<u8>> {
+  claim if succeeds { result == warnings(crowded, laid_out) }
+
+  printed = print_parts(crowded, part => word_warnings(part.regions(), laid_out))
+  proof joins_warnings(crowded, printed, laid_out)
+  proof_only(printed.flat_map(text => text))
+}
+
+proof fn joins_warnings(parts: [Packed], texts: [List<u8>], laid_out: Chart) {
+  require texts.size == parts.size,
+    every i in 0..texts.size { texts[i] == warning_lines(parts[i].held, laid_out) }
+  claim texts.flat_map(text => text) == warnings(parts, laid_out)
+
+  if parts.size > 0 {
+    joins_warnings(parts[..parts.size - 1], texts[..texts.size - 1], laid_out)
+  }
+}
+
 fn word_warnings(crowded: [Region], laid_out: Chart) -> Text {
+  claim result == warning_lines(crowded, laid_out)
+
   var text = ""
-  for Region { left, top, right, bottom, first_x } in crowded {
-    (index, _) = laid_out.locate(first_x, top)
-    text.add("warning: lines too close to feel apart from {left},{top} to {right},{bottom}")
-    text.add(", starting on page {index + 1}\n")
+  for done, region in crowded {
+    invariant text == warning_lines(crowded[..done], laid_out)
+
+    add_warning(region, laid_out, edit text)
   }
 
   text
+}
+
+fn add_warning(region: Region, laid_out: Chart, edit text: Text) {
+  claim text.bytes == (old text).bytes + warning_line(region, laid_out)
+
+  Region { left, top, right, bottom, first_x } = region
+  (index, _) = laid_out.locate(first_x, top)
+  text.add("warning: lines too close to feel apart from {left},{top} to {right},{bottom}")
+  text.add(", starting on page {index + 1}\n")
 }
 
 fn print_unplaced(unplaced: [Unplaced], wanted: Labels) -> ProofOnly<List<u8>> {

@@ -131,6 +131,11 @@ pub spec fn Chart.has_point(self, page: Int, x: Int, y: Int) -> Bool {
     and @area(page).down.has(y / @settings.cell_height)
 }
 
+pub spec fn Chart.page_with(self, x: Int, y: Int) -> Int {
+  opaque
+  range_list(0, @page_count()).find_where(page => @has_point(page, x, y)) else 0
+}
+
 // Whether all of a label is on the page that has its point, and is within reach of that.
 pub spec fn Chart.is_by_its_point(self, wanted: Labels, entry: Placed) -> Bool {
   Point { x, y, .. } = wanted.points.get(entry.label) else return false

@@ -1,7 +1,9 @@
 // Goes through a drawing a band at a time, on all cores, for what has to be known before any page.
 import cores
 import ./band { Band }
+import ./bitmap { Bitmap }
 import ./cells { CellHeight, cell_width }
+import ./closeness { is_crowded }
 import ./crowding { Gap }
 import ./cuts { LineWidth }
 import ./drawing { row_bytes }
@@ -23,6 +25,15 @@ pub fn best_band_height(width: Size) -> BandHeight {
   (band_bytes / row_bytes(width)).clamp(min_band_height, band.max_rows)
 }
 
+// Whether each crowded dot of a drawing is inside one of the regions.
+pub spec fn warns_of_all(crowded: [Packed], picture: Bitmap, height: Int, gap: Gap) -> Bool {
+  every y in 0..height {
+    every x in 0..picture.width {
+      if is_crowded(picture, x, y, gap) { regions.is_in_packed(crowded, x, y) }
+    }
+  }
+}
+
 pub fn run(picture: Source, rules: Rules, band_height: BandHeight) -> Survey {
   claim if succeeds {
     result.counts.columns.size == picture.width.ceil_div(cell_width)
@@ -40,9 +51,69 @@ pub fn run(picture: Source, rules: Rules, band_height: BandHeight) -> Survey {
     }
   }
 
+  claim every contents: List<u8> {
+    if succeeds and picture.holds(contents) {
+      warns_of_all(result.crowded, picture.dots(contents), picture.height, rules.gap)
+    }
+  }
+
   tops = List.filled_by(picture.height.ceil_div(band_height), index => index * band_height)
   (tally, merger) = add_up_bands(picture, rules, tops, band_height)
-  Survey { counts: tally.finish(), crowded: merger.finish() }
+  spec bands = merger.bands
+  crowded = merger.finish()
+  prove every contents: List<u8> {
+    if are_searched(bands, picture.dots(contents), picture.height, band_height, rules.gap) {
+      warns_of_all(crowded, picture.dots(contents), picture.height, rules.gap)
+    }
+  } by {
+    bands_have_every_row(bands, picture.dots(contents), picture.height, band_height, rules.gap)
+  }
+
+  Survey { counts: tally.finish(), crowded }
+}
+
+spec fn are_searched(
+  bands: [regions.BandRegions],
+  picture: Bitmap,
+  height: Int,
+  band_height: BandHeight,
+  gap: Gap,
+) -> Bool {
+  bands.size == height.ceil_div(band_height) and every i, found in bands {
+    crowding.misses_none(
+      found,
+      picture,
+      i * band_height,
+      min(i * band_height + band_height, height),
+      gap,
+    )
+  }
+}
+
+proof fn bands_have_every_row(
+  bands: [regions.BandRegions],
+  picture: Bitmap,
+  height: Int,
+  band_height: BandHeight,
+  gap: Gap,
+) {
+  require are_searched(bands, picture, height, band_height, gap)
+  claim every y in 0..height {
+    every x in 0..picture.width {
+      if is_crowded(picture, x, y, gap) {
+        any found in bands { regions.is_in_regions(found.regions, x, y) }
+      }
+    }
+  } by {
+    top = y / band_height * band_height
+    prove crowding.misses_none(
+      bands[y / band_height],
+      picture,
+      top,
+      min(top + band_height, height),
+      gap,
+    )
+  }
 }
 
 fn add_up_bands(
@@ -73,6 +144,21 @@ fn add_up_bands(
     }
   }
 
+  claim if succeeds { result.1.bands.size == tops.size }
+  claim every contents: List<u8> {
+    if succeeds and picture.holds(contents) {
+      every i in 0..result.1.bands.size {
+        crowding.misses_none(
+          result.1.bands[i],
+          picture.dots(contents),
+          tops[i],
+          min(tops[i] + band_height, picture.height),
+          rules.gap,
+        )
+      }
+    }
+  }
+
   cores.fold(
     tops,
     :in_order,
@@ -98,17 +184,28 @@ fn survey_band(
   claim every contents: List<u8> {
     if succeeds and picture.holds(contents) {
       result.0.describes(picture.dots(contents), rules.cell_height, rules.line_width)
+        and crowding.misses_none(result.1, picture.dots(contents), top, bottom, rules.gap)
     }
   }
 
   margin = crowding.margin(rules.gap)
   picture.with_band(top, bottom, margin, rows => {
     counts = cuts.count(rows, rules.cell_height, rules.line_width)
+    crowded = crowding.find(rows, rules.gap)
     prove every contents: List<u8> {
       if rows.dots().matches(picture.dots(contents), top - margin, bottom + margin) {
         counts.describes(picture.dots(contents), rules.cell_height, rules.line_width)
+          and crowding.misses_none(crowded, picture.dots(contents), top, bottom, rules.gap)
       }
     } by {
+      crowding.misses_none_alike(
+        crowded,
+        rows.dots(),
+        picture.dots(contents),
+        top,
+        bottom,
+        rules.gap,
+      )
       counts.describes_alike(
         rows.dots(),
         picture.dots(contents),
@@ -118,6 +215,6 @@ fn survey_band(
       )
     }
 
-    (counts, crowding.find(rows, rules.gap))
+    (counts, crowded)
   })
 }

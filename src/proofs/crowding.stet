@@ -62,3 +62,24 @@ proof fn are_marked_or_doubted(runs: [Run], marks: [u8], kept: [Run], doubted: [
     cases is_set(marks[i], x - run.left)
   }
 }
+
+pub proof fn misses_none_alike(
+  found: regions.BandRegions,
+  one: Bitmap,
+  other: Bitmap,
+  top: Int,
+  bottom: Int,
+  gap: Gap,
+) {
+  require misses_none(found, one, top, bottom, gap),
+    one.matches(other, top - margin(gap), bottom + margin(gap))
+  claim misses_none(found, other, top, bottom, gap)
+
+  prove every y in top..bottom {
+    every x in 0..other.width {
+      if is_crowded(other, x, y, gap) { is_crowded(one, x, y, gap) }
+    }
+  } by {
+    closeness.is_crowded_alike(one, other, top - margin(gap), bottom + margin(gap), x, y, gap)
+  }
+}

@@ -27,6 +27,13 @@ proof fn Chart.has_one_page(self, page: Int, x: Size, y: Size, column: Size, row
   breaks.are_in_order(@rows, @line_count(), page / @columns.size, row)
 }
 
+proof fn Chart.finds_page(self, page: Int, x: Int, y: Int) {
+  require @has_point(page, x, y)
+  claim 0 <= @page_with(x, y) <= page, @has_point(@page_with(x, y), x, y)
+
+  prove range_list(0, @page_count())[page] == page
+}
+
 spec fn Chart.has_handled(
   self,
   picture: Bitmap,
