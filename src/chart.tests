@@ -1,8 +1,7 @@
-import random
 import ./batches
 import ./drawing { Drawing }
 import ./plain
-import ./sketches { Label, count_cuts, scatter, strokes }
+import ./sketches { Label, count_cuts, random_labels, scatter, strokes }
 import ./source { Source }
 
 type Side = Int where 1 <= it <= 60
@@ -84,22 +83,6 @@ test "every dot is embossed once, in its place" (
 ) {
   picture = scatter(width, height, seed)
   expect embossed_dots(emboss(picture, [], paper.settings()), paper) == drawn_dots(picture)
-}
-
-fn random_labels(width: Size, height: Size, seed: u32) -> List<Label> {
-  var rng = random.new(seed), wanted = List<Label>()
-  for line_number in 1..=8 {
-    var text: List<u8> = [63]
-    for _ in 0..rng.below(5) { text.push(u8(rng.below(64))) }
-    wanted.push(Label {
-      line_number,
-      x: rng.below(width + 1),
-      y: rng.below(height + 1),
-      cells: text,
-    })
-  }
-
-  wanted
 }
 
 test "a placed label is whole, on its point's page, and clear of all else there" (

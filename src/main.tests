@@ -1,5 +1,9 @@
 // These tests run the real main on a simulated machine.
 import server/scenarios { CommandResult, run_command, write_file }
+import ./cuts { Counts }
+import ./drawing { Drawing }
+import ./plain
+import ./sketches { Label, random_labels, raw_file, strokes }
 
 const one_page = "1 page, 1 across and 1 down\n"
 
@@ -138,5 +142,116 @@ test "a damaged raw file is refused before anything is written" with scenarios {
     expect on_large_paper("long") == refusal("long: there's more data after the last pixel")
     expect on_large_paper("comment")
       == refusal("comment: there are fewer pixels than the header says")
+  })
+}
+
+test "a raw file is refused wherever it's cut short" with scenarios {
+  with_tool(() => {
+    file = raw_file(strokes(11, 10, 1), "#c\n")
+    for size in 0..file.size {
+      write_file("cut", file[..size])
+      result = on_large_paper("cut")
+      expect result.exit_code == 2 and result.stdout == ""
+    }
+  })
+}
+
+test "a header may end anywhere around the end of the first read" with scenarios {
+  with_tool(() => {
+    picture = strokes(11, 10, 1)
+    write_file("short", raw_file(picture))
+    expected = on_large_paper("short")
+    expect expected.exit_code == 0
+    for size in 4080..4096 {
+      write_file("long", raw_file(picture, "#{"x".repeat(size)}\n"))
+      expect on_large_paper("long") == expected
+    }
+  })
+}
+
+type Side = Int where 1 <= it <= 40
+type Small = Int where 1 <= it <= 10
+
+data Request {
+  width: Small,
+  height: Small,
+  dots: CellDots,
+  min_fill: Percent,
+  line_width: Small,
+  reach: Reach,
+  gap: Small,
+}
+
+// Works out all that the command should write, from the plain versions.
+fn Request.expected(self, picture: Drawing, wanted: [Label]) -> CommandResult {
+  cell_height = @dots / 2
+  counts = Counts {
+    columns: List.filled_by(
+      picture.width.ceil_div(2),
+      at => plain.lines_cut(picture, :x, 2 * at, @line_width),
+    ),
+    lines: List.filled_by(
+      picture.height.ceil_div(cell_height),
+      at => plain.lines_cut(picture, :y, cell_height * at, @line_width),
+    ),
+  }
+
+  lefts = plain.page_starts(counts.columns, @width, @min_fill)
+  tops = plain.page_starts(counts.lines, @height, @min_fill)
+  var stderr = "{(lefts.size * tops.size).with_noun("page", "pages")}, {lefts.size} across and {tops.size} down\n"
+  for at in lefts[1..] {
+    cut = counts.columns[at].with_noun("line", "lines")
+    stderr.add("the break before x={2 * at} cuts {cut}\n")
+  }
+
+  for at in tops[1..] {
+    cut = counts.lines[at].with_noun("line", "lines")
+    stderr.add("the break before y={cell_height * at} cuts {cut}\n")
+  }
+
+  for region in plain.find_crowded(picture, @gap) {
+    row = tops.count(at => cell_height * at <= region.top) - 1
+    number = row * lefts.size + lefts.count(at => 2 * at <= region.first_x)
+    stderr.add("warning: lines too close to feel apart from {region.left},{region.top}")
+    stderr.add(" to {region.right},{region.bottom}, starting on page {number}\n")
+  }
+
+  settings = chart.Settings {
+    page_width: @width,
+    page_height: @height,
+    cell_height,
+    min_fill: @min_fill,
+    reach: @reach,
+  }
+
+  (pages, unplaced) = plain.emboss(picture, Chart.new(counts, settings), wanted, :unicode)
+  for entry in unplaced {
+    label = wanted[entry.label]
+    stderr.add("unplaced label {label.text()} (line {label.line_number}")
+    stderr.add(", at {label.x},{label.y}): {entry.reason.message}\n")
+  }
+
+  CommandResult {
+    exit_code: if unplaced.is_empty() { 0 } else { 1 },
+    stdout: pages.utf8_lossy(),
+    stderr,
+  }
+}
+
+test "all that's written for a raw file matches the plain versions" (
+  width: Side,
+  height: Side,
+  request: Request,
+  seed: u32,
+) with scenarios {
+  (picture, wanted) = (strokes(width, height, seed), random_labels(width, height, seed))
+  with_tool(() => {
+    write_file("raw.pbm", raw_file(picture))
+    write_file("labels", wanted.map(label => label.line()).join(""))
+    paper = "--width {request.width} --height {request.height} --dots {request.dots}"
+    cutting = "--min-fill {request.min_fill} --line-width {request.line_width}"
+    spacing = "--reach {request.reach} --gap {request.gap}"
+    expect run_command("raw.pbm --labels labels {paper} {cutting} {spacing}")
+      == request.expected(picture, wanted)
   })
 }

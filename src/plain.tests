@@ -4,7 +4,9 @@ import ./chart { Chart, Unplaced }
 import ./cuts { Axis, LineWidth }
 import ./drawing { Drawing }
 import ./page { Spot }
+import ./regions { Region }
 import ./sketches { Label }
+import ./crowding
 
 // Counts for a cut just before the column or row of dots at `position`.
 pub fn lines_cut(picture: Drawing, axis: Axis, position: Int, line_width: LineWidth) -> Int {
@@ -148,4 +150,85 @@ pub fn emboss(
 
   for sheet in sheets { sheet.write(encoding, edit output) }
   (output, unplaced)
+}
+
+pub type Dot = (Int, Int)
+
+fn distance(a: Dot, b: Dot) -> Int { max((a.0 - b.0).abs(), (a.1 - b.1).abs()) }
+
+// Returns them in reading order.
+pub fn dots_near(picture: Drawing, center: Dot, radius: Int) -> List<Dot> {
+  var dots = List<Dot>()
+  for y in center.1 - radius..=center.1 + radius {
+    for x in center.0 - radius..=center.0 + radius {
+      if picture.has_dot(x, y) { dots.push((x, y)) }
+    }
+  }
+
+  dots
+}
+
+pub fn all_dots(picture: Drawing) -> List<Dot> {
+  List
+    .filled_by(picture.width * picture.height, at => (at % picture.width, at / picture.width))
+    .filter(((x, y)) => picture.has_dot(x, y))
+}
+
+pub const anywhere = Int.max_value()
+
+// Returns the dots that `start` leads to, without going further from it than `radius`.
+pub fn reachable(picture: Drawing, start: Dot, hop: Int, radius: Int) -> Set<Dot> {
+  var found = Set.of([start]), waiting: List<Dot> = [start]
+  while waiting.pop() is some(dot) {
+    for next in dots_near(picture, dot, hop) {
+      if found.has(next) or distance(start, next) > radius { continue }
+      found.add(next)
+      waiting.push(next)
+    }
+  }
+
+  found
+}
+
+pub fn find_crowded(picture: Drawing, gap: crowding.Gap) -> List<Region> {
+  var crowded = Drawing.blank(picture.width, picture.height)
+  for (x, y) in all_dots(picture) {
+    if [(x - 1, y), (x + 1, y), (x, y - 1), (x, y + 1)].all(dot => picture.has_dot(dot.0, dot.1)) {
+      continue
+    }
+
+    joined = reachable(picture, (x, y), 1, 2 * gap)
+    if dots_near(picture, (x, y), gap).any(dot => not joined.has(dot)) { crowded.raise(x, y) }
+  }
+
+  var regions = List<Region>(), seen = Set<Dot>()
+  for first in all_dots(crowded) {
+    if seen.has(first) { continue }
+    group = reachable(crowded, first, gap, anywhere)
+    seen.add_all(group)
+    (xs, ys) = (group.map(dot => dot.0).sorted(), group.map(dot => dot.1).sorted())
+    last = group.size - 1
+    regions.push(Region {
+      left: xs[0],
+      top: ys[0],
+      right: xs[last],
+      bottom: ys[last],
+      first_x: first.0,
+    })
+  }
+
+  regions
+}
+
+// Returns where each page starts along one axis, given the lines that each break would cut.
+pub fn page_starts(counts: [Int], page_length: Int, min_fill: Int) -> List<Int> {
+  var starts: List<Int> = [0], start = 0
+  while start + page_length < counts.size {
+    longest_first = List.filled_by(page_length, shorter => page_length - shorter)
+    allowed = longest_first.filter(length => 100 * length >= min_fill * page_length)
+    start += allowed.min_by(length => counts[start + length]) else panic("a full page is allowed")
+    starts.push(start)
+  }
+
+  starts
 }

@@ -84,11 +84,42 @@ pub fn grid_of(picture: Drawing, cell_height: CellHeight) -> Grid {
 pub type LabelCells = List<u8> where it.size >= 1
 pub data Label { line_number: Int, x: Int, y: Int, cells: LabelCells }
 
-pub fn Label.line(self) -> Text {
-  var text = "{@x} {@y} "
+pub fn Label.line(self) -> Text { "{@x} {@y} {@text()}\n" }
+
+pub fn Label.text(self) -> Text {
+  var text = ""
   for dots in @cells {
     text.push_char(Char.of(0x2800 + u32(dots)) else panic("not a character"))
   }
 
-  text + "\n"
+  text
+}
+
+pub fn random_labels(width: Size, height: Size, seed: u32) -> List<Label> {
+  var rng = random.new(seed), wanted = List<Label>()
+  for line_number in 1..=8 {
+    var text: List<u8> = [63]
+    for _ in 0..rng.below(5) { text.push(u8(rng.below(64))) }
+    wanted.push(Label {
+      line_number,
+      x: rng.below(width + 1),
+      y: rng.below(height + 1),
+      cells: text,
+    })
+  }
+
+  wanted
+}
+
+// The spare bits at the end of each row are set, as the format allows.
+pub fn raw_file(picture: Drawing, comment: Str = "") -> List<u8> {
+  var file = concat(["P4 {comment}{picture.width} {picture.height}\n"])
+  for y in 0..picture.height {
+    for x in 0..picture.width.round_up(8) {
+      if x % 8 == 0 { file.push(0) }
+      if x >= picture.width or picture.has_dot(x, y) { file[file.size - 1] += u8(0x80 >> (x % 8)) }
+    }
+  }
+
+  file
 }
