@@ -89,3 +89,31 @@ test "a region may run through many of the tallest bands, while later ones are f
 
   expect search(picture, 2, band.max_rows) == plain.find_crowded(picture, 2)
 }
+
+test "every arrangement of nine dots gets just the plain version's warnings" {
+  gap = each(2, 3)
+  var picture = Drawing.blank(7 * 64, 7 * 8)
+  for pattern in 0..512 {
+    for bit in 0..9 {
+      if (pattern >> bit) & 1 == 1 {
+        picture.raise(7 * (pattern % 64) + bit % 3, 7 * (pattern / 64) + bit / 3)
+      }
+    }
+  }
+
+  expect search(picture, gap) == plain.find_crowded(picture, gap)
+}
+
+test "a line that winds to and fro is one line, however many sweeps it takes to follow" {
+  (is_upright, side) = (each(false, true), 2 * max_gap + 1)
+  var picture = Drawing.blank(side, side)
+  for across in 0..side {
+    for along in 0..side {
+      is_turn = along == if across % 4 == 1 { 0 } else { side - 1 }
+      if across % 2 == 1 and not is_turn { continue }
+      if is_upright { picture.raise(across, along) } else { picture.raise(along, across) }
+    }
+  }
+
+  expect search(picture, max_gap).is_empty()
+}

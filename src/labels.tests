@@ -84,3 +84,13 @@ test "a file is read the same in pieces" with Fs, Disk, FileInfo, FileControl = 
   io.save("labels", file)
   expect listed(read("labels", false)) == parse(file, false)
 }
+
+test "no label is lost wherever a piece of the file ends"
+    with Fs, Disk, FileInfo, FileControl = FakeDisk.new() {
+  comment = "#".repeat(piece_bytes - each(0..24))
+  io.save("labels", "{comment}\r\n1 2 ⠁⠃\r\n3 4 ⠉")
+  expect listed(read("labels", false)) == [
+    Label { line_number: 2, x: 1, y: 2, cells: [0x01, 0x03] },
+    Label { line_number: 3, x: 3, y: 4, cells: [0x09] },
+  ]
+}
