@@ -156,14 +156,10 @@ fn deal_labels(
 
   var outside = List<Unplaced>()
   for label, Point { x, y, .. } in wanted.points {
-    invariant are_dealt(jobs, laid_out.rows.size, size),
-      every job in jobs { job.has_its_points(laid_out, wanted) }
     invariant every other: Size { times_dealt(jobs, outside, other) == Int(other < label) }
-    invariant every entry in outside { is_outside(picture, wanted, entry.label) }
 
     if picture.contains(x, y) {
       row = breaks.find_span(laid_out.rows, y / laid_out.settings.cell_height)
-      prove row < laid_out.rows.size, row / size < jobs.size, jobs[row / size].page_rows.has(row)
       prove is_in_rows(laid_out, wanted, jobs[row / size].page_rows, label)
       jobs[row / size].chosen.push(label)
     } else {
@@ -248,19 +244,11 @@ fn gather(
   var batches = List<Batch>(), unplaced = outside
   for index, (placed, left_over) in take outcomes {
     invariant batches.size == index
-    invariant every i, batch in batches {
-      batch.page_rows == jobs[i].page_rows and batch.placed == all[i].0
-    }
 
     invariant every label: Size {
       times_listed(batches, unplaced, label) == times_dealt(jobs[..index], first, label)
     }
 
-    invariant every entry in unplaced {
-      first.has(entry) or any outcome in all { outcome.1.has(entry) }
-    }
-
-    prove jobs[index].is_counted_in(all[index])
     batches.push(Batch { page_rows: jobs[index].page_rows, placed })
     unplaced.append(left_over)
   }

@@ -20,11 +20,6 @@ pub spec fn Bitmap.matches(self, other: Bitmap, top: Int, bottom: Int) -> Bool {
   }
 }
 
-pub proof fn same_dot(one: Bitmap, other: Bitmap, top: Int, bottom: Int, x: Int, y: Int) {
-  require one.matches(other, top, bottom)
-  claim if top <= y < bottom { one.has_dot(x, y) == other.has_dot(x, y) }
-}
-
 pub proof fn finds_dot(picture: Bitmap, x: Int, y: Int, at: Int, i: Int) {
   require x >= 0, at == picture.start + y * picture.stride() + x / 8, i.floor_mod(8) == x % 8
   claim picture.has_dot(x, y) == (x < picture.width and is_set(byte_at(picture.bytes, at), i))

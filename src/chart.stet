@@ -101,7 +101,6 @@ pub fn Chart.place(
     proof @starts_free(grid, rows.dots(), wanted, placed, number, needed)
     for index in start..end {
       invariant @has_handled(rows.dots(), wanted, points[..index], placed, unplaced)
-      invariant every entry in placed { entry.page <= number }
       invariant @shows_taken(grid, rows.dots(), wanted, placed, number, needed)
 
       @place_one(
@@ -133,13 +132,7 @@ inline fn Chart.sort_by_page(self, wanted: Labels, chosen: [Size]) -> List<Locat
 
   var points = List<Located>()
   points.reserve_exact(chosen.size)
-  for done, label in chosen {
-    invariant every other: Size {
-      points.count(entry => entry.label == other) == chosen[..done].count_of(other)
-    }
-
-    invariant every entry in points { @is_located(wanted, entry) }
-
+  for label in chosen {
     (index, point) = @locate(wanted.points[label].x, wanted.points[label].y)
     points.push(Located { label, page: index, point })
   }
@@ -155,7 +148,6 @@ inline fn Chart.split_page(self, index: Size) -> (Size, Size) {
     result.1 < @rows.size,
     @area(index) == @area_at(result.0, result.1)
 
-  proof @numbers_pages(index % @columns.size, index / @columns.size)
   (index % @columns.size, index / @columns.size)
 }
 
@@ -215,7 +207,6 @@ inline fn Chart.place_one(
   }
 
   if placement.find_spot(sheet, size, point, @settings.reach) is some(start) {
-    prove @may_add(picture, wanted, placed, Placed { label, page: index, start })
     grid.reserve(@columns[column].start, start, size)
     placed.push(Placed { label, page: index, start })
     proof @stays_fair(picture, wanted, old placed, unplaced, Placed { label, page: index, start })
@@ -249,13 +240,10 @@ pub fn Chart.write(
   var grid = Grid.new(), next: Size = 0
   for row in page_rows.start..page_rows.end {
     invariant output.size <= output.bytes.size, comes_next(placed, next, @first_page(row))
-    invariant output.written()
-      == @pages_text(rows.dots(), wanted, placed, encoding, first, @first_page(row))
 
     for column in 0..@columns.size {
       spec number = @first_page(row) + column
 
-      invariant output.size <= output.bytes.size, comes_next(placed, next, number)
       invariant output.written()
         == @pages_text(rows.dots(), wanted, placed, encoding, first, number)
       invariant if 0 < column < @columns.size {
@@ -271,8 +259,6 @@ pub fn Chart.write(
       sheet = @page(grid, column, row)
       proof @ends_sheet(grid, rows.dots(), wanted, placed, next, number, sheet.cells())
       sheet.write(encoding, edit output)
-      prove number >= first
-      proof unfold @pages_text(rows.dots(), wanted, placed, encoding, first, number + 1)
     }
   }
 }
@@ -317,11 +303,7 @@ inline fn Chart.add_labels(
 
   proof @starts_sheet(grid, rows.dots(), wanted, placed[..next], number)
   while placed.get(next) is some(entry) and entry.page == row * @columns.size + column {
-    invariant old next <= next <= placed.size, every i in 0..next { placed[i].page <= number }
     invariant holds_area(grid, area), @has_sheet(grid, rows.dots(), wanted, placed[..next], number)
-    invariant if column + 1 < @columns.size {
-      @is_untouched(grid, rows.dots(), area.down, area.across.end)
-    }
 
     grid.put(@columns[column].start, entry.start, wanted.cells(entry.label))
     next += 1

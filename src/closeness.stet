@@ -108,17 +108,13 @@ pub proof fn close_lines_are_crowded(
     any x in min(one.x, other.x)..max(one.x, other.x) + 1 { is_crowded(picture, x, y, gap) }
   }
 
-  if is_on_edge(picture, one.x, one.y) {
-    prove is_near_unjoined(line, other, picture, one.x, one.y, gap)
-    prove is_crowded(picture, one.x, one.y, gap)
-  } else {
+  if not is_on_edge(picture, one.x, one.y) {
     next = if one.x != other.x {
       Dot { x: one.x + (other.x - one.x).sign(), y: one.y }
     } else {
       Dot { x: one.x, y: one.y + (other.y - one.y).sign() }
     }
 
-    prove picture.has_dot(next.x, next.y), line.has(next)
     close_lines_are_crowded(line, picture, next, other, gap)
   }
 }
@@ -142,17 +138,6 @@ pub proof fn is_crowded_alike(
   prove every near_y in y - 2 * gap..y + 2 * gap + 1 {
     every near_x in x - 2 * gap..x + 2 * gap + 1 {
       one.has_dot(near_x, near_y) == other.has_dot(near_x, near_y)
-    }
-  } by {
-    bitmap.same_dot(one, other, top, bottom, near_x, near_y)
-  }
-
-  prove is_on_edge(one, x, y)
-  prove every joined: SpecSet<Dot> {
-    every near: Dot {
-      if is_near_unjoined(joined, near, other, x, y, gap) {
-        is_near_unjoined(joined, near, one, x, y, gap)
-      }
     }
   }
 }

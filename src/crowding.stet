@@ -91,13 +91,11 @@ simd fn add_marked(runs: [Run], marks: [u8], edit found: List<Run>) {
     block = load<64>(marks, first)
     var waiting = masks.bitmask_x64(k => block[k] != 0)
     while waiting != 0 {
-      invariant (old found).is_prefix_of(found)
       invariant every i, run in runs {
         i >= first + 64 or has_bit(waiting, i - first) or has_marked(found, run, marks[i])
       }
 
       index = first + waiting.trailing_zeros()
-      proof takes_lowest_bit(waiting)
       found.push(marked_part(runs[index], marks[index]))
       waiting &= waiting - 1
     }
@@ -124,22 +122,13 @@ fn unmarked_dots(runs: [Run], marks: [u8]) -> List<Run> {
 
   var dots = List<Run>()
   for index, run in runs {
-    invariant every dot in dots { dot.left == dot.right }
-    invariant every i in 0..index {
-      runs[i].right - runs[i].left < 8 and has_unmarked(dots, runs[i], marks[i], 0)
-    }
-
     spec earlier = dots
     var rest = ~marks[index] & (u8(0xff) <<% (7 - (run.right - run.left)))
-    prove every i in 0..run.right - run.left + 1 { is_set(marks[index], i) or is_set(rest, i) }
     while rest != 0 {
       invariant earlier.is_prefix_of(dots), every dot in dots { dot.left == dot.right }
       invariant has_unmarked(dots, run, marks[index], rest)
 
       x = run.left + 7 - rest.trailing_zeros()
-      prove every i in 0..8 {
-        if is_set(rest, i) { i == x - run.left or is_set(rest & (rest - 1), i) }
-      }
 
       dots.push(Run { y: run.y, left: x, right: x })
       rest &= rest - 1

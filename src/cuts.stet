@@ -138,13 +138,7 @@ fn BandCounts.correct(self, contact_tops: [Int], line_width: LineWidth, edit tot
         - correction(@arriving, column, @top - contact_tops[column], line_width)
   }
 
-  for done, piece in @arriving {
-    invariant every column, total in totals {
-      total
-        == (old totals)[column]
-          - correction(@arriving[..done], column, @top - contact_tops[column], line_width)
-    }
-
+  for piece in @arriving {
     totals[piece.column] -= overcount(@top - contact_tops[piece.column], piece.length, line_width)
   }
 }
@@ -154,13 +148,7 @@ fn BandCounts.move_tops(self, edit contact_tops: [Int]) {
     has_moved_top(@leaving, @bottom, column, (old contact_tops)[column], top)
   }
 
-  for done, piece in @leaving {
-    invariant every column, top in contact_tops {
-      has_moved_top(@leaving[..done], @bottom, column, (old contact_tops)[column], top)
-    }
-
-    contact_tops[piece.column] = @bottom - piece.length
-  }
+  for piece in @leaving { contact_tops[piece.column] = @bottom - piece.length }
 }
 
 // Returns by how much the counts for two parts of a contact exceed the count for the whole.
@@ -248,6 +236,8 @@ inline fn follow_cuts<digits>(
 
     invariant at == rows.dots().start + (y - 1) * stride + offset,
       shows_sides(last, rows.dots(), offset, y - 1)
+
+    // Each cut's countdown and total are right for the rows so far.
     invariant follows_all(rows, offset, y, line_width, countdown, totals, unbroken)
 
     spec (was_countdown, were_totals, was_unbroken) = (countdown, totals, unbroken)
@@ -274,11 +264,8 @@ inline fn follow_cuts<digits>(
       }
     } by {
       own = before_column(rows.dots(), 4 * offset + i)
-      prove lane(now[0], i) == own.has_dot_before(y), lane(now[1], i) == own.has_dot_after(y)
       prove lane(last[0], i) == own.has_dot_before(y - 1),
         lane(last[1], i) == own.has_dot_after(y - 1)
-      prove lane(contact, i) == own.has_contact(y)
-      prove lane(cut, i) == ((own.has_contact(y) and lane(due, i)) or own.changes_side(y))
       follows_row(
         own,
         rows.top,
@@ -321,20 +308,7 @@ inline fn count_down<digits>(
   }
 
   for digit in 0..digits {
-    invariant every other in 0..digit {
-      is_next_digit(countdown[other], old countdown, contact, period, other)
-    }
-
-    next = restarted(lowered[digit], contact, ((period - 1) >> digit) & 1 == 1, due)
-    prove every k in 0..64 {
-      next[k] == next_digit(old countdown, contact, period, digit, k)
-    } by {
-      prove lowered[digit][k] == (old countdown)[digit][k] ^ borrows(old countdown, k, digit)
-      unfold next_digit(old countdown, contact, period, digit, k)
-    }
-
-    prove is_next_digit(next, old countdown, contact, period, digit)
-    countdown[digit] = next
+    countdown[digit] = restarted(lowered[digit], contact, ((period - 1) >> digit) & 1 == 1, due)
   }
 
   proof counts_all_down(old countdown, countdown, contact, period, due)
@@ -437,10 +411,6 @@ inline fn add_arriving(rows: Band, offset: Size, unbroken: [u8; 64], edit pieces
 
   columns = crossed_columns(rows, offset, rows.top)
   for done, column in columns {
-    invariant every piece in pieces {
-      piece.length == before_column(rows.dots(), piece.column).first_contact(rows.top, rows.bottom)
-    }
-
     invariant every other: Size {
       pieces.count(piece => piece.column == other)
         == (old pieces).count(piece => piece.column == other) + columns[..done].count_of(other)
@@ -488,7 +458,6 @@ inline fn add_leaving(rows: Band, offset: Size, unbroken: [u8; 64], edit pieces:
       start -= 1
     }
 
-    prove (start >= rows.top) == is_leaving(rows.dots(), column, rows.top, rows.bottom)
     if start >= rows.top { pieces.push(Piece { column, length: rows.bottom - start }) }
   }
 }
@@ -501,7 +470,6 @@ inline fn is_unbroken(rows: Band, offset: Size, unbroken: [u8; 64], column: Size
   }
 
   is_marked = unbroken[column / 4 - offset] & dot_bit(cell_width * column) != 0
-  prove is_marked == lane(unbroken, column - 4 * offset)
   proof cut.finds_last_contact(rows.top, rows.bottom)
   is_marked
 }
@@ -535,9 +503,6 @@ inline fn marked_columns(marks: [u8; 64], offset: Size, width: Size) -> List<Siz
   }
 
   var columns = List<Size>(), waiting = masks.bitmask_x64(k => marks[k] & 0xaa != 0)
-  prove every i in 0..256 {
-    if lane(marks, i) { marks[i / 4] & 0xaa != 0 and has_bit(waiting, i / 4) }
-  }
 
   while waiting != 0 {
     invariant every column: Size {
@@ -563,7 +528,6 @@ inline fn add_columns(marks: u8, first: Size, width: Size, edit columns: List<Si
   }
 
   var bits = marks & 0xaa
-  prove every pair in 0..4 { is_set(bits, 2 * pair) == is_set(marks, 2 * pair) }
   while bits != 0 {
     invariant bits & 0x55 == 0
     invariant every other: Size {
@@ -571,7 +535,6 @@ inline fn add_columns(marks: u8, first: Size, width: Size, edit columns: List<Si
         == (old columns).count_of(other) + Int(is_marked_in(marks, first, width, other))
     }
 
-    proof takes_lowest_cut(bits)
     column = first + (7 - bits.trailing_zeros()) / 2
     if 0 < cell_width * column < width { columns.push(column) }
     bits &= bits - 1
@@ -600,10 +563,6 @@ fn count_lines(rows: Band, cell_height: CellHeight, line_width: LineWidth) -> Li
   for line in rows.top.ceil_div(cell_height)..rows.bottom.ceil_div(cell_height) {
     invariant first + lines.size == line,
       every word in word_count..contacts.size { contacts[word] == 0 }
-    invariant every i, count in lines {
-      count
-        == above_row(rows.dots(), cell_height * (first + i)).lines_cut(0, rows.width, line_width)
-    }
 
     lines.push(count_above(rows, cell_height * line, line_width, inside, combs, edit contacts))
   }
@@ -646,11 +605,6 @@ inline fn count_above(
   claim every word in inside.size..contacts.size { contacts[word] == 0 }
 
   in_words = count_in_words(rows, y, proof_only(line_width), inside, combs, edit contacts)
-  prove every word in inside.size..contacts.size {
-    shows_contacts(contacts[word], cut, 64 * word) and not crosses(cut, 64 * word)
-  } by {
-    is_blank_beyond(cut, 64 * word)
-  }
 
   proof skips_words(cut, inside.size, contacts.size, line_width)
   proof cut.ends_at_edge(64 * inside.size, line_width)
@@ -681,8 +635,6 @@ simd fn count_in_words(
     invariant word % 8 == 0, word <= inside.size, totals.sum() == word_counts(cut, word, line_width)
     invariant shows_row(last_above[7], rows.dots(), 64 * word - 64, y - 1)
     invariant shows_row(last_below[7], rows.dots(), 64 * word - 64, y)
-    invariant every index in 0..word { shows_contacts(contacts[index], cut, 64 * index) }
-    invariant every index in word..contacts.size { contacts[index] == (old contacts)[index] }
 
     above = load_words(proof_only(rows.dots()), proof_only(y - 1), upper, word, inside)
     below = load_words(proof_only(rows.dots()), proof_only(y), lower, word, inside)
@@ -737,11 +689,6 @@ inline fn add_teeth(changes: [u64; 8], contact: [u64; 8], combs: [u64]) -> [u64;
   var marks = changes
   for done, comb in combs {
     invariant every k in 0..8 { marks[k] == changes[k] | teeth(contact[k], combs, done) }
-
-    prove every k in 0..8 {
-      teeth(contact[k], combs, done + 1)
-        == teeth(contact[k], combs, done) | covered_teeth(contact[k], comb)
-    }
 
     for k in 0..8 { marks[k] |= covered_teeth(contact[k], comb) }
   }
@@ -802,17 +749,14 @@ simd fn overcount_between_words(
   claim result == word_excess(cut, contacts.size, line_width)
 
   simd512.enable()
-  proof adds_word(cut, 0, line_width)
   var extra = 0, first: Size = 0, last_word = -1, length = 0
   while first + 65 <= contacts.size {
     invariant first % 64 == 0, -1 <= last_word < first < contacts.size
     invariant extra == word_excess(cut, last_word + 2, line_width),
       length == cut.last_contact(0, 64 * last_word + 64)
-    invariant every index in last_word + 2..first + 1 { not crosses(cut, 64 * index) }
 
     var crossings = crossings_after(proof_only(cut), contacts, first)
     while crossings != 0 {
-      invariant -1 <= last_word < first + 64
       invariant extra == word_excess(cut, last_word + 2, line_width),
         length == cut.last_contact(0, 64 * last_word + 64)
       invariant every index in last_word + 2..first + 1 { not crosses(cut, 64 * index) }
@@ -821,11 +765,6 @@ simd fn overcount_between_words(
       }
 
       word = first + crossings.trailing_zeros()
-      proof takes_lowest_bit(crossings)
-      prove last_word < word, crosses(cut, 64 * (word + 1))
-      prove every index in last_word + 2..word + 1 { not crosses(cut, 64 * index) } by {
-        if index > first { prove not has_bit(crossings, index - first - 1) }
-      }
 
       proof reaches_crossing(cut, last_word, word, contacts[word], contacts[word + 1], line_width)
       tail = (~contacts[word]).trailing_zeros()
@@ -833,10 +772,6 @@ simd fn overcount_between_words(
       extra += overcount(length, (~contacts[word + 1]).leading_zeros(), line_width)
       last_word = word
       crossings &= crossings - 1
-    }
-
-    prove every index in last_word + 2..first + 65 { not crosses(cut, 64 * index) } by {
-      if index > first { prove not has_bit(crossings, index - first - 1) }
     }
 
     first += 64
@@ -870,7 +805,6 @@ inline fn crossings_after(cut: ProofOnly<Cut>, contacts: [u64], first: Size) -> 
         == goes_on(contacts[first + 8 * group + k], contacts[first + 8 * group + k + 1])
     }
 
-    proof adds_byte(crossings, lanes, group)
     crossings |= u64(lanes) << (8 * group)
   }
 

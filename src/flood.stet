@@ -118,6 +118,8 @@ inline fn Windows.flood_all<size>(
   while slot < runs.size {  // A `for` would be unrolled 64 times.
     invariant slot <= runs.size, every i in slot * size..8 * words { @inside[i] == 0xff }
     invariant if is_safe { has_walls(@runs, size, gap) }
+
+    // The windows so far still show their runs.
     invariant every i in 0..slot {
       skipped[i] == runs[i].left - window_left(runs[i], gap)
         and @is_open(i * size, size, rows.dots(), runs[i], gap, radius)
@@ -129,18 +131,15 @@ inline fn Windows.flood_all<size>(
       @stays_open(before, slot * size, i * size, size, rows.dots(), runs[i], gap, radius)
     }
 
-    prove shows_run(@runs, slot * size, size, runs[slot], gap)
     slot += 1
   }
 
-  spec opened = self
   columns = @spread(gap, radius, area)
   marks = @marks(gap, radius)
   bytes = first_bytes<size>(marks, skipped)
   prove every i, run in runs {
     if is_safe { marks_crowded(bytes[i], rows.dots(), run, gap) }
   } by {
-    prove opened.is_open(i * size, size, rows.dots(), run, gap, radius)
     prove @is_open(i * size, size, rows.dots(), run, gap, radius)
     @marks_run(columns, marks, i * size, size, rows.dots(), run, gap, radius, area, bytes[i])
   }
@@ -174,14 +173,6 @@ inline fn Windows.open<size>(
   stride = rows.stride()
   bytes = rows.bytes[rows.start(run.y - radius) + (left >> 3)..][..2 * radius * stride + size]
   for row in 0..2 * radius + 1 {
-    invariant every other in 0..max_side {
-      is_same_outside(@copied[other], (old @copied)[other], at, size)
-    }
-
-    invariant every other in 0..row {
-      is_copy(@copied[other], at, size, rows.dots(), left, run.y - radius + other)
-    }
-
     copy_window<size>(bytes, row * stride, edit @copied[row], at)
     proof copies_row(@copied[row], at, size, rows.dots(), left, run.y - radius + row)
   }
@@ -208,9 +199,7 @@ inline fn copy_window<size>(bytes: [u8], from: Int, edit row: RawRow, at: Size) 
 
 inline fn store_first<size>(edit bytes: RawRow, at: Size, word: u64) {
   claim is_same_outside(bytes, old bytes, at, size)
-  claim every column in 0..8 * size { raw_bit(bytes, at, column) == is_on(word, column) } by {
-    cases column / 8
-  }
+  claim every column in 0..8 * size { raw_bit(bytes, at, column) == is_on(word, column) }
 
   if size == 4 { bytes.store_be32(at, u32(word >> 32)) } else { bytes.store_be64(at, word) }
 }
@@ -228,13 +217,6 @@ inline fn first_bytes<size>(
 
   var bytes = [u8(0); 8 * words / size]
   for k in 0..bytes.size {
-    invariant every done in 0..k {
-      every i in 0..8 {
-        skipped[done] > min(8 * size - 8, 31)
-          or is_set(bytes[done], i) == raw_bit(row, size * done, skipped[done] + i)
-      }
-    }
-
     // A run starts within 2 * max_gap + 7 columns.
     bytes[k] = eight_dots<size>(row, size * k, Int(skipped[k] & 31))
   }
@@ -284,13 +266,8 @@ inline fn Windows.spread(edit self, gap: Gap, radius: Int, area: Area) -> ProofO
   if area is :common {
     _ = sweep(@dots, edit @joined, 0, 1, radius + gap + 1)
   } else {
-    spec before = @joined
     while sweep(@dots, edit @joined, 0, 1, side)
-        and sweep(@dots, edit @joined, side - 1, -1, side) {
-      invariant every probe: Probe {
-        if probe.side == side and probe.is_sound(@dots, before) { probe.is_sound(@dots, @joined) }
-      }
-    }
+      and sweep(@dots, edit @joined, side - 1, -1, side) {}
   }
 
   proof_only(columns)

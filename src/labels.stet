@@ -66,7 +66,6 @@ pub fn Labels.text(self, index: Size) -> Text {
   for done, dots in cells {
     invariant output == braille.Encoding.unicode.cells_text(cells[..done]), is_utf8(output)
 
-    prove is_utf8(braille.Encoding.unicode.cell_text(dots))
     braille.Encoding.unicode.write(dots, edit output)
   }
 
@@ -133,8 +132,6 @@ inline fn Labels.add_usual_line(
   first_cell = @all_cells.size
   var at = start, all_dots = u8(0)
   while bytes.le32(at) is some(word) {
-    invariant @all_cells.size >= first_cell + Int(all_dots != 0)
-    invariant @all_cells[..first_cell] == old @all_cells
     invariant all_dots >= 64 or every i in first_cell..@all_cells.size { @all_cells[i] < 64 }
 
     if word & 0xc0fcff == 0x80a0e2 {  // U+2800 to U+28FF

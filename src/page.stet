@@ -78,7 +78,6 @@ pub simd fn Grid.fill(
   @lines.truncate(down.end - down.start)
   @lines.grow_to(down.end - down.start, [])
   for index, edit line in @lines {
-    invariant every other in @lines { has_blank_slack(other) }
     invariant every done in 0..index {
       if needed.has(down.start + done) {
         @lines[done].size == size + slack and every i in 0..size {
@@ -238,8 +237,6 @@ pub inline fn Page.last_taken(self, line: Size, start: Int, end: Int) -> Int? {
   first = max(start, 0)
   var stop = min(end, @width)
   while first < stop {
-    invariant stop <= end and every column in stop..end { not @is_taken(column, line) }
-
     from = max(stop - 64, first)
     taken = @taken_bits(line, from, stop)
     proof highest_bit_is_set(taken)
@@ -357,11 +354,11 @@ inline fn Page.store_narrow(self, encoding: Encoding, edit text: [u8]) -> Size {
   spec var done = 0
   while waiting != 0 {
     invariant 0 <= done <= @lines.size, index == max(done - 1, 0), cell_count >= 0
-    invariant done == 0 or used_width(@cells()[done - 1]) > 0
     invariant every k in 0..vector_lines {
       ((waiting >> k) & 1 == 1) == (k >= done and used[k] != 0)
     }
 
+    // The lines so far are written, and are followed by line ends for all the rest.
     invariant is_padded(encoding, text, @cells(), done, cell_count)
 
     index = waiting.trailing_zeros()
@@ -373,9 +370,7 @@ inline fn Page.store_narrow(self, encoding: Encoding, edit text: [u8]) -> Size {
     spec done = index + 1
   }
 
-  prove every k in done..vector_lines { used[k] == 0 }
   proof @ends_at(done)
-  proof skips_blank_lines(encoding, text, @cells(), done, index + 1, cell_count)
   (index + 1) * encoding.line_end.size + encoding.cell_bytes * cell_count
 }
 
@@ -390,10 +385,8 @@ inline fn Page.used_in_lines(self) -> [u64; vector_lines] {
   var used = [u64(0); vector_lines]
   for index, line in @lines {
     invariant every k in 0..index { used[k].bit_width() == used_width(@cells()[k]) }
-    invariant every k in index..vector_lines { used[k] == 0 }
 
     if line.size >= left + slack { used[index] = used_bits(load<64>(line, left)) & on_page }
-    prove every k in 0..64 { has_bit(used[index], k) == (@cell(k, index) != 0) }
     proof @last_used(index, 0, used[index])
   }
 
@@ -420,17 +413,8 @@ inline fn Page.store_line(
   at = earlier_ends + encoding.cell_bytes * cell_count
   @store_block(encoding, index, 0, load<64>(@lines[index], @left), at, edit text)
   cell_count += size
-  spec stored = text
   store(edit text, earlier_ends + encoding.cell_bytes * cell_count, line_ends)
-  proof encoding.keeps_cells(stored, text, at, @cells()[index], size)
-  prove encoding.has_line_ends(text, at + encoding.cell_bytes * size, vector_lines)
   proof encoding.adds_line(old text, text, at, @cells(), index)
-  proof encoding.has_other_line_ends(
-    text,
-    at + encoding.cell_bytes * size,
-    vector_lines,
-    vector_lines - index - 1,
-  )
 }
 
 // Stores the cells from `column` on, of a line whose text starts at `at`.
@@ -451,12 +435,8 @@ inline fn Page.store_block(
   claim at <= text.size, text[..at] == (old text)[..at]
 
   encoding.store_cells(block, edit text, at + encoding.cell_bytes * column)
-  proof encoding.keeps_cells(old text, text, at, @cells()[index], column)
   prove every k in column..min(column + vector_cells, @width) {
     encoding.has_cell(text, at, k, @cells()[index][k])
-  } by {
-    prove block[k - column] == @cells()[index][k]
-    prove encoding.has_cell(text, at + encoding.cell_bytes * column, k - column, block[k - column])
   }
 }
 
@@ -466,9 +446,7 @@ inline fn Page.store_any(self, encoding: Encoding, edit text: [u8]) -> Size {
 
   var at = 0, end: Int = encoding.line_end.size
   spec var kept = 0
-  proof encoding.has_no_lines(text, @cells())
   for index in 0..@lines.size {
-    invariant encoding.has_lines(text, at, @cells(), index)
     invariant 0 <= kept <= index, kept == 0 or used_width(@cells()[kept - 1]) > 0
     invariant every k in kept..index { used_width(@cells()[k]) == 0 }
     invariant if index == 0 {
@@ -480,9 +458,7 @@ inline fn Page.store_any(self, encoding: Encoding, edit text: [u8]) -> Size {
     spec (before, start) = (text, at)
     used = @store_wide_line(encoding, index, at, edit text)
     at += encoding.cell_bytes * used
-    spec stored = text
     encoding.store_line_end(edit text, at)
-    proof encoding.keeps_cells(stored, text, start, @cells()[index], used)
     proof encoding.adds_line(before, text, start, @cells(), index)
     at += encoding.line_end.size
     if used > 0 {
@@ -491,7 +467,6 @@ inline fn Page.store_any(self, encoding: Encoding, edit text: [u8]) -> Size {
     }
   }
 
-  proof @ends_at(kept)
   end
 }
 
@@ -510,7 +485,6 @@ inline fn Page.store_wide_line(
   line = @lines[index]
   var used = 0, column = 0
   while column < @stored_width(line) {
-    invariant text[..at] == (old text)[..at]
     invariant encoding.has_cells(text, at, @cells()[index], min(column, @width))
     invariant used >= 0, used == 0 or @cell(used - 1, index) != 0
     invariant every k in used..column { @cell(k, index) == 0 }

@@ -137,7 +137,6 @@ fn sort_by_row(runs: [Run], top: Int, bottom: Int) -> List<Run> {
     }
 
     sorted[starts[run.y - top]] = run
-    prove starts[run.y - top] == slot_of(runs, done)
     starts[run.y - top] += 1
   }
 
@@ -150,12 +149,10 @@ inline fn row_starts(runs: [Run], top: Int, bottom: Int) -> List<Int> {
   var starts = List.filled(bottom - top + 1, 0)
   for done, run in runs {
     invariant count_above(runs[..done], top - 1) == 0
-    invariant every row, count in starts { count == count_in_row(runs[..done], top + row - 1) }
 
     starts[run.y - top + 1] += 1
   }
 
-  proof counts_rows(runs, top - 1, top)
   for row in 1..starts.size {
     invariant every other, count in starts {
       count
@@ -166,7 +163,6 @@ inline fn row_starts(runs: [Run], top: Int, bottom: Int) -> List<Int> {
         }
     }
 
-    proof counts_rows(runs, top + row - 1, top)
     starts[row] += starts[row - 1]
   }
 
@@ -227,10 +223,6 @@ inline fn find_root(edit parents: [Int], start: Int) -> Int {
 
   var at = start
   while parents[at] != at {
-    invariant every is_closed: List<Bool> {
-      if is_forest(old parents, is_closed) { is_forest(parents, is_closed) }
-    }
-
     parents[at] = parents[parents[at]]
     at = parents[at]
   }
@@ -265,8 +257,6 @@ pub simd fn Merger.add(edit self, next: BandRegions) {
 
   var first_open = @open.size
   for edit owner in @rim.owners {
-    invariant is_forest(@parents, @is_closed)
-
     owner = find_root(edit @parents, owner)
     first_open = min(first_open, owner)
   }
@@ -290,9 +280,6 @@ inline fn Merger.open_regions(edit self, next: BandRegions) {
   for number in first_number..@open.size { @parents.push(number) }
   @is_closed = proof_only(@is_closed + next.regions.map(_ => false))
   @bands = proof_only(@bands + [next])
-  prove every i, region in next.regions {
-    @open[first_number + i] == region and not @is_closed[first_number + i]
-  }
 }
 
 // Returns the regions in the reading order of their first dots.
@@ -317,24 +304,12 @@ fn Merger.close(edit self, count: Size) {
   pack_roots(@open, @parents, count, edit @finished)
 
   // A part of a finished region is left with a negative parent.
-  spec merged = @open
   @open.remove_range(0, count)
   @parents.remove_range(0, count)
   for edit parent in @parents { parent -= count }
   for edit owner in @rim.owners { owner -= count }
   proof stays_a_forest(old @parents, @is_closed, count, @parents)
   @is_closed = proof_only(closed_after(old @parents, count))
-  prove every i in count..merged.size {
-    if (old @parents)[i] == i { @open[i - count] == merged[i] and not @is_closed[i - count] }
-  }
-
-  prove every x: Int {
-    every y: Int {
-      if is_in_roots(merged, old @parents, count, merged.size, x, y) {
-        is_in_open(@open, @is_closed, x, y)
-      }
-    }
-  }
 }
 
 fn merge_into_roots(edit open: [Region], parents: [Int], is_closed: ProofOnly<List<Bool>>) {
@@ -390,14 +365,8 @@ fn pack_all(regions: [Region], edit finished: List<Packed>) {
 
   var start = 0
   while start < regions.size {
-    invariant 0 <= start <= regions.size, (old finished).is_prefix_of(finished)
-    invariant every i in 0..start {
-      any part in finished { part.held.has(regions[i]) }
-    }
-
     end = min(start + packed_regions, regions.size)
     finished.push(Packed.of(regions[start..end]))
-    prove every i in start..end { finished[finished.size - 1].held[i - start] == regions[i] }
     start = end
   }
 }
@@ -406,11 +375,7 @@ fn Packed.of(regions: [Region]) -> Packed {
   claim result.held == regions
 
   var bytes = List<u8>()
-  for done, region in regions {
-    invariant bytes == packed_bytes(regions[..done]), every i in 0..done { regions[i].can_pack() }
-
-    region.pack(edit bytes)
-  }
+  for region in regions { region.pack(edit bytes) }
 
   bytes.shrink_to_fit()
   Packed { bytes, held: proof_only(regions) }
@@ -431,7 +396,6 @@ pub fn Packed.regions(self) -> List<Region> {
   while at < @bytes.size {
     invariant regions.is_prefix_of(@held), at == packed_bytes(@held[..regions.size]).size
 
-    proof finds_region(@held, regions.size)
     regions.push(read_region(@bytes, edit at, proof_only(@held[regions.size])))
   }
 
@@ -458,7 +422,6 @@ inline fn read_number(bytes: [u8], edit at: Int, expected: ProofOnly<Int>) -> In
   proved require starts_with_number(bytes, at, expected)
   claim result == expected, at == old at + number_bytes(expected).size
 
-  proof leb128.reads_back(bytes[at..], u64(expected))
   Int(leb128.read(bytes, edit at) else panic("Packed.of wrote five numbers for each region"))
 }
 

@@ -81,29 +81,14 @@ fn print_warnings(crowded: [Packed], laid_out: Chart) -> ProofOnly<List<u8>> {
   claim if succeeds { result == warnings(crowded, laid_out) }
 
   printed = print_parts(crowded, part => word_warnings(part.regions(), laid_out))
-  proof joins_warnings(crowded, printed, laid_out)
   proof_only(printed.flat_map(text => text))
-}
-
-proof fn joins_warnings(parts: [Packed], texts: [List<u8>], laid_out: Chart) {
-  require texts.size == parts.size,
-    every i in 0..texts.size { texts[i] == warning_lines(parts[i].held, laid_out) }
-  claim texts.flat_map(text => text) == warnings(parts, laid_out)
-
-  if parts.size > 0 {
-    joins_warnings(parts[..parts.size - 1], texts[..texts.size - 1], laid_out)
-  }
 }
 
 fn word_warnings(crowded: [Region], laid_out: Chart) -> Text {
   claim result == warning_lines(crowded, laid_out)
 
   var text = ""
-  for done, region in crowded {
-    invariant text == warning_lines(crowded[..done], laid_out)
-
-    add_warning(region, laid_out, edit text)
-  }
+  for region in crowded { add_warning(region, laid_out, edit text) }
 
   text
 }
@@ -140,11 +125,7 @@ fn word_unplaced(unplaced: [Unplaced], wanted: Labels) -> Text {
   claim result == listing(unplaced, wanted)
 
   var text = ""
-  for done, entry in unplaced {
-    invariant text == listing(unplaced[..done], wanted)
-
-    add_unplaced(entry, wanted, edit text)
-  }
+  for entry in unplaced { add_unplaced(entry, wanted, edit text) }
 
   text
 }

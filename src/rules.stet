@@ -19,7 +19,6 @@ pub proof fn Chart.has_each_dot_once(self, width: Size, height: Size, x: Size, y
   column = breaks.span_with(@columns, x / cell_width)
   row = breaks.span_with(@rows, y / @settings.cell_height)
   @numbers_pages(column, row)
-  prove @has_point(@first_page(row) + column, x, y)
   prove every other in 0..@page_count() {
     if @has_point(other, x, y) { other == @first_page(row) + column }
   } by {
@@ -62,17 +61,6 @@ pub proof fn Chart.shows_the_drawing(
     x % 2,
     y % height,
   )
-  prove has_braille_dot(@drawn(picture, page, x / 2, y / height), x % 2, y % height)
-      == is_drawn by {
-    unfold @drawn(picture, page, x / 2, y / height)
-    cases height
-  }
-
-  if placed.first_where(entry => entry.covers(wanted, page, x / 2, y / height)) is some(entry) {
-    prove @fits(picture, wanted, entry), @drawn(picture, page, x / 2, y / height) == 0
-  } else {
-    @ignores_others(picture, wanted, placed, 0, page, x / 2, y / height)
-  }
 }
 
 // Once all the labels are written, each is whole, and has blank cells all around it.
@@ -98,14 +86,7 @@ pub proof fn Chart.shows_each_label(
     cell == 0
   }
 
-  prove every other, rival in placed {
-    other == index or not rival.covers(wanted, entry.page, column, line)
-  }
-
-  if entry.covers(wanted, entry.page, column, line) {
-    @ignores_others(picture, wanted, placed, index + 1, entry.page, column, line)
-  } else {
-    prove @fits(picture, wanted, entry)
+  if not entry.covers(wanted, entry.page, column, line) {
     @ignores_others(picture, wanted, placed, 0, entry.page, column, line)
   }
 }

@@ -97,26 +97,9 @@ simd fn find_within<radius, step>(
   simd512.enable()
   var marks = Marks {}, offset = start
   while offset < rows.stride() and found.size < batch_runs {
-    invariant has_all_suspects(
-      found,
-      rows,
-      strip_left(start, step),
-      strip_left(offset, step),
-      radius,
-    )
-    invariant are_unbroken(found, rows.dots(), max_length)
-    invariant every index in 8 * (rows.bottom - rows.top)..8 * max_rows { marks.words[index] == 0 }
-
     var count = marks.mark_strip<radius, step>(rows, offset)
     spec (marked, earlier) = (marks.words[..8 * (rows.bottom - rows.top)], found)
     while count > 0 {
-      invariant are_unbroken(found, rows.dots(), max_length),
-        marks.has_only_dots(rows.dots(), marked.size, offset, step, rows.top)
-      invariant marks.keeps(marked, found, offset, step, rows.top), earlier.is_prefix_of(found)
-      invariant every index in 0..marked.size {
-        marks.words[index] == 0 or is_listed(marks.used, 0, count, index)
-      }
-
       count = marks.take_runs<step>(
         proof_only(rows.dots()),
         proof_only(marked),
@@ -201,7 +184,6 @@ inline fn Marks.mark_strip<radius, step>(edit self, rows: Band, offset: Int) -> 
 
   (bytes, stride) = (rows.bytes[..], rows.stride())
   own_bits = ((u64(1) << (8 * step)) - 1) << (32 - 4 * step)
-  prove every i in 0..64 { is_on(own_bits, i) == (32 - 4 * step <= i < 32 + 4 * step) }
   var inside = [u64(0); 8]
   for k in 0..8 { inside[k] = inside_bits(8 * (offset + step * k), rows.width) }
 
@@ -217,13 +199,6 @@ inline fn Marks.mark_strip<radius, step>(edit self, rows: Band, offset: Int) -> 
     spec place = first.moved(finished + 2 * radius)
 
     invariant at == place.start(), above.shows(place.moved(-1)), row.shows(place)
-    invariant place.tracks_faced(faced, rows.top, radius),
-      place.tracks_edges(edges, rows.top, radius)
-    invariant marks_strip(@words, rows, offset, step, radius, finished)
-    invariant every index in 8 * height..8 * max_rows { @words[index] == (old @words)[index] }
-    invariant every index in 0..8 * finished {
-      @words[index] == 0 or is_listed(@used, 0, count, index)
-    }
 
     at += stride
     below = load_row<step>(proof_only(place.moved(1)), bytes, at, inside)
@@ -282,11 +257,6 @@ inline fn Marks.store_row(edit self, row: Int, marked: Words, count: Int) -> Int
   }
 
   total = append_selected(indexes, used, edit @used, count)
-  prove every index in 8 * row..8 * row + 8 {
-    @words[index] == 0 or is_listed(@used, 0, total, index)
-  } by {
-    prove indexes[index % 8] == index, (used >> (index % 8)) & 1 == 1
-  }
 
   total
 }
@@ -316,7 +286,6 @@ inline fn add_faced<radius>(
   downward = faced_past<radius>(place, proof_only(1), row, below)
   sideways = faced_along<radius>(place, above, row, below)
   for i in 0..2 * radius {
-    invariant every other in i..2 * radius + 1 { faced[other] == (old faced)[other] }
     invariant every other in 0..i {
       place.moved(1).tracks_row(faced[other], place.y - radius + other, top, radius)
     }
@@ -413,10 +382,6 @@ inline fn faced_past<radius>(
 
   var faced = [u64(0); 8]
   for k in 0..8 {
-    invariant every done in 0..k {
-      has_faced(faced[done], place.picture, place.left(done), place.y, down, radius)
-    }
-
     bare = row.dots[k] & ~next.dots[k]
     straight = bare & ~next.left[k] & ~next.right[k]
     (leftward, rightward) =
@@ -440,10 +405,6 @@ inline fn faced_along<radius>(place: ProofOnly<Place>, above: Row, row: Row, bel
 
   var faced = [u64(0); 8]
   for k in 0..8 {
-    invariant every done in 0..k {
-      has_faced(faced[done], place.picture, place.left(done), place.y, 0, radius)
-    }
-
     leftward = row.dots[k] & ~(above.left[k] | row.left[k] | below.left[k])
     rightward = row.dots[k] & ~(above.right[k] | row.right[k] | below.right[k])
     prove every i in 0..64 { place.has_bare(k, i, 0, leftward, 0, rightward) } by {

@@ -111,8 +111,6 @@ proof fn Batch.has_same_text(
   claim laid_out.pages_text(one, wanted, @placed, encoding, first, end)
     == laid_out.pages_text(other, wanted, @placed, encoding, first, end)
 
-  unfold laid_out.pages_text(one, wanted, @placed, encoding, first, end)
-  unfold laid_out.pages_text(other, wanted, @placed, encoding, first, end)
   if first < end {
     @has_same_text(laid_out, one, other, wanted, encoding, end - 1)
     laid_out.is_in_rows(@page_rows, end - 1)
@@ -125,42 +123,15 @@ proof fn Batch.has_same_text(
       every column in 0..area.width { sheet[line][column] == other_sheet[line][column] }
     } by {
       is_drawn_alike(laid_out, one, other, lines_of(laid_out, @page_rows), end - 1, column, line)
-      is_finished_alike(laid_out, one, other, wanted, @placed, end - 1, column, line)
     }
-
-    prove every line in 0..area.height { sheet[line] == other_sheet[line] }
-    prove sheet == other_sheet
-  }
-}
-
-proof fn is_finished_alike(
-  laid_out: Chart,
-  one: Bitmap,
-  other: Bitmap,
-  wanted: Labels,
-  placed: [Placed],
-  page: Int,
-  column: Int,
-  line: Int,
-) {
-  require laid_out.drawn(one, page, column, line) == laid_out.drawn(other, page, column, line)
-  claim laid_out.finished(one, wanted, placed, page, column, line)
-    == laid_out.finished(other, wanted, placed, page, column, line)
-
-  if placed.size > 0 {
-    is_finished_alike(laid_out, one, other, wanted, placed[..placed.size - 1], page, column, line)
   }
 }
 
 proof fn Job.has_chosen(self, outcome: Outcome) {
   require @is_counted_in(outcome)
-  claim every entry in outcome.0 { @chosen.has(entry.label) } by {
-    prove mentions(outcome.0, outcome.1, entry.label) > 0
-  }
+  claim every entry in outcome.0 { @chosen.has(entry.label) }
 
-  claim every entry in outcome.1 { @chosen.has(entry.label) } by {
-    prove mentions(outcome.0, outcome.1, entry.label) > 0
-  }
+  claim every entry in outcome.1 { @chosen.has(entry.label) }
 }
 
 proof fn Job.stays_in_its_rows(
@@ -180,8 +151,6 @@ proof fn Job.stays_in_its_rows(
   prove every entry in outcome.0 {
     laid_out.first_page(@page_rows.start) <= entry.page < laid_out.first_page(@page_rows.end)
   } by {
-    prove is_in_rows(laid_out, wanted, @page_rows, entry.label),
-      laid_out.is_by_its_point(wanted, entry)
     laid_out.is_in_rows(@page_rows, entry.page)
   }
 }
@@ -203,7 +172,6 @@ proof fn fits_alike(
 
   if laid_out.is_by_its_point(wanted, entry) {
     laid_out.is_in_rows(page_rows, entry.page)
-    prove laid_out.first_page(page_rows.start) <= entry.page < laid_out.first_page(page_rows.end)
     prove every line in entry.start.line - 1..entry.start.line + 2 {
       every column in entry.start.column - 1..entry.end(wanted) + 1 {
         laid_out.drawn(one, entry.page, column, line)
@@ -230,19 +198,11 @@ proof fn Job.needs_only_its_lines(
   require @is_counted_in(outcome), laid_out.is_fair(one, wanted, outcome.0, outcome.1)
   claim laid_out.is_fair(other, wanted, outcome.0, outcome.1)
 
-  @has_chosen(outcome)
-  unfold laid_out.is_fair(one, wanted, outcome.0, outcome.1)
   prove every entry: Placed {
     if @chosen.has(entry.label) {
       laid_out.fits(one, wanted, entry) == laid_out.fits(other, wanted, entry)
     }
   } by {
     fits_alike(laid_out, one, other, wanted, @page_rows, lines, entry)
-  }
-
-  prove every entry in outcome.1 {
-    laid_out.has_no_spot(other, wanted, outcome.0, entry.label)
-  } by {
-    prove laid_out.has_no_spot(one, wanted, outcome.0, entry.label), @chosen.has(entry.label)
   }
 }

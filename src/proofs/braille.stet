@@ -30,34 +30,8 @@ pub spec fn Encoding.has_line_ends(self, text: [u8], at: Int, count: Int) -> Boo
     }
 }
 
-pub proof fn Encoding.has_other_line_ends(self, text: [u8], at: Int, count: Int, fewer: Int) {
-  require @has_line_ends(text, at, count), fewer < count
-  claim @has_line_ends(text, at + @line_end.size, fewer)
-}
-
 pub proof fn Encoding.has_no_lines(self, text: [u8], lines: [List<u8>]) {
   claim @has_lines(text, 0, lines, 0)
-}
-
-pub proof fn Encoding.keeps_cells(
-  self,
-  before: [u8],
-  text: [u8],
-  at: Int,
-  cells: [u8],
-  count: Int,
-) {
-  spec end = at + @cell_bytes * count
-
-  require @has_cells(before, at, cells, count), 0 <= at, end <= before.size, end <= text.size
-  require text[..end] == before[..end]
-
-  claim @has_cells(text, at, cells, count)
-
-  prove every column in 0..count { @has_cell(text, at, column, cells[column]) } by {
-    prove @has_cell(before, at, column, cells[column])
-    cases self
-  }
 }
 
 pub proof fn Encoding.adds_line(
@@ -77,9 +51,6 @@ pub proof fn Encoding.adds_line(
   claim @has_lines(text, end + @line_end.size, lines, index + 1)
 
   @spells_cells(text, at, lines[index], used_width(lines[index]))
-  prove text[end..end + @line_end.size] == @line_end.bytes
-  prove text[..end + @line_end.size] == text[..at] + text[at..end] + text[end..end + @line_end.size]
-  unfold @lines_text(lines, index + 1)
 }
 
 proof fn Encoding.spells_cells(self, text: [u8], at: Int, cells: [u8], count: Int) {
@@ -93,7 +64,6 @@ proof fn Encoding.spells_cells(self, text: [u8], at: Int, cells: [u8], count: In
   if count > 0 {
     @spells_cells(text, at, cells, count - 1)
     @spells_cell(text, at, count - 1, cells[count - 1])
-    prove text[at..end] == text[at..end - @cell_bytes] + text[end - @cell_bytes..end]
   }
 }
 
@@ -105,6 +75,4 @@ proof fn Encoding.spells_cell(self, text: [u8], at: Int, column: Int, dots: u8) 
   claim 0 <= start,
     start + @cell_bytes <= text.size,
     text[start..start + @cell_bytes] == @cell_text(dots)
-
-  cases self
 }

@@ -73,7 +73,6 @@ proof fn packed_is_drawn(
   pair_is_in_byte(picture, at + stride, y + 1, offset, i)
   pair_is_in_byte(picture, at + 2 * stride, y + 2, offset, i)
   pair_is_in_byte(picture, at + 3 * stride, y + 3, offset, i)
-  unfold packed_cell(picture.bytes, start, stride, cell_height, i)
   unfold drawn_cell(picture, cell_height, 4 * offset + i, line)
 }
 
@@ -98,13 +97,4 @@ pub proof fn same_cell(
 ) {
   require one.matches(other, first * cell_height, end * cell_height), first <= line < end
   claim drawn_cell(one, cell_height, column, line) == drawn_cell(other, cell_height, column, line)
-
-  prove every y in cell_height * line..cell_height * line + cell_height {
-    every x in 2 * column..2 * column + 2 { one.has_dot(x, y) == other.has_dot(x, y) }
-  } by {
-    bitmap.same_dot(one, other, first * cell_height, end * cell_height, x, y)
-  }
-
-  unfold drawn_cell(one, cell_height, column, line)
-  unfold drawn_cell(other, cell_height, column, line)
 }

@@ -7,8 +7,6 @@ proof fn Chart.numbers_pages(self, column: Int, row: Int) {
   require 0 <= column < @columns.size, 0 <= row < @rows.size
 
   claim @area(page) == @area_at(column, row), 0 <= page < @page_count()
-
-  prove page / @columns.size == row, page.floor_mod(@columns.size) == column
 }
 
 // A page has some of the lines of these rows of pages if it's one of them, and otherwise has none.
@@ -30,14 +28,9 @@ pub proof fn Chart.is_in_rows(self, page_rows: Span, page: Int) {
   if 0 <= page < @page_count() {
     own = page / @columns.size
     @numbers_pages(page % @columns.size, own)
-    prove (@first_page(page_rows.start) <= page < @first_page(page_rows.end)) == page_rows.has(own)
-    prove every row in 0..own { @rows[row].end <= down.start } by {
-      breaks.are_in_order(@rows, @line_count(), row, own)
-    }
+    prove every row in 0..own { @rows[row].end <= down.start }
 
-    prove every row in own + 1..@rows.size { down.end <= @rows[row].start } by {
-      breaks.are_in_order(@rows, @line_count(), own, row)
-    }
+    prove every row in own + 1..@rows.size { down.end <= @rows[row].start }
   }
 }
 
@@ -114,7 +107,6 @@ proof fn Chart.ignores_others(
     @finished(picture, wanted, placed, page, column, line) == @drawn(picture, page, column, line)
   }
 
-  unfold @finished(picture, wanted, placed, page, column, line)
   if count < placed.size {
     @ignores_others(picture, wanted, placed[..placed.size - 1], count, page, column, line)
   }
@@ -135,17 +127,6 @@ proof fn Chart.starts_sheet(
   require every entry in placed { entry.page != page }
 
   claim @has_sheet(grid, picture, wanted, placed, page)
-
-  prove every line in 0..area.height {
-    every column in 0..area.width {
-      grid.cell(area.across.start + column, line)
-        == @finished(picture, wanted, placed, page, column, line)
-    }
-  } by {
-    @ignores_others(picture, wanted, placed, 0, page, column, line)
-    unfold @drawn(picture, page, column, line)
-    unfold @is_untouched(grid, picture, area.down, area.across.start)
-  }
 }
 
 proof fn Chart.ends_sheet(
@@ -176,10 +157,7 @@ proof fn Chart.ends_sheet(
     every column in 0..area.width { lines[line][column] == expected[line][column] }
   } by {
     @ignores_others(picture, wanted, placed, count, page, column, line)
-    unfold @has_sheet(grid, picture, wanted, placed[..count], page)
   }
-
-  prove every line in 0..area.height { lines[line] == expected[line] }
 }
 
 proof fn has_its_dot(

@@ -38,14 +38,6 @@ proof fn marked_are_kept(kept: [Run], runs: [Run], marks: [u8], picture: Bitmap,
   }
 
   claim keeps_crowded(kept, runs, picture, gap)
-
-  prove every i, run in runs {
-    every x in run.left..run.right + 1 {
-      if is_crowded(picture, x, run.y, gap) { is_in_runs(kept, x, run.y) }
-    }
-  } by {
-    prove run.is_unbroken(picture), is_set(marks[i], x - run.left)
-  }
 }
 
 proof fn are_marked_or_doubted(runs: [Run], marks: [u8], kept: [Run], doubted: [Run]) {

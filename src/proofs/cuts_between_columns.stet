@@ -28,8 +28,6 @@ proof fn loads_sides(pair: [[u8; 64]; 2], picture: Bitmap, offset: Size, y: Int,
     }
   } by {
     shifts_byte(picture.bytes[at + i / 4 - 1], picture.bytes[at + i / 4], i)
-    bitmap.finds_dot(picture, 8 * offset + 2 * i, y, at + i / 4, 2 * i)
-    bitmap.finds_dot(picture, 8 * offset + 2 * i - 1, y, at + i / 4 - Int(i % 4 == 0), 2 * i - 1)
   }
 }
 
@@ -41,9 +39,7 @@ spec fn are_sides(pair: [[u8; 64]; 2], bytes: [u8], at: Int) -> Bool {
 
 proof fn shifts_byte(earlier: u8, byte: u8, i: Size) {
   claim is_set((byte >> 1) | (earlier <<% 7), 2 * i)
-      == is_set(if i % 4 == 0 { earlier } else { byte }, 2 * i - 1) by {
-    cases i % 4
-  }
+    == is_set(if i % 4 == 0 { earlier } else { byte }, 2 * i - 1)
 }
 
 // The number whose binary digits are in the vectors, from the lowest.
@@ -110,17 +106,15 @@ proof fn subtracts_one(
 
   claim low >= 0, is_set(borrows(before, i / 4, count), 2 * i) == (low == 0)
   claim low_digits(after, i, count)
-      == if not lane(contact, i) {
-        0
-      } else if is_set(borrows(before, i / 4, before.size), 2 * i) {
-        (Int(period) - 1) % (1 << count)
-      } else if low == 0 {
-        (1 << count) - 1
-      } else {
-        low - 1
-      } by {
-    cases count
-  }
+    == if not lane(contact, i) {
+      0
+    } else if is_set(borrows(before, i / 4, before.size), 2 * i) {
+      (Int(period) - 1) % (1 << count)
+    } else if low == 0 {
+      (1 << count) - 1
+    } else {
+      low - 1
+    }
 
   if count > 0 {
     subtracts_one(before, after, contact, period, i, count - 1)
@@ -128,7 +122,6 @@ proof fn subtracts_one(
     (digit, borrow) = (count - 1, is_set(borrows(before, i / 4, count - 1), 2 * i))
     prove is_set(borrows(before, i / 4, count), 2 * i) == (borrow and not lane(before[digit], i))
     prove after[digit][i / 4] == next_digit(before, contact, period, digit, i / 4)
-    unfold next_digit(before, contact, period, digit, i / 4)
     sets_digit(
       before[digit][i / 4],
       borrows(before, i / 4, digit),
@@ -240,12 +233,6 @@ proof fn follows_row(
     counted,
     is_whole and contact,
   )
-
-  cutting.adds_remainders(cut.last_contact(top, y), 1, period)
-  prove cut.last_contact(top, y) % period == cut.last_contact(top, y) % line_width
-  prove not contact or not cut.changes_side(y)
-  unfold cut.last_contact(top, y + 1)
-  unfold cut.lines_cut(top, y + 1, line_width)
 }
 
 spec fn next_countdown(countdown: Int, contact: Bool, period: Int) -> Int {
@@ -358,15 +345,4 @@ spec fn is_marked_in(marks: u8, first: Int, width: Int, column: Int) -> Bool {
   first <= column < first + 4
     and 0 < cell_width * column < width
     and is_set(marks, 2 * (column - first))
-}
-
-proof fn takes_lowest_cut(bits: u8) {
-  spec last = (7 - bits.trailing_zeros()) / 2
-
-  require bits != 0, bits & 0x55 == 0
-
-  claim 0 <= last < 4, is_set(bits, 2 * last), bits & (bits - 1) & 0x55 == 0
-  claim every pair in 0..4 {
-    is_set(bits & (bits - 1), 2 * pair) == (pair != last and is_set(bits, 2 * pair))
-  }
 }

@@ -39,7 +39,7 @@ proof fn loads_row(picture: Bitmap, y: Int, first: Int, bytes: [u8; 64], k: Int,
 
   loaded = bytes.load_be64(8 * k)
   prove every i in 0..64 { is_on(loaded & mask, i) == picture.has_dot(64 * word + i, y) } by {
-    prove is_on(loaded, i) == is_set(bytes[8 * k + i / 8], i) by { cases i / 8 }
+    prove is_on(loaded, i) == is_set(bytes[8 * k + i / 8], i)
     prove is_on(mask, i) == (64 * word + i < picture.width)
     prove is_on(loaded & mask, i) == (is_on(loaded, i) and is_on(mask, i))
     bitmap.finds_dot(picture, 64 * word + i, y, at + 8 * k + i / 8, i)
@@ -49,13 +49,6 @@ proof fn loads_row(picture: Bitmap, y: Int, first: Int, bytes: [u8; 64], k: Int,
 proof fn shifts_row(picture: Bitmap, y: Int, left: Int, earlier: u64, word: u64) {
   require shows_row(earlier, picture, left - 64, y), shows_row(word, picture, left, y)
   claim shows_row((word >> 1) | (earlier <<% 63), picture, left - 1, y)
-
-  prove every i in 0..64 {
-    is_on((word >> 1) | (earlier <<% 63), i) == picture.has_dot(left - 1 + i, y)
-  } by {
-    prove is_on((word >> 1) | (earlier <<% 63), i)
-      == if i == 0 { is_on(earlier, 63) } else { is_on(word, i - 1) }
-  }
 }
 
 proof fn compares_rows(
@@ -82,8 +75,6 @@ proof fn compares_rows(
   } by {
     prove is_on(above, i) == cut.has_dot_before(left + i),
       is_on(left_above, i) == cut.has_dot_before(left + i - 1)
-    prove is_on(below, i) == cut.has_dot_after(left + i),
-      is_on(left_below, i) == cut.has_dot_after(left + i - 1)
   }
 }
 
@@ -98,8 +89,6 @@ proof fn carries_one_dot(contact: u64, comb: u64, i: Int) {
       } else {
         not is_on(comb, i)
       }
-  } by {
-    cases i
   }
 }
 
@@ -115,10 +104,7 @@ proof fn carries_to_teeth(contact: u64, comb: u64, i: Int, last: Int) {
   prove is_on(contact, i)
 
   carries_one_dot(contact, comb, i)
-  if i < last {
-    prove is_on(contact, i + 1)
-    carries_to_teeth(contact, comb, i + 1, last)
-  }
+  if i < last { carries_to_teeth(contact, comb, i + 1, last) }
 }
 
 proof fn finds_teeth(
@@ -140,17 +126,10 @@ proof fn finds_teeth(
   claim is_on(teeth(contact, combs, count), i)
     == (is_on(contact, i) and own < count and own == (63 - last) % line_width)
 
-  unfold teeth(contact, combs, count)
   if count > 0 {
     comb = combs[count - 1]
     finds_teeth(contact, combs, count - 1, line_width, i, last)
-    prove is_on(comb, i) == (own == count - 1),
-      is_on(comb, last) == ((63 - last) % line_width == count - 1)
-    if is_on(contact, i) {
-      carries_to_teeth(contact, comb, i, last)
-    } else {
-      prove not is_on(covered_teeth(contact, comb), i)
-    }
+    if is_on(contact, i) { carries_to_teeth(contact, comb, i, last) }
   }
 }
 
@@ -177,10 +156,6 @@ proof fn counts_word(
     cut.finds_first_contact(left + i + 1, left + 64)
     unfold shows_contacts(contact, cut, left)
     finds_teeth(contact, combs, combs.size, line_width, i, i + rest)
-    cutting.adds_remainders(63 - i - rest, rest, line_width)
-    prove is_on(teeth(contact, combs, combs.size), i)
-      == (cut.has_contact(left + i) and rest % line_width == 0)
-    prove is_on(changes, i) == (cut.changes_side(left + i) and not cut.has_contact(left + i))
   }
 
   counts_marks(cut, left, marks, 64, line_width)
@@ -210,9 +185,7 @@ proof fn counts_marks(cut: Cut, left: Int, marks: u64, count: Int, line_width: L
 proof fn counts_one_more(word: u64, count: Int) {
   require 1 <= count <= 64
   claim low_bits(word, count).count_ones()
-      == low_bits(word, count - 1).count_ones() + Int(is_on(word, 64 - count)) by {
-    cases count
-  }
+    == low_bits(word, count - 1).count_ones() + Int(is_on(word, 64 - count))
 }
 
 // The count for the first words, if each stood alone.
@@ -267,12 +240,6 @@ proof fn measures_ends(cut: Cut, left: Int, contact: u64) {
   prove every i in 0..64 { head <= i < 64 - tail or is_on(contact, i) }
   cut.finds_first_contact(left, left + 64)
   cut.finds_last_contact(left, left + 64)
-  unfold shows_contacts(contact, cut, left)
-}
-
-proof fn is_blank_beyond(cut: Cut, left: Int) {
-  require cut.axis is :y, left >= cut.picture.width
-  claim shows_contacts(0, cut, left), not crosses(cut, left)
 }
 
 proof fn adds_eight_words(
@@ -295,8 +262,6 @@ proof fn adds_eight_words(
 proof fn sees_crossing(cut: Cut, along: Int, contact: u64, next: u64) {
   require shows_contacts(contact, cut, along - 64), shows_contacts(next, cut, along)
   claim goes_on(contact, next) == crosses(cut, along)
-
-  prove is_on(contact, 63) == cut.has_contact(along - 1), is_on(next, 0) == cut.has_contact(along)
 }
 
 // `word` is the first after `last_word` whose contact goes on into the next.
@@ -324,16 +289,6 @@ proof fn reaches_crossing(
   measures_ends(cut, 64 * word, contact)
   measures_ends(cut, 64 * word + 64, next)
   cut.joins(0, 64 * word, 64 * word + 64, line_width)
-  cut.finds_last_contact(64 * word, 64 * word + 64)
-  unfold cut.last_contact(0, 64 * word)
   skips_words(cut, last_word + 2, word + 1, line_width)
   adds_word(cut, word + 1, line_width)
-}
-
-proof fn adds_byte(mask: u64, byte: u8, group: Int) {
-  require 0 <= group < 8
-  claim every k in 0..64 {
-    has_bit(mask | (u64(byte) << (8 * group)), k)
-      == (has_bit(mask, k) or (k < 8 * group + 8 and has_bit(u64(byte), k - 8 * group)))
-  }
 }

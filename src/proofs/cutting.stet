@@ -18,7 +18,6 @@ pub proof fn Cut.finds_first_contact(self, start: Int, end: Int) {
 
   claim stop >= end or not @has_contact(stop), every along in start..stop { @has_contact(along) }
 
-  unfold @first_contact(start, end)
   if start < end { @finds_first_contact(start + 1, end) }
 }
 
@@ -30,7 +29,6 @@ pub proof fn Cut.finds_last_contact(self, start: Int, end: Int) {
   claim first <= start or not @has_contact(first - 1),
     every along in first..end { @has_contact(along) }
 
-  unfold @last_contact(start, end)
   if start < end { @finds_last_contact(start, end - 1) }
 }
 
@@ -58,7 +56,6 @@ proof fn excess_grows(first: Int, second: Int, line_width: LineWidth) {
     == Int(second % line_width == 0) - Int((first + second) % line_width == 0)
 
   adds_remainders(first, second, line_width)
-  adds_remainders(second, 1, line_width)
 }
 
 pub proof fn Cut.joins(self, start: Int, middle: Int, end: Int, line_width: LineWidth) {
@@ -80,10 +77,6 @@ pub proof fn Cut.joins(self, start: Int, middle: Int, end: Int, line_width: Line
     @joins(start, middle, end - 1, line_width)
     @extends_first_contact(middle, end)
     excess_grows(earlier, end - 1 - middle, line_width)
-    unfold @last_contact(start, end)
-    unfold @last_contact(middle, end)
-    unfold @lines_cut(start, end, line_width)
-    unfold @lines_cut(middle, end, line_width)
   }
 }
 
@@ -97,7 +90,6 @@ proof fn Cut.extends_first_contact(self, start: Int, end: Int) {
     == @first_contact(start, end - 1) + Int(is_unbroken and @has_contact(end - 1))
 
   @finds_first_contact(start, end)
-  @finds_first_contact(start, end - 1)
   @finds_last_contact(start, end - 1)
 }
 
@@ -117,8 +109,6 @@ pub proof fn Cut.counts_backward(self, start: Int, end: Int, line_width: LineWid
     == @lines_cut(start + 1, end, line_width) + Int(@counts_from_end(start, end, line_width))
 
   @joins(start, start + 1, end, line_width)
-  unfold @lines_cut(start, start + 1, line_width)
-  unfold @last_contact(start, start + 1)
 }
 
 pub proof fn Cut.ends_at_edge(self, end: Int, line_width: LineWidth) {
@@ -126,9 +116,5 @@ pub proof fn Cut.ends_at_edge(self, end: Int, line_width: LineWidth) {
   decreases end
   claim @lines_cut(0, end, line_width) == @lines_cut(0, @picture.width, line_width)
 
-  if @picture.width < end {
-    @ends_at_edge(end - 1, line_width)
-    prove not @has_dot_before(end - 1), not @has_dot_after(end - 1)
-    unfold @lines_cut(0, end, line_width)
-  }
+  if @picture.width < end { @ends_at_edge(end - 1, line_width) }
 }

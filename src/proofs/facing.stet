@@ -45,10 +45,8 @@ proof fn approaches(
     + (center.y - other.y).abs()
   claim gap >= 2, is_suspect(picture, center.x, center.y, radius)
 
-  joins(joined, picture, center, 2 * gap, center, other)
   if not faces(picture, other.x, other.y, center.x, center.y) {
     next = neighbor_toward(picture, other, (center.x - other.x).sign(), (center.y - other.y).sign())
-    prove picture.has_dot(next.x, next.y)
     joins(joined, picture, center, 2 * gap, next, other)
     approaches(joined, picture, center, gap, radius, next)
   }

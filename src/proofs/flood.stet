@@ -38,14 +38,6 @@ proof fn copies_row(copied: RawRow, at: Int, size: Int, picture: Bitmap, left: I
     every i in 0..size { byte_at(copied, at + i) == byte_at(picture.bytes, from + i) }
 
   claim is_copy(copied, at, size, picture, left, y)
-
-  prove every column in 0..8 * size {
-    if 0 <= left + column < picture.width {
-      raw_bit(copied, at, column) == picture.has_dot(left + column, y)
-    }
-  } by {
-    bitmap.finds_dot(picture, left + column, y, from + column / 8, column)
-  }
 }
 
 spec fn Windows.is_open(
@@ -159,8 +151,6 @@ proof fn Probe.steps(self, dots: u64, row: Int, i: Int, from: Int, from_row: Int
   }
 
   claim not is_on(dots, @start - 1), not is_on(dots, @start + @width - 1)
-
-  closeness.joins(@joined, @picture, @center, 2 * @gap, @dot(from, from_row), @dot(i, row))
 }
 
 proof fn Probe.follows_carry(self, dots: u64, found: u64, row: Int, i: Int) {
@@ -175,21 +165,8 @@ proof fn Probe.follows_carry(self, dots: u64, found: u64, row: Int, i: Int) {
 
   claim @joined.has(@dot(i, row))
 
-  comes_from_the_right(dots, found, i)
   @steps(dots, row, i, i + 1, row)
   if is_on(leftward, i + 1) { @follows_carry(dots, found, row, i + 1) }
-}
-
-proof fn comes_from_the_right(dots: u64, found: u64, i: Int) {
-  spec leftward = dots & ~(dots +% found)
-
-  require found & ~dots == 0, 0 <= i < 64
-
-  claim if is_on(leftward, i) {
-    is_on(found, i) or is_on(found, i + 1) or is_on(leftward, i + 1)
-  } by {
-    cases i
-  }
 }
 
 proof fn Probe.touches(self, dots: u64, joined: u64, last: u64, row: Int, last_row: Int) {
@@ -206,12 +183,10 @@ proof fn Probe.touches(self, dots: u64, joined: u64, last: u64, row: Int, last_r
     if is_on(first, i) { @joined.has(@dot(i, row)) }
   } by {
     from = if is_on(seeds, i) { i } else if is_on(seeds, i + 1) { i + 1 } else { i - 1 }
-    prove is_on(dots, i), is_on(joined, from) or is_on(last, from)
     @steps(dots, row, i, from, row)
     @steps(dots, row, i, from, last_row)
   }
 
-  prove not is_on(first, @start - 1), not is_on(third | leftward, @start - 1)
   prove @holds(first, row), first & ~dots == 0
   prove every i in @start..@start + @width {
     if is_on(second, i) { @joined.has(@dot(i, row)) }
@@ -230,8 +205,6 @@ proof fn Probe.touches(self, dots: u64, joined: u64, last: u64, row: Int, last_r
     @steps(dots, row, i - 1, i - 2, row)
     if is_on(leftward, i) { @follows_carry(dots, first, row, i) }
   }
-
-  prove touching(dots, seeds) == third | leftward
 }
 
 spec fn is_widened(wide: u64, word: u64, distance: Int) -> Bool {
@@ -320,7 +293,6 @@ proof fn reads_bit(bytes: RawRow, k: Int, i: Int) {
   require 0 <= k < words, 0 <= i < 64
   claim is_on(word_of(bytes, k), i) == is_set(bytes[8 * k + i / 8], i) by {
     unfold word_of(bytes, k)
-    cases i / 8
   }
 }
 
@@ -337,11 +309,8 @@ proof fn shifts_window(row: RawRow, at: Int, size: Int, count: Size) {
   }
 
   word = if size == 4 { u64(row.load_be32(at)) <<% 32 } else { row.load_be64(at) }
-  prove every i in 0..8 * size { raw_bit(row, at, i) == is_on(word, i) } by { cases i / 8 }
+  prove every i in 0..8 * size { raw_bit(row, at, i) == is_on(word, i) }
   if count <= 8 * size - 8 { shifts_to_byte(word, count) }
-  prove if size == 4 and count <= 24 {
-    (word <<% count) >> 56 == (row.load_be32(at) <<% count) >> 24
-  }
 }
 
 proof fn shifts_to_byte(word: u64, count: Size) {
@@ -420,7 +389,6 @@ proof fn Windows.bounds_area(
 
   runs = word_of(@runs, at / 8)
   prove at % 8 == 0 or (at % 8 == 4 and size == 4)
-  unfold @is_open(at, size, picture, run, gap, radius)
   reads_word(@runs, at, size)
   reads_word(@inside, at, size)
   if size == 4 { keeps_off_the_middle(@runs, at / 8, gap) }
@@ -430,15 +398,11 @@ proof fn Windows.bounds_area(
 
   prove is_on(runs, run.left - left), not is_on(runs, run.left - left - 1)
   prove is_on(runs, run.right - left), not is_on(runs, run.right - left + 1)
-  prove every i in start..start + 8 * size {
-    is_on(word_of(@inside, at / 8), i) == (0 <= left + i < picture.width)
-  }
 }
 
 proof fn keeps_off_the_middle(runs: RawRow, k: Int, gap: Gap) {
   require 0 <= k < words, has_walls(runs, 4, gap)
   claim every i in 31 - 2 * gap..32 + 2 * gap { not is_on(word_of(runs, k), i) } by {
-    reads_bit(runs, k, i)
     prove not raw_bit(runs, 4 * (2 * k + i / 32), i % 32)
   }
 }
@@ -510,25 +474,17 @@ proof fn Windows.marks_dot(
           and run.right - 2 * gap <= left + i <= run.left + 2 * gap)
     }
   } by {
-    reads_word(@copied[row], at, size)
     prove is_copy(@copied[row], at, size, picture, left + start, top + row)
     prove is_on(@dots[row][k], i) == (is_on(word_of(@copied[row], k), i) and is_on(columns[k], i))
-    prove 0 <= left + i < picture.width or not picture.has_dot(left + i, top + row)
   }
 
-  prove every row in 0..probe.side { probe.admits(@dots[row][k], row) }
   prove every along in run.left..run.right + 1 { joined.has(Dot { x: along, y: run.y }) } by {
     joins_run(joined, picture, run, gap, x, along)
   }
 
   prove probe.holds(word_of(@runs, k), radius)
-  prove probe.is_sound(@dots, @joined)
   prove probe.holds(@joined[other.y - top][k], other.y - top),
     probe.dot(other.x - left, other.y - top) == other
-  prove is_on(@dots[other.y - top][k], other.x - left),
-    not is_on(@joined[other.y - top][k], other.x - left)
-  prove is_on(word_of(@runs, k), x - left)
-  prove is_on(word_of(marks, k), x - left)
   reads_word(marks, at, size)
 }
 
@@ -541,14 +497,6 @@ proof fn joins_run(joined: SpecSet<Dot>, picture: Bitmap, run: Run, gap: Gap, x:
   if along != x {
     nearer = along + (x - along).sign()
     joins_run(joined, picture, run, gap, x, nearer)
-    closeness.joins(
-      joined,
-      picture,
-      Dot { x, y: run.y },
-      2 * gap,
-      Dot { x: nearer, y: run.y },
-      Dot { x: along, y: run.y },
-    )
   }
 }
 

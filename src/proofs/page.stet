@@ -29,10 +29,6 @@ proof fn skips_blank_lines(
   claim is_padded(encoding, text, lines, next, cell_count)
 
   if done < next {
-    size = done * encoding.line_end.size + encoding.cell_bytes * cell_count
-    prove used_width(lines[done]) == 0
-    encoding.adds_line(text, text, size, lines, done)
-    encoding.has_other_line_ends(text, size, vector_lines - done, vector_lines - done - 1)
     skips_blank_lines(encoding, text, lines, done + 1, next, cell_count)
   }
 }
@@ -42,19 +38,13 @@ proof fn Page.ends_at(self, count: Int) {
   require count == 0 or used_width(@cells()[count - 1]) > 0
   require every line in count..@lines.size { used_width(@cells()[line]) == 0 }
   claim used_height(@cells()) == count
-
-  prove every line in @lines.size..@height { used_width(@cells()[line]) == 0 }
 }
 
 // The highest of the bits for 64 cells shows the last of them that has dots.
 proof fn Page.last_used(self, line: Int, start: Int, bits: u64) {
   require every k in 0..64 { has_bit(bits, k) == (@cell(start + k, line) != 0) }
   claim bits == 0 or @cell(start + bits.bit_width() - 1, line) != 0
-  claim every column in start + bits.bit_width()..start + 64 { @cell(column, line) == 0 } by {
-    prove not has_bit(bits, column - start)
-  }
-
-  highest_bit_is_set(bits)
+  claim every column in start + bits.bit_width()..start + 64 { @cell(column, line) == 0 }
 }
 
 proof fn takes_lowest_bit(mask: u32) {

@@ -23,8 +23,6 @@ proof fn Chart.has_one_page(self, page: Int, x: Size, y: Size, column: Size, row
   @numbers_pages(page % @columns.size, page / @columns.size)
   breaks.are_in_order(@columns, @column_count(), column, page % @columns.size)
   breaks.are_in_order(@columns, @column_count(), page % @columns.size, column)
-  breaks.are_in_order(@rows, @line_count(), row, page / @columns.size)
-  breaks.are_in_order(@rows, @line_count(), page / @columns.size, row)
 }
 
 proof fn Chart.finds_page(self, page: Int, x: Int, y: Int) {
@@ -160,20 +158,15 @@ proof fn Chart.search_sees_page(
   claim placement.suits(sheet, start, size, next.point, @settings.reach)
     == @may_add(picture, wanted, placed, entry)
 
-  unfold @is_located(wanted, next)
   if @is_by_its_point(wanted, entry) {
     prove every line in start.line - 1..start.line + 2 {
       every column in start.column - 1..start.column + size + 1 {
         (sheet.cell(column, line) != 0)
           == @is_taken(picture, wanted, placed, next.page, column, line)
       }
-    } by {
-      unfold @shows_taken(grid, picture, wanted, placed, next.page, needed)
-      cases line >= 0 and 0 <= column < area.width
     }
 
     @free_means_apart(picture, wanted, placed, entry)
-    prove sheet.has_room(start, size) == @is_free(picture, wanted, placed, entry)
   }
 }
 
@@ -238,10 +231,4 @@ proof fn Chart.gives_up_fairly(
   }
 
   claim @has_no_spot(picture, wanted, placed, next.label)
-
-  prove every other: Placed {
-    other.label != next.label or not @may_add(picture, wanted, placed, other)
-  } by {
-    prove other == Placed { label: next.label, page: next.page, start: other.start }
-  }
 }

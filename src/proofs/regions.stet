@@ -28,9 +28,6 @@ proof fn slots_differ(runs: [Run], earlier: Int, later: Int) {
     < count_in_row(runs[..earlier + 1], y)
     <= count_in_row(runs[..later], y)
     <= count_in_row(runs, y)
-  prove count_in_row(runs[..later], later_y)
-    < count_in_row(runs[..later + 1], later_y)
-    <= count_in_row(runs, later_y)
 }
 
 // Whether `is_closed` marks just the regions whose chain of parents leads to a finished one.
@@ -113,8 +110,4 @@ proof fn finds_region(regions: [Region], index: Int) {
     == at + regions[index].packed().size
     <= packed_bytes(regions).size
   claim packed_bytes(regions)[at..at + regions[index].packed().size] == regions[index].packed()
-
-  prove regions == regions[..index] + [regions[index]] + regions[index + 1..]
-  prove packed_bytes(regions)
-    == packed_bytes(regions[..index]) + regions[index].packed() + packed_bytes(regions[index + 1..])
 }

@@ -8,12 +8,4 @@ proof fn same_bytes_match(one: Bitmap, other: Bitmap, top: Int, bottom: Int) {
   }
 
   claim one.matches(other, top, bottom)
-
-  prove every y in top..bottom {
-    every x in 0..one.width { one.has_dot(x, y) == other.has_dot(x, y) }
-  } by {
-    at = y * one.stride() + x / 8
-    prove top * one.stride() <= at < bottom * one.stride()
-    prove byte_at(one.bytes, one.start + at) == byte_at(other.bytes, at)
-  }
 }

@@ -38,7 +38,6 @@ proof fn Row.has_neighbors(self, place: Place, k: Int, i: Int) {
   claim is_on(@left[k], i) == (i > 0 and place.picture.has_dot(x - 1, place.y))
   claim is_on(@right[k], i) == (i < 63 and place.picture.has_dot(x + 1, place.y))
 
-  prove shows_row(@dots[k], place.picture, place.left(k), place.y)
   prove is_on(@left[k], i) == is_on(@dots[k], i - 1), is_on(@right[k], i) == is_on(@dots[k], i + 1)
 }
 
@@ -52,16 +51,12 @@ proof fn loads_word(picture: Bitmap, y: Int, offset: Int, word: u64, mask: u64) 
 
   claim shows_row(word & mask, picture, 8 * offset, y)
 
-  prove every i in 0..64 { is_on(word & mask, i) == picture.has_dot(8 * offset + i, y) } by {
-    prove is_on(mask, i) == (0 <= 8 * offset + i < picture.width)
-    prove is_on(word & mask, i) == (is_on(word, i) and is_on(mask, i))
-    if 8 * offset + i >= 0 { bitmap.finds_dot(picture, 8 * offset + i, y, at + i / 8, i) }
-  }
+  prove every i in 0..64 { is_on(word & mask, i) == picture.has_dot(8 * offset + i, y) }
 }
 
 proof fn reverses_bytes(bytes: [u8; 64], k: Int, i: Int) {
   require 0 <= k < 8, 0 <= i < 64
-  claim is_on(bytes.load_le64(8 * k), i) == is_set(bytes[8 * k + 7 - i / 8], i) by { cases i / 8 }
+  claim is_on(bytes.load_le64(8 * k), i) == is_set(bytes[8 * k + 7 - i / 8], i)
 }
 
 // Whether a word has each position that the bare sides and corners of row `from_y` face, in a row
@@ -109,8 +104,6 @@ proof fn adds_faced(
   require end <= y - radius or has_all_faced(word, picture, left, y, end, radius),
     has_faced(more, picture, left, end, (y - end).sign(), radius)
   claim has_all_faced(word | more, picture, left, y, end + 1, radius)
-
-  prove every i: Int { is_on(word | more, i) == (is_on(word, i) or is_on(more, i)) }
 }
 
 spec fn shows_edges(word: u64, picture: Bitmap, left: Int, y: Int) -> Bool {
@@ -254,8 +247,6 @@ proof fn marks_suspects(
 
   prove every i in 0..64 {
     if is_on(faced & edges & own_bits, i) { picture.has_dot(left + i, y) }
-  } by {
-    prove is_on(edges, i), is_on(own_bits, i), is_on_edge(picture, left + i, y)
   }
 
   prove every i in radius..64 - radius {
@@ -264,16 +255,6 @@ proof fn marks_suspects(
         if faces(picture, from_x, from_y, left + i, y) { is_on(faced, i) }
       }
     }
-  } by {
-    prove has_faced(faced, picture, left, from_y, (y - from_y).sign(), radius)
-    from = from_x - left
-    prove is_bare(picture, left + from, from_y, (i - from).sign(), (y - from_y).sign())
-  }
-
-  prove every i in 32 - 4 * step..32 + 4 * step {
-    if is_suspect(picture, left + i, y, radius) { is_on(faced & edges & own_bits, i) }
-  } by {
-    prove is_on(faced, i), is_on(edges, i), is_on(own_bits, i)
   }
 }
 
@@ -302,13 +283,6 @@ proof fn takes_run(word: u64, marked: u64, runs: [Run], left: Int, run: Run, len
   require run.right == left + 63 - skipped, run.left == run.right - length + 1
 
   claim keeps_marks(word & ((~u64(0) <<% skipped) <<% length), marked, runs + [run], left, run.y)
-
-  prove every i in 0..64 {
-    if is_on(word, i) {
-      is_on(word & ((~u64(0) <<% skipped) <<% length), i)
-        or 63 - skipped - length < i <= 63 - skipped
-    }
-  }
 }
 
 spec fn Marks.has_only_dots(
@@ -339,10 +313,6 @@ proof fn takes_only_dots(word: u64, picture: Bitmap, left: Int, run: Run, length
 
   prove every x in run.left..run.right + 1 { picture.has_dot(x, run.y) } by {
     prove is_on(word, x - left)
-  }
-
-  prove every i in 0..64 {
-    if is_on(word & ((~u64(0) <<% skipped) <<% length), i) { is_on(word, i) }
   }
 }
 
@@ -400,11 +370,7 @@ proof fn Marks.finishes_strip(
   } by {
     k = (x - left) / (8 * step)
     (index, i) = (8 * (y - rows.top) + k, x - word_left(offset, step, k))
-    prove 0 <= k < 8, 32 - 4 * step <= i < 32 + 4 * step by { cases step }
     prove index % 8 == k, index / 8 == y - rows.top
-    prove has_suspects(marked[index], rows.dots(), word_left(offset, step, k), y, step, radius)
-    prove keeps_marks(0, marked[index], runs, word_left(offset, step, k), y),
-      is_on(marked[index], i)
   }
 }
 

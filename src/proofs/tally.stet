@@ -52,7 +52,6 @@ pub proof fn BandCounts.describes_alike(
   }
 
   prove has_counts(@columns, other, @top, @bottom, line_width, other.width)
-  prove has_arriving(@arriving, other, @top, @bottom, other.width)
   prove has_leaving(@leaving, other, @top, @bottom, other.width)
 }
 
@@ -71,10 +70,6 @@ proof fn counts_alike(one: Cut, other: Cut, start: Int, end: Int, line_width: Li
   if start < end {
     counts_alike(one, other, start, end - 1, line_width)
     counts_alike(one, other, start + 1, end, line_width)
-    prove has_same_dots(one, other, start),
-      has_same_dots(one, other, end - 1),
-      has_same_dots(one, other, end - 2)
-    prove one.changes_side(end - 1) == other.changes_side(end - 1)
   }
 }
 
@@ -94,13 +89,6 @@ proof fn rows_count_alike(
   require one.matches(other, top, bottom), top < y < bottom
   claim are_alike(above_row(one, y), above_row(other, y), 0, one.width, line_width)
 
-  prove every x in -1..one.width + 1 {
-    has_same_dots(above_row(one, y), above_row(other, y), x)
-  } by {
-    bitmap.same_dot(one, other, top, bottom, x, y - 1)
-    bitmap.same_dot(one, other, top, bottom, x, y)
-  }
-
   counts_alike(above_row(one, y), above_row(other, y), 0, one.width, line_width)
 }
 
@@ -115,13 +103,6 @@ proof fn columns_count_alike(
 ) {
   require margin >= 1, one.matches(other, top - margin, bottom + margin)
   claim are_alike(before_column(one, column), before_column(other, column), top, bottom, line_width)
-
-  prove every y in top - 1..bottom + 1 {
-    has_same_dots(before_column(one, column), before_column(other, column), y)
-  } by {
-    bitmap.same_dot(one, other, top - margin, bottom + margin, cell_width * column - 1, y)
-    bitmap.same_dot(one, other, top - margin, bottom + margin, cell_width * column, y)
-  }
 
   counts_alike(before_column(one, column), before_column(other, column), top, bottom, line_width)
 }
@@ -240,11 +221,7 @@ proof fn cuts_nothing_at_edge(picture: Bitmap, end: Int, line_width: LineWidth) 
   decreases end
   claim before_column(picture, 0).lines_cut(0, end, line_width) == 0
 
-  unfold before_column(picture, 0).lines_cut(0, end, line_width)
-  if end > 0 {
-    cuts_nothing_at_edge(picture, end - 1, line_width)
-    prove not picture.has_dot(-1, end - 1), not picture.has_dot(-1, end - 2)
-  }
+  if end > 0 { cuts_nothing_at_edge(picture, end - 1, line_width) }
 }
 
 proof fn BandCounts.adds_column(
@@ -270,15 +247,11 @@ proof fn BandCounts.adds_column(
       - correction(@arriving, column, @top - top_before, line_width)
   claim is_contact_top(picture, column, @bottom, top_after)
 
-  cuts_nothing_at_edge(picture, @top, line_width)
   cuts_nothing_at_edge(picture, @bottom, line_width)
   cut.joins(0, @top, @bottom, line_width)
   prove @arriving.count(piece => piece.column == column) == Int(is_crossed(picture, column, @top))
   corrects_once(@arriving, column, @top - top_before, cut.first_contact(@top, @bottom), line_width)
-  prove cut.has_contact(@top - 1) or cut.last_contact(0, @top) == 0
-  prove cut.has_contact(@top) or cut.first_contact(@top, @bottom) == 0
   cut.finds_last_contact(@top, @bottom)
-  unfold has_leaving(@leaving, picture, @top, @bottom, picture.width)
 }
 
 proof fn BandCounts.extends_tally(
@@ -296,8 +269,6 @@ proof fn BandCounts.extends_tally(
   require is_tally_of(before, tops_before, picture, @top, cell_height, line_width)
   claim is_tally_of(after, tops_after, picture, @bottom, cell_height, line_width)
 
-  unfold @describes(picture, cell_height, line_width)
-  unfold is_tally_of(before, tops_before, picture, @top, cell_height, line_width)
   prove every column, total in after.columns {
     total == before_column(picture, column).lines_cut(0, @bottom, line_width)
       and is_contact_top(picture, column, @bottom, tops_after[column])
@@ -327,8 +298,6 @@ proof fn BandCounts.keeps_adding_up(
       }
     }
   } by {
-    prove (bands + [self])[bands.size] == self
-    prove are_bands_of(bands, picture, cell_height, line_width), @top == bottom_of(bands)
     @extends_tally(before, tops_before, after, tops_after, picture, cell_height, line_width)
   }
 }
