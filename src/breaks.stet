@@ -54,7 +54,11 @@ spec fn ends_at_best_break(lines_cut: [Int], rules: Rules, span: Span) -> Bool {
   span.start + rules.page_length < lines_cut.size
     and is_allowed(rules, span.end - span.start)
     and every other: Size {
-      if is_allowed(rules, other - span.start) { lines_cut[span.end] <= lines_cut[other] }
+      if is_allowed(rules, other - span.start) {
+        // Of equally good positions it's the last.
+        lines_cut[span.end] < lines_cut[other]
+          or (lines_cut[span.end] == lines_cut[other] and other <= span.end)
+      }
     }
 }
 
@@ -80,6 +84,7 @@ fn best_break(lines_cut: [Int], first: Size, last: Size) -> Size {
   require first <= last < lines_cut.size
   claim first <= result <= last
   claim every other in first..last + 1 { lines_cut[result] <= lines_cut[other] }
+  claim every other in result + 1..last + 1 { lines_cut[result] < lines_cut[other] }
 
   var best = last, fewest = lines_cut[last]
   for position in reverse first..last {

@@ -85,10 +85,16 @@ fn run(options: Options) -> u8 {
 
 // Writes the report and the pages. rules.stet says what a reader then finds on them.
 fn emboss(picture: Source, options: Options) -> Embossed {
-  // The pages reach the drawing's last column and row, and are for the paper that was asked for.
+  // The pages reach the drawing's last column and row.
+  claim if succeeds { result.laid_out.reaches(picture.width, picture.height) }
+
+  // They're for the paper, the cells and the reach that were asked for.
   claim if succeeds {
-    result.laid_out.reaches(picture.width, picture.height)
-      and result.laid_out.settings == options.settings()
+    chart.Settings { page_width, page_height, cell_height, reach, .. } = result.laid_out.settings
+    page_width == options.width
+      and page_height == options.height
+      and 2 * cell_height == options.dots
+      and reach == options.reach
   }
 
   // Each label is whole on a page, or else the report lists it, and none is in two places.
@@ -153,7 +159,14 @@ fn emboss(picture: Source, options: Options) -> Embossed {
     }
   }
 
-  settings = options.settings()
+  settings = chart.Settings {
+    page_width: options.width,
+    page_height: options.height,
+    cell_height: options.dots / 2,
+    min_fill: options.min_fill,
+    reach: options.reach,
+  }
+
   rules = survey.Rules {
     cell_height: settings.cell_height,
     line_width: options.line_width,
@@ -179,16 +192,6 @@ fn emboss(picture: Source, options: Options) -> Embossed {
   // Only the exit code is likely to get through, and without it a lost warning would go unnoticed.
   reported = attempt else fail Failure.lost_output("the report is incomplete")
   Embossed { found, laid_out, wanted, planned, unplaced, reported, pages }
-}
-
-fn Options.settings(self) -> chart.Settings {
-  chart.Settings {
-    page_width: @width,
-    page_height: @height,
-    cell_height: @dots / 2,
-    min_fill: @min_fill,
-    reach: @reach,
-  }
 }
 
 fn open_drawing(file: cli.FileOrDash) -> Source {
