@@ -46,18 +46,29 @@ These times are for an audit of 1,600 line charts in 32,000 by 24,000 dots, with
 Memory grows with the size of one row of pages, so very large paper or a very wide drawing takes more.
 
 ## What's proved
-These hold for all input:
-- The breaks divide the columns and lines of cells among the pages, with none left out and none on two pages. No page gets more of them than fit on the paper.
-- No allowed position for a break has a lower count of cut lines than the chosen one.
-- The vector code that packs a line of cells gives each cell just the dots that belong in it, each in its proper position. That leaves out the half cell at the right edge of a drawing with an odd width.
-- The spot that's found for a label is within reach and wholly on the page that was searched. The cells there, and all around them, are free on that page. The search gives up only if there's no such spot.
+These hold for every drawing, set of labels and choice of options, in any run that exits with 0 or 1. They're about the code that the command runs, with its vectors, bands and reused buffers. To read them, start at `emboss` in [src/main.stet](src/main.stet), and at [src/rules.stet](src/rules.stet).
+
+- **Dots.** Each of the drawing's dots is on exactly one page, in its proper position, up to the last column and row. A page has no other dots but its labels', and is no larger than the paper.
+- **Placed labels.** Each has at least one cell, and is whole on the page that has its point, within reach of it. It covers none of the drawing, changes no other cell, and still has blank cells all around it on the finished page.
+- **Unplaced labels.** Each label is either placed once, or listed once in the report. It's unplaced only if its point is outside the drawing, or no spot within reach is clear. The exit code is 0 only if all were placed.
+- **Breaks.** Each is at an allowed position, and no other allowed position cuts fewer of the drawing's lines. A tie goes to the later one. [src/cutting.stet](src/cutting.stet) says how lines are counted.
+- **Warnings.** Wherever two separate lines come within the gap, a dot there is inside a rectangle that the report warns of. That's also so for lines that only join further off, as [src/closeness.stet](src/closeness.stet) defines it.
+- **Bytes.** The text that's written is that of every page, once and in order, with each cell in the format that was asked for. No six-dot page has a dot 7 or 8.
+
+### Where the proofs stop
+- They start from the drawing's size and its packed rows, and from the list of labels that was read. Parsing the two files and the options comes before that.
+- For a raw file, they suppose that it doesn't change during the run. Its size and modification time are checked after each band is read, so a change that keeps both would go unnoticed.
+- The prover can't put several cores' writes in order. So the claims are about a record that's added to at each write, and each write is proved to send just what it records.
+- They take it as given that Stet's own library does what it claims, and that work on several cores has a plain loop's result.
+- They don't show that a run ends, or never crashes. Indexes and arithmetic that aren't proved safe are checked at run time.
 
 ## What's only tested
-- That those parts add up: the written pages have every dot of the drawing in its place exactly once, and no others but the labels'. The tests put the pages back together and compare them with the drawing, at up to 10,000 by 10,000 dots.
-- That each label is either listed as unplaced, or is whole on the page that has its point, clear of the drawing and of other labels, at the nearest spot.
-- Counting the cut lines, and finding crowded ones.
-- Reading the two files, and wording the report.
+- Reading the two files, and refusing a damaged one.
+- That a label gets the nearest of the clear spots, with the first choice going to earlier labels, and that the right reason is given for an unplaced one.
+- That no warning is needless or larger than it has to be, and which dots share a warning.
+- The report's first lines, on the pages and the breaks, and the exit codes 2 and 3.
+- That the table of Braille ASCII is the standard one.
 
-The counts, the warnings, the labels' spots and the pages are each compared with a plain version on generated drawings. All that's written for a whole audit is compared with checksums from the program as it was before it was tuned.
+The counts, the warnings, the labels' spots, the pages and the whole report are each compared with a plain version on generated drawings. Scripts run the built program too. One puts its pages back together, at up to 10,000 by 10,000 dots, and another compares all that's written for a whole audit with checksums from before it was tuned.
 
-Indexes and arithmetic that aren't proved safe are checked at run time. Nothing has been tried on a real embosser.
+Nothing has been tried on a real embosser.
