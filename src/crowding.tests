@@ -35,6 +35,11 @@ test "bars on one axis are still separate further up" {
   expect search(bars, 2) == [Region { left: 0, top: 0, right: 2, bottom: 2, first_x: 0 }]
 }
 
+test "those bars are still too close when a wider gap is asked for" {
+  found = search(sketch("#.# #.# #.# #.# #.# #.# #.# ###"), each(3, 4, max_gap))
+  expect found == [Region { left: 0, top: 0, right: 2, bottom: 2, first_x: 0 }]
+}
+
 test "the largest gap is measured exactly" {
   expect search(sketch("#.........#"), max_gap).size == 1
   expect search(sketch("#..........#"), max_gap).is_empty()
