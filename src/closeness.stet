@@ -80,6 +80,12 @@ pub spec fn is_crowded(picture: Bitmap, x: Int, y: Int, gap: Int) -> Bool {
   }
 }
 
+// Whether a dot needs a warning. A wider gap looks further for a join, which mustn't excuse lines
+// that a narrower one takes to be separate.
+pub spec fn is_too_close(picture: Bitmap, x: Int, y: Int, gap: Int) -> Bool {
+  any narrower in 1..gap + 1 { is_crowded(picture, x, y, narrower) }
+}
+
 // Whether no dot outside the set touches one that's in it.
 pub spec fn is_whole_line(line: SpecSet<Dot>, picture: Bitmap) -> Bool {
   every one: Dot {

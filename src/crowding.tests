@@ -84,6 +84,19 @@ test "close dots that are joined nowhere always get a warning between them" (gap
   }
 }
 
+test "a wider gap warns of all that a narrower one does" (one: Gap, other: Gap, seed: u32) {
+  picture = strokes(60, 40, seed)
+  wider = search(picture, max(one, other))
+  for Region { left, top, right, bottom, .. } in search(picture, min(one, other)) {
+    expect wider.any(
+      outer => outer.left <= left
+        and outer.top <= top
+        and right <= outer.right
+        and bottom <= outer.bottom
+    )
+  }
+}
+
 test "a region may run through many of the tallest bands, while later ones are finished" {
   var picture = Drawing.blank(20, 700)
   for y in 0..700 {

@@ -151,7 +151,7 @@ fn emboss(picture: Source, options: Options) -> Embossed {
     }
   }
 
-  // Each crowded dot is inside a rectangle that the report warns of.
+  // The report warns of each dot that's crowded at this gap, or at a narrower one.
   claim every contents: List<u8> {
     if succeeds and picture.holds(contents) {
       survey.warns_of_all(result.found.crowded, picture.dots(contents), picture.height, options.gap)

@@ -3,7 +3,7 @@ import cores
 import ./band { Band }
 import ./bitmap { Bitmap }
 import ./cells { CellHeight, cell_width }
-import ./closeness { is_crowded }
+import ./closeness { is_too_close }
 import ./crowding { Gap }
 import ./cuts { LineWidth }
 import ./drawing { row_bytes }
@@ -25,13 +25,25 @@ pub fn best_band_height(width: Size) -> BandHeight {
   (band_bytes / row_bytes(width)).clamp(min_band_height, band.max_rows)
 }
 
-// Whether each crowded dot of a drawing is inside one of the regions.
+// Whether each dot that's crowded at this gap, or at a narrower one, is inside one of the regions.
 pub spec fn warns_of_all(crowded: [Packed], picture: Bitmap, height: Int, gap: Gap) -> Bool {
   every y in 0..height {
     every x in 0..picture.width {
-      if is_crowded(picture, x, y, gap) { regions.is_in_packed(crowded, x, y) }
+      if is_too_close(picture, x, y, gap) { regions.is_in_packed(crowded, x, y) }
     }
   }
+}
+
+// Asking for a wider gap never loses a warning.
+pub proof fn keeps_narrower_warnings(
+  crowded: [Packed],
+  picture: Bitmap,
+  height: Int,
+  gap: Gap,
+  narrower: Gap,
+) {
+  require warns_of_all(crowded, picture, height, gap), narrower <= gap
+  claim warns_of_all(crowded, picture, height, narrower)
 }
 
 pub fn run(picture: Source, rules: Rules, band_height: BandHeight) -> Survey {
@@ -100,7 +112,7 @@ proof fn bands_have_every_row(
   require are_searched(bands, picture, height, band_height, gap)
   claim every y in 0..height {
     every x in 0..picture.width {
-      if is_crowded(picture, x, y, gap) {
+      if is_too_close(picture, x, y, gap) {
         any found in bands { regions.is_in_regions(found.regions, x, y) }
       }
     }
