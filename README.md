@@ -36,9 +36,9 @@ These times are for an audit of 1,600 line charts in 32,000 by 24,000 dots, with
 
 | Cells | Default gap | `--gap 4` |
 |-|-|-|
-| Six-dot Unicode | 31 ms, 18 MB | 44 ms, 20 MB |
-| Eight-dot Unicode | 30 ms, 17 MB | 44 ms, 20 MB |
-| BRF | 30 ms, 14 MB | 42 ms, 16 MB |
+| Six-dot Unicode | 35 ms, 18 MB | 69 ms, 19 MB |
+| Eight-dot Unicode | 34 ms, 16 MB | 70 ms, 20 MB |
+| BRF | 33 ms, 14 MB | 72 ms, 17 MB |
 
     python3 bench/audit.py tmp/audit
     python3 bench/measure.py tmp/tactile tmp/audit
@@ -52,7 +52,7 @@ These hold for every drawing, set of labels and choice of options, in any run th
 - **Placed labels.** Each has at least one cell, and is whole on the page that has its point, within reach of it. It covers none of the drawing, changes no other cell, and still has blank cells all around it on the finished page.
 - **Unplaced labels.** Each label is either placed once, or listed once in the report. It's unplaced only if its point is outside the drawing, or no spot within reach is clear. The exit code is 0 only if all were placed.
 - **Breaks.** Each is at an allowed position, and no other allowed position cuts fewer of the drawing's lines. A tie goes to the later one. [src/cutting.stet](src/cutting.stet) says how lines are counted.
-- **Warnings.** Wherever two separate lines come within the gap, a dot there is inside a rectangle that the report warns of. That's also so for lines that only join further off, as [src/closeness.stet](src/closeness.stet) defines it.
+- **Warnings.** Wherever two separate lines come within the gap, a dot there is inside a rectangle that the report warns of. That's also so for lines that only join further off, as [src/closeness.stet](src/closeness.stet) defines it. A dot that needs a warning at one gap gets one at every wider gap.
 - **Bytes.** The text that's written is that of every page, once and in order, with each cell in the format that was asked for. No six-dot page has a dot 7 or 8.
 
 ### Where the proofs stop
@@ -69,6 +69,6 @@ These hold for every drawing, set of labels and choice of options, in any run th
 - The report's first lines, on the pages and the breaks, and the exit codes 2 and 3.
 - That the table of Braille ASCII is the standard one.
 
-The counts, the warnings, the labels' spots, the pages and the whole report are each compared with a plain version on generated drawings. Scripts run the built program too. One puts its pages back together, at up to 10,000 by 10,000 dots, and another compares all that's written for a whole audit with checksums from before it was tuned.
+The counts, the warnings, the labels' spots, the pages and the whole report are each compared with a plain version on generated drawings. Scripts run the built program too. One puts its pages back together, at up to 10,000 by 10,000 dots, and another compares all that's written for a whole audit with checksums from versions that worked a dot at a time.
 
 Nothing has been tried on a real embosser.

@@ -2,13 +2,14 @@
 //
 // A dot on the edge of a line is crowded if another dot is at most `gap` steps from it, straight or
 // diagonal, and no path of dots joins the two within twice that distance. A join that's further off
-// doesn't count, since nearly all the lines of a chart meet somewhere, such as at an axis.
+// doesn't count, since nearly all the lines of a chart meet somewhere, such as at an axis. A wide
+// gap can thus miss what a narrower one finds, so each of those is searched too.
 part proofs/crowding
 
 import masks
 import ./band { Band, load }
 import ./bitmap { Bitmap, has_bit, is_set, takes_lowest_bit }
-import ./closeness { is_crowded }
+import ./closeness { is_crowded, is_too_close }
 import ./flood { beside_unjoined }
 import ./regions { Run, is_in_runs }
 import ./suspects { has_all_crowded }
@@ -20,7 +21,7 @@ pub const max_gap = 10
 // How many rows above and below a band the search looks at.
 pub fn margin(gap: Gap) -> Size { 2 * gap }
 
-// Whether each crowded dot of the rows from `top` up to `bottom` is in one of the regions.
+// Whether each dot that's too close, in the rows from `top` up to `bottom`, is in a region.
 pub spec fn misses_none(
   found: regions.BandRegions,
   picture: Bitmap,
@@ -31,7 +32,7 @@ pub spec fn misses_none(
   opaque
   every y in top..bottom {
     every x in 0..picture.width {
-      if is_crowded(picture, x, y, gap) { regions.is_in_regions(found.regions, x, y) }
+      if is_too_close(picture, x, y, gap) { regions.is_in_regions(found.regions, x, y) }
     }
   }
 }
@@ -40,7 +41,15 @@ pub fn find(rows: Band, gap: Gap) -> regions.BandRegions {
   require rows.margin >= margin(gap)
   claim misses_none(result, rows.dots(), rows.top, rows.bottom, gap)
 
-  regions.group(crowded_runs(rows, gap), rows.top, rows.bottom, gap)
+  var crowded = crowded_runs(rows, gap)
+  for narrower in 1..gap {
+    invariant has_all_crowded(crowded, rows, 0, rows.width, gap)
+    invariant every done in 1..narrower { has_all_crowded(crowded, rows, 0, rows.width, done) }
+
+    crowded.append(crowded_runs(rows, narrower))
+  }
+
+  regions.group(crowded, rows.top, rows.bottom, gap)
 }
 
 fn crowded_runs(rows: Band, gap: Gap) -> List<Run> {

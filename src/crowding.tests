@@ -133,5 +133,12 @@ test "a line that winds to and fro is one line, however many sweeps it takes to 
     }
   }
 
-  expect search(picture, max_gap).is_empty()
+  at_widest =
+    Source.of(picture).with_band(0, side, margin(max_gap), rows => crowded_runs(rows, max_gap))
+  expect at_widest.is_empty()
+
+  // A narrow gap doesn't reach its turns, and its strands are only a dot apart.
+  found = search(picture, each(2, max_gap))
+  expect found.map(area => (area.left, area.top, area.right, area.bottom))
+    == [(0, 0, side - 1, side - 1)]
 }

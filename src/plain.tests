@@ -197,8 +197,13 @@ pub fn find_crowded(picture: Drawing, gap: crowding.Gap) -> List<Region> {
       continue
     }
 
-    joined = reachable(picture, (x, y), 1, 2 * gap)
-    if dots_near(picture, (x, y), gap).any(dot => not joined.has(dot)) { crowded.raise(x, y) }
+    for narrower in 1..=gap {
+      joined = reachable(picture, (x, y), 1, 2 * narrower)
+      if dots_near(picture, (x, y), narrower).any(dot => not joined.has(dot)) {
+        crowded.raise(x, y)
+        break
+      }
+    }
   }
 
   var regions = List<Region>(), seen = Set<Dot>()

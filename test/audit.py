@@ -2,6 +2,7 @@
 """Runs the built program on an audit of 32,000 by 24,000 dots, on one core and on several.
 
 The checksums are of all that the program wrote before it was tuned, when it worked a dot at a time.
+With --gap=4, the warnings among that are from a separate model, which also took a dot at a time.
 """
 import importlib.util
 import os
@@ -15,9 +16,9 @@ CHECKSUMS = {
     "--dots=6": 0x46D73B49,
     "--dots=8": 0x3D019F66,
     "--format=brf": 0x6BB3AACC,
-    "--dots=6 --gap=4": 0x459084B9,
-    "--dots=8 --gap=4": 0x87A6C9CB,
-    "--format=brf --gap=4": 0xCE54886B,
+    "--dots=6 --gap=4": 0x2B3BE9A7,
+    "--dots=8 --gap=4": 0xDD47D318,
+    "--format=brf --gap=4": 0x26490E02,
 }
 
 source = pathlib.Path(__file__).resolve().parent.parent / "bench" / "audit.py"

@@ -69,9 +69,11 @@ pub proof fn misses_none_alike(
 
   prove every y in top..bottom {
     every x in 0..other.width {
-      if is_crowded(other, x, y, gap) { is_crowded(one, x, y, gap) }
+      every narrower in 1..gap + 1 {
+        if is_crowded(other, x, y, narrower) { is_crowded(one, x, y, narrower) }
+      }
     }
   } by {
-    closeness.is_crowded_alike(one, other, top - margin(gap), bottom + margin(gap), x, y, gap)
+    closeness.is_crowded_alike(one, other, top - margin(gap), bottom + margin(gap), x, y, narrower)
   }
 }
