@@ -101,6 +101,14 @@ test "a bad file of labels is refused" with scenarios {
   })
 }
 
+test "labels aren't lost in a comment whose line ends in just CR" with scenarios {
+  with_tool(() => {
+    write_file("labels", "# x y label\r3 0 ⠁\r0 3 ⠃\r")
+    expect on_large_paper("box.pbm --labels labels")
+      == refusal("labels:1: each line has to end in LF or CR LF")
+  })
+}
+
 test "close lines get a warning, and are embossed as drawn" with scenarios {
   with_tool(() => {
     close = "P1 7 2 0000101 0000101"
