@@ -54,6 +54,42 @@ fn outcome(file: [u8], has_eight_dots: Bool) -> (List<Label>, BadLine?) {
   (parse(file, has_eight_dots), none) catch bad { ([], bad) }
 }
 
+type Kind = label | comment | blank
+
+// Each way that Unicode has to end a line.
+table Ending          | text: Str {
+  lf                  | "\n"
+  cr_lf               | "\r\n"
+  cr                  | "\r"
+  vertical_tab        | "\u{b}"
+  form_feed           | "\u{c}"
+  next_line           | "\u{85}"
+  line_separator      | "\u{2028}"
+  paragraph_separator | "\u{2029}"
+}
+
+test "however the lines end, every label is read or the file is refused" (
+  lines: List<(Kind, Ending)>,
+) {
+  var file = "", written = List<Int>()
+  for index, (kind, ending) in lines {
+    if kind is :comment { file.add("# note") }
+    if kind is :label {
+      file.add("{index} 0 ⠁")
+      written.push(index)
+    }
+
+    file.add(ending.text)
+  }
+
+  (found, bad) = outcome(file, false)
+  if bad is none {
+    expect found.map(label => label.x) == written
+  } else {
+    expect lines.any(((_, ending)) => not ending.text.ends_with("\n"))
+  }
+}
+
 test "the shortcut reads a line as the long way does" (has_eight_dots: Bool, seed: u32) {
   odd: List<Text> = [
     "",
