@@ -24,6 +24,7 @@ SPEC.md leaves these open. Each is followed by what the program does today.
 - On the last column and row of pages, a label may use the paper beyond the drawing. The paper beyond a break stays blank.
 - A label needs no margin at the edge of its page.
 - A label whose point is outside the drawing is listed as unplaced. One that has no dots, has anything but braille and spaces, or uses dot 7 or 8 in six-dot cells makes the file bad.
+- The labels' lines end in LF or CR LF. A comment with another kind of line break inside it, such as a lone CR, makes the file bad, since it could hide labels.
 - Lines join "nearby" if a path of dots links them within twice the distance from the dot in question to the other line's. So a wider `--gap` never loses a warning. A narrow fork gets a warning, and so does a dashed line with gaps that are too small. Lines that touch are one line.
 - Crowded dots within `--gap` of each other share one warning, even across a page break.
 - A blank page is still written, as one empty line, so that the sheets form a full grid. Blank cells at the end of a line, and blank lines at the end of a page, are left out.

@@ -18,6 +18,7 @@ pub type Labels {
 
 pub table Problem | message: Str {
   not_utf8        | "the line isn't UTF-8"
+  bad_line_end    | "each line has to end in LF or CR LF"
   bad_point       | "expected two whole numbers, x and y, and then the label"
   not_braille     | "the label has a character that isn't Unicode braille"
   too_many_dots   | "the label uses dot 7 or 8, which needs --dots 8"
@@ -28,6 +29,9 @@ pub data BadLine { line_number: Int, problem: Problem }
 
 const byte_order_mark = "\u{feff}"
 const separators = ascii_set(" \t")
+
+// An editor may show these as the end of a comment, and what follows as a label.
+const other_line_ends: List<Text> = ["\r", "\u{b}", "\u{c}", "\u{85}", "\u{2028}", "\u{2029}"]
 
 const piece_bytes = 32 * 1024
 
@@ -108,7 +112,12 @@ pub fn Labels.add_lines(edit self, bytes: [u8], earlier: Int, has_eight_dots: Bo
     end = at + lines[at..].find_or_end('\n')
     line = lines[at..end].trim()
     at = end + 1
-    if line.is_empty() or line.starts_with("#") { continue }
+    is_comment = line.starts_with("#")
+    if is_comment and other_line_ends.any(ending => line.contains(ending)) {
+      fail BadLine { line_number, problem: :bad_line_end }
+    }
+
+    if line.is_empty() or is_comment { continue }
     @add_line(line, line_number, has_eight_dots) catch problem {
       fail BadLine { line_number, problem }
     }
