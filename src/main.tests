@@ -109,6 +109,15 @@ test "labels aren't lost in a comment whose line ends in just CR" with scenarios
   })
 }
 
+test "a second file of labels doesn't quietly replace the first" with scenarios {
+  with_tool(() => {
+    write_file("title", "3 0 ⠁\n")
+    write_file("axes", "0 3 ⠃\n")
+    result = on_large_paper("box.pbm --labels title --labels axes")
+    expect result.exit_code == 2 and result.stdout == ""
+  })
+}
+
 test "close lines get a warning, and are embossed as drawn" with scenarios {
   with_tool(() => {
     close = "P1 7 2 0000101 0000101"
