@@ -31,5 +31,6 @@ SPEC.md leaves these open. Each is followed by what the program does today.
 - Lines end in LF in Unicode, and in CR LF in BRF.
 - A PBM file has just one picture, of at least 1 by 1. A raw one is refused if any byte follows its pixels.
 - A raw file whose size or modification time changes during a run is refused. If the report has been printed by then, the pages stop short and the exit code is 3.
+- An option that's given twice is refused.
 - The whole report is printed before the first page.
 - If the report can't be written, the pages still are, and the exit code is 3.

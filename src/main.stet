@@ -57,7 +57,8 @@ data Embossed {
 }
 
 fn main() -> u8 {
-  options = cli.read<Options>("tactile") catch e { return cli.report(e) }
+  // A second --labels would otherwise replace the first, whose labels would go missing unnoticed.
+  options = cli.read<Options>("tactile", reject_repeats: true) catch e { return cli.report(e) }
   run(options) catch failure {
     match failure {
       io.Error(e) => report_error(exit_bad_input, e.unquoted())

@@ -63,10 +63,13 @@ test "bad input is refused before anything is written" with scenarios {
 
 test "an option that's out of range is refused" with scenarios {
   with_tool(() => {
-    for options in ["--dots 7", "--dots 8 --format brf", "--width 0", "--min-fill 101"] {
+    for options in ["--dots 7", "--dots 8 --format brf", "--min-fill 101"] {
       result = on_large_paper("box.pbm {options}")
       expect result.exit_code == 2 and result.stdout == ""
     }
+
+    no_paper = run_command("box.pbm --width 0 --height 25")
+    expect no_paper.exit_code == 2 and no_paper.stdout == ""
   })
 }
 
