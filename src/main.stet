@@ -74,9 +74,15 @@ fn run(options: Options) -> u8 {
   claim never uses batches.print except [batches.write_pages]
   claim never uses files except [files.read]
 
-  // It exits with 0 only if every label was placed.
+  // The drawing is embossed just once.
+  claim never uses batches.write_pages except [emboss]
+  claim emboss.calls.size <= 1
+
+  // It keeps to the options, and exits with 0 only if every label was placed.
   claim if succeeds {
-    any emboss(_, _) returned done { (result == 0) == done.unplaced.is_empty() }
+    any emboss(_, given) returned done {
+      given == options and (result == 0) == done.unplaced.is_empty()
+    }
   }
 
   picture = open_drawing(options.drawing)
@@ -96,6 +102,11 @@ fn emboss(picture: Source, options: Options) -> Embossed {
       and page_height == options.height
       and 2 * cell_height == options.dots
       and reach == options.reach
+  }
+
+  // The labels are those that were read, if a file of them was named.
+  claim if succeeds and options.labels is not none {
+    any labels.read(_, _) returned in_file { in_file == result.wanted }
   }
 
   // Each label is whole on a page, or else the report lists it, and none is in two places.
@@ -152,6 +163,9 @@ fn emboss(picture: Source, options: Options) -> Embossed {
     }
   }
 
+  // The pages aren't started again, even after a failure.
+  claim batches.write_pages.calls.size <= 1
+
   // The report warns of each dot that's crowded at this gap, or at a narrower one.
   claim every contents: List<u8> {
     if succeeds and picture.holds(contents) {
@@ -203,6 +217,9 @@ fn open_drawing(file: cli.FileOrDash) -> Source {
 
 fn read_labels(given: cli.File?, dots: CellDots) -> Labels {
   claim if succeeds and dots == 6 { result.has_six_dots() }
+  claim if succeeds and given is not none {
+    any labels.read(_, _) returned in_file { in_file == result }
+  }
 
   file = given else return Labels.new()
   labels.read(file.path(), has_eight_dots: dots == 8) catch labels.BadLine(e) {
