@@ -56,6 +56,7 @@ test "a blank page keeps its place" with scenarios {
 test "bad input is refused before anything is written" with scenarios {
   with_tool(() => {
     expect on_large_paper("x") == refusal("x: no such file or folder")
+    expect on_large_paper("box.pbm --labels x") == refusal("x: no such file or folder")
     expect on_large_paper("-", "P1 2 2 1")
       == refusal("-: there are fewer pixels than the header says")
   })
@@ -186,6 +187,23 @@ test "a header may end anywhere around the end of the first read" with scenarios
       write_file("long", raw_file(picture, "#{"x".repeat(size)}\n"))
       expect on_large_paper("long") == expected
     }
+  })
+}
+
+test "whatever fails, a run that exits with 0 or 1 has written everything" with scenarios {
+  with_tool(() => {
+    write_file("raw.pbm", raw_file(strokes(11, 10, 1)))
+    write_file("labels", "10 9 ⠁\n11 9 ⠃\n")
+    expected = on_large_paper("raw.pbm --labels labels")
+    expect expected.exit_code == 1
+    simulate(() => {
+      result = on_large_paper("raw.pbm --labels labels")
+      match result.exit_code {
+        0 | 1 => expect result == expected
+        2 => expect result.stdout == ""
+        else => expect expected.stdout.starts_with(result.stdout)
+      }
+    })
   })
 }
 
