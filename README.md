@@ -36,9 +36,9 @@ These times are for an audit of 1,600 line charts in 32,000 by 24,000 dots, with
 
 | Cells | Default gap | `--gap 4` |
 |-|-|-|
-| Six-dot Unicode | 35 ms, 18 MB | 69 ms, 19 MB |
-| Eight-dot Unicode | 34 ms, 16 MB | 70 ms, 20 MB |
-| BRF | 33 ms, 14 MB | 72 ms, 17 MB |
+| Six-dot Unicode | 35 ms, 18 MB | 80 ms, 20 MB |
+| Eight-dot Unicode | 34 ms, 16 MB | 81 ms, 20 MB |
+| BRF | 33 ms, 14 MB | 76 ms, 18 MB |
 
     python3 bench/audit.py tmp/audit
     python3 bench/measure.py tmp/tactile tmp/audit

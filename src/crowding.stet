@@ -10,6 +10,7 @@ import masks
 import ./band { Band, load }
 import ./bitmap { Bitmap, has_bit, is_set, takes_lowest_bit }
 import ./closeness { is_crowded, is_too_close }
+import ./coverage { Coverage }
 import ./flood { beside_unjoined }
 import ./regions { Run, is_in_runs }
 import ./suspects { has_all_crowded }
@@ -41,15 +42,18 @@ pub fn find(rows: Band, gap: Gap) -> regions.BandRegions {
   require rows.margin >= margin(gap)
   claim misses_none(result, rows.dots(), rows.top, rows.bottom, gap)
 
-  var crowded = crowded_runs(rows, gap)
-  for narrower in 1..gap {
-    invariant has_all_crowded(crowded, rows, 0, rows.width, gap)
-    invariant every done in 1..narrower { has_all_crowded(crowded, rows, 0, rows.width, done) }
+  regions.group(close_runs(rows, gap), rows.top, rows.bottom, gap)
+}
 
-    crowded.append(crowded_runs(rows, narrower))
-  }
+// A dot may be found at every gap, so the repeats are dropped to save memory.
+fn close_runs(rows: Band, gap: Gap) -> List<Run> {
+  claim every narrower in 1..gap + 1 { has_all_crowded(result, rows, 0, rows.width, narrower) }
 
-  regions.group(crowded, rows.top, rows.bottom, gap)
+  if gap <= 2 { return crowded_runs(rows, gap) }  // Nothing is crowded at a gap of 1.
+  var found = Coverage.new(rows.width, rows.top, rows.bottom)
+  for narrower in reverse 1..gap + 1 { found.add(crowded_runs(rows, narrower)) }
+
+  found.runs
 }
 
 fn crowded_runs(rows: Band, gap: Gap) -> List<Run> {

@@ -97,6 +97,11 @@ test "a wider gap warns of all that a narrower one does" (one: Gap, other: Gap, 
   }
 }
 
+test "a dot that's crowded at every gap is held just once" {
+  picture = Source.of(sketch("#.#.# ..... #.#.#"))
+  expect picture.with_band(0, 3, margin(max_gap), rows => close_runs(rows, max_gap)).size == 6
+}
+
 test "a region may run through many of the tallest bands, while later ones are finished" {
   var picture = Drawing.blank(20, 700)
   for y in 0..700 {
