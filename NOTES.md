@@ -5,8 +5,9 @@ SPEC.md leaves these open. Each is followed by what the program does today.
 
 - **Which positions are allowed for a break?** Those between two cells that leave the page before the break no larger than the paper, and at least `--min-fill` percent of it. A break runs straight across the whole drawing, so that the sheets can be laid side by side. Breaks are chosen one at a time, from the left and from the top, so a better break can cost another sheet.
 - **What is one line, in a drawing that has only dots?** Each place where a run of dots on one side of a break touches a run on the other. A contact longer than `--line-width` counts as one line for each such width or part of one. Otherwise splitting a thick axis down its length, with all that crosses it, would count as a single cut.
-- **When are two lines separate, and too close?** When fewer than `--gap` blank dots lie between them, and they don't join nearby. Two bars that stand on the same axis are still separate further up.
-- **How is a label tied to the drawing?** It names a point, and goes near that point on the same sheet, or else isn't placed.
+- **When are two lines separate, and too close?** When fewer than `--gap` blank dots lie between them, and they don't join nearby. Two bars that stand on the same axis are still separate further up. But a mesh or a cross-hatching, whose lines join every few dots, gets no warning however fine it is. The alternative is to warn of every narrow space, even between lines that join.
+- **How is a label tied to the drawing?** It names a point, and goes near that point on the same sheet, or else isn't placed. The nearest spot may be across a line, such as inside the next bar. The alternative is to list such a label as unplaced.
+- **May a raw file be rewritten during a run?** A change to its size or modification time is caught. One that keeps both isn't, and the pages can then mix two drawings. Piping the file in avoids that. The alternatives are to hold every file in memory, or to checksum each pass over it.
 
 ## Rules that must always hold
 1. Every dot of my drawing is in its proper position on exactly one page, and no page is larger than my paper.
@@ -14,7 +15,7 @@ SPEC.md leaves these open. Each is followed by what the program does today.
 3. A label is never split: all of it is on the page that has its point.
 4. No label goes missing unnoticed: it's on a page, or it's listed as unplaced.
 5. Each break cuts the fewest lines among the positions allowed for it.
-6. I'm warned wherever separate lines lie too close together to feel apart.
+6. I'm warned wherever separate lines lie too close together to feel apart. Asking for a wider gap never loses a warning.
 7. A damaged file is refused, and never embossed as some other chart.
 
 ## Other rules
@@ -25,11 +26,12 @@ SPEC.md leaves these open. Each is followed by what the program does today.
 - A label needs no margin at the edge of its page.
 - A label whose point is outside the drawing is listed as unplaced. One that has no dots, has anything but braille and spaces, or uses dot 7 or 8 in six-dot cells makes the file bad.
 - The labels' lines end in LF or CR LF. A comment with another kind of line break inside it, such as a lone CR, makes the file bad, since it could hide labels.
-- Lines join "nearby" if a path of dots links them within twice the distance from the dot in question to the other line's. So a wider `--gap` never loses a warning. A narrow fork gets a warning, and so does a dashed line with gaps that are too small. Lines that touch are one line.
+- Lines join "nearby" if a path of dots links them within twice the distance from the dot in question to the other line's. So a narrow fork gets a warning, and so does a dashed line with gaps that are too small. Lines that touch are one line.
 - Crowded dots within `--gap` of each other share one warning, even across a page break.
 - A blank page is still written, as one empty line, so that the sheets form a full grid. Blank cells at the end of a line, and blank lines at the end of a page, are left out.
 - Lines end in LF in Unicode, and in CR LF in BRF.
 - A PBM file has just one picture, of at least 1 by 1. A raw one is refused if any byte follows its pixels.
+- Neither file has a checksum, so damage that leaves it well formed, such as a changed pixel or labels cut off after a whole cell, can't be seen.
 - A raw file whose size or modification time changes during a run is refused. If the report has been printed by then, the pages stop short and the exit code is 3.
 - An option that's given twice is refused.
 - The whole report is printed before the first page.

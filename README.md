@@ -27,7 +27,7 @@ The **labels** are a UTF-8 file with a line for each: the point that it names, a
 | `--reach N` | 4 | The most cells across, and lines up or down, from a label to its point (0 to 100) |
 | `--gap N` | 2 | Warn of lines with fewer blank dots between them (1 to 10, where 1 never warns) |
 
-It exits with 0 if all was written, even with warnings; 1 if the pages were written but some labels weren't placed; 2 for a bad option or file, with no pages written; and 3 if output was lost.
+It exits with 0 if all was written, even with warnings; 1 if the pages were written but some labels weren't placed; 2 for a bad option or file, with no pages written; and 3 if output was lost. If the pages' reader closes its pipe, SIGPIPE ends it, which a shell shows as 141.
 
 ## Speed
 It uses all cores, or as many as `STET_CORES` says. A raw PBM file isn't held in memory. It's read a band at a time, up to three times: to count the cuts and find crowded lines, to place the labels, and to write the pages. A plain file or a pipe is read whole.
@@ -43,7 +43,7 @@ These times are for an audit of 1,600 line charts in 32,000 by 24,000 dots, with
     python3 bench/audit.py tmp/audit
     python3 bench/measure.py tmp/tactile tmp/audit
 
-Memory grows with the size of one row of pages, so very large paper or a very wide drawing takes more.
+A wider gap takes longer, since each narrower one is searched too. Memory grows with the size of one row of pages, so very large paper or a very wide drawing takes more.
 
 ## What's proved
 These hold for every drawing, set of labels and choice of options, in any run that exits with 0 or 1. They're about the code that the command runs, with its vectors, bands and reused buffers. To read them, start at `emboss` in [src/main.stet](src/main.stet), and at [src/rules.stet](src/rules.stet).
@@ -63,11 +63,11 @@ These hold for every drawing, set of labels and choice of options, in any run th
 - They don't show that a run ends, or never crashes. Indexes and arithmetic that aren't proved safe are checked at run time.
 
 ## What's only tested
-- Reading the two files, and refusing a damaged one.
+- Reading the options and the two files, with no label left out, and refusing a damaged file.
 - That a label gets the nearest of the clear spots, with the first choice going to earlier labels, and that the right reason is given for an unplaced one.
 - That no warning is needless or larger than it has to be, and which dots share a warning.
 - The report's first lines, on the pages and the breaks, and the exit codes 2 and 3.
-- That the table of Braille ASCII is the standard one.
+- That the table of Braille ASCII, the line ends and the form feed are the standard ones.
 
 The counts, the warnings, the labels' spots, the pages and the whole report are each compared with a plain version on generated drawings. Scripts run the built program too. One puts its pages back together, at up to 10,000 by 10,000 dots, and another compares all that's written for a whole audit with checksums from versions that worked a dot at a time.
 
