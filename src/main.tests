@@ -97,6 +97,91 @@ test "unplaced labels are listed, and the pages are still written" with scenario
   })
 }
 
+// Runs on a drawing in which each word is a row. Blank cells come back as _, so that they show.
+fn labeled(rows: Str, wanted: Str, options: Str) -> CommandResult {
+  write_file("chart.pbm", "P1 {rows.find_or_end(' ')} {rows.words().count()} {rows}")
+  write_file("labels", wanted)
+  result = run_command("chart.pbm --labels labels {options}")
+  CommandResult { ..result, stdout: result.stdout.replace("\u{2800}", "_") }
+}
+
+fn printed_without(label: Str, cells: Str) -> CommandResult {
+  reason = "all the clear space within reach is across a line from its point"
+  CommandResult {
+    ..printed(cells),
+    exit_code: 1,
+    stderr: "{one_page}unplaced label {label}: {reason}\n",
+  }
+}
+
+test "a thin segment's value isn't put in the next segment, and takes no space" with scenarios {
+  with_tool(() => {
+    (edge, sides) = ("11111111111111 ", "10000000000001 ")
+    bar = "{edge}{sides.repeat(5)}{edge}{sides.repeat(13)}{edge}"
+    expect labeled(bar, "7 3 ⠼⠑\n", "--width 7 --height 7") == printed_without(
+      "⠼⠑ (line 1, at 7,3)",
+      "⠏⠉⠉⠉⠉⠉⠹\n⠇_____⠸\n⠏⠉⠉⠉⠉⠉⠹\n⠇_____⠸\n⠇_____⠸\n⠇_____⠸\n⠧⠤⠤⠤⠤⠤⠼\n",
+    )
+
+    expect labeled(bar, "7 3 ⠼⠑\n7 13 ⠼⠁⠃\n", "--width 7 --height 7") == printed_without(
+      "⠼⠑ (line 1, at 7,3)",
+      "⠏⠉⠉⠉⠉⠉⠹\n⠇_____⠸\n⠏⠉⠉⠉⠉⠉⠹\n⠇_____⠸\n⠇_⠼⠁⠃_⠸\n⠇_____⠸\n⠧⠤⠤⠤⠤⠤⠼\n",
+    )
+  })
+}
+
+test "a label goes further from its point to stay on its side" with scenarios {
+  with_tool(() => {
+    blank = "000000000000 "
+    rows = "{blank.repeat(7)}111111111111 {blank}{"001000000100 ".repeat(3)}{blank.repeat(9)}"
+    result = labeled(rows, "5 8 ⠁⠃\n", "--width 6 --height 7")
+    expect result.exit_code == 0
+    expect result.stdout == "\n\n⠒⠒⠒⠒⠒⠒\n_⠇__⠸\n\n_⠁⠃\n\u{c}"
+  })
+}
+
+test "a point on a thick line may leave it on either side, but not cross another" with scenarios {
+  with_tool(() => {
+    (blank, line) = ("000000000000 ", "111111111111 ")
+    rows = "{blank.repeat(6)}{line}{line}{blank.repeat(3)}{line}"
+    expect labeled(rows, "5 7 ⠁⠃\n", "--width 6 --height 4") == printed("_⠁⠃\n\n⠛⠛⠛⠛⠛⠛\n⠤⠤⠤⠤⠤⠤\n")
+    expect labeled(rows, "5 11 ⠁⠃\n", "--width 6 --height 4")
+      == printed_without("⠁⠃ (line 1, at 5,11)", "\n\n⠛⠛⠛⠛⠛⠛\n⠤⠤⠤⠤⠤⠤\n")
+  })
+}
+
+test "either route to a label will do" with scenarios {
+  with_tool(() => {
+    rows = "00000000110010000011 00000000000010000000 11000000000000000000 "
+      + "00000000000000000000 ".repeat(3)
+      + "10000000000000000000 10000000001000000000 10000000001000000000"
+    result = labeled(rows, "0 0 ⠁⠃\n10 0 ⠉⠙\n", "--width 5 --height 3 --min-fill 100")
+    expect result.exit_code == 0
+    expect result.stdout == "⠤___⠉\n\n⠇_⠁⠃\n\u{c}_⠃__⠉\n\n⠆_⠉⠙\n\u{c}"
+  })
+}
+
+test "a route can't slip through a slanted line, on a later page of eight-dot cells"
+    with scenarios {
+  with_tool(() => {
+    blank = "{"0".repeat(24)} "
+    slant = List.filled_by(7, down => "{"0".repeat(18 - down)}1{"0".repeat(5 + down)} ").join("")
+    rows = "{blank.repeat(16)}{slant}{blank.repeat(9)}"
+    result = labeled(rows, "13 17 ⡁\n", "--width 6 --height 4 --dots 8 --min-fill 100")
+    expect result.exit_code == 1 and result.stderr.contains("across a line")
+    expect result.stdout == "\n\u{c}\n\u{c}\n\u{c}_⢀⠔⠁\n⠔⠁\n\u{c}"
+  })
+}
+
+test "neither other labels nor the paper beyond the drawing block a route" with scenarios {
+  with_tool(() => {
+    wanted = "1 1 ⠿⠿\n1 1 ⠿⠿\n1 1 ⠁⠃\n1 1 ⠉⠙\n"
+    result = labeled("0000 0000 0000", wanted, "--width 2 --height 5 --format brf")
+    expect result.exit_code == 1 and result.stderr.contains("no clear space")
+    expect result.stdout == "==\r\n\r\n==\r\n\r\nAB\r\n\u{c}"
+  })
+}
+
 test "a bad file of labels is refused" with scenarios {
   with_tool(() => {
     write_file("labels", "0 0 ⠁\n0 0 ⣿\n")
