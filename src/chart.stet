@@ -10,6 +10,7 @@ import ./cuts { Axis, Counts }
 import ./labels { Labels, Point }
 import ./page { Column, Grid, Output, Page, Spot }
 import ./placement { Reach }
+import ./sides
 
 pub data Settings {
   page_width: PageLength,
@@ -23,6 +24,7 @@ pub table Reason | message: Str {
   outside        | "its point is outside the drawing"
   too_wide       | "it's wider than the page that has its point"
   no_room        | "there's no clear space within reach of its point"
+  across_line    | "all the clear space within reach is across a line from its point"
 }
 
 // A label goes by its index among those that are wanted.

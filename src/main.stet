@@ -140,7 +140,8 @@ fn emboss(picture: Source, options: Options) -> Embossed {
     }
   }
 
-  // A placed label is by its point and clear of all else. An unplaced one has no such spot.
+  // A placed label is by its point, on its side of the lines, and clear of all else. An unplaced
+  // one has no such spot.
   claim every contents: List<u8> {
     if succeeds and picture.holds(contents) {
       batches.is_fair_plan(

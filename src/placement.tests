@@ -52,5 +52,5 @@ test "the search matches trying every spot" (seed: u32) {
 
   (size, reach) = (1 + rng.below(1 + width / 2), rng.below(9))
   point = at(rng.below(width), rng.below(height))
-  expect spot_among(taken, size, point, reach) == sheet.find_spot(size, point, reach)
+  expect spot_among(taken, size, point, reach) == sheet.clear_spots(size, point, reach).first()
 }

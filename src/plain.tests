@@ -52,8 +52,8 @@ pub fn pack(picture: Drawing, cell_height: Int) -> List<List<u8>> {
 // The cells of one sheet that aren't free, by their line and column.
 pub data Sheet { width: Int, height: Int, cells: Map<(Int, Int), u8> = Map() }
 
-// Tries every spot within reach, in reading order.
-pub fn Sheet.find_spot(self, size: Size, point: Spot, reach: Int) -> Spot? {
+// Tries every spot within reach, in reading order, and returns the clear ones from the best on.
+pub fn Sheet.clear_spots(self, size: Size, point: Spot, reach: Int) -> List<Spot> {
   var clear = List<Spot>()
   for line in max(point.line - reach, 0)..min(point.line + reach + 1, @height) {
     for column in max(point.column - reach - size + 1, 0)..=min(
@@ -68,12 +68,36 @@ pub fn Sheet.find_spot(self, size: Size, point: Spot, reach: Int) -> Spot? {
     }
   }
 
-  clear.min_by(start => {
+  clear.sorted_by(start => {
     last_column = start.column + size - 1
     across = max(max(start.column - point.column, point.column - last_column), 0)
     down = start.line - point.line
     (across * across + down * down, (start.column + last_column - 2 * point.column).abs())
   })
+}
+
+// `start` counts cells from the corner of the whole drawing.
+pub fn is_on_side(picture: Drawing, cell_height: Int, point: Dot, start: Spot, size: Size) -> Bool {
+  covered = List.filled_by(2 * size * cell_height, at => {
+    (2 * start.column + at / cell_height, cell_height * start.line + at % cell_height)
+  })
+
+  nearest = covered.min_by(((x, y)) => (x - point.0).pow(2) + (y - point.1).pow(2))
+    else panic("a label has cells")
+  [(nearest.0, point.1), (point.0, nearest.1)].any(corner => {
+    route = [point] + steps(point, corner) + steps(corner, nearest)
+    felt = route.map(((x, y)) => picture.has_dot(x, y))
+    not any at in 1..felt.size { not felt[at - 1] and felt[at] }
+  })
+}
+
+// Returns the pixels after `start` on the straight way to `end`.
+fn steps(start: Dot, end: Dot) -> List<Dot> {
+  (across, down) = ((end.0 - start.0).sign(), (end.1 - start.1).sign())
+  List.filled_by(
+    distance(start, end),
+    at => (start.0 + (at + 1) * across, start.1 + (at + 1) * down),
+  )
 }
 
 fn Sheet.write(self, encoding: Encoding, edit output: List<u8>) {
@@ -138,12 +162,22 @@ pub fn emboss(
 
     (index, point) = laid_out.locate(x, y)
     edit sheet = sheets[index]
-    if sheet.find_spot(cells.size, point, laid_out.settings.reach) is some(start) {
+    chart.Settings { cell_height, reach, .. } = laid_out.settings
+    (left, top) = (x / 2 - point.column, y / cell_height - point.line)
+    clear = sheet.clear_spots(cells.size, point, reach)
+    best = clear.first_where(start => {
+      in_drawing = Spot { column: left + start.column, line: top + start.line }
+      is_on_side(picture, cell_height, (x, y), in_drawing, cells.size)
+    })
+
+    if best is some(start) {
       for offset, dots in cells { sheet.cells[(start.line, start.column + offset)] = dots }
+    } else if cells.size > sheet.width {
+      unplaced.push(Unplaced { label, reason: :too_wide })
     } else {
       unplaced.push(Unplaced {
         label,
-        reason: if cells.size > sheet.width { :too_wide } else { :no_room },
+        reason: if clear.is_empty() { :no_room } else { :across_line },
       })
     }
   }

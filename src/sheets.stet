@@ -156,12 +156,29 @@ pub spec fn Chart.is_clear(self, picture: Bitmap, wanted: Labels, entry: Placed)
   }
 }
 
+pub spec fn Chart.paper(self, picture: Bitmap) -> sides.Paper {
+  sides.Paper { picture, height: @settings.cell_height * @line_count() }
+}
+
+// Whether a route is open from a label's point to the nearest of the pixels that its cells cover.
+pub spec fn Chart.is_on_its_side(self, picture: Bitmap, wanted: Labels, entry: Placed) -> Bool {
+  Point { x, y, .. } = wanted.points.get(entry.label) else return false
+  Area { across, down, .. } = @area(entry.page)
+  left = cell_width * (across.start + entry.start.column)
+  right = cell_width * (across.start + entry.end(wanted)) - 1
+  top = @settings.cell_height * (down.start + entry.start.line)
+  bottom = top + @settings.cell_height - 1
+  @paper(picture).has_route(x, y, min(max(x, left), right), min(max(y, top), bottom))
+}
+
 pub spec fn Chart.fits(self, picture: Bitmap, wanted: Labels, entry: Placed) -> Bool {
   opaque
 
   claim if result { @is_by_its_point(wanted, entry) }
 
-  @is_by_its_point(wanted, entry) and @is_clear(picture, wanted, entry)
+  @is_by_its_point(wanted, entry)
+    and @is_clear(picture, wanted, entry)
+    and @is_on_its_side(picture, wanted, entry)
 }
 
 // Whether two labels have a cell between them, or are on different pages.
