@@ -106,7 +106,7 @@ pub fn Chart.place(
       invariant @shows_taken(grid, rows.dots(), wanted, placed, number, needed)
 
       @place_one(
-        proof_only(rows.dots()),
+        rows,
         proof_only(needed),
         wanted,
         points[index],
@@ -172,7 +172,7 @@ inline fn same_page(points: [Located], start: Size) -> (Size, Size, Size) {
 
 inline fn Chart.place_one(
   self,
-  picture: ProofOnly<Bitmap>,
+  rows: Band,
   needed: ProofOnly<Span>,
   wanted: Labels,
   next: Located,
@@ -182,6 +182,7 @@ inline fn Chart.place_one(
   edit placed: List<Placed>,
   edit unplaced: List<Unplaced>,
 ) {
+  spec picture = rows.dots()
   require column < @columns.size, row < @rows.size
   proved require @area(next.page) == @area_at(column, row),
     @is_located(wanted, next),
@@ -200,21 +201,37 @@ inline fn Chart.place_one(
   Located { label, page: index, point } = next
   size = wanted.cells(label).size
   sheet = @page(grid, column, row)
+  side = sides.Side {
+    rows,
+    height: @settings.cell_height * @rows[@rows.size - 1].end,
+    cell_height: @settings.cell_height,
+    left: @columns[column].start,
+    top: @rows[row].start,
+    x: wanted.points[label].x,
+    y: wanted.points[label].y,
+  }
+
   prove every start: Spot {
     spec entry = Placed { label, page: index, start }
-    placement.suits(sheet, start, size, point, @settings.reach)
+    (placement.suits(sheet, start, size, point, @settings.reach) and side.has(start, size))
       == @may_add(picture, wanted, placed, entry)
   } by {
     @search_sees_page(grid, sheet, picture, wanted, placed, needed, next, size, start)
   }
 
-  if placement.find_spot(sheet, size, point, @settings.reach) is some(start) {
+  found = placement.find_spot(sheet, size, point, @settings.reach, side)
+  if found is :spot(start) {
     grid.reserve(@columns[column].start, start, size)
     placed.push(Placed { label, page: index, start })
     proof @stays_fair(picture, wanted, old placed, unplaced, Placed { label, page: index, start })
   } else {
     proof @gives_up_fairly(picture, wanted, placed, next)
-    unplaced.push(Unplaced { label, reason: if size > sheet.width { :too_wide } else { :no_room } })
+    reason: Reason = match found {
+      :across_line => :across_line
+      else => if size > sheet.width { :too_wide } else { :no_room }
+    }
+
+    unplaced.push(Unplaced { label, reason })
   }
 }
 

@@ -1,6 +1,7 @@
 // Finds clear space for a label.
 import cpu/simd512
 import ./page { Page, Spot }
+import ./sides { Side }
 
 // How many cells across, and how many lines up or down, a label's nearest cell may be from its
 // point.
@@ -12,12 +13,37 @@ pub spec fn suits(sheet: Page, start: Spot, size: Size, point: Spot, reach: Reac
     and start.column - reach <= point.column < start.column + size + reach
 }
 
-// Returns where a label of `size` cells should start, to be as near as it can to `point`.
-pub simd fn find_spot(sheet: Page, size: Size, point: Spot, reach: Reach) -> Spot? {
-  claim if result is some(start) {
-    suits(sheet, start, size, point, reach)
+pub type Found = spot(Spot) | no_room | across_line
+
+// Finds where a label of `size` cells should start, to be as near as it can to `point` on its side.
+pub fn find_spot(sheet: Page, size: Size, point: Spot, reach: Reach, side: Side) -> Found {
+  claim if result is :spot(start) {
+    suits(sheet, start, size, point, reach) and side.has(start, size)
   } else {
-    every start: Spot { not suits(sheet, start, size, point, reach) }
+    every start: Spot {
+      not (suits(sheet, start, size, point, reach) and side.has(start, size))
+    }
+  }
+
+  // The nearest clear spot is usually on the point's side, so most labels try only its routes.
+  nearest = search(sheet, size, point, reach, none) else return :no_room
+  if side.allows(nearest, size) { return :spot(nearest) }
+  :spot(search(sheet, size, point, reach, side) else return :across_line)
+}
+
+// With no side, any spot is allowed.
+spec fn is_allowed(side: Side?, start: Spot, size: Size) -> Bool {
+  if side is some(own) { own.has(start, size) }
+}
+
+// Returns the nearest of the clear spots that are allowed.
+simd fn search(sheet: Page, size: Size, point: Spot, reach: Reach, side: Side?) -> Spot? {
+  claim if result is some(start) {
+    suits(sheet, start, size, point, reach) and is_allowed(side, start, size)
+  } else {
+    every start: Spot {
+      not (suits(sheet, start, size, point, reach) and is_allowed(side, start, size))
+    }
   }
 
   simd512.enable()
@@ -31,11 +57,11 @@ pub simd fn find_spot(sheet: Page, size: Size, point: Spot, reach: Reach) -> Spo
   for step in 0..2 * reach + 1 {
     // The lines are tried in turn above and below the point, going outward.
     invariant if best is some(held) {
-      suits(sheet, held, size, point, reach)
+      suits(sheet, held, size, point, reach) and is_allowed(side, held, size)
     } else {
       every other: Spot {
         if -step <= 2 * (other.line - point.line) < step {
-          not suits(sheet, other, size, point, reach)
+          not (suits(sheet, other, size, point, reach) and is_allowed(side, other, size))
         }
       }
     }
@@ -44,8 +70,8 @@ pub simd fn find_spot(sheet: Page, size: Size, point: Spot, reach: Reach) -> Spo
     if best is some(held) and rank(held, size, point).0 < down * down { break }
     line = point.line + down
     if not 0 <= line < sheet.height { continue }
-    best = better(best, search_left(sheet, size, line, first, centered), size, point)
-    best = better(best, search_right(sheet, size, line, centered + 1, last), size, point)
+    best = better(best, search_left(sheet, side, size, line, first, centered), size, point)
+    best = better(best, search_right(sheet, side, size, line, centered + 1, last), size, point)
   }
 
   best
@@ -57,41 +83,73 @@ inline fn better(one: Spot?, other: Spot?, size: Size, point: Spot) -> Spot? {
   if rank(held, size, point) < rank(rival, size, point) { held } else { rival }
 }
 
-// Returns the last start from `first` to `last` that has room.
-inline fn search_left(sheet: Page, size: Size, line: Size, first: Size, last: Int) -> Spot? {
+spec fn may_use(sheet: Page, side: Side?, start: Spot, size: Size) -> Bool {
+  sheet.has_room(start, size) and is_allowed(side, start, size)
+}
+
+// Returns the last start from `first` to `last` that may be used.
+inline fn search_left(
+  sheet: Page,
+  side: Side?,
+  size: Size,
+  line: Size,
+  first: Size,
+  last: Int,
+) -> Spot? {
   proved require last + size <= sheet.width, line < sheet.height
   claim if result is some(start) {
-    start.line == line and first <= start.column <= last and sheet.has_room(start, size)
+    start.line == line and first <= start.column <= last and may_use(sheet, side, start, size)
   } else {
     every start: Spot {
-      if start.line == line and first <= start.column <= last { not sheet.has_room(start, size) }
+      if start.line == line and first <= start.column <= last {
+        not may_use(sheet, side, start, size)
+      }
     }
   }
 
   var column = last
   while column >= first {
-    taken = sheet.first_taken(line, column - 1, column + size + 1) else return Spot { column, line }
-    column = taken - size - 1
+    if sheet.first_taken(line, column - 1, column + size + 1) is some(taken) {
+      column = taken - size - 1
+    } else if side is some(own) and not own.allows(Spot { column, line }, size) {
+      column -= 1
+    } else {
+      return Spot { column, line }
+    }
   }
 
   none
 }
 
-// Returns the first start from `first` to `last` that has room.
-inline fn search_right(sheet: Page, size: Size, line: Size, first: Int, last: Int) -> Spot? {
+// Returns the first start from `first` to `last` that may be used.
+inline fn search_right(
+  sheet: Page,
+  side: Side?,
+  size: Size,
+  line: Size,
+  first: Int,
+  last: Int,
+) -> Spot? {
   proved require last + size <= sheet.width, line < sheet.height
   claim if result is some(start) {
-    start.line == line and first <= start.column <= last and sheet.has_room(start, size)
+    start.line == line and first <= start.column <= last and may_use(sheet, side, start, size)
   } else {
     every start: Spot {
-      if start.line == line and first <= start.column <= last { not sheet.has_room(start, size) }
+      if start.line == line and first <= start.column <= last {
+        not may_use(sheet, side, start, size)
+      }
     }
   }
 
   var column = first
   while column <= last {
-    taken = sheet.last_taken(line, column - 1, column + size + 1) else return Spot { column, line }
-    column = taken + 2
+    if sheet.last_taken(line, column - 1, column + size + 1) is some(taken) {
+      column = taken + 2
+    } else if side is some(own) and not own.allows(Spot { column, line }, size) {
+      column += 1
+    } else {
+      return Spot { column, line }
+    }
   }
 
   none

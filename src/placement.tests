@@ -13,7 +13,7 @@ fn spot_among(taken: Drawing, size: Size, point: Spot, reach: Reach) -> Spot? {
   }
 
   grid = grid_of(picture, 3)
-  find_spot(grid.page(0, taken.width, taken.height), size, point, reach)
+  search(grid.page(0, taken.width, taken.height), size, point, reach, none)
 }
 
 fn at(column: Size, line: Size) -> Spot { Spot { column, line } }

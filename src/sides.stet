@@ -1,5 +1,8 @@
 // Which pixels are on the same side of the drawing's lines as a label's point.
+import ./band { Band }
 import ./bitmap { Bitmap }
+import ./cells { CellHeight, cell_width }
+import ./page { Spot }
 
 // A drawing, and the blank paper beyond it. No row from `height` on is looked at.
 pub spec data Paper { picture: Bitmap, height: Int }
@@ -24,4 +27,66 @@ spec fn Paper.is_open_down(self, x: Int, start: Int, end: Int) -> Bool {
   opaque
   (every y in start + 1..end + 1 { @has_dot(x, y - 1) or not @has_dot(x, y) })
     and every y in end..start { @has_dot(x, y + 1) or not @has_dot(x, y) }
+}
+
+// The side of the point at `x`, `y`, whose page starts at the drawing's column `left` and line
+// `top`. The band needs no rows from `height` on, since the paper is blank there.
+pub data Side {
+  rows: read Band,
+  height: Int,
+  cell_height: CellHeight,
+  left: Size,
+  top: Size,
+  x: Size,
+  y: Size,
+}
+
+pub spec fn Side.paper(self) -> Paper { Paper { picture: @rows.dots(), height: @height } }
+
+// Whether a label of `size` cells is on this side, if it starts at that spot on the page.
+pub spec fn Side.has(self, start: Spot, size: Size) -> Bool {
+  (left, top) = (cell_width * (@left + start.column), @cell_height * (@top + start.line))
+  to_x = min(max(@x, left), left + cell_width * size - 1)
+  @paper().has_route(@x, @y, to_x, min(max(@y, top), top + @cell_height - 1))
+}
+
+pub fn Side.allows(self, start: Spot, size: Size) -> Bool {
+  claim result == @has(start, size)
+
+  (left, top) = (cell_width * (@left + start.column), @cell_height * (@top + start.line))
+  to_x = @x.clamp(left, left + cell_width * size - 1)
+  to_y = @y.clamp(top, top + @cell_height - 1)
+  (@can_go_across(@y, to_x) and @can_go_down(to_x, to_y))
+    or (@can_go_down(@x, to_y) and @can_go_across(to_y, to_x))
+}
+
+// Goes along a row, from level with the point.
+inline fn Side.can_go_across(self, y: Int, end: Int) -> Bool {
+  claim result == @paper().is_open_across(y, @x, end)
+
+  is_open(@x, end, x => @has_dot(x, y))
+}
+
+inline fn Side.can_go_down(self, x: Int, end: Int) -> Bool {
+  claim result == @paper().is_open_down(x, @y, end)
+
+  is_open(@y, end, y => @has_dot(x, y))
+}
+
+inline fn is_open(start: Int, end: Int, has_dot: fn(Int) -> Bool) -> Bool {
+  var at = start, was_dot = has_dot(start)
+  while at != end {
+    at += if start < end { 1 } else { -1 }
+    is_dot = has_dot(at)
+    if is_dot and not was_dot { return false }
+    was_dot = is_dot
+  }
+
+  true
+}
+
+inline fn Side.has_dot(self, x: Int, y: Int) -> Bool {
+  claim result == @paper().has_dot(x, y)
+
+  y < @height and @rows.has_dot(x, y)
 }

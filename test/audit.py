@@ -2,7 +2,7 @@
 """Runs the built program on an audit of 32,000 by 24,000 dots, on one core and on several.
 
 The checksums are of all that the program wrote before it was tuned, when it worked a dot at a time.
-With --gap=4, the warnings among that are from a separate model, which also took a dot at a time.
+The labels among that, and with --gap=4 the warnings, are from separate models that did the same.
 """
 import importlib.util
 import os
@@ -13,12 +13,12 @@ import subprocess
 import zlib
 
 CHECKSUMS = {
-    "--dots=6": 0x46D73B49,
-    "--dots=8": 0x3D019F66,
-    "--format=brf": 0x6BB3AACC,
-    "--dots=6 --gap=4": 0x2B3BE9A7,
-    "--dots=8 --gap=4": 0xDD47D318,
-    "--format=brf --gap=4": 0x26490E02,
+    "--dots=6": 0xA181BAD1,
+    "--dots=8": 0x41257226,
+    "--format=brf": 0xCF5EBD22,
+    "--dots=6 --gap=4": 0x6286F0F1,
+    "--dots=8 --gap=4": 0x0FBAF455,
+    "--format=brf --gap=4": 0x9B2B1F02,
 }
 
 source = pathlib.Path(__file__).resolve().parent.parent / "bench" / "audit.py"

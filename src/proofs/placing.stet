@@ -155,7 +155,8 @@ proof fn Chart.search_sees_page(
     }
   }
 
-  claim placement.suits(sheet, start, size, next.point, @settings.reach)
+  claim (placement.suits(sheet, start, size, next.point, @settings.reach)
+      and @is_on_its_side(picture, wanted, entry))
     == @may_add(picture, wanted, placed, entry)
 
   if @is_by_its_point(wanted, entry) {
