@@ -17,6 +17,7 @@ pub type Found = spot(Spot) | no_room | across_line
 
 // Finds where a label of `size` cells should start, to be as near as it can to `point` on its side.
 pub fn find_spot(sheet: Page, size: Size, point: Spot, reach: Reach, side: Side) -> Found {
+  proved require side.is_at(point), point.column < sheet.width
   claim if result is :spot(start) {
     suits(sheet, start, size, point, reach) and side.has(start, size)
   } else {
@@ -38,6 +39,7 @@ spec fn is_allowed(side: Side?, start: Spot, size: Size) -> Bool {
 
 // Returns the nearest of the clear spots that are allowed.
 simd fn search(sheet: Page, size: Size, point: Spot, reach: Reach, side: Side?) -> Spot? {
+  proved require if side is some(own) { own.is_at(point) and point.column < sheet.width }
   claim if result is some(start) {
     suits(sheet, start, size, point, reach) and is_allowed(side, start, size)
   } else {
@@ -53,14 +55,14 @@ simd fn search(sheet: Page, size: Size, point: Spot, reach: Reach, side: Side?) 
 
   // The rank only grows on either side of the centered start, and with the distance up or down.
   centered = (point.column - size / 2).clamp(first, last)
-  var best: Spot? = none
+  var best: Spot? = none, top = 0, bottom = sheet.height
   for step in 0..2 * reach + 1 {
     // The lines are tried in turn above and below the point, going outward.
     invariant if best is some(held) {
       suits(sheet, held, size, point, reach) and is_allowed(side, held, size)
     } else {
       every other: Spot {
-        if -step <= 2 * (other.line - point.line) < step {
+        if -step <= 2 * (other.line - point.line) < step or not top <= other.line < bottom {
           not (suits(sheet, other, size, point, reach) and is_allowed(side, other, size))
         }
       }
@@ -69,9 +71,17 @@ simd fn search(sheet: Page, size: Size, point: Spot, reach: Reach, side: Side?) 
     down = if step % 2 == 0 { step / 2 } else { -(step + 1) / 2 }
     if best is some(held) and rank(held, size, point).0 < down * down { break }
     line = point.line + down
-    if not 0 <= line < sheet.height { continue }
-    best = better(best, search_left(sheet, side, size, line, first, centered), size, point)
-    best = better(best, search_right(sheet, side, size, line, centered + 1, last), size, point)
+    if not top <= line < bottom { continue }
+
+    // Trying the routes to every clear spot would be slow for a point that's shut in.
+    starts = if side is some(own) { own.narrow(line, size, first, last) } else { (first, last) }
+    (from, to) = starts else {
+      if down < 0 { top = line + 1 } else { bottom = line }
+      continue
+    }
+
+    best = better(best, search_left(sheet, side, size, line, from, centered), size, point)
+    best = better(best, search_right(sheet, side, size, line, centered + 1, to), size, point)
   }
 
   best

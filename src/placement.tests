@@ -1,7 +1,8 @@
 import random
 import ./drawing { Drawing }
 import ./plain
-import ./sketches { grid_of, sketch }
+import ./sketches { grid_of, sketch, strokes }
+import ./source { Source }
 
 // The drawing has a dot for each cell of the page that isn't free.
 fn spot_among(taken: Drawing, size: Size, point: Spot, reach: Reach) -> Spot? {
@@ -53,4 +54,42 @@ test "the search matches trying every spot" (seed: u32) {
   (size, reach) = (1 + rng.below(1 + width / 2), rng.below(9))
   point = at(rng.below(width), rng.below(height))
   expect spot_among(taken, size, point, reach) == sheet.clear_spots(size, point, reach).first()
+}
+
+test "among lines, it matches trying both routes to every clear spot" (seed: u32) {
+  var rng = random.new(seed)
+  (width, height, cell_height) = (1 + rng.below(60), 1 + rng.below(60), 3 + rng.below(2))
+  picture = strokes(width, height, seed)
+  grid = grid_of(picture, cell_height)
+  packed = plain.pack(picture, cell_height)
+  var sheet = plain.Sheet {
+    width: packed[0].size + rng.below(5),
+    height: packed.size + rng.below(5),
+  }
+
+  for line, cells in packed {
+    for column, dots in cells {
+      if dots != 0 { sheet.cells[(line, column)] = dots }
+    }
+  }
+
+  Source.of(picture).with_band(0, packed.size * cell_height, 0, rows => {
+    for _ in 0..10 {
+      (x, y, size, reach) = (rng.below(width), rng.below(height), 1 + rng.below(6), rng.below(12))
+      point = at(x / 2, y / cell_height)
+      clear = sheet.clear_spots(size, point, reach)
+      best = clear.first_where(start => plain.is_on_side(picture, cell_height, (x, y), start, size))
+      expected: Found = if best is some(start) {
+        :spot(start)
+      } else if clear.is_empty() {
+        :no_room
+      } else {
+        :across_line
+      }
+
+      side = Side { rows, height, cell_height, left: 0, top: 0, x, y }
+      expect find_spot(grid.page(0, sheet.width, sheet.height), size, point, reach, side)
+        == expected
+    }
+  })
 }

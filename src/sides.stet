@@ -50,39 +50,92 @@ pub spec fn Side.has(self, start: Spot, size: Size) -> Bool {
   @paper().has_route(@x, @y, to_x, min(max(@y, top), top + @cell_height - 1))
 }
 
+// Whether the point is in this cell of its page.
+pub spec fn Side.is_at(self, point: Spot) -> Bool {
+  @x / cell_width == @left + point.column and @y / @cell_height == @top + point.line
+}
+
 pub fn Side.allows(self, start: Spot, size: Size) -> Bool {
   claim result == @has(start, size)
 
-  (left, top) = (cell_width * (@left + start.column), @cell_height * (@top + start.line))
-  to_x = @x.clamp(left, left + cell_width * size - 1)
-  to_y = @y.clamp(top, top + @cell_height - 1)
-  (@can_go_across(@y, to_x) and @can_go_down(to_x, to_y))
-    or (@can_go_down(@x, to_y) and @can_go_across(to_y, to_x))
+  (x, y) = (@nearest_x(start.column, size), @nearest_y(start.line))
+  (@go_down(x, y) == y and @go_across(@y, x) == x)
+    or (@go_down(@x, y) == y and @go_across(y, x) == x)
 }
 
-// Goes along a row, from level with the point.
-inline fn Side.can_go_across(self, y: Int, end: Int) -> Bool {
-  claim result == @paper().is_open_across(y, @x, end)
-
-  is_open(@x, end, x => @has_dot(x, y))
-}
-
-inline fn Side.can_go_down(self, x: Int, end: Int) -> Bool {
-  claim result == @paper().is_open_down(x, @y, end)
-
-  is_open(@y, end, y => @has_dot(x, y))
-}
-
-inline fn is_open(start: Int, end: Int, has_dot: fn(Int) -> Bool) -> Bool {
-  var at = start, was_dot = has_dot(start)
-  while at != end {
-    at += if start < end { 1 } else { -1 }
-    is_dot = has_dot(at)
-    if is_dot and not was_dot { return false }
-    was_dot = is_dot
+// Narrows the starts from `first` to `last` on a line, and drops none that's on this side. Returns
+// none if no route gets as far as that line, which rules out those beyond it too.
+pub fn Side.narrow(self, line: Size, size: Size, first: Size, last: Size) -> (Size, Int)? {
+  spec own_line = @y / @cell_height - @top
+  proved require first <= @x / cell_width - @left < last + size
+  claim every start: Spot {
+    if first <= start.column <= last and @has(start, size) {
+      if result is some((from, to)) {
+        start.line != line or from <= start.column <= to
+      } else {
+        not (own_line <= line <= start.line or start.line <= line <= own_line)
+      }
+    }
   }
 
-  true
+  y = @nearest_y(line)
+  (far_left, far_right) = (@nearest_x(first, size), @nearest_x(last, size))
+  var left = @go_across(@y, far_left), right = @go_across(@y, far_right)
+  if @go_down(@x, y) == y {
+    if left > far_left { left = min(left, @go_across(y, far_left)) }
+    if right < far_right { right = max(right, @go_across(y, far_right)) }
+  } else if not any x in left..right + 1 { @go_down(x, y) == y } {
+    return none
+  }
+
+  (max(left / cell_width - @left - size + 1, first), min(right / cell_width - @left, last))
+}
+
+// The x and y of the pixel that's nearest to the point, among those that a label would cover.
+inline fn Side.nearest_x(self, column: Size, size: Size) -> Int {
+  left = cell_width * (@left + column)
+  @x.clamp(left, left + cell_width * size - 1)
+}
+
+inline fn Side.nearest_y(self, line: Size) -> Int {
+  top = @cell_height * (@top + line)
+  @y.clamp(top, top + @cell_height - 1)
+}
+
+// Goes along a row from the point's x toward `end`, and returns how far it gets.
+inline fn Side.go_across(self, y: Int, end: Int) -> Int {
+  claim is_between(result, @x, end)
+  claim every x: Int {
+    if is_between(x, @x, end) {
+      @paper().is_open_across(y, @x, x) == is_between(x, @x, result)
+    }
+  }
+
+  go(@x, end, x => @has_dot(x, y))
+}
+
+// The same down or up a column, from the point's y.
+inline fn Side.go_down(self, x: Int, end: Int) -> Int {
+  claim (result == end) == @paper().is_open_down(x, @y, end)
+
+  go(@y, end, y => @has_dot(x, y))
+}
+
+spec fn is_between(at: Int, start: Int, end: Int) -> Bool {
+  start <= at <= end or end <= at <= start
+}
+
+// Stops at `end`, or before the first step from a blank pixel onto a dot.
+inline fn go(start: Int, end: Int, has_dot: fn(Int) -> Bool) -> Int {
+  step = if start < end { 1 } else { -1 }
+  var at = start, was_dot = has_dot(start)
+  while at != end {
+    is_dot = has_dot(at + step)
+    if is_dot and not was_dot { break }
+    (at, was_dot) = (at + step, is_dot)
+  }
+
+  at
 }
 
 inline fn Side.has_dot(self, x: Int, y: Int) -> Bool {
