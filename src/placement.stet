@@ -107,6 +107,7 @@ inline fn search_left(
   last: Int,
 ) -> Spot? {
   proved require last + size <= sheet.width, line < sheet.height
+  proved require if side is some(own) { last <= own.column() }
   claim if result is some(start) {
     start.line == line and first <= start.column <= last and may_use(sheet, side, start, size)
   } else {
@@ -122,7 +123,8 @@ inline fn search_left(
     if sheet.first_taken(line, column - 1, column + size + 1) is some(taken) {
       column = taken - size - 1
     } else if side is some(own) and not own.allows(Spot { column, line }, size) {
-      column -= 1
+      // The starts that cover the point's column all have the same routes.
+      column = min(column - 1, own.column() - size)
     } else {
       return Spot { column, line }
     }
@@ -141,6 +143,7 @@ inline fn search_right(
   last: Int,
 ) -> Spot? {
   proved require last + size <= sheet.width, line < sheet.height
+  proved require if side is some(own) { own.column() < first + size }
   claim if result is some(start) {
     start.line == line and first <= start.column <= last and may_use(sheet, side, start, size)
   } else {
@@ -156,7 +159,7 @@ inline fn search_right(
     if sheet.last_taken(line, column - 1, column + size + 1) is some(taken) {
       column = taken + 2
     } else if side is some(own) and not own.allows(Spot { column, line }, size) {
-      column += 1
+      column = max(column, own.column()) + 1
     } else {
       return Spot { column, line }
     }

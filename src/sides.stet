@@ -50,9 +50,12 @@ pub spec fn Side.has(self, start: Spot, size: Size) -> Bool {
   @paper().has_route(@x, @y, to_x, min(max(@y, top), top + @cell_height - 1))
 }
 
+// The column of its page that has the point.
+pub fn Side.column(self) -> Int { @x / cell_width - @left }
+
 // Whether the point is in this cell of its page.
 pub spec fn Side.is_at(self, point: Spot) -> Bool {
-  @x / cell_width == @left + point.column and @y / @cell_height == @top + point.line
+  point.column == @column() and point.line == @y / @cell_height - @top
 }
 
 pub fn Side.allows(self, start: Spot, size: Size) -> Bool {
@@ -67,7 +70,7 @@ pub fn Side.allows(self, start: Spot, size: Size) -> Bool {
 // none if no route gets as far as that line, which rules out those beyond it too.
 pub fn Side.narrow(self, line: Size, size: Size, first: Size, last: Size) -> (Size, Int)? {
   spec own_line = @y / @cell_height - @top
-  proved require first <= @x / cell_width - @left < last + size
+  proved require first <= @column() < last + size
   claim every start: Spot {
     if first <= start.column <= last and @has(start, size) {
       if result is some((from, to)) {
