@@ -14,6 +14,7 @@ import ./chart { Chart, Placed, Settings, Unplaced, mentions }
 import ./drawing { row_bytes }
 import ./labels { Labels, Point }
 import ./page { Output }
+import ./sides
 import ./source { Source }
 
 // How many rows of pages are in a batch.

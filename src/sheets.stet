@@ -160,15 +160,21 @@ pub spec fn Chart.paper(self, picture: Bitmap) -> sides.Paper {
   sides.Paper { picture, height: @settings.cell_height * @line_count() }
 }
 
-// Whether a route is open from a label's point to the nearest of the pixels that its cells cover.
-pub spec fn Chart.is_on_its_side(self, picture: Bitmap, wanted: Labels, entry: Placed) -> Bool {
-  Point { x, y, .. } = wanted.points.get(entry.label) else return false
+// Of all the pixels that a label's cells cover, the one that's nearest to `x`, `y`.
+pub spec fn Chart.nearest_pixel(self, wanted: Labels, entry: Placed, x: Int, y: Int) -> (Int, Int) {
   Area { across, down, .. } = @area(entry.page)
   left = cell_width * (across.start + entry.start.column)
   right = cell_width * (across.start + entry.end(wanted)) - 1
   top = @settings.cell_height * (down.start + entry.start.line)
   bottom = top + @settings.cell_height - 1
-  @paper(picture).has_route(x, y, min(max(x, left), right), min(max(y, top), bottom))
+  (min(max(x, left), right), min(max(y, top), bottom))
+}
+
+// Whether a route from a label's point to its nearest pixel is open.
+pub spec fn Chart.is_on_its_side(self, picture: Bitmap, wanted: Labels, entry: Placed) -> Bool {
+  Point { x, y, .. } = wanted.points.get(entry.label) else return false
+  (to_x, to_y) = @nearest_pixel(wanted, entry, x, y)
+  @paper(picture).has_route(x, y, to_x, to_y)
 }
 
 pub spec fn Chart.fits(self, picture: Bitmap, wanted: Labels, entry: Placed) -> Bool {

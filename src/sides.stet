@@ -1,4 +1,6 @@
 // Which pixels are on the same side of the drawing's lines as a label's point.
+part proofs/sides
+
 import ./band { Band }
 import ./bitmap { Bitmap }
 import ./cells { CellHeight, cell_width }
@@ -114,31 +116,34 @@ inline fn Side.go_across(self, y: Int, end: Int) -> Int {
     }
   }
 
-  go(@x, end, x => @has_dot(x, y))
+  step = if @x < end { 1 } else { -1 }
+  var at: Int = @x
+  while at != end and (not @has_dot(at + step, y) or @has_dot(at, y)) {
+    invariant is_between(at, @x, end), @paper().is_open_across(y, @x, at)
+
+    at += step
+  }
+
+  at
 }
 
 // The same down or up a column, from the point's y.
 inline fn Side.go_down(self, x: Int, end: Int) -> Int {
   claim (result == end) == @paper().is_open_down(x, @y, end)
 
-  go(@y, end, y => @has_dot(x, y))
+  step = if @y < end { 1 } else { -1 }
+  var at: Int = @y
+  while at != end and (not @has_dot(x, at + step) or @has_dot(x, at)) {
+    invariant is_between(at, @y, end), @paper().is_open_down(x, @y, at)
+
+    at += step
+  }
+
+  at
 }
 
 spec fn is_between(at: Int, start: Int, end: Int) -> Bool {
   start <= at <= end or end <= at <= start
-}
-
-// Stops at `end`, or before the first step from a blank pixel onto a dot.
-inline fn go(start: Int, end: Int, has_dot: fn(Int) -> Bool) -> Int {
-  step = if start < end { 1 } else { -1 }
-  var at = start, was_dot = has_dot(start)
-  while at != end {
-    is_dot = has_dot(at + step)
-    if is_dot and not was_dot { break }
-    (at, was_dot) = (at + step, is_dot)
-  }
-
-  at
 }
 
 inline fn Side.has_dot(self, x: Int, y: Int) -> Bool {

@@ -180,6 +180,12 @@ proof fn fits_alike(
     } by {
       is_drawn_alike(laid_out, one, other, lines, entry.page, column, line)
     }
+
+    Point { x, y, .. } = wanted.points[entry.label]
+    (to_x, to_y) = laid_out.nearest_pixel(wanted, entry, x, y)
+    height = laid_out.settings.cell_height
+    (top, bottom) = (lines.start * height, lines.end * height)
+    sides.routes_alike(laid_out.paper(one), laid_out.paper(other), top, bottom, x, y, to_x, to_y)
   }
 }
 
