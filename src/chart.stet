@@ -6,6 +6,7 @@ import ./bitmap { Bitmap }
 import ./braille { Encoding }
 import ./breaks { PageLength, Percent, Span }
 import ./cells { CellHeight, cell_width, drawn_cell }
+import ./closeness { Dot }
 import ./cuts { Axis, Counts }
 import ./labels { Labels, Point }
 import ./page { Column, Grid, Output, Page, Spot }

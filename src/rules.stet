@@ -91,6 +91,40 @@ pub proof fn Chart.shows_each_label(
   }
 }
 
+// If lines enclose a label's point, and it isn't on one, then all of the label is inside them too.
+pub proof fn Chart.keeps_label_inside(
+  self,
+  picture: Bitmap,
+  wanted: Labels,
+  placed: [Placed],
+  entry: Placed,
+  space: SpecSet<Dot>,
+  pixel: Dot,
+) {
+  spec paper = @paper(picture)
+
+  require cell_width * @column_count() >= picture.width
+  require @is_well_placed(picture, wanted, placed), placed.has(entry), paper.encloses(space)
+  require wanted.points.get(entry.label) is some(named)
+    and space.has(Dot { x: named.x, y: named.y })
+    and not paper.has_dot(named.x, named.y)
+  require @is_under(wanted, entry, pixel.x, pixel.y)
+
+  claim space.has(pixel)
+
+  Point { x, y, .. } = wanted.points[entry.label]
+  (near_x, near_y) = @nearest_pixel(wanted, entry, x, y)
+  paper.keeps_route_inside(space, Dot { x, y }, Dot { x: near_x, y: near_y })
+  prove @is_under(wanted, entry, near_x, near_y)
+  prove every across in min(near_x, pixel.x)..max(near_x, pixel.x) + 1 {
+    every down in min(near_y, pixel.y)..max(near_y, pixel.y) + 1 { not paper.has_dot(across, down) }
+  } by {
+    @is_blank_under(picture, wanted, entry, across, down)
+  }
+
+  paper.keeps_route_inside(space, Dot { x: near_x, y: near_y }, pixel)
+}
+
 // No six-dot page has a dot 7 or 8, which BRF would drop.
 pub proof fn Chart.keeps_to_six_dots(
   self,

@@ -160,6 +160,13 @@ pub spec fn Chart.paper(self, picture: Bitmap) -> sides.Paper {
   sides.Paper { picture, height: @settings.cell_height * @line_count() }
 }
 
+// Whether a pixel is in one of a label's cells, raised or not.
+pub spec fn Chart.is_under(self, wanted: Labels, entry: Placed, x: Int, y: Int) -> Bool {
+  Area { across, down, .. } = @area(entry.page)
+  (column, line) = (x / cell_width - across.start, y / @settings.cell_height - down.start)
+  x >= 0 and y >= 0 and entry.covers(wanted, entry.page, column, line)
+}
+
 // Of all the pixels that a label's cells cover, the one that's nearest to `x`, `y`.
 pub spec fn Chart.nearest_pixel(self, wanted: Labels, entry: Placed, x: Int, y: Int) -> (Int, Int) {
   Area { across, down, .. } = @area(entry.page)

@@ -4,6 +4,7 @@ part proofs/sides
 import ./band { Band }
 import ./bitmap { Bitmap }
 import ./cells { CellHeight, cell_width }
+import ./closeness { Dot }
 import ./page { Spot }
 
 // A drawing, and the blank paper beyond it. No row from `height` on is looked at.
@@ -29,6 +30,18 @@ spec fn Paper.is_open_down(self, x: Int, start: Int, end: Int) -> Bool {
   opaque
   (every y in start + 1..end + 1 { @has_dot(x, y - 1) or not @has_dot(x, y) })
     and every y in end..start { @has_dot(x, y + 1) or not @has_dot(x, y) }
+}
+
+// Whether the only way out of a set of pixels is over a dot, as it is for the inside of a bar.
+pub spec fn Paper.encloses(self, space: SpecSet<Dot>) -> Bool {
+  opaque
+  every one: Dot {
+    every next: Dot {
+      if space.has(one) and (next.x - one.x).abs() + (next.y - one.y).abs() == 1 {
+        space.has(next) or @has_dot(next.x, next.y)
+      }
+    }
+  }
 }
 
 // The side of the point at `x`, `y`, whose page starts at the drawing's column `left` and line

@@ -233,3 +233,20 @@ proof fn Chart.gives_up_fairly(
 
   claim @has_no_spot(picture, wanted, placed, next.label)
 }
+
+proof fn Chart.is_blank_under(
+  self,
+  picture: Bitmap,
+  wanted: Labels,
+  entry: Placed,
+  x: Int,
+  y: Int,
+) {
+  require cell_width * @column_count() >= picture.width
+  require @fits(picture, wanted, entry), @is_under(wanted, entry, x, y)
+  claim not @paper(picture).has_dot(x, y)
+
+  (height, area) = (@settings.cell_height, @area(entry.page))
+  prove @drawn(picture, entry.page, x / 2 - area.across.start, y / height - area.down.start) == 0
+  has_its_dot(picture, height, x / 2, y / height, x % 2, y % height)
+}
