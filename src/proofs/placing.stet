@@ -248,5 +248,4 @@ proof fn Chart.is_blank_under(
 
   (height, area) = (@settings.cell_height, @area(entry.page))
   prove @drawn(picture, entry.page, x / 2 - area.across.start, y / height - area.down.start) == 0
-  has_its_dot(picture, height, x / 2, y / height, x % 2, y % height)
 }

@@ -31,6 +31,7 @@ pub proof fn Paper.keeps_route_inside(self, space: SpecSet<Dot>, start: Dot, end
     Dot { x: start.x, y: end.y }
   }
 
+  // The first leg ends on a blank pixel inside the space, so the same goes for the second.
   @keeps_leg_inside(space, start, corner)
   @keeps_leg_inside(space, corner, end)
 }
