@@ -14,7 +14,13 @@ The pages go to standard output ([example/bars.txt](example/bars.txt)), left to 
 ## Input
 The **drawing** is a PBM file, plain (P1) or raw (P4), or `-` for standard input. Each black pixel becomes one dot, with no scaling. All positions are in pixels, as x and y from 0,0 at the top left.
 
-The **labels** are a UTF-8 file with a line for each: the point that it names, and then its text in Unicode braille, as in `12 35 ⠠⠚⠁⠝`. Blank lines and lines that start with `#` are skipped. A label goes in the nearest clear space on the page that has its point, with a blank cell all around it. If there's none, the report lists it and says why.
+The **labels** are a UTF-8 file with a line for each: the point that it names, and then its text in Unicode braille, as in `12 35 ⠠⠚⠁⠝`. Blank lines and lines that start with `#` are skipped. A label goes in the nearest clear space on its point's side of the lines, on the page that has its point, with a blank cell all around it. If there's none, the report lists it and says why:
+
+    unplaced label ⠼⠑ (line 1, at 7,3): all the clear space within reach is across a line from its point
+
+Two routes lead from the point to the nearest pixel of the label's cells. One goes across and then up or down, and the other goes up or down first. The label is on the point's **side** if at least one of them never steps from a blank pixel onto a dot of the drawing.
+
+So a point that's on a line doesn't choose a side. Its label may leave that line on either side, however thick it is, or follow it first, but may not then cross another. **To choose the side, put the point beside the line.**
 
 | Option | Default | Meaning |
 |-|-|-|
@@ -43,14 +49,14 @@ These times are for an audit of 1,600 line charts in 32,000 by 24,000 dots, with
     python3 bench/audit.py tmp/audit
     python3 bench/measure.py tmp/tactile tmp/audit
 
-A wider gap takes longer, since each narrower one is searched too. Memory grows with the size of one row of pages, so very large paper or a very wide drawing takes more.
+A wider gap takes longer, since each narrower one is searched too. So does a long reach, if many labels' nearest spots are across a line. Memory grows with the size of one row of pages, so very large paper or a very wide drawing takes more.
 
 ## What's proved
 These hold for every drawing, set of labels and choice of options, in any run that exits with 0 or 1. They're about the code that the command runs, with its vectors, bands and reused buffers. To read them, start at `emboss` in [src/main.stet](src/main.stet), and at [src/rules.stet](src/rules.stet).
 
 - **Dots.** Each of the drawing's dots is on exactly one page, in its proper position, up to the last column and row. A page has no other dots but its labels', and is no larger than the paper.
-- **Placed labels.** Each has at least one cell, and is whole on the page that has its point, within reach of it. It covers none of the drawing, changes no other cell, and still has blank cells all around it on the finished page.
-- **Unplaced labels.** Each label is either placed once, or listed once in the report. It's unplaced only if its point is outside the drawing, or no spot within reach is clear. The exit code is 0 only if all were placed.
+- **Placed labels.** Each has at least one cell, and is whole on the page that has its point, within reach of it and on its side of the lines. So if lines enclose a point that isn't on one, they enclose all of its label. A label covers none of the drawing, changes no other cell, and still has blank cells all around it on the finished page.
+- **Unplaced labels.** Each label is either placed once, or listed once in the report. It's unplaced only if its point is outside the drawing, or the finished page has no clear spot within reach on its point's side. The exit code is 0 only if all were placed.
 - **Breaks.** Each is at an allowed position, and no other allowed position cuts fewer of the drawing's lines. A tie goes to the later one. [src/cutting.stet](src/cutting.stet) says how lines are counted.
 - **Warnings.** Wherever two separate lines come within the gap, a dot there is inside a rectangle that the report warns of. That's also so for lines that only join further off, as [src/closeness.stet](src/closeness.stet) defines it. A dot that needs a warning at one gap gets one at every wider gap.
 - **Bytes.** The text that's written is that of every page, once and in order, with each cell in the format that was asked for. No six-dot page has a dot 7 or 8.
@@ -64,7 +70,7 @@ These hold for every drawing, set of labels and choice of options, in any run th
 
 ## What's only tested
 - Reading the options and the two files, with no label left out, and refusing a damaged file.
-- That a label gets the nearest of the clear spots, with the first choice going to earlier labels, and that the right reason is given for an unplaced one.
+- That a label gets the nearest of the clear spots on its side, with the first choice going to earlier labels, and that the right reason is given for an unplaced one.
 - That no warning is needless or larger than it has to be, and which dots share a warning.
 - The report's first lines, on the pages and the breaks, and the exit codes 2 and 3.
 - That the table of Braille ASCII, the line ends and the form feed are the standard ones.
