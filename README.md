@@ -11,8 +11,12 @@ The pages go to standard output ([example/bars.txt](example/bars.txt)), left to 
     the break before x=50 cuts 1 line
     warning: lines too close to feel apart from 80,19 to 82,30, starting on page 2
 
+A mesh or a cross-hatching gets no warning, however fine it is, since it's felt as a texture.
+
 ## Input
 The **drawing** is a PBM file, plain (P1) or raw (P4), or `-` for standard input. Each black pixel becomes one dot, with no scaling. All positions are in pixels, as x and y from 0,0 at the top left.
+
+A raw file is refused if its size or modification time changes during a run. A change that keeps both may go unnoticed, and mix two drawings. Piping the file in avoids this, as in `cat chart.pbm | tmp/tactile - --width 40 --height 25`. Redirecting it with `<` doesn't.
 
 The **labels** are a UTF-8 file with a line for each: the point that it names, and then its text in Unicode braille, as in `12 35 ⠠⠚⠁⠝`. Blank lines and lines that start with `#` are skipped. A label goes in the nearest clear space on its point's side of the lines, on the page that has its point, with a blank cell all around it. If there's none, the report lists it and says why:
 

@@ -30,6 +30,12 @@ test "corners, crossings and filled areas aren't crowded" {
   expect search(sketch(shape), each(1, 2, 3, max_gap)).is_empty()
 }
 
+test "a mesh or a cross-hatching is a texture, and gets no warning" {
+  mesh = "{"######### #.#.#.#.# ".repeat(4)}#########"
+  hatching = "#...#...# .#.#.#.#. ..#...#.. .#.#.#.#. ".repeat(3)
+  expect search(sketch(each(mesh, hatching)), each(2, 4, max_gap)).is_empty()
+}
+
 test "bars on one axis are still separate further up" {
   bars = sketch("#.# #.# #.# #.# #.# #.# #.# ###")
   expect search(bars, 2) == [Region { left: 0, top: 0, right: 2, bottom: 2, first_x: 0 }]
