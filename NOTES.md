@@ -1,18 +1,20 @@
 # Notes
 
 ## Open questions
-None.
+- Should keys that read as words be skipped too? The ticket skips only the labels' own words, so a run with enough keys deals out "kg", "no" and "ok", and "ll" and "td", which are "little" and "today" in contracted braille. A reader could take one for a label. For now they're dealt out like any other.
 
 ## Rules that must always hold
 1. Every dot of my drawing is in its proper position on exactly one page, and no page is larger than my paper.
-2. A label never overwrites or touches the drawing or another label on its page.
-3. A label is never split: all of it is on the page that has its point.
-4. No label goes missing unnoticed: it's on a page, or it's listed as unplaced.
+2. A label or a key never overwrites or touches the drawing, or another label or key on its page.
+3. A label is never split: all of it, or all of its key, is on the page that has its point, and all of an entry is on one key page.
+4. No label goes missing unnoticed: it's embossed in full, or keyed, or listed as unplaced.
 5. Each break cuts the fewest lines among the positions allowed for it.
 6. I'm warned wherever separate lines lie too close together to feel apart. Asking for a wider gap never loses a warning.
 7. A damaged file is refused, and never embossed as some other chart.
-8. A label is never put across a line from the point that it names.
-9. A label whose point is in the drawing is unplaced only if no clear spot within reach is on its point's side.
+8. A label or a key is never put across a line from the point that it names.
+9. A label whose point is in the drawing is keyed or unplaced only if no clear spot within reach is on its point's side. With `--keys`, it's unplaced only if its key has no such spot either, or it's too long for a key page.
+10. Each key on the drawing has exactly one entry, with all of its label's words, and each entry's key is on the drawing.
+11. Asking for keys never moves or loses anything that's embossed without them.
 
 ## Other rules
 - A break is allowed between two cells if it leaves the page before it no larger than the paper, and at least `--min-fill` percent of it. It runs straight across the whole drawing, so that the sheets can be laid side by side.
@@ -26,6 +28,9 @@ None.
 - On the last column and row of pages, a label may use the paper beyond the drawing. The paper beyond a break stays blank.
 - A label needs no margin at the edge of its page.
 - A label whose point is outside the drawing is listed as unplaced. One that has no dots, has anything but braille and spaces, or uses dot 7 or 8 in six-dot cells makes the file bad.
+- A label that's too long for a key page still counts as trying for a key when the keys' length is chosen, and so does one that's no longer than a key.
+- A key is skipped only if a word has exactly its cells. A capital sign or punctuation makes it another word, here and when texts are compared.
+- The report shows a keyed label's cells as the file has them, with all their blanks.
 - The labels' lines end in LF or CR LF. A comment with another kind of line break inside it, such as a lone CR, makes the file bad, since it could hide labels.
 - Two lines are too close if fewer than `--gap` blank dots lie between them, and they don't join nearby. Two bars that stand on the same axis are still separate further up.
 - Lines join "nearby" if a path of dots links them within twice the distance from the dot in question to the other line's. So a narrow fork gets a warning, and so does a dashed line with gaps that are too small. Lines that touch are one line.
