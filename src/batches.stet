@@ -22,8 +22,9 @@ pub type BatchSize = Int where it >= 1
 
 pub data Batch { page_rows: Span, placed: List<Placed> }
 
-// The labels whose points are on some rows of pages.
-data Job { page_rows: Span, chosen: List<Size> }
+// The labels whose points are on some rows of pages: those that have their spots, and those to
+// place.
+data Job { page_rows: Span, settled: List<Placed> = [], chosen: List<Size> }
 
 type Outcome = (List<Placed>, List<Unplaced>)
 
@@ -128,6 +129,32 @@ pub fn place_labels(
   gather(jobs, results, outside)
 }
 
+// Places the chosen labels around those that the batches already have. Any that find no spot are
+// listed along with the `refused`.
+pub fn place_more(
+  picture: Source,
+  laid_out: Chart,
+  wanted: Labels,
+  batches: [Batch],
+  chosen: [Size],
+  take refused: List<Unplaced>,
+) -> (List<Batch>, List<Unplaced>) {
+  jobs = deal_more(laid_out, wanted, batches, chosen)
+  gather(jobs, run_jobs(jobs, picture, laid_out, wanted), refused)
+}
+
+fn deal_more(laid_out: Chart, wanted: Labels, batches: [Batch], chosen: [Size]) -> List<Job> {
+  spans = batches.map(batch => batch.page_rows)
+  var jobs =
+    batches.map(batch => Job { page_rows: batch.page_rows, settled: batch.placed, chosen: [] })
+  for label in chosen {
+    row = breaks.find_span(laid_out.rows, wanted.points[label].y / laid_out.settings.cell_height)
+    jobs[breaks.find_span(spans, row)].chosen.push(label)
+  }
+
+  jobs
+}
+
 fn empty_jobs(row_count: Size, size: BatchSize) -> List<Job> {
   claim are_dealt(result, row_count, size), every job in result { job.chosen.is_empty() }
 
@@ -206,10 +233,10 @@ fn Job.run(self, picture: Source, laid_out: Chart, wanted: Labels) -> Outcome {
     }
   }
 
-  if @chosen.is_empty() { return ([], []) }
+  if @chosen.is_empty() { return (@settled, []) }
   lines = lines_for_labels(laid_out, @page_rows, wanted, @chosen)
   with_band(picture, laid_out, lines, rows => {
-    outcome = laid_out.place(rows, wanted, @chosen)
+    outcome = laid_out.place(rows, wanted, @settled, @chosen)
     proof @stays_in_its_rows(outcome, laid_out, rows.dots(), wanted)
     prove every contents: List<u8> {
       if shows_lines(rows.dots(), picture.dots(contents), laid_out, lines) {

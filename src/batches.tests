@@ -1,6 +1,6 @@
 import system { FakeStdout }
 import ./plain
-import ./sketches { count_cuts, strokes }
+import ./sketches { count_cuts, parse_labels, random_labels, strokes }
 
 test "batches that share buffers are written whole and in order, however the cores take turns"
     with Stdout, Console = FakeStdout.new() {
@@ -18,4 +18,21 @@ test "batches that share buffers are written whole and in order, however the cor
   }
 
   expect Stdout.out == expected
+}
+
+type ShortPage = Int where 1 <= it <= 16
+
+test "labels that are placed in two rounds go where they would in one" (
+  page_width: ShortPage,
+  page_height: ShortPage,
+  seed: u32,
+) {
+  picture = strokes(30, 40, seed)
+  settings = Settings { page_width, page_height, cell_height: 3, min_fill: 75, reach: 3 }
+  (held, laid_out) = (Source.of(picture), Chart.new(count_cuts(picture, 3, 4), settings))
+  inside = random_labels(29, 39, seed)
+  wanted = parse_labels(inside)
+  (first, left_over) = place_labels(held, laid_out, parse_labels(inside[..4]), 2)
+  expect place_more(held, laid_out, wanted, first, [4, 5, 6, 7], left_over)
+    == place_labels(held, laid_out, wanted, 2)
 }

@@ -67,12 +67,14 @@ pub fn Chart.new(counts: Counts, settings: Settings) -> Chart {
   }
 }
 
-// Places the chosen labels, for which the band has to have the `lines_near`. An earlier one has the
-// first choice of a spot. Those that are placed come back in the order of their pages.
+// Places the chosen labels, for which the band has to have the `lines_near`, around those that are
+// `settled`. An earlier one has the first choice of a spot. All that are placed come back in the
+// order of their pages.
 pub fn Chart.place(
   self,
   rows: Band,
   wanted: Labels,
+  settled: [Placed],
   chosen: [Size],
 ) -> (List<Placed>, List<Unplaced>) {
   proved require cell_width * @column_count() >= rows.width
@@ -85,7 +87,8 @@ pub fn Chart.place(
 
   points = @sort_by_page(wanted, chosen)
   var placed = List<Placed>(), unplaced = List<Unplaced>(), grid = Grid.new(), start: Size = 0
-  placed.reserve_exact(chosen.size)
+  placed.reserve_exact(settled.size + chosen.size)
+  placed.extend(settled)
   while start < points.size {
     invariant start <= points.size,
       @has_handled(rows.dots(), wanted, points[..start], placed, unplaced)
@@ -102,6 +105,7 @@ pub fn Chart.place(
     grid.fill(rows, @settings.cell_height, across, down, needed)
     spec number = points[start].page
     proof @starts_free(grid, rows.dots(), wanted, placed, number, needed)
+    reserve_settled(wanted, settled, points[start].page, across.start, edit grid)
     for index in start..end {
       invariant @has_handled(rows.dots(), wanted, points[..index], placed, unplaced)
       invariant @shows_taken(grid, rows.dots(), wanted, placed, number, needed)
@@ -122,7 +126,22 @@ pub fn Chart.place(
     start = end
   }
 
+  placed.sort_by_int(entry => entry.page)
   (placed, unplaced)
+}
+
+inline fn reserve_settled(
+  wanted: Labels,
+  settled: [Placed],
+  page: Size,
+  left: Size,
+  edit grid: Grid,
+) {
+  var next = settled.partition_point(entry => entry.page < page)
+  while settled.get(next) is some(entry) and entry.page == page {
+    grid.reserve(left, entry.start, wanted.cells(entry.label).size)
+    next += 1
+  }
 }
 
 inline fn Chart.sort_by_page(self, wanted: Labels, chosen: [Size]) -> List<Located> {

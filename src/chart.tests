@@ -1,7 +1,7 @@
 import ./batches
 import ./drawing { Drawing }
 import ./plain
-import ./sketches { Label, count_cuts, random_labels, scatter, strokes }
+import ./sketches { Label, count_cuts, parse_labels, random_labels, scatter, strokes }
 import ./source { Source }
 
 type Side = Int where 1 <= it <= 60
@@ -29,8 +29,7 @@ fn emboss(
 ) -> Embossed {
   laid_out = Chart.new(count_cuts(picture, settings.cell_height, 4), settings)
   held = Source.of(picture)
-  var parsed = Labels.new()
-  _ = parsed.add_lines(wanted.map(label => label.line()).join(""), 0, true)
+  parsed = parse_labels(wanted)
   (planned, unplaced) = batches.place_labels(held, laid_out, parsed, 2)
   text = planned.flat_map(batch => batch.text(held, laid_out, parsed, encoding).text().list())
   Embossed { laid_out, placed: planned.flat_map(batch => batch.placed), unplaced, text }

@@ -4,6 +4,7 @@ import ./breaks { Span }
 import ./cells { CellHeight }
 import ./cuts { Counts, LineWidth }
 import ./drawing { Drawing }
+import ./labels { Labels }
 import ./page { Grid }
 import ./source { Source }
 import ./survey { BandHeight }
@@ -93,6 +94,12 @@ pub fn Label.text(self) -> Text {
   }
 
   text
+}
+
+pub fn parse_labels(wanted: [Label]) -> Labels {
+  var parsed = Labels.new()
+  _ = parsed.add_lines(wanted.map(label => label.line()).join(""), 0, true)
+  parsed
 }
 
 pub fn random_labels(width: Size, height: Size, seed: u32) -> List<Label> {
