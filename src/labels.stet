@@ -16,6 +16,9 @@ pub type Labels {
     (if index == 0 { 0 } else { @ends[index - 1] }) < end <= @all_cells.size
   }
 
+// A run of cells that aren't blank.
+pub type Word = List<u8>
+
 pub table Problem | message: Str {
   not_utf8        | "the line isn't UTF-8"
   bad_line_end    | "each line has to end in LF or CR LF"
@@ -60,6 +63,13 @@ pub spec fn Labels.cells_of(self, index: Int) -> [u8] {
 
 pub spec fn Labels.has_six_dots(self) -> Bool {
   every dots in @all_cells { dots < 64 }
+}
+
+pub fn Labels.words(self, index: Size) -> List<Word> {
+  @cells(index)
+    .split_where(dots => dots == 0)
+    .filter(run => not run.is_empty())
+    .map(run => copy run)
 }
 
 pub fn Labels.text(self, index: Size) -> Text {

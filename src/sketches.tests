@@ -82,6 +82,11 @@ pub fn grid_of(picture: Drawing, cell_height: CellHeight) -> Grid {
   grid
 }
 
+// A space is a blank cell.
+pub fn cells_of(text: Str) -> List<u8> {
+  text.char_list().map(char => if char == ' ' { 0 } else { u8(Int(char) - 0x2800) })
+}
+
 pub type LabelCells = List<u8> where it.size >= 1
 pub data Label { line_number: Int, x: Int, y: Int, cells: LabelCells }
 
