@@ -26,6 +26,7 @@ pub table Reason | message: Str {
   too_wide       | "it's wider than the page that has its point"
   no_room        | "there's no clear space within reach of its point"
   across_line    | "all the clear space within reach is across a line from its point"
+  too_long       | "it's too long for a key page"
 }
 
 // A label goes by its index among those that are wanted.

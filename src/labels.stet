@@ -86,6 +86,19 @@ pub fn Labels.text(self, index: Size) -> Text {
   output.into_text_lossy()
 }
 
+// Returns the same labels, with other cells for those that the map has.
+pub fn Labels.with_cells(self, replacements: Map<Size, List<u8>>) -> Labels {
+  var changed = Labels.new()
+  for index, point in @points {
+    changed.all_cells.extend(
+      if replacements.get(index) is some(cells) { cells[..] } else { @cells(index) }
+    )
+    changed.finish_label(point)
+  }
+
+  changed
+}
+
 // Holds only a piece of the file at a time.
 pub fn read(path: Path, has_eight_dots: Bool) -> Labels {
   claim if succeeds and not has_eight_dots { result.has_six_dots() }
