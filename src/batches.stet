@@ -286,13 +286,15 @@ fn gather(
   (batches, unplaced)
 }
 
-// The cores stay only a little ahead of a slow reader, since each batch that waits takes memory.
+// Writes the batches' pages, and then the `ending`. The cores stay only a little ahead of a slow
+// reader, since each batch that waits takes memory.
 pub fn write_pages(
   picture: Source,
   laid_out: Chart,
   wanted: Labels,
   batches: [Batch],
   encoding: Encoding,
+  ending: [u8],
 ) -> Printed {
   proved require laid_out.reaches(picture.width, picture.height),
     covers_chart(batches, laid_out, wanted)
@@ -307,7 +309,7 @@ pub fn write_pages(
 
   nothing: Printed = proof_only([])
   (advanced, lead) = (tasks.Notify.new(), 2 * cores.count())
-  with Written = Progress {} {
+  var record = with Written = Progress {} {
     (all, _) = cores.fold_stream(
       0,
       (edit next) => {
@@ -331,6 +333,9 @@ pub fn write_pages(
 
     all
   }
+
+  print(ending, edit record)
+  record
 }
 
 fn print(text: [u8], edit printed: Printed) {

@@ -54,7 +54,12 @@ pub fn lay_out(entries: [Entry], settings: Settings) -> List<KeyPage> {
 pub fn write(pages: [KeyPage], settings: Settings, encoding: Encoding) -> Output {
   var output = Output { bytes: [] }
   for KeyPage { entries } in pages {
-    write_page([heading] + entries.flat_map(entry => entry.lines), settings, encoding, edit output)
+    write_page(
+      [copy heading] + entries.flat_map(entry => entry.lines),
+      settings,
+      encoding,
+      edit output,
+    )
   }
 
   output

@@ -11,9 +11,11 @@ import ./breaks { PageLength, Percent }
 import ./chart { Chart }
 import ./crowding { Gap }
 import ./cuts { LineWidth }
+import ./key_pages
 import ./labels { Labels }
 import ./pbm
 import ./placement { Reach }
+import ./plans { Plan }
 import ./report
 import ./source { Source }
 import ./survey
@@ -32,6 +34,7 @@ data Options {
   line_width: LineWidth = 4,    // the most dots across that count as one line
   reach: Reach = 4,             // the most cells from a label to its point
   gap: Gap = 2,                 // warn of lines with fewer blank dots between them
+  keys: Bool,                   // give a short key to a label that doesn't fit, and add key pages
 } where format is :unicode or dots == 6, "BRF can't hold eight-dot cells"
 
 Options is cli.Cli { drawing as "DRAWING", format as "--format" }
@@ -50,8 +53,7 @@ data Embossed {
   found: survey.Survey,
   laid_out: Chart,
   wanted: Labels,
-  planned: List<batches.Batch>,
-  unplaced: List<chart.Unplaced>,
+  plan: Plan,
   reported: report.Reported,
   pages: batches.Printed,
 }
@@ -78,16 +80,16 @@ fn run(options: Options) -> u8 {
   claim never uses batches.write_pages except [emboss]
   claim emboss.calls.size <= 1
 
-  // It keeps to the options, and exits with 0 only if every label was placed.
+  // It keeps to the options, and exits with 0 only if every label was placed or keyed.
   claim if succeeds {
     any emboss(_, given) returned done {
-      given == options and (result == 0) == done.unplaced.is_empty()
+      given == options and (result == 0) == done.plan.unplaced.is_empty()
     }
   }
 
   picture = open_drawing(options.drawing)
   if picture.width * picture.height < min_dots_for_threads { cores.at_most(1) }
-  if emboss(picture, options).unplaced.is_empty() { 0 } else { exit_unplaced_labels }
+  if emboss(picture, options).plan.unplaced.is_empty() { 0 } else { exit_unplaced_labels }
 }
 
 // Writes the report and the pages. rules.stet says what a reader then finds on them.
@@ -111,9 +113,9 @@ fn emboss(picture: Source, options: Options) -> Embossed {
 
   // Each label is whole on a page, or else the report lists it, and none is in two places.
   claim if succeeds {
-    batches.covers_chart(result.planned, result.laid_out, result.wanted)
-      and batches.accounts_for(result.wanted, result.planned, result.unplaced)
-      and result.reported.listing == report.listing(result.unplaced, result.wanted)
+    batches.covers_chart(result.plan.batches, result.laid_out, result.wanted)
+      and batches.accounts_for(result.wanted, result.plan.batches, result.plan.unplaced)
+      and result.reported.listing == report.listing(result.plan.unplaced, result.wanted)
   }
 
   // No label on a six-dot page has dot 7 or 8.
@@ -145,7 +147,8 @@ fn emboss(picture: Source, options: Options) -> Embossed {
   claim every contents: List<u8> {
     if succeeds and picture.holds(contents) {
       batches.is_fair_plan(
-        result.planned, result.unplaced, result.laid_out, picture, contents, result.wanted,
+        result.plan.batches, result.plan.unplaced, result.laid_out, picture, contents,
+        result.wanted,
       )
     }
   }
@@ -153,7 +156,7 @@ fn emboss(picture: Source, options: Options) -> Embossed {
   // What's written is the text of every page, with the drawing's cells and the placed labels.
   claim every contents: List<u8> {
     if succeeds and picture.holds(contents) {
-      result.pages.size == result.planned.size and every i, batch in result.planned {
+      result.pages.size == result.plan.batches.size and every i, batch in result.plan.batches {
         result.pages[i] == batch.pages_text(
           result.laid_out,
           picture.dots(contents),
@@ -196,18 +199,32 @@ fn emboss(picture: Source, options: Options) -> Embossed {
   )
 
   laid_out = Chart.new(found.counts, settings)
-  (planned, unplaced) =
+  (in_full, left_over) =
     batches.place_labels(picture, laid_out, wanted, batches.best_size(picture, settings))
+  plan = if options.keys {
+    plans.add_keys(picture, laid_out, wanted, in_full, left_over)
+  } else {
+    Plan { batches: in_full, unplaced: left_over }
+  }
 
   // The report comes first, so that it's complete even if the pages' reader goes away.
-  attempt = some(report.print(found, laid_out, wanted, unplaced)) catch _ { none }
-  pages = batches.write_pages(picture, laid_out, wanted, planned, options.format) catch e {
+  attempt = some(report.print(found, laid_out, wanted, plan)) catch _ { none }
+  ending = key_pages.write(plan.key_pages, settings, options.format)
+  shown = plan.shown(wanted)
+  pages = batches.write_pages(
+    picture,
+    laid_out,
+    shown,
+    plan.batches,
+    options.format,
+    ending.text(),
+  ) catch e {
     fail Failure.lost_output("the output is incomplete: {e.unquoted()}")
   }
 
   // Only the exit code is likely to get through, and without it a lost warning would go unnoticed.
   reported = attempt else fail Failure.lost_output("the report is incomplete")
-  Embossed { found, laid_out, wanted, planned, unplaced, reported, pages }
+  Embossed { found, laid_out, wanted, plan, reported, pages }
 }
 
 fn open_drawing(file: cli.FileOrDash) -> Source {

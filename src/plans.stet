@@ -66,7 +66,7 @@ fn screen(
   for entry in left_over {
     if entry.reason is :outside {
       refused.push(entry)
-    } else if Entry.new(key, wanted.words(entry.label), settings) is none {
+    } else if Entry.new(copy key, wanted.words(entry.label), settings) is none {
       refused.push(Unplaced { label: entry.label, reason: :too_long })
     } else {
       trying.push(entry.label)

@@ -4,9 +4,10 @@ import unix { Stderr }
 import ./batches { Printed }
 import ./braille { Encoding }
 import ./cells { cell_width }
-import ./chart { Chart, Unplaced }
+import ./chart { Chart, Placed, Unplaced }
 import ./cuts { Axis, Counts }
 import ./labels { Labels, Point }
+import ./plans { Plan }
 import ./regions { Packed, Region }
 import ./survey { Survey }
 
@@ -47,21 +48,27 @@ spec fn warning_line(region: Region, laid_out: Chart) -> [u8] {
 // A record of what was written after the layout.
 pub data Reported { warnings: ProofOnly<List<u8>>, listing: ProofOnly<List<u8>> }
 
-pub fn print(found: Survey, laid_out: Chart, wanted: Labels, unplaced: [Unplaced]) -> Reported {
+pub fn print(found: Survey, laid_out: Chart, wanted: Labels, plan: Plan) -> Reported {
   claim if succeeds {
     result.warnings == warnings(found.crowded, laid_out)
-      and result.listing == listing(unplaced, wanted)
+      and result.listing == listing(plan.unplaced, wanted)
   }
 
-  print_layout(found.counts, laid_out)
+  print_layout(found.counts, laid_out, plan.key_pages.size)
   warned = print_warnings(found.crowded, laid_out)
-  Reported { warnings: warned, listing: print_unplaced(unplaced, wanted) }
+  _ = print_keyed(plan.keyed, wanted, plan.shown(wanted))
+  Reported { warnings: warned, listing: print_unplaced(plan.unplaced, wanted) }
 }
 
 // Says how to lay the sheets side by side, and what each break cuts.
-fn print_layout(counts: Counts, laid_out: Chart) {
+fn print_layout(counts: Counts, laid_out: Chart, key_page_count: Size) {
   (across, down) = (laid_out.columns.size, laid_out.rows.size)
-  write("{(across * down).with_noun("page", "pages")}, {across} across and {down} down\n")
+  var pages = "{(across * down).with_noun("page", "pages")}, {across} across and {down} down"
+  if key_page_count > 0 {
+    pages.add(", and {key_page_count.with_noun("key page", "key pages")}")
+  }
+
+  write("{pages}\n")
   for axis in Axis.all {
     cell_length = if axis is :x { cell_width } else { laid_out.settings.cell_height }
     spans = if axis is :x { laid_out.columns } else { laid_out.rows }
@@ -100,6 +107,25 @@ fn add_warning(region: Region, laid_out: Chart, edit text: Text) {
   (index, _) = laid_out.locate(first_x, top)
   text.add("warning: lines too close to feel apart from {left},{top} to {right},{bottom}")
   text.add(", starting on page {index + 1}\n")
+}
+
+fn print_keyed(keyed: [Placed], wanted: Labels, shown: Labels) -> ProofOnly<List<u8>> {
+  parts = keyed.chunks(lines_per_write).list()
+  printed = print_parts(parts, part => word_keyed(part, wanted, shown))
+  proof_only(printed.flat_map(text => text))
+}
+
+fn word_keyed(keyed: [Placed], wanted: Labels, shown: Labels) -> Text {
+  var text = ""
+  for entry in keyed { add_keyed(entry, wanted, shown, edit text) }
+
+  text
+}
+
+fn add_keyed(entry: Placed, wanted: Labels, shown: Labels, edit text: Text) {
+  point = wanted.points[entry.label]
+  text.add("keyed label {wanted.text(entry.label)} (line {point.line_number}")
+  text.add(", at {point.x},{point.y}): {shown.text(entry.label)} on page {entry.page + 1}\n")
 }
 
 fn print_unplaced(unplaced: [Unplaced], wanted: Labels) -> ProofOnly<List<u8>> {
