@@ -8,7 +8,7 @@ test "batches that share buffers are written whole and in order, however the cor
   settings = Settings { page_width: 6, page_height: 1, cell_height: 3, min_fill: 75, reach: 1 }
   laid_out = Chart.new(count_cuts(picture, 3, 4), settings)
   (held, wanted) = (Source.of(picture), Labels.new())
-  expected = plain.emboss(picture, laid_out, [], :unicode).0 + concat(["ending"])
+  expected = plain.emboss(picture, laid_out, [], :unicode).text + concat(["ending"])
   simulate(() => {
     (planned, _) = place_labels(held, laid_out, wanted, 1)
     _ = write_pages(held, laid_out, wanted, planned, :unicode, "ending")

@@ -142,7 +142,8 @@ fn expect_plain_pages(picture: Drawing, settings: Settings, seed: u32) {
   for encoding in Encoding.all {
     if encoding is :brf and settings.cell_height == 4 { continue }
     Embossed { laid_out, text, unplaced, .. } = emboss(picture, wanted, settings, encoding)
-    expect (text, unplaced) == plain.emboss(picture, laid_out, wanted, encoding)
+    expected = plain.emboss(picture, laid_out, wanted, encoding)
+    expect (text, unplaced) == (expected.text, expected.unplaced)
   }
 }
 

@@ -3,7 +3,7 @@ import server/scenarios { CommandResult, run_command, write_file }
 import ./cuts { Counts }
 import ./drawing { Drawing }
 import ./plain
-import ./sketches { Label, random_labels, raw_file, strokes }
+import ./sketches { Label, random_labels, raw_file, strokes, wordy_labels }
 
 const one_page = "1 page, 1 across and 1 down\n"
 
@@ -427,11 +427,13 @@ test "a header may end anywhere around the end of the first read" with scenarios
 test "whatever fails, a run that exits with 0 or 1 has written everything" with scenarios {
   with_tool(() => {
     write_file("raw.pbm", raw_file(strokes(11, 10, 1)))
-    write_file("labels", "10 9 ⠁\n11 9 ⠃\n")
-    expected = on_large_paper("raw.pbm --labels labels")
+    write_file("labels", "10 9 ⠁\n11 9 ⠃\n10 9{" ⠉".repeat(30)}\n")
+    arguments = "raw.pbm --labels labels {each("", "--keys")}"
+    expected = on_large_paper(arguments)
     expect expected.exit_code == 1
+    expect expected.stderr.contains("keyed") == arguments.contains("--keys")
     simulate(() => {
-      result = on_large_paper("raw.pbm --labels labels")
+      result = on_large_paper(arguments)
       match result.exit_code {
         0 | 1 => expect result == expected
         2 => expect result.stdout == ""
@@ -455,7 +457,7 @@ data Request {
 }
 
 // Works out all that the command should write, from the plain versions.
-fn Request.expected(self, picture: Drawing, wanted: [Label]) -> CommandResult {
+fn Request.expected(self, picture: Drawing, wanted: [Label], with_keys: Bool) -> CommandResult {
   cell_height = @dots / 2
   counts = Counts {
     columns: List.filled_by(
@@ -468,9 +470,25 @@ fn Request.expected(self, picture: Drawing, wanted: [Label]) -> CommandResult {
     ),
   }
 
+  settings = chart.Settings {
+    page_width: @width,
+    page_height: @height,
+    cell_height,
+    min_fill: @min_fill,
+    reach: @reach,
+  }
+
+  plain.Embossed { text: pages, unplaced, keyed, key_page_count } =
+    plain.emboss(picture, Chart.new(counts, settings), wanted, :unicode, with_keys)
   lefts = plain.page_starts(counts.columns, @width, @min_fill)
   tops = plain.page_starts(counts.lines, @height, @min_fill)
-  var stderr = "{(lefts.size * tops.size).with_noun("page", "pages")}, {lefts.size} across and {tops.size} down\n"
+  var stderr = "{(lefts.size * tops.size).with_noun("page", "pages")}, {lefts.size} across and {tops.size} down"
+  stderr.add(match key_page_count {
+    0 => "\n"
+    1 => ", and 1 key page\n"
+    else => ", and {key_page_count} key pages\n"
+  })
+
   for at in lefts[1..] {
     cut = counts.columns[at].with_noun("line", "lines")
     stderr.add("the break before x={2 * at} cuts {cut}\n")
@@ -488,15 +506,13 @@ fn Request.expected(self, picture: Drawing, wanted: [Label]) -> CommandResult {
     stderr.add(" to {region.right},{region.bottom}, starting on page {number}\n")
   }
 
-  settings = chart.Settings {
-    page_width: @width,
-    page_height: @height,
-    cell_height,
-    min_fill: @min_fill,
-    reach: @reach,
+  for entry in keyed {
+    label = wanted[entry.label]
+    key = Label { ..label, cells: entry.key }
+    stderr.add("keyed label {label.text()} (line {label.line_number}")
+    stderr.add(", at {label.x},{label.y}): {key.text()} on page {entry.page + 1}\n")
   }
 
-  (pages, unplaced) = plain.emboss(picture, Chart.new(counts, settings), wanted, :unicode)
   for entry in unplaced {
     label = wanted[entry.label]
     stderr.add("unplaced label {label.text()} (line {label.line_number}")
@@ -510,6 +526,19 @@ fn Request.expected(self, picture: Drawing, wanted: [Label]) -> CommandResult {
   }
 }
 
+fn expect_plain_result(request: Request, picture: Drawing, wanted: [Label], with_keys: Bool) {
+  with_tool(() => {
+    write_file("raw.pbm", raw_file(picture))
+    write_file("labels", wanted.map(label => label.line()).join(""))
+    paper = "--width {request.width} --height {request.height} --dots {request.dots}"
+    cutting = "--min-fill {request.min_fill} --line-width {request.line_width}"
+    spacing = "--reach {request.reach} --gap {request.gap}"
+    keys = if with_keys { "--keys" } else { "" }
+    expect run_command("raw.pbm --labels labels {paper} {cutting} {spacing} {keys}")
+      == request.expected(picture, wanted, with_keys)
+  })
+}
+
 test "all that's written for a raw file matches the plain versions" (
   width: Side,
   height: Side,
@@ -517,13 +546,15 @@ test "all that's written for a raw file matches the plain versions" (
   seed: u32,
 ) with scenarios {
   (picture, wanted) = (strokes(width, height, seed), random_labels(width, height, seed))
-  with_tool(() => {
-    write_file("raw.pbm", raw_file(picture))
-    write_file("labels", wanted.map(label => label.line()).join(""))
-    paper = "--width {request.width} --height {request.height} --dots {request.dots}"
-    cutting = "--min-fill {request.min_fill} --line-width {request.line_width}"
-    spacing = "--reach {request.reach} --gap {request.gap}"
-    expect run_command("raw.pbm --labels labels {paper} {cutting} {spacing}")
-      == request.expected(picture, wanted)
-  })
+  expect_plain_result(request, picture, wanted, with_keys: false)
+}
+
+test "all that's written with keys matches the plain versions" (
+  width: Side,
+  height: Side,
+  request: Request,
+  seed: u32,
+) with scenarios {
+  (picture, wanted) = (strokes(width, height, seed), wordy_labels(width, height, seed))
+  expect_plain_result(request, picture, wanted, with_keys: true)
 }

@@ -1,11 +1,11 @@
 // The plain versions of the tuned code, a dot or a cell at a time, for the tests to compare with.
 import ./braille { Encoding }
-import ./chart { Chart, Unplaced }
+import ./chart { Chart, Reason, Unplaced }
 import ./cuts { Axis, LineWidth }
 import ./drawing { Drawing }
 import ./page { Spot }
 import ./regions { Region }
-import ./sketches { Label }
+import ./sketches { Label, cells_of }
 import ./crowding
 
 // Counts for a cut just before the column or row of dots at `position`.
@@ -146,44 +146,150 @@ fn sheets_of(picture: Drawing, laid_out: Chart) -> List<Sheet> {
   sheets
 }
 
-// Returns the text of all the pages, and the labels that aren't on them.
+// Puts a label on its sheet, and returns that sheet's index and the spot. Fails with the reason.
+fn place(picture: Drawing, laid_out: Chart, label: Label, edit sheets: List<Sheet>) -> (Size, Spot)
+    fails Reason {
+  Label { x, y, cells, .. } = label
+  if not picture.contains(x, y) { fail :outside }
+  (index, point) = laid_out.locate(x, y)
+  edit sheet = sheets[index]
+  if cells.size > sheet.width { fail :too_wide }
+
+  chart.Settings { cell_height, reach, .. } = laid_out.settings
+  (left, top) = (x / 2 - point.column, y / cell_height - point.line)
+  clear = sheet.clear_spots(cells.size, point, reach)
+  if clear.is_empty() { fail :no_room }
+  best = clear.first_where(start => {
+    in_drawing = Spot { column: left + start.column, line: top + start.line }
+    is_on_side(picture, cell_height, (x, y), in_drawing, cells.size)
+  }) else fail :across_line
+
+  sheet.put(best.line, best.column, cells)
+  (index, best)
+}
+
+fn Sheet.put(edit self, line: Int, column: Int, cells: [u8]) {
+  for offset, dots in cells { @cells[(line, column + offset)] = dots }
+}
+
+pub data Keyed { label: Size, page: Size, start: Spot, key: List<u8> = [] }
+
+// The text of all the pages, and the labels that aren't on them in full.
+pub data Embossed {
+  text: List<u8>,
+  unplaced: List<Unplaced>,
+  keyed: List<Keyed>,
+  key_page_count: Size,
+}
+
 pub fn emboss(
   picture: Drawing,
   laid_out: Chart,
   wanted: [Label],
   encoding: Encoding,
-) -> (List<u8>, List<Unplaced>) {
-  var sheets = sheets_of(picture, laid_out), unplaced = List<Unplaced>(), output = List<u8>()
-  for label, Label { x, y, cells, .. } in wanted {
-    if not picture.contains(x, y) {
-      unplaced.push(Unplaced { label, reason: :outside })
-      continue
-    }
-
-    (index, point) = laid_out.locate(x, y)
-    edit sheet = sheets[index]
-    chart.Settings { cell_height, reach, .. } = laid_out.settings
-    (left, top) = (x / 2 - point.column, y / cell_height - point.line)
-    clear = sheet.clear_spots(cells.size, point, reach)
-    best = clear.first_where(start => {
-      in_drawing = Spot { column: left + start.column, line: top + start.line }
-      is_on_side(picture, cell_height, (x, y), in_drawing, cells.size)
-    })
-
-    if best is some(start) {
-      for offset, dots in cells { sheet.cells[(start.line, start.column + offset)] = dots }
-    } else if cells.size > sheet.width {
-      unplaced.push(Unplaced { label, reason: :too_wide })
-    } else {
-      unplaced.push(Unplaced {
-        label,
-        reason: if clear.is_empty() { :no_room } else { :across_line },
-      })
+  with_keys: Bool = false,
+) -> Embossed {
+  var sheets = sheets_of(picture, laid_out), unplaced = List<Unplaced>(), text = List<u8>()
+  for label, whole in wanted {
+    _ = place(picture, laid_out, whole, edit sheets) catch reason {
+      unplaced.push(Unplaced { label, reason })
     }
   }
 
-  for sheet in sheets { sheet.write(encoding, edit output) }
-  (output, unplaced)
+  drawing_page_count = sheets.size
+  keyed = if with_keys {
+    add_keys(picture, laid_out, wanted, edit sheets, edit unplaced)
+  } else {
+    []
+  }
+
+  for sheet in sheets { sheet.write(encoding, edit text) }
+  Embossed { text, unplaced, keyed, key_page_count: sheets.size - drawing_page_count }
+}
+
+// Adds the keys to the sheets, and the key pages after them.
+fn add_keys(
+  picture: Drawing,
+  laid_out: Chart,
+  wanted: [Label],
+  edit sheets: List<Sheet>,
+  edit unplaced: List<Unplaced>,
+) -> List<Keyed> {
+  chart.Settings { page_width: width, page_height: height, .. } = laid_out.settings
+  texts = wanted.map(label => words_of(label.cells))
+  trying = unplaced.filter(entry => entry.reason != :outside).map(entry => texts[entry.label])
+  keys = free_keys(texts.flat_map(words => words), Set.of(trying).size)
+  var keyed = List<Keyed>()
+  for edit entry in unplaced {
+    if entry.reason == :outside { continue }
+    lines = entry_lines(keys[0], texts[entry.label], width)
+    if lines.size >= height or lines.any(line => line.size > width) {
+      entry.reason = :too_long
+      continue
+    }
+
+    stand_in = Label { ..wanted[entry.label], cells: keys[0] }
+    (index, start) = place(picture, laid_out, stand_in, edit sheets) catch reason {
+      entry.reason = reason
+      continue
+    }
+
+    keyed.push(Keyed { label: entry.label, page: index, start })
+  }
+
+  unplaced.retain(entry => keyed.all(one => one.label != entry.label))
+  keyed.sort_by(one => (one.page, one.start.line, one.start.column))
+  var seen = List<Words>(), next_line: Int = height
+  for edit one in keyed {
+    _ = seen.push_unique(texts[one.label])
+    one.key = keys[seen.find(texts[one.label]) else panic("it was just added")]
+    sheets[one.page].put(one.start.line, one.start.column, one.key)
+  }
+
+  for number, words in seen {
+    lines = entry_lines(keys[number], words, width)
+    if next_line + lines.size > height {
+      sheets.push(Sheet { width, height })
+      sheets[sheets.size - 1].put(0, 0, cells_of("⠠⠅⠑⠽"))
+      next_line = 1
+    }
+
+    for down, cells in lines { sheets[sheets.size - 1].put(next_line + down, 0, cells) }
+    next_line += lines.size
+  }
+
+  keyed.sorted_by(one => one.label)
+}
+
+type Words = List<List<u8>>
+
+fn words_of(cells: [u8]) -> Words {
+  cells.chunks_by(dots => dots == 0).filter(run => run[0] != 0).map(run => copy run)
+}
+
+// Returns all the keys that aren't skipped, of the first length that has enough.
+fn free_keys(skipped: Words, needed: Int) -> Words {
+  (early, late) = (cells_of("⠁⠃⠉⠙⠑⠋⠛⠓⠊⠚"), cells_of("⠅⠇⠍⠝⠕⠏⠟⠗⠎⠞⠥⠧⠺⠭⠽⠵"))
+  var keys = late.map(letter => [letter].list())
+  loop {
+    keys = keys.flat_map(start => (early + late).map(letter => start + [letter]))
+    free = keys.filter(key => not skipped.has(key))
+    if free.size >= needed { return free }
+  }
+}
+
+// A word that's too wide gets a line that's too wide.
+fn entry_lines(key: [u8], words: Words, width: Int) -> List<List<u8>> {
+  var lines = List<List<u8>>(), start = 0
+  while start < words.size {
+    margin = if start == 0 { key + [0] } else { List.filled(key.size + 1, u8(0)) }
+    var end = words.size
+    while end > start + 1 and margin.size + words[start..end].join([0]).size > width { end -= 1 }
+    lines.push(margin + words[start..end].join([0]))
+    start = end
+  }
+
+  lines
 }
 
 pub type Dot = (Int, Int)

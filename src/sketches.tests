@@ -123,6 +123,21 @@ pub fn random_labels(width: Size, height: Size, seed: u32) -> List<Label> {
   wanted
 }
 
+// Labels of a few short words, so that some have the same text, and some have a key as a word.
+pub fn wordy_labels(width: Size, height: Size, seed: u32) -> List<Label> {
+  words = ["⠅⠁", "⠅⠉", "⠁", "⠃⠁⠗", "⠠⠅⠃⠲"]
+  var rng = random.new(seed), wanted = List<Label>()
+  texts =
+    List.filled_by(8, _ => List.filled_by(1 + rng.below(5), _ => words[rng.below(words.size)]))
+  for line_number in 1..=16 {
+    text = texts[rng.below(texts.size)].join(" ".repeat(1 + rng.below(2)))
+    cells = cells_of("{" ".repeat(rng.below(2))}{text}{" ".repeat(rng.below(2))}")
+    wanted.push(Label { line_number, x: rng.below(width + 1), y: rng.below(height + 1), cells })
+  }
+
+  wanted
+}
+
 // The spare bits at the end of each row are set, as the format allows.
 pub fn raw_file(picture: Drawing, comment: Str = "") -> List<u8> {
   var file = concat(["P4 {comment}{picture.width} {picture.height}\n"])
