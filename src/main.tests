@@ -558,3 +558,10 @@ test "all that's written with keys matches the plain versions" (
   (picture, wanted) = (strokes(width, height, seed), wordy_labels(width, height, seed))
   expect_plain_result(request, picture, wanted, with_keys: true)
 }
+
+// Generated paper is often too small for any entry.
+test "it matches too where there are several key pages" with scenarios {
+  request = Request { width: 10, height: 6, dots: 6, min_fill: 75, line_width: 4, reach: 2, gap: 1 }
+  seed = u32(each(0..30))
+  expect_plain_result(request, strokes(40, 40, seed), wordy_labels(40, 40, seed), with_keys: true)
+}
