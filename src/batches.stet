@@ -129,8 +129,8 @@ pub fn place_labels(
   gather(jobs, results, outside)
 }
 
-// Places the chosen labels around those that the batches already have. Any that find no spot are
-// listed along with the `refused`.
+// Places the chosen labels around those that the batches already have, and returns them in batches
+// of their own. Any that find no spot are listed along with the `refused`.
 pub fn place_more(
   picture: Source,
   laid_out: Chart,
@@ -153,6 +153,17 @@ fn deal_more(laid_out: Chart, wanted: Labels, batches: [Batch], chosen: [Size]) 
   }
 
   jobs
+}
+
+// The two have to be for the same rows of pages.
+pub fn merge(first: [Batch], second: [Batch]) -> List<Batch> {
+  List.filled_by(first.size, index => first[index].with_more(second[index].placed))
+}
+
+fn Batch.with_more(self, more: [Placed]) -> Batch {
+  var placed = @placed + more
+  placed.sort_by_int(entry => entry.page)
+  Batch { page_rows: @page_rows, placed }
 }
 
 fn empty_jobs(row_count: Size, size: BatchSize) -> List<Job> {
@@ -233,7 +244,7 @@ fn Job.run(self, picture: Source, laid_out: Chart, wanted: Labels) -> Outcome {
     }
   }
 
-  if @chosen.is_empty() { return (@settled, []) }
+  if @chosen.is_empty() { return ([], []) }
   lines = lines_for_labels(laid_out, @page_rows, wanted, @chosen)
   with_band(picture, laid_out, lines, rows => {
     outcome = laid_out.place(rows, wanted, @settled, @chosen)

@@ -33,6 +33,6 @@ test "labels that are placed in two rounds go where they would in one" (
   inside = random_labels(29, 39, seed)
   wanted = parse_labels(inside)
   (first, left_over) = place_labels(held, laid_out, parse_labels(inside[..4]), 2)
-  expect place_more(held, laid_out, wanted, first, [4, 5, 6, 7], left_over)
-    == place_labels(held, laid_out, wanted, 2)
+  (second, unplaced) = place_more(held, laid_out, wanted, first, [4, 5, 6, 7], left_over)
+  expect (merge(first, second), unplaced) == place_labels(held, laid_out, wanted, 2)
 }

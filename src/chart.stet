@@ -69,8 +69,8 @@ pub fn Chart.new(counts: Counts, settings: Settings) -> Chart {
 }
 
 // Places the chosen labels, for which the band has to have the `lines_near`, around those that are
-// `settled`. An earlier one has the first choice of a spot. All that are placed come back in the
-// order of their pages.
+// `settled`. An earlier one has the first choice of a spot. Those that are placed come back in the
+// order of their pages, without the settled ones.
 pub fn Chart.place(
   self,
   rows: Band,
@@ -88,8 +88,7 @@ pub fn Chart.place(
 
   points = @sort_by_page(wanted, chosen)
   var placed = List<Placed>(), unplaced = List<Unplaced>(), grid = Grid.new(), start: Size = 0
-  placed.reserve_exact(settled.size + chosen.size)
-  placed.extend(settled)
+  placed.reserve_exact(chosen.size)
   while start < points.size {
     invariant start <= points.size,
       @has_handled(rows.dots(), wanted, points[..start], placed, unplaced)
@@ -127,7 +126,6 @@ pub fn Chart.place(
     start = end
   }
 
-  placed.sort_by_int(entry => entry.page)
   (placed, unplaced)
 }
 

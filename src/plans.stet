@@ -35,14 +35,14 @@ pub fn add_keys(
   stand_in = List.filled(supply.length, u8(0))
   (trying, refused) = screen(wanted, left_over, stand_in, settings)
   drafted = wanted.with_cells(Map.of(trying, label => (label, stand_in)))
-  (planned, unplaced) = batches.place_more(picture, laid_out, drafted, in_full, trying, refused)
+  (added, unplaced) = batches.place_more(picture, laid_out, drafted, in_full, trying, refused)
 
-  var keyed = spots_of(trying, planned)
+  var keyed = added.flat_map(batch => batch.placed)
   keyed.sort_by(entry => (entry.page, entry.start.line, entry.start.column))
   (entries, dealt) = deal(supply.keys, keyed, wanted, settings)
   keyed.sort_by_int(entry => entry.label)
   Plan {
-    batches: planned,
+    batches: batches.merge(in_full, added),
     unplaced,
     keyed,
     key_pages: key_pages.lay_out(entries, settings),
@@ -74,11 +74,6 @@ fn screen(
   }
 
   (trying, refused)
-}
-
-fn spots_of(chosen: [Size], planned: [Batch]) -> List<Placed> {
-  among = Set.of(chosen)
-  planned.flat_map(batch => batch.placed).filter(entry => among.has(entry.label))
 }
 
 // Gives each text the next key where it first appears. Returns the entries, and each label's key.
