@@ -63,7 +63,7 @@ pub spec fn accounts_for(wanted: Labels, batches: [Batch], unplaced: [Unplaced])
   }
 }
 
-spec fn times_listed(batches: [Batch], unplaced: [Unplaced], label: Int) -> Int {
+pub spec fn times_listed(batches: [Batch], unplaced: [Unplaced], label: Int) -> Int {
   batches.sum(batch => batch.placed.count(entry => entry.label == label))
     + unplaced.count(entry => entry.label == label)
 }
@@ -87,7 +87,7 @@ pub spec fn is_fair_plan(
     }
 }
 
-spec fn is_outside(picture: Source, wanted: Labels, label: Int) -> Bool {
+pub spec fn is_outside(picture: Source, wanted: Labels, label: Int) -> Bool {
   wanted.points.get(label) is some(point)
     and not (0 <= point.x < picture.width and 0 <= point.y < picture.height)
 }
@@ -139,15 +139,50 @@ pub fn place_more(
   chosen: [Size],
   take refused: List<Unplaced>,
 ) -> (List<Batch>, List<Unplaced>) {
+  proved require laid_out.reaches(picture.width, picture.height),
+    can_take_more(batches, laid_out, wanted)
+  claim if succeeds { are_alongside(batches, result.0, laid_out, wanted) }
+  claim every label: Size {
+    if succeeds {
+      times_listed(result.0, result.1, label)
+        == chosen.count_of(label) + (old refused).count(entry => entry.label == label)
+    }
+  }
+
+  claim every contents: List<u8> {
+    if succeeds and picture.holds(contents) {
+      is_fair_round(
+        batches,
+        result.0,
+        result.1,
+        old refused,
+        laid_out,
+        picture.dots(contents),
+        wanted,
+      )
+    }
+  }
+
   jobs = deal_more(laid_out, wanted, batches, chosen)
-  gather(jobs, run_jobs(jobs, picture, laid_out, wanted), refused)
+  results = run_jobs(jobs, picture, laid_out, wanted)
+  gather(jobs, results, refused)
 }
 
 fn deal_more(laid_out: Chart, wanted: Labels, batches: [Batch], chosen: [Size]) -> List<Job> {
+  proved require can_take_more(batches, laid_out, wanted)
+  claim are_jobs_for(result, batches), every job in result { job.has_its_points(laid_out, wanted) }
+  claim every label: Size { times_dealt(result, [], label) == chosen.count_of(label) }
+
   spans = batches.map(batch => batch.page_rows)
   var jobs =
     batches.map(batch => Job { page_rows: batch.page_rows, settled: batch.placed, chosen: [] })
-  for label in chosen {
+  for done, label in chosen {
+    invariant are_jobs_for(jobs, batches),
+      every job in jobs { job.has_its_points(laid_out, wanted) }
+    invariant every other: Size {
+      times_dealt(jobs, [], other) == chosen[..done].count_of(other)
+    }
+
     row = breaks.find_span(laid_out.rows, wanted.points[label].y / laid_out.settings.cell_height)
     jobs[breaks.find_span(spans, row)].chosen.push(label)
   }
@@ -157,10 +192,16 @@ fn deal_more(laid_out: Chart, wanted: Labels, batches: [Batch], chosen: [Size]) 
 
 // The two have to be for the same rows of pages.
 pub fn merge(first: [Batch], second: [Batch]) -> List<Batch> {
+  require second.size == first.size
+  claim is_merged(result, first, second)
+
   List.filled_by(first.size, index => first[index].with_more(second[index].placed))
 }
 
 fn Batch.with_more(self, more: [Placed]) -> Batch {
+  claim result.page_rows == @page_rows, chart.is_in_page_order(result.placed)
+  claim is_permutation(result.placed, @placed + more)
+
   var placed = @placed + more
   placed.sort_by_int(entry => entry.page)
   Batch { page_rows: @page_rows, placed }
@@ -214,6 +255,7 @@ fn run_jobs(jobs: [Job], picture: Source, laid_out: Chart, wanted: Labels) -> Li
   proved require laid_out.reaches(picture.width, picture.height)
   proved require every job in jobs {
     job.has_its_points(laid_out, wanted)
+      and chart.can_place_around(wanted, job.settled)
       and job.page_rows.start < job.page_rows.end <= laid_out.rows.size
   }
 
@@ -224,8 +266,8 @@ fn run_jobs(jobs: [Job], picture: Source, laid_out: Chart, wanted: Labels) -> Li
 
   claim every contents: List<u8> {
     if succeeds and picture.holds(contents) {
-      every outcome in result {
-        laid_out.is_fair(picture.dots(contents), wanted, outcome.0, outcome.1)
+      every i, outcome in result {
+        laid_out.is_fair(picture.dots(contents), wanted, jobs[i].settled, outcome.0, outcome.1)
       }
     }
   }
@@ -237,10 +279,11 @@ fn Job.run(self, picture: Source, laid_out: Chart, wanted: Labels) -> Outcome {
   proved require laid_out.reaches(picture.width, picture.height)
   proved require @has_its_points(laid_out, wanted),
     @page_rows.start < @page_rows.end <= laid_out.rows.size
+  proved require chart.can_place_around(wanted, @settled)
   claim if succeeds { @is_answered_by(result, laid_out, wanted) }
   claim every contents: List<u8> {
     if succeeds and picture.holds(contents) {
-      laid_out.is_fair(picture.dots(contents), wanted, result.0, result.1)
+      laid_out.is_fair(picture.dots(contents), wanted, @settled, result.0, result.1)
     }
   }
 
@@ -251,7 +294,7 @@ fn Job.run(self, picture: Source, laid_out: Chart, wanted: Labels) -> Outcome {
     proof @stays_in_its_rows(outcome, laid_out, rows.dots(), wanted)
     prove every contents: List<u8> {
       if shows_lines(rows.dots(), picture.dots(contents), laid_out, lines) {
-        laid_out.is_fair(picture.dots(contents), wanted, outcome.0, outcome.1)
+        laid_out.is_fair(picture.dots(contents), wanted, @settled, outcome.0, outcome.1)
       }
     } by {
       @needs_only_its_lines(outcome, laid_out, rows.dots(), picture.dots(contents), wanted, lines)
@@ -309,10 +352,13 @@ pub fn write_pages(
 ) -> Printed {
   proved require laid_out.reaches(picture.width, picture.height),
     covers_chart(batches, laid_out, wanted)
-  claim if succeeds { result.size == batches.size }
+  claim if succeeds {
+    result.size == batches.size + 1 and result[batches.size] == ending
+  }
+
   claim every contents: List<u8> {
     if succeeds and picture.holds(contents) {
-      every i in 0..result.size {
+      every i in 0..batches.size {
         result[i] == batches[i].pages_text(laid_out, picture.dots(contents), wanted, encoding)
       }
     }

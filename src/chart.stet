@@ -78,20 +78,23 @@ pub fn Chart.place(
   settled: [Placed],
   chosen: [Size],
 ) -> (List<Placed>, List<Unplaced>) {
-  proved require cell_width * @column_count() >= rows.width
+  proved require cell_width * @column_count() >= rows.width, can_place_around(wanted, settled)
   claim every label: Size {
     mentions(result.0, result.1, label) == chosen.count_of(label)
   }
 
   claim @is_well_placed(rows.dots(), wanted, result.0), is_in_page_order(result.0)
-  claim every entry in result.1 { @has_no_spot(rows.dots(), wanted, result.0, entry.label) }
+  claim keeps_clear(wanted, settled, result.0)
+  claim every entry in result.1 {
+    @has_no_spot(rows.dots(), wanted, settled + result.0, entry.label)
+  }
 
   points = @sort_by_page(wanted, chosen)
   var placed = List<Placed>(), unplaced = List<Unplaced>(), grid = Grid.new(), start: Size = 0
   placed.reserve_exact(chosen.size)
   while start < points.size {
     invariant start <= points.size,
-      @has_handled(rows.dots(), wanted, points[..start], placed, unplaced)
+      @has_handled(rows.dots(), wanted, points[..start], settled, placed, unplaced)
     invariant if start < points.size {
       every entry in placed { entry.page < points[start].page }
     }
@@ -105,15 +108,18 @@ pub fn Chart.place(
     grid.fill(rows, @settings.cell_height, across, down, needed)
     spec number = points[start].page
     proof @starts_free(grid, rows.dots(), wanted, placed, number, needed)
+    spec bare = grid
     reserve_settled(wanted, settled, points[start].page, across.start, edit grid)
+    proof @shows_settled(bare, grid, rows.dots(), wanted, settled, placed, number, needed)
     for index in start..end {
-      invariant @has_handled(rows.dots(), wanted, points[..index], placed, unplaced)
-      invariant @shows_taken(grid, rows.dots(), wanted, placed, number, needed)
+      invariant @has_handled(rows.dots(), wanted, points[..index], settled, placed, unplaced)
+      invariant @shows_taken(grid, rows.dots(), wanted, settled + placed, number, needed)
 
       @place_one(
         rows,
         proof_only(needed),
         wanted,
+        proof_only(settled),
         points[index],
         column,
         row,
@@ -136,8 +142,14 @@ inline fn reserve_settled(
   left: Size,
   edit grid: Grid,
 ) {
+  proved require is_in_page_order(settled)
+  claim has_reserved(old grid, grid, wanted, settled, page, left)
+
   var next = settled.partition_point(entry => entry.page < page)
   while settled.get(next) is some(entry) and entry.page == page {
+    invariant 0 <= next <= settled.size, every i in next..settled.size { settled[i].page >= page }
+    invariant has_reserved(old grid, grid, wanted, settled[..next], page, left)
+
     grid.reserve(left, entry.start, wanted.cells(entry.label).size)
     next += 1
   }
@@ -194,6 +206,7 @@ inline fn Chart.place_one(
   rows: Band,
   needed: ProofOnly<Span>,
   wanted: Labels,
+  settled: ProofOnly<List<Placed>>,
   next: Located,
   column: Size,
   row: Size,
@@ -206,11 +219,12 @@ inline fn Chart.place_one(
   proved require @area(next.page) == @area_at(column, row),
     @is_located(wanted, next),
     @has_lines_for(needed, next)
-  proved require @shows_taken(grid, picture, wanted, placed, next.page, needed)
-  proved require @is_fair(picture, wanted, placed, unplaced),
+  proved require can_place_around(wanted, settled)
+  proved require @shows_taken(grid, picture, wanted, settled + placed, next.page, needed)
+  proved require @is_fair(picture, wanted, settled, placed, unplaced),
     every entry in placed { entry.page <= next.page }
-  claim @shows_taken(grid, picture, wanted, placed, next.page, needed)
-  claim @is_fair(picture, wanted, placed, unplaced),
+  claim @shows_taken(grid, picture, wanted, settled + placed, next.page, needed)
+  claim @is_fair(picture, wanted, settled, placed, unplaced),
     every entry in placed { entry.page <= next.page }
   claim every other: Size {
     mentions(placed, unplaced, other)
@@ -233,18 +247,22 @@ inline fn Chart.place_one(
   prove every start: Spot {
     spec entry = Placed { label, page: index, start }
     (placement.suits(sheet, start, size, point, @settings.reach) and side.has(start, size))
-      == @may_add(picture, wanted, placed, entry)
+      == @may_add(picture, wanted, settled + placed, entry)
   } by {
-    @search_sees_page(grid, sheet, picture, wanted, placed, needed, next, size, start)
+    @search_sees_page(grid, sheet, picture, wanted, settled + placed, needed, next, size, start)
   }
 
   found = placement.find_spot(sheet, size, point, @settings.reach, side)
   if found is :spot(start) {
     grid.reserve(@columns[column].start, start, size)
     placed.push(Placed { label, page: index, start })
-    proof @stays_fair(picture, wanted, old placed, unplaced, Placed { label, page: index, start })
+    proof @stays_fair(picture, wanted, settled, old placed, unplaced, Placed {
+      label,
+      page: index,
+      start,
+    })
   } else {
-    proof @gives_up_fairly(picture, wanted, placed, next)
+    proof @gives_up_fairly(picture, wanted, settled + placed, next)
     reason: Reason = match found {
       :across_line => :across_line
       else => if size > sheet.width { :too_wide } else { :no_room }

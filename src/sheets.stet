@@ -225,17 +225,29 @@ pub spec fn Chart.has_no_spot(
   }
 }
 
+pub spec fn can_place_around(wanted: Labels, settled: [Placed]) -> Bool {
+  is_in_page_order(settled) and every entry in settled { entry.label < wanted.points.size }
+}
+
+pub spec fn keeps_clear(wanted: Labels, settled: [Placed], placed: [Placed]) -> Bool {
+  every entry in placed {
+    every earlier in settled { are_apart(wanted, earlier, entry) }
+  }
+}
+
 pub spec fn Chart.is_fair(
   self,
   picture: Bitmap,
   wanted: Labels,
+  settled: [Placed],
   placed: [Placed],
   unplaced: [Unplaced],
 ) -> Bool {
   opaque
   @is_well_placed(picture, wanted, placed)
     and is_in_page_order(placed)
-    and every entry in unplaced { @has_no_spot(picture, wanted, placed, entry.label) }
+    and keeps_clear(wanted, settled, placed)
+    and every entry in unplaced { @has_no_spot(picture, wanted, settled + placed, entry.label) }
 }
 
 // How many times a label is placed, or is listed as unplaced.

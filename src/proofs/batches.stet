@@ -3,7 +3,9 @@ part of batches
 
 spec fn are_dealt(jobs: [Job], row_count: Int, size: BatchSize) -> Bool {
   jobs.size == row_count.ceil_div(size) and every i, job in jobs {
-    job.page_rows.start == i * size and job.page_rows.end == min(i * size + size, row_count)
+    job.page_rows.start == i * size
+      and job.page_rows.end == min(i * size + size, row_count)
+      and job.settled.is_empty()
   }
 }
 
@@ -201,8 +203,8 @@ proof fn Job.needs_only_its_lines(
   require @has_its_points(laid_out, wanted), @page_rows.start < @page_rows.end <= laid_out.rows.size
   require shows_lines(one, other, laid_out, lines),
     every label in @chosen { has_lines_for(lines, laid_out, @page_rows, wanted, label) }
-  require @is_counted_in(outcome), laid_out.is_fair(one, wanted, outcome.0, outcome.1)
-  claim laid_out.is_fair(other, wanted, outcome.0, outcome.1)
+  require @is_counted_in(outcome), laid_out.is_fair(one, wanted, @settled, outcome.0, outcome.1)
+  claim laid_out.is_fair(other, wanted, @settled, outcome.0, outcome.1)
 
   prove every entry: Placed {
     if @chosen.has(entry.label) {
@@ -210,5 +212,59 @@ proof fn Job.needs_only_its_lines(
     }
   } by {
     fits_alike(laid_out, one, other, wanted, @page_rows, lines, entry)
+  }
+}
+
+spec fn are_jobs_for(jobs: [Job], batches: [Batch]) -> Bool {
+  jobs.size == batches.size and every i, job in jobs {
+    job.page_rows == batches[i].page_rows and job.settled == batches[i].placed
+  }
+}
+
+pub spec fn can_take_more(batches: [Batch], laid_out: Chart, wanted: Labels) -> Bool {
+  breaks.covers(batches.map(batch => batch.page_rows), laid_out.rows.size)
+    and every batch in batches { chart.can_place_around(wanted, batch.placed) }
+}
+
+// Whether a second round's batches are for the same rows as the first's, and are ready to write.
+pub spec fn are_alongside(
+  first: [Batch],
+  second: [Batch],
+  laid_out: Chart,
+  wanted: Labels,
+) -> Bool {
+  second.size == first.size and every i, batch in second {
+    batch.page_rows == first[i].page_rows
+      and laid_out.can_write(batch.page_rows, wanted, batch.placed)
+  }
+}
+
+// Whether a second round's labels are well placed around the first's, and no other could be.
+pub spec fn is_fair_round(
+  first: [Batch],
+  second: [Batch],
+  unplaced: [Unplaced],
+  refused: [Unplaced],
+  laid_out: Chart,
+  dots: Bitmap,
+  wanted: Labels,
+) -> Bool {
+  second.size == first.size
+    and (every i, batch in second {
+      laid_out.is_well_placed(dots, wanted, batch.placed)
+        and chart.keeps_clear(wanted, first[i].placed, batch.placed)
+    })
+    and every entry in unplaced {
+      refused.has(entry) or any i, batch in second {
+        laid_out.has_no_spot(dots, wanted, first[i].placed + batch.placed, entry.label)
+      }
+    }
+}
+
+pub spec fn is_merged(both: [Batch], first: [Batch], second: [Batch]) -> Bool {
+  both.size == first.size and second.size == first.size and every i, batch in both {
+    batch.page_rows == first[i].page_rows
+      and chart.is_in_page_order(batch.placed)
+      and is_permutation(batch.placed, first[i].placed + second[i].placed)
   }
 }

@@ -37,10 +37,11 @@ spec fn Chart.has_handled(
   picture: Bitmap,
   wanted: Labels,
   points: [Located],
+  settled: [Placed],
   placed: [Placed],
   unplaced: [Unplaced],
 ) -> Bool {
-  @is_fair(picture, wanted, placed, unplaced) and every label: Size {
+  @is_fair(picture, wanted, settled, placed, unplaced) and every label: Size {
     mentions(placed, unplaced, label) == points.count(entry => entry.label == label)
   }
 }
@@ -116,6 +117,40 @@ proof fn Chart.starts_free(
   claim @shows_taken(grid, picture, wanted, placed, page, needed)
 }
 
+// Whether the cells under a page's labels have been marked as taken, and no others.
+spec fn has_reserved(
+  bare: Grid,
+  grid: Grid,
+  wanted: Labels,
+  settled: [Placed],
+  page: Int,
+  left: Int,
+) -> Bool {
+  every line: Int {
+    every column: Column {
+      (grid.cell(column, line) != 0)
+        == (bare.cell(column, line) != 0
+          or any entry in settled { entry.covers(wanted, page, column - left, line) })
+    }
+  }
+}
+
+proof fn Chart.shows_settled(
+  self,
+  bare: Grid,
+  grid: Grid,
+  picture: Bitmap,
+  wanted: Labels,
+  settled: [Placed],
+  placed: [Placed],
+  page: Int,
+  needed: Span,
+) {
+  require @shows_taken(bare, picture, wanted, placed, page, needed)
+  require has_reserved(bare, grid, wanted, settled, page, @area(page).across.start)
+  claim @shows_taken(grid, picture, wanted, settled + placed, page, needed)
+}
+
 spec fn Chart.may_add(
   self,
   picture: Bitmap,
@@ -146,7 +181,7 @@ proof fn Chart.search_sees_page(
     @has_lines_for(needed, next),
     size == wanted.cells_of(next.label).size
   require @shows_taken(grid, picture, wanted, placed, next.page, needed)
-  require every earlier in placed { @fits(picture, wanted, earlier) }
+  require every earlier in placed { earlier.label < wanted.points.size }
   require sheet.width == area.width, sheet.height == area.height
   require every line: Int {
     every column: Int {
@@ -210,13 +245,15 @@ proof fn Chart.stays_fair(
   self,
   picture: Bitmap,
   wanted: Labels,
+  settled: [Placed],
   placed: [Placed],
   unplaced: [Unplaced],
   entry: Placed,
 ) {
-  require @is_fair(picture, wanted, placed, unplaced), @may_add(picture, wanted, placed, entry)
+  require @is_fair(picture, wanted, settled, placed, unplaced),
+    @may_add(picture, wanted, settled + placed, entry)
   require every earlier in placed { earlier.page <= entry.page }
-  claim @is_fair(picture, wanted, placed + [entry], unplaced)
+  claim @is_fair(picture, wanted, settled, placed + [entry], unplaced)
 }
 
 proof fn Chart.gives_up_fairly(
