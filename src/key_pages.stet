@@ -13,11 +13,52 @@ pub type Entry {
   pub readonly words: List<Word>,
   pub readonly lines: List<List<u8>>,
 }
+  claim @lines.size >= 1, shows_words(@lines, @key, @words)
+
+// Whether the first line starts with the key, the others with as many blanks, and the rest is all
+// the words in order, each after a blank cell. No line starts in the middle of a word.
+spec fn shows_words(lines: [List<u8>], key: [u8], words: [Word]) -> Bool {
+  (every index, line in lines {
+    has_margin(line, key, index) and (line.get(key.size) else 0) == 0
+  }) and after_margin(lines, key.size) == spaced(words)
+}
+
+spec fn has_margin(line: [u8], key: [u8], index: Int) -> Bool {
+  line.size >= key.size and every column, dots in key {
+    line[column] == if index == 0 { dots } else { 0 }
+  }
+}
+
+spec fn after_margin(lines: [List<u8>], width: Int) -> [u8] {
+  lines.flat_map(line => line[width.clamp(0, line.size)..])
+}
+
+spec fn spaced(words: [Word]) -> [u8] { words.flat_map(word => [u8(0)] + word) }
+
+pub spec fn Entry.fits(self, settings: Settings) -> Bool {
+  heading.size <= settings.page_width
+    and @lines.size < settings.page_height
+    and every line in @lines { line.size <= settings.page_width }
+}
 
 // Returns none if it wouldn't fit under the heading of an empty page.
 pub fn Entry.new(take key: Key, take words: List<Word>, settings: Settings) -> Entry? {
+  claim if result is some(entry) {
+    entry.key == old key and entry.words == old words and entry.fits(settings)
+  }
+
+  if max(heading.size, key.size) > settings.page_width { return none }
   var lines = List<List<u8>>(), line = copy key
-  for word in words {
+  for done, word in words {
+    invariant every index, full in lines {
+      has_margin(full, key, index) and (full.get(key.size) else 0) == 0
+    }
+
+    invariant has_margin(line, key, lines.size), (line.get(key.size) else 0) == 0
+    invariant after_margin(lines, key.size) + line[key.size..] == spaced(words[..done])
+    invariant line.size <= settings.page_width,
+      every full in lines { full.size <= settings.page_width }
+
     if key.size + 1 + word.size > settings.page_width { return none }
     if line.size + 1 + word.size > settings.page_width {
       lines.push(line)
@@ -35,10 +76,30 @@ pub fn Entry.new(take key: Key, take words: List<Word>, settings: Settings) -> E
 
 pub data KeyPage { entries: List<Entry> }
 
+pub spec fn all_entries(pages: [KeyPage]) -> [Entry] { pages.flat_map(one => one.entries) }
+
+pub spec fn KeyPage.lines(self) -> List<List<u8>> {
+  [heading] + @entries.flat_map(entry => entry.lines)
+}
+
+pub spec fn fit_paper(lines: [List<u8>], settings: Settings) -> Bool {
+  1 <= lines.size <= settings.page_height
+    and every line in lines { line.size <= settings.page_width }
+}
+
 // An entry starts a new page if the rest of the last can't hold it.
 pub fn lay_out(entries: [Entry], settings: Settings) -> List<KeyPage> {
+  proved require every entry in entries { entry.fits(settings) }
+  claim all_entries(result) == entries
+  claim every one in result { one.entries.size >= 1 and fit_paper(one.lines(), settings) }
+
   var pages = List<KeyPage>(), lines_left = 0
-  for entry in entries {
+  for done, entry in entries {
+    invariant all_entries(pages) == entries[..done]
+    invariant every one in pages { one.entries.size >= 1 and fit_paper(one.lines(), settings) }
+    invariant lines_left
+      == if pages.last() is some(last) { settings.page_height - last.lines().size } else { 0 }
+
     if entry.lines.size > lines_left {
       pages.push(KeyPage { entries: [] })
       lines_left = settings.page_height - 1
@@ -51,9 +112,38 @@ pub fn lay_out(entries: [Entry], settings: Settings) -> List<KeyPage> {
   pages
 }
 
+pub spec fn text(pages: [KeyPage], settings: Settings, encoding: Encoding) -> [u8] {
+  pages.flat_map(one => encoding.page_text(sheet(one.lines(), settings)))
+}
+
+// The cells of a whole sheet that has these lines at its top left.
+spec fn sheet(lines: [List<u8>], settings: Settings) -> List<List<u8>> {
+  opaque
+
+  claim result.size == settings.page_height,
+    every line in result { line.size == settings.page_width }
+  claim every line in 0..settings.page_height {
+    every column in 0..settings.page_width { result[line][column] == cell(lines, column, line) }
+  }
+
+  range_list(0, settings.page_height).map(line => {
+    range_list(0, settings.page_width).map(column => cell(lines, column, line))
+  })
+}
+
+spec fn cell(lines: [List<u8>], column: Int, line: Int) -> u8 {
+  if lines.get(line) is some(cells) { cells.get(column) else 0 } else { 0 }
+}
+
 pub fn write(pages: [KeyPage], settings: Settings, encoding: Encoding) -> Output {
+  proved require every one in pages { fit_paper(one.lines(), settings) }
+  claim result.written() == text(pages, settings, encoding)
+
   var output = Output { bytes: [] }
-  for KeyPage { entries } in pages {
+  for done, KeyPage { entries } in pages {
+    invariant output.size <= output.bytes.size,
+      output.written() == text(pages[..done], settings, encoding)
+
     write_page(
       [copy heading] + entries.flat_map(entry => entry.lines),
       settings,
@@ -66,8 +156,25 @@ pub fn write(pages: [KeyPage], settings: Settings, encoding: Encoding) -> Output
 }
 
 fn write_page(lines: [List<u8>], settings: Settings, encoding: Encoding, edit output: Output) {
-  var grid = Grid.new()
-  for line, cells in lines { grid.put(0, Spot { column: 0, line }, cells) }
+  proved require fit_paper(lines, settings), output.size <= output.bytes.size
+  claim output.size <= output.bytes.size
+  claim output.written() == (old output).written() + encoding.page_text(sheet(lines, settings))
 
-  grid.page(0, settings.page_width, settings.page_height).write(encoding, edit output)
+  var grid = Grid.new()
+  for line, cells in lines {
+    invariant grid.line_count() == line
+    invariant every done: Int {
+      every column: Int { grid.cell(column, done) == cell(lines[..line], column, done) }
+    }
+
+    grid.put(0, Spot { column: 0, line }, cells)
+  }
+
+  filled = grid.page(0, settings.page_width, settings.page_height)
+  prove every line in 0..settings.page_height {
+    filled.cells()[line] == sheet(lines, settings)[line]
+  }
+
+  prove filled.cells() == sheet(lines, settings)
+  filled.write(encoding, edit output)
 }

@@ -65,7 +65,18 @@ pub spec fn Labels.has_six_dots(self) -> Bool {
   every dots in @all_cells { dots < 64 }
 }
 
+pub spec fn Labels.words_of(self, index: Int) -> List<List<u8>> {
+  opaque
+  @cells_of(index).split_where(dots => dots == 0).filter(run => not run.is_empty())
+}
+
+pub spec fn Labels.has_word(self, word: [u8]) -> Bool {
+  any index in 0..@points.size { @words_of(index).has(word) }
+}
+
 pub fn Labels.words(self, index: Size) -> List<Word> {
+  claim result == @words_of(index)
+
   @cells(index)
     .split_where(dots => dots == 0)
     .filter(run => not run.is_empty())
@@ -88,15 +99,41 @@ pub fn Labels.text(self, index: Size) -> Text {
 
 // Returns the same labels, with other cells for those that the map has.
 pub fn Labels.with_cells(self, replacements: Map<Size, List<u8>>) -> Labels {
+  proved require every _, cells in replacements { cells.size >= 1 and cells.all(dots => dots < 64) }
+  claim result.points == @points, if @has_six_dots() { result.has_six_dots() }
+  claim every index in 0..@points.size {
+    result.cells_of(index) == (replacements.get(index) else @cells_of(index))
+  }
+
   var changed = Labels.new()
   for index, point in @points {
-    changed.all_cells.extend(
-      if replacements.get(index) is some(cells) { cells[..] } else { @cells(index) }
+    invariant changed.points == @points[..index], if @has_six_dots() { changed.has_six_dots() }
+    invariant changed.has_no_spare_cells()
+    invariant every done in 0..index {
+      changed.cells_of(done) == (replacements.get(done) else @cells_of(done))
+    }
+
+    changed.add(
+      point,
+      if replacements.get(index) is some(cells) { cells[..] } else { @cells(index) },
     )
-    changed.finish_label(point)
   }
 
   changed
+}
+
+// A line that's refused may leave some behind.
+spec fn Labels.has_no_spare_cells(self) -> Bool { (@ends.last() else 0) == @all_cells.size }
+
+fn Labels.add(edit self, point: Point, cells: [u8]) {
+  proved require cells.size >= 1, @has_no_spare_cells()
+  claim @has_no_spare_cells()
+  claim @points == old @points + [point], @cells_of(old @points.size) == cells
+  claim every index in 0..old @points.size { @cells_of(index) == (old self).cells_of(index) }
+  claim if (old self).has_six_dots() and cells.all(dots => dots < 64) { @has_six_dots() }
+
+  @all_cells.extend(cells)
+  @finish_label(point)
 }
 
 // Holds only a piece of the file at a time.
