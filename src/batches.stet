@@ -142,6 +142,12 @@ pub fn place_more(
   proved require laid_out.reaches(picture.width, picture.height),
     can_take_more(batches, laid_out, wanted)
   claim if succeeds { are_alongside(batches, result.0, laid_out, wanted) }
+  claim if succeeds {
+    every batch in result.0 {
+      every entry in batch.placed { chosen.has(entry.label) }
+    }
+  }
+
   claim every label: Size {
     if succeeds {
       times_listed(result.0, result.1, label)
@@ -165,12 +171,22 @@ pub fn place_more(
 
   jobs = deal_more(laid_out, wanted, batches, chosen)
   results = run_jobs(jobs, picture, laid_out, wanted)
+  prove every i, job in jobs {
+    every entry in results[i].0 { job.chosen.has(entry.label) }
+  } by {
+    job.has_chosen(results[i])
+  }
+
   gather(jobs, results, refused)
 }
 
 fn deal_more(laid_out: Chart, wanted: Labels, batches: [Batch], chosen: [Size]) -> List<Job> {
   proved require can_take_more(batches, laid_out, wanted)
   claim are_jobs_for(result, batches), every job in result { job.has_its_points(laid_out, wanted) }
+  claim every job in result {
+    every label in job.chosen { chosen.has(label) }
+  }
+
   claim every label: Size { times_dealt(result, [], label) == chosen.count_of(label) }
 
   spans = batches.map(batch => batch.page_rows)
@@ -255,7 +271,7 @@ fn run_jobs(jobs: [Job], picture: Source, laid_out: Chart, wanted: Labels) -> Li
   proved require laid_out.reaches(picture.width, picture.height)
   proved require every job in jobs {
     job.has_its_points(laid_out, wanted)
-      and chart.can_place_around(wanted, job.settled)
+      and laid_out.can_place_around(wanted, job.settled)
       and job.page_rows.start < job.page_rows.end <= laid_out.rows.size
   }
 
@@ -279,7 +295,7 @@ fn Job.run(self, picture: Source, laid_out: Chart, wanted: Labels) -> Outcome {
   proved require laid_out.reaches(picture.width, picture.height)
   proved require @has_its_points(laid_out, wanted),
     @page_rows.start < @page_rows.end <= laid_out.rows.size
-  proved require chart.can_place_around(wanted, @settled)
+  proved require laid_out.can_place_around(wanted, @settled)
   claim if succeeds { @is_answered_by(result, laid_out, wanted) }
   claim every contents: List<u8> {
     if succeeds and picture.holds(contents) {

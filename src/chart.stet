@@ -78,7 +78,7 @@ pub fn Chart.place(
   settled: [Placed],
   chosen: [Size],
 ) -> (List<Placed>, List<Unplaced>) {
-  proved require cell_width * @column_count() >= rows.width, can_place_around(wanted, settled)
+  proved require cell_width * @column_count() >= rows.width, @can_place_around(wanted, settled)
   claim every label: Size {
     mentions(result.0, result.1, label) == chosen.count_of(label)
   }
@@ -219,7 +219,7 @@ inline fn Chart.place_one(
   proved require @area(next.page) == @area_at(column, row),
     @is_located(wanted, next),
     @has_lines_for(needed, next)
-  proved require can_place_around(wanted, settled)
+  proved require @can_place_around(wanted, settled)
   proved require @shows_taken(grid, picture, wanted, settled + placed, next.page, needed)
   proved require @is_fair(picture, wanted, settled, placed, unplaced),
     every entry in placed { entry.page <= next.page }

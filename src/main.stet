@@ -53,10 +53,14 @@ data Embossed {
   found: survey.Survey,
   laid_out: Chart,
   wanted: Labels,
+  in_full: ProofOnly<List<batches.Batch>>,
+  left_over: ProofOnly<List<chart.Unplaced>>,
   plan: Plan,
   reported: report.Reported,
   pages: batches.Printed,
 }
+
+spec fn Embossed.shown(self) -> Labels { @plan.shown(@wanted) }
 
 fn main() -> u8 {
   // A second --labels would otherwise replace the first, whose labels would go missing unnoticed.
@@ -111,15 +115,44 @@ fn emboss(picture: Source, options: Options) -> Embossed {
     any labels.read(_, _) returned in_file { in_file == result.wanted }
   }
 
-  // Each label is whole on a page, or else the report lists it, and none is in two places.
+  // Each label or its key is whole on a page, or else the report lists it as unplaced, and none is
+  // in two places.
   claim if succeeds {
-    batches.covers_chart(result.plan.batches, result.laid_out, result.wanted)
-      and batches.accounts_for(result.wanted, result.plan.batches, result.plan.unplaced)
+    result.plan.is_complete(result.laid_out, result.wanted)
       and result.reported.listing == report.listing(result.plan.unplaced, result.wanted)
   }
 
-  // No label on a six-dot page has dot 7 or 8.
-  claim if succeeds and options.dots == 6 { result.wanted.has_six_dots() }
+  // The labels are placed in full just once, and keys move or lose none of those.
+  claim batches.place_labels.calls.size <= 1
+  claim if succeeds {
+    (any batches.place_labels(_, _, _, _) returned first {
+      first.0 == result.in_full and first.1 == result.left_over
+    })
+      and batches.accounts_for(result.wanted, result.in_full, result.left_over)
+      and result.plan.only_adds_keys(result.in_full, result.wanted)
+  }
+
+  // There are keys only if they're asked for.
+  claim if succeeds and not options.keys {
+    Plan { batches: planned, unplaced, keyed, shortened, .. } = result.plan
+    planned == result.in_full
+      and unplaced == result.left_over
+      and keyed.is_empty()
+      and shortened is none
+  }
+
+  // The key pages explain just the keys that are on the drawing, and the report lists those.
+  claim if succeeds {
+    result.plan.explains_its_keys(result.wanted)
+      and result.plan.key_pages_fit(result.laid_out.settings)
+      and result.reported.keyed
+        == report.keyed_listing(result.plan.keyed, result.wanted, result.shown())
+  }
+
+  // No label or key on a six-dot page has dot 7 or 8.
+  claim if succeeds and options.dots == 6 {
+    result.wanted.has_six_dots() and result.shown().has_six_dots()
+  }
 
   // Each break cuts the fewest of the drawing's lines, among the positions that are allowed for it.
   claim every contents: List<u8> {
@@ -143,12 +176,24 @@ fn emboss(picture: Source, options: Options) -> Embossed {
   }
 
   // A placed label is by its point, on its side of the lines, and clear of all else. An unplaced
-  // one has no such spot.
+  // one has no such spot. That's so of the labels in full, and again once the keys are among them.
   claim every contents: List<u8> {
     if succeeds and picture.holds(contents) {
       batches.is_fair_plan(
-        result.plan.batches, result.plan.unplaced, result.laid_out, picture, contents,
-        result.wanted,
+        result.in_full, result.left_over, result.laid_out, picture, contents, result.wanted,
+      )
+    }
+  }
+
+  claim every contents: List<u8> {
+    if succeeds and picture.holds(contents) {
+      batches.is_fair_plan(
+        result.plan.batches,
+        result.plan.unplaced,
+        result.laid_out,
+        picture,
+        contents,
+        result.shown(),
       )
     }
   }
@@ -156,15 +201,21 @@ fn emboss(picture: Source, options: Options) -> Embossed {
   // What's written is the text of every page, with the drawing's cells and the placed labels.
   claim every contents: List<u8> {
     if succeeds and picture.holds(contents) {
-      result.pages.size == result.plan.batches.size and every i, batch in result.plan.batches {
+      result.pages.size == result.plan.batches.size + 1 and every i, batch in result.plan.batches {
         result.pages[i] == batch.pages_text(
           result.laid_out,
           picture.dots(contents),
-          result.wanted,
+          result.shown(),
           options.format,
         )
       }
     }
+  }
+
+  // The key pages come last.
+  claim if succeeds {
+    result.pages.last()
+      == key_pages.text(result.plan.key_pages, result.laid_out.settings, options.format)
   }
 
   // The pages aren't started again, even after a failure.
@@ -201,6 +252,7 @@ fn emboss(picture: Source, options: Options) -> Embossed {
   laid_out = Chart.new(found.counts, settings)
   (in_full, left_over) =
     batches.place_labels(picture, laid_out, wanted, batches.best_size(picture, settings))
+  spec without_keys = (in_full, left_over)
   plan = if options.keys {
     plans.add_keys(picture, laid_out, wanted, in_full, left_over)
   } else {
@@ -224,7 +276,16 @@ fn emboss(picture: Source, options: Options) -> Embossed {
 
   // Only the exit code is likely to get through, and without it a lost warning would go unnoticed.
   reported = attempt else fail Failure.lost_output("the report is incomplete")
-  Embossed { found, laid_out, wanted, plan, reported, pages }
+  Embossed {
+    found,
+    laid_out,
+    wanted,
+    in_full: proof_only(without_keys.0),
+    left_over: proof_only(without_keys.1),
+    plan,
+    reported,
+    pages,
+  }
 }
 
 fn open_drawing(file: cli.FileOrDash) -> Source {

@@ -29,6 +29,21 @@ spec fn unplaced_line(entry: Unplaced, wanted: Labels) -> [u8] {
     + " (line {line_number}, at {x},{y}): {entry.reason.message}\n".bytes
 }
 
+// The lines that list these labels as keyed. `shown` has their keys.
+pub spec fn keyed_listing(keyed: [Placed], wanted: Labels, shown: Labels) -> [u8] {
+  keyed.flat_map(entry => keyed_line(entry, wanted, shown))
+}
+
+spec fn keyed_line(entry: Placed, wanted: Labels, shown: Labels) -> [u8] {
+  opaque
+  Point { line_number, x, y } = wanted.points.get(entry.label) else return []
+  "keyed label ".bytes
+    + Encoding.unicode.cells_text(wanted.cells_of(entry.label))
+    + " (line {line_number}, at {x},{y}): ".bytes
+    + Encoding.unicode.cells_text(shown.cells_of(entry.label))
+    + " on page {entry.page + 1}\n".bytes
+}
+
 // The lines that warn of these regions.
 pub spec fn warnings(crowded: [Packed], laid_out: Chart) -> [u8] {
   crowded.flat_map(part => warning_lines(part.held, laid_out))
@@ -46,18 +61,23 @@ spec fn warning_line(region: Region, laid_out: Chart) -> [u8] {
 }
 
 // A record of what was written after the layout.
-pub data Reported { warnings: ProofOnly<List<u8>>, listing: ProofOnly<List<u8>> }
+pub data Reported {
+  warnings: ProofOnly<List<u8>>,
+  keyed: ProofOnly<List<u8>>,
+  listing: ProofOnly<List<u8>>,
+}
 
 pub fn print(found: Survey, laid_out: Chart, wanted: Labels, plan: Plan) -> Reported {
   claim if succeeds {
     result.warnings == warnings(found.crowded, laid_out)
+      and result.keyed == keyed_listing(plan.keyed, wanted, plan.shown(wanted))
       and result.listing == listing(plan.unplaced, wanted)
   }
 
   print_layout(found.counts, laid_out, plan.key_pages.size)
   warned = print_warnings(found.crowded, laid_out)
-  _ = print_keyed(plan.keyed, wanted, plan.shown(wanted))
-  Reported { warnings: warned, listing: print_unplaced(plan.unplaced, wanted) }
+  keyed = print_keyed(plan.keyed, wanted, plan.shown(wanted))
+  Reported { warnings: warned, keyed, listing: print_unplaced(plan.unplaced, wanted) }
 }
 
 // Says how to lay the sheets side by side, and what each break cuts.
@@ -110,12 +130,27 @@ fn add_warning(region: Region, laid_out: Chart, edit text: Text) {
 }
 
 fn print_keyed(keyed: [Placed], wanted: Labels, shown: Labels) -> ProofOnly<List<u8>> {
+  claim if succeeds { result == keyed_listing(keyed, wanted, shown) }
+
   parts = keyed.chunks(lines_per_write).list()
   printed = print_parts(parts, part => word_keyed(part, wanted, shown))
+  proof joins_keyed(parts, printed, wanted, shown)
   proof_only(printed.flat_map(text => text))
 }
 
+proof fn joins_keyed(parts: [List<Placed>], texts: [List<u8>], wanted: Labels, shown: Labels) {
+  require texts.size == parts.size,
+    every i in 0..texts.size { texts[i] == keyed_listing(parts[i], wanted, shown) }
+  claim texts.flat_map(text => text) == keyed_listing(parts.flat_map(part => part), wanted, shown)
+
+  if parts.size > 0 {
+    joins_keyed(parts[..parts.size - 1], texts[..texts.size - 1], wanted, shown)
+  }
+}
+
 fn word_keyed(keyed: [Placed], wanted: Labels, shown: Labels) -> Text {
+  claim result == keyed_listing(keyed, wanted, shown)
+
   var text = ""
   for entry in keyed { add_keyed(entry, wanted, shown, edit text) }
 
@@ -123,6 +158,8 @@ fn word_keyed(keyed: [Placed], wanted: Labels, shown: Labels) -> Text {
 }
 
 fn add_keyed(entry: Placed, wanted: Labels, shown: Labels, edit text: Text) {
+  claim text.bytes == (old text).bytes + keyed_line(entry, wanted, shown)
+
   point = wanted.points[entry.label]
   text.add("keyed label {wanted.text(entry.label)} (line {point.line_number}")
   text.add(", at {point.x},{point.y}): {shown.text(entry.label)} on page {entry.page + 1}\n")

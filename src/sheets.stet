@@ -225,8 +225,10 @@ pub spec fn Chart.has_no_spot(
   }
 }
 
-pub spec fn can_place_around(wanted: Labels, settled: [Placed]) -> Bool {
-  is_in_page_order(settled) and every entry in settled { entry.label < wanted.points.size }
+pub spec fn Chart.can_place_around(self, wanted: Labels, settled: [Placed]) -> Bool {
+  is_in_page_order(settled) and every entry in settled {
+    entry.label < wanted.points.size and @is_whole(wanted, entry)
+  }
 }
 
 pub spec fn keeps_clear(wanted: Labels, settled: [Placed], placed: [Placed]) -> Bool {

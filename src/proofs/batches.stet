@@ -223,7 +223,7 @@ spec fn are_jobs_for(jobs: [Job], batches: [Batch]) -> Bool {
 
 pub spec fn can_take_more(batches: [Batch], laid_out: Chart, wanted: Labels) -> Bool {
   breaks.covers(batches.map(batch => batch.page_rows), laid_out.rows.size)
-    and every batch in batches { chart.can_place_around(wanted, batch.placed) }
+    and every batch in batches { laid_out.can_place_around(wanted, batch.placed) }
 }
 
 // Whether a second round's batches are for the same rows as the first's, and are ready to write.

@@ -181,7 +181,10 @@ proof fn Chart.search_sees_page(
     @has_lines_for(needed, next),
     size == wanted.cells_of(next.label).size
   require @shows_taken(grid, picture, wanted, placed, next.page, needed)
-  require every earlier in placed { earlier.label < wanted.points.size }
+  require every earlier in placed {
+    earlier.label < wanted.points.size and @is_whole(wanted, earlier)
+  }
+
   require sheet.width == area.width, sheet.height == area.height
   require every line: Int {
     every column: Int {
