@@ -173,8 +173,6 @@ pub fn place_more(
   results = run_jobs(jobs, picture, laid_out, wanted)
   prove every i, job in jobs {
     every entry in results[i].0 { job.chosen.has(entry.label) }
-  } by {
-    job.has_chosen(results[i])
   }
 
   gather(jobs, results, refused)

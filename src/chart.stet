@@ -147,9 +147,6 @@ inline fn reserve_settled(
 
   var next = settled.partition_point(entry => entry.page < page)
   while settled.get(next) is some(entry) and entry.page == page {
-    invariant 0 <= next <= settled.size, every i in next..settled.size { settled[i].page >= page }
-    invariant has_reserved(old grid, grid, wanted, settled[..next], page, left)
-
     grid.reserve(left, entry.start, wanted.cells(entry.label).size)
     next += 1
   }

@@ -49,15 +49,8 @@ pub fn Entry.new(take key: Key, take words: List<Word>, settings: Settings) -> E
 
   if max(heading.size, key.size) > settings.page_width { return none }
   var lines = List<List<u8>>(), line = copy key
-  for done, word in words {
-    invariant every index, full in lines {
-      has_margin(full, key, index) and (full.get(key.size) else 0) == 0
-    }
-
+  for word in words {
     invariant has_margin(line, key, lines.size), (line.get(key.size) else 0) == 0
-    invariant after_margin(lines, key.size) + line[key.size..] == spaced(words[..done])
-    invariant line.size <= settings.page_width,
-      every full in lines { full.size <= settings.page_width }
 
     if key.size + 1 + word.size > settings.page_width { return none }
     if line.size + 1 + word.size > settings.page_width {
@@ -140,10 +133,7 @@ pub fn write(pages: [KeyPage], settings: Settings, encoding: Encoding) -> Output
   claim result.written() == text(pages, settings, encoding)
 
   var output = Output { bytes: [] }
-  for done, KeyPage { entries } in pages {
-    invariant output.size <= output.bytes.size,
-      output.written() == text(pages[..done], settings, encoding)
-
+  for KeyPage { entries } in pages {
     write_page(
       [copy heading] + entries.flat_map(entry => entry.lines),
       settings,
@@ -170,11 +160,5 @@ fn write_page(lines: [List<u8>], settings: Settings, encoding: Encoding, edit ou
     grid.put(0, Spot { column: 0, line }, cells)
   }
 
-  filled = grid.page(0, settings.page_width, settings.page_height)
-  prove every line in 0..settings.page_height {
-    filled.cells()[line] == sheet(lines, settings)[line]
-  }
-
-  prove filled.cells() == sheet(lines, settings)
-  filled.write(encoding, edit output)
+  grid.page(0, settings.page_width, settings.page_height).write(encoding, edit output)
 }

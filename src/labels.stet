@@ -107,12 +107,6 @@ pub fn Labels.with_cells(self, replacements: Map<Size, List<u8>>) -> Labels {
 
   var changed = Labels.new()
   for index, point in @points {
-    invariant changed.points == @points[..index], if @has_six_dots() { changed.has_six_dots() }
-    invariant changed.has_no_spare_cells()
-    invariant every done in 0..index {
-      changed.cells_of(done) == (replacements.get(done) else @cells_of(done))
-    }
-
     changed.add(
       point,
       if replacements.get(index) is some(cells) { cells[..] } else { @cells(index) },

@@ -48,7 +48,8 @@ const min_dots_for_threads = 2_000_000
 
 type Failure = bad_input(Text) | lost_output(Text)
 
-// What a run worked out, and a record of what it wrote.
+// What a run worked out, and a record of what it wrote. `in_full` and `left_over` are how the
+// labels stood before any keys were added.
 data Embossed {
   found: survey.Survey,
   laid_out: Chart,

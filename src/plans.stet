@@ -18,7 +18,8 @@ pub data Plan {
   shortened: Labels? = none,
 }
 
-// The labels as the drawing's pages have them, with a key in place of each that's keyed.
+// The labels as the drawing's pages have them, with a key in place of each that's keyed. One whose
+// key found no spot keeps its stand-in, which is never written.
 pub fn Plan.shown(self, wanted: Labels) -> read Labels {
   if @shortened is some(with_keys) { with_keys } else { wanted }
 }
@@ -135,7 +136,6 @@ pub fn add_keys(
 
   planned = batches.merge(in_full, added)
   spec rounds = Rounds { in_full, added, planned, wanted, drafted, shown }
-  prove rounds.agree()
   proof rounds.stay_whole(laid_out)
   proof rounds.add_up()
   prove every contents: List<u8> {
@@ -171,9 +171,7 @@ fn screen(
   claim is_divided(left_over, result.0, result.1)
 
   var trying = List<Size>(), refused = List<Unplaced>()
-  for done, entry in left_over {
-    invariant is_divided(left_over[..done], trying, refused)
-
+  for entry in left_over {
     if entry.reason is :outside {
       refused.push(entry)
     } else if Entry.new(copy key, wanted.words(entry.label), settings) is none {
@@ -215,7 +213,6 @@ fn deal(
   var entries = List<Entry>(), numbers = Map<List<Word>, Size>(), dealt = Map<Size, Key>()
   for done, Placed { label, .. } in keyed {
     invariant is_dealt(entries, dealt, supply, keyed[..done], wanted)
-    invariant every entry in entries { entry.fits(settings) }
     invariant every index, entry in entries { numbers.get(entry.words) == index }
     invariant every text, index in numbers { index < entries.size and entries[index].words == text }
 

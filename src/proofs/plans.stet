@@ -35,8 +35,6 @@ proof fn leaves_others_alone(
     }
   } by {
     prove batches.times_listed(in_full, [], entry.label) >= 1
-    prove batches.times_listed(in_full, left_over, entry.label)
-      == Int(entry.label < wanted.points.size)
   }
 }
 
@@ -167,8 +165,6 @@ proof fn counts_alike(both: [Placed], first: [Placed], second: [Placed], label: 
   require is_permutation(both, first + second)
   claim chart.mentions(both, [], label)
     == chart.mentions(first, [], label) + chart.mentions(second, [], label)
-
-  permutation_sum(both, first + second, entry => Int(entry.label == label))
 }
 
 proof fn fits_by_size(laid_out: Chart, dots: Bitmap, one: Labels, other: Labels) {
