@@ -66,6 +66,12 @@ spec fn Embossed.shown(self) -> Labels { @plan.shown(@wanted) }
 fn main() -> u8 {
   // A second --labels would otherwise replace the first, whose labels would go missing unnoticed.
   options = cli.read<Options>("tactile", reject_repeats: true) catch e { return cli.report(e) }
+
+  // `reject_repeats` only covers the options that take a value.
+  if Env.args().count(argument => argument == "--keys") > 1 {
+    return cli.report(cli.invalid("tactile", "--keys was given twice"))
+  }
+
   run(options) catch failure {
     match failure {
       io.Error(e) => report_error(exit_bad_input, e.unquoted())

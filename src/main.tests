@@ -356,6 +356,14 @@ test "a second file of labels doesn't quietly replace the first" with scenarios 
   })
 }
 
+test "--keys is refused if it's given twice, as any option is" with scenarios {
+  with_tool(() => {
+    result = on_large_paper("box.pbm --keys --keys")
+    expect result.exit_code == 2 and result.stdout == ""
+    expect result.stderr.contains("--keys was given twice")
+  })
+}
+
 test "close lines get a warning, and are embossed as drawn" with scenarios {
   with_tool(() => {
     close = "P1 7 2 0000101 0000101"
