@@ -1,5 +1,5 @@
 #!/bin/sh
-# Runs README.md's example, and compares all that it writes.
+# Runs README.md's examples, and compares all that they write.
 set -e
 example="$(dirname "$0")/../example"
 
@@ -16,3 +16,10 @@ code=0
 "$PROGRAM" "$example/bars.pbm" --labels "$example/bars.labels" --width 28 --height 15 >pages 2>/dev/full || code=$?
 test "$code" = 3
 cmp pages "$example/bars.txt"
+
+"$PROGRAM" "$example/segments.pbm" --labels "$example/segments.labels" --width 16 --height 5 --keys >pages 2>report
+cmp pages "$example/segments.txt"
+diff - report <<'END'
+1 page, 1 across and 1 down, and 1 key page
+keyed label ⠠⠋⠕⠉⠥⠎⠀⠕⠗⠙⠑⠗ (line 1, at 6,7): ⠅⠁ on page 1
+END

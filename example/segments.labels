@@ -1,0 +1,2 @@
+6 7 ⠠⠋⠕⠉⠥⠎ ⠕⠗⠙⠑⠗
+20 7 ⠼⠑

@@ -1,0 +1,8 @@
+⠏⠉⠉⠉⠉⠉⠹⠉⠉⠉⠉⠉⠉⠹
+⠇⠀⠀⠀⠀⠀⠸⠀⠀⠀⠀⠀⠀⠸
+⠇⠀⠅⠁⠀⠀⠸⠀⠀⠼⠑⠀⠀⠸
+⠇⠀⠀⠀⠀⠀⠸⠀⠀⠀⠀⠀⠀⠸
+⠧⠤⠤⠤⠤⠤⠼⠤⠤⠤⠤⠤⠤⠼
+⠠⠅⠑⠽
+⠅⠁⠀⠠⠋⠕⠉⠥⠎⠀⠕⠗⠙⠑⠗
+
