@@ -87,7 +87,7 @@ pub spec fn is_fair_plan(
     }
 }
 
-pub spec fn is_outside(picture: Source, wanted: Labels, label: Int) -> Bool {
+spec fn is_outside(picture: Source, wanted: Labels, label: Int) -> Bool {
   wanted.points.get(label) is some(point)
     and not (0 <= point.x < picture.width and 0 <= point.y < picture.height)
 }
