@@ -1,11 +1,13 @@
 # Notes
 
 ## Open questions
-- Should keys that read as words be skipped too? The ticket skips only the labels' own words, so a run with enough keys deals out "kg", "no" and "ok", and "ll" and "td", which are "little" and "today" in contracted braille. A reader could take one for a label. For now they're dealt out like any other.
+- What should a sheet get if the drawing has dots in its number's cells? The ticket fixes the number's place and the breaks, and rule 1 keeps the dots. For now that page goes without, and the report lists it. Keeping the last line free would number every sheet, but would change the breaks.
+- Should a number also be left out where the drawing only touches it? It may be hard to feel there, but it hides nothing, so for now it's written.
+- Should a label outrank a number, if the corner is its only spot? For now the number keeps the corner, and the label is keyed or listed as unplaced.
 
 ## Rules that must always hold
 1. Every dot of my drawing is in its proper position on exactly one page, and no page is larger than my paper.
-2. A label or a key never overwrites or touches the drawing, or another label or key on its page.
+2. A label or a key never overwrites or touches the drawing, or another label or key on its page, or the page's number.
 3. A label is never split: all of it, or all of its key, is on the page that has its point, and all of an entry is on one key page.
 4. No label goes missing unnoticed: it's embossed in full, or keyed, or listed as unplaced.
 5. Each break cuts the fewest lines among the positions allowed for it.
@@ -15,6 +17,7 @@
 9. A label whose point is in the drawing is keyed or unplaced only if no clear spot within reach is on its point's side. With `--keys`, it's unplaced only if its key has no such spot either, or it's too long for a key page.
 10. Each key on the drawing has exactly one entry, with all of its label's words, and each entry's key is on the drawing.
 11. Asking for keys never moves or loses anything that's embossed without them.
+12. A sheet's number is whole, and is the one that the report uses for that page.
 
 ## Other rules
 - A break is allowed between two cells if it leaves the page before it no larger than the paper, and at least `--min-fill` percent of it. It runs straight across the whole drawing, so that the sheets can be laid side by side.
@@ -31,11 +34,14 @@
 - A label that's too long for a key page still counts as trying for a key when the keys' length is chosen, and so does one that's no longer than a key.
 - A key is skipped only if a word has exactly its cells. A capital sign or punctuation makes it another word, here and when texts are compared.
 - The report shows a keyed label's cells as the file has them, with all their blanks.
+- Numbers get their cells before any label is placed, so those aren't clear space, even just beyond a break. They block no route. A page that goes without a number keeps no space for one.
+- An entry may share a key page's last line with the number, if a blank cell is left between them. Otherwise it starts the next page. If it fills a page by itself and still leaves no room, that page goes without its number, and the report lists it.
+- A number that's wider than the paper is reported as that, whatever is in the corner. Pages without numbers are in one list, whatever their reasons.
 - The labels' lines end in LF or CR LF. A comment with another kind of line break inside it, such as a lone CR, makes the file bad, since it could hide labels.
 - Two lines are too close if fewer than `--gap` blank dots lie between them, and they don't join nearby. Two bars that stand on the same axis are still separate further up.
 - Lines join "nearby" if a path of dots links them within twice the distance from the dot in question to the other line's. So a narrow fork gets a warning, and so does a dashed line with gaps that are too small. Lines that touch are one line.
 - Crowded dots within `--gap` of each other share one warning, even across a page break.
-- A blank page is still written, as one empty line, so that the sheets form a full grid. Blank cells at the end of a line, and blank lines at the end of a page, are left out.
+- A blank page is still written, as one empty line if it has no number, so that the sheets form a full grid. Blank cells at the end of a line, and blank lines at the end of a page, are left out.
 - Lines end in LF in Unicode, and in CR LF in BRF.
 - A PBM file has just one picture, of at least 1 by 1. A raw one is refused if any byte follows its pixels.
 - Neither file has a checksum, so damage that leaves it well formed, such as a changed pixel or labels cut off after a whole cell, can't be seen.
