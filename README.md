@@ -65,6 +65,8 @@ All labels are first placed in full. Those left over, whose points are in the dr
 
 The keys run ka, kb, … kz, la, … zz in reading order, skipping any that's a word of a label. If that leaves too few for the texts that try for one, all of the run's keys have three letters, or more.
 
+A key may happen to read as a word, such as "kg" or "no", or as a contraction. Those stay in use, since the program can't know the reader's language or braille code.
+
 A key's entry is wrapped between words, and is never split between pages. If it wouldn't fit on a key page of its own, the label is unplaced because "it's too long for a key page". If a key finds no spot, the reason given is the key's.
 
 ## Speed
