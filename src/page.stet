@@ -112,6 +112,27 @@ pub fn Grid.page(self, left: Size, width: Int, height: Int) -> Page {
   Page { width, height, left: left - @columns.start, lines: @lines }
 }
 
+// Replaces all that it holds with just one page, which then starts at column 0.
+pub fn Grid.copy_page(edit self, sheet: Page) {
+  claim @line_count() == sheet.line_count()
+  claim every line: Int {
+    every column: Column { @cell(column, line) == sheet.cell(column, line) }
+  }
+
+  @columns = Span { start: 0, end: 0 }
+  @lines.truncate(sheet.lines.size)
+  @lines.grow_to(sheet.lines.size, [])
+  for index, edit line in @lines {
+    size = sheet.stored_width(sheet.lines[index])
+    line.clear()
+    if size > 0 {
+      line.extend(sheet.lines[index][sheet.left..sheet.left + size])
+    }
+
+    line.grow_by(slack, 0)
+  }
+}
+
 // Writes a label on the page that starts at `left`.
 pub fn Grid.put(edit self, left: Size, start: Spot, text: [u8]) {
   claim @columns == old @columns, @line_count() == max((old self).line_count(), start.line + 1)
