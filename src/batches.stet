@@ -13,7 +13,8 @@ import ./cells
 import ./chart { Chart, Placed, Settings, Unplaced, mentions }
 import ./drawing { row_bytes }
 import ./labels { Labels, Point }
-import ./page { Output }
+import ./numbers
+import ./page { Grid, Output }
 import ./sides
 import ./source { Source }
 
@@ -102,6 +103,20 @@ pub spec fn Batch.pages_text(
   opaque
   (first, end) = (laid_out.first_page(@page_rows.start), laid_out.first_page(@page_rows.end))
   laid_out.pages_text(picture, wanted, @placed, encoding, first, end)
+}
+
+// Finds which pages have room for their numbers. That takes only one line of each row of pages, so
+// one core does it all.
+pub fn number_pages(picture: Source, laid_out: Chart) -> List<numbers.Outcome> {
+  var outcomes = List<numbers.Outcome>(), grid = Grid.new()
+  for row in 0..laid_out.rows.size {
+    last = laid_out.last_line(row)
+    outcomes.append(
+      with_band(picture, laid_out, last, rows => laid_out.number_row(rows, row, edit grid))
+    )
+  }
+
+  outcomes
 }
 
 // Returns all the batches in order, and the unplaced labels in the order that they're wanted.

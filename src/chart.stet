@@ -9,6 +9,7 @@ import ./cells { CellHeight, cell_width, drawn_cell }
 import ./closeness { Dot }
 import ./cuts { Axis, Counts }
 import ./labels { Labels, Point }
+import ./numbers
 import ./page { Column, Grid, Output, Page, Spot }
 import ./placement { Reach }
 import ./sides
@@ -19,6 +20,7 @@ pub data Settings {
   cell_height: CellHeight,
   min_fill: Percent,
   reach: Reach,
+  with_numbers: Bool = false,
 }
 
 pub table Reason | message: Str {
@@ -40,6 +42,7 @@ pub type Chart {
   pub readonly settings: Settings,
   pub readonly columns: List<Span>,
   pub readonly rows: List<Span>,
+  pub numbering: List<numbers.Outcome> = [],  // One for each page, if numbers are asked for.
 }
   // Each cell is on just one page, and no page has more of them than fit on the paper.
   claim @columns.size > 0, breaks.covers(@columns, @columns[@columns.size - 1].end)
@@ -66,6 +69,36 @@ pub fn Chart.new(counts: Counts, settings: Settings) -> Chart {
     columns: breaks.split(counts.columns, settings.break_rules(:x)),
     rows: breaks.split(counts.lines, settings.break_rules(:y)),
   }
+}
+
+// Finds which of a row's pages have room for their numbers. The band has to have its `last_line`.
+pub fn Chart.number_row(self, rows: Band, row: Size, edit grid: Grid) -> List<numbers.Outcome> {
+  require row < @rows.size
+  claim result.size == @columns.size
+  claim every column, outcome in result {
+    outcome == @number_outcome(rows.dots(), @first_page(row) + column)
+  }
+
+  (all, last) = (Span { start: 0, end: @columns[@columns.size - 1].end }, @last_line(row))
+  grid.fill(rows, @settings.cell_height, all, last, last)
+  List.filled_by(@columns.size, column => @try_number(grid, column, row))
+}
+
+// The grid has just the last line of the row.
+inline fn Chart.try_number(self, grid: Grid, column: Size, row: Size) -> numbers.Outcome {
+  start = numbers.start(row * @columns.size + column, @settings) else return :left_out(:too_wide)
+  (across, down) = (@columns[column], @rows[row])
+  if down.end - down.start <= start.line { return :written }
+  line = grid.page(across.start, across.end - across.start, 1)
+  if line.first_taken(0, start.column, line.width) is none {
+    :written
+  } else {
+    :left_out(:on_drawing)
+  }
+}
+
+pub fn Chart.last_line(self, row: Size) -> Span {
+  Span { start: @rows[row].end - 1, end: @rows[row].end }
 }
 
 // Places the chosen labels, for which the band has to have the `lines_near`, around those that are
@@ -290,7 +323,7 @@ pub fn Chart.write(
   claim output.written()
     == @pages_text(rows.dots(), wanted, placed, encoding, first, @first_page(page_rows.end))
 
-  var grid = Grid.new(), next: Size = 0
+  var grid = Grid.new(), spare = Grid.new(), next: Size = 0
   for row in page_rows.start..page_rows.end {
     invariant output.size <= output.bytes.size, comes_next(placed, next, @first_page(row))
 
@@ -311,7 +344,12 @@ pub fn Chart.write(
       @add_labels(rows, column, row, wanted, placed, edit next, edit grid)
       sheet = @page(grid, column, row)
       proof @ends_sheet(grid, rows.dots(), wanted, placed, next, number, sheet.cells())
-      sheet.write(encoding, edit output)
+      index = row * @columns.size + column
+      if @numbering.get(index) is some(:written) {
+        numbers.write(sheet, index, @settings, encoding, edit spare, edit output)
+      } else {
+        sheet.write(encoding, edit output)
+      }
     }
   }
 }

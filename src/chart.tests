@@ -27,8 +27,9 @@ fn emboss(
   settings: Settings,
   encoding: Encoding = :unicode,
 ) -> Embossed {
-  laid_out = Chart.new(count_cuts(picture, settings.cell_height, 4), settings)
+  var laid_out = Chart.new(count_cuts(picture, settings.cell_height, 4), settings)
   held = Source.of(picture)
+  if settings.with_numbers { laid_out.numbering = batches.number_pages(held, laid_out) }
   parsed = parse_labels(wanted)
   (planned, unplaced) = batches.place_labels(held, laid_out, parsed, 2)
   text = planned.flat_map(batch => batch.text(held, laid_out, parsed, encoding).text().list())
@@ -163,4 +164,27 @@ test "they match on tall paper, and after as many blank lines as fit in a vector
   var picture = Drawing.blank(17, 3 * page_height)
   picture.raise(16, 3 * page_height - 1)
   expect_plain_pages(picture, settings, u32(each(0..3)))
+}
+
+test "a number hides none of the drawing's dots, and shares no cell with them" (
+  width: Side,
+  height: Side,
+  paper: Paper,
+  seed: u32,
+) {
+  picture = scatter(width, height, seed)
+  bare = emboss(picture, [], paper.settings()).text.utf8_lossy()
+  numbered = emboss(picture, [], Settings { ..paper.settings(), with_numbers: true })
+  pages = numbered.text.split(0x0c).map(output => output.utf8_lossy())
+  for index, output in bare.split('\u{c}').list() {
+    lines = pages[index].lines().map(line => line.char_list())
+    for down, line in output.lines() {
+      for across, cell in line.char_list() {
+        expect cell == '\u{2800}' or lines[down][across] == cell
+      }
+    }
+  }
+
+  expected = plain.emboss(picture, numbered.laid_out, [], :unicode)
+  expect (numbered.text, numbered.laid_out.numbering) == (expected.text, expected.numbering)
 }

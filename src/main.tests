@@ -486,7 +486,7 @@ fn Request.expected(self, picture: Drawing, wanted: [Label], with_keys: Bool) ->
     reach: @reach,
   }
 
-  plain.Embossed { text: pages, unplaced, keyed, key_page_count } =
+  plain.Embossed { text: pages, unplaced, keyed, key_page_count, .. } =
     plain.emboss(picture, Chart.new(counts, settings), wanted, :unicode, with_keys)
   lefts = plain.page_starts(counts.columns, @width, @min_fill)
   tops = plain.page_starts(counts.lines, @height, @min_fill)

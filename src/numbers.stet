@@ -9,6 +9,14 @@ const sign: u8 = 0x3c  // ⠼
 // The cells for 0 to 9.
 const digits: [u8; 10] = [0x1a, 0x01, 0x03, 0x09, 0x19, 0x11, 0x0b, 0x1b, 0x13, 0x0a]
 
+pub table Reason | message: Str {
+  too_wide       | "it's wider than the paper"
+  on_drawing     | "it would cover part of the drawing"
+}
+
+// What becomes of one page's number.
+pub type Outcome = written | left_out(Reason)
+
 pub spec fn spelled(number: Int) -> [u8] {
   claim result.size >= 1, result[0] == sign, every dots in result { 0 < dots < 64 }
 

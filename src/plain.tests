@@ -3,6 +3,7 @@ import ./braille { Encoding }
 import ./chart { Chart, Reason, Unplaced }
 import ./cuts { Axis, LineWidth }
 import ./drawing { Drawing }
+import ./numbers
 import ./page { Spot }
 import ./regions { Region }
 import ./sketches { Label, cells_of }
@@ -119,7 +120,7 @@ fn Sheet.write(self, encoding: Encoding, edit output: List<u8>) {
 
 // Returns a sheet for each page of the chart, with the drawing's cells.
 fn sheets_of(picture: Drawing, laid_out: Chart) -> List<Sheet> {
-  Chart { settings, columns, rows } = laid_out
+  Chart { settings, columns, rows, .. } = laid_out
   lines = pack(picture, settings.cell_height)
   var sheets = List<Sheet>()
   for down in rows {
@@ -144,6 +145,17 @@ fn sheets_of(picture: Drawing, laid_out: Chart) -> List<Sheet> {
   }
 
   sheets
+}
+
+// Puts a page's number on its sheet, if there's room.
+fn Sheet.add_number(edit self, number: Int, settings: chart.Settings) -> numbers.Outcome {
+  digits = cells_of("⠚⠁⠃⠉⠙⠑⠋⠛⠓⠊")
+  cells = cells_of("⠼") + "{number}".bytes.map(digit => digits[digit - '0'])
+  (line, column) = (settings.page_height - 1, settings.page_width - cells.size)
+  if column < 0 { return :left_out(:too_wide) }
+  if @cells.keys().any(((y, x)) => y == line and x >= column) { return :left_out(:on_drawing) }
+  @put(line, column, cells)
+  :written
 }
 
 // Puts a label on its sheet, and returns that sheet's index and the spot. Fails with the reason.
@@ -180,6 +192,7 @@ pub data Embossed {
   unplaced: List<Unplaced>,
   keyed: List<Keyed>,
   key_page_count: Size,
+  numbering: List<numbers.Outcome>,
 }
 
 pub fn emboss(
@@ -190,6 +203,13 @@ pub fn emboss(
   with_keys: Bool = false,
 ) -> Embossed {
   var sheets = sheets_of(picture, laid_out), unplaced = List<Unplaced>(), text = List<u8>()
+  var numbering = List<numbers.Outcome>()
+  if laid_out.settings.with_numbers {
+    for index, edit sheet in sheets {
+      numbering.push(sheet.add_number(index + 1, laid_out.settings))
+    }
+  }
+
   for label, whole in wanted {
     _ = place(picture, laid_out, whole, edit sheets) catch reason {
       unplaced.push(Unplaced { label, reason })
@@ -204,7 +224,7 @@ pub fn emboss(
   }
 
   for sheet in sheets { sheet.write(encoding, edit text) }
-  Embossed { text, unplaced, keyed, key_page_count: sheets.size - drawing_page_count }
+  Embossed { text, unplaced, keyed, key_page_count: sheets.size - drawing_page_count, numbering }
 }
 
 // Adds the keys to the sheets, and the key pages after them.

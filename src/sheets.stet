@@ -97,6 +97,32 @@ pub spec fn Chart.sheet(
   })
 }
 
+pub spec fn Chart.has_number(self, page: Int) -> Bool { @numbering.get(page) is some(:written) }
+
+// What should become of a page's number, if numbers are asked for.
+pub spec fn Chart.number_outcome(self, picture: Bitmap, page: Int) -> numbers.Outcome {
+  opaque
+  (first, line) = (numbers.first_column(page, @settings), @settings.page_height - 1)
+  if first < 0 { return :left_out(:too_wide) }
+  is_blank = every column in first..@settings.page_width {
+    @drawn(picture, page, column, line) == 0
+  }
+
+  if is_blank { :written } else { :left_out(:on_drawing) }
+}
+
+// A page's cells as they're written.
+pub spec fn Chart.finished_sheet(
+  self,
+  picture: Bitmap,
+  wanted: Labels,
+  placed: [Placed],
+  page: Int,
+) -> List<List<u8>> {
+  lines = @sheet(picture, wanted, placed, page)
+  if @has_number(page) { numbers.on_sheet(lines, page, @settings) } else { lines }
+}
+
 // The text of the pages from `first` up to `end`.
 pub spec fn Chart.pages_text(
   self,
@@ -113,7 +139,7 @@ pub spec fn Chart.pages_text(
 
   if end <= first { return [] }
   @pages_text(picture, wanted, placed, encoding, first, end - 1)
-    + encoding.page_text(@sheet(picture, wanted, placed, end - 1))
+    + encoding.page_text(@finished_sheet(picture, wanted, placed, end - 1))
 }
 
 // The number of the first page in a row of them.
