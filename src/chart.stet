@@ -344,8 +344,8 @@ pub fn Chart.write(
       @add_labels(rows, column, row, wanted, placed, edit next, edit grid)
       sheet = @page(grid, column, row)
       proof @ends_sheet(grid, rows.dots(), wanted, placed, next, number, sheet.cells())
-      index = row * @columns.size + column
-      if @numbering.get(index) is some(:written) {
+      if sheet.number is not none {
+        index = row * @columns.size + column
         numbers.write(sheet, index, @settings, encoding, edit spare, edit output)
       } else {
         sheet.write(encoding, edit output)
@@ -403,7 +403,14 @@ inline fn Chart.add_labels(
 
 fn Chart.page(self, grid: Grid, column: Size, row: Size) -> Page {
   width = room(@columns, column, @settings.page_width)
-  grid.page(@columns[column].start, width, room(@rows, row, @settings.page_height))
+  index = row * @columns.size + column
+  number = if @numbering.get(index) is some(:written) {
+    numbers.start(index, @settings)
+  } else {
+    none
+  }
+
+  grid.page(@columns[column].start, width, room(@rows, row, @settings.page_height), number)
 }
 
 // For one of the drawing's dots, returns the index of its page and the spot of its cell there.

@@ -1,7 +1,7 @@
 import ./batches
 import ./drawing { Drawing }
 import ./plain
-import ./sketches { Label, count_cuts, parse_labels, random_labels, scatter, strokes }
+import ./sketches { Label, count_cuts, parse_labels, random_labels, scatter, sketch, strokes }
 import ./source { Source }
 
 type Side = Int where 1 <= it <= 60
@@ -187,4 +187,43 @@ test "a number hides none of the drawing's dots, and shares no cell with them" (
 
   expected = plain.emboss(picture, numbered.laid_out, [], :unicode)
   expect (numbered.text, numbered.laid_out.numbering) == (expected.text, expected.numbering)
+}
+
+test "numbered pages match the plain version's, with their labels" (
+  width: Side,
+  height: Side,
+  paper: Paper,
+  seed: u32,
+) {
+  settings = Settings { ..paper.settings(), with_numbers: true }
+  expect_plain_pages(strokes(width, height, seed), settings, seed)
+}
+
+test "they match on numbered paper that's wide or tall" {
+  (page_width, page_height) = (each(42, 43, 300), each(1, 32, 33))
+  settings = Settings {
+    page_width,
+    page_height,
+    cell_height: 3,
+    min_fill: 90,
+    reach: 9,
+    with_numbers: true,
+  }
+
+  expect_plain_pages(strokes(2301, 8, 1), settings, 1)
+}
+
+test "a label keeps a cell away from a number that's just beyond its break" {
+  settings = Settings {
+    page_width: 6,
+    page_height: 1,
+    cell_height: 3,
+    min_fill: 50,
+    reach: 2,
+    with_numbers: true,
+  }
+
+  wanted = [Label { line_number: 1, x: 7, y: 0, cells: [5] }]
+  embossed = emboss(sketch("........######"), wanted, settings, :brf)
+  expect embossed.text.utf8_lossy() == "  K #A\r\n\u{c}CCC #B\r\n\u{c}"
 }

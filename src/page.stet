@@ -29,8 +29,15 @@ spec fn has_blank_slack(line: [u8]) -> Bool {
 }
 
 // The size is that of the part of the sheet that may be used, which ends at a page break. Anything
-// past the end of a line, or below the last one, is free, so large paper takes no memory.
-pub type Page { pub readonly width: Int, pub readonly height: Int, left: Size, lines: [List<u8>] }
+// past the end of a line, or below the last one, is free, so large paper takes no memory. `number`
+// is where the page's number will start, which may be beyond a break.
+pub type Page {
+  pub readonly width: Int,
+  pub readonly height: Int,
+  pub readonly number: Spot?,
+  left: Size,
+  lines: [List<u8>],
+}
   claim every line in @lines { has_blank_slack(line) }
 
 pub fn Grid.new() -> Grid { Grid {} }
@@ -101,7 +108,8 @@ pub simd fn Grid.fill(
 }
 
 // `left` is a column of the whole drawing, here and below.
-pub fn Grid.page(self, left: Size, width: Int, height: Int) -> Page {
+pub fn Grid.page(self, left: Size, width: Int, height: Int, number: Spot? = none) -> Page {
+  claim result.number == number
   claim result.width == width, result.height == height, result.line_count() == @line_count()
   claim every line: Int {
     every column: Int {
@@ -109,7 +117,7 @@ pub fn Grid.page(self, left: Size, width: Int, height: Int) -> Page {
     }
   }
 
-  Page { width, height, left: left - @columns.start, lines: @lines }
+  Page { width, height, number, left: left - @columns.start, lines: @lines }
 }
 
 // Replaces all that it holds with just one page, which then starts at column 0.
@@ -214,10 +222,19 @@ inline fn Page.stored_width(self, line: [u8]) -> Int {
   min(@width, max(line.size - slack - @left, 0))
 }
 
+// How many of a line's cells a label may use, if it's to keep a cell away from the number.
+pub inline fn Page.usable_width(self, line: Size) -> Int {
+  if @number is some(start) and line + 1 >= start.line {
+    min(@width, start.column - 1)
+  } else {
+    @width
+  }
+}
+
 // Whether a label of `size` cells fits at `start`, with a free cell all around it. Without that
 // margin, a finger would read the drawing's dots as part of the label.
 pub spec fn Page.has_room(self, start: Spot, size: Size) -> Bool {
-  start.column + size <= @width
+  start.column + size <= @usable_width(start.line)
     and start.line < @height
     and every column in start.column - 1..start.column + size + 1 {
       not @is_taken(column, start.line)

@@ -118,7 +118,7 @@ inline fn search_left(
     }
   }
 
-  var column = last
+  var column = min(last, sheet.usable_width(line) - size)
   while column >= first {
     if sheet.first_taken(line, column - 1, column + size + 1) is some(taken) {
       column = taken - size - 1
@@ -155,7 +155,8 @@ inline fn search_right(
   }
 
   var column = first
-  while column <= last {
+  limit = min(last, sheet.usable_width(line) - size)
+  while column <= limit {
     if sheet.last_taken(line, column - 1, column + size + 1) is some(taken) {
       column = taken + 2
     } else if side is some(own) and not own.allows(Spot { column, line }, size) {

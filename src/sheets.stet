@@ -182,6 +182,13 @@ pub spec fn Chart.is_clear(self, picture: Bitmap, wanted: Labels, entry: Placed)
   }
 }
 
+// Whether there's a cell between a label and its page's number, if it has one.
+pub spec fn Chart.is_off_number(self, wanted: Labels, entry: Placed) -> Bool {
+  not @has_number(entry.page)
+    or entry.start.line + 1 < @settings.page_height - 1
+    or entry.end(wanted) < numbers.first_column(entry.page, @settings)
+}
+
 pub spec fn Chart.paper(self, picture: Bitmap) -> sides.Paper {
   sides.Paper { picture, height: @settings.cell_height * @line_count() }
 }
@@ -217,6 +224,7 @@ pub spec fn Chart.fits(self, picture: Bitmap, wanted: Labels, entry: Placed) -> 
 
   @is_by_its_point(wanted, entry)
     and @is_clear(picture, wanted, entry)
+    and @is_off_number(wanted, entry)
     and @is_on_its_side(picture, wanted, entry)
 }
 
