@@ -3,6 +3,7 @@ import ./braille { Encoding }
 import ./chart { Settings }
 import ./keys { Key }
 import ./labels { Word }
+import ./numbers
 import ./page { Grid, Output, Spot }
 
 const heading: List<u8> = [0x20, 0x05, 0x11, 0x3d]  // ⠠⠅⠑⠽
@@ -67,7 +68,8 @@ pub fn Entry.new(take key: Key, take words: List<Word>, settings: Settings) -> E
   Entry { key, words, lines }
 }
 
-pub data KeyPage { entries: List<Entry> }
+// The index counts the drawing's pages too.
+pub data KeyPage { index: Size, entries: List<Entry> }
 
 pub spec fn all_entries(pages: [KeyPage]) -> [Entry] { pages.flat_map(one => one.entries) }
 
@@ -80,10 +82,11 @@ pub spec fn fit_paper(lines: [List<u8>], settings: Settings) -> Bool {
     and every line in lines { line.size <= settings.page_width }
 }
 
-// An entry starts a new page if the rest of the last can't hold it.
-pub fn lay_out(entries: [Entry], settings: Settings) -> List<KeyPage> {
+// An entry starts a new page if the rest of the last can't hold it and the page's number. `first`
+// is the index of the first key page.
+pub fn lay_out(entries: [Entry], first: Size, settings: Settings) -> List<KeyPage> {
   proved require every entry in entries { entry.fits(settings) }
-  claim all_entries(result) == entries
+  claim all_entries(result) == entries, every i, one in result { one.index == first + i }
   claim every one in result { one.entries.size >= 1 and fit_paper(one.lines(), settings) }
 
   var pages = List<KeyPage>(), lines_left = 0
@@ -93,8 +96,12 @@ pub fn lay_out(entries: [Entry], settings: Settings) -> List<KeyPage> {
     invariant lines_left
       == if pages.last() is some(last) { settings.page_height - last.lines().size } else { 0 }
 
-    if entry.lines.size > lines_left {
-      pages.push(KeyPage { entries: [] })
+    crowds_number = settings.with_numbers
+      and entry.lines.size == lines_left
+      and number_beside(entry.lines[lines_left - 1], first + pages.size - 1, settings)
+        is :left_out(:on_entry)
+    if entry.lines.size > lines_left or crowds_number {
+      pages.push(KeyPage { index: first + pages.size, entries: [] })
       lines_left = settings.page_height - 1
     }
 
@@ -105,8 +112,47 @@ pub fn lay_out(entries: [Entry], settings: Settings) -> List<KeyPage> {
   pages
 }
 
+// Without a blank cell before it, a number would read as the end of the line's last word.
+fn number_beside(last_line: [u8], index: Size, settings: Settings) -> numbers.Outcome {
+  start = numbers.start(index, settings) else return :left_out(:too_wide)
+  if last_line.is_empty() or last_line.size < start.column {
+    :written
+  } else {
+    :left_out(:on_entry)
+  }
+}
+
+// What should become of its number, if numbers are asked for.
+pub spec fn KeyPage.number_outcome(self, settings: Settings) -> numbers.Outcome {
+  first = numbers.first_column(@index, settings)
+  if first < 0 { return :left_out(:too_wide) }
+  is_crowded =
+    @lines().get(settings.page_height - 1) is some(last) and last.size > 0 and last.size >= first
+  if is_crowded { :left_out(:on_entry) } else { :written }
+}
+
+pub fn KeyPage.try_number(self, settings: Settings) -> numbers.Outcome {
+  claim result == @number_outcome(settings)
+
+  number_beside(@copy_lines().get(settings.page_height - 1) else [], @index, settings)
+}
+
+fn KeyPage.copy_lines(self) -> List<List<u8>> {
+  claim result == @lines()
+
+  [copy heading] + @entries.flat_map(entry => entry.lines)
+}
+
 pub spec fn text(pages: [KeyPage], settings: Settings, encoding: Encoding) -> [u8] {
-  pages.flat_map(one => encoding.page_text(sheet(one.lines(), settings)))
+  pages.flat_map(one => encoding.page_text(one.finished_sheet(settings)))
+}
+
+// Its cells as they're written.
+spec fn KeyPage.finished_sheet(self, settings: Settings) -> List<List<u8>> {
+  opaque
+  bare = sheet(@lines(), settings)
+  has_number = settings.with_numbers and @number_outcome(settings) is :written
+  if has_number { numbers.on_sheet(bare, @index, settings) } else { bare }
 }
 
 // The cells of a whole sheet that has these lines at its top left.
@@ -133,23 +179,17 @@ pub fn write(pages: [KeyPage], settings: Settings, encoding: Encoding) -> Output
   claim result.written() == text(pages, settings, encoding)
 
   var output = Output { bytes: [] }
-  for KeyPage { entries } in pages {
-    write_page(
-      [copy heading] + entries.flat_map(entry => entry.lines),
-      settings,
-      encoding,
-      edit output,
-    )
-  }
+  for one in pages { one.write(settings, encoding, edit output) }
 
   output
 }
 
-fn write_page(lines: [List<u8>], settings: Settings, encoding: Encoding, edit output: Output) {
-  proved require fit_paper(lines, settings), output.size <= output.bytes.size
+fn KeyPage.write(self, settings: Settings, encoding: Encoding, edit output: Output) {
+  proved require fit_paper(@lines(), settings), output.size <= output.bytes.size
   claim output.size <= output.bytes.size
-  claim output.written() == (old output).written() + encoding.page_text(sheet(lines, settings))
+  claim output.written() == (old output).written() + encoding.page_text(@finished_sheet(settings))
 
+  lines = @copy_lines()
   var grid = Grid.new()
   for line, cells in lines {
     invariant grid.line_count() == line
@@ -160,5 +200,11 @@ fn write_page(lines: [List<u8>], settings: Settings, encoding: Encoding, edit ou
     grid.put(0, Spot { column: 0, line }, cells)
   }
 
-  grid.page(0, settings.page_width, settings.page_height).write(encoding, edit output)
+  bare = grid.page(0, settings.page_width, settings.page_height)
+  if settings.with_numbers and @try_number(settings) is :written {
+    var spare = Grid.new()
+    numbers.write(bare, @index, settings, encoding, edit spare, edit output)
+  } else {
+    bare.write(encoding, edit output)
+  }
 }

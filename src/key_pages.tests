@@ -10,9 +10,9 @@ fn entry_of(text: Str, settings: Settings) -> Entry? {
   Entry.new(words[0], words[1..], settings)
 }
 
-fn in_brf(texts: [Str], settings: Settings) -> Text {
+fn in_brf(texts: [Str], settings: Settings, first: Size = 0) -> Text {
   entries = texts.map(text => entry_of(text, settings) else panic("it should fit"))
-  write(lay_out(entries, settings), settings, :brf).text().utf8_lossy().replace("\r\n", "|")
+  write(lay_out(entries, first, settings), settings, :brf).text().utf8_lossy().replace("\r\n", "|")
 }
 
 test "each line takes as many whole words as fit, and later ones start under the first word" {
@@ -39,3 +39,22 @@ test "an entry is never split, and each page has the heading" {
 }
 
 test "with no entries there are no pages" { expect in_brf([], paper(40, 25)) == "" }
+
+fn numbered(page_width: Int, page_height: Int) -> Settings {
+  Settings { ..paper(page_width, page_height), with_numbers: true }
+}
+
+test "an entry shares the last line with the number only if a blank cell is left between them" {
+  texts = ["⠅⠁ ⠁", "⠅⠃ ⠃"]
+  expect in_brf(texts, numbered(7, 3), first: 8) == ",KEY|KA A|KB B #I|\u{c}"
+  expect in_brf(texts, numbered(7, 3), first: 9) == ",KEY|KA A|    #AJ|\u{c},KEY|KB B|    #AA|\u{c}"
+}
+
+test "an entry that needs all of a page keeps it, and the page goes without its number" {
+  texts = ["⠅⠁ ⠁⠁ ⠁⠁", "⠅⠃ ⠃"]
+  expect in_brf(texts, numbered(7, 3)) == ",KEY|KA AA|   AA|\u{c},KEY|KB B|     #B|\u{c}"
+}
+
+test "a number that's wider than the paper takes no space on a key page" {
+  expect in_brf(["⠅⠁ ⠁", "⠅⠃ ⠃"], numbered(4, 3), first: 999) == ",KEY|KA A|KB B|\u{c}"
+}

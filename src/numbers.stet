@@ -12,6 +12,7 @@ const digits: [u8; 10] = [0x1a, 0x01, 0x03, 0x09, 0x19, 0x11, 0x0b, 0x1b, 0x13, 
 pub table Reason | message: Str {
   too_wide       | "it's wider than the paper"
   on_drawing     | "it would cover part of the drawing"
+  on_entry       | "it would run into a key's entry"
 }
 
 // What becomes of one page's number.

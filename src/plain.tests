@@ -147,13 +147,22 @@ fn sheets_of(picture: Drawing, laid_out: Chart) -> List<Sheet> {
   sheets
 }
 
-// Puts a page's number on its sheet, if there's room.
-fn Sheet.add_number(edit self, number: Int, settings: chart.Settings) -> numbers.Outcome {
+// Puts a page's number on its sheet, if there's room. On a key page it needs a blank cell before
+// it.
+fn Sheet.add_number(
+  edit self,
+  number: Int,
+  settings: chart.Settings,
+  is_key_page: Bool = false,
+) -> numbers.Outcome {
   digits = cells_of("⠚⠁⠃⠉⠙⠑⠋⠛⠓⠊")
   cells = cells_of("⠼") + "{number}".bytes.map(digit => digits[digit - '0'])
   (line, column) = (settings.page_height - 1, settings.page_width - cells.size)
   if column < 0 { return :left_out(:too_wide) }
-  if @cells.keys().any(((y, x)) => y == line and x >= column) { return :left_out(:on_drawing) }
+  if @cells.keys().any(((y, x)) => y == line and x >= column - Int(is_key_page)) {
+    return :left_out(if is_key_page { :on_entry } else { :on_drawing })
+  }
+
   @put(line, column, cells)
   :written
 }
@@ -223,6 +232,12 @@ pub fn emboss(
     []
   }
 
+  if laid_out.settings.with_numbers {
+    for index in drawing_page_count..sheets.size {
+      numbering.push(sheets[index].add_number(index + 1, laid_out.settings, is_key_page: true))
+    }
+  }
+
   for sheet in sheets { sheet.write(encoding, edit text) }
   Embossed { text, unplaced, keyed, key_page_count: sheets.size - drawing_page_count, numbering }
 }
@@ -268,7 +283,10 @@ fn add_keys(
 
   for number, words in seen {
     lines = entry_lines(keys[number], words, width)
-    if next_line + lines.size > height {
+    number_width = "#{sheets.size}".size
+    needs_own_line = laid_out.settings.with_numbers
+      and number_width <= width < lines[lines.size - 1].size + 1 + number_width
+    if next_line + lines.size + Int(needs_own_line) > height {
       sheets.push(Sheet { width, height })
       sheets[sheets.size - 1].put(0, 0, cells_of("⠠⠅⠑⠽"))
       next_line = 1

@@ -151,7 +151,7 @@ pub fn add_keys(
     batches: planned,
     unplaced,
     keyed,
-    key_pages: key_pages.lay_out(entries, settings),
+    key_pages: key_pages.lay_out(entries, laid_out.rows.size * laid_out.columns.size, settings),
     shortened: shown,
   }
 }
