@@ -35,6 +35,7 @@ data Options {
   reach: Reach = 4,             // the most cells from a label to its point
   gap: Gap = 2,                 // warn of lines with fewer blank dots between them
   keys: Bool,                   // give a short key to a label that doesn't fit, and add key pages
+  numbers: Bool,                // put a braille page number at the bottom right of each sheet
 } where format is :unicode or dots == 6, "BRF can't hold eight-dot cells"
 
 Options is cli.Cli { drawing as "DRAWING", format as "--format" }
@@ -68,8 +69,10 @@ fn main() -> u8 {
   options = cli.read<Options>("tactile", reject_repeats: true) catch e { return cli.report(e) }
 
   // `reject_repeats` only covers the options that take a value.
-  if Env.args().count(argument => argument == "--keys") > 1 {
-    return cli.report(cli.invalid("tactile", "--keys was given twice"))
+  for flag in ["--keys", "--numbers"] {
+    if Env.args().count(argument => argument == flag) > 1 {
+      return cli.report(cli.invalid("tactile", "{system.unquoted_line(flag)} was given twice"))
+    }
   }
 
   run(options) catch failure {
@@ -242,6 +245,7 @@ fn emboss(picture: Source, options: Options) -> Embossed {
     cell_height: options.dots / 2,
     min_fill: options.min_fill,
     reach: options.reach,
+    with_numbers: options.numbers,
   }
 
   rules = survey.Rules {
@@ -256,7 +260,8 @@ fn emboss(picture: Source, options: Options) -> Embossed {
     () => read_labels(options.labels, options.dots),
   )
 
-  laid_out = Chart.new(found.counts, settings)
+  var laid_out = Chart.new(found.counts, settings)
+  if options.numbers { laid_out.numbering = batches.number_pages(picture, laid_out) }
   (in_full, left_over) =
     batches.place_labels(picture, laid_out, wanted, batches.best_size(picture, settings))
   spec without_keys = (in_full, left_over)

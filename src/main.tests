@@ -331,6 +331,93 @@ test "keys may be asked for with no labels, and on paper of any size" with scena
   })
 }
 
+test "each page's number ends in the paper's last cell" with scenarios {
+  with_tool(() => {
+    rows = [(28, 4), (22, 6), (16, 6), (10, 6), (4, 6), (0, 4)].map(
+      ((x, size)) => run_of_dots(32, x, size)
+    )
+    result = labeled(rows.join(""), "", "--width 8 --height 5 --numbers")
+    expect result.exit_code == 0
+    expect result.stdout == "\n⠤⠤⠒⠒⠒⠉⠉⠉\n\n\n______⠼⠁\n\u{c}⠤⠤⠤⠒⠒⠒⠉⠉\n\n\n\n______⠼⠃\n\u{c}"
+    expect result.stderr == labeled(rows.join(""), "", "--width 8 --height 5").stderr
+  })
+}
+
+fn run_of_dots(width: Int, start: Int, size: Int) -> Text {
+  "{"0".repeat(start)}{"1".repeat(size)}{"0".repeat(width - start - size)} "
+}
+
+test "a number is in that corner even beyond a break, and on a blank page" with scenarios {
+  with_tool(() => {
+    axis = run_of_dots(28, 0, 1)
+    rows = run_of_dots(28, 0, 14)
+      + "1000000000000000111111111111 {axis}{axis}1000000000000011111110000000 {axis.repeat(9)}"
+      + run_of_dots(28, 0, 0)
+      + run_of_dots(28, 3, 1).repeat(9)
+    result = labeled(rows, "", "--width 8 --height 6 --numbers")
+    expect result.exit_code == 0
+    expect result.stdout
+      == "⠏⠉⠉⠉⠉⠉⠉\n⠇\n⠇\n⠇\n⠃\n______⠼⠁\n\u{c}_⠒⠒⠒⠒⠒⠒\n⠒⠒⠒⠂\n\n\n\n______⠼⠃\n\u{c}"
+        + "_⠸\n_⠸\n_⠸\n\n\n______⠼⠉\n\u{c}\n\n\n\n\n______⠼⠙\n\u{c}"
+  })
+}
+
+test "numbers are in the drawing's format" with scenarios {
+  with_tool(() => {
+    blank = run_of_dots(88, 0, 0)
+    result =
+      labeled(blank + solid_row(88) + blank, "", "--width 4 --height 3 --format brf --numbers")
+    pages = "#A #B #C #D #E #F #G #H #I #AJ #AA".words()
+      .map(number => "3333\r\n\r\n{number.pad_start(4)}\r\n\u{c}")
+    expect result.exit_code == 0 and result.stdout == pages.join("")
+  })
+}
+
+test "the key pages' numbers go on from the drawing's" with scenarios {
+  with_tool(() => {
+    (rows, wanted) = (solid_row(28) + two_boxes(28, 13), "6 7 ⠠⠋⠕⠉⠥⠎ ⠕⠗⠙⠑⠗\n20 7 ⠼⠑\n")
+    result = labeled(rows, wanted, "--width 16 --height 7 --keys --numbers")
+    expect result.exit_code == 0 and result.stderr.contains("keyed")
+    expect result.stdout
+      == "⠏⠉⠉⠉⠉⠉⠹⠉⠉⠉⠉⠉⠉⠹\n⠇_____⠸______⠸\n⠇_⠅⠁__⠸__⠼⠑__⠸\n⠇_____⠸______⠸\n⠧⠤⠤⠤⠤⠤⠼⠤⠤⠤⠤⠤⠤⠼\n"
+        + "\n______________⠼⠁\n\u{c}"
+        + "⠠⠅⠑⠽\n⠅⠁_⠠⠋⠕⠉⠥⠎_⠕⠗⠙⠑⠗\n\n\n\n\n______________⠼⠃\n\u{c}"
+  })
+}
+
+test "a number has the same cells with eight dots" with scenarios {
+  with_tool(() => {
+    rows = run_of_dots(16, 0, 1).repeat(7) + solid_row(16)
+    result = labeled(rows, "15 7 ⠠⠚⠁⠝\n40 2 ⠠⠋⠑⠃\n", "--width 14 --height 5 --dots 8 --numbers")
+    expect result.exit_code == 1 and result.stderr.contains("unplaced")
+    expect result.stdout == "⡇\n⣇⣀⣀⣀⣀⣀⣀⣀\n\n_____⠠⠚⠁⠝\n____________⠼⠁\n\u{c}"
+  })
+}
+
+test "a page whose number is wider than the paper goes without, and is listed" with scenarios {
+  with_tool(() => {
+    result =
+      labeled(solid_row(40) + run_of_dots(40, 0, 0).repeat(2), "", "--width 2 --height 3 --numbers")
+    pages = "⠁⠃⠉⠙⠑⠋⠛⠓⠊".char_list().map(digit => "⠉⠉\n\n⠼{digit}\n\u{c}")
+    expect result.exit_code == 0 and result.stdout == pages.join("") + "⠉⠉\n\u{c}"
+    expect result.stderr.ends_with(
+      "cuts 1 line\npage 10 has no number: it's wider than the paper\n"
+    )
+  })
+}
+
+test "a page with a dot in its number's cells keeps the dot, and is listed last" with scenarios {
+  with_tool(() => {
+    result = labeled("110000001000000001000000", "99 0 ⠁\n", "--width 3 --height 1 --numbers")
+    expect result.stdout == "⠉⠼⠁\n\u{c}_⠁\n\u{c}__⠈\n\u{c}_⠼⠙\n\u{c}"
+    expect report_lines(result).last_items(3) == [
+      "unplaced label ⠁ (line 1, at 99,0): its point is outside the drawing",
+      "page 2 has no number: it would cover part of the drawing",
+      "page 3 has no number: it would cover part of the drawing",
+    ]
+  })
+}
+
 test "a bad file of labels is refused" with scenarios {
   with_tool(() => {
     write_file("labels", "0 0 ⠁\n0 0 ⣿\n")
@@ -356,11 +443,12 @@ test "a second file of labels doesn't quietly replace the first" with scenarios 
   })
 }
 
-test "--keys is refused if it's given twice, as any option is" with scenarios {
+test "a flag is refused if it's given twice, as any option is" with scenarios {
   with_tool(() => {
-    result = on_large_paper("box.pbm --keys --keys")
+    flag = each("--keys", "--numbers")
+    result = on_large_paper("box.pbm {flag} {flag}")
     expect result.exit_code == 2 and result.stdout == ""
-    expect result.stderr.contains("--keys was given twice")
+    expect result.stderr.contains("{flag} was given twice")
   })
 }
 

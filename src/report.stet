@@ -7,6 +7,7 @@ import ./cells { cell_width }
 import ./chart { Chart, Placed, Unplaced }
 import ./cuts { Axis, Counts }
 import ./labels { Labels, Point }
+import ./numbers
 import ./plans { Plan }
 import ./regions { Packed, Region }
 import ./survey { Survey }
@@ -77,7 +78,14 @@ pub fn print(found: Survey, laid_out: Chart, wanted: Labels, plan: Plan) -> Repo
   print_layout(found.counts, laid_out, plan.key_pages.size)
   warned = print_warnings(found.crowded, laid_out)
   keyed = print_keyed(plan.keyed, wanted, plan.shown(wanted))
-  Reported { warnings: warned, keyed, listing: print_unplaced(plan.unplaced, wanted) }
+  unplaced = print_unplaced(plan.unplaced, wanted)
+  if laid_out.settings.with_numbers {
+    print_unnumbered(
+      laid_out.numbering + plan.key_pages.map(one => one.try_number(laid_out.settings))
+    )
+  }
+
+  Reported { warnings: warned, keyed, listing: unplaced }
 }
 
 // Says how to lay the sheets side by side, and what each break cuts.
@@ -199,6 +207,21 @@ fn add_unplaced(entry: Unplaced, wanted: Labels, edit text: Text) {
   point = wanted.points[entry.label]
   text.add("unplaced label {wanted.text(entry.label)} (line {point.line_number}")
   text.add(", at {point.x},{point.y}): {entry.reason.message}\n")
+}
+
+// There's an outcome for each page that's written.
+fn print_unnumbered(outcomes: [numbers.Outcome]) {
+  starts = List.filled_by(outcomes.size.ceil_div(lines_per_write), part => part * lines_per_write)
+  _ = print_parts(starts, start => {
+    var text = ""
+    for index in start..min(start + lines_per_write, outcomes.size) {
+      if outcomes[index] is :left_out(reason) {
+        text.add("page {index + 1} has no number: {reason.message}\n")
+      }
+    }
+
+    text
+  })
 }
 
 // Words the parts on all cores, and prints them in order.
