@@ -418,6 +418,23 @@ test "a page with a dot in its number's cells keeps the dot, and is listed last"
   })
 }
 
+test "a label whose only spot is the number's is keyed, or else listed" with scenarios {
+  with_tool(() => {
+    (rows, wanted) = ("00 ".repeat(9), "0 8 ⠁⠃⠉⠙\n")
+    options = "--width 7 --height 3 --reach 0 --numbers"
+    expect labeled(rows, wanted, options) == printed("\n\n⠁⠃⠉⠙_⠼⠁\n")
+
+    longer = "0 8 ⠁⠃ ⠉⠙\n"
+    result = labeled(rows, longer, options)
+    expect result.exit_code == 1 and result.stderr.contains("no clear space")
+    expect result.stdout == "\n\n_____⠼⠁\n\u{c}"
+
+    keyed = labeled(rows, longer, "{options} --keys")
+    expect keyed.exit_code == 0 and keyed.stdout == "\n\n⠅⠁___⠼⠁\n\u{c}⠠⠅⠑⠽\n⠅⠁_⠁⠃\n___⠉⠙\n\u{c}"
+    expect keyed.stderr.ends_with("\npage 2 has no number: it would run into a key's entry\n")
+  })
+}
+
 test "a bad file of labels is refused" with scenarios {
   with_tool(() => {
     write_file("labels", "0 0 ⠁\n0 0 ⣿\n")
@@ -524,7 +541,7 @@ test "whatever fails, a run that exits with 0 or 1 has written everything" with 
   with_tool(() => {
     write_file("raw.pbm", raw_file(strokes(11, 10, 1)))
     write_file("labels", "10 9 ⠁\n11 9 ⠃\n10 9{" ⠉".repeat(30)}\n")
-    arguments = "raw.pbm --labels labels {each("", "--keys")}"
+    arguments = "raw.pbm --labels labels {each("", "--keys", "--keys --numbers")}"
     expected = on_large_paper(arguments)
     expect expected.exit_code == 1
     expect expected.stderr.contains("keyed") == arguments.contains("--keys")
@@ -550,6 +567,7 @@ data Request {
   line_width: Small,
   reach: Reach,
   gap: Small,
+  with_numbers: Bool,
 }
 
 // Works out all that the command should write, from the plain versions.
@@ -572,9 +590,10 @@ fn Request.expected(self, picture: Drawing, wanted: [Label], with_keys: Bool) ->
     cell_height,
     min_fill: @min_fill,
     reach: @reach,
+    with_numbers: @with_numbers,
   }
 
-  plain.Embossed { text: pages, unplaced, keyed, key_page_count, .. } =
+  plain.Embossed { text: pages, unplaced, keyed, key_page_count, numbering } =
     plain.emboss(picture, Chart.new(counts, settings), wanted, :unicode, with_keys)
   lefts = plain.page_starts(counts.columns, @width, @min_fill)
   tops = plain.page_starts(counts.lines, @height, @min_fill)
@@ -615,6 +634,12 @@ fn Request.expected(self, picture: Drawing, wanted: [Label], with_keys: Bool) ->
     stderr.add(", at {label.x},{label.y}): {entry.reason.message}\n")
   }
 
+  for index, outcome in numbering {
+    if outcome is :left_out(reason) {
+      stderr.add("page {index + 1} has no number: {reason.message}\n")
+    }
+  }
+
   CommandResult {
     exit_code: if unplaced.is_empty() { 0 } else { 1 },
     stdout: pages.utf8_lossy(),
@@ -630,7 +655,8 @@ fn expect_plain_result(request: Request, picture: Drawing, wanted: [Label], with
     cutting = "--min-fill {request.min_fill} --line-width {request.line_width}"
     spacing = "--reach {request.reach} --gap {request.gap}"
     keys = if with_keys { "--keys" } else { "" }
-    expect run_command("raw.pbm --labels labels {paper} {cutting} {spacing} {keys}")
+    numbers = if request.with_numbers { "--numbers" } else { "" }
+    expect run_command("raw.pbm --labels labels {paper} {cutting} {spacing} {keys} {numbers}")
       == request.expected(picture, wanted, with_keys)
   })
 }
@@ -657,7 +683,17 @@ test "all that's written with keys matches the plain versions" (
 
 // Generated paper is often too small for any entry.
 test "it matches too where there are several key pages" with scenarios {
-  request = Request { width: 10, height: 6, dots: 6, min_fill: 75, line_width: 4, reach: 2, gap: 1 }
+  request = Request {
+    width: 10,
+    height: 6,
+    dots: 6,
+    min_fill: 75,
+    line_width: 4,
+    reach: 2,
+    gap: 1,
+    with_numbers: each(false, true),
+  }
+
   seed = u32(each(0..30))
   expect_plain_result(request, strokes(40, 40, seed), wordy_labels(40, 40, seed), with_keys: true)
 }
