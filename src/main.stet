@@ -47,6 +47,9 @@ const exit_lost_output: u8 = 3
 // A smaller drawing takes less time than starting the threads would.
 const min_dots_for_threads = 2_000_000
 
+// No list has more items than this, so no page's text can have more blank lines or cells.
+const longest_list = 1 << 48
+
 type Failure = bad_input(Text) | lost_output(Text)
 
 // What a run worked out, and a record of what it wrote. `in_full` and `left_over` are how the
@@ -73,6 +76,11 @@ fn main() -> u8 {
     if Env.args().count(argument => argument == flag) > 1 {
       return cli.report(cli.invalid("tactile", "{system.unquoted_line(flag)} was given twice"))
     }
+  }
+
+  // No number fits on paper that's one cell wide, so there nothing has to lead up to one.
+  if options.numbers and options.width > 1 and max(options.width, options.height) > longest_list {
+    return report_error(exit_bad_input, "the paper is too large to write out as far as a number")
   }
 
   run(options) catch failure {

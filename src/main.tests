@@ -435,6 +435,21 @@ test "a label whose only spot is the number's is keyed, or else listed" with sce
   })
 }
 
+test "large paper is written out up to its number, unless no memory could hold that"
+    with scenarios {
+  with_tool(() => {
+    expect labeled("1", "", "--width 3000 --height 2000 --numbers")
+      == printed("⠁{"\n".repeat(1999)}{"_".repeat(2998)}⠼⠁\n")
+
+    most = Int.max_value()
+    expect labeled("1", "", "--width 1 --height {most} --numbers").stdout == "⠁\n\u{c}"
+    for paper in ["--width 2 --height {most}", "--width {most} --height 1"] {
+      expect labeled("1", "", "{paper} --numbers")
+        == refusal("the paper is too large to write out as far as a number")
+    }
+  })
+}
+
 test "a bad file of labels is refused" with scenarios {
   with_tool(() => {
     write_file("labels", "0 0 ⠁\n0 0 ⣿\n")

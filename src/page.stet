@@ -347,7 +347,7 @@ pub fn Page.write(self, encoding: Encoding, edit output: Output) {
   claim output.size <= output.bytes.size
   claim output.written() == (old output).written() + encoding.page_text(@cells())
 
-  cell_count = if @width <= vector_cells {
+  cell_count = if @width <= vector_cells and @lines.size <= vector_lines {
     @width * @lines.size
   } else {
     @lines.sum(line => @stored_width(line))
