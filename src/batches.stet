@@ -108,15 +108,53 @@ pub spec fn Batch.pages_text(
 // Finds which pages have room for their numbers. That takes only one line of each row of pages, so
 // one core does it all.
 pub fn number_pages(picture: Source, laid_out: Chart) -> List<numbers.Outcome> {
+  claim if succeeds { result.size == laid_out.page_count() }
+  claim every contents: List<u8> {
+    if succeeds and picture.holds(contents) {
+      laid_out.are_outcomes(picture.dots(contents), 0, result)
+    }
+  }
+
   var outcomes = List<numbers.Outcome>(), grid = Grid.new()
   for row in 0..laid_out.rows.size {
-    last = laid_out.last_line(row)
-    outcomes.append(
-      with_band(picture, laid_out, last, rows => laid_out.number_row(rows, row, edit grid))
-    )
+    invariant outcomes.size == laid_out.first_page(row)
+    invariant every contents: List<u8> {
+      if picture.holds(contents) { laid_out.are_outcomes(picture.dots(contents), 0, outcomes) }
+    }
+
+    outcomes.append(number_row(picture, laid_out, row, edit grid))
   }
 
   outcomes
+}
+
+fn number_row(
+  picture: Source,
+  laid_out: Chart,
+  row: Size,
+  edit grid: Grid,
+) -> List<numbers.Outcome> {
+  require row < laid_out.rows.size
+  claim if succeeds { result.size == laid_out.columns.size }
+  claim every contents: List<u8> {
+    if succeeds and picture.holds(contents) {
+      laid_out.are_outcomes(picture.dots(contents), laid_out.first_page(row), result)
+    }
+  }
+
+  last = laid_out.last_line(row)
+  with_band(picture, laid_out, last, rows => {
+    outcomes = laid_out.number_row(rows, row, edit grid)
+    prove every contents: List<u8> {
+      if shows_lines(rows.dots(), picture.dots(contents), laid_out, last) {
+        laid_out.are_outcomes(picture.dots(contents), laid_out.first_page(row), outcomes)
+      }
+    } by {
+      is_numbered_alike(laid_out, rows.dots(), picture.dots(contents), row)
+    }
+
+    outcomes
+  })
 }
 
 // Returns all the batches in order, and the unplaced labels in the order that they're wanted.

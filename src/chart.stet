@@ -75,17 +75,29 @@ pub fn Chart.new(counts: Counts, settings: Settings) -> Chart {
 pub fn Chart.number_row(self, rows: Band, row: Size, edit grid: Grid) -> List<numbers.Outcome> {
   require row < @rows.size
   claim result.size == @columns.size
-  claim every column, outcome in result {
-    outcome == @number_outcome(rows.dots(), @first_page(row) + column)
-  }
+  claim @are_outcomes(rows.dots(), @first_page(row), result)
 
   (all, last) = (Span { start: 0, end: @columns[@columns.size - 1].end }, @last_line(row))
   grid.fill(rows, @settings.cell_height, all, last, last)
-  List.filled_by(@columns.size, column => @try_number(grid, column, row))
+  List.filled_by(@columns.size, column => @try_number(rows, grid, column, row))
 }
 
-// The grid has just the last line of the row.
-inline fn Chart.try_number(self, grid: Grid, column: Size, row: Size) -> numbers.Outcome {
+inline fn Chart.try_number(
+  self,
+  rows: Band,
+  grid: Grid,
+  column: Size,
+  row: Size,
+) -> numbers.Outcome {
+  require column < @columns.size, row < @rows.size
+  proved require every at in 0..@column_count() {
+    grid.cell(at, 0) == drawn_cell(rows.dots(), @settings.cell_height, at, @rows[row].end - 1)
+  }
+
+  proved require grid.line_count() == 1
+  claim result == @number_outcome(rows.dots(), @first_page(row) + column)
+
+  proof @numbers_pages(column, row)
   start = numbers.start(row * @columns.size + column, @settings) else return :left_out(:too_wide)
   (across, down) = (@columns[column], @rows[row])
   if down.end - down.start <= start.line { return :written }
@@ -209,7 +221,8 @@ inline fn Chart.split_page(self, index: Size) -> (Size, Size) {
   proved require index < @page_count()
   claim result.0 < @columns.size,
     result.1 < @rows.size,
-    @area(index) == @area_at(result.0, result.1)
+    @area(index) == @area_at(result.0, result.1),
+    index == @first_page(result.1) + result.0
 
   (index % @columns.size, index / @columns.size)
 }
@@ -247,6 +260,7 @@ inline fn Chart.place_one(
   spec picture = rows.dots()
   require column < @columns.size, row < @rows.size
   proved require @area(next.page) == @area_at(column, row),
+    next.page == @first_page(row) + column,
     @is_located(wanted, next),
     @has_lines_for(needed, next)
   proved require @can_place_around(wanted, settled)
@@ -403,14 +417,15 @@ inline fn Chart.add_labels(
 
 fn Chart.page(self, grid: Grid, column: Size, row: Size) -> Page {
   width = room(@columns, column, @settings.page_width)
-  index = row * @columns.size + column
-  number = if @numbering.get(index) is some(:written) {
-    numbers.start(index, @settings)
-  } else {
-    none
-  }
-
+  number = @number_start(row * @columns.size + column)
   grid.page(@columns[column].start, width, room(@rows, row, @settings.page_height), number)
+}
+
+inline fn Chart.number_start(self, index: Size) -> Spot? {
+  claim @is_number_start(index, result)
+
+  if @numbering.get(index) is not some(:written) { return none }
+  some(numbers.start(index, @settings) else panic("the number was found to fit"))
 }
 
 // For one of the drawing's dots, returns the index of its page and the spot of its cell there.

@@ -174,6 +174,23 @@ spec fn cell(lines: [List<u8>], column: Int, line: Int) -> u8 {
   if lines.get(line) is some(cells) { cells.get(column) else 0 } else { 0 }
 }
 
+// A number is whole, and changes neither a line's cells nor the blank one after them.
+pub proof fn KeyPage.shows_all(self, settings: Settings) {
+  spec finished = @finished_sheet(settings)
+
+  require fit_paper(@lines(), settings)
+
+  claim if settings.with_numbers and @number_outcome(settings) is :written {
+    numbers.ends_sheet(finished, @index, settings)
+  }
+
+  claim every line, cells in @lines() {
+    every column in 0..min(cells.size + 1, settings.page_width) {
+      cells.is_empty() or finished[line][column] == (cells.get(column) else 0)
+    }
+  }
+}
+
 pub fn write(pages: [KeyPage], settings: Settings, encoding: Encoding) -> Output {
   proved require every one in pages { fit_paper(one.lines(), settings) }
   claim result.written() == text(pages, settings, encoding)

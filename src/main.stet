@@ -216,7 +216,7 @@ fn emboss(picture: Source, options: Options) -> Embossed {
     }
   }
 
-  // What's written is the text of every page, with the drawing's cells and the placed labels.
+  // What's written is the text of every page, with the drawing's cells, the labels and the number.
   claim every contents: List<u8> {
     if succeeds and picture.holds(contents) {
       result.pages.size == result.plan.batches.size + 1 and every i, batch in result.plan.batches {
@@ -234,6 +234,19 @@ fn emboss(picture: Source, options: Options) -> Embossed {
   claim if succeeds {
     result.pages.last()
       == key_pages.text(result.plan.key_pages, result.laid_out.settings, options.format)
+  }
+
+  // If numbers are asked for, each page has its own if there's room, or else the report lists it.
+  claim every contents: List<u8> {
+    if succeeds and picture.holds(contents) {
+      result.laid_out.is_well_numbered(picture.dots(contents))
+    }
+  }
+
+  claim if succeeds {
+    result.laid_out.settings.with_numbers == options.numbers
+      and result.plan.key_pages_follow(result.laid_out)
+      and result.reported.unnumbered == report.unnumbered_listing(result.laid_out, result.plan)
   }
 
   // The pages aren't started again, even after a failure.

@@ -24,6 +24,19 @@ pub spec fn spelled(number: Int) -> [u8] {
   if number <= 0 { [sign] } else { spelled(number / 10) + [digits[number % 10]] }
 }
 
+// A reader gets the number back from its cells, so no two sheets have the same ones.
+pub proof fn reads_back(number: Size) {
+  claim value_of(spelled(number)) == number
+
+  if number > 0 { reads_back(number / 10) }
+}
+
+spec fn value_of(cells: [u8]) -> Int {
+  if cells.size <= 1 { return 0 }
+  digit = digits.find_where(dots => dots == cells[cells.size - 1]) else 0
+  10 * value_of(cells[..cells.size - 1]) + digit
+}
+
 fn spell(number: Size) -> List<u8> {
   claim result == spelled(number)
 
@@ -55,6 +68,16 @@ pub fn start(page: Size, settings: Settings) -> Spot? {
 
 pub spec fn covers(page: Int, settings: Settings, column: Int, line: Int) -> Bool {
   line == settings.page_height - 1 and first_column(page, settings) <= column < settings.page_width
+}
+
+// Whether all of the page's number is on the paper's last line, and ends in its last cell.
+pub spec fn ends_sheet(lines: [List<u8>], page: Int, settings: Settings) -> Bool {
+  last = lines.last() else return false
+  number = spelled(page + 1)
+  lines.size == settings.page_height
+    and last.size == settings.page_width
+    and number.size <= last.size
+    and every i, dots in number { last[last.size - number.size + i] == dots }
 }
 
 // The cells of a whole sheet that has these lines at its top left, and the number over them.

@@ -84,6 +84,11 @@ pub spec fn Plan.key_pages_fit(self, settings: Settings) -> Bool {
   }
 }
 
+// Whether the key pages' numbers go on from the drawing's last page.
+pub spec fn Plan.key_pages_follow(self, laid_out: Chart) -> Bool {
+  every i, one in @key_pages { one.index == laid_out.page_count() + i }
+}
+
 // Tries a key for each label that was left over when the others were placed in full.
 pub fn add_keys(
   picture: Source,
@@ -98,7 +103,9 @@ pub fn add_keys(
   claim if succeeds { result.is_complete(laid_out, wanted) }
   claim if succeeds { result.only_adds_keys(in_full, wanted) }
   claim if succeeds {
-    result.explains_its_keys(wanted) and result.key_pages_fit(laid_out.settings)
+    result.explains_its_keys(wanted)
+      and result.key_pages_fit(laid_out.settings)
+      and result.key_pages_follow(laid_out)
   }
 
   claim if succeeds and wanted.has_six_dots() { result.shown(wanted).has_six_dots() }

@@ -45,6 +45,26 @@ spec fn keyed_line(entry: Placed, wanted: Labels, shown: Labels) -> [u8] {
     + " on page {entry.page + 1}\n".bytes
 }
 
+// The lines that list the pages that go without their numbers.
+pub spec fn unnumbered_listing(laid_out: Chart, plan: Plan) -> [u8] {
+  if not laid_out.settings.with_numbers { return [] }
+  outcomes = laid_out.numbering + plan.key_pages.map(one => one.number_outcome(laid_out.settings))
+  unnumbered_lines(outcomes, 0, outcomes.size)
+}
+
+spec fn unnumbered_lines(outcomes: [numbers.Outcome], start: Int, end: Int) -> [u8] {
+  decreases end - start
+
+  if end <= start { return [] }
+  unnumbered_lines(outcomes, start, end - 1) + unnumbered_line(outcomes, end - 1)
+}
+
+spec fn unnumbered_line(outcomes: [numbers.Outcome], page: Int) -> [u8] {
+  opaque
+  some(:left_out(reason)) = outcomes.get(page) else return []
+  "page {page + 1} has no number: {reason.message}\n".bytes
+}
+
 // The lines that warn of these regions.
 pub spec fn warnings(crowded: [Packed], laid_out: Chart) -> [u8] {
   crowded.flat_map(part => warning_lines(part.held, laid_out))
@@ -66,6 +86,7 @@ pub data Reported {
   warnings: ProofOnly<List<u8>>,
   keyed: ProofOnly<List<u8>>,
   listing: ProofOnly<List<u8>>,
+  unnumbered: ProofOnly<List<u8>>,
 }
 
 pub fn print(found: Survey, laid_out: Chart, wanted: Labels, plan: Plan) -> Reported {
@@ -73,19 +94,19 @@ pub fn print(found: Survey, laid_out: Chart, wanted: Labels, plan: Plan) -> Repo
     result.warnings == warnings(found.crowded, laid_out)
       and result.keyed == keyed_listing(plan.keyed, wanted, plan.shown(wanted))
       and result.listing == listing(plan.unplaced, wanted)
+      and result.unnumbered == unnumbered_listing(laid_out, plan)
   }
 
   print_layout(found.counts, laid_out, plan.key_pages.size)
   warned = print_warnings(found.crowded, laid_out)
   keyed = print_keyed(plan.keyed, wanted, plan.shown(wanted))
   unplaced = print_unplaced(plan.unplaced, wanted)
-  if laid_out.settings.with_numbers {
-    print_unnumbered(
-      laid_out.numbering + plan.key_pages.map(one => one.try_number(laid_out.settings))
-    )
+  Reported {
+    warnings: warned,
+    keyed,
+    listing: unplaced,
+    unnumbered: print_unnumbered(laid_out, plan),
   }
-
-  Reported { warnings: warned, keyed, listing: unplaced }
 }
 
 // Says how to lay the sheets side by side, and what each break cuts.
@@ -209,19 +230,56 @@ fn add_unplaced(entry: Unplaced, wanted: Labels, edit text: Text) {
   text.add(", at {point.x},{point.y}): {entry.reason.message}\n")
 }
 
-// There's an outcome for each page that's written.
-fn print_unnumbered(outcomes: [numbers.Outcome]) {
-  starts = List.filled_by(outcomes.size.ceil_div(lines_per_write), part => part * lines_per_write)
-  _ = print_parts(starts, start => {
-    var text = ""
-    for index in start..min(start + lines_per_write, outcomes.size) {
-      if outcomes[index] is :left_out(reason) {
-        text.add("page {index + 1} has no number: {reason.message}\n")
-      }
-    }
+fn print_unnumbered(laid_out: Chart, plan: Plan) -> ProofOnly<List<u8>> {
+  claim if succeeds { result == unnumbered_listing(laid_out, plan) }
 
-    text
-  })
+  if not laid_out.settings.with_numbers { return proof_only([]) }
+  outcomes = laid_out.numbering + plan.key_pages.map(one => one.try_number(laid_out.settings))
+  starts = List.filled_by(outcomes.size.ceil_div(lines_per_write), part => part * lines_per_write)
+  printed = print_parts(starts, start => word_unnumbered(outcomes, start))
+  proof joins_unnumbered(outcomes, printed)
+  proof_only(printed.flat_map(text => text))
+}
+
+proof fn joins_unnumbered(outcomes: [numbers.Outcome], texts: [List<u8>]) {
+  require (texts.size - 1) * lines_per_write < outcomes.size
+  require every i in 0..texts.size { texts[i] == unnumbered_part(outcomes, i * lines_per_write) }
+  claim texts.flat_map(text => text)
+    == unnumbered_lines(outcomes, 0, min(texts.size * lines_per_write, outcomes.size))
+
+  if texts.size > 0 {
+    joins_unnumbered(outcomes, texts[..texts.size - 1])
+    end = min(texts.size * lines_per_write, outcomes.size)
+    splits_unnumbered(outcomes, (texts.size - 1) * lines_per_write, end)
+  }
+}
+
+proof fn splits_unnumbered(outcomes: [numbers.Outcome], middle: Int, end: Int) {
+  require 0 <= middle <= end
+  decreases end - middle
+  claim unnumbered_lines(outcomes, 0, end)
+    == unnumbered_lines(outcomes, 0, middle) + unnumbered_lines(outcomes, middle, end)
+
+  if middle < end { splits_unnumbered(outcomes, middle, end - 1) }
+}
+
+spec fn unnumbered_part(outcomes: [numbers.Outcome], start: Int) -> [u8] {
+  unnumbered_lines(outcomes, start, min(start + lines_per_write, outcomes.size))
+}
+
+fn word_unnumbered(outcomes: [numbers.Outcome], start: Size) -> Text {
+  claim result == unnumbered_part(outcomes, start)
+
+  var text = ""
+  for page in start..min(start + lines_per_write, outcomes.size) {
+    invariant text == unnumbered_lines(outcomes, start, page)
+
+    if outcomes[page] is :left_out(reason) {
+      text.add("page {page + 1} has no number: {reason.message}\n")
+    }
+  }
+
+  text
 }
 
 // Words the parts on all cores, and prints them in order.

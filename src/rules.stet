@@ -26,8 +26,8 @@ pub proof fn Chart.has_each_dot_once(self, width: Size, height: Size, x: Size, y
   }
 }
 
-// Outside the labels, a page has a dot just where its part of the drawing has one. Inside them, the
-// drawing has none. `x` and `y` count dots from the page's corner.
+// Outside the labels and the number, a page has a dot just where its part of the drawing has one.
+// Inside them, the drawing has none. `x` and `y` count dots from the page's corner.
 pub proof fn Chart.shows_the_drawing(
   self,
   picture: Bitmap,
@@ -45,9 +45,10 @@ pub proof fn Chart.shows_the_drawing(
     and y / height < area.down.length()
     and picture.has_dot(2 * area.across.start + x, height * area.down.start + y)
 
-  require @is_well_placed(picture, wanted, placed), x >= 0, y >= 0
+  require @is_well_placed(picture, wanted, placed), @is_well_numbered(picture), x >= 0, y >= 0
 
-  claim if any entry in placed { entry.covers(wanted, page, x / 2, y / height) } {
+  claim if @is_in_number(page, x / 2, y / height)
+      or any entry in placed { entry.covers(wanted, page, x / 2, y / height) } {
     not is_drawn
   } else {
     is_raised == is_drawn
@@ -63,7 +64,8 @@ pub proof fn Chart.shows_the_drawing(
   )
 }
 
-// Once all the labels are written, each is whole, and has blank cells all around it.
+// Once the labels and the number are written, each label is whole, and has blank cells all around
+// it.
 pub proof fn Chart.shows_each_label(
   self,
   picture: Bitmap,
@@ -88,6 +90,40 @@ pub proof fn Chart.shows_each_label(
 
   if not entry.covers(wanted, entry.page, column, line) {
     @ignores_others(picture, wanted, placed, 0, entry.page, column, line)
+  }
+}
+
+// A sheet that has a number is as large as the paper, and its last line ends with all of that.
+pub proof fn Chart.shows_its_number(
+  self,
+  picture: Bitmap,
+  wanted: Labels,
+  placed: [Placed],
+  page: Int,
+) {
+  require @is_well_numbered(picture), @has_number(page)
+  claim numbers.ends_sheet(@finished_sheet(picture, wanted, placed, page), page, @settings)
+}
+
+// The sheet that's written has the `finished` cells.
+pub proof fn Chart.writes_finished_cells(
+  self,
+  picture: Bitmap,
+  wanted: Labels,
+  placed: [Placed],
+  page: Int,
+  column: Int,
+  line: Int,
+) {
+  spec lines = @finished_sheet(picture, wanted, placed, page)
+
+  require @is_well_placed(picture, wanted, placed)
+  require 0 <= line < lines.size, 0 <= column < lines[line].size
+
+  claim lines[line][column] == @finished(picture, wanted, placed, page, column, line)
+
+  if column >= @area(page).width or line >= @area(page).height {
+    @ignores_others(picture, wanted, placed, 0, page, column, line)
   }
 }
 

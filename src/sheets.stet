@@ -57,7 +57,7 @@ pub spec fn Placed.covers(self, wanted: Labels, page: Int, column: Int, line: In
 }
 
 // A page's cell once the labels have been written, each over whatever was there.
-pub spec fn Chart.finished(
+pub spec fn Chart.labeled(
   self,
   picture: Bitmap,
   wanted: Labels,
@@ -72,7 +72,7 @@ pub spec fn Chart.finished(
     return wanted.cells_of(last.label)[column - last.start.column]
   }
 
-  @finished(picture, wanted, placed[..placed.size - 1], page, column, line)
+  @labeled(picture, wanted, placed[..placed.size - 1], page, column, line)
 }
 
 pub spec fn Chart.sheet(
@@ -87,17 +87,33 @@ pub spec fn Chart.sheet(
   claim result.size == @area(page).height, every line in result { line.size == @area(page).width }
   claim every line in 0..@area(page).height {
     every column in 0..@area(page).width {
-      result[line][column] == @finished(picture, wanted, placed, page, column, line)
+      result[line][column] == @labeled(picture, wanted, placed, page, column, line)
     }
   }
 
   range_list(0, @area(page).height).map(line => {
     range_list(0, @area(page).width)
-      .map(column => @finished(picture, wanted, placed, page, column, line))
+      .map(column => @labeled(picture, wanted, placed, page, column, line))
   })
 }
 
 pub spec fn Chart.has_number(self, page: Int) -> Bool { @numbering.get(page) is some(:written) }
+
+// Whether just the pages that should have numbers do.
+pub spec fn Chart.is_well_numbered(self, picture: Bitmap) -> Bool {
+  @numbering.size == (if @settings.with_numbers { @page_count() } else { 0 })
+    and @are_outcomes(picture, 0, @numbering)
+}
+
+// Whether these are the `number_outcome` of each page from `first` on.
+pub spec fn Chart.are_outcomes(
+  self,
+  picture: Bitmap,
+  first: Int,
+  outcomes: [numbers.Outcome],
+) -> Bool {
+  every i, outcome in outcomes { outcome == @number_outcome(picture, first + i) }
+}
 
 // What should become of a page's number, if numbers are asked for.
 pub spec fn Chart.number_outcome(self, picture: Bitmap, page: Int) -> numbers.Outcome {
@@ -109,6 +125,27 @@ pub spec fn Chart.number_outcome(self, picture: Bitmap, page: Int) -> numbers.Ou
   }
 
   if is_blank { :written } else { :left_out(:on_drawing) }
+}
+
+// A page's cell once its number has been written too.
+pub spec fn Chart.finished(
+  self,
+  picture: Bitmap,
+  wanted: Labels,
+  placed: [Placed],
+  page: Int,
+  column: Int,
+  line: Int,
+) -> u8 {
+  if @is_in_number(page, column, line) {
+    return numbers.spelled(page + 1)[column - numbers.first_column(page, @settings)]
+  }
+
+  @labeled(picture, wanted, placed, page, column, line)
+}
+
+pub spec fn Chart.is_in_number(self, page: Int, column: Int, line: Int) -> Bool {
+  @has_number(page) and numbers.covers(page, @settings, column, line)
 }
 
 // A page's cells as they're written.

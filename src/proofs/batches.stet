@@ -94,6 +94,24 @@ proof fn is_drawn_alike(
   }
 }
 
+proof fn is_numbered_alike(laid_out: Chart, one: Bitmap, other: Bitmap, row: Size) {
+  spec first = laid_out.first_page(row)
+
+  require row < laid_out.rows.size, shows_lines(one, other, laid_out, laid_out.last_line(row))
+
+  claim every page in first..first + laid_out.columns.size {
+    laid_out.number_outcome(one, page) == laid_out.number_outcome(other, page)
+  } by {
+    laid_out.numbers_pages(page - first, row)
+    line = laid_out.settings.page_height - 1
+    prove every column: Int {
+      laid_out.drawn(one, page, column, line) == laid_out.drawn(other, page, column, line)
+    } by {
+      is_drawn_alike(laid_out, one, other, laid_out.last_line(row), page, column, line)
+    }
+  }
+}
+
 proof fn Batch.has_same_text(
   self,
   laid_out: Chart,

@@ -1,7 +1,7 @@
 // What a grid holds while its pages are written.
 part of chart
 
-proof fn Chart.numbers_pages(self, column: Int, row: Int) {
+pub proof fn Chart.numbers_pages(self, column: Int, row: Int) {
   spec page = @first_page(row) + column
 
   require 0 <= column < @columns.size, 0 <= row < @rows.size
@@ -82,7 +82,7 @@ spec fn Chart.has_sheet(
   every line in 0..@area(page).height {
     every column in 0..@area(page).width {
       grid.cell(@area(page).across.start + column, line)
-        == @finished(picture, wanted, placed, page, column, line)
+        == @labeled(picture, wanted, placed, page, column, line)
     }
   }
 }
@@ -101,10 +101,10 @@ proof fn Chart.ignores_others(
   require 0 <= count <= placed.size
   require every i in count..placed.size { not placed[i].covers(wanted, page, column, line) }
   decreases placed.size
-  claim @finished(picture, wanted, placed, page, column, line)
-    == @finished(picture, wanted, placed[..count], page, column, line)
+  claim @labeled(picture, wanted, placed, page, column, line)
+    == @labeled(picture, wanted, placed[..count], page, column, line)
   claim if count == 0 {
-    @finished(picture, wanted, placed, page, column, line) == @drawn(picture, page, column, line)
+    @labeled(picture, wanted, placed, page, column, line) == @drawn(picture, page, column, line)
   }
 
   if count < placed.size {

@@ -162,6 +162,13 @@ spec fn Chart.may_add(
   @fits(picture, wanted, entry) and every earlier in placed { are_apart(wanted, earlier, entry) }
 }
 
+spec fn Chart.is_number_start(self, page: Int, start: Spot?) -> Bool {
+  spot = start else return not @has_number(page)
+  @has_number(page)
+    and spot.column == numbers.first_column(page, @settings)
+    and spot.line == @settings.page_height - 1
+}
+
 proof fn Chart.search_sees_page(
   self,
   grid: Grid,
@@ -185,7 +192,9 @@ proof fn Chart.search_sees_page(
     earlier.label < wanted.points.size and @is_whole(wanted, earlier)
   }
 
-  require sheet.width == area.width, sheet.height == area.height
+  require sheet.width == area.width,
+    sheet.height == area.height,
+    @is_number_start(next.page, sheet.number)
   require every line: Int {
     every column: Int {
       sheet.cell(column, line)
