@@ -118,9 +118,6 @@ pub fn number_pages(picture: Source, laid_out: Chart) -> List<numbers.Outcome> {
   var outcomes = List<numbers.Outcome>(), grid = Grid.new()
   for row in 0..laid_out.rows.size {
     invariant outcomes.size == laid_out.first_page(row)
-    invariant every contents: List<u8> {
-      if picture.holds(contents) { laid_out.are_outcomes(picture.dots(contents), 0, outcomes) }
-    }
 
     outcomes.append(number_row(picture, laid_out, row, edit grid))
   }

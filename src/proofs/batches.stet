@@ -102,7 +102,6 @@ proof fn is_numbered_alike(laid_out: Chart, one: Bitmap, other: Bitmap, row: Siz
   claim every page in first..first + laid_out.columns.size {
     laid_out.number_outcome(one, page) == laid_out.number_outcome(other, page)
   } by {
-    laid_out.numbers_pages(page - first, row)
     line = laid_out.settings.page_height - 1
     prove every column: Int {
       laid_out.drawn(one, page, column, line) == laid_out.drawn(other, page, column, line)
