@@ -37,6 +37,7 @@ So a point that's on a line doesn't choose a side. Its label may leave that line
 | `--reach N` | 4 | The most cells across, and lines up or down, from a label to its point (0 to 100) |
 | `--gap N` | 2 | Warn of lines with fewer blank dots between them (1 to 10, where 1 never warns) |
 | `--keys` | off | Give a short key to a label that doesn't fit, and add key pages |
+| `--numbers` | off | Put a braille page number at the bottom right of each sheet |
 
 It exits with 0 if all was written, even with warnings; 1 if the pages were written but some labels were neither placed nor keyed; 2 for a bad option or file, with no pages written; and 3 if output was lost. If the pages' reader closes its pipe, SIGPIPE ends it, which a shell shows as 141.
 
@@ -69,8 +70,33 @@ A key may happen to read as a word, such as "kg" or "no", or as a contraction. T
 
 A key's entry is wrapped between words, and is never split between pages. If it wouldn't fit on a key page of its own, the label is unplaced because "it's too long for a key page". If a key finds no spot, the reason given is the key's.
 
+## Page numbers
+With `--numbers`, each sheet gets the number that the report uses for it, so that a dropped pile can be put back in order. Blank pages and key pages get one too.
+
+    tmp/tactile example/segments.pbm --labels example/segments.labels --width 16 --height 7 --keys --numbers
+
+This is the first of those pages ([example/numbered.txt](example/numbered.txt)):
+
+    ⠏⠉⠉⠉⠉⠉⠹⠉⠉⠉⠉⠉⠉⠹
+    ⠇⠀⠀⠀⠀⠀⠸⠀⠀⠀⠀⠀⠀⠸
+    ⠇⠀⠅⠁⠀⠀⠸⠀⠀⠼⠑⠀⠀⠸
+    ⠇⠀⠀⠀⠀⠀⠸⠀⠀⠀⠀⠀⠀⠸
+    ⠧⠤⠤⠤⠤⠤⠼⠤⠤⠤⠤⠤⠤⠼
+
+    ⠀⠀⠀⠀⠀⠀⠀⠀⠀⠀⠀⠀⠀⠀⠼⠁
+
+The number is on the paper's last line and ends in its last cell, even beyond a break. The breaks and the warnings are unchanged. Labels and keys keep a cell away from it, so one may move, or be keyed or unplaced if it has no other spot. A key's entry that would run into it starts the next page.
+
+**Some pages go without,** since a number is never cut short, and never covers the drawing or an entry. The report lists them last, and the exit code doesn't change:
+
+    page 10 has no number: it's wider than the paper
+    page 3 has no number: it would cover part of the drawing
+    page 2 has no number: it would run into a key's entry
+
+The third happens only where one entry fills a key page. A number that merely touches the drawing is still written.
+
 ## Speed
-It uses all cores, or as many as `STET_CORES` says. A raw PBM file isn't held in memory. It's read a band at a time, up to three times: to count the cuts and find crowded lines, to place the labels, and to write the pages. Placing keys takes a fourth. A plain file or a pipe is read whole.
+It uses all cores, or as many as `STET_CORES` says. A raw PBM file isn't held in memory. It's read a band at a time, up to three times: to count the cuts and find crowded lines, to place the labels, and to write the pages. Placing keys takes a fourth, and finding room for numbers reads one line of each row of pages. A plain file or a pipe is read whole.
 
 These times are for an audit of 1,600 line charts in 32,000 by 24,000 dots, with 33,000 labels and about 50,000 warnings, on pages of 40 by 25. They were taken on four cores with AVX-512, with the input cached and the output discarded. Writing it to a file adds up to 10 ms, and with only AVX2 it takes about a third longer.
 
@@ -85,16 +111,19 @@ These times are for an audit of 1,600 line charts in 32,000 by 24,000 dots, with
 
 `--keys` adds about 13 ms and 3 MB, for the 1,100 labels that get one. If every label is made ten words long, so that nearly all need one, the run takes 0.3 s and 66 MB. Both were measured on a slower machine than the table.
 
+`--numbers` takes about a fifth longer. The blanks that lead up to each number are written out, so time and memory then grow with the paper, however small the drawing is. Paper with billions of lines or cells can use up the memory, which ends the run with 102. More than 2^48 of either is refused.
+
 A wider gap takes longer, since each narrower one is searched too. So does a long reach, if many labels' nearest spots are across a line. Memory grows with the size of one row of pages, so very large paper or a very wide drawing takes more.
 
 ## What's proved
 These hold for every drawing, set of labels and choice of options, in any run that exits with 0 or 1. They're about the code that the command runs, with its vectors, bands and reused buffers. To read them, start at `emboss` in [src/main.stet](src/main.stet), and at [src/rules.stet](src/rules.stet) and [src/plans.stet](src/plans.stet).
 
-- **Dots.** Each of the drawing's dots is on exactly one page, in its proper position, up to the last column and row. A page has no other dots but its labels' and keys', and is no larger than the paper.
+- **Dots.** Each of the drawing's dots is on exactly one page, in its proper position, up to the last column and row. A page has no other dots but those of its labels, keys and number, and is no larger than the paper.
 - **Placed labels.** Each has at least one cell, and is whole on the page that has its point, within reach of it and on its side of the lines. So if lines enclose a point that isn't on one, they enclose all of its label. A label covers none of the drawing, changes no other cell, and still has blank cells all around it on the finished page. All of this holds for a key too.
 - **Unplaced labels.** Each label is placed once, in full or as a key, or else is listed once as unplaced. It's keyed or unplaced only if its point is outside the drawing, or the finished page has no clear spot for all of it within reach on its point's side. The exit code is 0 only if all were placed or keyed.
 - **Keys.** Adding them moves, changes or loses no label that was placed in full, and there are none without `--keys`. Each key on the drawing has exactly one entry, with all of its label's words in order, and each entry's key is on the drawing. Keyed labels share a key just if they have the same text, and no key is a word of any label. The report lists each keyed label with its key and page.
 - **Key pages.** Each has the heading and one or more whole entries, breaks no word, and is no larger than the paper. They come after the drawing's pages.
+- **Page numbers.** With `--numbers`, each page has its whole number in the paper's last cells, or else the report lists it with the reason. That's its place in the order written, which is the number that the report uses. It shares no cell with the drawing, touches no label or key, and leaves an entry whole, with a blank cell after it. A page goes without only if the number is wider than the paper, or the drawing or an entry is in its way. There are none without the flag.
 - **Breaks.** Each is at an allowed position, and no other allowed position cuts fewer of the drawing's lines. A tie goes to the later one. [src/cutting.stet](src/cutting.stet) says how lines are counted.
 - **Warnings.** Wherever two separate lines come within the gap, a dot there is inside a rectangle that the report warns of. That's also so for lines that only join further off, as [src/closeness.stet](src/closeness.stet) defines it. A dot that needs a warning at one gap gets one at every wider gap.
 - **Bytes.** The text that's written is that of every page, once and in order, with each cell in the format that was asked for. No six-dot page has a dot 7 or 8.
@@ -111,10 +140,11 @@ These hold for every drawing, set of labels and choice of options, in any run th
 - That a label gets the nearest of the clear spots on its side, with the first choice going to earlier labels, and that the right reason is given for an unplaced one.
 - That a label gets a key whenever the key has a spot and the entry fits.
 - The keys' letters and length, the order of the keys, the entries and the keyed labels in the report, the heading's cells, and that each line and key page is as full as it can be.
+- The cells for the number sign and the digits, that an entry moves on to leave room for a number, and that pages without numbers come last in the report.
 - That no warning is needless or larger than it has to be, and which dots share a warning.
 - The report's first lines, on the pages and the breaks, and the exit codes 2 and 3.
 - That the table of Braille ASCII, the line ends and the form feed are the standard ones.
 
-The counts, the warnings, the labels' spots, the keys, the pages and the whole report are each compared with a plain version on generated drawings. Scripts run the built program too. One puts its pages back together, at up to 10,000 by 10,000 dots, and another compares all that's written for a whole audit with checksums from versions that worked a dot at a time. A third reads the keys and their entries back from a whole audit, and compares its pages with those without keys.
+The counts, the warnings, the labels' spots, the keys, the numbers, the pages and the whole report are each compared with a plain version on generated drawings. Scripts run the built program too. One puts its pages back together, at up to 10,000 by 10,000 dots, and another compares all that's written for a whole audit with checksums from versions that worked a dot at a time. A third reads the keys and their entries back from a whole audit, and compares its pages with those without keys. A fourth does the same for the page numbers.
 
 Nothing has been tried on a real embosser.

@@ -23,3 +23,7 @@ diff - report <<'END'
 1 page, 1 across and 1 down, and 1 key page
 keyed label ⠠⠋⠕⠉⠥⠎⠀⠕⠗⠙⠑⠗ (line 1, at 6,7): ⠅⠁ on page 1
 END
+
+"$PROGRAM" "$example/segments.pbm" --labels "$example/segments.labels" --width 16 --height 7 --keys --numbers >pages 2>numbered_report
+cmp pages "$example/numbered.txt"
+cmp report numbered_report

@@ -1,0 +1,15 @@
+⠏⠉⠉⠉⠉⠉⠹⠉⠉⠉⠉⠉⠉⠹
+⠇⠀⠀⠀⠀⠀⠸⠀⠀⠀⠀⠀⠀⠸
+⠇⠀⠅⠁⠀⠀⠸⠀⠀⠼⠑⠀⠀⠸
+⠇⠀⠀⠀⠀⠀⠸⠀⠀⠀⠀⠀⠀⠸
+⠧⠤⠤⠤⠤⠤⠼⠤⠤⠤⠤⠤⠤⠼
+
+⠀⠀⠀⠀⠀⠀⠀⠀⠀⠀⠀⠀⠀⠀⠼⠁
+⠠⠅⠑⠽
+⠅⠁⠀⠠⠋⠕⠉⠥⠎⠀⠕⠗⠙⠑⠗
+
+
+
+
+⠀⠀⠀⠀⠀⠀⠀⠀⠀⠀⠀⠀⠀⠀⠼⠃
+
