@@ -111,7 +111,7 @@ These times are for an audit of 1,600 line charts in 32,000 by 24,000 dots, with
 
 `--keys` adds about 13 ms and 3 MB, for the 1,100 labels that get one. If every label is made ten words long, so that nearly all need one, the run takes 0.3 s and 66 MB. Both were measured on a slower machine than the table.
 
-`--numbers` takes about a fifth longer. The blanks that lead up to each number are written out, so time and memory then grow with the paper, however small the drawing is. Paper with billions of lines or cells can use up the memory, which ends the run with 102. More than 2^48 of either is refused.
+`--numbers` takes about a fifth longer. The blanks that lead up to each number are written out, so time and memory then grow with the paper, however small the drawing is. Paper with hundreds of millions of lines or cells can use up the memory, which ends the run with 102. More than 2^48 of either is refused.
 
 A wider gap takes longer, since each narrower one is searched too. So does a long reach, if many labels' nearest spots are across a line. Memory grows with the size of one row of pages, so very large paper or a very wide drawing takes more.
 
