@@ -119,19 +119,19 @@ A wider gap takes longer, since each narrower one is searched too. So does a lon
 These hold for every drawing, set of labels and choice of options, in any run that exits with 0 or 1. They're about the code that the command runs, with its vectors, bands and reused buffers. To read them, start at `emboss` in [src/main.stet](src/main.stet), and at [src/rules.stet](src/rules.stet) and [src/plans.stet](src/plans.stet).
 
 - **Dots.** Each of the drawing's dots is on exactly one page, in its proper position, up to the last column and row. A page has no other dots but those of its labels, keys and number, and is no larger than the paper.
-- **Placed labels.** Each has at least one cell, and is whole on the page that has its point, within reach of it and on its side of the lines. So if lines enclose a point that isn't on one, they enclose all of its label. A label covers none of the drawing, changes no other cell, and still has blank cells all around it on the finished page. All of this holds for a key too.
-- **Unplaced labels.** Each label is placed once, in full or as a key, or else is listed once as unplaced. It's keyed or unplaced only if its point is outside the drawing, or the finished page has no clear spot for all of it within reach on its point's side. The exit code is 0 only if all were placed or keyed.
-- **Keys.** Adding them moves, changes or loses no label that was placed in full, and there are none without `--keys`. Each key on the drawing has exactly one entry, with all of its label's words in order, and each entry's key is on the drawing. Keyed labels share a key just if they have the same text, and no key is a word of any label. The report lists each keyed label with its key and page.
+- **Placed labels.** Each label or key is whole on the page that has its point, within reach of it and on its side of the lines. So a point in the blank inside of a bar has all of its label inside that bar. A label covers none of the drawing, and has blank cells all around it on its own page. At the page's edge, it may be right beside a line or a label on the next sheet.
+- **Unplaced labels.** Each label is placed once, in full or as a key, or else is listed once as unplaced. It's keyed or unplaced only if its point is outside the drawing, or its page has no clear spot for all of it within reach on its point's side. The blank paper beyond a break doesn't count as clear. The exit code is 0 only if all were placed or keyed.
+- **Keys.** Adding them never moves, changes or loses a label that was placed in full, and there are none without `--keys`. Each key on the drawing has exactly one entry, with all of its label's words in order, and each entry's key is on the drawing. Keyed labels with the same text share a key, different texts never do, and no key is a word of any label. The report lists each keyed label with its key and page.
 - **Key pages.** Each has the heading and one or more whole entries, breaks no word, and is no larger than the paper. They come after the drawing's pages.
-- **Page numbers.** With `--numbers`, each page has its whole number in the paper's last cells, or else the report lists it with the reason. That's its place in the order written, which is the number that the report uses. It shares no cell with the drawing, touches no label or key, and leaves an entry whole, with a blank cell after it. A page goes without only if the number is wider than the paper, or the drawing or an entry is in its way. There are none without the flag.
-- **Breaks.** Each is at an allowed position, and no other allowed position cuts fewer of the drawing's lines. A tie goes to the later one. [src/cutting.stet](src/cutting.stet) says how lines are counted.
-- **Warnings.** Wherever two separate lines come within the gap, a dot there is inside a rectangle that the report warns of. That's also so for lines that only join further off, as [src/closeness.stet](src/closeness.stet) defines it. A dot that needs a warning at one gap gets one at every wider gap.
-- **Bytes.** The text that's written is that of every page, once and in order, with each cell in the format that was asked for. No six-dot page has a dot 7 or 8.
+- **Page numbers.** With `--numbers`, pages are numbered from 1 in the order written, as they are in the report. A number is whole, in the paper's last cells. It covers nothing, touches no label or key on the drawing, and is a cell away from any entry on its line. A page goes without only if the number is wider than the paper, or the drawing or an entry is in its way, and then the report lists it. There are no numbers without the flag.
+- **Breaks.** Each cuts the fewest lines among the positions that the paper and `--min-fill` allow after the previous break. A tie goes to the later one. The total for all the breaks may not be the least possible. [src/cutting.stet](src/cutting.stet) says how lines are counted.
+- **Warnings.** Wherever two separate lines have fewer than `--gap` blank dots between them, the report warns of a rectangle that includes a dot there. Lines that only join further off count as separate, and [src/closeness.stet](src/closeness.stet) says how far. A dot that needs a warning at one gap gets one at every wider gap.
+- **Output.** The text that's made has every page, once and in order, with each cell in the format that was asked for. No six-dot page has a dot 7 or 8.
 
 ### Where the proofs stop
-- They start from the drawing's size and its packed rows, and from the list of labels that was read. Parsing the two files and the options comes before that.
-- For a raw file, they suppose that it doesn't change during the run. Its size and modification time are checked after each band is read, so a change that keeps both would go unnoticed.
-- The prover can't put several cores' writes in order. So the claims are about a record that's added to at each write, and each write is proved to send just what it records.
+- They start once the options, the drawing and the labels have been read.
+- For a raw file, they suppose that it doesn't change during the run. A change that keeps both its size and its modification time would go unnoticed.
+- They end at a record of the text that's written, for the pages and for the report. Each write is proved to send just the text that it records. That the whole output matches the record, with nothing repeated, left out or out of order, is only tested.
 - They take it as given that Stet's own library does what it claims, and that work on several cores has a plain loop's result.
 - They don't show that a run ends, or never crashes. Indexes and arithmetic that aren't proved safe are checked at run time.
 
