@@ -34,3 +34,28 @@ Each of these follows NOTES.md, but could mislead a reader. All exit with 0, unl
 
 ### What's called proved
 README.md said that each page is proved to be written just once. In a scratch copy that wrote the key pages twice, and kept only one write's record, the claims of `write_pages`, `emboss` and `run` still proved. README.md now says which part is only tested. It also says that a label's blank margin stops at its page's edge, what counts as a clear spot, and that breaks are the best one at a time.
+
+## 2027-01-08, at 2a52edb
+No new bug. The code hasn't changed since the review above, so its bug and its questions are still open. This one looked where that didn't.
+
+### What was tried
+- 554 generated drawings against a new model in Go. Most had millions of dots, with shapes on the seams between bands and vectors. They were up to 140,000 wide or 60,000 tall, with junk in each row's spare bits and up to 12,000 labels. Another 158 ran under valgrind, which has no AVX-512. The pages, the report and the exit code matched every time.
+- The whole audit with each input and output stalled for 400 s, suspended at 24 moments for 330 s, and on 2 to 256 cores. It was also written to a terminal, a socket and a non-blocking pipe. The bytes were always the same. Signals and a limit on the file's size never gave exit code 0 or 1 with pages missing.
+- Other spellings of the options, file names that aren't UTF-8, standard input that's partly read, headers of about 4,096 bytes, and 19 odd files of labels.
+- A 5 GB drawing, a million labels, 200,000 at one point, a label of 2 million words, very long or narrow paper, and stripes, stipples and grids of 8,000 by 8,000. The slowest took 15 s, for stripes with `--gap 10`.
+
+### For the owner to decide
+Each of these follows README.md and NOTES.md, but could give a reader a wrong value. All are on 40 by 25, and exit with 0 and no warning, unless it says otherwise.
+
+1. **A label that's pushed aside can name another line.** In a 30 by 30 drawing, three lines run from x=0 to 19, at y=10, 13 and 16. The labels are `22 10 ⠼⠁`, `22 13 ⠼⠃` and `22 16 ⠼⠉`. The third line gets ⠼⠃ at its end, and the second gets nothing. A label sat at the end of the wrong line in 9 of 300 generated charts of five level lines. Should a label keep off another label's point, or the report say when it doesn't?
+
+       ⠒⠒⠒⠒⠒⠒⠒⠒⠒⠒⠀⠼⠁
+       ⠒⠒⠒⠒⠒⠒⠒⠒⠒⠒
+       ⠒⠒⠒⠒⠒⠒⠒⠒⠒⠒⠀⠼⠃
+
+       ⠀⠀⠀⠀⠀⠀⠀⠀⠀⠀⠼⠉
+
+2. **A label can cross a dashed line.** Outline a 16 by 24 drawing, and divide it at y=6 with dots where x%6 < 4. The label `5 3 ⠼⠑` names the thin upper segment, and is embossed in the lower one, since its route fits through a gap. With a solid divider, or the point at 7,3, it's unplaced as "across a line". Does rule 8 cover dashed lines?
+3. **A filled segment's value lands in the hollow one next to it.** Outline a 16 by 30 drawing, and fill it from y=18 down. The label `7 22 ⠼⠑` names the filled part, and is embossed inside the hollow part. A filled area counts as a thick line, which a label may leave on any side. No point inside it would do better, since it has no clear space. Should that be reported?
+4. **A key page with no number can seem to have another's,** as a drawing's page can in the review above. Take a blank 8 by 3 drawing and the label `1 1 ⠠⠗⠕⠕⠍ ⠼⠁⠃ ⠼⠉`, on 11 by 3 with `--keys --numbers`. The report says that page 2 has no number, but its last cells are a blank and ⠼⠉.
+5. **Blank braille cells at a label's ends count as part of it,** though spaces there are dropped. With 30 of U+2800 before its text, a label's dots are 29 cells from its point 2,4, at a reach of 4. With 38 after ⠠⠚⠁⠝, it's unplaced as wider than the page, with exit code 1. Should they be dropped too?
