@@ -182,6 +182,62 @@ test "neither other labels nor the paper beyond the drawing block a route" with 
   })
 }
 
+const nearer_to_another = "all the clear space on its side is nearer to another label's point"
+
+// Three level lines, each on a line of cells of its own.
+fn level_lines(width: Int) -> Text {
+  blank = run_of_dots(width, 0, 0)
+  "{blank}{run_of_dots(width, 0, 20)}{blank}".repeat(3)
+}
+
+test "a label that's pushed aside doesn't go to the end of another line" with scenarios {
+  with_tool(() => {
+    (rows, line) = (level_lines(30) + run_of_dots(30, 0, 0).repeat(12), "⠒".repeat(10))
+    expect labeled(rows, "22 1 ⠼⠁\n22 4 ⠼⠃\n22 7 ⠼⠉\n", "--width 40 --height 25")
+      == printed("{line}_⠼⠁\n{line}____⠼⠃\n{line}_⠼⠉\n")
+  })
+}
+
+test "a label is listed if all of its clear space is nearer to another's point" with scenarios {
+  with_tool(() => {
+    sides = "1000000000000001 "
+    rows = "{solid_row(16)}{sides.repeat(5)}1111001111001111 {sides.repeat(16)}{solid_row(16)}"
+    expect labeled(rows, "5 3 ⠼⠑\n7 15 ⠼⠊\n", "--width 40 --height 25") == CommandResult {
+      exit_code: 1,
+      stdout: "⠏⠉⠉⠉⠉⠉⠉⠹\n⠇______⠸\n⠏⠉_⠉⠉_⠉⠹\n⠇______⠸\n⠇______⠸\n⠇_⠼⠊___⠸\n⠇______⠸\n⠧⠤⠤⠤⠤⠤⠤⠼\n\u{c}",
+      stderr: "{one_page}unplaced label ⠼⠑ (line 1, at 5,3): {nearer_to_another}\n",
+    }
+  })
+}
+
+test "a key doesn't go to the end of another line either" with scenarios {
+  with_tool(() => {
+    (wanted, line) = ("22 1 ⠼⠁\n22 4 ⠠⠋⠁⠊⠇⠑⠙\n22 7 ⠠⠏⠁⠎⠎⠑⠙\n", "⠒".repeat(10))
+    result = labeled(level_lines(26), wanted, "--width 13 --height 3 --keys")
+    expect result.exit_code == 1
+    expect result.stdout == "{line}_⠼⠁\n{line}\n{line}_⠅⠁\n\u{c}⠠⠅⠑⠽\n⠅⠁_⠠⠏⠁⠎⠎⠑⠙\n\u{c}"
+    expect report_lines(result)[1..] == [
+      "keyed label ⠠⠏⠁⠎⠎⠑⠙ (line 3, at 22,7): ⠅⠁ on page 1",
+      "unplaced label ⠠⠋⠁⠊⠇⠑⠙ (line 2, at 22,4): {nearer_to_another}",
+    ]
+  })
+}
+
+test "a tie is allowed, and a point on another page or outside the drawing doesn't count"
+    with scenarios {
+  with_tool(() => {
+    wanted = "0 1 ⠁\n0 1 ⠃\n8 1 ⠉\n8 1 ⠙\n14 1 ⠑\n22 1 ⠋\n22 1 ⠛\n22 1 ⠓\n26 1 ⠊\n"
+    result = labeled(run_of_dots(26, 0, 0).repeat(3), wanted, "--width 7 --height 1 --min-fill 100")
+    expect result.exit_code == 1 and result.stdout == "⠁_⠃_⠉_⠙\n\u{c}⠑_⠛_⠋_⠓\n\u{c}"
+    expect report_lines(result)[2..]
+      == ["unplaced label ⠊ (line 9, at 26,1): its point is outside the drawing"]
+
+    // These are outside, though their cells have some of the drawing.
+    outside = labeled("00000", "0 0 ⠁\n0 0 ⠃\n{each("5 0", "4 1")} ⠉\n", "--width 3 --height 1")
+    expect outside.stdout == "⠁_⠃\n\u{c}"
+  })
+}
+
 // The rows of two boxes that stand side by side, without their top edge.
 fn two_boxes(width: Int, inner_height: Int) -> Text {
   blanks = "0".repeat(width / 2 - 2)
