@@ -216,6 +216,17 @@ fn emboss(picture: Source, options: Options) -> Embossed {
     }
   }
 
+  // A label or key is never nearer to another label's point on its page than to its own.
+  claim every contents: List<u8> {
+    if succeeds and picture.holds(contents) {
+      every batch in result.plan.batches {
+        every entry in batch.placed {
+          result.laid_out.names_its_point(picture.width, picture.height, result.shown(), entry)
+        }
+      }
+    }
+  }
+
   // What's written is the text of every page, with the drawing's cells, the labels and the number.
   claim every contents: List<u8> {
     if succeeds and picture.holds(contents) {

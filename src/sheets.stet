@@ -254,6 +254,33 @@ pub spec fn Chart.is_on_its_side(self, picture: Bitmap, wanted: Labels, entry: P
   @paper(picture).has_route(x, y, to_x, to_y)
 }
 
+// The square of the distance from one of the drawing's cells to a label's nearest cell.
+pub spec fn Chart.distance(self, wanted: Labels, entry: Placed, column: Int, line: Int) -> Int {
+  Area { across, down, .. } = @area(entry.page)
+  nearest =
+    min(max(column, across.start + entry.start.column), across.start + entry.end(wanted) - 1)
+  (columns, lines) = (nearest - column, down.start + entry.start.line - line)
+  columns * columns + lines * lines
+}
+
+// Whether no label's point on its page is nearer to a label than its own, of those that are inside
+// a drawing of this size.
+pub spec fn Chart.names_its_point(
+  self,
+  width: Int,
+  height: Int,
+  wanted: Labels,
+  entry: Placed,
+) -> Bool {
+  own = wanted.points.get(entry.label) else return false
+  every other in wanted.points {
+    if other.x < width and other.y < height and @has_point(entry.page, other.x, other.y) {
+      @distance(wanted, entry, own.x / cell_width, own.y / @settings.cell_height)
+        <= @distance(wanted, entry, other.x / cell_width, other.y / @settings.cell_height)
+    }
+  }
+}
+
 pub spec fn Chart.fits(self, picture: Bitmap, wanted: Labels, entry: Placed) -> Bool {
   opaque
 
