@@ -14,10 +14,11 @@
 6. I'm warned wherever separate lines lie too close together to feel apart. Asking for a wider gap never loses a warning.
 7. A damaged file is refused, and never embossed as some other chart.
 8. A label or a key is never put across a line from the point that it names.
-9. A label whose point is in the drawing is keyed or unplaced only if no clear spot within reach is on its point's side. With `--keys`, it's unplaced only if its key has no such spot either, or it's too long for a key page.
+9. A label whose point is in the drawing is keyed or unplaced only if it has no spot that may be used: one that's clear, within reach, on its point's side and allowed by rule 13. With `--keys`, it's unplaced only if its key has no such spot either, or it's too long for a key page.
 10. Each key on the drawing has exactly one entry, with all of its label's words, and each entry's key is on the drawing.
 11. Asking for keys never moves or loses anything that's embossed without them.
 12. A sheet's number is whole, and is the one that the report uses for that page.
+13. A label or a key is never nearer to another label's point on its page than to its own.
 
 ## Other rules
 - A break is allowed between two cells if it leaves the page before it no larger than the paper, and at least `--min-fill` percent of it. It runs straight across the whole drawing, so that the sheets can be laid side by side.
@@ -25,9 +26,9 @@
 - A break cuts one line at each place where a run of dots on one side touches a run on the other. A contact longer than `--line-width` counts as one line for each such width or part of one.
 - Of two breaks that cut equally few lines, the later one is chosen.
 - Labels are placed after the breaks are chosen, in the file's order, and each on one line.
-- A label's distance is counted in cells. Of equally near spots it takes the one most centered on its point, then the highest, and then the leftmost.
+- Of equally near spots it takes the one most centered on its point, then the highest, and then the leftmost.
 - Other labels never block the route from a point to its label, and the paper beyond the drawing is blank.
-- An unplaced label takes no space. Its reason is "across a line" only if there was a clear spot within reach when its turn came.
+- An unplaced label takes no space. Its reason is "across a line" only if there was a clear spot within reach when its turn came, and "nearer to another label's point" only if one of those was on its side.
 - On the last column and row of pages, a label may use the paper beyond the drawing. The paper beyond a break stays blank.
 - A label needs no margin at the edge of its page.
 - A label whose point is outside the drawing is listed as unplaced. One that has no dots, has anything but braille and spaces, or uses dot 7 or 8 in six-dot cells makes the file bad.

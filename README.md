@@ -26,6 +26,10 @@ Two routes lead from the point to the nearest pixel of the label's cells. One go
 
 So a point that's on a line doesn't choose a side. Its label may leave that line on either side, however thick it is, or follow it first, but may not then cross another. **To choose the side, put the point beside the line.**
 
+A label is never **nearer to another label's point** on its page than to its own, though a tie is allowed. The distance is from the point's cell to the label's nearest cell: cells across squared, plus lines up or down squared. Every point inside the drawing counts, wherever its label comes in the file, and whether or not that's placed. So where points are close together, a label may go further off, or be listed:
+
+    unplaced label ⠼⠑ (line 1, at 5,3): all the clear space on its side is nearer to another label's point
+
 | Option | Default | Meaning |
 |-|-|-|
 | `--width N`, `--height N` | required | Cells on a line, and lines on a page |
@@ -119,8 +123,8 @@ A wider gap takes longer, since each narrower one is searched too. So does a lon
 These hold for every drawing, set of labels and choice of options, in any run that exits with 0 or 1. They're about the code that the command runs, with its vectors, bands and reused buffers. To read them, start at `emboss` in [src/main.stet](src/main.stet), and at [src/rules.stet](src/rules.stet) and [src/plans.stet](src/plans.stet).
 
 - **Dots.** Each of the drawing's dots is on exactly one page, in its proper position, up to the last column and row. A page has no other dots but those of its labels, keys and number, and is no larger than the paper.
-- **Placed labels.** Each label or key is whole on the page that has its point, within reach of it and on its side of the lines. So a point in the blank inside of a bar has all of its label inside that bar. A label covers none of the drawing, and has blank cells all around it on its own page. At the page's edge, it may be right beside a line or a label on the next sheet.
-- **Unplaced labels.** Each label is placed once, in full or as a key, or else is listed once as unplaced. It's keyed or unplaced only if its point is outside the drawing, or its page has no clear spot for all of it within reach on its point's side. The blank paper beyond a break doesn't count as clear. The exit code is 0 only if all were placed or keyed.
+- **Placed labels.** Each label or key is whole on the page that has its point, within reach of it and on its side of the lines. So a point in the blank inside of a bar has all of its label inside that bar. No other label's point inside the drawing and on that page is nearer to it than its own. A label covers none of the drawing, and has blank cells all around it on its own page. At the page's edge, it may be right beside a line or a label on the next sheet.
+- **Unplaced labels.** Each label is placed once, in full or as a key, or else is listed once as unplaced. It's keyed or unplaced only if its point is outside the drawing, or its page has no clear spot for all of it that's within reach, on its point's side and no nearer to another label's point. The blank paper beyond a break doesn't count as clear. The exit code is 0 only if all were placed or keyed.
 - **Keys.** Adding them never moves, changes or loses a label that was placed in full, and there are none without `--keys`. Each key on the drawing has exactly one entry, with all of its label's words in order, and each entry's key is on the drawing. Keyed labels with the same text share a key, different texts never do, and no key is a word of any label. The report lists each keyed label with its key and page.
 - **Key pages.** Each has the heading and one or more whole entries, breaks no word, and is no larger than the paper. They come after the drawing's pages.
 - **Page numbers.** With `--numbers`, pages are numbered from 1 in the order written, as they are in the report. A number is whole, in the paper's last cells. It covers nothing, touches no label or key on the drawing, and is a cell away from any entry on its line. A page goes without only if the number is wider than the paper, or the drawing or an entry is in its way, and then the report lists it. There are no numbers without the flag.
@@ -137,7 +141,7 @@ These hold for every drawing, set of labels and choice of options, in any run th
 
 ## What's only tested
 - Reading the options and the two files, with no label left out, and refusing a damaged file.
-- That a label gets the nearest of the clear spots on its side, with the first choice going to earlier labels, and that the right reason is given for an unplaced one.
+- That a label gets the nearest of the spots that it may use, with the first choice going to earlier labels, and that the right reason is given for an unplaced one.
 - That a label gets a key whenever the key has a spot and the entry fits.
 - The keys' letters and length, the order of the keys, the entries and the keyed labels in the report, the heading's cells, and that each line and key page is as full as it can be.
 - The cells for the number sign and the digits, that an entry moves on to leave room for a number, and that pages without numbers come last in the report.
@@ -145,6 +149,6 @@ These hold for every drawing, set of labels and choice of options, in any run th
 - The report's first lines, on the pages and the breaks, and the exit codes 2 and 3.
 - That the table of Braille ASCII, the line ends and the form feed are the standard ones.
 
-The counts, the warnings, the labels' spots, the keys, the numbers, the pages and the whole report are each compared with a plain version on generated drawings. Scripts run the built program too. One puts its pages back together, at up to 10,000 by 10,000 dots, and another compares all that's written for a whole audit with checksums from versions that worked a dot at a time. A third reads the keys and their entries back from a whole audit, and compares its pages with those without keys. A fourth does the same for the page numbers.
+The counts, the warnings, the labels' spots, the keys, the numbers, the pages and the whole report are each compared with a plain version on generated drawings. Scripts run the built program too. One puts its pages back together, at up to 10,000 by 10,000 dots, and another compares all that's written for a whole audit with checksums from versions that worked a dot at a time. A third reads the keys and their entries back from a whole audit, and compares its pages with those without keys. A fourth does the same for the page numbers, and a fifth finds 300,000 labels on one page and measures them against the points.
 
 Nothing has been tried on a real embosser.

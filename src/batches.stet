@@ -69,8 +69,8 @@ pub spec fn times_listed(batches: [Batch], unplaced: [Unplaced], label: Int) -> 
     + unplaced.count(entry => entry.label == label)
 }
 
-// Whether the placed labels are by their points, on their sides of the lines and clear of all else,
-// and no other could be.
+// Whether the placed labels are by their points and off the others', on their sides of the lines
+// and clear of all else, and no other could be.
 pub spec fn is_fair_plan(
   batches: [Batch],
   unplaced: [Unplaced],

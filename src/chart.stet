@@ -12,6 +12,7 @@ import ./labels { Labels, Point }
 import ./numbers
 import ./page { Column, Grid, Output, Page, Spot }
 import ./placement { Reach }
+import ./points { OnPage, Points }
 import ./sides
 
 pub data Settings {
@@ -23,12 +24,13 @@ pub data Settings {
   with_numbers: Bool = false,
 }
 
-pub table Reason | message: Str {
-  outside        | "its point is outside the drawing"
-  too_wide       | "it's wider than the page that has its point"
-  no_room        | "there's no clear space within reach of its point"
-  across_line    | "all the clear space within reach is across a line from its point"
-  too_long       | "it's too long for a key page"
+pub table Reason    | message: Str {
+  outside           | "its point is outside the drawing"
+  too_wide          | "it's wider than the page that has its point"
+  no_room           | "there's no clear space within reach of its point"
+  across_line       | "all the clear space within reach is across a line from its point"
+  nearer_to_another | "all the clear space on its side is nearer to another label's point"
+  too_long          | "it's too long for a key page"
 }
 
 // A label goes by its index among those that are wanted.
@@ -43,6 +45,7 @@ pub type Chart {
   pub readonly columns: List<Span>,
   pub readonly rows: List<Span>,
   pub numbering: List<numbers.Outcome> = [],  // One for each page, if numbers are asked for.
+  pub points: Points = Points.empty(),        // Those of all the labels, whatever becomes of them.
 }
   // Each cell is on just one page, and no page has more of them than fit on the paper.
   claim @columns.size > 0, breaks.covers(@columns, @columns[@columns.size - 1].end)
@@ -288,15 +291,19 @@ inline fn Chart.place_one(
     y: wanted.points[label].y,
   }
 
+  others = OnPage { all: @points, across: @columns[column], down: @rows[row] }
   prove every start: Spot {
     spec entry = Placed { label, page: index, start }
-    (placement.suits(sheet, start, size, point, @settings.reach) and side.has(start, size))
+    (placement.suits(sheet, start, size, point, @settings.reach)
+        and side.has(start, size)
+        and others.allow(start, size, point))
       == @may_add(picture, wanted, settled + placed, entry)
   } by {
     @search_sees_page(grid, sheet, picture, wanted, settled + placed, needed, next, size, start)
+    @search_sees_points(others, wanted, next, size, start)
   }
 
-  found = placement.find_spot(sheet, size, point, @settings.reach, side)
+  found = placement.find_spot(sheet, size, point, @settings.reach, side, others)
   if found is :spot(start) {
     grid.reserve(@columns[column].start, start, size)
     placed.push(Placed { label, page: index, start })
@@ -309,6 +316,7 @@ inline fn Chart.place_one(
     proof @gives_up_fairly(picture, wanted, settled + placed, next)
     reason: Reason = match found {
       :across_line => :across_line
+      :nearer_to_another => :nearer_to_another
       else => if size > sheet.width { :too_wide } else { :no_room }
     }
 

@@ -31,6 +31,7 @@ fn emboss(
   held = Source.of(picture)
   if settings.with_numbers { laid_out.numbering = batches.number_pages(held, laid_out) }
   parsed = parse_labels(wanted)
+  laid_out.points = Points.of(parsed, picture.width, picture.height, settings.cell_height)
   (planned, unplaced) = batches.place_labels(held, laid_out, parsed, 2)
   text = planned.flat_map(batch => batch.text(held, laid_out, parsed, encoding).text().list())
   Embossed { laid_out, placed: planned.flat_map(batch => batch.placed), unplaced, text }

@@ -16,6 +16,7 @@ import ./labels { Labels }
 import ./pbm
 import ./placement { Reach }
 import ./plans { Plan }
+import ./points { Points }
 import ./report
 import ./source { Source }
 import ./survey
@@ -193,8 +194,9 @@ fn emboss(picture: Source, options: Options) -> Embossed {
     }
   }
 
-  // A placed label is by its point, on its side of the lines, and clear of all else. An unplaced
-  // one has no such spot. That's so of the labels in full, and again once the keys are among them.
+  // A placed label is by its point and off the others', on its side of the lines, and clear of all
+  // else. An unplaced one has no such spot. That's so of the labels in full, and again once the
+  // keys are among them.
   claim every contents: List<u8> {
     if succeeds and picture.holds(contents) {
       batches.is_fair_plan(
@@ -214,6 +216,11 @@ fn emboss(picture: Source, options: Options) -> Embossed {
         result.shown(),
       )
     }
+  }
+
+  // Those other points are just those of the labels that are inside the drawing.
+  claim if succeeds {
+    result.laid_out.points.are_of(result.wanted, picture.width, picture.height, options.dots / 2)
   }
 
   // A label or key is never nearer to another label's point on its page than to its own.
@@ -293,6 +300,7 @@ fn emboss(picture: Source, options: Options) -> Embossed {
   )
 
   var laid_out = Chart.new(found.counts, settings)
+  laid_out.points = Points.of(wanted, picture.width, picture.height, settings.cell_height)
   if options.numbers { laid_out.numbering = batches.number_pages(picture, laid_out) }
   (in_full, left_over) =
     batches.place_labels(picture, laid_out, wanted, batches.best_size(picture, settings))
@@ -301,6 +309,22 @@ fn emboss(picture: Source, options: Options) -> Embossed {
     plans.add_keys(picture, laid_out, wanted, in_full, left_over)
   } else {
     Plan { batches: in_full, unplaced: left_over }
+  }
+
+  prove every contents: List<u8> {
+    every entry: chart.Placed {
+      if laid_out.fits(picture.dots(contents), plan.shown(wanted), entry) {
+        laid_out.names_its_point(picture.width, picture.height, plan.shown(wanted), entry)
+      }
+    }
+  } by {
+    laid_out.keeps_labels_by_their_own(
+      picture.dots(contents),
+      picture.width,
+      picture.height,
+      wanted,
+      plan.shown(wanted),
+    )
   }
 
   // The report comes first, so that it's complete even if the pages' reader goes away.

@@ -1,6 +1,7 @@
 // Finds clear space for a label.
 import cpu/simd512
 import ./page { Page, Spot }
+import ./points { OnPage, distance }
 import ./sides { Side }
 
 // How many cells across, and how many lines up or down, a label's nearest cell may be from its
@@ -13,23 +14,46 @@ pub spec fn suits(sheet: Page, start: Spot, size: Size, point: Spot, reach: Reac
     and start.column - reach <= point.column < start.column + size + reach
 }
 
-pub type Found = spot(Spot) | no_room | across_line
+pub type Found = spot(Spot) | no_room | across_line | nearer_to_another
 
-// Finds where a label of `size` cells should start, to be as near as it can to `point` on its side.
-pub fn find_spot(sheet: Page, size: Size, point: Spot, reach: Reach, side: Side) -> Found {
-  proved require side.is_at(point), point.column < sheet.width
+// Finds where a label of `size` cells should start, to be as near as it can to `point` on its side,
+// and no nearer to any of the `others`.
+pub fn find_spot(
+  sheet: Page,
+  size: Size,
+  point: Spot,
+  reach: Reach,
+  side: Side,
+  others: OnPage,
+) -> Found {
+  proved require side.is_at(point), point.column < sheet.width, size >= 1
   claim if result is :spot(start) {
-    suits(sheet, start, size, point, reach) and side.has(start, size)
+    suits(sheet, start, size, point, reach)
+      and side.has(start, size)
+      and others.allow(start, size, point)
   } else {
     every start: Spot {
-      not (suits(sheet, start, size, point, reach) and side.has(start, size))
+      not (suits(sheet, start, size, point, reach)
+        and side.has(start, size)
+        and others.allow(start, size, point))
     }
   }
 
   // The nearest clear spot is usually on the point's side, so most labels try only its routes.
-  nearest = search(sheet, size, point, reach, none) else return :no_room
-  if side.allows(nearest, size) { return :spot(nearest) }
-  :spot(search(sheet, size, point, reach, side) else return :across_line)
+  var best = search(sheet, size, point, reach, none, []) else return :no_room
+  if not side.allows(best, size) {
+    best = search(sheet, size, point, reach, side, []) else return :across_line
+  }
+
+  // A page may have many points, but a few rule out all that the rest would. So the search only
+  // heeds those that have been in its way.
+  var rivals = List<Spot>()
+  while others.rival(best, size, point) is some(rival) {
+    rivals.push(rival)
+    best = search(sheet, size, point, reach, side, rivals) else return :nearer_to_another
+  }
+
+  :spot(best)
 }
 
 // With no side, any spot is allowed.
@@ -37,14 +61,27 @@ spec fn is_allowed(side: Side?, start: Spot, size: Size) -> Bool {
   if side is some(own) { own.has(start, size) }
 }
 
-// Returns the nearest of the clear spots that are allowed.
-simd fn search(sheet: Page, size: Size, point: Spot, reach: Reach, side: Side?) -> Spot? {
+spec fn is_lost_to(rivals: [Spot], start: Spot, size: Size, point: Spot) -> Bool {
+  any rival in rivals { is_nearer(rival, start, size, point) }
+}
+
+// Returns the nearest of the clear spots that are allowed, and aren't nearer to a rival.
+simd fn search(
+  sheet: Page,
+  size: Size,
+  point: Spot,
+  reach: Reach,
+  side: Side?,
+  rivals: [Spot],
+) -> Spot? {
   proved require if side is some(own) { own.is_at(point) and point.column < sheet.width }
   claim if result is some(start) {
     suits(sheet, start, size, point, reach) and is_allowed(side, start, size)
   } else {
     every start: Spot {
-      not (suits(sheet, start, size, point, reach) and is_allowed(side, start, size))
+      if suits(sheet, start, size, point, reach) and is_allowed(side, start, size) {
+        is_lost_to(rivals, start, size, point)
+      }
     }
   }
 
@@ -63,15 +100,19 @@ simd fn search(sheet: Page, size: Size, point: Spot, reach: Reach, side: Side?) 
     } else {
       every other: Spot {
         if -step <= 2 * (other.line - point.line) < step or not top <= other.line < bottom {
-          not (suits(sheet, other, size, point, reach) and is_allowed(side, other, size))
+          if suits(sheet, other, size, point, reach) and is_allowed(side, other, size) {
+            is_lost_to(rivals, other, size, point)
+          }
         }
       }
     }
 
     down = if step % 2 == 0 { step / 2 } else { -(step + 1) / 2 }
-    if best is some(held) and rank(held, size, point).0 < down * down { break }
+    if best is some(held) and distance(held, size, point) < down * down { break }
     line = point.line + down
     if not top <= line < bottom { continue }
+    (left, right) = keep_from(rivals, size, point, line, first, last)
+    if left > right { continue }
 
     // Trying the routes to every clear spot would be slow for a point that's shut in.
     starts = if side is some(own) { own.narrow(line, size, first, last) } else { (first, last) }
@@ -80,11 +121,44 @@ simd fn search(sheet: Page, size: Size, point: Spot, reach: Reach, side: Side?) 
       continue
     }
 
-    best = better(best, search_left(sheet, side, size, line, from, centered), size, point)
-    best = better(best, search_right(sheet, side, size, line, centered + 1, to), size, point)
+    leftward = search_left(sheet, side, size, line, max(from, left), min(centered, right))
+    rightward = search_right(sheet, side, size, line, max(centered + 1, left), min(to, right))
+    best = better(better(best, leftward, size, point), rightward, size, point)
   }
 
   best
+}
+
+// Narrows the starts from `first` to `last` on a line to those that aren't nearer to a rival. Each
+// rules out all the starts beyond some column, so none that's left between the ends is.
+inline fn keep_from(
+  rivals: [Spot],
+  size: Size,
+  point: Spot,
+  line: Size,
+  first: Size,
+  last: Size,
+) -> (Size, Int) {
+  claim first <= result.0, result.1 <= last
+  claim every start: Spot {
+    if start.line == line and first <= start.column <= last {
+      result.0 <= start.column <= result.1 or is_lost_to(rivals, start, size, point)
+    }
+  }
+
+  var left = first, right: Int = last
+  for rival in rivals {
+    while left <= right and is_nearer(rival, Spot { column: left, line }, size, point) { left += 1 }
+    while left <= right and is_nearer(rival, Spot { column: right, line }, size, point) {
+      right -= 1
+    }
+  }
+
+  (left, right)
+}
+
+inline fn is_nearer(rival: Spot, start: Spot, size: Size, point: Spot) -> Bool {
+  distance(start, size, rival) < distance(start, size, point)
 }
 
 inline fn better(one: Spot?, other: Spot?, size: Size, point: Spot) -> Spot? {
@@ -171,10 +245,8 @@ inline fn search_right(
 
 // Lower is better: first the square of the distance, then how far off center the label is, and
 // then its place in reading order.
-inline fn rank(start: Spot, size: Size, point: Spot) -> (Int, Int, Int, Int) {
+inline fn rank(start: Spot, size: Size, point: Spot) -> (i128, Int, Int, Int) {
   last_column = start.column + size - 1
-  across = max(max(start.column - point.column, point.column - last_column), 0)
-  down = start.line - point.line
   off_center = (start.column + last_column - 2 * point.column).abs()
-  (across * across + down * down, off_center, start.line, start.column)
+  (distance(start, size, point), off_center, start.line, start.column)
 }

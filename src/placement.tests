@@ -1,7 +1,9 @@
 import random
+import ./breaks
 import ./drawing { Drawing }
 import ./plain
-import ./sketches { grid_of, sketch, strokes }
+import ./points { Points }
+import ./sketches { Label, grid_of, parse_labels, sketch, strokes }
 import ./source { Source }
 
 // The drawing has a dot for each cell of the page that isn't free.
@@ -14,7 +16,7 @@ fn spot_among(taken: Drawing, size: Size, point: Spot, reach: Reach) -> Spot? {
   }
 
   grid = grid_of(picture, 3)
-  search(grid.page(0, taken.width, taken.height), size, point, reach, none)
+  search(grid.page(0, taken.width, taken.height), size, point, reach, none, [])
 }
 
 fn at(column: Size, line: Size) -> Spot { Spot { column, line } }
@@ -56,7 +58,9 @@ test "the search matches trying every spot" (seed: u32) {
   expect spot_among(taken, size, point, reach) == sheet.clear_spots(size, point, reach).first()
 }
 
-test "among lines, it matches trying both routes to every clear spot" (seed: u32) {
+test "among lines and points, it matches trying both routes and each point for every spot" (
+  seed: u32,
+) {
   var rng = random.new(seed)
   (width, height, cell_height) = (1 + rng.below(60), 1 + rng.below(60), 3 + rng.below(2))
   picture = strokes(width, height, seed)
@@ -73,22 +77,37 @@ test "among lines, it matches trying both routes to every clear spot" (seed: u32
     }
   }
 
+  named = List.filled_by(rng.below([1, 6, 60][rng.below(3)]), _ => {
+    Label { line_number: 1, x: rng.below(width), y: rng.below(height), cells: [1] }
+  })
+
+  all = Points.of(parse_labels(named), width, height, cell_height)
+  others = OnPage {
+    all,
+    across: breaks.Span { start: 0, end: packed[0].size },
+    down: breaks.Span { start: 0, end: packed.size },
+  }
+
+  spots = named.map(label => at(label.x / 2, label.y / cell_height))
   Source.of(picture).with_band(0, packed.size * cell_height, 0, rows => {
     for _ in 0..10 {
       (x, y, size, reach) = (rng.below(width), rng.below(height), 1 + rng.below(6), rng.below(12))
       point = at(x / 2, y / cell_height)
       clear = sheet.clear_spots(size, point, reach)
-      best = clear.first_where(start => plain.is_on_side(picture, cell_height, (x, y), start, size))
+      on_side = clear.filter(start => plain.is_on_side(picture, cell_height, (x, y), start, size))
+      best = on_side.first_where(start => plain.may_use(start, size, point, spots))
       expected: Found = if best is some(start) {
         :spot(start)
       } else if clear.is_empty() {
         :no_room
-      } else {
+      } else if on_side.is_empty() {
         :across_line
+      } else {
+        :nearer_to_another
       }
 
       side = Side { rows, height, cell_height, left: 0, top: 0, x, y }
-      expect find_spot(grid.page(0, sheet.width, sheet.height), size, point, reach, side)
+      expect find_spot(grid.page(0, sheet.width, sheet.height), size, point, reach, side, others)
         == expected
     }
   })

@@ -70,11 +70,20 @@ pub fn Sheet.clear_spots(self, size: Size, point: Spot, reach: Int) -> List<Spot
   }
 
   clear.sorted_by(start => {
-    last_column = start.column + size - 1
-    across = max(max(start.column - point.column, point.column - last_column), 0)
-    down = start.line - point.line
-    (across * across + down * down, (start.column + last_column - 2 * point.column).abs())
+    (to_nearest_cell(point, start, size), (2 * start.column + size - 1 - 2 * point.column).abs())
   })
+}
+
+// Cells across squared, plus lines up or down squared.
+fn to_nearest_cell(point: Spot, start: Spot, size: Size) -> Int {
+  across = List.filled_by(size, offset => (start.column + offset - point.column).abs()).min()
+    else panic("a label has cells")
+  across.pow(2) + (start.line - point.line).pow(2)
+}
+
+// Whether none of the points is nearer to a spot than `own` is.
+pub fn may_use(start: Spot, size: Size, own: Spot, points: [Spot]) -> Bool {
+  points.all(other => to_nearest_cell(other, start, size) >= to_nearest_cell(own, start, size))
 }
 
 // `start` counts cells from the corner of the whole drawing.
@@ -168,8 +177,13 @@ fn Sheet.add_number(
 }
 
 // Puts a label on its sheet, and returns that sheet's index and the spot. Fails with the reason.
-fn place(picture: Drawing, laid_out: Chart, label: Label, edit sheets: List<Sheet>) -> (Size, Spot)
-    fails Reason {
+fn place(
+  picture: Drawing,
+  laid_out: Chart,
+  wanted: [Label],
+  label: Label,
+  edit sheets: List<Sheet>,
+) -> (Size, Spot) fails Reason {
   Label { x, y, cells, .. } = label
   if not picture.contains(x, y) { fail :outside }
   (index, point) = laid_out.locate(x, y)
@@ -180,11 +194,18 @@ fn place(picture: Drawing, laid_out: Chart, label: Label, edit sheets: List<Shee
   (left, top) = (x / 2 - point.column, y / cell_height - point.line)
   clear = sheet.clear_spots(cells.size, point, reach)
   if clear.is_empty() { fail :no_room }
-  best = clear.first_where(start => {
+  on_side = clear.filter(start => {
     in_drawing = Spot { column: left + start.column, line: top + start.line }
     is_on_side(picture, cell_height, (x, y), in_drawing, cells.size)
-  }) else fail :across_line
+  })
 
+  if on_side.is_empty() { fail :across_line }
+  on_page = wanted
+    .filter(other => picture.contains(other.x, other.y))
+    .map(other => laid_out.locate(other.x, other.y))
+    .filter_map(((other_index, spot)) => if other_index == index { spot } else { none })
+  best = on_side.first_where(start => may_use(start, cells.size, point, on_page))
+    else fail :nearer_to_another
   sheet.put(best.line, best.column, cells)
   (index, best)
 }
@@ -220,7 +241,7 @@ pub fn emboss(
   }
 
   for label, whole in wanted {
-    _ = place(picture, laid_out, whole, edit sheets) catch reason {
+    _ = place(picture, laid_out, wanted, whole, edit sheets) catch reason {
       unplaced.push(Unplaced { label, reason })
     }
   }
@@ -264,7 +285,7 @@ fn add_keys(
     }
 
     stand_in = Label { ..wanted[entry.label], cells: keys[0] }
-    (index, start) = place(picture, laid_out, stand_in, edit sheets) catch reason {
+    (index, start) = place(picture, laid_out, wanted, stand_in, edit sheets) catch reason {
       entry.reason = reason
       continue
     }

@@ -161,6 +161,22 @@ pub proof fn Chart.keeps_label_inside(
   paper.keeps_route_inside(space, Dot { x: near_x, y: near_y }, pixel)
 }
 
+// No other label's point on its page is nearer to a label than its own.
+pub proof fn Chart.keeps_labels_by_their_own(
+  self,
+  picture: Bitmap,
+  width: Int,
+  height: Int,
+  wanted: Labels,
+  shown: Labels,
+) {
+  require @points.are_of(wanted, width, height, @settings.cell_height),
+    shown.points == wanted.points
+  claim every entry: Placed {
+    if @fits(picture, shown, entry) { @names_its_point(width, height, shown, entry) }
+  }
+}
+
 // No six-dot page has a dot 7 or 8, which BRF would drop.
 pub proof fn Chart.keeps_to_six_dots(
   self,

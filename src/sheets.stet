@@ -256,11 +256,23 @@ pub spec fn Chart.is_on_its_side(self, picture: Bitmap, wanted: Labels, entry: P
 
 // The square of the distance from one of the drawing's cells to a label's nearest cell.
 pub spec fn Chart.distance(self, wanted: Labels, entry: Placed, column: Int, line: Int) -> Int {
+  opaque
   Area { across, down, .. } = @area(entry.page)
   nearest =
     min(max(column, across.start + entry.start.column), across.start + entry.end(wanted) - 1)
   (columns, lines) = (nearest - column, down.start + entry.start.line - line)
   columns * columns + lines * lines
+}
+
+// Whether none of the chart's `points` on its page is nearer to a label than its own.
+pub spec fn Chart.is_off_other_points(self, wanted: Labels, entry: Placed) -> Bool {
+  own = wanted.points.get(entry.label) else return false
+  every other in @points.cells {
+    if @area(entry.page).across.has(other.column) and @area(entry.page).down.has(other.line) {
+      @distance(wanted, entry, own.x / cell_width, own.y / @settings.cell_height)
+        <= @distance(wanted, entry, other.column, other.line)
+    }
+  }
 }
 
 // Whether no label's point on its page is nearer to a label than its own, of those that are inside
@@ -272,6 +284,7 @@ pub spec fn Chart.names_its_point(
   wanted: Labels,
   entry: Placed,
 ) -> Bool {
+  opaque
   own = wanted.points.get(entry.label) else return false
   every other in wanted.points {
     if other.x < width and other.y < height and @has_point(entry.page, other.x, other.y) {
@@ -290,6 +303,7 @@ pub spec fn Chart.fits(self, picture: Bitmap, wanted: Labels, entry: Placed) -> 
     and @is_clear(picture, wanted, entry)
     and @is_off_number(wanted, entry)
     and @is_on_its_side(picture, wanted, entry)
+    and @is_off_other_points(wanted, entry)
 }
 
 // Whether two labels have a cell between them, or are on different pages.

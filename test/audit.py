@@ -13,12 +13,12 @@ import subprocess
 import zlib
 
 CHECKSUMS = {
-    "--dots=6": 0xA181BAD1,
-    "--dots=8": 0x41257226,
-    "--format=brf": 0xCF5EBD22,
-    "--dots=6 --gap=4": 0x6286F0F1,
-    "--dots=8 --gap=4": 0x0FBAF455,
-    "--format=brf --gap=4": 0x9B2B1F02,
+    "--dots=6": 0x51AD6801,
+    "--dots=8": 0x3FE00EF3,
+    "--format=brf": 0x1EE936C8,
+    "--dots=6 --gap=4": 0x3BFD5A57,
+    "--dots=8 --gap=4": 0xBB6A451B,
+    "--format=brf --gap=4": 0x5AA764E3,
 }
 
 source = pathlib.Path(__file__).resolve().parent.parent / "bench" / "audit.py"

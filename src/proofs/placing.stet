@@ -203,7 +203,8 @@ proof fn Chart.search_sees_page(
   }
 
   claim (placement.suits(sheet, start, size, next.point, @settings.reach)
-      and @is_on_its_side(picture, wanted, entry))
+      and @is_on_its_side(picture, wanted, entry)
+      and @is_off_other_points(wanted, entry))
     == @may_add(picture, wanted, placed, entry)
 
   if @is_by_its_point(wanted, entry) {
@@ -216,6 +217,51 @@ proof fn Chart.search_sees_page(
 
     @free_means_apart(picture, wanted, placed, entry)
   }
+}
+
+proof fn Chart.search_sees_points(
+  self,
+  others: OnPage,
+  wanted: Labels,
+  next: Located,
+  size: Size,
+  start: Spot,
+) {
+  spec area = @area(next.page)
+  spec entry = Placed { label: next.label, page: next.page, start }
+
+  require @is_located(wanted, next), size == wanted.cells_of(next.label).size
+  require others.all.cells == @points.cells, others.across == area.across, others.down == area.down
+
+  claim others.allow(start, size, next.point) == @is_off_other_points(wanted, entry)
+
+  prove every other: Spot {
+    points.distance(start, size, other)
+      == @distance(wanted, entry, area.across.start + other.column, area.down.start + other.line)
+  } by {
+    @measures_alike(wanted, entry, other)
+  }
+
+  if others.allow(start, size, next.point) {
+    prove every cell in @points.cells {
+      if area.across.has(cell.column) and area.down.has(cell.line) {
+        points.distance(start, size, next.point) <= @distance(wanted, entry, cell.column, cell.line)
+      }
+    } by {
+      other = Spot { column: cell.column - area.across.start, line: cell.line - area.down.start }
+      prove others.has(other)
+      @measures_alike(wanted, entry, other)
+    }
+  }
+}
+
+proof fn Chart.measures_alike(self, wanted: Labels, entry: Placed, point: Spot) {
+  spec area = @area(entry.page)
+
+  require 1 <= wanted.cells_of(entry.label).size <= 1 << 56
+
+  claim points.distance(entry.start, wanted.cells_of(entry.label).size, point)
+    == @distance(wanted, entry, area.across.start + point.column, area.down.start + point.line)
 }
 
 spec fn Chart.is_free(
