@@ -522,6 +522,20 @@ test "labels aren't lost in a comment whose line ends in just CR" with scenarios
   })
 }
 
+test "a file of labels that's cut short doesn't emboss 1 for 100" with scenarios {
+  with_tool(() => {
+    expect labeled(run_of_dots(16, 0, 0).repeat(3), "6 1 ⠼⠁", "--width 40 --height 25")
+      == refusal("labels:1: each line has to end in LF or CR LF")
+  })
+}
+
+test "a file of labels may be empty, or have just a byte order mark" with scenarios {
+  with_tool(() => {
+    write_file("labels", each("", "\u{feff}"))
+    expect on_large_paper("box.pbm --labels labels") == on_large_paper("box.pbm")
+  })
+}
+
 test "a second file of labels doesn't quietly replace the first" with scenarios {
   with_tool(() => {
     write_file("title", "3 0 ⠁\n")
