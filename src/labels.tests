@@ -90,6 +90,39 @@ test "however the lines end, every label is read or the file is refused" (
   }
 }
 
+// Reads every start of the file that's at least `shortest` bytes long.
+fn expect_whole_lines_or_refusal(file: [u8], shortest: Size) {
+  whole = parse(file, false)
+  for size in shortest..=file.size {
+    kept = file[..size]
+    io.save("labels", kept)
+    ended = kept.count(byte => byte == '\n')
+    if size == 0 or kept == byte_order_mark.bytes or kept.ends_with("\n") {
+      expect listed(read("labels", false)) == whole.filter(label => label.line_number <= ended)
+    } else {
+      expect read("labels", false) fails BadLine(bad)
+        and bad == BadLine { line_number: ended + 1, problem: :bad_line_end }
+    }
+  }
+}
+
+test "wherever a file is cut, it's refused unless all that's left is whole lines" (seed: u32)
+    with Fs, Disk, FileInfo, FileControl = FakeDisk.new() {
+  lines = ["6 1 ⠼⠁⠚⠚", " -12\t3 ⠁ ⠃ ", "# note", "", " "]
+  var rng = random.new(seed), file = byte_order_mark.repeat(rng.below(2))
+  for _ in 0..rng.below(4) {
+    file.add("{lines[rng.below(lines.size)]}{"\r".repeat(rng.below(2))}\n")
+  }
+
+  expect_whole_lines_or_refusal(file, 0)
+}
+
+test "that's so around the end of a piece of the file too"
+    with Fs, Disk, FileInfo, FileControl = FakeDisk.new() {
+  comment = "#".repeat(piece_bytes - each(0, 1, 2, 9, 14, 15))
+  expect_whole_lines_or_refusal("{comment}\r\n1 2 ⠁⠃\r\n3 4 ⠉\n", comment.size)
+}
+
 test "the shortcut reads a line as the long way does" (has_eight_dots: Bool, seed: u32) {
   odd: List<Text> = [
     "",
