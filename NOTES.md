@@ -38,14 +38,14 @@
 - Numbers get their cells before any label is placed, so those aren't clear space, even just beyond a break. They block no route. A page that goes without a number keeps no space for one.
 - An entry may share a key page's last line with the number, if a blank cell is left between them. Otherwise it starts the next page. If it fills a page by itself and still leaves no room, that page goes without its number, and the report lists it.
 - A number that's wider than the paper is reported as that, whatever is in the corner. Pages without numbers are in one list, whatever their reasons.
-- The labels' lines end in LF or CR LF. A comment with another kind of line break inside it, such as a lone CR, makes the file bad, since it could hide labels.
+- A comment with a line break inside it that isn't LF or CR LF, such as a lone CR, makes the file bad, since it could hide labels.
 - Two lines are too close if fewer than `--gap` blank dots lie between them, and they don't join nearby. Two bars that stand on the same axis are still separate further up.
 - Lines join "nearby" if a path of dots links them within twice the distance from the dot in question to the other line's. So a narrow fork gets a warning, and so does a dashed line with gaps that are too small. Lines that touch are one line.
 - Crowded dots within `--gap` of each other share one warning, even across a page break.
 - A blank page is still written, as one empty line if it has no number, so that the sheets form a full grid. Blank cells at the end of a line, and blank lines at the end of a page, are left out.
 - Lines end in LF in Unicode, and in CR LF in BRF.
 - A PBM file has just one picture, of at least 1 by 1. A raw one is refused if any byte follows its pixels.
-- Neither file has a checksum, so damage that leaves it well formed, such as a changed pixel or labels cut off after a whole cell, can't be seen.
+- Neither file has a checksum, so damage that leaves it well formed, such as a changed pixel or labels cut off exactly at a line end, can't be seen.
 - A raw file whose size or modification time changes during a run is refused. If the report has been printed by then, the pages stop short and the exit code is 3.
 - An option that's given twice is refused.
 - The whole report is printed before the first page.

@@ -137,7 +137,7 @@ pub fn read(path: Path, has_eight_dots: Bool) -> Labels {
   var file = io.reader(path), found = Labels.new(), line_count = 0, size: Int = piece_bytes
   while file.fill(size) >= size {
     if file.buffered().find_last('\n') is some(end) {
-      line_count = found.add_lines(file.buffered()[..end], line_count, has_eight_dots)
+      line_count = found.add_lines(file.buffered()[..end + 1], line_count, has_eight_dots)
       file.skip(end + 1)
     } else {
       size *= 2
@@ -156,14 +156,15 @@ pub fn Labels.add_lines(edit self, bytes: [u8], earlier: Int, has_eight_dots: Bo
 
   lines = if earlier == 0 { bytes.strip_prefix(byte_order_mark) else bytes } else { bytes }
   var line_number = earlier, at = 0
-  while at <= lines.size {
+  while at < lines.size {
     line_number += 1
     if @add_usual_line(lines[at..], line_number, has_eight_dots) is some(size) {
       at += size
       continue
     }
 
-    end = at + lines[at..].find_or_end('\n')
+    // A file that's cut short could otherwise give 1 for 100.
+    end = at + (lines[at..].find('\n') else fail BadLine { line_number, problem: :bad_line_end })
     line = lines[at..end].trim()
     at = end + 1
     is_comment = line.starts_with("#")

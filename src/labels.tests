@@ -16,7 +16,7 @@ fn parse(file: [u8], has_eight_dots: Bool) -> List<Label> {
 }
 
 test "labels are read with their points and line numbers" {
-  expect parse("\u{feff}# months\r\n12 30 ⠍⠁⠽\r\n\n -1\t0   ⠁ ⠃\u{2800}⣿ ", true) == [
+  expect parse("\u{feff}# months\r\n12 30 ⠍⠁⠽\r\n\n -1\t0   ⠁ ⠃\u{2800}⣿ \n", true) == [
     Label { line_number: 2, x: 12, y: 30, cells: [0x0d, 0x01, 0x3d] },
     Label { line_number: 4, x: -1, y: 0, cells: [0x01, 0, 0x03, 0, 0xff] },
   ]
@@ -34,20 +34,20 @@ test "a label reads back from its text" (label: Label) {
 }
 
 test "a bad line is refused, with its number" {
-  expect parse("0 0 ⠁\n1 ⠁", false) fails BadLine { line_number: 2, problem: :bad_point }
-  expect parse(each("1.5 2 ⠁", "1 99999999999999999999 ⠁"), false) fails BadLine {
+  expect parse("0 0 ⠁\n1 ⠁\n", false) fails BadLine { line_number: 2, problem: :bad_point }
+  expect parse(each("1.5 2 ⠁\n", "1 99999999999999999999 ⠁\n"), false) fails BadLine {
     problem: :bad_point,
     ..,
   }
 
-  expect parse(each("1 2 May", "1 2 \u{27ff}", "1 2 \u{2900}"), true) fails BadLine {
+  expect parse(each("1 2 May\n", "1 2 \u{27ff}\n", "1 2 \u{2900}\n"), true) fails BadLine {
     problem: :not_braille,
     ..,
   }
 
-  expect parse("1 2 ⡀", false) fails BadLine { problem: :too_many_dots, .. }
-  expect parse("1 2", false) fails BadLine { problem: :blank, .. }
-  expect parse([0xff], false) fails BadLine { problem: :not_utf8, .. }
+  expect parse("1 2 ⡀\n", false) fails BadLine { problem: :too_many_dots, .. }
+  expect parse("1 2\n", false) fails BadLine { problem: :blank, .. }
+  expect parse([0xff, '\n'], false) fails BadLine { problem: :not_utf8, .. }
 }
 
 fn outcome(file: [u8], has_eight_dots: Bool) -> (List<Label>, BadLine?) {
@@ -139,7 +139,7 @@ test "the shortcut reads a line as the long way does" (has_eight_dots: Bool, see
     "\u{2900}",
   ]
   var rng = random.new(seed)
-  var parts: List<Text> = ["12", " ", "345", " ", "⠁", " ", "⠿", "⠃", "\n", "# the end"]
+  var parts: List<Text> = ["12", " ", "345", " ", "⠁", " ", "⠿", "⠃", "\n", "# the end\n"]
   for _ in 0..rng.below(4) { parts[rng.below(parts.size)] = odd[rng.below(odd.size)] }
 
   // A space in front sends a line the long way.
@@ -149,7 +149,7 @@ test "the shortcut reads a line as the long way does" (has_eight_dots: Bool, see
 
 test "a file is read the same in pieces" with Fs, Disk, FileInfo, FileControl = FakeDisk.new() {
   lines = List.filled_by(6000, number => "{number} 7 ⠁⠃\n\n").join("")
-  file = "\u{feff}{lines}1 2 {"⠉".repeat(50_000)}\n{lines}3 4 ⠙"
+  file = "\u{feff}{lines}1 2 {"⠉".repeat(50_000)}\n{lines}3 4 ⠙\n"
   io.save("labels", file)
   expect listed(read("labels", false)) == parse(file, false)
 }
@@ -157,7 +157,7 @@ test "a file is read the same in pieces" with Fs, Disk, FileInfo, FileControl = 
 test "no label is lost wherever a piece of the file ends"
     with Fs, Disk, FileInfo, FileControl = FakeDisk.new() {
   comment = "#".repeat(piece_bytes - each(0..24))
-  io.save("labels", "{comment}\r\n1 2 ⠁⠃\r\n3 4 ⠉")
+  io.save("labels", "{comment}\r\n1 2 ⠁⠃\r\n3 4 ⠉\n")
   expect listed(read("labels", false)) == [
     Label { line_number: 2, x: 1, y: 2, cells: [0x01, 0x03] },
     Label { line_number: 3, x: 3, y: 4, cells: [0x09] },

@@ -58,7 +58,7 @@ charts = [load.draw_chart(rng) for _ in range(60)]
 load.write_audit("audit", 40, 40, lambda: rng.choice(charts), rng)
 labels = pathlib.Path("audit.labels").read_text(encoding="utf-8").splitlines()
 labels[::2] = [label + " ⠅⠁⠁⠃ ⠺⠕⠗⠙⠎" * rng.randint(4, 9) for label in labels[::2]]
-pathlib.Path("audit.labels").write_text("\n".join(labels), encoding="utf-8")
+pathlib.Path("audit.labels").write_text("\n".join(labels) + "\n", encoding="utf-8")
 texts = [words(label)[2:] for label in labels]
 
 old_pages, old_report = emboss()
