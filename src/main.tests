@@ -474,6 +474,24 @@ test "a page with a dot in its number's cells keeps the dot, and is listed last"
   })
 }
 
+test "a label doesn't take the corner of a page that goes without its number" with scenarios {
+  with_tool(() => {
+    rows = run_of_dots(16, 0, 0).repeat(299) + run_of_dots(16, 8, 1)
+    result = labeled(rows, "12 298 ⠼⠑\n", "--width 8 --height 1 --numbers")
+    pages = result.stdout.split('\u{c}').list()
+    expect result.exit_code == 0 and pages.size == 101
+    expect pages[4] == "______⠼⠑\n" and pages[99] == "_⠼⠑_⠄\n"
+    expect result.stderr.ends_with("page 100 has no number: it would cover part of the drawing\n")
+  })
+}
+
+test "a number that's wider than the paper keeps no space" with scenarios {
+  with_tool(() => {
+    result = labeled("0000 ".repeat(30), "3 29 ⠁⠃\n", "--width 2 --height 1 --numbers")
+    expect result.exit_code == 0 and result.stdout.ends_with("⠼⠊\n\u{c}⠁⠃\n\u{c}")
+  })
+}
+
 test "a label whose only spot is the number's is keyed, or else listed" with scenarios {
   with_tool(() => {
     (rows, wanted) = ("00 ".repeat(9), "0 8 ⠁⠃⠉⠙\n")
