@@ -200,6 +200,26 @@ test "numbered pages match the plain version's, with their labels" (
   expect_plain_pages(strokes(width, height, seed), settings, seed)
 }
 
+// Generated drawings seldom have both a dot in a number's cells and clear space beside them.
+test "they match where the drawing costs most pages their numbers" {
+  (page_height, seed) = (each(1, 2, 3), u32(each(0..8)))
+  var picture = Drawing.blank(48, 18)
+  for y in 3 * page_height - 1..18 by 3 * page_height {
+    for x in [15, 28] { picture.raise(x, y) }
+  }
+
+  settings = Settings {
+    page_width: 8,
+    page_height,
+    cell_height: 3,
+    min_fill: 100,
+    reach: 3,
+    with_numbers: true,
+  }
+
+  expect_plain_pages(picture, settings, seed)
+}
+
 test "they match on numbered paper that's wide or tall" {
   (page_width, page_height) = (each(42, 43, 300), each(1, 32, 33))
   settings = Settings {

@@ -169,6 +169,8 @@ fn Sheet.add_number(
   (line, column) = (settings.page_height - 1, settings.page_width - cells.size)
   if column < 0 { return :left_out(:too_wide) }
   if @cells.keys().any(((y, x)) => y == line and x >= column - Int(is_key_page)) {
+    // Its cells aren't free, even those that stay blank.
+    for at in column..settings.page_width { _ = @cells.get_or_insert((line, at), 0) }
     return :left_out(if is_key_page { :on_entry } else { :on_drawing })
   }
 

@@ -78,7 +78,8 @@ pub proof fn Chart.shows_each_label(
   spec entry = placed[index]
   spec cell = @finished(picture, wanted, placed, entry.page, column, line)
 
-  require @is_well_placed(picture, wanted, placed), 0 <= index < placed.size
+  require @is_well_placed(picture, wanted, placed), @is_well_numbered(picture)
+  require 0 <= index < placed.size
   require entry.start.column - 1 <= column <= entry.end(wanted),
     entry.start.line - 1 <= line <= entry.start.line + 1
 

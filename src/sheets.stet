@@ -219,9 +219,11 @@ pub spec fn Chart.is_clear(self, picture: Bitmap, wanted: Labels, entry: Placed)
   }
 }
 
-// Whether there's a cell between a label and its page's number, if it has one.
+// Whether there's a cell between a label and those that are meant for its page's number, if that
+// fits the paper. It needn't be written, since a label there would be taken for it.
 pub spec fn Chart.is_off_number(self, wanted: Labels, entry: Placed) -> Bool {
-  not @has_number(entry.page)
+  not @settings.with_numbers
+    or numbers.first_column(entry.page, @settings) < 0
     or entry.start.line + 1 < @settings.page_height - 1
     or entry.end(wanted) < numbers.first_column(entry.page, @settings)
 }
