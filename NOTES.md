@@ -19,6 +19,7 @@
 11. Asking for keys never moves or loses anything that's embossed without them.
 12. A sheet's number is whole, and is the one that the report uses for that page.
 13. A label or a key is never nearer to another label's point on its page than to its own.
+14. With `--numbers`, no label or key on the drawing covers or touches the cells meant for its page's number, if that fits the paper.
 
 ## Other rules
 - A break is allowed between two cells if it leaves the page before it no larger than the paper, and at least `--min-fill` percent of it. It runs straight across the whole drawing, so that the sheets can be laid side by side.
@@ -35,7 +36,7 @@
 - A label that's too long for a key page still counts as trying for a key when the keys' length is chosen, and so does one that's no longer than a key.
 - A key is skipped only if a word has exactly its cells. A capital sign or punctuation makes it another word, here and when texts are compared.
 - The report shows a keyed label's cells as the file has them, with all their blanks.
-- Numbers get their cells before any label is placed, so those aren't clear space, even just beyond a break. They block no route. A page that goes without a number keeps no space for one.
+- Numbers get their cells before any label is placed, so those aren't clear space, even just beyond a break. They block no route.
 - An entry may share a key page's last line with the number, if a blank cell is left between them. Otherwise it starts the next page. If it fills a page by itself and still leaves no room, that page goes without its number, and the report lists it.
 - A number that's wider than the paper is reported as that, whatever is in the corner. Pages without numbers are in one list, whatever their reasons.
 - A comment with a line break inside it that isn't LF or CR LF, such as a lone CR, makes the file bad, since it could hide labels.

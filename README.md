@@ -91,7 +91,7 @@ This is the first of those pages ([example/numbered.txt](example/numbered.txt)):
 
     ⠀⠀⠀⠀⠀⠀⠀⠀⠀⠀⠀⠀⠀⠀⠼⠁
 
-The number is on the paper's last line and ends in its last cell, even beyond a break. The breaks and the warnings are unchanged. Labels and keys keep a cell away from it, so one may move, or be keyed or unplaced if it has no other spot. A key's entry that would run into it starts the next page.
+The number is on the paper's last line and ends in its last cell, even beyond a break. The breaks and the warnings are unchanged. Labels and keys keep a cell away from it, so one may move, or be keyed or unplaced if it has no other spot. They keep away even if the drawing costs the page its number, so that none is taken for it. Only a number that's wider than the paper keeps no space. A key's entry that would run into it starts the next page.
 
 **Some pages go without,** since a number is never cut short, and never covers the drawing or an entry. The report lists them last, and the exit code doesn't change:
 
@@ -126,10 +126,10 @@ These hold for every drawing, set of labels and choice of options, in any run th
 
 - **Dots.** Each of the drawing's dots is on exactly one page, in its proper position, up to the last column and row. A page has no other dots but those of its labels, keys and number, and is no larger than the paper.
 - **Placed labels.** Each label or key is whole on the page that has its point, within reach of it and on its side of the lines. So a point in the blank inside of a bar has all of its label inside that bar. No other label's point inside the drawing and on that page is nearer to it than its own. A label covers none of the drawing, and has blank cells all around it on its own page. At the page's edge, it may be right beside a line or a label on the next sheet.
-- **Unplaced labels.** Each label is placed once, in full or as a key, or else is listed once as unplaced. It's keyed or unplaced only if its point is outside the drawing, or its page has no clear spot for all of it that's within reach, on its point's side and no nearer to another label's point. The blank paper beyond a break doesn't count as clear. The exit code is 0 only if all were placed or keyed.
+- **Unplaced labels.** Each label is placed once, in full or as a key, or else is listed once as unplaced. It's keyed or unplaced only if its point is outside the drawing, or its page has no clear spot for all of it that's within reach, on its point's side and no nearer to another label's point. The blank paper beyond a break doesn't count as clear, and nor do the cells for a page's number or those around them. The exit code is 0 only if all were placed or keyed.
 - **Keys.** Adding them never moves, changes or loses a label that was placed in full, and there are none without `--keys`. Each key on the drawing has exactly one entry, with all of its label's words in order, and each entry's key is on the drawing. Keyed labels with the same text share a key, different texts never do, and no key is a word of any label. The report lists each keyed label with its key and page.
 - **Key pages.** Each has the heading and one or more whole entries, breaks no word, and is no larger than the paper. They come after the drawing's pages.
-- **Page numbers.** With `--numbers`, pages are numbered from 1 in the order written, as they are in the report. A number is whole, in the paper's last cells. It covers nothing, touches no label or key on the drawing, and is a cell away from any entry on its line. A page goes without only if the number is wider than the paper, or the drawing or an entry is in its way, and then the report lists it. There are no numbers without the flag.
+- **Page numbers.** With `--numbers`, pages are numbered from 1 in the order written, as they are in the report. A number is whole, in the paper's last cells. It covers nothing, and is a cell away from any entry on its line. If it fits the paper, no label or key on the drawing covers or touches its cells, even where it's left out. A page goes without only if the number is wider than the paper, or the drawing or an entry is in its way, and then the report lists it. There are no numbers without the flag.
 - **Breaks.** Each cuts the fewest lines among the positions that the paper and `--min-fill` allow after the previous break. A tie goes to the later one. The total for all the breaks may not be the least possible. [src/cutting.stet](src/cutting.stet) says how lines are counted.
 - **Warnings.** Wherever two separate lines have fewer than `--gap` blank dots between them, the report warns of a rectangle that includes a dot there. Lines that only join further off count as separate, and [src/closeness.stet](src/closeness.stet) says how far. A dot that needs a warning at one gap gets one at every wider gap.
 - **Output.** The text that's made has every page, once and in order, with each cell in the format that was asked for. No six-dot page has a dot 7 or 8.

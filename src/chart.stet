@@ -366,8 +366,8 @@ pub fn Chart.write(
       @add_labels(rows, column, row, wanted, placed, edit next, edit grid)
       sheet = @page(grid, column, row)
       proof @ends_sheet(grid, rows.dots(), wanted, placed, next, number, sheet.cells())
-      if sheet.number is not none {
-        index = row * @columns.size + column
+      index = row * @columns.size + column
+      if @numbering.get(index) is some(:written) {
         numbers.write(sheet, index, @settings, encoding, edit spare, edit output)
       } else {
         sheet.write(encoding, edit output)
@@ -429,11 +429,11 @@ fn Chart.page(self, grid: Grid, column: Size, row: Size) -> Page {
   grid.page(@columns[column].start, width, room(@rows, row, @settings.page_height), number)
 }
 
+// A page that goes without its number still keeps the cells for it, if it fits the paper.
 inline fn Chart.number_start(self, index: Size) -> Spot? {
   claim @is_number_start(index, result)
 
-  if @numbering.get(index) is not some(:written) { return none }
-  some(numbers.start(index, @settings) else panic("the number was found to fit"))
+  if @settings.with_numbers { numbers.start(index, @settings) } else { none }
 }
 
 // For one of the drawing's dots, returns the index of its page and the spot of its cell there.

@@ -30,7 +30,7 @@ spec fn has_blank_slack(line: [u8]) -> Bool {
 
 // The size is that of the part of the sheet that may be used, which ends at a page break. Anything
 // past the end of a line, or below the last one, is free, so large paper takes no memory. `number`
-// is where the page's number will start, which may be beyond a break.
+// is where the cells for the page's number start, which may be beyond a break.
 pub type Page {
   pub readonly width: Int,
   pub readonly height: Int,

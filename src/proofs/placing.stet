@@ -163,8 +163,9 @@ spec fn Chart.may_add(
 }
 
 spec fn Chart.is_number_start(self, page: Int, start: Spot?) -> Bool {
-  spot = start else return not @has_number(page)
-  @has_number(page)
+  keeps_cells = @settings.with_numbers and numbers.first_column(page, @settings) >= 0
+  spot = start else return not keeps_cells
+  keeps_cells
     and spot.column == numbers.first_column(page, @settings)
     and spot.line == @settings.page_height - 1
 }
