@@ -524,6 +524,25 @@ test "large paper is written out up to its number, unless no memory could hold t
   })
 }
 
+test "padding neither moves a label nor makes it too wide" with scenarios {
+  with_tool(() => {
+    (before, after) = ("\u{2800}".repeat(30), "\u{2800}".repeat(38))
+    wanted = "2 1 {before}⠠⠚⠁⠝\n2 10 \u{2800} ⠠⠋⠑⠃\u{2800}\u{2800}⠼⠁ {after}\n"
+    expect labeled(run_of_dots(8, 0, 0).repeat(15), wanted, "--width 40 --height 25")
+      == printed("⠠⠚⠁⠝\n\n\n⠠⠋⠑⠃__⠼⠁\n")
+  })
+}
+
+test "the report leaves out a label's padding" with scenarios {
+  with_tool(() => {
+    wanted = "0 0 \u{2800}⠁⠁⠁⠁  ⠃⠃⠃⠃\u{2800}\n9 9 \u{2800} ⠉ \u{2800}\n"
+    expect report_lines(labeled("0", wanted, "--width 7 --height 3 --keys"))[1..] == [
+      "keyed label ⠁⠁⠁⠁__⠃⠃⠃⠃ (line 1, at 0,0): ⠅⠁ on page 1",
+      "unplaced label ⠉ (line 2, at 9,9): its point is outside the drawing",
+    ]
+  })
+}
+
 test "a bad file of labels is refused" with scenarios {
   with_tool(() => {
     write_file("labels", "0 0 ⠁\n0 0 ⣿\n")
