@@ -102,7 +102,7 @@ test "a placed label is whole, on its point's page, and clear of all else there"
 
   var expected = drawn_dots(picture)
   for Placed { label: number, page: index, start } in embossed.placed {
-    label = wanted[number]
+    label = wanted[number].trimmed()
     left = laid_out.columns[index % laid_out.columns.size].start + start.column
     line = laid_out.rows[index / laid_out.columns.size].start + start.line
     (right, top) = (left + label.cells.size - 1, line * paper.cell_height)

@@ -65,6 +65,13 @@ pub spec fn Labels.has_six_dots(self) -> Bool {
   every dots in @all_cells { dots < 64 }
 }
 
+// Whether each label's first and last cells have dots, so that it's just as wide as it feels.
+pub spec fn Labels.has_no_padding(self) -> Bool {
+  every index in 0..@points.size {
+    @cells_of(index).first() != 0 and @cells_of(index).last() != 0
+  }
+}
+
 pub spec fn Labels.words_of(self, index: Int) -> List<List<u8>> {
   opaque
   @cells_of(index).split_where(dots => dots == 0).filter(run => not run.is_empty())
@@ -133,6 +140,7 @@ fn Labels.add(edit self, point: Point, cells: [u8]) {
 // Holds only a piece of the file at a time.
 pub fn read(path: Path, has_eight_dots: Bool) -> Labels {
   claim if succeeds and not has_eight_dots { result.has_six_dots() }
+  claim if succeeds { result.has_no_padding() }
 
   var file = io.reader(path), found = Labels.new(), line_count = 0, size: Int = piece_bytes
   while file.fill(size) >= size {

@@ -24,10 +24,18 @@ test "labels are read with their points and line numbers" {
 
 expect parse("", false).is_empty()
 
-test "a label reads back from its text" (label: Label) {
-  line = label.line()
+fn padding(are_spaces: [Bool]) -> Text {
+  are_spaces.map(is_space => if is_space { " " } else { "\u{2800}" }).join("")
+}
+
+test "a label reads back from its text, without any blanks at its ends" (
+  label: Label,
+  before: List<Bool>,
+  after: List<Bool>,
+) {
+  line = "{label.x} {label.y} {padding(before)}{label.text()}{padding(after)}\n"
   if label.cells.any(dots => dots != 0) {
-    expect parse(line, true) == [Label { ..label, line_number: 1 }]
+    expect parse(line, true) == [Label { ..label.trimmed(), line_number: 1 }]
   } else {
     expect parse(line, true) fails BadLine { line_number: 1, problem: :blank }
   }

@@ -744,14 +744,14 @@ fn Request.expected(self, picture: Drawing, wanted: [Label], with_keys: Bool) ->
   }
 
   for entry in keyed {
-    label = wanted[entry.label]
+    label = wanted[entry.label].trimmed()
     key = Label { ..label, cells: entry.key }
     stderr.add("keyed label {label.text()} (line {label.line_number}")
     stderr.add(", at {label.x},{label.y}): {key.text()} on page {entry.page + 1}\n")
   }
 
   for entry in unplaced {
-    label = wanted[entry.label]
+    label = wanted[entry.label].trimmed()
     stderr.add("unplaced label {label.text()} (line {label.line_number}")
     stderr.add(", at {label.x},{label.y}): {entry.reason.message}\n")
   }

@@ -230,10 +230,11 @@ pub data Embossed {
 pub fn emboss(
   picture: Drawing,
   laid_out: Chart,
-  wanted: [Label],
+  in_file: [Label],
   encoding: Encoding,
   with_keys: Bool = false,
 ) -> Embossed {
+  wanted = in_file.map(label => label.trimmed())
   var sheets = sheets_of(picture, laid_out), unplaced = List<Unplaced>(), text = List<u8>()
   var numbering = List<numbers.Outcome>()
   if laid_out.settings.with_numbers {

@@ -92,6 +92,13 @@ pub data Label { line_number: Int, x: Int, y: Int, cells: LabelCells }
 
 pub fn Label.line(self) -> Text { "{@x} {@y} {@text()}\n" }
 
+// Drops the blank cells at its ends.
+pub fn Label.trimmed(self) -> Label {
+  first = @cells.find_where(dots => dots != 0) else panic("a label has dots")
+  last = @cells.find_last_where(dots => dots != 0) else panic("a label has dots")
+  Label { ..self, cells: @cells[first..last + 1] }
+}
+
 pub fn Label.text(self) -> Text {
   var text = ""
   for dots in @cells {
