@@ -35,7 +35,7 @@
 - A label whose point is outside the drawing is listed as unplaced. One that has no dots, has anything but braille and spaces, or uses dot 7 or 8 in six-dot cells makes the file bad.
 - A label that's too long for a key page still counts as trying for a key when the keys' length is chosen, and so does one that's no longer than a key.
 - A key is skipped only if a word has exactly its cells. A capital sign or punctuation makes it another word, here and when texts are compared.
-- The report shows a keyed label's cells as the file has them, with all their blanks.
+- The report shows a keyed label with all the blanks inside it, though its entry has just one between words.
 - Numbers get their cells before any label is placed, so those aren't clear space, even just beyond a break. They block no route.
 - An entry may share a key page's last line with the number, if a blank cell is left between them. Otherwise it starts the next page. If it fills a page by itself and still leaves no room, that page goes without its number, and the report lists it.
 - A number that's wider than the paper is reported as that, whatever is in the corner. Pages without numbers are in one list, whatever their reasons.

@@ -18,7 +18,7 @@ The **drawing** is a PBM file, plain (P1) or raw (P4), or `-` for standard input
 
 A raw file is refused if its size or modification time changes during a run. A change that keeps both may go unnoticed, and mix two drawings. Piping the file in avoids this, as in `cat chart.pbm | tmp/tactile - --width 40 --height 25`. Redirecting it with `<` doesn't.
 
-The **labels** are a UTF-8 file with a line for each: the point that it names, and then its text in Unicode braille, as in `12 35 ⠠⠚⠁⠝`. Blank lines and lines that start with `#` are skipped. Every line has to end in LF or CR LF, even the last, so that a file that's cut short is refused.
+The **labels** are a UTF-8 file with a line for each: the point that it names, and then its text in Unicode braille, as in `12 35 ⠠⠚⠁⠝`. Blank cells and spaces at a label's ends are dropped, in the report too, and those inside it stay. Blank lines and lines that start with `#` are skipped. Every line has to end in LF or CR LF, even the last, so that a file that's cut short is refused.
 
 A label goes in the nearest clear space on its point's side of the lines, on the page that has its point, with a blank cell all around it. If there's none, the report lists it and says why:
 
@@ -125,7 +125,7 @@ A wider gap takes longer, since each narrower one is searched too. So does a lon
 These hold for every drawing, set of labels and choice of options, in any run that exits with 0 or 1. They're about the code that the command runs, with its vectors, bands and reused buffers. To read them, start at `emboss` in [src/main.stet](src/main.stet), and at [src/rules.stet](src/rules.stet) and [src/plans.stet](src/plans.stet).
 
 - **Dots.** Each of the drawing's dots is on exactly one page, in its proper position, up to the last column and row. A page has no other dots but those of its labels, keys and number, and is no larger than the paper.
-- **Placed labels.** Each label or key is whole on the page that has its point, within reach of it and on its side of the lines. So a point in the blank inside of a bar has all of its label inside that bar. No other label's point inside the drawing and on that page is nearer to it than its own. A label covers none of the drawing, and has blank cells all around it on its own page. At the page's edge, it may be right beside a line or a label on the next sheet.
+- **Placed labels.** A label that's read has no blank cell at either end. Each label or key is whole on the page that has its point, within reach of it and on its side of the lines. So a point in the blank inside of a bar has all of its label inside that bar. No other label's point inside the drawing and on that page is nearer to it than its own. A label covers none of the drawing, and has blank cells all around it on its own page. At the page's edge, it may be right beside a line or a label on the next sheet.
 - **Unplaced labels.** Each label is placed once, in full or as a key, or else is listed once as unplaced. It's keyed or unplaced only if its point is outside the drawing, or its page has no clear spot for all of it that's within reach, on its point's side and no nearer to another label's point. The blank paper beyond a break doesn't count as clear, and nor do the cells for a page's number or those around them. The exit code is 0 only if all were placed or keyed.
 - **Keys.** Adding them never moves, changes or loses a label that was placed in full, and there are none without `--keys`. Each key on the drawing has exactly one entry, with all of its label's words in order, and each entry's key is on the drawing. Keyed labels with the same text share a key, different texts never do, and no key is a word of any label. The report lists each keyed label with its key and page.
 - **Key pages.** Each has the heading and one or more whole entries, breaks no word, and is no larger than the paper. They come after the drawing's pages.

@@ -126,6 +126,8 @@ pub fn Labels.with_cells(self, replacements: Map<Size, List<u8>>) -> Labels {
 // A line that's refused may leave some behind.
 spec fn Labels.has_no_spare_cells(self) -> Bool { (@ends.last() else 0) == @all_cells.size }
 
+spec fn Labels.is_trim(self) -> Bool { @has_no_padding() and @has_no_spare_cells() }
+
 fn Labels.add(edit self, point: Point, cells: [u8]) {
   proved require cells.size >= 1, @has_no_spare_cells()
   claim @has_no_spare_cells()
@@ -161,6 +163,7 @@ pub fn read(path: Path, has_eight_dots: Bool) -> Labels {
 pub fn Labels.add_lines(edit self, bytes: [u8], earlier: Int, has_eight_dots: Bool) -> Int
     fails BadLine {
   claim if not has_eight_dots and (old self).has_six_dots() { @has_six_dots() }
+  claim if succeeds and (old self).is_trim() { @is_trim() }
 
   lines = if earlier == 0 { bytes.strip_prefix(byte_order_mark) else bytes } else { bytes }
   var line_number = earlier, at = 0
@@ -189,7 +192,7 @@ pub fn Labels.add_lines(edit self, bytes: [u8], earlier: Int, has_eight_dots: Bo
   line_number
 }
 
-// A shortcut for a good line with two short numbers, a single space after each, and braille at both
+// A shortcut for a good line with two short numbers, a single space after each, and dots at both
 // ends of its label. Returns its size with its ending, or adds nothing and returns none.
 inline fn Labels.add_usual_line(
   edit self,
@@ -198,6 +201,7 @@ inline fn Labels.add_usual_line(
   has_eight_dots: Bool,
 ) -> Int? {
   claim if not has_eight_dots and (old self).has_six_dots() { @has_six_dots() }
+  claim if succeeds and (old self).is_trim() { @is_trim() }
 
   (x, after_x) = try short_number(bytes, 0)
   (y, start) = try short_number(bytes, after_x)
@@ -220,7 +224,8 @@ inline fn Labels.add_usual_line(
   }
 
   at += Int(bytes.get(at) == '\r')
-  if bytes.get(at) != '\n' or all_dots == 0 or (all_dots >= 64 and not has_eight_dots) {
+  ends_in_dots = all_dots != 0 and @all_cells[first_cell] != 0 and @all_cells.last() != 0
+  if bytes.get(at) != '\n' or not ends_in_dots or (all_dots >= 64 and not has_eight_dots) {
     @all_cells.truncate(first_cell)
     return none
   }
@@ -246,17 +251,22 @@ inline fn short_number(bytes: [u8], start: Int) -> (Int, Int)? {
 
 fn Labels.add_line(edit self, line: [u8], line_number: Int, has_eight_dots: Bool) fails Problem {
   claim if not has_eight_dots and (old self).has_six_dots() { @has_six_dots() }
+  claim if succeeds and (old self).is_trim() { @is_trim() }
 
   (x, after_x) = read_number(line.utf8() else fail :not_utf8)
   (y, text) = read_number(after_x)
   first_cell = @all_cells.size
   for char in text.chars {
+    invariant @all_cells.size >= first_cell, @all_cells[..first_cell] == old @all_cells
+    invariant @all_cells.get(first_cell) != 0
+
     dots = if char == ' ' { 0 } else { braille.from_unicode(char) else fail :not_braille }
     if dots >= 64 and not has_eight_dots { fail :too_many_dots }
-    @all_cells.push(dots)
+    if dots != 0 or @all_cells.size > first_cell { @all_cells.push(dots) }
   }
 
-  if @all_cells[first_cell..].all(dots => dots == 0) { fail :blank }
+  last = @all_cells[first_cell..].find_last_where(dots => dots != 0) else fail :blank
+  @all_cells.truncate(first_cell + last + 1)
   @finish_label(Point { line_number, x, y })
 }
 
