@@ -524,6 +524,17 @@ test "large paper is written out up to its number, unless no memory could hold t
   })
 }
 
+test "huge paper is refused with numbers, and doesn't use up the memory" with scenarios {
+  with_tool(() => {
+    expect labeled("0000 1111 0000", "", "--width 40 --height 100000000000 --numbers")
+      == too_large()
+  })
+}
+
+fn too_large() -> CommandResult {
+  refusal("the paper is too large to write out as far as a number")
+}
+
 test "padding neither moves a label nor makes it too wide" with scenarios {
   with_tool(() => {
     (before, after) = ("\u{2800}".repeat(30), "\u{2800}".repeat(38))
