@@ -1,4 +1,5 @@
 import system { FakeStdout }
+import ./drawing { Drawing }
 import ./plain
 import ./sketches { count_cuts, parse_labels, random_labels, strokes }
 
@@ -18,6 +19,25 @@ test "batches that share buffers are written whole and in order, however the cor
   }
 
   expect Stdout.out == expected
+}
+
+test "the blanks before the numbers don't swell a batch of a narrow drawing" {
+  (page_width, page_height) = (each(40, 1000, 10_000), each(1, 25, 10_000))
+  picture = Drawing.blank(8, 3000)
+  settings = Settings {
+    page_width,
+    page_height,
+    cell_height: 3,
+    min_fill: 75,
+    reach: 1,
+    with_numbers: true,
+  }
+
+  var laid_out = Chart.new(count_cuts(picture, 3, 4), settings)
+  (held, wanted) = (Source.of(picture), Labels.new())
+  laid_out.numbering = number_pages(held, laid_out)
+  (planned, _) = place_labels(held, laid_out, wanted, best_size(held, settings))
+  expect planned[0].text(held, laid_out, wanted, :unicode).size <= 4 * batch_bytes
 }
 
 type ShortPage = Int where 1 <= it <= 16

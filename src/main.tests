@@ -509,18 +509,26 @@ test "a label whose only spot is the number's is keyed, or else listed" with sce
   })
 }
 
-test "large paper is written out up to its number, unless no memory could hold that"
+test "paper of any size is written out up to its number, or is refused if a side is over 10,000"
     with scenarios {
+  with_tool(() => {
+    sides = [1, 2, 2000, 3000, 10_000, 10_001, 1 << 20, 1 << 31, 1 << 48, Int.max_value()]
+    (width, height) = (each(sides), each(sides))
+    result = labeled("0", "", "--width {width} --height {height} --numbers")
+    if width > 10_000 or height > 10_000 {
+      expect result == too_large()
+    } else if width == 1 {
+      expect result.exit_code == 0 and result.stdout == "\n\u{c}"
+    } else {
+      expect result == printed("{"\n".repeat(height - 1)}{"_".repeat(width - 2)}⠼⠁\n")
+    }
+  })
+}
+
+test "large paper is written out from the drawing to the number" with scenarios {
   with_tool(() => {
     expect labeled("1", "", "--width 3000 --height 2000 --numbers")
       == printed("⠁{"\n".repeat(1999)}{"_".repeat(2998)}⠼⠁\n")
-
-    most = Int.max_value()
-    expect labeled("1", "", "--width 1 --height {most} --numbers").stdout == "⠁\n\u{c}"
-    for paper in ["--width 2 --height {most}", "--width {most} --height 1"] {
-      expect labeled("1", "", "{paper} --numbers")
-        == refusal("the paper is too large to write out as far as a number")
-    }
   })
 }
 
