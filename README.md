@@ -43,7 +43,7 @@ A label is never **nearer to another label's point** on its page than to its own
 | `--reach N` | 4 | The most cells across, and lines up or down, from a label to its point (0 to 100) |
 | `--gap N` | 2 | Warn of lines with fewer blank dots between them (1 to 10, where 1 never warns) |
 | `--keys` | off | Give a short key to a label that doesn't fit, and add key pages |
-| `--numbers` | off | Put a braille page number at the bottom right of each sheet |
+| `--numbers` | off | Put a braille page number at the bottom right of each sheet, on paper of up to 10,000 by 10,000 |
 
 It exits with 0 if all was written, even with warnings; 1 if the pages were written but some labels were neither placed nor keyed; 2 for a bad option or file, with no pages written; and 3 if output was lost. If the pages' reader closes its pipe, SIGPIPE ends it, which a shell shows as 141.
 
@@ -117,7 +117,7 @@ These times are for an audit of 1,600 line charts in 32,000 by 24,000 dots, with
 
 `--keys` adds about 13 ms and 3 MB, for the 1,100 labels that get one. If every label is made ten words long, so that nearly all need one, the run takes 0.3 s and 66 MB. Both were measured on a slower machine than the table.
 
-`--numbers` takes about a fifth longer. The blanks that lead up to each number are written out, so time and memory then grow with the paper, however small the drawing is. Paper with hundreds of millions of lines or cells can use up the memory, which ends the run with 102. More than 2^48 of either is refused.
+`--numbers` takes about a fifth longer. The blanks that lead up to each number are written out, so time and memory then grow with the paper, however small the drawing is. So with `--numbers`, a width or height over 10,000 is refused.
 
 A wider gap takes longer, since each narrower one is searched too. So does a long reach, if many labels' nearest spots are across a line. Memory grows with the size of one row of pages, so very large paper or a very wide drawing takes more.
 

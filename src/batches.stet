@@ -48,7 +48,10 @@ locked port Written = Progress { count, add_one }
 const batch_bytes = 256 * 1024
 
 pub fn best_size(picture: Source, settings: Settings) -> BatchSize {
-  max(batch_bytes / row_bytes(picture.width) / settings.cell_height / settings.page_height, 1)
+  rows = batch_bytes / row_bytes(picture.width) / settings.cell_height / settings.page_height
+
+  // A number's line is as wide as the paper, however narrow the drawing is.
+  max(if settings.with_numbers { min(rows, batch_bytes / settings.page_width) } else { rows }, 1)
 }
 
 // Whether the batches have each row of pages once, in order, with labels that are whole on them.

@@ -48,8 +48,8 @@ const exit_lost_output: u8 = 3
 // A smaller drawing takes less time than starting the threads would.
 const min_dots_for_threads = 2_000_000
 
-// No list has more items than this, so no page's text can have more blank lines or cells.
-const longest_list = 1 << 48
+// The blank lines and cells that lead up to a number are written out, and take memory.
+const max_numbered_side = 10_000
 
 type Failure = bad_input(Text) | lost_output(Text)
 
@@ -79,8 +79,7 @@ fn main() -> u8 {
     }
   }
 
-  // No number fits on paper that's one cell wide, so there nothing has to lead up to one.
-  if options.numbers and options.width > 1 and max(options.width, options.height) > longest_list {
+  if options.numbers and max(options.width, options.height) > max_numbered_side {
     return report_error(exit_bad_input, "the paper is too large to write out as far as a number")
   }
 
