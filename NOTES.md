@@ -1,9 +1,7 @@
 # Notes
 
 ## Open questions
-- What should a sheet get if the drawing has dots in its number's cells? The ticket fixes the number's place and the breaks, and rule 1 keeps the dots. For now that page goes without, and the report lists it. Keeping the last line free would number every sheet, but would change the breaks.
-- Should a number also be left out where the drawing only touches it? It may be hard to feel there, but it hides nothing, so for now it's written.
-- Should a label outrank a number, if the corner is its only spot? For now the number keeps the corner, and the label is keyed or listed as unplaced.
+None.
 
 ## Rules that must always hold
 1. Every dot of my drawing is in its proper position on exactly one page, and no page is larger than my paper.
@@ -27,7 +25,7 @@
 - A break cuts one line at each place where a run of dots on one side touches a run on the other. A contact longer than `--line-width` counts as one line for each such width or part of one.
 - Of two breaks that cut equally few lines, the later one is chosen.
 - Labels are placed after the breaks are chosen, in the file's order, and each on one line.
-- Of equally near spots it takes the one most centered on its point, then the highest, and then the leftmost.
+- Of equally near spots a label takes the one most centered on its point, then the highest, and then the leftmost.
 - Other labels never block the route from a point to its label, and the paper beyond the drawing is blank.
 - An unplaced label takes no space. Its reason is "across a line" only if there was a clear spot within reach when its turn came, and "nearer to another label's point" only if one of those was on its side.
 - On the last column and row of pages, a label may use the paper beyond the drawing. The paper beyond a break stays blank.
@@ -46,7 +44,7 @@
 - A blank page is still written, as one empty line if it has no number, so that the sheets form a full grid. Blank cells at the end of a line, and blank lines at the end of a page, are left out.
 - Lines end in LF in Unicode, and in CR LF in BRF.
 - A PBM file has just one picture, of at least 1 by 1. A raw one is refused if any byte follows its pixels.
-- Neither file has a checksum, so damage that leaves it well formed, such as a changed pixel or labels cut off exactly at a line end, can't be seen.
+- Neither file has a checksum, so damage that leaves it well formed, such as a changed pixel or cell, can't be seen.
 - A raw file whose size or modification time changes during a run is refused. If the report has been printed by then, the pages stop short and the exit code is 3.
 - An option that's given twice is refused.
 - The whole report is printed before the first page.

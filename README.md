@@ -11,8 +11,6 @@ The pages go to standard output ([example/bars.txt](example/bars.txt)), left to 
     the break before x=50 cuts 1 line
     warning: lines too close to feel apart from 80,19 to 82,30, starting on page 2
 
-A mesh or a cross-hatching gets no warning, however fine it is, since it's felt as a texture.
-
 ## Input
 The **drawing** is a PBM file, plain (P1) or raw (P4), or `-` for standard input. Each black pixel becomes one dot, with no scaling. All positions are in pixels, as x and y from 0,0 at the top left.
 
@@ -99,7 +97,15 @@ The number is on the paper's last line and ends in its last cell, even beyond a 
     page 3 has no number: it would cover part of the drawing
     page 2 has no number: it would run into a key's entry
 
-The third happens only where one entry fills a key page. A number that merely touches the drawing is still written.
+The third happens only where one entry fills a key page.
+
+## Limits
+- A page whose number would cover the drawing or run into an entry goes without, and is listed. That entry's end may read as a number.
+- A number that only touches the drawing is written, and isn't listed. It keeps its corner, even at a label's cost.
+- Labels may meet across a break, and read as one if the sheets are joined.
+- A label may pass through a dashed line's gap, or leave a filled area on any side.
+- A labels file that's cut exactly at a line end can't be noticed.
+- A texture, such as a mesh or a cross-hatching, gets no warning only where its lines join nearby. One with long holes, or at a shallow angle, may get some.
 
 ## Speed
 It uses all cores, or as many as `STET_CORES` says. A raw PBM file isn't held in memory. It's read a band at a time, up to three times: to count the cuts and find crowded lines, to place the labels, and to write the pages. Placing keys takes a fourth, and finding room for numbers reads one line of each row of pages. A plain file or a pipe is read whole.
@@ -117,15 +123,15 @@ These times are for an audit of 1,600 line charts in 32,000 by 24,000 dots, with
 
 `--keys` adds about 13 ms and 3 MB, for the 1,100 labels that get one. If every label is made ten words long, so that nearly all need one, the run takes 0.3 s and 66 MB. Both were measured on a slower machine than the table.
 
-`--numbers` takes about a fifth longer. The blanks that lead up to each number are written out, so time and memory then grow with the paper, however small the drawing is. So with `--numbers`, a width or height over 10,000 is refused.
+`--numbers` takes about a fifth longer. The blanks that lead up to each number are written out, so time and memory then grow with the paper, however small the drawing is. That's why a width or height over 10,000 is refused.
 
-A wider gap takes longer, since each narrower one is searched too. So does a long reach, if many labels' nearest spots are across a line. Memory grows with the size of one row of pages, so very large paper or a very wide drawing takes more.
+A wider gap takes longer, since each narrower one is searched too. So does a long reach, if many labels' nearest spots are across a line or nearer to another's point. Memory grows with the size of one row of pages, so very large paper or a very wide drawing takes more.
 
 ## What's proved
 These hold for every drawing, set of labels and choice of options, in any run that exits with 0 or 1. They're about the code that the command runs, with its vectors, bands and reused buffers. To read them, start at `emboss` in [src/main.stet](src/main.stet), and at [src/rules.stet](src/rules.stet) and [src/plans.stet](src/plans.stet).
 
 - **Dots.** Each of the drawing's dots is on exactly one page, in its proper position, up to the last column and row. A page has no other dots but those of its labels, keys and number, and is no larger than the paper.
-- **Placed labels.** A label that's read has no blank cell at either end. Each label or key is whole on the page that has its point, within reach of it and on its side of the lines. So a point in the blank inside of a bar has all of its label inside that bar. No other label's point inside the drawing and on that page is nearer to it than its own. A label covers none of the drawing, and has blank cells all around it on its own page. At the page's edge, it may be right beside a line or a label on the next sheet.
+- **Placed labels.** Each label or key is whole on the page that has its point, within reach of it and on its side of the lines. So a point in the blank inside of a bar has all of its label inside that bar. No other label's point inside the drawing and on that page is nearer to it than its own. A label covers none of the drawing, and has blank cells all around it on its own page. At the page's edge, it may be right beside a line or a label on the next sheet.
 - **Unplaced labels.** Each label is placed once, in full or as a key, or else is listed once as unplaced. It's keyed or unplaced only if its point is outside the drawing, or its page has no clear spot for all of it that's within reach, on its point's side and no nearer to another label's point. The blank paper beyond a break doesn't count as clear, and nor do the cells for a page's number or those around them. The exit code is 0 only if all were placed or keyed.
 - **Keys.** Adding them never moves, changes or loses a label that was placed in full, and there are none without `--keys`. Each key on the drawing has exactly one entry, with all of its label's words in order, and each entry's key is on the drawing. Keyed labels with the same text share a key, different texts never do, and no key is a word of any label. The report lists each keyed label with its key and page.
 - **Key pages.** Each has the heading and one or more whole entries, breaks no word, and is no larger than the paper. They come after the drawing's pages.
@@ -135,14 +141,14 @@ These hold for every drawing, set of labels and choice of options, in any run th
 - **Output.** The text that's made has every page, once and in order, with each cell in the format that was asked for. No six-dot page has a dot 7 or 8.
 
 ### Where the proofs stop
-- They start once the options, the drawing and the labels have been read.
+- They start once the options, the drawing and the labels have been read. Of the reading, it's proved that no label has a blank cell at either end.
 - For a raw file, they suppose that it doesn't change during the run. A change that keeps both its size and its modification time would go unnoticed.
 - They end at a record of the text that's written, for the pages and for the report. Each write is proved to send just the text that it records. That the whole output matches the record, with nothing repeated, left out or out of order, is only tested.
 - They take it as given that Stet's own library does what it claims, and that work on several cores has a plain loop's result.
 - They don't show that a run ends, or never crashes. Indexes and arithmetic that aren't proved safe are checked at run time.
 
 ## What's only tested
-- Reading the options and the two files, with no label left out, and refusing a damaged file.
+- Reading the options and the two files, with no label left out and only its padding dropped, and refusing a damaged file or paper that's too large to number.
 - That a label gets the nearest of the spots that it may use, with the first choice going to earlier labels, and that the right reason is given for an unplaced one.
 - That a label gets a key whenever the key has a spot and the entry fits.
 - The keys' letters and length, the order of the keys, the entries and the keyed labels in the report, the heading's cells, and that each line and key page is as full as it can be.

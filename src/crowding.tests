@@ -30,10 +30,19 @@ test "corners, crossings and filled areas aren't crowded" {
   expect search(sketch(shape), each(1, 2, 3, max_gap)).is_empty()
 }
 
-test "a mesh or a cross-hatching is a texture, and gets no warning" {
+test "a mesh or a cross-hatching whose lines join nearby gets no warning" {
   mesh = "{"######### #.#.#.#.# ".repeat(4)}#########"
   hatching = "#...#...# .#.#.#.#. ..#...#.. .#.#.#.#. ".repeat(3)
   expect search(sketch(each(mesh, hatching)), each(2, 4, max_gap)).is_empty()
+}
+
+test "a mesh with long holes gets warnings where they don't" {
+  cells = "{"#.".repeat(10)}# ".repeat(9)
+  edge = "{"#".repeat(21)} "
+  expect search(sketch("{edge}{cells}{edge}{cells}{edge}"), 2) == [
+    Region { left: 0, top: 5, right: 20, bottom: 5, first_x: 0 },
+    Region { left: 0, top: 15, right: 20, bottom: 15, first_x: 0 },
+  ]
 }
 
 test "bars on one axis are still separate further up" {
