@@ -110,7 +110,7 @@ The third happens only where one entry fills a key page.
 ## Speed
 It uses all cores, or as many as `STET_CORES` says. A raw PBM file isn't held in memory. It's read a band at a time, up to three times: to count the cuts and find crowded lines, to place the labels, and to write the pages. Placing keys takes a fourth, and finding room for numbers reads one line of each row of pages. A plain file or a pipe is read whole.
 
-These times are for an audit of 1,600 line charts in 32,000 by 24,000 dots, with 33,000 labels and about 50,000 warnings, on pages of 40 by 25. They were taken on four cores with AVX-512, with the input cached and the output discarded. Writing it to a file adds up to 10 ms, and with only AVX2 it takes about a third longer.
+These times are for an audit of 1,600 line charts in 32,000 by 24,000 dots, with 33,000 labels and about 50,000 warnings, on pages of 40 by 25. They were taken on four cores with AVX-512, with the input cached and the output discarded. Writing it to a file adds up to 10 ms, and with only AVX2 it takes about a third longer. They leave out the check of each label against the other points, which adds about 5%.
 
 | Cells | Default gap | `--gap 4` |
 |-|-|-|
@@ -121,7 +121,7 @@ These times are for an audit of 1,600 line charts in 32,000 by 24,000 dots, with
     python3 bench/audit.py tmp/audit
     python3 bench/measure.py tmp/tactile tmp/audit
 
-`--keys` adds about 13 ms and 3 MB, for the 1,100 labels that get one. If every label is made ten words long, so that nearly all need one, the run takes 0.3 s and 66 MB. Both were measured on a slower machine than the table.
+`--keys` adds about 13 ms and 3 MB, for the 1,200 labels that get one. If every label is made ten words long, so that nearly all need one, the run takes 0.3 s and 66 MB. Both were measured on a slower machine than the table.
 
 `--numbers` takes about a fifth longer. The blanks that lead up to each number are written out, so time and memory then grow with the paper, however small the drawing is. That's why a width or height over 10,000 is refused.
 
