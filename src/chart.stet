@@ -161,6 +161,8 @@ pub fn Chart.place(
     proof @shows_settled(bare, grid, rows.dots(), wanted, settled, placed, number, needed)
     for index in start..end {
       invariant @has_handled(rows.dots(), wanted, points[..index], settled, placed, unplaced)
+
+      // The grid keeps up with each label that's placed.
       invariant @shows_taken(grid, rows.dots(), wanted, settled + placed, number, needed)
 
       @place_one(

@@ -225,7 +225,6 @@ inline fn follow_cuts<digits>(
   var last = sides(bytes, at), countdown = [[u8(0); 64]; digits]
   var totals = [[u8(0); 64]; 4], unbroken = [u8(0xff); 64]
   proof loads_sides(last, rows.dots(), offset, rows.top - 1, at)
-  prove every i in 0..256 { rows_left(countdown, i) == 0 and lane(unbroken, i) }
   for done in 0..rows.bottom - rows.top {
     spec y = rows.top + done
 

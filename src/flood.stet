@@ -140,7 +140,6 @@ inline fn Windows.flood_all<size>(
   prove every i, run in runs {
     if is_safe { marks_crowded(bytes[i], rows.dots(), run, gap) }
   } by {
-    prove @is_open(i * size, size, rows.dots(), run, gap, radius)
     @marks_run(columns, marks, i * size, size, rows.dots(), run, gap, radius, area, bytes[i])
   }
 

@@ -51,8 +51,6 @@ pub fn Entry.new(take key: Key, take words: List<Word>, settings: Settings) -> E
   if max(heading.size, key.size) > settings.page_width { return none }
   var lines = List<List<u8>>(), line = copy key
   for word in words {
-    invariant has_margin(line, key, lines.size), (line.get(key.size) else 0) == 0
-
     if key.size + 1 + word.size > settings.page_width { return none }
     if line.size + 1 + word.size > settings.page_width {
       lines.push(line)

@@ -301,6 +301,12 @@ fn emboss(picture: Source, options: Options) -> Embossed {
   var laid_out = Chart.new(found.counts, settings)
   laid_out.points = Points.of(wanted, picture.width, picture.height, settings.cell_height)
   if options.numbers { laid_out.numbering = batches.number_pages(picture, laid_out) }
+
+  // Recording the numbers doesn't change what should become of them.
+  prove every contents: List<u8> {
+    if picture.holds(contents) { laid_out.is_well_numbered(picture.dots(contents)) }
+  }
+
   (in_full, left_over) =
     batches.place_labels(picture, laid_out, wanted, batches.best_size(picture, settings))
   spec without_keys = (in_full, left_over)

@@ -388,7 +388,6 @@ inline fn Page.store_narrow(self, encoding: Encoding, edit text: [u8]) -> Size {
   for k in 0..64 { line_ends[k] = encoding.line_end[k % encoding.line_end.size] }
   prove encoding.has_line_ends(line_ends, 0, vector_lines)
   store(edit text, 0, line_ends)
-  proof encoding.has_no_lines(text, @cells())
   spec var done = 0
   while waiting != 0 {
     invariant 0 <= done <= @lines.size, index == max(done - 1, 0), cell_count >= 0

@@ -147,11 +147,7 @@ inline fn row_starts(runs: [Run], top: Int, bottom: Int) -> List<Int> {
   claim every row, start in result { start == count_above(runs, top + row) }
 
   var starts = List.filled(bottom - top + 1, 0)
-  for done, run in runs {
-    invariant count_above(runs[..done], top - 1) == 0
-
-    starts[run.y - top + 1] += 1
-  }
+  for run in runs { starts[run.y - top + 1] += 1 }
 
   for row in 1..starts.size {
     invariant every other, count in starts {

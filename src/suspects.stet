@@ -198,8 +198,6 @@ inline fn Marks.mark_strip<radius, step>(edit self, rows: Band, offset: Int) -> 
   for finished in -2 * radius..rows.bottom - rows.top {
     spec place = first.moved(finished + 2 * radius)
 
-    invariant at == place.start(), above.shows(place.moved(-1)), row.shows(place)
-
     at += stride
     below = load_row<step>(proof_only(place.moved(1)), bytes, at, inside)
     add_faced<radius>(proof_only(place), proof_only(rows.top), above, row, below, edit faced)

@@ -27,7 +27,6 @@ pub proof fn Chart.is_in_rows(self, page_rows: Span, page: Int) {
 
   if 0 <= page < @page_count() {
     own = page / @columns.size
-    @numbers_pages(page % @columns.size, own)
     prove every row in 0..own { @rows[row].end <= down.start }
 
     prove every row in own + 1..@rows.size { down.end <= @rows[row].start }

@@ -70,13 +70,6 @@ spec fn next_digit(countdown: [[u8; 64]], contact: [u8; 64], period: u8, digit: 
     & (restart | ~borrows(countdown, k, countdown.size))
 }
 
-proof fn sets_digit(digit: u8, borrow: u8, contact: u8, restart: Bool, due: u8, x: Int) {
-  claim is_set((digit ^ borrow) & contact & ((if restart { u8(0xff) } else { 0 }) | ~due), x)
-    == (is_set(digit, x) != is_set(borrow, x)
-      and is_set(contact, x)
-      and (restart or not is_set(due, x)))
-}
-
 proof fn borrows_only_stop(countdown: [[u8; 64]], i: Int, count: Int, more: Int) {
   require 0 <= count <= more <= countdown.size, 0 <= i < 256
   decreases more
@@ -122,14 +115,6 @@ proof fn subtracts_one(
     (digit, borrow) = (count - 1, is_set(borrows(before, i / 4, count - 1), 2 * i))
     prove is_set(borrows(before, i / 4, count), 2 * i) == (borrow and not lane(before[digit], i))
     prove after[digit][i / 4] == next_digit(before, contact, period, digit, i / 4)
-    sets_digit(
-      before[digit][i / 4],
-      borrows(before, i / 4, digit),
-      contact[i / 4],
-      (u8(period - 1) >> digit) & 1 == 1,
-      borrows(before, i / 4, before.size),
-      2 * i,
-    )
     prove lane(after[digit], i)
       == (lane(contact, i)
         and if is_set(borrows(before, i / 4, before.size), 2 * i) {

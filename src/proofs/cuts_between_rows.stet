@@ -288,7 +288,6 @@ proof fn reaches_crossing(
 
   measures_ends(cut, 64 * word, contact)
   measures_ends(cut, 64 * word + 64, next)
-  cut.joins(0, 64 * word, 64 * word + 64, line_width)
   skips_words(cut, last_word + 2, word + 1, line_width)
   adds_word(cut, word + 1, line_width)
 }

@@ -178,7 +178,6 @@ proof fn Probe.touches(self, dots: u64, joined: u64, last: u64, row: Int, last_r
   leftward = dots & ~(dots +% first)
   second = first | ((first >> 1) & dots)
   third = second | ((second >> 2) & dots & (dots >> 1))
-  @steps(dots, row, 0, 0, row)
   prove every i in @start..@start + @width {
     if is_on(first, i) { @joined.has(@dot(i, row)) }
   } by {
