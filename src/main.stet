@@ -21,7 +21,7 @@ import ./report
 import ./source { Source }
 import ./survey
 
-type CellDots = Int where it == 6 or it == 8, "has to be 6 or 8"
+pub type CellDots = Int where it == 6 or it == 8, "has to be 6 or 8"
 
 // Repacks a PBM drawing, or - for standard input, into pages of braille cells for an embosser.
 data Options {

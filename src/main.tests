@@ -1,26 +1,13 @@
 // These tests run the real main on a simulated machine.
 import server/scenarios { CommandResult, run_command, write_file }
-import ./cuts { Counts }
-import ./drawing { Drawing }
-import ./plain
-import ./sketches { Label, random_labels, raw_file, strokes, wordy_labels }
+import ./command/helpers {
+  labeled, level_lines, nearer_to_another, on_large_paper, one_page, printed, refusal, report_lines,
+  run_of_dots, solid_row, two_boxes,
+}
+import ./sketches { raw_file, strokes }
 
-const one_page = "1 page, 1 across and 1 down\n"
-
-fn with_tool(scene: fn()) {
+pub fn with_tool(scene: fn()) {
   scenarios.run(main, autostart: false, files: [("box.pbm", "P1 4 4 1111 1001 1001 1111")], scene)
-}
-
-fn on_large_paper(arguments: Str, input: Str = "") -> CommandResult {
-  run_command("--width 40 --height 25 {arguments}", input: input)
-}
-
-fn printed(cells: Str) -> CommandResult {
-  CommandResult { stdout: "{cells}\u{c}", stderr: one_page }
-}
-
-fn refusal(message: Str) -> CommandResult {
-  CommandResult { exit_code: 2, stderr: "tactile: {message}\n" }
 }
 
 test "each size of cell, and each format" with scenarios {
@@ -95,14 +82,6 @@ test "unplaced labels are listed, and the pages are still written" with scenario
         """,
     }
   })
-}
-
-// Runs on a drawing in which each word is a row. Blank cells come back as _, so that they show.
-fn labeled(rows: Str, wanted: Str, options: Str) -> CommandResult {
-  write_file("chart.pbm", "P1 {rows.find_or_end(' ')} {rows.words().count()} {rows}")
-  write_file("labels", wanted)
-  result = run_command("chart.pbm --labels labels {options}")
-  CommandResult { ..result, stdout: result.stdout.replace("\u{2800}", "_") }
 }
 
 fn printed_without(label: Str, cells: Str) -> CommandResult {
@@ -182,14 +161,6 @@ test "neither other labels nor the paper beyond the drawing block a route" with 
   })
 }
 
-const nearer_to_another = "all the clear space on its side is nearer to another label's point"
-
-// Three level lines, each on a line of cells of its own.
-fn level_lines(width: Int) -> Text {
-  blank = run_of_dots(width, 0, 0)
-  "{blank}{run_of_dots(width, 0, 20)}{blank}".repeat(3)
-}
-
 test "a label that's pushed aside doesn't go to the end of another line" with scenarios {
   with_tool(() => {
     (rows, line) = (level_lines(30) + run_of_dots(30, 0, 0).repeat(12), "⠒".repeat(10))
@@ -236,18 +207,6 @@ test "a tie is allowed, and a point on another page or outside the drawing doesn
     outside = labeled("00000", "0 0 ⠁\n0 0 ⠃\n{each("5 0", "4 1")} ⠉\n", "--width 3 --height 1")
     expect outside.stdout == "⠁_⠃\n\u{c}"
   })
-}
-
-// The rows of two boxes that stand side by side, without their top edge.
-fn two_boxes(width: Int, inner_height: Int) -> Text {
-  blanks = "0".repeat(width / 2 - 2)
-  "1{blanks}10{blanks}1 ".repeat(inner_height) + solid_row(width)
-}
-
-fn solid_row(width: Int) -> Text { "{"1".repeat(width)} " }
-
-fn report_lines(result: CommandResult) -> List<Text> {
-  result.stderr.lines().map(line => line.replace("\u{2800}", "_"))
 }
 
 test "a label that doesn't fit gets a key, but only if keys are asked for" with scenarios {
@@ -397,10 +356,6 @@ test "each page's number ends in the paper's last cell" with scenarios {
     expect result.stdout == "\n⠤⠤⠒⠒⠒⠉⠉⠉\n\n\n______⠼⠁\n\u{c}⠤⠤⠤⠒⠒⠒⠉⠉\n\n\n\n______⠼⠃\n\u{c}"
     expect result.stderr == labeled(rows.join(""), "", "--width 8 --height 5").stderr
   })
-}
-
-fn run_of_dots(width: Int, start: Int, size: Int) -> Text {
-  "{"0".repeat(start)}{"1".repeat(size)}{"0".repeat(width - start - size)} "
 }
 
 test "a number is in that corner even beyond a break, and on a blank page" with scenarios {
@@ -695,146 +650,4 @@ test "whatever fails, a run that exits with 0 or 1 has written everything" with 
       }
     })
   })
-}
-
-type Side = Int where 1 <= it <= 40
-type Small = Int where 1 <= it <= 10
-
-data Request {
-  width: Small,
-  height: Small,
-  dots: CellDots,
-  min_fill: Percent,
-  line_width: Small,
-  reach: Reach,
-  gap: Small,
-  with_numbers: Bool,
-}
-
-// Works out all that the command should write, from the plain versions.
-fn Request.expected(self, picture: Drawing, wanted: [Label], with_keys: Bool) -> CommandResult {
-  cell_height = @dots / 2
-  counts = Counts {
-    columns: List.filled_by(
-      picture.width.ceil_div(2),
-      at => plain.lines_cut(picture, :x, 2 * at, @line_width),
-    ),
-    lines: List.filled_by(
-      picture.height.ceil_div(cell_height),
-      at => plain.lines_cut(picture, :y, cell_height * at, @line_width),
-    ),
-  }
-
-  settings = chart.Settings {
-    page_width: @width,
-    page_height: @height,
-    cell_height,
-    min_fill: @min_fill,
-    reach: @reach,
-    with_numbers: @with_numbers,
-  }
-
-  plain.Embossed { text: pages, unplaced, keyed, key_page_count, numbering } =
-    plain.emboss(picture, Chart.new(counts, settings), wanted, :unicode, with_keys)
-  lefts = plain.page_starts(counts.columns, @width, @min_fill)
-  tops = plain.page_starts(counts.lines, @height, @min_fill)
-  var stderr = "{(lefts.size * tops.size).with_noun("page", "pages")}, {lefts.size} across and {tops.size} down"
-  stderr.add(match key_page_count {
-    0 => "\n"
-    1 => ", and 1 key page\n"
-    else => ", and {key_page_count} key pages\n"
-  })
-
-  for at in lefts[1..] {
-    cut = counts.columns[at].with_noun("line", "lines")
-    stderr.add("the break before x={2 * at} cuts {cut}\n")
-  }
-
-  for at in tops[1..] {
-    cut = counts.lines[at].with_noun("line", "lines")
-    stderr.add("the break before y={cell_height * at} cuts {cut}\n")
-  }
-
-  for region in plain.find_crowded(picture, @gap) {
-    row = tops.count(at => cell_height * at <= region.top) - 1
-    number = row * lefts.size + lefts.count(at => 2 * at <= region.first_x)
-    stderr.add("warning: lines too close to feel apart from {region.left},{region.top}")
-    stderr.add(" to {region.right},{region.bottom}, starting on page {number}\n")
-  }
-
-  for entry in keyed {
-    label = wanted[entry.label].trimmed()
-    key = Label { ..label, cells: entry.key }
-    stderr.add("keyed label {label.text()} (line {label.line_number}")
-    stderr.add(", at {label.x},{label.y}): {key.text()} on page {entry.page + 1}\n")
-  }
-
-  for entry in unplaced {
-    label = wanted[entry.label].trimmed()
-    stderr.add("unplaced label {label.text()} (line {label.line_number}")
-    stderr.add(", at {label.x},{label.y}): {entry.reason.message}\n")
-  }
-
-  for index, outcome in numbering {
-    if outcome is :left_out(reason) {
-      stderr.add("page {index + 1} has no number: {reason.message}\n")
-    }
-  }
-
-  CommandResult {
-    exit_code: if unplaced.is_empty() { 0 } else { 1 },
-    stdout: pages.utf8_lossy(),
-    stderr,
-  }
-}
-
-fn expect_plain_result(request: Request, picture: Drawing, wanted: [Label], with_keys: Bool) {
-  with_tool(() => {
-    write_file("raw.pbm", raw_file(picture))
-    write_file("labels", wanted.map(label => label.line()).join(""))
-    paper = "--width {request.width} --height {request.height} --dots {request.dots}"
-    cutting = "--min-fill {request.min_fill} --line-width {request.line_width}"
-    spacing = "--reach {request.reach} --gap {request.gap}"
-    keys = if with_keys { "--keys" } else { "" }
-    numbers = if request.with_numbers { "--numbers" } else { "" }
-    expect run_command("raw.pbm --labels labels {paper} {cutting} {spacing} {keys} {numbers}")
-      == request.expected(picture, wanted, with_keys)
-  })
-}
-
-test "all that's written for a raw file matches the plain versions" (
-  width: Side,
-  height: Side,
-  request: Request,
-  seed: u32,
-) with scenarios {
-  (picture, wanted) = (strokes(width, height, seed), random_labels(width, height, seed))
-  expect_plain_result(request, picture, wanted, with_keys: false)
-}
-
-test "all that's written with keys matches the plain versions" (
-  width: Side,
-  height: Side,
-  request: Request,
-  seed: u32,
-) with scenarios {
-  (picture, wanted) = (strokes(width, height, seed), wordy_labels(width, height, seed))
-  expect_plain_result(request, picture, wanted, with_keys: true)
-}
-
-// Generated paper is often too small for any entry.
-test "it matches too where there are several key pages" with scenarios {
-  request = Request {
-    width: 10,
-    height: 6,
-    dots: 6,
-    min_fill: 75,
-    line_width: 4,
-    reach: 2,
-    gap: 1,
-    with_numbers: each(false, true),
-  }
-
-  seed = u32(each(0..30))
-  expect_plain_result(request, strokes(40, 40, seed), wordy_labels(40, 40, seed), with_keys: true)
 }
