@@ -3,10 +3,6 @@ import server/scenarios { CommandResult }
 import ../main { with_tool }
 import ./helpers { labeled, printed, refusal, report_lines, run_of_dots, solid_row, two_boxes }
 
-fn too_large() -> CommandResult {
-  refusal("the paper is too large to write out as far as a number")
-}
-
 test "each page's number ends in the paper's last cell" with scenarios {
   with_tool(() => {
     rows = [(28, 4), (22, 6), (16, 6), (10, 6), (4, 6), (0, 4)].map(
@@ -125,32 +121,32 @@ test "a label whose only spot is the number's is keyed, or else listed" with sce
   })
 }
 
-test "paper of any size is written out up to its number, or is refused if a side is over 10,000"
-    with scenarios {
+const allowed_sides: List<Int> = [1, 2, 40, 2000, 3000, 10_000]
+
+test "paper of up to 10,000 by 10,000 is written out as far as its number" with scenarios {
   with_tool(() => {
-    sides = [1, 2, 2000, 3000, 10_000, 10_001, 1 << 20, 1 << 31, 1 << 48, Int.max_value()]
-    (width, height) = (each(sides), each(sides))
-    result = labeled("0", "", "--width {width} --height {height} --numbers")
-    if width > 10_000 or height > 10_000 {
-      expect result == too_large()
-    } else if width == 1 {
-      expect result.exit_code == 0 and result.stdout == "\n\u{c}"
+    (width, height) = (each(allowed_sides), each(allowed_sides))
+    options = "--width {width} --height {height} --numbers"
+    blank = labeled("0", "", options)
+    if width == 1 {
+      expect blank.exit_code == 0 and blank.stdout == "\n\u{c}"
     } else {
-      expect result == printed("{"\n".repeat(height - 1)}{"_".repeat(width - 2)}⠼⠁\n")
+      to_number = "{"\n".repeat(height - 1)}{"_".repeat(width - 2)}⠼⠁\n"
+      expect blank == printed(to_number)
+      if height > 1 { expect labeled("1", "", options) == printed("⠁{to_number}") }
     }
   })
 }
 
-test "large paper is written out from the drawing to the number" with scenarios {
+test "any larger paper is refused with numbers, and doesn't use up the memory" with scenarios {
   with_tool(() => {
-    expect labeled("1", "", "--width 3000 --height 2000 --numbers")
-      == printed("⠁{"\n".repeat(1999)}{"_".repeat(2998)}⠼⠁\n")
-  })
-}
-
-test "huge paper is refused with numbers, and doesn't use up the memory" with scenarios {
-  with_tool(() => {
-    expect labeled("0000 1111 0000", "", "--width 40 --height 100000000000 --numbers")
-      == too_large()
+    huge_sides: List<Int> = [10_001, 1 << 20, 1 << 31, 100_000_000_000, 1 << 48, Int.max_value()]
+    (huge, other) = (each(huge_sides), each(allowed_sides + huge_sides))
+    for (width, height) in [(huge, other), (other, huge)] {
+      for rows in ["0", "0000 1111 0000"] {
+        expect labeled(rows, "", "--width {width} --height {height} --numbers")
+          == refusal("the paper is too large to write out as far as a number")
+      }
+    }
   })
 }
