@@ -1,12 +1,12 @@
 import system { FakeStdout }
 import ./drawing { Drawing }
 import ./plain
-import ./sketches { count_cuts, parse_labels, random_labels, strokes }
+import ./sketches { ShortPage, count_cuts, on_paper, parse_labels, random_labels, strokes }
 
 test "batches that share buffers are written whole and in order, however the cores take turns"
     with Stdout, Console = FakeStdout.new() {
   picture = strokes(20, 60, 1)
-  settings = Settings { page_width: 6, page_height: 1, cell_height: 3, min_fill: 75, reach: 1 }
+  settings = on_paper(6, 1, reach: 1)
   laid_out = Chart.new(count_cuts(picture, 3, 4), settings)
   (held, wanted) = (Source.of(picture), Labels.new())
   expected = plain.emboss(picture, laid_out, [], :unicode).text + concat(["ending"])
@@ -24,14 +24,7 @@ test "batches that share buffers are written whole and in order, however the cor
 test "the blanks before the numbers don't swell a batch of a narrow drawing" {
   (page_width, page_height) = (each(40, 1000, 10_000), each(1, 25, 10_000))
   picture = Drawing.blank(8, 3000)
-  settings = Settings {
-    page_width,
-    page_height,
-    cell_height: 3,
-    min_fill: 75,
-    reach: 1,
-    with_numbers: true,
-  }
+  settings = on_paper(page_width, page_height, reach: 1, with_numbers: true)
 
   var laid_out = Chart.new(count_cuts(picture, 3, 4), settings)
   (held, wanted) = (Source.of(picture), Labels.new())
@@ -40,15 +33,13 @@ test "the blanks before the numbers don't swell a batch of a narrow drawing" {
   expect planned[0].text(held, laid_out, wanted, :unicode).size <= 4 * batch_bytes
 }
 
-type ShortPage = Int where 1 <= it <= 16
-
 test "labels that are placed in two rounds go where they would in one" (
   page_width: ShortPage,
   page_height: ShortPage,
   seed: u32,
 ) {
   picture = strokes(30, 40, seed)
-  settings = Settings { page_width, page_height, cell_height: 3, min_fill: 75, reach: 3 }
+  settings = on_paper(page_width, page_height, reach: 3)
   (held, laid_out) = (Source.of(picture), Chart.new(count_cuts(picture, 3, 4), settings))
   inside = random_labels(29, 39, seed)
   wanted = parse_labels(inside)

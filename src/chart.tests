@@ -1,22 +1,17 @@
 import ./batches
 import ./drawing { Drawing }
 import ./plain
-import ./sketches { Label, count_cuts, parse_labels, random_labels, scatter, sketch, strokes }
+import ./sketches {
+  Label, ShortPage, count_cuts, on_paper, parse_labels, random_labels, scatter, sketch, strokes,
+}
 import ./source { Source }
 
 type Side = Int where 1 <= it <= 60
-type ShortPage = Int where 1 <= it <= 16
 
 data Paper { width: ShortPage, height: ShortPage, cell_height: CellHeight, min_fill: Percent }
 
-fn Paper.settings(self) -> Settings {
-  Settings {
-    page_width: @width,
-    page_height: @height,
-    cell_height: @cell_height,
-    min_fill: @min_fill,
-    reach: 3,
-  }
+fn Paper.settings(self, with_numbers: Bool = false) -> Settings {
+  on_paper(@width, @height, @cell_height, @min_fill, reach: 3, with_numbers: with_numbers)
 }
 
 data Embossed { laid_out: Chart, placed: List<Placed>, unplaced: List<Unplaced>, text: List<u8> }
@@ -66,14 +61,24 @@ fn embossed_dots(embossed: Embossed, paper: Paper) -> List<(Int, Int)> {
 }
 
 fn drawn_dots(picture: Drawing) -> List<(Int, Int)> {
-  var dots = List<(Int, Int)>()
-  for y in 0..picture.height {
-    for x in 0..picture.width {
-      if picture.has_dot(x, y) { dots.push((y, x)) }
-    }
-  }
+  plain.all_dots(picture).map(((x, y)) => (y, x))
+}
 
-  dots
+// Finds a dot's page by counting the breaks before it.
+fn page_at(laid_out: Chart, paper: Paper, x: Int, y: Int) -> Int {
+  across = laid_out.columns[1..].count(span => span.start * 2 <= x)
+  down = laid_out.rows[1..].count(span => span.start * paper.cell_height <= y)
+  down * laid_out.columns.size + across
+}
+
+fn expect_plain_pages(picture: Drawing, settings: Settings, seed: u32) {
+  wanted = random_labels(picture.width, picture.height, seed)
+  for encoding in Encoding.all {
+    if encoding is :brf and settings.cell_height == 4 { continue }
+    Embossed { laid_out, text, unplaced, .. } = emboss(picture, wanted, settings, encoding)
+    expected = plain.emboss(picture, laid_out, wanted, encoding)
+    expect (text, unplaced) == (expected.text, expected.unplaced)
+  }
 }
 
 test "every dot is embossed once, in its place" (
@@ -125,28 +130,11 @@ test "a placed label is whole, on its point's page, and clear of all else there"
   expect embossed_dots(embossed, paper) == expected.sorted()
 }
 
-// Finds a dot's page by counting the breaks before it.
-fn page_at(laid_out: Chart, paper: Paper, x: Int, y: Int) -> Int {
-  across = laid_out.columns[1..].count(span => span.start * 2 <= x)
-  down = laid_out.rows[1..].count(span => span.start * paper.cell_height <= y)
-  down * laid_out.columns.size + across
-}
-
 test "the spaces inside a label aren't clear space" {
-  settings = Settings { page_width: 5, page_height: 1, cell_height: 3, min_fill: 1, reach: 5 }
+  settings = on_paper(5, 1, min_fill: 1, reach: 5)
   spaced = Label { line_number: 1, x: 4, y: 0, cells: [1, 0, 0, 0, 1] }
   embossed = emboss(Drawing.blank(10, 3), [spaced, Label { ..spaced, cells: [1] }], settings)
   expect embossed.unplaced == [Unplaced { label: 1, reason: :no_room }]
-}
-
-fn expect_plain_pages(picture: Drawing, settings: Settings, seed: u32) {
-  wanted = random_labels(picture.width, picture.height, seed)
-  for encoding in Encoding.all {
-    if encoding is :brf and settings.cell_height == 4 { continue }
-    Embossed { laid_out, text, unplaced, .. } = emboss(picture, wanted, settings, encoding)
-    expected = plain.emboss(picture, laid_out, wanted, encoding)
-    expect (text, unplaced) == (expected.text, expected.unplaced)
-  }
 }
 
 test "the pages match the plain version's" (width: Side, height: Side, paper: Paper, seed: u32) {
@@ -155,13 +143,13 @@ test "the pages match the plain version's" (width: Side, height: Side, paper: Pa
 
 test "they match on wide paper, and where a row of pages is packed in several parts" {
   (page_width, cell_height) = (each(40, 42, 43, 65, 300, Int.max_value()), each(3, 4))
-  settings = Settings { page_width, page_height: 3, cell_height, min_fill: 90, reach: 9 }
+  settings = on_paper(page_width, 3, cell_height: cell_height, min_fill: 90, reach: 9)
   expect_plain_pages(strokes(each(2047, 2301), 14, 1), settings, 1)
 }
 
 test "they match on tall paper, and after as many blank lines as fit in a vector" {
   page_height = each(31, 32, 33, 70)
-  settings = Settings { page_width: 4, page_height, cell_height: 3, min_fill: 100, reach: 0 }
+  settings = on_paper(4, page_height, min_fill: 100, reach: 0)
   var picture = Drawing.blank(17, 3 * page_height)
   picture.raise(16, 3 * page_height - 1)
   expect_plain_pages(picture, settings, u32(each(0..3)))
@@ -175,7 +163,7 @@ test "a number hides none of the drawing's dots, and shares no cell with them" (
 ) {
   picture = scatter(width, height, seed)
   bare = emboss(picture, [], paper.settings()).text.utf8_lossy()
-  numbered = emboss(picture, [], Settings { ..paper.settings(), with_numbers: true })
+  numbered = emboss(picture, [], paper.settings(with_numbers: true))
   pages = numbered.text.split(0x0c).map(output => output.utf8_lossy())
   for index, output in bare.split('\u{c}').list() {
     lines = pages[index].lines().map(line => line.char_list())
@@ -196,7 +184,7 @@ test "numbered pages match the plain version's, with their labels" (
   paper: Paper,
   seed: u32,
 ) {
-  settings = Settings { ..paper.settings(), with_numbers: true }
+  settings = paper.settings(with_numbers: true)
   expect_plain_pages(strokes(width, height, seed), settings, seed)
 }
 
@@ -208,41 +196,20 @@ test "they match where the drawing costs most pages their numbers" {
     for x in [15, 28] { picture.raise(x, y) }
   }
 
-  settings = Settings {
-    page_width: 8,
-    page_height,
-    cell_height: 3,
-    min_fill: 100,
-    reach: 3,
-    with_numbers: true,
-  }
+  settings = on_paper(8, page_height, min_fill: 100, reach: 3, with_numbers: true)
 
   expect_plain_pages(picture, settings, seed)
 }
 
 test "they match on numbered paper that's wide or tall" {
   (page_width, page_height) = (each(42, 43, 300), each(1, 32, 33))
-  settings = Settings {
-    page_width,
-    page_height,
-    cell_height: 3,
-    min_fill: 90,
-    reach: 9,
-    with_numbers: true,
-  }
+  settings = on_paper(page_width, page_height, min_fill: 90, reach: 9, with_numbers: true)
 
   expect_plain_pages(strokes(2301, 8, 1), settings, 1)
 }
 
 test "a label keeps a cell away from a number that's just beyond its break" {
-  settings = Settings {
-    page_width: 6,
-    page_height: 1,
-    cell_height: 3,
-    min_fill: 50,
-    reach: 2,
-    with_numbers: true,
-  }
+  settings = on_paper(6, 1, min_fill: 50, reach: 2, with_numbers: true)
 
   wanted = [Label { line_number: 1, x: 7, y: 0, cells: [5] }]
   embossed = emboss(sketch("........######"), wanted, settings, :brf)

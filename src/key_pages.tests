@@ -1,7 +1,7 @@
-import ./sketches { cells_of }
+import ./sketches { cells_of, on_paper }
 
-fn paper(page_width: Int, page_height: Int) -> Settings {
-  Settings { page_width, page_height, cell_height: 3, min_fill: 75, reach: 4 }
+fn numbered(page_width: Int, page_height: Int) -> Settings {
+  on_paper(page_width, page_height, with_numbers: true)
 }
 
 // The first word is the key.
@@ -17,32 +17,28 @@ fn in_brf(texts: [Str], settings: Settings, first: Size = 0) -> Text {
 
 test "each line takes as many whole words as fit, and later ones start under the first word" {
   text = "⠅⠁⠁ ⠁⠃ ⠉ ⠙⠑⠋"
-  expect in_brf([text], paper(12, 9)) == ",KEY|KAA AB C DEF|\u{c}"
-  expect in_brf([text], paper(each(8, 11), 9)) == ",KEY|KAA AB C|    DEF|\u{c}"
-  expect in_brf([text], paper(7, 9)) == ",KEY|KAA AB|    C|    DEF|\u{c}"
-  expect in_brf([text], paper(Int.max_value(), Int.max_value())) == ",KEY|KAA AB C DEF|\u{c}"
+  expect in_brf([text], on_paper(12, 9)) == ",KEY|KAA AB C DEF|\u{c}"
+  expect in_brf([text], on_paper(each(8, 11), 9)) == ",KEY|KAA AB C|    DEF|\u{c}"
+  expect in_brf([text], on_paper(7, 9)) == ",KEY|KAA AB|    C|    DEF|\u{c}"
+  expect in_brf([text], on_paper(Int.max_value(), Int.max_value())) == ",KEY|KAA AB C DEF|\u{c}"
 }
 
 test "an entry is too long if a word is too wide, or it leaves no line for the heading" {
   text = "⠅⠁ ⠁⠃ ⠙⠑⠋"
-  expect entry_of(text, paper(6, 3)) is not none
-  expect entry_of(text, paper(5, 9)) is none
-  expect entry_of(text, paper(6, 2)) is none
-  expect entry_of(text, paper(40, 1)) is none
+  expect entry_of(text, on_paper(6, 3)) is not none
+  expect entry_of(text, on_paper(5, 9)) is none
+  expect entry_of(text, on_paper(6, 2)) is none
+  expect entry_of(text, on_paper(40, 1)) is none
 }
 
 test "an entry is never split, and each page has the heading" {
   texts = ["⠅⠁ ⠁", "⠅⠃ ⠃ ⠉", "⠅⠉ ⠙"]
-  expect in_brf(texts, paper(4, 5)) == ",KEY|KA A|KB B|   C|KC D|\u{c}"
-  expect in_brf(texts, paper(4, 4)) == ",KEY|KA A|KB B|   C|\u{c},KEY|KC D|\u{c}"
-  expect in_brf(texts, paper(4, 3)) == ",KEY|KA A|\u{c},KEY|KB B|   C|\u{c},KEY|KC D|\u{c}"
+  expect in_brf(texts, on_paper(4, 5)) == ",KEY|KA A|KB B|   C|KC D|\u{c}"
+  expect in_brf(texts, on_paper(4, 4)) == ",KEY|KA A|KB B|   C|\u{c},KEY|KC D|\u{c}"
+  expect in_brf(texts, on_paper(4, 3)) == ",KEY|KA A|\u{c},KEY|KB B|   C|\u{c},KEY|KC D|\u{c}"
 }
 
-test "with no entries there are no pages" { expect in_brf([], paper(40, 25)) == "" }
-
-fn numbered(page_width: Int, page_height: Int) -> Settings {
-  Settings { ..paper(page_width, page_height), with_numbers: true }
-}
+test "with no entries there are no pages" { expect in_brf([], on_paper(40, 25)) == "" }
 
 test "an entry shares the last line with the number only if a blank cell is left between them" {
   texts = ["⠅⠁ ⠁", "⠅⠃ ⠃"]

@@ -1,11 +1,11 @@
 import ./drawing { Drawing }
-import ./sketches { count_cuts }
+import ./sketches { count_cuts, on_paper }
 
 // Plans a blank drawing that fills two pages of 8 by 3, side by side. Returns a line for each label
 // that's keyed, and then for each that's unplaced.
 fn outcomes(file: Str) -> List<Text> {
   picture = Drawing.blank(32, 9)
-  settings = Settings { page_width: 8, page_height: 3, cell_height: 3, min_fill: 100, reach: 0 }
+  settings = on_paper(8, 3, min_fill: 100, reach: 0)
   (held, laid_out) = (Source.of(picture), Chart.new(count_cuts(picture, 3, 4), settings))
   var wanted = Labels.new()
   _ = wanted.add_lines(file, 0, true)

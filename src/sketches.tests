@@ -1,13 +1,29 @@
-// Drawings and labels for the other tests to use.
+// Drawings, labels and paper for the other tests to use.
 import random
-import ./breaks { Span }
+import ./breaks { PageLength, Percent, Span }
 import ./cells { CellHeight }
+import ./chart { Settings }
 import ./cuts { Counts, LineWidth }
 import ./drawing { Drawing }
 import ./labels { Labels }
 import ./page { Grid }
+import ./placement { Reach }
 import ./source { Source }
 import ./survey { BandHeight }
+
+pub type ShortPage = Int where 1 <= it <= 16
+
+// The defaults are the command's.
+pub fn on_paper(
+  page_width: PageLength,
+  page_height: PageLength,
+  cell_height: CellHeight = 3,
+  min_fill: Percent = 75,
+  reach: Reach = 4,
+  with_numbers: Bool = false,
+) -> Settings {
+  Settings { page_width, page_height, cell_height, min_fill, reach, with_numbers }
+}
 
 // Each word is a row, in which # is a dot.
 pub fn sketch(text: Str) -> Drawing {

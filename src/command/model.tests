@@ -7,7 +7,7 @@ import ../drawing { Drawing }
 import ../main { CellDots, with_tool }
 import ../placement { Reach }
 import ../plain
-import ../sketches { Label, random_labels, raw_file, strokes, wordy_labels }
+import ../sketches { Label, on_paper, random_labels, raw_file, strokes, wordy_labels }
 
 type Side = Int where 1 <= it <= 40
 type Small = Int where 1 <= it <= 10
@@ -37,14 +37,14 @@ fn Request.expected(self, picture: Drawing, wanted: [Label], with_keys: Bool) ->
     ),
   }
 
-  settings = chart.Settings {
-    page_width: @width,
-    page_height: @height,
-    cell_height,
+  settings = on_paper(
+    @width,
+    @height,
+    cell_height: cell_height,
     min_fill: @min_fill,
     reach: @reach,
     with_numbers: @with_numbers,
-  }
+  )
 
   plain.Embossed { text: pages, unplaced, keyed, key_page_count, numbering } =
     plain.emboss(picture, Chart.new(counts, settings), wanted, :unicode, with_keys)
