@@ -4,13 +4,14 @@
 The checksums are of all that the program wrote before it was tuned, when it worked a dot at a time.
 The labels among that, and with --gap=4 the warnings, are from separate models that did the same.
 """
-import importlib.util
 import os
 import pathlib
 import random
 import signal
 import subprocess
 import zlib
+
+from support import COMMAND, make_audit
 
 CHECKSUMS = {
     "--dots=6": 0x51AD6801,
@@ -21,15 +22,8 @@ CHECKSUMS = {
     "--format=brf --gap=4": 0x5AA764E3,
 }
 
-source = pathlib.Path(__file__).resolve().parent.parent / "bench" / "audit.py"
-spec = importlib.util.spec_from_file_location("load", source)
-load = importlib.util.module_from_spec(spec)
-spec.loader.exec_module(load)
-
-rng = random.Random(2)
-charts = [load.draw_chart(rng) for _ in range(60)]
-load.write_audit("audit", 40, 40, lambda: rng.choice(charts), rng)
-command = [os.environ["PROGRAM"], "--labels=audit.labels", "--width=40", "--height=25"]
+make_audit(random.Random(2))
+command = [*COMMAND, "--labels=audit.labels"]
 
 
 def checksum(drawing, options, cores, **stdin):

@@ -3,30 +3,14 @@
 
 Half of the labels are made wider than the paper, so that the keys need four letters.
 """
-import importlib.util
 import itertools
-import os
 import pathlib
 import random
 import re
-import subprocess
 
-WIDTH, HEIGHT = 40, 25
-BLANK = "\u2800"
+from support import BLANK, HEIGHT, WIDTH, emboss_audit, make_audit
+
 LETTERS = "⠁⠃⠉⠙⠑⠋⠛⠓⠊⠚⠅⠇⠍⠝⠕⠏⠟⠗⠎⠞⠥⠧⠺⠭⠽⠵"
-
-source = pathlib.Path(__file__).resolve().parent.parent / "bench" / "audit.py"
-spec = importlib.util.spec_from_file_location("load", source)
-load = importlib.util.module_from_spec(spec)
-spec.loader.exec_module(load)
-
-
-def emboss(*options):
-    command = [os.environ["PROGRAM"], "audit.pbm", "--labels=audit.labels", *options]
-    command += [f"--width={WIDTH}", f"--height={HEIGHT}"]
-    done = subprocess.run(command, capture_output=True, timeout=60)
-    assert done.returncode == 1, "some keys have no room"
-    return done.stdout.decode().split("\f")[:-1], done.stderr.decode()
 
 
 def words(cells):
@@ -54,15 +38,15 @@ def listed(kind, report):
 
 
 rng = random.Random(3)
-charts = [load.draw_chart(rng) for _ in range(60)]
-load.write_audit("audit", 40, 40, lambda: rng.choice(charts), rng)
+make_audit(rng)
 labels = pathlib.Path("audit.labels").read_text(encoding="utf-8").splitlines()
 labels[::2] = [label + " ⠅⠁⠁⠃ ⠺⠕⠗⠙⠎" * rng.randint(4, 9) for label in labels[::2]]
 pathlib.Path("audit.labels").write_text("\n".join(labels) + "\n", encoding="utf-8")
 texts = [words(label)[2:] for label in labels]
 
-old_pages, old_report = emboss()
-pages, report = emboss("--keys")
+# Some labels have no room, even as keys.
+old_pages, old_report = emboss_audit("--labels=audit.labels", exit_code=1)
+pages, report = emboss_audit("--labels=audit.labels", "--keys", exit_code=1)
 keyed = [(number, *outcome.split(" on page ")) for number, outcome in listed("keyed", report)]
 
 # The breaks and the warnings stay, and each label that was unplaced is keyed or still listed.

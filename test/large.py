@@ -3,19 +3,17 @@
 
 The pages are put back together by the reported breaks alone, and compared with the drawing.
 """
-import os
 import random
 import re
 import subprocess
 
-PAGE_WIDTH, PAGE_HEIGHT = 40, 25
+from support import BLANK, COMMAND, HEIGHT, WIDTH
+
 DOT_NUMBERS = [(1, 4), (2, 5), (3, 6), (7, 8)]
-BLANK = "\u2800"
 
 
 def emboss(width, rows, dots):
-    command = [os.environ["PROGRAM"], "-", f"--dots={dots}"]
-    command += [f"--width={PAGE_WIDTH}", f"--height={PAGE_HEIGHT}"]
+    command = [*COMMAND, "-", f"--dots={dots}"]
     pbm = f"P4 {width} {len(rows)}\n".encode() + b"".join(rows)
     done = subprocess.run(command, input=pbm, capture_output=True, check=True, timeout=60)
     return done.stdout.decode(), done.stderr.decode()
@@ -28,7 +26,7 @@ def spans(report, axis, length, cell_length):
 
 
 def join_pages(output, widths, heights):
-    assert max(widths) <= PAGE_WIDTH and max(heights) <= PAGE_HEIGHT
+    assert max(widths) <= WIDTH and max(heights) <= HEIGHT
     pages = iter(output.split("\f"))
     for height in heights:
         band = [""] * height
