@@ -13,6 +13,20 @@ test "bad input is refused before anything is written" with scenarios {
   })
 }
 
+test "a plain file that's cut short is refused" with scenarios {
+  with_tool(() => {
+    write_file("chart.pbm", "P1\n4 3\n1111\n1001\n11")
+    expect on_large_paper("chart.pbm")
+      == refusal("chart.pbm: there are fewer pixels than the header says")
+  })
+}
+
+test "a raw file's header may have a comment on a line of its own" with scenarios {
+  with_tool(() => {
+    expect on_large_paper("-", "P4\n# two rows\n4 2\nao") == printed("⠘⠃\n")
+  })
+}
+
 test "a raw file gives the same pages by name and on standard input" with scenarios {
   with_tool(() => {
     for comment in ["", "#{"x".repeat(4087)}\n", "#{"x".repeat(5000)}\n"] {
@@ -84,6 +98,8 @@ test "a bad file of labels is refused" with scenarios {
     write_file("labels", "0 0 ⠁\n0 0 ⣿\n")
     expect on_large_paper("box.pbm --labels labels")
       == refusal("labels:2: the label uses dot 7 or 8, which needs --dots 8")
+    expect labeled("00000000 ".repeat(3), "2 1 ⠼⠁\n6 1 ⡁\n", "--width 40 --height 25")
+      == refusal("labels:2: the label uses dot 7 or 8, which needs --dots 8")
   })
 }
 
@@ -106,5 +122,15 @@ test "a file of labels may be empty, or have just a byte order mark" with scenar
   with_tool(() => {
     write_file("labels", each("", "\u{feff}"))
     expect on_large_paper("box.pbm --labels labels") == on_large_paper("box.pbm")
+  })
+}
+
+test "a file of labels from Windows is read, and its skipped lines are counted" with scenarios {
+  with_tool(() => {
+    wanted = "\u{feff}# x y label\r\n\r\n2 1 ⠼⠁\r\n6 1 ⠠⠁⠏⠗⠊⠇\r\n"
+    result = labeled("00000000 ".repeat(3), wanted, "--width 4 --height 3")
+    expect result.exit_code == 1 and result.stdout == "⠼⠁\n\u{c}"
+    expect report_lines(result)[1..]
+      == ["unplaced label ⠠⠁⠏⠗⠊⠇ (line 4, at 6,1): it's wider than the page that has its point"]
   })
 }

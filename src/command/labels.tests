@@ -38,6 +38,15 @@ test "unplaced labels are listed, and the pages are still written" with scenario
   })
 }
 
+test "a label is listed if the nearest clear space is out of reach" with scenarios {
+  with_tool(() => {
+    result = labeled(run_of_dots(16, 0, 8).repeat(3), "2 1 ⠼⠑\n", "--width 8 --height 1 --reach 3")
+    expect result.exit_code == 1 and result.stdout == "⠿⠿⠿⠿\n\u{c}"
+    expect report_lines(result)[1..]
+      == ["unplaced label ⠼⠑ (line 1, at 2,1): there's no clear space within reach of its point"]
+  })
+}
+
 test "a thin segment's value isn't put in the next segment, and takes no space" with scenarios {
   with_tool(() => {
     (edge, sides) = ("11111111111111 ", "10000000000001 ")

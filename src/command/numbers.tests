@@ -53,6 +53,18 @@ test "the key pages' numbers go on from the drawing's" with scenarios {
   })
 }
 
+test "an entry that would run into a number starts the next key page" with scenarios {
+  with_tool(() => {
+    (rows, wanted) = (run_of_dots(16, 0, 0).repeat(6), "0 0 ⠠⠝⠕⠞ ⠗⠑⠁⠙\n14 0 ⠠⠁⠇⠞ ⠞⠑⠭⠞\n")
+    result = labeled(rows, wanted, "--width 8 --height 5 --keys --numbers")
+    expect result.exit_code == 0 and result.stderr.count("keyed") == 2
+    expect result.stdout
+      == "⠅⠁____⠅⠃\n\n\n\n______⠼⠁\n\u{c}"
+        + "⠠⠅⠑⠽\n⠅⠁_⠠⠝⠕⠞\n___⠗⠑⠁⠙\n\n______⠼⠃\n\u{c}"
+        + "⠠⠅⠑⠽\n⠅⠃_⠠⠁⠇⠞\n___⠞⠑⠭⠞\n\n______⠼⠉\n\u{c}"
+  })
+}
+
 test "a number has the same cells with eight dots" with scenarios {
   with_tool(() => {
     rows = run_of_dots(16, 0, 1).repeat(7) + solid_row(16)

@@ -1,7 +1,7 @@
 // The pages of a drawing, and the report on its breaks and crowded lines.
 import server/scenarios { CommandResult, run_command, write_file }
 import ../main { with_tool }
-import ./helpers { on_large_paper, printed }
+import ./helpers { labeled, on_large_paper, one_page, printed, run_of_dots, solid_row }
 
 test "each size of cell, and each format" with scenarios {
   with_tool(() => {
@@ -22,6 +22,16 @@ test "pages come in reading order, and each break is reported" with scenarios {
         the break before y=3 cuts 2 lines
 
         """,
+    }
+  })
+}
+
+test "a break avoids a line that's wider than --line-width" with scenarios {
+  with_tool(() => {
+    rows = solid_row(12) + run_of_dots(12, 7, 2).repeat(4) + solid_row(12)
+    expect labeled(rows, "", "--width 4 --height 2 --line-width 2") == CommandResult {
+      stdout: "⠉⠉⠉\n⠤⠤⠤\n\u{c}⠹⠏⠉\n⠼⠧⠤\n\u{c}",
+      stderr: "2 pages, 2 across and 1 down\nthe break before x=6 cuts 2 lines\n",
     }
   })
 }
@@ -51,5 +61,14 @@ test "close lines get a warning, and are embossed as drawn" with scenarios {
     }
 
     expect run_command("- --width 2 --height 1 --gap 1", input: close).stderr == layout
+  })
+}
+
+test "a wider gap warns of lines that are further apart" with scenarios {
+  with_tool(() => {
+    expect labeled("00001001 ".repeat(3), "", "--width 40 --height 25 --gap 3") == CommandResult {
+      stdout: "__⠇⠸\n\u{c}",
+      stderr: "{one_page}warning: lines too close to feel apart from 4,0 to 7,2, starting on page 1\n",
+    }
   })
 }
