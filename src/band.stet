@@ -78,9 +78,9 @@ pub inline fn store<n>(edit bytes: [u8], at: Int, vector: [u8; n]) {
 pub inline fn inside_bits(left: Int, width: Size) -> u64 {
   claim bitmap.is_inside_mask(result, left, width)
 
-  first_bits(width - left) & ~first_bits(-left)
+  highest_bits(width - left) & ~highest_bits(-left)
 }
 
-inline fn first_bits(count: Int) -> u64 {
+inline fn highest_bits(count: Int) -> u64 {
   if count >= 64 { ~u64(0) } else if count <= 0 { 0 } else { ~(~u64(0) >> count) }
 }

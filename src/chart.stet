@@ -100,7 +100,7 @@ inline fn Chart.try_number(
   proved require grid.line_count() == 1
   claim result == @number_outcome(rows.dots(), @first_page(row) + column)
 
-  proof @numbers_pages(column, row)
+  proof @indexes_pages(column, row)
   start = numbers.start(row * @columns.size + column, @settings) else return :left_out(:too_wide)
   (across, down) = (@columns[column], @rows[row])
   if down.end - down.start <= start.line { return :written }
@@ -360,7 +360,7 @@ pub fn Chart.write(
         @is_ready(grid, rows.dots(), @area_at(column, row))
       }
 
-      proof @numbers_pages(column, row)
+      proof @indexes_pages(column, row)
       if column == 0 or @columns[column].end > grid.columns.end {
         @pack(rows, column, row, edit grid)
       }
@@ -449,7 +449,7 @@ pub fn Chart.locate(self, x: Size, y: Size) -> (Size, Spot) {
   across = breaks.find_span(@columns, column)
   down = breaks.find_span(@rows, line)
   spot = Spot { column: column - @columns[across].start, line: line - @rows[down].start }
-  proof @numbers_pages(across, down)
+  proof @indexes_pages(across, down)
   prove every page: Size {
     if @has_point(page, x, y) { page == @first_page(down) + across }
   } by {

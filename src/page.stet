@@ -4,6 +4,7 @@ part proofs/page
 import masks
 import cpu/simd512
 import ./band { Band, load, store }
+import ./bitmap { has_bit }
 import ./braille { Encoding, used_height, used_width, vector_cells }
 import ./breaks { Span }
 import ./cells { CellHeight, block_cells, drawn_cell }
@@ -311,7 +312,7 @@ inline fn Page.line_bits(self, line: Size, start: Size, end: Int) -> u64 {
 
   count = min(end, @stored_width(@lines[line])) - start
   if count <= 0 { return 0 }
-  used_bits(load<64>(@lines[line], @left + start)) & first_bits(count)
+  used_bits(load<64>(@lines[line], @left + start)) & lowest_bits(count)
 }
 
 // Has a bit for each cell, from the lowest, which is set if it has dots.
@@ -325,9 +326,7 @@ proof fn highest_bit_is_set(mask: u64) {
   claim if mask != 0 { has_bit(mask, mask.bit_width() - 1) }
 }
 
-spec fn has_bit(mask: u64, k: Int) -> Bool { (mask >> k) & 1 == 1 }
-
-inline fn first_bits(count: Int) -> u64 {
+inline fn lowest_bits(count: Int) -> u64 {
   if count >= 64 { ~u64(0) } else { (u64(1) << count) - 1 }
 }
 
@@ -418,7 +417,7 @@ inline fn Page.used_in_lines(self) -> [u64; vector_lines] {
   claim every k in 0..@lines.size { result[k].bit_width() == used_width(@cells()[k]) }
   claim every k in @lines.size..vector_lines { result[k] == 0 }
 
-  (left, on_page) = (@left, first_bits(@width))
+  (left, on_page) = (@left, lowest_bits(@width))
   var used = [u64(0); vector_lines]
   for index, line in @lines {
     invariant every k in 0..index { used[k].bit_width() == used_width(@cells()[k]) }
@@ -528,7 +527,7 @@ inline fn Page.store_wide_line(
 
     block = load<64>(line, @left + column)
     @store_block(encoding, index, column, block, at, edit text)
-    bits = used_bits(block) & first_bits(@width - column)
+    bits = used_bits(block) & lowest_bits(@width - column)
     prove every k in 0..64 { has_bit(bits, k) == (@cell(column + k, index) != 0) }
     proof @last_used(index, column, bits)
     if bits != 0 { used = column + bits.bit_width() }

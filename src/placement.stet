@@ -46,7 +46,7 @@ pub fn find_spot(
   }
 
   // A page may have many points, but a few rule out all that the rest would. So the search only
-  // heeds those that have been in its way.
+  // heeds the rivals, which are those that have been in its way.
   var rivals = List<Spot>()
   while others.rival(best, size, point) is some(rival) {
     rivals.push(rival)
@@ -162,16 +162,16 @@ inline fn is_nearer(rival: Spot, start: Spot, size: Size, point: Spot) -> Bool {
 }
 
 inline fn better(one: Spot?, other: Spot?, size: Size, point: Spot) -> Spot? {
-  held = one else return other
-  rival = other else return one
-  if rank(held, size, point) < rank(rival, size, point) { held } else { rival }
+  first = one else return other
+  second = other else return one
+  if rank(first, size, point) < rank(second, size, point) { first } else { second }
 }
 
-spec fn may_use(sheet: Page, side: Side?, start: Spot, size: Size) -> Bool {
+spec fn is_clear_on_side(sheet: Page, side: Side?, start: Spot, size: Size) -> Bool {
   sheet.has_room(start, size) and is_allowed(side, start, size)
 }
 
-// Returns the last start from `first` to `last` that may be used.
+// Returns the last start from `first` to `last` that's clear, and on the side if there is one.
 inline fn search_left(
   sheet: Page,
   side: Side?,
@@ -183,11 +183,13 @@ inline fn search_left(
   proved require last + size <= sheet.width, line < sheet.height
   proved require if side is some(own) { last <= own.column() }
   claim if result is some(start) {
-    start.line == line and first <= start.column <= last and may_use(sheet, side, start, size)
+    start.line == line
+      and first <= start.column <= last
+      and is_clear_on_side(sheet, side, start, size)
   } else {
     every start: Spot {
       if start.line == line and first <= start.column <= last {
-        not may_use(sheet, side, start, size)
+        not is_clear_on_side(sheet, side, start, size)
       }
     }
   }
@@ -207,7 +209,7 @@ inline fn search_left(
   none
 }
 
-// Returns the first start from `first` to `last` that may be used.
+// Returns the first start from `first` to `last` that's clear, and on the side if there is one.
 inline fn search_right(
   sheet: Page,
   side: Side?,
@@ -219,11 +221,13 @@ inline fn search_right(
   proved require last + size <= sheet.width, line < sheet.height
   proved require if side is some(own) { own.column() < first + size }
   claim if result is some(start) {
-    start.line == line and first <= start.column <= last and may_use(sheet, side, start, size)
+    start.line == line
+      and first <= start.column <= last
+      and is_clear_on_side(sheet, side, start, size)
   } else {
     every start: Spot {
       if start.line == line and first <= start.column <= last {
-        not may_use(sheet, side, start, size)
+        not is_clear_on_side(sheet, side, start, size)
       }
     }
   }

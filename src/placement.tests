@@ -95,7 +95,7 @@ test "among lines and points, it matches trying both routes and each point for e
       point = at(x / 2, y / cell_height)
       clear = sheet.clear_spots(size, point, reach)
       on_side = clear.filter(start => plain.is_on_side(picture, cell_height, (x, y), start, size))
-      best = on_side.first_where(start => plain.may_use(start, size, point, spots))
+      best = on_side.first_where(start => plain.has_no_nearer_point(start, size, point, spots))
       expected: Found = if best is some(start) {
         :spot(start)
       } else if clear.is_empty() {

@@ -82,7 +82,7 @@ fn to_nearest_cell(point: Spot, start: Spot, size: Size) -> Int {
 }
 
 // Whether none of the points is nearer to a spot than `own` is.
-pub fn may_use(start: Spot, size: Size, own: Spot, points: [Spot]) -> Bool {
+pub fn has_no_nearer_point(start: Spot, size: Size, own: Spot, points: [Spot]) -> Bool {
   points.all(other => to_nearest_cell(other, start, size) >= to_nearest_cell(own, start, size))
 }
 
@@ -206,7 +206,7 @@ fn place(
     .filter(other => picture.contains(other.x, other.y))
     .map(other => laid_out.locate(other.x, other.y))
     .filter_map(((other_index, spot)) => if other_index == index { spot } else { none })
-  best = on_side.first_where(start => may_use(start, cells.size, point, on_page))
+  best = on_side.first_where(start => has_no_nearer_point(start, cells.size, point, on_page))
     else fail :nearer_to_another
   sheet.put(best.line, best.column, cells)
   (index, best)

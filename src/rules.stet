@@ -18,7 +18,7 @@ pub proof fn Chart.has_each_dot_once(self, width: Size, height: Size, x: Size, y
 
   column = breaks.span_with(@columns, x / cell_width)
   row = breaks.span_with(@rows, y / @settings.cell_height)
-  @numbers_pages(column, row)
+  @indexes_pages(column, row)
   prove every other in 0..@page_count() {
     if @has_point(other, x, y) { other == @first_page(row) + column }
   } by {

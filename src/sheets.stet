@@ -266,7 +266,8 @@ pub spec fn Chart.distance(self, wanted: Labels, entry: Placed, column: Int, lin
   columns * columns + lines * lines
 }
 
-// Whether none of the chart's `points` on its page is nearer to a label than its own.
+// Whether none of the chart's `points` on its page is nearer to a label than its own. This is the
+// rule as the search sees it, and is part of `fits`.
 pub spec fn Chart.is_off_other_points(self, wanted: Labels, entry: Placed) -> Bool {
   own = wanted.points.get(entry.label) else return false
   every other in @points.cells {
@@ -277,8 +278,9 @@ pub spec fn Chart.is_off_other_points(self, wanted: Labels, entry: Placed) -> Bo
   }
 }
 
-// Whether no label's point on its page is nearer to a label than its own, of those that are inside
-// a drawing of this size.
+// The same rule as the user sees it, for the labels' points that are inside a drawing of this size.
+// It goes by the labels themselves, so it would be false if the chart's `points` missed one, where
+// `is_off_other_points` could still be true. `keeps_labels_by_their_own` leads from that to this.
 pub spec fn Chart.names_its_point(
   self,
   width: Int,

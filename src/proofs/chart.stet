@@ -1,7 +1,7 @@
 // What a grid holds while its pages are written.
 part of chart
 
-proof fn Chart.numbers_pages(self, column: Int, row: Int) {
+proof fn Chart.indexes_pages(self, column: Int, row: Int) {
   spec page = @first_page(row) + column
 
   require 0 <= column < @columns.size, 0 <= row < @rows.size

@@ -20,7 +20,7 @@ proof fn Chart.has_one_page(self, page: Int, x: Size, y: Size, column: Size, row
   require @has_point(page, x, y)
   claim page == @first_page(row) + column
 
-  @numbers_pages(page % @columns.size, page / @columns.size)
+  @indexes_pages(page % @columns.size, page / @columns.size)
   breaks.are_in_order(@columns, @column_count(), column, page % @columns.size)
   breaks.are_in_order(@columns, @column_count(), page % @columns.size, column)
 }
