@@ -10,7 +10,7 @@ import ./braille { Encoding }
 import ./breaks { Span }
 import ./buffers { Buffers }
 import ./cells
-import ./chart { Chart, Placed, Settings, Unplaced, mentions }
+import ./chart { Chart, Placed, Settings, Tried, Unplaced, mentions }
 import ./drawing { row_bytes }
 import ./labels { Labels, Point }
 import ./numbers
@@ -26,8 +26,6 @@ pub data Batch { page_rows: Span, placed: List<Placed> }
 // The labels whose points are on some rows of pages: those that have their spots, and those to
 // place.
 data Job { page_rows: Span, settled: List<Placed> = [], chosen: List<Size> }
-
-type Outcome = (List<Placed>, List<Unplaced>)
 
 // The texts that have been written, in order. A claim can't put several tasks' writes in order
 // itself, so this record is kept as they're made.
@@ -225,7 +223,7 @@ pub fn place_more(
   jobs = deal_more(laid_out, wanted, batches, chosen)
   results = run_jobs(jobs, picture, laid_out, wanted)
   prove every i, job in jobs {
-    every entry in results[i].0 { job.chosen.has(entry.label) }
+    every entry in results[i].placed { job.chosen.has(entry.label) }
   }
 
   gather(jobs, results, refused)
@@ -318,7 +316,7 @@ fn deal_labels(
   outside
 }
 
-fn run_jobs(jobs: [Job], picture: Source, laid_out: Chart, wanted: Labels) -> List<Outcome> {
+fn run_jobs(jobs: [Job], picture: Source, laid_out: Chart, wanted: Labels) -> List<Tried> {
   proved require laid_out.reaches(picture.width, picture.height)
   proved require every job in jobs {
     job.has_its_points(laid_out, wanted)
@@ -333,8 +331,14 @@ fn run_jobs(jobs: [Job], picture: Source, laid_out: Chart, wanted: Labels) -> Li
 
   claim every contents: List<u8> {
     if succeeds and picture.holds(contents) {
-      every i, outcome in result {
-        laid_out.is_fair(picture.dots(contents), wanted, jobs[i].settled, outcome.0, outcome.1)
+      every i, tried in result {
+        laid_out.is_fair(
+          picture.dots(contents),
+          wanted,
+          jobs[i].settled,
+          tried.placed,
+          tried.unplaced,
+        )
       }
     }
   }
@@ -342,7 +346,7 @@ fn run_jobs(jobs: [Job], picture: Source, laid_out: Chart, wanted: Labels) -> Li
   cores.map(jobs, job => job.run(picture, laid_out, wanted))
 }
 
-fn Job.run(self, picture: Source, laid_out: Chart, wanted: Labels) -> Outcome {
+fn Job.run(self, picture: Source, laid_out: Chart, wanted: Labels) -> Tried {
   proved require laid_out.reaches(picture.width, picture.height)
   proved require @has_its_points(laid_out, wanted),
     @page_rows.start < @page_rows.end <= laid_out.rows.size
@@ -350,36 +354,36 @@ fn Job.run(self, picture: Source, laid_out: Chart, wanted: Labels) -> Outcome {
   claim if succeeds { @is_answered_by(result, laid_out, wanted) }
   claim every contents: List<u8> {
     if succeeds and picture.holds(contents) {
-      laid_out.is_fair(picture.dots(contents), wanted, @settled, result.0, result.1)
+      laid_out.is_fair(picture.dots(contents), wanted, @settled, result.placed, result.unplaced)
     }
   }
 
-  if @chosen.is_empty() { return ([], []) }
+  if @chosen.is_empty() { return Tried { placed: [], unplaced: [] } }
   lines = lines_for_labels(laid_out, @page_rows, wanted, @chosen)
   with_band(picture, laid_out, lines, rows => {
-    outcome = laid_out.place(rows, wanted, @settled, @chosen)
-    proof @stays_in_its_rows(outcome, laid_out, rows.dots(), wanted)
+    tried = laid_out.place(rows, wanted, @settled, @chosen)
+    proof @stays_in_its_rows(tried, laid_out, rows.dots(), wanted)
     prove every contents: List<u8> {
       if shows_lines(rows.dots(), picture.dots(contents), laid_out, lines) {
-        laid_out.is_fair(picture.dots(contents), wanted, @settled, outcome.0, outcome.1)
+        laid_out.is_fair(picture.dots(contents), wanted, @settled, tried.placed, tried.unplaced)
       }
     } by {
-      @needs_only_its_lines(outcome, laid_out, rows.dots(), picture.dots(contents), wanted, lines)
+      @needs_only_its_lines(tried, laid_out, rows.dots(), picture.dots(contents), wanted, lines)
     }
 
-    outcome
+    tried
   })
 }
 
 fn gather(
   jobs: [Job],
-  take outcomes: List<Outcome>,
+  take results: List<Tried>,
   take outside: List<Unplaced>,
 ) -> (List<Batch>, List<Unplaced>) {
-  proved require outcomes.size == jobs.size, every i, job in jobs { job.is_counted_in(outcomes[i]) }
+  proved require results.size == jobs.size, every i, job in jobs { job.is_counted_in(results[i]) }
   claim result.0.size == jobs.size
   claim every i, batch in result.0 {
-    batch.page_rows == jobs[i].page_rows and batch.placed == outcomes[i].0
+    batch.page_rows == jobs[i].page_rows and batch.placed == results[i].placed
   }
 
   claim every label: Size {
@@ -387,12 +391,12 @@ fn gather(
   }
 
   claim every entry in result.1 {
-    outside.has(entry) or any outcome in outcomes { outcome.1.has(entry) }
+    outside.has(entry) or any tried in results { tried.unplaced.has(entry) }
   }
 
-  spec (all, first) = (outcomes, outside)
+  spec (all, first) = (results, outside)
   var batches = List<Batch>(), unplaced = outside
-  for index, (placed, left_over) in take outcomes {
+  for index, Tried { placed, unplaced: left_over } in take results {
     invariant batches.size == index
 
     invariant every label: Size {

@@ -37,6 +37,9 @@ pub table Reason    | message: Str {
 pub data Placed { label: Size, page: Size, start: Spot }
 pub data Unplaced { label: Size, reason: Reason }
 
+// What came of trying to place some labels.
+pub data Tried { placed: List<Placed>, unplaced: List<Unplaced> }
+
 data Located { label: Size, page: Size, point: Spot }
 
 // The pages are numbered in reading order: left to right, and then top to bottom.
@@ -119,22 +122,16 @@ pub fn Chart.last_line(self, row: Size) -> Span {
 // Places the chosen labels, for which the band has to have the `lines_near`, around those that are
 // `settled`. An earlier one has the first choice of a spot. Those that are placed come back in the
 // order of their pages, without the settled ones.
-pub fn Chart.place(
-  self,
-  rows: Band,
-  wanted: Labels,
-  settled: [Placed],
-  chosen: [Size],
-) -> (List<Placed>, List<Unplaced>) {
+pub fn Chart.place(self, rows: Band, wanted: Labels, settled: [Placed], chosen: [Size]) -> Tried {
   proved require cell_width * @column_count() >= rows.width, @can_place_around(wanted, settled)
   claim every label: Size {
-    mentions(result.0, result.1, label) == chosen.count_of(label)
+    mentions(result.placed, result.unplaced, label) == chosen.count_of(label)
   }
 
-  claim @is_well_placed(rows.dots(), wanted, result.0), is_in_page_order(result.0)
-  claim keeps_clear(wanted, settled, result.0)
-  claim every entry in result.1 {
-    @has_no_spot(rows.dots(), wanted, settled + result.0, entry.label)
+  claim @is_well_placed(rows.dots(), wanted, result.placed), is_in_page_order(result.placed)
+  claim keeps_clear(wanted, settled, result.placed)
+  claim every entry in result.unplaced {
+    @has_no_spot(rows.dots(), wanted, settled + result.placed, entry.label)
   }
 
   points = @sort_by_page(wanted, chosen)
@@ -182,7 +179,7 @@ pub fn Chart.place(
     start = end
   }
 
-  (placed, unplaced)
+  Tried { placed, unplaced }
 }
 
 inline fn reserve_settled(

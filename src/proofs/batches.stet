@@ -34,14 +34,14 @@ spec fn Job.has_its_points(self, laid_out: Chart, wanted: Labels) -> Bool {
   every label in @chosen { is_in_rows(laid_out, wanted, @page_rows, label) }
 }
 
-spec fn Job.is_counted_in(self, outcome: Outcome) -> Bool {
+spec fn Job.is_counted_in(self, tried: Tried) -> Bool {
   every label: Size {
-    mentions(outcome.0, outcome.1, label) == @chosen.count_of(label)
+    mentions(tried.placed, tried.unplaced, label) == @chosen.count_of(label)
   }
 }
 
-spec fn Job.is_answered_by(self, outcome: Outcome, laid_out: Chart, wanted: Labels) -> Bool {
-  @is_counted_in(outcome) and laid_out.can_write(@page_rows, wanted, outcome.0)
+spec fn Job.is_answered_by(self, tried: Tried, laid_out: Chart, wanted: Labels) -> Bool {
+  @is_counted_in(tried) and laid_out.can_write(@page_rows, wanted, tried.placed)
 }
 
 spec fn has_lines_for(
@@ -146,28 +146,28 @@ proof fn Batch.has_same_text(
   }
 }
 
-proof fn Job.has_chosen(self, outcome: Outcome) {
-  require @is_counted_in(outcome)
-  claim every entry in outcome.0 { @chosen.has(entry.label) }
+proof fn Job.has_chosen(self, tried: Tried) {
+  require @is_counted_in(tried)
+  claim every entry in tried.placed { @chosen.has(entry.label) }
 
-  claim every entry in outcome.1 { @chosen.has(entry.label) }
+  claim every entry in tried.unplaced { @chosen.has(entry.label) }
 }
 
 proof fn Job.stays_in_its_rows(
   self,
-  outcome: Outcome,
+  tried: Tried,
   laid_out: Chart,
   picture: Bitmap,
   wanted: Labels,
 ) {
   require @has_its_points(laid_out, wanted), @page_rows.start < @page_rows.end <= laid_out.rows.size
-  require @is_counted_in(outcome),
-    laid_out.is_well_placed(picture, wanted, outcome.0),
-    chart.is_in_page_order(outcome.0)
-  claim laid_out.can_write(@page_rows, wanted, outcome.0)
+  require @is_counted_in(tried),
+    laid_out.is_well_placed(picture, wanted, tried.placed),
+    chart.is_in_page_order(tried.placed)
+  claim laid_out.can_write(@page_rows, wanted, tried.placed)
 
-  @has_chosen(outcome)
-  prove every entry in outcome.0 {
+  @has_chosen(tried)
+  prove every entry in tried.placed {
     laid_out.first_page(@page_rows.start) <= entry.page < laid_out.first_page(@page_rows.end)
   } by {
     laid_out.is_in_rows(@page_rows, entry.page)
@@ -210,7 +210,7 @@ proof fn fits_alike(
 
 proof fn Job.needs_only_its_lines(
   self,
-  outcome: Outcome,
+  tried: Tried,
   laid_out: Chart,
   one: Bitmap,
   other: Bitmap,
@@ -220,8 +220,9 @@ proof fn Job.needs_only_its_lines(
   require @has_its_points(laid_out, wanted), @page_rows.start < @page_rows.end <= laid_out.rows.size
   require shows_lines(one, other, laid_out, lines),
     every label in @chosen { has_lines_for(lines, laid_out, @page_rows, wanted, label) }
-  require @is_counted_in(outcome), laid_out.is_fair(one, wanted, @settled, outcome.0, outcome.1)
-  claim laid_out.is_fair(other, wanted, @settled, outcome.0, outcome.1)
+  require @is_counted_in(tried),
+    laid_out.is_fair(one, wanted, @settled, tried.placed, tried.unplaced)
+  claim laid_out.is_fair(other, wanted, @settled, tried.placed, tried.unplaced)
 
   prove every entry: Placed {
     if @chosen.has(entry.label) {
