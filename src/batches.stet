@@ -4,17 +4,14 @@ part proofs/batches
 import cores
 import io
 import tasks
-import ./band { Band }
 import ./bitmap { Bitmap }
 import ./braille { Encoding }
 import ./breaks { Span }
 import ./buffers { Buffers }
-import ./cells
-import ./chart { Chart, Placed, Settings, Tried, Unplaced, mentions }
+import ./chart { Chart, Placed, Settings, Tried, Unplaced, is_drawn_alike, mentions, shows_lines }
 import ./drawing { row_bytes }
 import ./labels { Labels, Point }
-import ./numbers
-import ./page { Grid, Output }
+import ./page { Output }
 import ./sides
 import ./source { Source }
 
@@ -104,55 +101,6 @@ pub spec fn Batch.pages_text(
   opaque
   (first, end) = (laid_out.first_page(@page_rows.start), laid_out.first_page(@page_rows.end))
   laid_out.pages_text(picture, wanted, @placed, encoding, first, end)
-}
-
-// Finds which pages have room for their numbers. That takes only one line of each row of pages, so
-// one core does it all.
-pub fn number_pages(picture: Source, laid_out: Chart) -> List<numbers.Outcome> {
-  claim if succeeds { result.size == laid_out.page_count() }
-  claim every contents: List<u8> {
-    if succeeds and picture.holds(contents) {
-      laid_out.are_outcomes(picture.dots(contents), 0, result)
-    }
-  }
-
-  var outcomes = List<numbers.Outcome>(), grid = Grid.new()
-  for row in 0..laid_out.rows.size {
-    invariant outcomes.size == laid_out.first_page(row)
-
-    outcomes.append(number_row(picture, laid_out, row, edit grid))
-  }
-
-  outcomes
-}
-
-fn number_row(
-  picture: Source,
-  laid_out: Chart,
-  row: Size,
-  edit grid: Grid,
-) -> List<numbers.Outcome> {
-  require row < laid_out.rows.size
-  claim if succeeds { result.size == laid_out.columns.size }
-  claim every contents: List<u8> {
-    if succeeds and picture.holds(contents) {
-      laid_out.are_outcomes(picture.dots(contents), laid_out.first_page(row), result)
-    }
-  }
-
-  last = laid_out.last_line(row)
-  with_band(picture, laid_out, last, rows => {
-    outcomes = laid_out.number_row(rows, row, edit grid)
-    prove every contents: List<u8> {
-      if shows_lines(rows.dots(), picture.dots(contents), laid_out, last) {
-        laid_out.are_outcomes(picture.dots(contents), laid_out.first_page(row), outcomes)
-      }
-    } by {
-      is_numbered_alike(laid_out, rows.dots(), picture.dots(contents), row)
-    }
-
-    outcomes
-  })
 }
 
 // Returns all the batches in order, and the unplaced labels in the order that they're wanted.
@@ -360,7 +308,7 @@ fn Job.run(self, picture: Source, laid_out: Chart, wanted: Labels) -> Tried {
 
   if @chosen.is_empty() { return Tried { placed: [], unplaced: [] } }
   lines = lines_for_labels(laid_out, @page_rows, wanted, @chosen)
-  with_band(picture, laid_out, lines, rows => {
+  laid_out.with_band(picture, lines, rows => {
     tried = laid_out.place(rows, wanted, @settled, @chosen)
     proof @stays_in_its_rows(tried, laid_out, rows.dots(), wanted)
     prove every contents: List<u8> {
@@ -488,7 +436,7 @@ pub fn Batch.text(
     }
   }
 
-  with_band(picture, laid_out, lines_of(laid_out, @page_rows), rows => {
+  laid_out.with_band(picture, lines_of(laid_out, @page_rows), rows => {
     var output = Output { bytes: Buffers.fetch(:text) }
     if output.bytes.is_empty() {
       output.bytes.reserve(min(4 * rows.bytes.size, 4 * batch_bytes))
@@ -540,14 +488,4 @@ fn lines_for_labels(laid_out: Chart, page_rows: Span, wanted: Labels, chosen: [S
   near = laid_out.lines_near(top / cell_height, bottom / cell_height)
   all = lines_of(laid_out, page_rows)
   Span { start: max(near.start, all.start), end: min(near.end, all.end) }
-}
-
-inline fn with_band<R: Owned>(
-  picture: Source,
-  laid_out: Chart,
-  lines: Span,
-  visit: fn(Band) -> R,
-) -> R {
-  cell_height = laid_out.settings.cell_height
-  picture.with_band(lines.start * cell_height, lines.end * cell_height, 0, visit)
 }

@@ -28,7 +28,7 @@ test "the blanks before the numbers don't swell a batch of a narrow drawing" {
 
   var laid_out = Chart.new(count_cuts(picture, 3, 4), settings)
   (held, wanted) = (Source.of(picture), Labels.new())
-  laid_out.numbering = number_pages(held, laid_out)
+  laid_out.numbering = laid_out.number_pages(held)
   (planned, _) = place_labels(held, laid_out, wanted, best_size(held, settings))
   expect planned[0].text(held, laid_out, wanted, :unicode).size <= 4 * batch_bytes
 }

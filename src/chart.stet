@@ -1,5 +1,5 @@
 // Lays a drawing and its labels out on pages, a few rows of pages at a time.
-part rules, sheets, proofs/chart, proofs/placing
+part numbering, rules, sheets, proofs/chart, proofs/placing
 
 import ./band { Band }
 import ./bitmap { Bitmap }
@@ -14,6 +14,7 @@ import ./page { Column, Grid, Output, Page, Spot }
 import ./placement { Reach }
 import ./points { OnPage, Points }
 import ./sides
+import ./source { Source }
 
 pub data Settings {
   page_width: PageLength,
@@ -77,46 +78,15 @@ pub fn Chart.new(counts: Counts, settings: Settings) -> Chart {
   }
 }
 
-// Finds which of a row's pages have room for their numbers. The band has to have its `last_line`.
-pub fn Chart.number_row(self, rows: Band, row: Size, edit grid: Grid) -> List<numbers.Outcome> {
-  require row < @rows.size
-  claim result.size == @columns.size
-  claim @are_outcomes(rows.dots(), @first_page(row), result)
-
-  (all, last) = (Span { start: 0, end: @columns[@columns.size - 1].end }, @last_line(row))
-  grid.fill(rows, @settings.cell_height, all, last, last)
-  List.filled_by(@columns.size, column => @try_number(rows, grid, column, row))
-}
-
-inline fn Chart.try_number(
+// Reads the band of the drawing that has these lines of cells.
+pub inline fn Chart.with_band<R: Owned>(
   self,
-  rows: Band,
-  grid: Grid,
-  column: Size,
-  row: Size,
-) -> numbers.Outcome {
-  require column < @columns.size, row < @rows.size
-  proved require every at in 0..@column_count() {
-    grid.cell(at, 0) == drawn_cell(rows.dots(), @settings.cell_height, at, @rows[row].end - 1)
-  }
-
-  proved require grid.line_count() == 1
-  claim result == @number_outcome(rows.dots(), @first_page(row) + column)
-
-  proof @indexes_pages(column, row)
-  start = numbers.start(row * @columns.size + column, @settings) else return :left_out(:too_wide)
-  (across, down) = (@columns[column], @rows[row])
-  if down.end - down.start <= start.line { return :written }
-  line = grid.page(across.start, across.end - across.start, 1)
-  if line.first_taken(0, start.column, line.width) is none {
-    :written
-  } else {
-    :left_out(:on_drawing)
-  }
-}
-
-pub fn Chart.last_line(self, row: Size) -> Span {
-  Span { start: @rows[row].end - 1, end: @rows[row].end }
+  picture: Source,
+  lines: Span,
+  visit: fn(Band) -> R,
+) -> R {
+  cell_height = @settings.cell_height
+  picture.with_band(lines.start * cell_height, lines.end * cell_height, 0, visit)
 }
 
 // Places the chosen labels, for which the band has to have the `lines_near`, around those that are

@@ -24,7 +24,7 @@ fn emboss(
 ) -> Embossed {
   var laid_out = Chart.new(count_cuts(picture, settings.cell_height, 4), settings)
   held = Source.of(picture)
-  if settings.with_numbers { laid_out.numbering = batches.number_pages(held, laid_out) }
+  if settings.with_numbers { laid_out.numbering = laid_out.number_pages(held) }
   parsed = parse_labels(wanted)
   laid_out.points = Points.of(parsed, picture.width, picture.height, settings.cell_height)
   (planned, unplaced) = batches.place_labels(held, laid_out, parsed, 2)

@@ -300,7 +300,7 @@ fn emboss(picture: Source, options: Options) -> Embossed {
 
   var laid_out = Chart.new(found.counts, settings)
   laid_out.points = Points.of(wanted, picture.width, picture.height, settings.cell_height)
-  if options.numbers { laid_out.numbering = batches.number_pages(picture, laid_out) }
+  if options.numbers { laid_out.numbering = laid_out.number_pages(picture) }
 
   // Recording the numbers doesn't change what should become of them.
   prove every contents: List<u8> {

@@ -57,60 +57,6 @@ spec fn has_lines_for(
   lines.start <= max(line - reach - 1, first.start) and min(line + reach + 2, last.end) <= lines.end
 }
 
-spec fn shows_lines(one: Bitmap, other: Bitmap, laid_out: Chart, lines: Span) -> Bool {
-  one.matches(
-    other,
-    lines.start * laid_out.settings.cell_height,
-    lines.end * laid_out.settings.cell_height,
-  )
-}
-
-proof fn is_drawn_alike(
-  laid_out: Chart,
-  one: Bitmap,
-  other: Bitmap,
-  lines: Span,
-  page: Int,
-  column: Int,
-  line: Int,
-) {
-  spec area = laid_out.area(page)
-
-  require shows_lines(one, other, laid_out, lines)
-  require lines.has(area.down.start + line) or not area.down.has(area.down.start + line)
-
-  claim laid_out.drawn(one, page, column, line) == laid_out.drawn(other, page, column, line)
-
-  if lines.has(area.down.start + line) {
-    cells.same_cell(
-      one,
-      other,
-      laid_out.settings.cell_height,
-      lines.start,
-      lines.end,
-      area.across.start + column,
-      area.down.start + line,
-    )
-  }
-}
-
-proof fn is_numbered_alike(laid_out: Chart, one: Bitmap, other: Bitmap, row: Size) {
-  spec first = laid_out.first_page(row)
-
-  require row < laid_out.rows.size, shows_lines(one, other, laid_out, laid_out.last_line(row))
-
-  claim every page in first..first + laid_out.columns.size {
-    laid_out.number_outcome(one, page) == laid_out.number_outcome(other, page)
-  } by {
-    line = laid_out.settings.page_height - 1
-    prove every column: Int {
-      laid_out.drawn(one, page, column, line) == laid_out.drawn(other, page, column, line)
-    } by {
-      is_drawn_alike(laid_out, one, other, laid_out.last_line(row), page, column, line)
-    }
-  }
-}
-
 proof fn Batch.has_same_text(
   self,
   laid_out: Chart,
