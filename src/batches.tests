@@ -1,14 +1,13 @@
 import system { FakeStdout }
 import ./drawing { Drawing }
 import ./plain
-import ./sketches { ShortPage, count_cuts, on_paper, parse_labels, random_labels, strokes }
+import ./sketches { ShortPage, chart_of, on_paper, parse_labels, random_labels, strokes }
 
 test "batches that share buffers are written whole and in order, however the cores take turns"
     with Stdout, Console = FakeStdout.new() {
   picture = strokes(20, 60, 1)
-  settings = on_paper(6, 1, reach: 1)
-  laid_out = Chart.new(count_cuts(picture, 3, 4), settings)
   (held, wanted) = (Source.of(picture), Labels.new())
+  laid_out = chart_of(picture, wanted, on_paper(6, 1, reach: 1))
   expected = plain.emboss(picture, laid_out, [], :unicode).text + concat(["ending"])
   simulate(() => {
     (planned, _) = place_labels(held, laid_out, wanted, 1)
@@ -25,10 +24,8 @@ test "the blanks before the numbers don't swell a batch of a narrow drawing" {
   (page_width, page_height) = (each(40, 1000, 10_000), each(1, 25, 10_000))
   picture = Drawing.blank(8, 3000)
   settings = on_paper(page_width, page_height, reach: 1, with_numbers: true)
-
-  var laid_out = Chart.new(count_cuts(picture, 3, 4), settings)
   (held, wanted) = (Source.of(picture), Labels.new())
-  laid_out.numbering = laid_out.number_pages(held)
+  laid_out = chart_of(picture, wanted, settings)
   (planned, _) = place_labels(held, laid_out, wanted, best_size(held, settings))
   expect planned[0].text(held, laid_out, wanted, :unicode).size <= 4 * batch_bytes
 }
@@ -40,9 +37,9 @@ test "labels that are placed in two rounds go where they would in one" (
 ) {
   picture = strokes(30, 40, seed)
   settings = on_paper(page_width, page_height, reach: 3)
-  (held, laid_out) = (Source.of(picture), Chart.new(count_cuts(picture, 3, 4), settings))
   inside = random_labels(29, 39, seed)
-  wanted = parse_labels(inside)
+  (held, wanted) = (Source.of(picture), parse_labels(inside))
+  laid_out = chart_of(picture, wanted, settings)
   (first, left_over) = place_labels(held, laid_out, parse_labels(inside[..4]), 2)
   (second, unplaced) = place_more(held, laid_out, wanted, first, [4, 5, 6, 7], left_over)
   expect (merge(first, second), unplaced) == place_labels(held, laid_out, wanted, 2)

@@ -48,8 +48,8 @@ pub type Chart {
   pub readonly settings: Settings,
   pub readonly columns: List<Span>,
   pub readonly rows: List<Span>,
-  pub numbering: List<numbers.Outcome> = [],  // One for each page, if numbers are asked for.
-  pub points: Points = Points.empty(),        // Those of all the labels, whatever becomes of them.
+  pub readonly numbering: List<numbers.Outcome>,  // One for each page, if numbers are asked for.
+  pub readonly points: Points,  // Those of all the labels, whatever becomes of them.
 }
   // Each cell is on just one page, and no page has more of them than fit on the paper.
   claim @columns.size > 0, breaks.covers(@columns, @columns[@columns.size - 1].end)
@@ -60,22 +60,46 @@ pub type Chart {
 // How many cells of each line are packed at once for writing.
 const packed_columns = 1020
 
-pub fn Chart.new(counts: Counts, settings: Settings) -> Chart {
-  claim result.settings == settings
-  claim breaks.is_best_split(result.columns, counts.columns, settings.break_rules(:x))
-  claim breaks.is_best_split(result.rows, counts.lines, settings.break_rules(:y))
+// Chooses the breaks, finds the labels' points and numbers the pages, so that labels can be placed.
+pub fn Chart.new(picture: Source, counts: Counts, wanted: Labels, settings: Settings) -> Chart {
+  claim if succeeds { result.settings == settings }
+  claim if succeeds {
+    breaks.is_best_split(result.columns, counts.columns, settings.break_rules(:x))
+      and breaks.is_best_split(result.rows, counts.lines, settings.break_rules(:y))
+  }
 
   // No cell falls off the last page, or off the paper.
-  claim result.columns[result.columns.size - 1].end == counts.columns.size
-  claim result.rows[result.rows.size - 1].end == counts.lines.size
-  claim every span in result.columns { span.end - span.start <= settings.page_width }
-  claim every span in result.rows { span.end - span.start <= settings.page_height }
+  claim if succeeds {
+    result.column_count() == counts.columns.size
+      and result.line_count() == counts.lines.size
+      and (every span in result.columns { span.end - span.start <= settings.page_width })
+      and every span in result.rows { span.end - span.start <= settings.page_height }
+  }
 
-  Chart {
+  claim if succeeds {
+    result.points.are_of(wanted, picture.width, picture.height, settings.cell_height)
+  }
+
+  claim every contents: List<u8> {
+    if succeeds and picture.holds(contents) { result.is_well_numbered(picture.dots(contents)) }
+  }
+
+  var laid_out = Chart {
     settings,
     columns: breaks.split(counts.columns, settings.break_rules(:x)),
     rows: breaks.split(counts.lines, settings.break_rules(:y)),
+    numbering: [],
+    points: Points.of(wanted, picture.width, picture.height, settings.cell_height),
   }
+
+  if settings.with_numbers { laid_out.numbering = laid_out.number_pages(picture) }
+
+  // Recording the numbers doesn't change what should become of them.
+  prove every contents: List<u8> {
+    if picture.holds(contents) { laid_out.is_well_numbered(picture.dots(contents)) }
+  }
+
+  laid_out
 }
 
 // Reads the band of the drawing that has these lines of cells.

@@ -2,7 +2,7 @@ import ./batches
 import ./drawing { Drawing }
 import ./plain
 import ./sketches {
-  Label, ShortPage, count_cuts, on_paper, parse_labels, random_labels, scatter, sketch, strokes,
+  Label, ShortPage, chart_of, on_paper, parse_labels, random_labels, scatter, sketch, strokes,
 }
 import ./source { Source }
 
@@ -22,11 +22,8 @@ fn emboss(
   settings: Settings,
   encoding: Encoding = :unicode,
 ) -> Embossed {
-  var laid_out = Chart.new(count_cuts(picture, settings.cell_height, 4), settings)
-  held = Source.of(picture)
-  if settings.with_numbers { laid_out.numbering = laid_out.number_pages(held) }
-  parsed = parse_labels(wanted)
-  laid_out.points = Points.of(parsed, picture.width, picture.height, settings.cell_height)
+  (held, parsed) = (Source.of(picture), parse_labels(wanted))
+  laid_out = chart_of(picture, parsed, settings)
   (planned, unplaced) = batches.place_labels(held, laid_out, parsed, 2)
   text = planned.flat_map(batch => batch.text(held, laid_out, parsed, encoding).text().list())
   Embossed { laid_out, placed: planned.flat_map(batch => batch.placed), unplaced, text }

@@ -16,7 +16,6 @@ import ./labels { Labels }
 import ./pbm
 import ./placement { Reach }
 import ./plans { Plan }
-import ./points { Points }
 import ./report
 import ./source { Source }
 import ./survey
@@ -298,15 +297,7 @@ fn emboss(picture: Source, options: Options) -> Embossed {
     () => read_labels(options.labels, options.dots),
   )
 
-  var laid_out = Chart.new(found.counts, settings)
-  laid_out.points = Points.of(wanted, picture.width, picture.height, settings.cell_height)
-  if options.numbers { laid_out.numbering = laid_out.number_pages(picture) }
-
-  // Recording the numbers doesn't change what should become of them.
-  prove every contents: List<u8> {
-    if picture.holds(contents) { laid_out.is_well_numbered(picture.dots(contents)) }
-  }
-
+  laid_out = Chart.new(picture, found.counts, wanted, settings)
   (in_full, left_over) =
     batches.place_labels(picture, laid_out, wanted, batches.best_size(picture, settings))
   spec without_keys = (in_full, left_over)

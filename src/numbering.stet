@@ -2,7 +2,7 @@
 // of pages, so one core does it all.
 part of chart
 
-pub fn Chart.number_pages(self, picture: Source) -> List<numbers.Outcome> {
+fn Chart.number_pages(self, picture: Source) -> List<numbers.Outcome> {
   claim if succeeds { result.size == @page_count() }
   claim every contents: List<u8> {
     if succeeds and picture.holds(contents) { @are_outcomes(picture.dots(contents), 0, result) }

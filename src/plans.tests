@@ -1,14 +1,14 @@
 import ./drawing { Drawing }
-import ./sketches { count_cuts, on_paper }
+import ./sketches { chart_of, on_paper }
 
 // Plans a blank drawing that fills two pages of 8 by 3, side by side. Returns a line for each label
 // that's keyed, and then for each that's unplaced.
 fn outcomes(file: Str) -> List<Text> {
   picture = Drawing.blank(32, 9)
-  settings = on_paper(8, 3, min_fill: 100, reach: 0)
-  (held, laid_out) = (Source.of(picture), Chart.new(count_cuts(picture, 3, 4), settings))
   var wanted = Labels.new()
   _ = wanted.add_lines(file, 0, true)
+  settings = on_paper(8, 3, min_fill: 100, reach: 0)
+  (held, laid_out) = (Source.of(picture), chart_of(picture, wanted, settings))
   (in_full, left_over) = batches.place_labels(held, laid_out, wanted, 1)
   plan = add_keys(held, laid_out, wanted, in_full, left_over)
   plan.keyed.map(entry => "{entry.label} {plan.shown(wanted).text(entry.label)}")

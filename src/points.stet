@@ -10,12 +10,10 @@ pub data Cell { line: Size, column: Size }
 Cell is Ordered
 
 // The cells that have a point, in reading order.
-pub type Points { pub readonly cells: List<Cell> = [] }
+pub type Points { pub readonly cells: List<Cell> }
   claim every later in 0..@cells.size {
     every earlier in 0..later { @cells[earlier] <= @cells[later] }
   }
-
-pub fn Points.empty() -> Points { Points {} }
 
 // Leaves out the points that are outside a drawing of this size.
 pub fn Points.of(wanted: Labels, width: Size, height: Size, cell_height: CellHeight) -> Points {

@@ -2,7 +2,7 @@
 import random
 import ./breaks { PageLength, Percent, Span }
 import ./cells { CellHeight }
-import ./chart { Settings }
+import ./chart { Chart, Settings }
 import ./cuts { Counts, LineWidth }
 import ./drawing { Drawing }
 import ./labels { Labels }
@@ -82,6 +82,11 @@ pub fn count_cuts(
     survey.Rules { cell_height, line_width, gap: 1 },
     band_height,
   ).counts
+}
+
+// Makes the chart as the command does, with its default line width.
+pub fn chart_of(picture: Drawing, wanted: Labels, settings: Settings) -> Chart {
+  Chart.new(Source.of(picture), count_cuts(picture, settings.cell_height, 4), wanted, settings)
 }
 
 // Packs the whole drawing.

@@ -4,10 +4,12 @@ import ../breaks { Percent }
 import ../chart { Chart }
 import ../cuts { Counts }
 import ../drawing { Drawing }
+import ../labels { Labels }
 import ../main { CellDots, with_tool }
 import ../placement { Reach }
 import ../plain
 import ../sketches { Label, on_paper, random_labels, raw_file, strokes, wordy_labels }
+import ../source { Source }
 
 type Side = Int where 1 <= it <= 40
 type Small = Int where 1 <= it <= 10
@@ -46,8 +48,10 @@ fn Request.expected(self, picture: Drawing, wanted: [Label], with_keys: Bool) ->
     with_numbers: @with_numbers,
   )
 
+  // The plain version takes only the pages from the chart, and finds the points for itself.
+  laid_out = Chart.new(Source.of(picture), counts, Labels.new(), settings)
   plain.Embossed { text: pages, unplaced, keyed, key_page_count, numbering } =
-    plain.emboss(picture, Chart.new(counts, settings), wanted, :unicode, with_keys)
+    plain.emboss(picture, laid_out, wanted, :unicode, with_keys)
   lefts = plain.page_starts(counts.columns, @width, @min_fill)
   tops = plain.page_starts(counts.lines, @height, @min_fill)
   var stderr = "{(lefts.size * tops.size).with_noun("page", "pages")}, {lefts.size} across and {tops.size} down"
