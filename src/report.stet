@@ -49,19 +49,21 @@ spec fn keyed_line(entry: Placed, wanted: Labels, shown: Labels) -> [u8] {
 pub spec fn unnumbered_listing(laid_out: Chart, plan: Plan) -> [u8] {
   if not laid_out.settings.with_numbers { return [] }
   outcomes = laid_out.numbering + plan.key_pages.map(one => one.number_outcome(laid_out.settings))
-  unnumbered_lines(outcomes, 0, outcomes.size)
+  unnumbered_lines(outcomes, outcomes.size)
 }
 
-spec fn unnumbered_lines(outcomes: [numbers.Outcome], start: Int, end: Int) -> [u8] {
-  decreases end - start
+// Those for the first `count` pages.
+spec fn unnumbered_lines(outcomes: [numbers.Outcome], count: Int) -> [u8] {
+  decreases count
 
-  if end <= start { return [] }
-  unnumbered_lines(outcomes, start, end - 1) + unnumbered_line(outcomes, end - 1)
+  if count <= 0 { return [] }
+  earlier = unnumbered_lines(outcomes, count - 1)
+  some(:left_out(reason)) = outcomes.get(count - 1) else return earlier
+  earlier + unnumbered_line(count - 1, reason)
 }
 
-spec fn unnumbered_line(outcomes: [numbers.Outcome], page: Int) -> [u8] {
+spec fn unnumbered_line(page: Int, reason: numbers.Reason) -> [u8] {
   opaque
-  some(:left_out(reason)) = outcomes.get(page) else return []
   "page {page + 1} has no number: {reason.message}\n".bytes
 }
 
@@ -98,13 +100,10 @@ pub fn print(found: Survey, laid_out: Chart, wanted: Labels, plan: Plan) -> Repo
   }
 
   print_layout(found.counts, laid_out, plan.key_pages.size)
-  warned = print_warnings(found.crowded, laid_out)
-  keyed = print_keyed(plan.keyed, wanted, plan.shown(wanted))
-  unplaced = print_unplaced(plan.unplaced, wanted)
   Reported {
-    warnings: warned,
-    keyed,
-    listing: unplaced,
+    warnings: print_warnings(found.crowded, laid_out),
+    keyed: print_list(plan.keyed, KeyedLines { wanted, shown: plan.shown(wanted) }),
+    listing: print_list(plan.unplaced, UnplacedLines { wanted }),
     unnumbered: print_unnumbered(laid_out, plan),
   }
 }
@@ -133,6 +132,7 @@ fn print_layout(counts: Counts, laid_out: Chart, key_page_count: Size) {
   }
 }
 
+// The regions are already in parts, and are only unpacked as each is worded.
 fn print_warnings(crowded: [Packed], laid_out: Chart) -> ProofOnly<List<u8>> {
   claim if succeeds { result == warnings(crowded, laid_out) }
 
@@ -143,91 +143,7 @@ fn print_warnings(crowded: [Packed], laid_out: Chart) -> ProofOnly<List<u8>> {
 fn word_warnings(crowded: [Region], laid_out: Chart) -> Text {
   claim result == warning_lines(crowded, laid_out)
 
-  var text = ""
-  for region in crowded { add_warning(region, laid_out, edit text) }
-
-  text
-}
-
-fn add_warning(region: Region, laid_out: Chart, edit text: Text) {
-  claim text.bytes == (old text).bytes + warning_line(region, laid_out)
-
-  Region { left, top, right, bottom, first_x } = region
-  (index, _) = laid_out.locate(first_x, top)
-  text.add("warning: lines too close to feel apart from {left},{top} to {right},{bottom}")
-  text.add(", starting on page {index + 1}\n")
-}
-
-fn print_keyed(keyed: [Placed], wanted: Labels, shown: Labels) -> ProofOnly<List<u8>> {
-  claim if succeeds { result == keyed_listing(keyed, wanted, shown) }
-
-  parts = keyed.chunks(lines_per_write).list()
-  printed = print_parts(parts, part => word_keyed(part, wanted, shown))
-  proof joins_keyed(parts, printed, wanted, shown)
-  proof_only(printed.flat_map(text => text))
-}
-
-proof fn joins_keyed(parts: [List<Placed>], texts: [List<u8>], wanted: Labels, shown: Labels) {
-  require texts.size == parts.size,
-    every i in 0..texts.size { texts[i] == keyed_listing(parts[i], wanted, shown) }
-  claim texts.flat_map(text => text) == keyed_listing(parts.flat_map(part => part), wanted, shown)
-
-  if parts.size > 0 {
-    joins_keyed(parts[..parts.size - 1], texts[..texts.size - 1], wanted, shown)
-  }
-}
-
-fn word_keyed(keyed: [Placed], wanted: Labels, shown: Labels) -> Text {
-  claim result == keyed_listing(keyed, wanted, shown)
-
-  var text = ""
-  for entry in keyed { add_keyed(entry, wanted, shown, edit text) }
-
-  text
-}
-
-fn add_keyed(entry: Placed, wanted: Labels, shown: Labels, edit text: Text) {
-  claim text.bytes == (old text).bytes + keyed_line(entry, wanted, shown)
-
-  point = wanted.points[entry.label]
-  text.add("keyed label {wanted.text(entry.label)} (line {point.line_number}")
-  text.add(", at {point.x},{point.y}): {shown.text(entry.label)} on page {entry.page + 1}\n")
-}
-
-fn print_unplaced(unplaced: [Unplaced], wanted: Labels) -> ProofOnly<List<u8>> {
-  claim if succeeds { result == listing(unplaced, wanted) }
-
-  parts = unplaced.chunks(lines_per_write).list()
-  printed = print_parts(parts, part => word_unplaced(part, wanted))
-  proof joins_listings(parts, printed, wanted)
-  proof_only(printed.flat_map(text => text))
-}
-
-proof fn joins_listings(parts: [List<Unplaced>], texts: [List<u8>], wanted: Labels) {
-  require texts.size == parts.size,
-    every i in 0..texts.size { texts[i] == listing(parts[i], wanted) }
-  claim texts.flat_map(text => text) == listing(parts.flat_map(part => part), wanted)
-
-  if parts.size > 0 {
-    joins_listings(parts[..parts.size - 1], texts[..texts.size - 1], wanted)
-  }
-}
-
-fn word_unplaced(unplaced: [Unplaced], wanted: Labels) -> Text {
-  claim result == listing(unplaced, wanted)
-
-  var text = ""
-  for entry in unplaced { add_unplaced(entry, wanted, edit text) }
-
-  text
-}
-
-fn add_unplaced(entry: Unplaced, wanted: Labels, edit text: Text) {
-  claim text.bytes == (old text).bytes + unplaced_line(entry, wanted)
-
-  point = wanted.points[entry.label]
-  text.add("unplaced label {wanted.text(entry.label)} (line {point.line_number}")
-  text.add(", at {point.x},{point.y}): {entry.reason.message}\n")
+  word_list(crowded, WarningLines { laid_out })
 }
 
 fn print_unnumbered(laid_out: Chart, plan: Plan) -> ProofOnly<List<u8>> {
@@ -235,49 +151,108 @@ fn print_unnumbered(laid_out: Chart, plan: Plan) -> ProofOnly<List<u8>> {
 
   if not laid_out.settings.with_numbers { return proof_only([]) }
   outcomes = laid_out.numbering + plan.key_pages.map(one => one.try_number(laid_out.settings))
-  starts = List.filled_by(outcomes.size.ceil_div(lines_per_write), part => part * lines_per_write)
-  printed = print_parts(starts, start => word_unnumbered(outcomes, start))
-  proof joins_unnumbered(outcomes, printed)
+  print_list(find_unnumbered(outcomes), UnnumberedLines {})
+}
+
+data Unnumbered { page: Size, reason: numbers.Reason }
+
+fn find_unnumbered(outcomes: [numbers.Outcome]) -> List<Unnumbered> {
+  claim lines_for(result, UnnumberedLines {}) == unnumbered_lines(outcomes, outcomes.size)
+
+  var found = List<Unnumbered>()
+  for page, outcome in outcomes {
+    invariant lines_for(found, UnnumberedLines {}) == unnumbered_lines(outcomes, page)
+
+    if outcome is :left_out(reason) { found.push(Unnumbered { page, reason }) }
+  }
+
+  found
+}
+
+// One kind of line in the report. `line` says what's to be printed for an item, and `add_line` is
+// proved to add just that.
+trait Wording<T> {
+  spec line(self, item: T) -> [u8]
+  add_line(self, item: T, edit text: Text)
+    claim text.bytes == (old text).bytes + @line(item)
+}
+
+data WarningLines { laid_out: read Chart }
+
+WarningLines is Wording<Region> {
+  spec fn line(self, region: Region) -> [u8] { warning_line(region, @laid_out) }
+
+  fn add_line(self, region: Region, edit text: Text) {
+    Region { left, top, right, bottom, first_x } = region
+    (index, _) = @laid_out.locate(first_x, top)
+    text.add("warning: lines too close to feel apart from {left},{top} to {right},{bottom}")
+    text.add(", starting on page {index + 1}\n")
+  }
+}
+
+data KeyedLines { wanted: read Labels, shown: read Labels }
+
+KeyedLines is Wording<Placed> {
+  spec fn line(self, entry: Placed) -> [u8] { keyed_line(entry, @wanted, @shown) }
+
+  fn add_line(self, entry: Placed, edit text: Text) {
+    point = @wanted.points[entry.label]
+    text.add("keyed label {@wanted.text(entry.label)} (line {point.line_number}")
+    text.add(", at {point.x},{point.y}): {@shown.text(entry.label)} on page {entry.page + 1}\n")
+  }
+}
+
+data UnplacedLines { wanted: read Labels }
+
+UnplacedLines is Wording<Unplaced> {
+  spec fn line(self, entry: Unplaced) -> [u8] { unplaced_line(entry, @wanted) }
+
+  fn add_line(self, entry: Unplaced, edit text: Text) {
+    point = @wanted.points[entry.label]
+    text.add("unplaced label {@wanted.text(entry.label)} (line {point.line_number}")
+    text.add(", at {point.x},{point.y}): {entry.reason.message}\n")
+  }
+}
+
+data UnnumberedLines {}
+
+UnnumberedLines is Wording<Unnumbered> {
+  spec fn line(self, entry: Unnumbered) -> [u8] { unnumbered_line(entry.page, entry.reason) }
+
+  fn add_line(self, entry: Unnumbered, edit text: Text) {
+    text.add("page {entry.page + 1} has no number: {entry.reason.message}\n")
+  }
+}
+
+spec fn lines_for<T, W: Wording<T>>(items: [T], wording: W) -> [u8] {
+  items.flat_map(item => wording.line(item))
+}
+
+// Prints each item's line, and returns a record of them.
+fn print_list<T, W: Wording<T>>(items: [T], wording: W) -> ProofOnly<List<u8>> {
+  claim if succeeds { result == lines_for(items, wording) }
+
+  parts = items.chunks(lines_per_write).list()
+  printed = print_parts(parts, part => word_list(part, wording))
+  proof joins_parts(parts, printed, wording)
   proof_only(printed.flat_map(text => text))
 }
 
-proof fn joins_unnumbered(outcomes: [numbers.Outcome], texts: [List<u8>]) {
-  require (texts.size - 1) * lines_per_write < outcomes.size
-  require every i in 0..texts.size { texts[i] == unnumbered_part(outcomes, i * lines_per_write) }
-  claim texts.flat_map(text => text)
-    == unnumbered_lines(outcomes, 0, min(texts.size * lines_per_write, outcomes.size))
+proof fn joins_parts<T, W: Wording<T>>(parts: [List<T>], texts: [List<u8>], wording: W) {
+  require texts.size == parts.size,
+    every i in 0..texts.size { texts[i] == lines_for(parts[i], wording) }
+  claim texts.flat_map(text => text) == lines_for(parts.flat_map(part => part), wording)
 
-  if texts.size > 0 {
-    joins_unnumbered(outcomes, texts[..texts.size - 1])
-    end = min(texts.size * lines_per_write, outcomes.size)
-    splits_unnumbered(outcomes, (texts.size - 1) * lines_per_write, end)
+  if parts.size > 0 {
+    joins_parts(parts[..parts.size - 1], texts[..texts.size - 1], wording)
   }
 }
 
-proof fn splits_unnumbered(outcomes: [numbers.Outcome], middle: Int, end: Int) {
-  require 0 <= middle <= end
-  decreases end - middle
-  claim unnumbered_lines(outcomes, 0, end)
-    == unnumbered_lines(outcomes, 0, middle) + unnumbered_lines(outcomes, middle, end)
-
-  if middle < end { splits_unnumbered(outcomes, middle, end - 1) }
-}
-
-spec fn unnumbered_part(outcomes: [numbers.Outcome], start: Int) -> [u8] {
-  unnumbered_lines(outcomes, start, min(start + lines_per_write, outcomes.size))
-}
-
-fn word_unnumbered(outcomes: [numbers.Outcome], start: Size) -> Text {
-  claim result == unnumbered_part(outcomes, start)
+fn word_list<T, W: Wording<T>>(items: [T], wording: W) -> Text {
+  claim result == lines_for(items, wording)
 
   var text = ""
-  for page in start..min(start + lines_per_write, outcomes.size) {
-    invariant text == unnumbered_lines(outcomes, start, page)
-
-    if outcomes[page] is :left_out(reason) {
-      text.add("page {page + 1} has no number: {reason.message}\n")
-    }
-  }
+  for item in items { wording.add_line(item, edit text) }
 
   text
 }
