@@ -1,5 +1,4 @@
-// The command line, and the three passes over a drawing: to survey it, to place its labels and to
-// write its pages.
+// The command line, and the steps of a run.
 import cli
 import cores
 import io
@@ -68,27 +67,32 @@ data Embossed {
 spec fn Embossed.shown(self) -> Labels { @plan.shown(@wanted) }
 
 fn main() -> u8 {
-  // A second --labels would otherwise replace the first, whose labels would go missing unnoticed.
-  options = cli.read<Options>("tactile", reject_repeats: true) catch e { return cli.report(e) }
-
-  // `reject_repeats` only covers the options that take a value.
-  for flag in ["--keys", "--numbers"] {
-    if Env.args().count(argument => argument == flag) > 1 {
-      return cli.report(cli.invalid("tactile", "{system.unquoted_line(flag)} was given twice"))
-    }
-  }
-
-  if options.numbers and max(options.width, options.height) > max_numbered_side {
-    return report_error(exit_bad_input, "the paper is too large to write out as far as a number")
-  }
-
-  run(options) catch failure {
+  run(read_options()) catch failure {
     match failure {
+      cli.Error(e) => cli.report(e)
       io.Error(e) => report_error(exit_bad_input, e.unquoted())
       Failure.bad_input(message) => report_error(exit_bad_input, message)
       Failure.lost_output(message) => report_error(exit_lost_output, message)
     }
   }
+}
+
+fn read_options() -> Options {
+  // A second --labels would otherwise replace the first, whose labels would go missing unnoticed.
+  options = cli.read<Options>("tactile", reject_repeats: true)
+
+  // `reject_repeats` only covers the options that take a value.
+  for flag in ["--keys", "--numbers"] {
+    if Env.args().count(argument => argument == flag) > 1 {
+      fail cli.invalid("tactile", "{system.unquoted_line(flag)} was given twice")
+    }
+  }
+
+  if options.numbers and max(options.width, options.height) > max_numbered_side {
+    fail Failure.bad_input("the paper is too large to write out as far as a number")
+  }
+
+  options
 }
 
 fn run(options: Options) -> u8 {
