@@ -1,4 +1,6 @@
 // Words what the operator should know about a chart. Positions are in the drawing's dots.
+part proofs/report
+
 import cores
 import unix { Stderr }
 import ./batches { Printed }
@@ -19,7 +21,7 @@ pub data Lost {}
 
 // The lines that list these labels as unplaced.
 pub spec fn listing(unplaced: [Unplaced], wanted: Labels) -> [u8] {
-  unplaced.flat_map(entry => unplaced_line(entry, wanted))
+  lines_of(UnplacedList { unplaced, wanted }, 0, unplaced.size)
 }
 
 spec fn unplaced_line(entry: Unplaced, wanted: Labels) -> [u8] {
@@ -32,7 +34,7 @@ spec fn unplaced_line(entry: Unplaced, wanted: Labels) -> [u8] {
 
 // The lines that list these labels as keyed. `shown` has their keys.
 pub spec fn keyed_listing(keyed: [Placed], wanted: Labels, shown: Labels) -> [u8] {
-  keyed.flat_map(entry => keyed_line(entry, wanted, shown))
+  lines_of(KeyedList { keyed, wanted, shown }, 0, keyed.size)
 }
 
 spec fn keyed_line(entry: Placed, wanted: Labels, shown: Labels) -> [u8] {
@@ -48,22 +50,13 @@ spec fn keyed_line(entry: Placed, wanted: Labels, shown: Labels) -> [u8] {
 // The lines that list the pages that go without their numbers.
 pub spec fn unnumbered_listing(laid_out: Chart, plan: Plan) -> [u8] {
   if not laid_out.settings.with_numbers { return [] }
-  outcomes = laid_out.numbering + plan.key_pages.map(one => one.number_outcome(laid_out.settings))
-  unnumbered_lines(outcomes, outcomes.size)
+  count = laid_out.numbering.size + plan.key_pages.size
+  lines_of(UnnumberedList { laid_out, plan }, 0, count)
 }
 
-// Those for the first `count` pages.
-spec fn unnumbered_lines(outcomes: [numbers.Outcome], count: Int) -> [u8] {
-  decreases count
-
-  if count <= 0 { return [] }
-  earlier = unnumbered_lines(outcomes, count - 1)
-  some(:left_out(reason)) = outcomes.get(count - 1) else return earlier
-  earlier + unnumbered_line(count - 1, reason)
-}
-
-spec fn unnumbered_line(page: Int, reason: numbers.Reason) -> [u8] {
+spec fn unnumbered_line(outcomes: [numbers.Outcome], page: Int) -> [u8] {
   opaque
+  some(:left_out(reason)) = outcomes.get(page) else return []
   "page {page + 1} has no number: {reason.message}\n".bytes
 }
 
@@ -99,11 +92,12 @@ pub fn print(found: Survey, laid_out: Chart, wanted: Labels, plan: Plan) -> Repo
       and result.unnumbered == unnumbered_listing(laid_out, plan)
   }
 
+  Plan { keyed, unplaced, .. } = plan
   print_layout(found.counts, laid_out, plan.key_pages.size)
   Reported {
     warnings: print_warnings(found.crowded, laid_out),
-    keyed: print_list(plan.keyed, KeyedLines { wanted, shown: plan.shown(wanted) }),
-    listing: print_list(plan.unplaced, UnplacedLines { wanted }),
+    keyed: print_list(KeyedList { keyed, wanted, shown: plan.shown(wanted) }, keyed.size),
+    listing: print_list(UnplacedList { unplaced, wanted }, unplaced.size),
     unnumbered: print_unnumbered(laid_out, plan),
   }
 }
@@ -143,116 +137,111 @@ fn print_warnings(crowded: [Packed], laid_out: Chart) -> ProofOnly<List<u8>> {
 fn word_warnings(crowded: [Region], laid_out: Chart) -> Text {
   claim result == warning_lines(crowded, laid_out)
 
-  word_list(crowded, WarningLines { laid_out })
+  var text = ""
+  for region in crowded { add_warning(region, laid_out, edit text) }
+
+  text
+}
+
+fn add_warning(region: Region, laid_out: Chart, edit text: Text) {
+  claim text.bytes == (old text).bytes + warning_line(region, laid_out)
+
+  Region { left, top, right, bottom, first_x } = region
+  (index, _) = laid_out.locate(first_x, top)
+  text.add("warning: lines too close to feel apart from {left},{top} to {right},{bottom}")
+  text.add(", starting on page {index + 1}\n")
 }
 
 fn print_unnumbered(laid_out: Chart, plan: Plan) -> ProofOnly<List<u8>> {
   claim if succeeds { result == unnumbered_listing(laid_out, plan) }
 
   if not laid_out.settings.with_numbers { return proof_only([]) }
-  outcomes = laid_out.numbering + plan.key_pages.map(one => one.try_number(laid_out.settings))
-  print_list(find_unnumbered(outcomes), UnnumberedLines {})
+  print_list(UnnumberedList { laid_out, plan }, laid_out.numbering.size + plan.key_pages.size)
 }
 
-data Unnumbered { page: Size, reason: numbers.Reason }
+// A list in the report. `line` says what's to be printed for an item, and `add_line` is proved to
+// add just that. It goes by index, so that millions of pages needn't be gathered to be listed.
+trait Listing {
+  spec line(self, index: Int) -> [u8]
+  add_line(self, index: Size, edit text: Text)
+    claim text.bytes == (old text).bytes + @line(index)
+}
 
-fn find_unnumbered(outcomes: [numbers.Outcome]) -> List<Unnumbered> {
-  claim lines_for(result, UnnumberedLines {}) == unnumbered_lines(outcomes, outcomes.size)
+data KeyedList { keyed: [Placed], wanted: read Labels, shown: read Labels }
 
-  var found = List<Unnumbered>()
-  for page, outcome in outcomes {
-    invariant lines_for(found, UnnumberedLines {}) == unnumbered_lines(outcomes, page)
-
-    if outcome is :left_out(reason) { found.push(Unnumbered { page, reason }) }
+KeyedList is Listing {
+  spec fn line(self, index: Int) -> [u8] {
+    if @keyed.get(index) is some(entry) { keyed_line(entry, @wanted, @shown) } else { [] }
   }
 
-  found
-}
-
-// One kind of line in the report. `line` says what's to be printed for an item, and `add_line` is
-// proved to add just that.
-trait Wording<T> {
-  spec line(self, item: T) -> [u8]
-  add_line(self, item: T, edit text: Text)
-    claim text.bytes == (old text).bytes + @line(item)
-}
-
-data WarningLines { laid_out: read Chart }
-
-WarningLines is Wording<Region> {
-  spec fn line(self, region: Region) -> [u8] { warning_line(region, @laid_out) }
-
-  fn add_line(self, region: Region, edit text: Text) {
-    Region { left, top, right, bottom, first_x } = region
-    (index, _) = @laid_out.locate(first_x, top)
-    text.add("warning: lines too close to feel apart from {left},{top} to {right},{bottom}")
-    text.add(", starting on page {index + 1}\n")
-  }
-}
-
-data KeyedLines { wanted: read Labels, shown: read Labels }
-
-KeyedLines is Wording<Placed> {
-  spec fn line(self, entry: Placed) -> [u8] { keyed_line(entry, @wanted, @shown) }
-
-  fn add_line(self, entry: Placed, edit text: Text) {
+  fn add_line(self, index: Size, edit text: Text) {
+    entry = @keyed[index]
     point = @wanted.points[entry.label]
     text.add("keyed label {@wanted.text(entry.label)} (line {point.line_number}")
     text.add(", at {point.x},{point.y}): {@shown.text(entry.label)} on page {entry.page + 1}\n")
   }
 }
 
-data UnplacedLines { wanted: read Labels }
+data UnplacedList { unplaced: [Unplaced], wanted: read Labels }
 
-UnplacedLines is Wording<Unplaced> {
-  spec fn line(self, entry: Unplaced) -> [u8] { unplaced_line(entry, @wanted) }
+UnplacedList is Listing {
+  spec fn line(self, index: Int) -> [u8] {
+    if @unplaced.get(index) is some(entry) { unplaced_line(entry, @wanted) } else { [] }
+  }
 
-  fn add_line(self, entry: Unplaced, edit text: Text) {
+  fn add_line(self, index: Size, edit text: Text) {
+    entry = @unplaced[index]
     point = @wanted.points[entry.label]
     text.add("unplaced label {@wanted.text(entry.label)} (line {point.line_number}")
     text.add(", at {point.x},{point.y}): {entry.reason.message}\n")
   }
 }
 
-data UnnumberedLines {}
+// It has an item for every page, and no line for one that has its number.
+data UnnumberedList { laid_out: read Chart, plan: read Plan }
 
-UnnumberedLines is Wording<Unnumbered> {
-  spec fn line(self, entry: Unnumbered) -> [u8] { unnumbered_line(entry.page, entry.reason) }
+UnnumberedList is Listing {
+  spec fn line(self, page: Int) -> [u8] {
+    for_keys = @plan.key_pages.map(one => one.number_outcome(@laid_out.settings))
+    unnumbered_line(@laid_out.numbering + for_keys, page)
+  }
 
-  fn add_line(self, entry: Unnumbered, edit text: Text) {
-    text.add("page {entry.page + 1} has no number: {entry.reason.message}\n")
+  fn add_line(self, page: Size, edit text: Text) {
+    outcome = @laid_out.numbering.get(page)
+      else @plan.key_pages[page - @laid_out.numbering.size].try_number(@laid_out.settings)
+    if outcome is :left_out(reason) {
+      text.add("page {page + 1} has no number: {reason.message}\n")
+    }
   }
 }
 
-spec fn lines_for<T, W: Wording<T>>(items: [T], wording: W) -> [u8] {
-  items.flat_map(item => wording.line(item))
+// The lines for the items from `start` up to `end`, in order.
+spec fn lines_of<L: Listing>(list: L, start: Int, end: Int) -> [u8] {
+  decreases end - start
+
+  if end <= start { return [] }
+  lines_of(list, start, end - 1) + list.line(end - 1)
 }
 
-// Prints each item's line, and returns a record of them.
-fn print_list<T, W: Wording<T>>(items: [T], wording: W) -> ProofOnly<List<u8>> {
-  claim if succeeds { result == lines_for(items, wording) }
+// Prints the lines for a list of `count` items, and returns a record of them.
+fn print_list<L: Listing>(list: L, count: Size) -> ProofOnly<List<u8>> {
+  claim if succeeds { result == lines_of(list, 0, count) }
 
-  parts = items.chunks(lines_per_write).list()
-  printed = print_parts(parts, part => word_list(part, wording))
-  proof joins_parts(parts, printed, wording)
+  starts = List.filled_by(count.ceil_div(lines_per_write), part => part * lines_per_write)
+  printed = print_parts(starts, start => word_part(list, count, start))
+  proof joins_parts(list, count, printed)
   proof_only(printed.flat_map(text => text))
 }
 
-proof fn joins_parts<T, W: Wording<T>>(parts: [List<T>], texts: [List<u8>], wording: W) {
-  require texts.size == parts.size,
-    every i in 0..texts.size { texts[i] == lines_for(parts[i], wording) }
-  claim texts.flat_map(text => text) == lines_for(parts.flat_map(part => part), wording)
-
-  if parts.size > 0 {
-    joins_parts(parts[..parts.size - 1], texts[..texts.size - 1], wording)
-  }
-}
-
-fn word_list<T, W: Wording<T>>(items: [T], wording: W) -> Text {
-  claim result == lines_for(items, wording)
+fn word_part<L: Listing>(list: L, count: Size, start: Size) -> Text {
+  claim result == part_lines(list, count, start)
 
   var text = ""
-  for item in items { wording.add_line(item, edit text) }
+  for index in start..min(start + lines_per_write, count) {
+    invariant text == lines_of(list, start, index)
+
+    list.add_line(index, edit text)
+  }
 
   text
 }
