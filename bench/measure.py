@@ -1,4 +1,4 @@
-"""Times a build on the audit, in each format and at each gap.
+"""Times a build on the audit, in each format, alone and with each option that takes longer.
 
     python3 bench/measure.py tmp/main tmp/audit [RUNS]
 
@@ -34,11 +34,11 @@ def peak_megabytes(command):
 
 program, name = sys.argv[1:3]
 runs = range(int(sys.argv[3]) if len(sys.argv) > 3 else 15)
-for gap in ["--gap=2", "--gap=4"]:
+for extra in ["--gap=2", "--gap=4", "--keys", "--numbers"]:
     for cells in ["--dots=6", "--dots=8", "--format=brf"]:
         command = [program, f"{name}.pbm", f"--labels={name}.labels", "--width=40", "--height=25"]
-        command += [cells, gap]
+        command += [cells, extra]
         discarded = statistics.median(milliseconds(command, os.devnull, os.devnull) for _ in runs)
         saved = statistics.median(to_files(command, name) for _ in runs)
         peak = peak_megabytes(command)
-        print(f"{cells:12} {gap} {discarded:7.1f} ms, {saved:7.1f} ms to files, {peak:6.1f} MB")
+        print(f"{cells:12} {extra:9} {discarded:7.1f} ms, {saved:7.1f} ms to files, {peak:6.1f} MB")
