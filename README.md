@@ -1,34 +1,40 @@
 # Tactile Chart Pages
 
-`tactile` repacks a black-and-white line drawing into pages of six- or eight-dot braille cells for an embosser. It breaks pages where the fewest lines are cut, puts braille labels in clear space, and warns where lines lie too close together to feel apart.
+`tactile` turns a chart into pages that a blind reader can feel. You give it a black-and-white line drawing, labels that are already in braille, and the size of your embosser's paper. It repacks the drawing into six- or eight-dot braille cells, breaks the pages where the fewest lines are cut, and puts the labels in clear space. It also warns you where lines lie too close together to feel apart.
+
+**One pixel is one dot,** and nothing is scaled. A cell is two dots wide and three tall, or four tall with eight dots. So a six-dot page of 40 cells by 25 lines holds 80 by 75 pixels, and a larger drawing takes several pages.
+
+## A first chart
+Run these in the project's folder. They build the program, and emboss a bar chart of 92 by 36 pixels on paper of 28 cells by 15 lines.
 
     stet build -o tmp/tactile
     tmp/tactile example/bars.pbm --labels example/bars.labels --width 28 --height 15
 
-The pages go to standard output ([example/bars.txt](example/bars.txt)), left to right and then top to bottom, each ending in a form feed. The report goes to standard error:
+The pages go to standard output, left to right and then top to bottom, and each ends in a form feed. This is the first of the two ([example/bars.txt](example/bars.txt) has both):
+
+    ⠠⠑⠗⠗⠕⠗⠎
+
+    ⠇
+    ⠇
+    ⠇
+    ⠇⠀⠀⠀⠀⠀⠀⠀⠀⠀⠀⠀⠀⠀⠏⠉⠉⠉⠉⠉⠹
+    ⠇⠀⠀⠀⠀⠀⠀⠀⠀⠀⠀⠀⠀⠀⠇⠀⠀⠀⠀⠀⠸
+    ⠇⠀⠀⠀⠀⠀⠀⠀⠀⠀⠀⠀⠀⠀⠇⠀⠀⠀⠀⠀⠸
+    ⠇⠀⠀⠏⠉⠉⠉⠉⠉⠹⠀⠀⠀⠀⠇⠀⠀⠀⠀⠀⠸
+    ⠇⠀⠀⠇⠀⠀⠀⠀⠀⠸⠀⠀⠀⠀⠇⠀⠀⠀⠀⠀⠸
+    ⠇⠀⠀⠇⠀⠀⠀⠀⠀⠸⠀⠀⠀⠀⠇⠀⠀⠀⠀⠀⠸
+    ⠧⠤⠤⠧⠤⠤⠤⠤⠤⠼⠤⠤⠤⠤⠧⠤⠤⠤⠤⠤⠼⠤⠤⠤⠤
+
+    ⠀⠀⠀⠀⠠⠚⠁⠝⠀⠀⠀⠀⠀⠀⠀⠠⠋⠑⠃
+
+A report goes to standard error. It says how to lay the sheets side by side, and what to look at before you emboss them:
 
     2 pages, 2 across and 1 down
     the break before x=50 cuts 1 line
     warning: lines too close to feel apart from 80,19 to 82,30, starting on page 2
 
-## Input
-The **drawing** is a PBM file, plain (P1) or raw (P4), or `-` for standard input. Each black pixel becomes one dot, with no scaling. All positions are in pixels, as x and y from 0,0 at the top left.
-
-A raw file is refused if its size or modification time changes during a run. A change that keeps both may go unnoticed, and mix two drawings. Piping the file in avoids this, as in `cat chart.pbm | tmp/tactile - --width 40 --height 25`. Redirecting it with `<` doesn't.
-
-The **labels** are a UTF-8 file with a line for each: the point that it names, and then its text in Unicode braille, as in `12 35 ⠠⠚⠁⠝`. Blank cells and spaces at a label's ends are dropped, in the report too, and those inside it stay. Blank lines and lines that start with `#` are skipped. Every line has to end in LF or CR LF, even the last, so that a file that's cut short is refused.
-
-A label goes in the nearest clear space on its point's side of the lines, on the page that has its point, with a blank cell all around it. If there's none, the report lists it and says why:
-
-    unplaced label ⠼⠑ (line 1, at 7,3): all the clear space within reach is across a line from its point
-
-Two routes lead from the point to the nearest pixel of the label's cells. One goes across and then up or down, and the other goes up or down first. The label is on the point's **side** if at least one of them never steps from a blank pixel onto a dot of the drawing.
-
-So a point that's on a line doesn't choose a side. Its label may leave that line on either side, however thick it is, or follow it first, but may not then cross another. **To choose the side, put the point beside the line.**
-
-A label is never **nearer to another label's point** on its page than to its own, though a tie is allowed. The distance is from the point's cell to the label's nearest cell: cells across squared, plus lines up or down squared. Every point inside the drawing counts, wherever its label comes in the file, and whether or not that's placed. So where points are close together, a label may go further off, or be listed:
-
-    unplaced label ⠼⠑ (line 1, at 5,3): all the clear space on its side is nearer to another label's point
+## Options and exit codes
+The command takes the drawing's name, and these options.
 
 | Option | Default | Meaning |
 |-|-|-|
@@ -43,7 +49,25 @@ A label is never **nearer to another label's point** on its page than to its own
 | `--keys` | off | Give a short key to a label that doesn't fit, and add key pages |
 | `--numbers` | off | Put a braille page number at the bottom right of each sheet, on paper of up to 10,000 by 10,000 |
 
-It exits with 0 if all was written, even with warnings; 1 if the pages were written but some labels were neither placed nor keyed; 2 for a bad option or file, with no pages written; and 3 if output was lost. If the pages' reader closes its pipe, SIGPIPE ends it, which a shell shows as 141.
+It exits with 0 if all was written, even with warnings, and with 1 if the pages were written but some labels were neither placed nor keyed. It exits with 2 for a bad option or file, with no pages written, and with 3 if output was lost. If the pages' reader closes its pipe, SIGPIPE ends the program, which a shell shows as 141.
+
+## The drawing and the labels
+The **drawing** is a PBM file, plain (P1) or raw (P4), or `-` for standard input. Its black pixels are raised. All positions are in pixels, as x and y from 0,0 at the top left.
+
+The **labels** are a UTF-8 file with a line for each: the point that it names, and then its text in Unicode braille, as in `12 35 ⠠⠚⠁⠝`. Blank cells and spaces at a label's ends are dropped, in the report too, and those inside it stay. Blank lines and lines that start with `#` are skipped. Every line has to end in LF or CR LF, even the last, so that a file that's cut short is refused.
+
+## Where a label goes
+A label goes in the nearest clear space on its point's side of the lines, on the page that has its point, with a blank cell all around it. If there's none, the report lists it and says why:
+
+    unplaced label ⠼⠑ (line 1, at 7,3): all the clear space within reach is across a line from its point
+
+Two routes lead from the point to the nearest pixel of the label's cells. One goes across and then up or down, and the other goes up or down first. The label is on the point's **side** if at least one of them never steps from a blank pixel onto a dot of the drawing.
+
+So a point that's on a line doesn't choose a side. Its label may leave that line on either side, however thick it is, or follow it first, but may not then cross another. **To choose the side, put the point beside the line.**
+
+A label is never **nearer to another label's point** on its page than to its own, though a tie is allowed. The distance is from the point's cell to the label's nearest cell: cells across squared, plus lines up or down squared. Every point inside the drawing counts, wherever its label comes in the file, and whether or not that's placed. So where points are close together, a label may go further off, or be listed:
+
+    unplaced label ⠼⠑ (line 1, at 5,3): all the clear space on its side is nearer to another label's point
 
 ## Keys
 With `--keys`, a label that doesn't fit gets two letters in its place, and a key page after the drawing explains them.
@@ -106,29 +130,30 @@ The third happens only where one entry fills a key page.
 - A label may pass through a dashed line's gap, or leave a filled area on any side.
 - A labels file that's cut exactly at a line end can't be noticed.
 - A texture, such as a mesh or a cross-hatching, gets no warning only where its lines join nearby. One with long holes, or at a shallow angle, may get some.
+- A raw file is refused if its size or modification time changes during a run. A change that keeps both may go unnoticed, and mix two drawings. Piping the file in avoids this, as in `cat chart.pbm | tmp/tactile - --width 40 --height 25`. Redirecting it with `<` doesn't.
 
 ## Speed
-It uses all cores, or as many as `STET_CORES` says. A raw PBM file isn't held in memory. It's read a band at a time, up to three times: to count the cuts and find crowded lines, to place the labels, and to write the pages. Placing keys takes a fourth, and finding room for numbers reads one line of each row of pages. A plain file or a pipe is read whole.
+These figures are for an audit of 1,600 line charts in 32,000 by 24,000 dots, with 33,000 labels and about 45,000 warnings, on pages of 40 by 25. Each gives the median time and the peak memory. They were taken on four cores with AVX-512, with the input cached and the output discarded.
 
-These times are for an audit of 1,600 line charts in 32,000 by 24,000 dots, with 33,000 labels and about 50,000 warnings, on pages of 40 by 25. They were taken on four cores with AVX-512, with the input cached and the output discarded. Writing it to a file adds up to 10 ms, and with only AVX2 it takes about a third longer. They leave out the check of each label against the other points, which adds about 5%.
+| Cells | Defaults | `--gap 4` | `--keys` | `--numbers` |
+|-|-|-|-|-|
+| Six-dot Unicode | 73 ms, 18 MB | 162 ms, 22 MB | 103 ms, 22 MB | 104 ms, 19 MB |
+| Eight-dot Unicode | 68 ms, 18 MB | 154 ms, 21 MB | 99 ms, 21 MB | 89 ms, 18 MB |
+| BRF | 69 ms, 15 MB | 151 ms, 19 MB | 94 ms, 19 MB | 99 ms, 16 MB |
 
-| Cells | Default gap | `--gap 4` |
-|-|-|-|
-| Six-dot Unicode | 35 ms, 18 MB | 80 ms, 20 MB |
-| Eight-dot Unicode | 34 ms, 16 MB | 81 ms, 20 MB |
-| BRF | 33 ms, 14 MB | 76 ms, 18 MB |
+These commands draw that audit, and measure it on your machine:
 
     python3 bench/audit.py tmp/audit
     python3 bench/measure.py tmp/tactile tmp/audit
 
-`--keys` adds about 13 ms and 3 MB, for the 1,200 labels that get one. If every label is made ten words long, so that nearly all need one, the run takes 0.3 s and 66 MB. Both were measured on a slower machine than the table.
+The program uses all cores, or as many as `STET_CORES` says, and is slower without AVX-512. A raw PBM file isn't held in memory. It's read a band at a time, once for each step that needs it. A plain file or a pipe is read whole.
 
-`--numbers` takes about a fifth longer. The blanks that lead up to each number are written out, so time and memory then grow with the paper, however small the drawing is. That's why a width or height over 10,000 is refused.
+A wider gap takes longer, since each narrower one is searched too. So does a long reach, if many labels' nearest spots are across a line or nearer to another's point, and so does `--keys` if most labels need one. Memory grows with the size of one row of pages, so very large paper or a very wide drawing takes more.
 
-A wider gap takes longer, since each narrower one is searched too. So does a long reach, if many labels' nearest spots are across a line or nearer to another's point. Memory grows with the size of one row of pages, so very large paper or a very wide drawing takes more.
+With `--numbers`, the blanks that lead up to each number are written out, so time and memory grow with the paper, however small the drawing is. That's why a width or height over 10,000 is then refused.
 
 ## What's proved
-These hold for every drawing, set of labels and choice of options, in any run that exits with 0 or 1. They're about the code that the command runs, with its vectors, bands and reused buffers. To read them, start at `emboss` in [src/main.stet](src/main.stet), and at [src/rules.stet](src/rules.stet) and [src/plans.stet](src/plans.stet).
+The program is written in Stet, whose compiler proves claims about the code. The rules below hold for every drawing, set of labels and choice of options, in any run that exits with 0 or 1. They're about the code that the command runs, with its vectors, bands and reused buffers. To read them, start at `emboss` in [src/main.stet](src/main.stet), which claims each of the rules in [src/promises.stet](src/promises.stet). [src/rules.stet](src/rules.stet) says what a reader then finds on the pages.
 
 - **Dots.** Each of the drawing's dots is on exactly one page, in its proper position, up to the last column and row. A page has no other dots but those of its labels, keys and number, and is no larger than the paper.
 - **Placed labels.** Each label or key is whole on the page that has its point, within reach of it and on its side of the lines. So a point in the blank inside of a bar has all of its label inside that bar. No other label's point inside the drawing and on that page is nearer to it than its own. A label covers none of the drawing, and has blank cells all around it on its own page. At the page's edge, it may be right beside a line or a label on the next sheet.
@@ -148,15 +173,22 @@ These hold for every drawing, set of labels and choice of options, in any run th
 - They don't show that a run ends, or never crashes. Indexes and arithmetic that aren't proved safe are checked at run time.
 
 ## What's only tested
-- Reading the options and the two files, with no label left out and only its padding dropped, and refusing a damaged file or paper that's too large to number.
-- That a label gets the nearest of the spots that it may use, with the first choice going to earlier labels, and that the right reason is given for an unplaced one.
-- That a label gets a key whenever the key has a spot and the entry fits.
-- The keys' letters and length, the order of the keys, the entries and the keyed labels in the report, the heading's cells, and that each line and key page is as full as it can be.
-- The cells for the number sign and the digits, that an entry moves on to leave room for a number, and that pages without numbers come last in the report.
-- That no warning is needless or larger than it has to be, and which dots share a warning.
-- The report's first lines, on the pages and the breaks, and the exit codes 2 and 3.
-- That the table of Braille ASCII, the line ends and the form feed are the standard ones.
+Tests check these things, but no proof does.
+
+- The options and the two files are read correctly, with no label left out and only its padding dropped. A damaged file is refused, and so is paper that's too large to number.
+- A label gets the nearest of the spots that it may use, with the first choice going to earlier labels. The right reason is given for an unplaced one.
+- A label gets a key whenever the key has a spot and the entry fits.
+- The keys have the right letters and length, and the heading has the right cells. The keys, the entries and the report's keyed labels are in order, and each line and key page is as full as it can be.
+- The number sign and the digits have the right cells. An entry moves on to leave room for a number, and pages without numbers come last in the report.
+- No warning is needless or larger than it has to be, and the right dots share a warning.
+- The report's first lines, on the pages and the breaks, are right, and so are the exit codes 2 and 3.
+- The table of Braille ASCII, the line ends and the form feed are the standard ones.
 
 The counts, the warnings, the labels' spots, the keys, the numbers, the pages and the whole report are each compared with a plain version on generated drawings. Scripts run the built program too. One puts its pages back together, at up to 10,000 by 10,000 dots, and another compares all that's written for a whole audit with checksums from versions that worked a dot at a time. A third reads the keys and their entries back from a whole audit, and compares its pages with those without keys. A fourth does the same for the page numbers, and a fifth finds 300,000 labels on one page and measures them against the points.
+
+These two commands check the proofs and run all the tests:
+
+    stet prove --thorough
+    stet test --thorough --scripts
 
 Nothing has been tried on a real embosser.
