@@ -132,6 +132,7 @@ pub fn Chart.place(self, rows: Band, wanted: Labels, settled: [Placed], chosen: 
   var placed = List<Placed>(), unplaced = List<Unplaced>(), grid = Grid.new(), start: Size = 0
   placed.reserve_exact(chosen.size)
   while start < points.size {
+    // Each label on the pages so far is placed or listed, and fairly.
     invariant start <= points.size,
       @has_handled(rows.dots(), wanted, points[..start], settled, placed, unplaced)
     invariant if start < points.size {

@@ -153,6 +153,7 @@ proof fn Embossed.has_every_point(self, picture: Source) {
       }
     }
   } by {
+    // It holds for any one drawing, so it does for whatever the file has.
     @laid_out.keeps_labels_by_their_own(picture.dots(contents), width, height, @wanted, @shown())
   }
 }

@@ -237,11 +237,7 @@ fn word_part<L: Listing>(list: L, count: Size, start: Size) -> Text {
   claim result == part_lines(list, count, start)
 
   var text = ""
-  for index in start..min(start + lines_per_write, count) {
-    invariant text == lines_of(list, start, index)
-
-    list.add_line(index, edit text)
-  }
+  for index in start..min(start + lines_per_write, count) { list.add_line(index, edit text) }
 
   text
 }

@@ -149,9 +149,10 @@ pub proof fn Chart.keeps_label_inside(
 
   claim space.has(pixel)
 
-  // One route leads to the nearest pixel, and a second goes on through the label's blank cells.
   Point { x, y, .. } = wanted.points[entry.label]
   (near_x, near_y) = @nearest_pixel(wanted, entry, x, y)
+
+  // One route leads to the nearest pixel, and a second goes on through the label's blank cells.
   paper.keeps_route_inside(space, Dot { x, y }, Dot { x: near_x, y: near_y })
   prove every across in min(near_x, pixel.x)..max(near_x, pixel.x) + 1 {
     every down in min(near_y, pixel.y)..max(near_y, pixel.y) + 1 { not paper.has_dot(across, down) }
